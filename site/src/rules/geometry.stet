@@ -1,0 +1,115 @@
+// Plane geometry for a side view of the span. Everything is in meters, with x along the line and y
+// upward.
+
+pub data Point { x: F64, y: F64 }
+pub data Segment { from: Point, to: Point }
+pub data Bounds { left: F64, right: F64, bottom: F64, top: F64 }
+
+// The nearest two points of two shapes, and how far apart they are.
+pub data Gap { from: Point, to: Point, length: F64 }
+
+pub fn Point.distance_to(self, other: Point) -> F64 {
+  (across, up) = (other.x - @x, other.y - @y)
+  (across * across + up * up).sqrt()
+}
+
+pub fn Point.raised(self, by: F64) -> Point { Point { x: @x, y: @y + by } }
+
+// The point that's this share of the way to another.
+pub fn Point.toward(self, other: Point, share: F64) -> Point {
+  Point { x: @x + (other.x - @x) * share, y: @y + (other.y - @y) * share }
+}
+
+pub fn Gap.between(from: Point, to: Point) -> Gap { Gap { from, to, length: from.distance_to(to) } }
+
+fn shorter(a: Gap, b: Gap) -> Gap {
+  if b.length < a.length { b } else { a }
+}
+
+// Positive if the point is to the left of someone who walks along the segment.
+fn Segment.side_of(self, point: Point) -> F64 {
+  (@to.x - @from.x) * (point.y - @from.y) - (@to.y - @from.y) * (point.x - @from.x)
+}
+
+pub fn Segment.nearest_to(self, point: Point) -> Point {
+  (across, up) = (@to.x - @from.x, @to.y - @from.y)
+  length_squared = across * across + up * up
+  if length_squared == 0.0 { return @from }
+  share = ((point.x - @from.x) * across + (point.y - @from.y) * up) / length_squared
+  @from.toward(@to, share.clamp(0.0, 1.0))
+}
+
+fn Segment.crossing(self, other: Segment) -> Point? {
+  (start, end) = (other.side_of(@from), other.side_of(@to))
+  if start * end >= 0.0 or @side_of(other.from) * @side_of(other.to) >= 0.0 { return none }
+  @from.toward(@to, start / (start - end))
+}
+
+// Two segments that don't cross are nearest at an end of one of them.
+fn Segment.gap_to(self, other: Segment) -> Gap {
+  if @crossing(other) is some(point) { return Gap.between(point, point) }
+  var gap = Gap.between(@from, other.nearest_to(@from))
+  gap = shorter(gap, Gap.between(@to, other.nearest_to(@to)))
+  gap = shorter(gap, Gap.between(@nearest_to(other.from), other.from))
+  shorter(gap, Gap.between(@nearest_to(other.to), other.to))
+}
+
+// The sides of a polygon, including the one from its last corner back to its first.
+pub fn edges(polygon: [Point]) -> List<Segment> {
+  List.filled_by(polygon.size, i => Segment {
+    from: polygon[i],
+    to: polygon[(i + 1) % polygon.size],
+  })
+}
+
+pub fn bounds(points: [Point]) -> Bounds {
+  far = F64.infinity()
+  var box = Bounds { left: far, right: -far, bottom: far, top: -far }
+  for point in points {
+    (box.left, box.right) = (min(box.left, point.x), max(box.right, point.x))
+    (box.bottom, box.top) = (min(box.bottom, point.y), max(box.top, point.y))
+  }
+
+  box
+}
+
+// A quick test that's true only if all of the segment is at least this far from the box.
+fn Bounds.is_farther(self, segment: Segment, distance: F64) -> Bool {
+  (from, to) = (segment.from, segment.to)
+  across = max(max(@left - max(from.x, to.x), min(from.x, to.x) - @right), 0.0)
+  up = max(max(@bottom - max(from.y, to.y), min(from.y, to.y) - @top), 0.0)
+  across * across + up * up >= distance * distance
+}
+
+// This goes by the winding number, as SVG does, so an outline that crosses itself is measured just
+// as it's drawn.
+pub fn encloses(polygon: [Point], point: Point) -> Bool {
+  var turns = 0
+  for edge in edges(polygon) {
+    side = edge.side_of(point)
+    if edge.from.y <= point.y < edge.to.y and side > 0.0 { turns += 1 }
+    if edge.to.y <= point.y < edge.from.y and side < 0.0 { turns -= 1 }
+  }
+
+  turns != 0
+}
+
+// The shortest way from some filled polygons to a path. It has no length if they touch.
+pub fn shortest_gap(polygons: [List<Point>], path: [Point]) -> Gap {
+  require path.size >= 2
+
+  start = path[0]
+  var best = Gap { from: start, to: start, length: F64.infinity() }
+  for polygon in polygons {
+    // A path that starts inside a polygon may never cross its edge.
+    if encloses(polygon, start) { return Gap.between(start, start) }
+    (box, sides) = (bounds(polygon), edges(polygon))
+    for i in 1..path.size {
+      segment = Segment { from: path[i - 1], to: path[i] }
+      if box.is_farther(segment, best.length) { continue }
+      for side in sides { best = shorter(best, side.gap_to(segment)) }
+    }
+  }
+
+  best
+}
