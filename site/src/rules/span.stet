@@ -1,0 +1,106 @@
+// What's measured in the field, the figures that the utility gives, and the wires that follow.
+import json { Json }
+import ./geometry { Point }
+import ./meters { Meters, exact }
+import ./wire { Wire }
+
+pub type SpanLength = Meters where 10 <= it <= 300, "must be from 10 to 300 m"
+pub type WireHeight = Meters where 1 <= it <= 60, "must be from 1 to 60 m"
+pub type Along = Meters where -100 <= it <= 400, "must be from -100 to 400 m"
+pub type Slope = Int where -40 <= it <= 40, "must be from -40 to 40%"
+pub type Celsius = Int where -60 <= it <= 250, "must be from -60 to 250 °C"
+pub type ExtraSag = Meters where 0 <= it <= 5, "must be from 0 to 5 m"
+pub type Limit = Meters where 0.1 <= it <= 15, "must be from 0.1 to 15 m"
+
+// In millionths of the wire's length for each degree Celsius.
+pub type Expansion = Decimal(1) where 1 <= it <= 50, "must be from 1 to 50"
+
+// Distances are level, from pole A. Each height is above the ground right below it, and the slope
+// is the ground's rise toward pole B, in percent.
+pub data Span is Json {
+  length: SpanLength,
+  slope: Slope,
+  height_a: WireHeight,
+  height_b: WireHeight,
+  measured_along: Along,
+  measured_height: WireHeight,
+  measured_celsius: Celsius,
+}
+
+// Extra sag is for what the temperature doesn't explain, such as ice or creep.
+pub data Condition is Json { name: Text, celsius: Celsius, extra_sag: ExtraSag = 0 }
+
+pub data Figures is Json { expansion: Expansion, limit: Limit, conditions: List<Condition> }
+
+// Why no hanging wire goes through the measured point.
+pub type Misfit = off_the_span | above_the_ends | too_slack
+
+// The wire in one condition.
+pub data Hanging { condition: Condition, wire: Wire, path: List<Point> } where path.size >= 2
+
+// Turns a distance from pole A and a height above the ground into a point of the side view.
+pub fn Span.point_at(self, along: F64, height: F64) -> Point {
+  Point { x: along, y: height + @ground_at(along) }
+}
+
+pub fn Span.ground_at(self, x: F64) -> F64 { x * F64(@slope) / 100.0 }
+
+pub fn Span.height_of(self, point: Point) -> F64 { point.y - @ground_at(point.x) }
+
+pub fn Span.measured_point(self) -> Point {
+  @point_at(exact(@measured_along), exact(@measured_height))
+}
+
+pub fn Span.straight_wire(self) -> Wire {
+  Wire.straight(exact(@height_a), @point_at(exact(@length), exact(@height_b)))
+}
+
+// Right beside a pole every wire is at about the same height, so a point there fixes no curve.
+pub fn Span.pole_margin(self) -> Meters { @length.div(20, :up) }
+
+// Outside the middle half, an error in the measured height grows by over a third at mid-span.
+pub fn Span.is_measured_near_a_pole(self) -> Bool {
+  not (@length <= @measured_along * 4 <= @length * 3)
+}
+
+pub fn Span.fit(self) -> Wire {
+  if not (@pole_margin() <= @measured_along <= @length - @pole_margin()) {
+    fail Misfit.off_the_span
+  }
+
+  (straight, point) = (@straight_wire(), @measured_point())
+  if point.y > straight.height_at(point.x) + 1e-6 { fail Misfit.above_the_ends }
+  wire = straight.through(point)
+  if wire.sag() > exact(@length) / 4.0 { fail Misfit.too_slack }
+  wire
+}
+
+// The wire as it was measured comes first, since that's an entered condition too.
+pub fn Span.hangings(self, figures: Figures) -> List<Hanging> {
+  claim if succeeds { result.size == figures.conditions.size + 1 }
+  claim if succeeds {
+    every i, condition in figures.conditions { result[i + 1].condition == condition }
+  }
+
+  fitted = @fit()
+  as_measured = Condition { name: "As measured", celsius: @measured_celsius }
+  per_degree = F64(figures.expansion.units) * 1e-7
+  ([as_measured] + figures.conditions).map(condition => {
+    warming = F64(condition.celsius - @measured_celsius)
+    wire = fitted.stretched(1.0 + per_degree * warming).lowered(exact(condition.extra_sag))
+    Hanging { condition, wire, path: wire.path() }
+  })
+}
+
+// The position of the wire that hangs lowest. It's lowest all the way along.
+pub fn lowest(hangings: [Hanging]) -> Size {
+  require not hangings.is_empty()
+  claim result < hangings.size
+
+  var found = 0
+  for i, hanging in hangings {
+    if hanging.wire.curvature > hangings[found].wire.curvature { found = i }
+  }
+
+  found
+}

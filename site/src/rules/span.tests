@@ -1,0 +1,59 @@
+const level = Span {
+  length: 60,
+  slope: 0,
+  height_a: 12,
+  height_b: 12,
+  measured_along: 30,
+  measured_height: 11,
+  measured_celsius: 10,
+}
+
+fn figures(conditions: List<Condition>) -> Figures {
+  Figures { expansion: 20, limit: 3, conditions }
+}
+
+test "each condition is worked out from the measured temperature" {
+  hangings = level.hangings(figures([
+    Condition { name: "Hot", celsius: 70 },
+    Condition { name: "Iced", celsius: 10, extra_sag: 0.9 },
+    Condition { name: "Cold", celsius: -10 },
+  ]))
+
+  // By the shallow-curve formula, sag² is 1 + 0.027 for each degree over 10.
+  expect hangings.map(it => it.wire.sag().to_fixed(2)) == ["1.00", "1.62", "1.90", "0.68"]
+  expect hangings[lowest(hangings)].condition.name == "Iced"
+}
+
+test "with no conditions entered, there's still the measured wire" {
+  expect level.hangings(figures([])).map(it => it.condition.name) == ["As measured"]
+}
+
+test "heights are above the ground where they're taken" {
+  wire = Span { ..level, slope: 10, measured_along: 20 }.fit()
+  expect wire.height_at(20.0).is_near(13.0, 1e-6) and wire.height_at(60.0).is_near(18.0, 1e-6)
+}
+
+test "a point that no hanging wire goes through is refused" {
+  expect Span { ..level, measured_height: 12.01 }.fit() fails Misfit.above_the_ends
+  expect Span { ..level, measured_along: 2.99 }.fit() fails Misfit.off_the_span
+  expect Span { ..level, length: 25 }.fit() fails Misfit.off_the_span
+  expect Span { ..level, measured_along: 3, measured_height: 1 }.fit() fails Misfit.too_slack
+  expect Span { ..level, measured_height: 12 }.fit().sag() < 1e-6
+}
+
+test "a point outside the middle half is near a pole" {
+  alongs: List<Along> = [14.99, 15, 45, 45.01]
+  expect alongs.map(along => Span { ..level, measured_along: along }.is_measured_near_a_pole())
+    == [true, false, false, true]
+}
+
+test "any span is refused, or hangs from both ends in every condition" (
+  span: Span,
+  given: Figures,
+) {
+  for hanging in span.hangings(given) catch _ { return } {
+    expect hanging.path[0].y.is_near(exact(span.height_a), 1e-6)
+    end = hanging.path[hanging.path.size - 1]
+    expect span.height_of(end).is_near(exact(span.height_b), 1e-6)
+  }
+}
