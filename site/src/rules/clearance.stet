@@ -1,0 +1,72 @@
+// How near a tree is to the wire, and when it first comes too near.
+import ./meters { Meters }
+import ./span { Hanging, Limit, Span }
+import ./tree { Crown, Tree, Year }
+
+// The last year that's forecast. Year 0 is the survey's.
+pub const horizon = 50
+
+// The span, with its wire in every entered condition, and the utility's limit.
+pub data Corridor { span: Span, hangings: List<Hanging>, limit: Limit } where hangings.size >= 1
+
+// A clearance, and the position of the condition that gave it.
+pub data Reading { clearance: Meters, worst: Size }
+
+// `last` is the reading in the year that the tree intrudes, or at the horizon if it never does.
+pub data Forecast { today: Reading, first_year: Year?, last: Reading }
+
+pub fn distance(crown: Crown, hanging: Hanging) -> Meters {
+  meters.rounded_down(crown.gap_to(hanging.path).length)
+}
+
+// The worst condition is found for each tree. It's usually the one with the most sag, but a limb
+// above the wire is nearest in the one with the least.
+pub fn Corridor.reading(self, crown: Crown) -> Reading {
+  claim every hanging in @hangings { result.clearance <= distance(crown, hanging) }
+  claim result.worst < @hangings.size
+  claim result.clearance == distance(crown, @hangings[result.worst])
+
+  var reading = Reading { clearance: distance(crown, @hangings[0]), worst: 0 }
+  for i in 1..@hangings.size {
+    clearance = distance(crown, @hangings[i])
+    if clearance < reading.clearance { reading = Reading { clearance, worst: i } }
+  }
+
+  reading
+}
+
+pub fn Corridor.reading_in(self, tree: Tree, year: Year) -> Reading {
+  @reading(tree.crown_in(@span, year))
+}
+
+// A tree that's exactly at the limit isn't inside it.
+pub fn Corridor.is_inside(self, reading: Reading) -> Bool { reading.clearance < @limit }
+
+// What it means to intrude, without reference to how the worst condition is found.
+pub spec fn intrudes(corridor: Corridor, tree: Tree, year: Year) -> Bool {
+  any hanging in corridor.hangings {
+    distance(tree.crown_in(corridor.span, year), hanging) < corridor.limit
+  }
+}
+
+pub spec fn is_first_year(corridor: Corridor, tree: Tree, first: Year?) -> Bool {
+  match first {
+    some(year) => intrudes(corridor, tree, year)
+      and every earlier in 0..year { not intrudes(corridor, tree, earlier) }
+    none => every year in 0..=horizon { not intrudes(corridor, tree, year) }
+  }
+}
+
+pub fn Corridor.forecast(self, tree: Tree) -> Forecast {
+  claim is_first_year(self, tree, result.first_year)
+  claim result.today == @reading_in(tree, 0)
+  claim result.last == @reading_in(tree, result.first_year else horizon)
+
+  today = @reading_in(tree, 0)
+  for year in 0..=horizon {
+    reading = @reading_in(tree, year)
+    if @is_inside(reading) { return Forecast { today, first_year: year, last: reading } }
+  }
+
+  Forecast { today, first_year: none, last: @reading_in(tree, horizon) }
+}

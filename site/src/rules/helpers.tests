@@ -1,0 +1,42 @@
+// A span and trees that are simple enough to work out by hand.
+import ./clearance { Corridor }
+import ./span { Along, Condition, Figures, Span }
+import ./tree { Corner, CrownHeight, Growth, Rate, Tree }
+
+// The middle of this wire is 11 m up as measured, 10 m when it's iced, and 11.32 m when it's cold.
+pub const level_span = Span {
+  length: 60,
+  slope: 0,
+  height_a: 12,
+  height_b: 12,
+  measured_along: 30,
+  measured_height: 11,
+  measured_celsius: 10,
+}
+
+pub const figures = Figures {
+  expansion: 20,
+  limit: 3,
+  conditions: [
+    Condition { name: "Iced", celsius: 10, extra_sag: 1 },
+    Condition { name: "Cold", celsius: -10 },
+  ],
+}
+
+pub fn corridor_of(span: Span) -> Corridor {
+  Corridor { span, hangings: span.hangings(figures), limit: figures.limit }
+}
+
+pub fn box(left: Along, right: Along, base: CrownHeight, top: CrownHeight) -> List<Corner> {
+  [
+    Corner { along: left, height: base },
+    Corner { along: right, height: base },
+    Corner { along: right, height: top },
+    Corner { along: left, height: top },
+  ]
+}
+
+// A flat-topped tree under the middle of the span.
+pub fn hedge(id: Int, top: CrownHeight, up: Rate) -> Tree {
+  Tree { id, name: "Hedge {id}", outline: box(28, 32, 1, top), growth: Growth { up, out: 0 } }
+}

@@ -1,0 +1,63 @@
+// A tree is the outline of its crown, and how fast that grows.
+import json { Json }
+import ./geometry { Point }
+import ./meters { Meters, exact }
+import ./span { Along, Span }
+
+pub const most_corners = 48
+
+pub type CrownHeight = Meters where 0 <= it <= 80, "must be from 0 to 80 m"
+pub type Rate = Meters where 0 <= it <= 5, "must be from 0 to 5 m a year"
+pub type Year = Int where 0 <= it <= 50
+
+pub data Corner is Json { along: Along, height: CrownHeight }
+pub type Outline = List<Corner> where 3 <= it.size <= most_corners, "must have 3 to 48 corners"
+
+// Each year, every part of the crown puts out shoots that reach `up` straight up, and `out` in any
+// direction.
+pub data Growth is Json { up: Rate, out: Rate }
+
+pub data Tree is Json { key id: Int, name: Text, outline: Outline, growth: Growth }
+
+// A crown is all that lies within `padding` of any of the pieces.
+pub data Crown { pieces: List<List<Point>>, padding: F64 }
+
+pub fn Growth.padding_after(self, years: Year) -> F64 { exact(@out) * F64(years) }
+
+// The padding raises the top too, so this is only the rest of the upward growth.
+pub fn Growth.lift_after(self, years: Year) -> F64 {
+  max(exact(@up) - exact(@out), 0.0) * F64(years)
+}
+
+// The polygon comes first, and then the strip that each of its edges sweeps as it rises. Each strip
+// is wound the same way, so that they can be filled as one shape.
+pub fn Growth.grow(self, polygon: [Point], years: Year) -> Crown {
+  lift = @lift_after(years)
+  var pieces: List<List<Point>> = [polygon]
+  for edge in geometry.edges(polygon) {
+    (left, right) = if edge.from.x < edge.to.x {
+      (edge.from, edge.to)
+    } else {
+      (edge.to, edge.from)
+    }
+
+    pieces.push([left, right, right.raised(lift), left.raised(lift)])
+  }
+
+  Crown { pieces, padding: @padding_after(years) }
+}
+
+pub fn Tree.polygon(self, span: Span) -> List<Point> {
+  @outline.map(corner => span.point_at(exact(corner.along), exact(corner.height)))
+}
+
+pub fn Tree.crown_in(self, span: Span, year: Year) -> Crown { @growth.grow(@polygon(span), year) }
+
+// The shortest way from the crown's surface to a wire's path.
+pub fn Crown.gap_to(self, path: [Point]) -> geometry.Gap {
+  require path.size >= 2
+
+  inner = geometry.shortest_gap(@pieces, path)
+  if inner.length <= @padding { return geometry.Gap.between(inner.to, inner.to) }
+  geometry.Gap.between(inner.from.toward(inner.to, @padding / inner.length), inner.to)
+}
