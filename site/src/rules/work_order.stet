@@ -1,0 +1,71 @@
+// The work list: what's to be done about each tree, most urgent first.
+import ./clearance { Corridor, Forecast, intrudes, is_first_year }
+import ./meters { Meters }
+import ./tree { Tree }
+
+// How many years away the next visit is.
+pub type Visit = Int where 1 <= it <= 10, "must be from 1 to 10 years"
+
+pub table Action | label: Str {
+  refer          | "Refer to utility"
+  trim           | "Trim now"
+  leave          | "Can wait"
+}
+
+pub data Job { tree: Tree, forecast: Forecast, action: Action }
+
+// A tree that's inside in the year of the visit got there before the crew came back.
+fn action_for(forecast: Forecast, visit: Visit) -> Action {
+  match forecast.first_year {
+    some(0) => :refer
+    some(year) if year <= visit => :trim
+    else => :leave
+  }
+}
+
+// Sooner comes first, and within a year, the tree that's then nearer the wire.
+fn urgency(job: Job) -> (Int, Meters) {
+  (job.forecast.first_year else clearance.horizon + 1, job.forecast.last.clearance)
+}
+
+spec fn is_sound(job: Job, corridor: Corridor, visit: Visit) -> Bool {
+  is_first_year(corridor, job.tree, job.forecast.first_year)
+    and (job.action == :refer) == intrudes(corridor, job.tree, 0)
+    and (job.action == :leave) == every year in 0..=visit { not intrudes(corridor, job.tree, year) }
+}
+
+spec fn may_precede(a: Forecast, b: Forecast) -> Bool {
+  if a.first_year == b.first_year { return a.last.clearance <= b.last.clearance }
+  sooner = a.first_year else return false
+  later = b.first_year else return true
+  sooner < later
+}
+
+fn job_for(tree: Tree, corridor: Corridor, visit: Visit) -> Job {
+  claim result.tree == tree and is_sound(result, corridor, visit)
+  claim result.forecast == corridor.forecast(tree)
+
+  forecast = corridor.forecast(tree)
+  Job { tree, forecast, action: action_for(forecast, visit) }
+}
+
+pub fn jobs(trees: [Tree], corridor: Corridor, visit: Visit) -> List<Job> {
+  // Each tree appears once, with its first year and the action that follows from it.
+  claim is_permutation(result.map(job => job.tree), trees)
+  claim every job in result { is_sound(job, corridor, visit) }
+  claim every job in result { job.forecast == corridor.forecast(job.tree) }
+  claim every i in 1..result.size { may_precede(result[i - 1].forecast, result[i].forecast) }
+
+  // The harms: a crew is never sent to a tree that's too near the wire in any condition, and a
+  // referral is never buried below other work.
+  claim every job in result {
+    every hanging in corridor.hangings {
+      job.action == :refer
+        or clearance.distance(job.tree.crown_in(corridor.span, 0), hanging) >= corridor.limit
+    }
+  }
+
+  claim every i in 1..result.size { result[i].action != :refer or result[i - 1].action == :refer }
+
+  trees.map(tree => job_for(tree, corridor, visit)).sorted_by(urgency)
+}

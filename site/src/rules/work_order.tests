@@ -1,0 +1,31 @@
+import ./helpers { corridor_of, hedge, level_span }
+
+fn summary(trees: [Tree], visit: Visit) -> List<(Int, Int?, Action)> {
+  jobs(trees, corridor_of(level_span), visit)
+    .map(it => (it.tree.id, it.forecast.first_year, it.action))
+}
+
+// The lowest wire is 10 m up, so a hedge intrudes once it's over 7 m.
+test "the work is ordered by year, with referrals first" {
+  trees = [
+    hedge(1, 3, 0), hedge(2, 5, 0.45), hedge(3, 7.5, 0), hedge(4, 6, 0.3), hedge(5, 6.9, 0.2),
+  ]
+  expect summary(trees, 4)
+    == [(3, 0, :refer), (5, 1, :trim), (4, 4, :trim), (2, 5, :leave), (1, none, :leave)]
+}
+
+test "within a year, the tree that will be deeper inside comes first" {
+  // The slow one is nearer today, but the fast one overtakes it.
+  (slow, fast) = (hedge(1, 6.81, 0.1), hedge(2, 6, 0.9))
+  expect summary([slow, fast], 3) == [(2, 2, :trim), (1, 2, :trim)]
+}
+
+test "a tree that's inside is referred, however slowly it grows and whenever the visit is" {
+  expect summary([hedge(1, 7.01, 0)], each(1, 10)) == [(1, 0, :refer)]
+  expect summary([hedge(1, 20, 0)], each(1, 10)) == [(1, 0, :refer)]
+}
+
+test "identical trees are each listed, and no trees make no work" {
+  expect summary([hedge(1, 6, 1), hedge(2, 6, 1)], 2) == [(1, 2, :trim), (2, 2, :trim)]
+  expect summary([], 2).is_empty()
+}
