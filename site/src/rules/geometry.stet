@@ -113,3 +113,9 @@ pub fn shortest_gap(polygons: [List<Point>], path: [Point]) -> Gap {
 
   best
 }
+
+pub fn area(polygon: [Point]) -> F64 {
+  var twice = 0.0
+  for edge in edges(polygon) { twice += edge.from.x * edge.to.y - edge.to.x * edge.from.y }
+  twice.abs() / 2.0
+}

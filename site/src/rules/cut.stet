@@ -1,0 +1,93 @@
+// Where to cut a tree so that it stays clear until the next visit.
+import ./clearance { Corridor }
+import ./geometry { Point }
+import ./meters { Meters, exact }
+import ./span
+import ./tree { Growth, Tree }
+import ./work_order { Visit }
+
+// The cut has a few millimeters to spare, which covers following its curve in straight steps.
+const spare = 0.005
+const step = 0.25
+
+// A curve that stays `reach` from the lowest wire, and is then moved down by `drop`.
+type CutLine { path: List<Point>, reach: F64, drop: F64 }
+
+// `line` runs the width of the crown, and `kept` is the part of the crown under it, which is empty
+// if there's none. `lowest` is the line's least height above the ground, `depth` is the most that
+// stands above it, and `percent` is the share of the outline's area that comes off.
+pub data Cut { line: List<Point>, kept: List<Point>, lowest: Meters, depth: Meters, percent: Int }
+
+// This undoes the growth that's to come, so what's on the line just reaches the limit at the visit.
+fn CutLine.new(corridor: Corridor, growth: Growth, visit: Visit) -> CutLine {
+  CutLine {
+    path: corridor.hangings[span.lowest(corridor.hangings)].path,
+    reach: exact(corridor.limit) + growth.padding_after(visit),
+    drop: growth.lift_after(visit) + spare,
+  }
+}
+
+// A hanging wire lies above the line through any one of its pieces. So a point that's far enough
+// below one of those lines is far enough from the whole wire, and from every wire above it.
+fn CutLine.height_at(self, x: F64) -> F64 {
+  var highest = -F64.infinity()
+  for i in 1..@path.size {
+    (from, to) = (@path[i - 1], @path[i])
+    slope = (to.y - from.y) / (to.x - from.x)
+    highest = max(highest, from.y + slope * (x - from.x) - @reach * (1.0 + slope * slope).sqrt())
+  }
+
+  highest - @drop
+}
+
+fn CutLine.excess(self, point: Point) -> F64 { point.y - @height_at(point.x) }
+
+// Points a short step apart, which include the first but not the last.
+fn steps(from: Point, to: Point) -> List<Point> {
+  count = ((to.x - from.x).abs() / step).ceil().to_int_clamped(1, 10_000)
+  List.filled_by(count, i => from.toward(to, F64(i) / F64(count)))
+}
+
+fn with_short_edges(polygon: [Point]) -> List<Point> {
+  geometry.edges(polygon).flat_map(edge => steps(edge.from, edge.to))
+}
+
+fn CutLine.part_below(self, polygon: [Point]) -> List<Point> {
+  var kept = List<Point>()
+  for edge in geometry.edges(polygon) {
+    (start, end) = (@excess(edge.from), @excess(edge.to))
+    if start <= 0.0 { kept.push(edge.from) }
+    if (start <= 0.0) != (end <= 0.0) {
+      kept.push(edge.from.toward(edge.to, start / (start - end)))
+    }
+  }
+
+  // That leaves a straight edge across each cut, which has to be bent down to the curve.
+  with_short_edges(kept).map(point => point.raised(-max(@excess(point), 0.0)))
+}
+
+pub fn for_tree(tree: Tree, corridor: Corridor, visit: Visit) -> Cut {
+  cut_line = CutLine(corridor, tree.growth, visit)
+  polygon = with_short_edges(tree.polygon(corridor.span))
+  box = geometry.bounds(polygon)
+  (left, right) = (Point { x: box.left, y: 0.0 }, Point { x: box.right, y: 0.0 })
+  line = (steps(left, right) + [right]).map(point => point.raised(cut_line.height_at(point.x)))
+  kept = cut_line.part_below(polygon)
+
+  var lowest = F64.infinity(), depth = 0.0
+  for point in line { lowest = min(lowest, corridor.span.height_of(point)) }
+  for point in polygon { depth = max(depth, cut_line.excess(point)) }
+
+  Cut {
+    line,
+    kept,
+    lowest: meters.rounded_down(max(lowest, 0.0)),
+    depth: meters.rounded_up(depth),
+    percent: percent_lost(geometry.area(polygon), geometry.area(kept)),
+  }
+}
+
+fn percent_lost(before: F64, after: F64) -> Int {
+  if before == 0.0 { return 0 }
+  (100.0 * (1.0 - after / before)).round().to_int_clamped(0, 100)
+}
