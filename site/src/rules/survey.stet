@@ -1,0 +1,68 @@
+// All that a planner enters about one span. This is what's saved.
+import json { Json }
+import ./clearance { Corridor }
+import ./span { Figures, Span }
+import ./tree { Growth, Outline, Tree }
+import ./work_order { Visit }
+
+pub type CalendarYear = Int where 1990 <= it <= 2200, "must be a year such as 2027"
+
+pub type Survey {
+  pub name: Text,
+  pub year: CalendarYear,
+  pub span: Span,
+  pub figures: Figures,
+  pub visit: Visit,
+  pub readonly trees: List<Tree>,
+}
+  // A crew knows a tree by its number, so no two have the same one.
+  // allow(slow-guard): One span has tens of trees at most.
+  claim every i in 0..@trees.size {
+    every j in 0..i { @trees[i].id != @trees[j].id }
+  }
+
+pub Survey is Json
+
+pub fn Survey.new(
+  name: Str,
+  year: CalendarYear,
+  span: Span,
+  figures: Figures,
+  visit: Visit,
+) -> Survey {
+  Survey { name, year, span, figures, visit, trees: [] }
+}
+
+pub fn Survey.corridor(self) -> Corridor {
+  claim if succeeds { result.span == @span and result.limit == @figures.limit }
+  claim if succeeds {
+    every i, condition in @figures.conditions {
+      i + 1 < result.hangings.size and result.hangings[i + 1].condition == condition
+    }
+  }
+
+  Corridor { span: @span, hangings: @span.hangings(@figures), limit: @figures.limit }
+}
+
+pub fn Survey.tree(self, id: Int) -> Tree? { @trees.first_where(tree => tree.id == id) }
+
+// Returns the new tree's number.
+pub fn Survey.add_tree(edit self, name: Str, outline: Outline, growth: Growth) -> Int {
+  claim @trees == old @trees + [Tree { id: result, name, outline, growth }]
+
+  var id = @trees.size + 1
+  while @trees.any(tree => tree.id == id) { id += 1 }
+  @trees.push(Tree { id, name, outline, growth })
+  id
+}
+
+// Replaces the tree that has the same number, if it's still there.
+pub fn Survey.update_tree(edit self, tree: Tree) {
+  position = @trees.find_where(other => other.id == tree.id) else return
+  @trees[position] = tree
+}
+
+pub fn Survey.remove_tree(edit self, id: Int) {
+  position = @trees.find_where(tree => tree.id == id) else return
+  _ = @trees.remove(position)
+}
