@@ -1,0 +1,37 @@
+// Opening the page on a survey that's simple enough to work out by hand, and reading its picture.
+import json
+import test_tabs { BrowserTab, css, open_tab }
+import ./rules/geometry { Point }
+import ./rules/helpers { figures, hedge, level_span }
+import ./rules/survey { Survey }
+import ./rules/tree { Tree }
+
+// The lowest wire is 10 m up, the limit is 3 m, and the next visit is in 4 years.
+pub fn survey_of(trees: [Tree]) -> Survey {
+  var survey = Survey("Test span", 2030, level_span, figures, 4)
+  for tree in trees { _ = survey.add_tree(tree.name, tree.outline, tree.growth) }
+  survey
+}
+
+pub fn open_survey(survey: Survey) -> BrowserTab {
+  tab = open_tab("/")
+  tab.store(:local, "survey", json.encode(survey))
+  tab.reload()
+  tab
+}
+
+// One tree, from 28 to 32 m along, that's 6 m high and grows 0.5 m a year.
+pub fn open_hedge() -> BrowserTab { open_survey(survey_of([hedge(1, 6, 0.5)])) }
+
+fn number(text: Str) -> F64 { text.to_float() else panic("{text} isn't a number") }
+
+// The points of a path in the picture, in meters.
+pub fn drawn(tab: BrowserTab, selector: Str) -> List<Point> {
+  path = tab.attribute(css(selector), "d") else panic("{selector} isn't a path")
+  pairs =
+    path.replace("M", "L").replace("Z", "").split('L').list().filter(pair => not pair.is_empty())
+  pairs.map(pair => {
+    (x, y) = pair.cut(' ')
+    Point { x: number(x), y: -number(y else panic("a point has two numbers")) }
+  })
+}

@@ -1,0 +1,47 @@
+// Which part of the side view the picture shows. It's to scale, so a meter is as long up as across.
+// The picture's units are meters too, but its y is negated, since SVG's goes downward.
+import ../rules/geometry { Point }
+import ../rules/meters { exact }
+import ../rules/survey { Survey }
+
+// The room that's kept under the ground for labels, in pixels.
+const label_strip = 58.0
+
+// `pixel` is the length of one pixel in meters.
+pub data Frame { left: F64, bottom: F64, width: F64, height: F64, pixel: F64 }
+
+pub fn Frame.around(survey: Survey, pixels_wide: F64) -> Frame {
+  span = survey.span
+  ends = span.straight_wire()
+  var landmarks = [ends.left, ends.right, span.point_at(0.0, 0.0), span.point_at(ends.right.x, 0.0)]
+    + survey.trees.flat_map(tree => tree.polygon(span))
+  box = geometry.bounds(landmarks)
+
+  pixels_high = (pixels_wide * 0.33).clamp(240.0, 460.0).round()
+  ground = min(span.ground_at(box.left), span.ground_at(box.right))
+  to_fit_across = (box.right - box.left) * 1.16 / pixels_wide
+  to_fit_up = (box.top + exact(survey.figures.limit) + 0.5 - ground) / (pixels_high - label_strip)
+  pixel = max(to_fit_across, to_fit_up)
+
+  Frame {
+    left: (box.left + box.right - pixels_wide * pixel) / 2.0,
+    bottom: ground - label_strip * pixel,
+    width: pixels_wide * pixel,
+    height: pixels_high * pixel,
+    pixel,
+  }
+}
+
+pub fn Frame.right(self) -> F64 { @left + @width }
+
+pub fn Frame.top(self) -> F64 { @bottom + @height }
+
+// The point that's these shares of the way across and down the picture.
+pub fn Frame.point_at(self, across: F64, down: F64) -> Point {
+  Point { x: @left + across * @width, y: @top() - down * @height }
+}
+
+// A round number of meters between grid lines, which leaves them at least this many pixels apart.
+pub fn Frame.grid_step(self, pixels: F64) -> Int {
+  [1, 2, 5, 10, 20, 50].first_where(step => F64(step) >= pixels * @pixel) else 100
+}

@@ -1,0 +1,13 @@
+svg {
+  --ease: 0.6s ease-in-out;
+  display: block;
+  width: 100%;
+  background: linear-gradient(light-dark(#bcdcf2, #101c30), light-dark(#f4f8f6, #24364a) 85%);
+  user-select: none;
+}
+
+.zone { stroke: var(--refer); opacity: 0.13 }
+
+@media (prefers-reduced-motion) {
+  svg { --ease: 0s }
+}
