@@ -12,7 +12,7 @@
   --picture-ink: light-dark(#1f2a33, #e8eef2);
 }
 
-body { background: var(--sidebar) }
+html, body { background: var(--sidebar) }
 
 /* state/screen.stet knows this width and padding. */
 .page { max-width: 1440px; margin-inline: auto; padding: 0 16px 32px }
@@ -23,3 +23,22 @@ body { background: var(--sidebar) }
   border-radius: 12px;
   background: var(--card);
 }
+
+main { display: grid; grid-template-columns: minmax(0, 1fr); gap: 14px; align-items: start }
+
+/* Each action has one color, in the picture, the list and the panels. */
+.refer { --tone: var(--refer) }
+.trim { --tone: var(--trim) }
+.leave { --tone: var(--leave) }
+
+.verdict {
+  padding: 3px 10px;
+  border-radius: 99px;
+  background: color-mix(in srgb, var(--tone) 11%, transparent);
+  color: var(--tone);
+  font-size: 0.87rem;
+  font-weight: 600;
+  white-space: nowrap;
+}
+
+.verdict.refer { background: var(--tone); color: var(--card) }

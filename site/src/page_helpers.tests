@@ -35,3 +35,5 @@ pub fn drawn(tab: BrowserTab, selector: Str) -> List<Point> {
     Point { x: number(x), y: -number(y else panic("a point has two numbers")) }
   })
 }
+
+pub fn work_list(tab: BrowserTab) -> List<Text> { tab.texts(css(".work tbody tr:has(.row-link)")) }

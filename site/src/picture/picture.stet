@@ -4,6 +4,7 @@ import ../state/document
 import ../state/screen
 import ./frame { Frame }
 import ./landscape { Backdrop, Ground }
+import ./marks { CutLine, Offcut, OffcutPattern, Tag }
 import ./trees { LeafPattern, TreeFigure }
 import ./wires { Wires, Zone }
 
@@ -18,11 +19,15 @@ pub view Picture() {
     role="group"
     aria-label="The wire and the trees, to scale"
   >
-    <defs><LeafPattern/></defs>
+    <defs><LeafPattern/><OffcutPattern/></defs>
     <Backdrop span={@survey.span} frame={@frame} pixel={@pixel}/>
     if document.corridor is some(corridor) { <Zone class="zone" corridor={corridor}/> }
     for tree in @survey.trees {
       <TreeFigure tree={tree} span={@survey.span} crown={tree.crown_in(@survey.span, 0)}/>
+    }
+    for finding in document.findings {
+      <Offcut finding={finding} span={@survey.span}/>
+      <CutLine finding={finding} pixel={@pixel}/>
     }
     <Ground span={@survey.span} frame={@frame} pixel={@pixel}/>
     if document.corridor is some(corridor) {
@@ -31,6 +36,9 @@ pub view Picture() {
         shown={corridor.hangings[span.lowest(corridor.hangings)]}
         pixel={@pixel}
       />
+    }
+    for finding in document.findings {
+      <Tag finding={finding} span={@survey.span} pixel={@pixel} is_brief={@pixel > 0.11}/>
     }
   </svg>
 }

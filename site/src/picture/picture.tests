@@ -1,6 +1,7 @@
 import test_tabs { css }
-import ../page_helpers { drawn, open_hedge }
+import ../page_helpers { drawn, open_hedge, open_survey, survey_of }
 import ../rules/geometry { Bounds, Point }
+import ../rules/helpers { hedge }
 
 with test_tabs
 
@@ -13,4 +14,12 @@ test "the picture has the measured wire, the lowest wire, the limit and the crow
   expect tab.count(css(".zone path")) == 3
   expect geometry.bounds(drawn(tab, ".crown"))
     == Bounds { left: 28.0, right: 32.0, bottom: 1.0, top: 6.0 }
+}
+
+test "every tree has a cut line for its own growth, and only those that are due have an offcut" {
+  tab = open_survey(survey_of([hedge(1, 4, 0.25), hedge(2, 6, 0.5), hedge(3, 8, 0)]))
+  heights = [1, 2, 3].map(id => geometry.bounds(drawn(tab, ".cut[data-tree='{id}'] .line")).bottom)
+  expect heights.map(height => height.to_fixed(1)) == ["6.0", "5.0", "7.0"]
+  expect [1, 2, 3].map(id => tab.count(css(".offcut[data-tree='{id}']"))) == [0, 1, 1]
+  expect tab.texts(css(".tag .year")) == ["Refer now", "Year 3", "Year 13"]
 }

@@ -2,12 +2,15 @@
 import locale
 import storage
 import ../rules/clearance { Corridor }
+import ../rules/cut { Cut }
 import ../rules/example
 import ../rules/span { Misfit }
 import ../rules/survey { CalendarYear, Survey }
 import ../rules/work_order { Job }
 
 type Fit = fitted(Corridor) | misfit(Misfit)
+
+pub data Finding { key id: Int, job: Job, cut: Cut }
 
 var first_survey = example.surveyed_in(this_year())
 live store = storage.slot("survey", @first_survey)
@@ -23,6 +26,15 @@ pub live jobs: List<Job> = match @fit {
   :fitted(found) => work_order.jobs(@current.trees, found, @current.visit)
   :misfit(_) => []
 }
+
+pub live findings: List<Finding> = match @fit {
+  :fitted(found) => @jobs.map(job => {
+    Finding { id: job.tree.id, job, cut: cut.for_tree(job.tree, found, @current.visit) }
+  })
+  :misfit(_) => []
+}
+
+pub fn finding_for(id: Int) -> Finding? { @findings.first_where(finding => finding.id == id) }
 
 fn fit_of(survey: Survey) -> Fit {
   :fitted(survey.corridor() catch why { return :misfit(why) })

@@ -1,0 +1,8 @@
+header { display: flex; flex-wrap: wrap; gap: 8px 16px; justify-content: space-between; margin-bottom: 12px }
+h2 { font-size: 1.1rem }
+hgroup, hgroup p, .tallies { margin: 0 }
+.tallies { display: flex; flex-wrap: wrap; gap: 6px; align-items: start }
+.cell { display: grid; line-height: 1.3 }
+.cell b { font-weight: 600; font-variant-numeric: tabular-nums }
+.cell small { color: var(--muted-foreground) }
+.row-link { font-weight: 600; text-align: start }

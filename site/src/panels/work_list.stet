@@ -1,0 +1,103 @@
+// The work list. Its order is the finding, so its columns can't be sorted.
+import fields
+import extra/data_table
+import ../rules/clearance { Corridor }
+import ../rules/wording
+import ../rules/work_order { Action }
+import ../state/document { Finding }
+import ../state/viewing
+
+// Each `note` is the small print under the cell before it.
+data Row {
+  id: Int,
+  tree: Text,
+  action: Action,
+  year: Text,
+  year_note: Text,
+  clearance: Text,
+  clearance_note: Text,
+  cut: Text,
+  cut_note: Text,
+}
+
+Row is fields.Fields
+
+fn row_for(finding: Finding, corridor: Corridor, survey_year: Int) -> Row {
+  forecast = finding.job.forecast
+  (cut, cut_note) = wording.instruction(finding.job.action, finding.cut)
+  Row {
+    id: finding.id,
+    tree: wording.title(finding.job.tree),
+    action: finding.job.action,
+    year: wording.first_year(forecast),
+    year_note: forecast.first_year.map(year => "{survey_year + year}") else "",
+    clearance: "{forecast.today.clearance} m",
+    clearance_note: corridor.hangings[forecast.today.worst].condition.name,
+    cut,
+    cut_note,
+  }
+}
+
+pub view WorkList() {
+  live survey = document.current
+
+  <section class="card work" aria-labelledby="work-title">
+    <header>
+      <hgroup>
+        <h2 id="work-title">"Work, most urgent first"</h2>
+        <p>
+          "Keeping {@survey.figures.limit} m from the wire until the visit in {@survey.year + @survey.visit}"
+        </p>
+      </hgroup>
+      if not document.jobs.is_empty() {
+        <p class="tallies">
+          for action in Action.all {
+            <span class="verdict {action.name}">{wording.tally(document.jobs, action)}</span>
+          }
+        </p>
+      }
+    </header>
+    if document.corridor is some(corridor) {
+      <Jobs rows={document.findings.map(finding => row_for(finding, corridor, @survey.year))}/>
+    } else {
+      <p class="empty">"No tree can be called clear until a wire fits the measurements."</p>
+    }
+  </section>
+}
+
+view Jobs(rows: List<Row>) {
+  live columns = [
+    data_table.column("tree", "Tree", sortable: false),
+    data_table.column("action", "Action", sortable: false),
+    data_table.column("year", "Intrudes", sortable: false),
+    data_table.column("clearance", "Clearance now", sortable: false),
+    data_table.column("cut", "Cut", sortable: false),
+  ]
+  live table = data_table.table(rows, row => "{row.id}", @columns, is_paged: false)
+
+  <data_table.Table
+    table={@table}
+    label="Work list"
+    empty="There are no trees yet. Add or outline one in the picture."
+  >
+    view cell(row, field) {
+      match field {
+        "tree" => <button
+          class="link row-link"
+          aria-current={viewing.is_selected(row.id)}
+          on.click={viewing.select(row.id)}
+        >
+          {row.tree}
+        </button>
+        "action" => <span class="verdict {row.action.name}">{row.action.label}</span>
+        "year" => <Cell text={row.year} note={row.year_note}/>
+        "clearance" => <Cell text={row.clearance} note={row.clearance_note}/>
+        else => <Cell text={row.cut} note={row.cut_note}/>
+      }
+    }
+  </data_table.Table>
+}
+
+view Cell(text: Str, note: Str) {
+  <div class="cell"><b>{text}</b> <small>{note}</small></div>
+}

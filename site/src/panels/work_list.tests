@@ -1,0 +1,45 @@
+import test_tabs { css }
+import ../page_helpers { open_survey, survey_of, work_list }
+import ../rules/helpers { box, hedge }
+import ../rules/tree { Tree }
+
+with test_tabs
+
+test "each tree is listed once, by urgency, with its year, its clearance and its cut" {
+  tab = open_survey(survey_of([
+    hedge(1, 3, 0), hedge(2, 6, 0.5), hedge(3, 7.5, 0.1), hedge(4, 5, 0.3),
+  ]))
+  expect work_list(tab) == [
+    "T3 Hedge 3 Refer to utility Now 2030 2.50 m Iced Keep crews off Line at 6.59 m, for the utility",
+    "T2 Hedge 2 Trim now Year 3 2033 4.00 m Iced Cut to 4.99 m 1.01 m off, 20% of the crown",
+    "T4 Hedge 4 Can wait Year 7 2037 5.00 m Iced No cut Line at 5.79 m",
+    "T1 Hedge 1 Can wait Not in 50 years 7.00 m Iced No cut Line at 6.99 m",
+  ]
+  expect tab.texts(css(".tallies span")) == ["1 to refer", "1 to trim", "2 can wait"]
+  expect tab.is_visible("Keeping 3.00 m from the wire until the visit in 2034")
+}
+
+test "a limb over the wire names the cold condition, and has no crown left to keep" {
+  limb = Tree {
+    ..hedge(1, 5, 0),
+    outline: box(29.9, 30.1, 15, 16),
+    growth: tree.Growth { up: 0.3, out: 0.3 },
+  }
+
+  expect work_list(open_survey(survey_of([limb]))) == [
+    "T1 Hedge 1 Trim now Year 3 2033 3.67 m Cold Consider removal The whole crown is above its line",
+  ]
+}
+
+test "an empty list says what to do" {
+  expect open_survey(survey_of([]))
+    .is_visible("There are no trees yet. Add or outline one in the picture.")
+}
+
+test "with no wire, no tree gets a verdict" {
+  var survey = survey_of([hedge(1, 3, 0)])
+  survey.span.measured_height = 13
+  tab = open_survey(survey)
+  expect tab.is_visible("No tree can be called clear until a wire fits the measurements.")
+  expect tab.count(css(".verdict")) == 0 and tab.count(css(".crown")) == 1
+}

@@ -1,0 +1,43 @@
+// How findings are put into words, so that the picture, the list and the exports agree.
+import ./clearance { Forecast }
+import ./cut { Cut }
+import ./span { Misfit }
+import ./tree { Tree }
+import ./work_order { Action, Job }
+
+pub fn tag(tree: Tree) -> Text { "T{tree.id}" }
+
+pub fn title(tree: Tree) -> Text { "{tag(tree)} {tree.name}".trim() }
+
+pub fn first_year(forecast: Forecast) -> Text {
+  match forecast.first_year {
+    some(0) => "Now"
+    some(year) => "Year {year}"
+    none => "Not in {clearance.horizon} years"
+  }
+}
+
+// What's to be done with the saw, as an order and a remark on it.
+pub fn instruction(action: Action, cut: Cut) -> (Text, Text) {
+  match action {
+    :refer => ("Keep crews off", "Line at {cut.lowest} m, for the utility")
+    :trim if cut.kept.is_empty() => ("Consider removal", "The whole crown is above its line")
+    :trim => ("Cut to {cut.lowest} m", "{cut.depth} m off, {cut.percent}% of the crown")
+    :leave => ("No cut", "Line at {cut.lowest} m")
+  }
+}
+
+pub fn tally(jobs: [Job], action: Action) -> Text {
+  count = jobs.count(job => job.action == action)
+  match action {
+    :refer => "{count} to refer"
+    :trim => "{count} to trim"
+    :leave => "{count} can wait"
+  }
+}
+
+pub table misfit(why: Misfit) -> Str {
+  :off_the_span   => "The measured point has to be between the poles, and not right beside either."
+  :above_the_ends => "The measured point is above the straight line between the wire's ends."
+  :too_slack      => "A wire through the measured point would sag by over a quarter of the span."
+}
