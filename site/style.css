@@ -24,6 +24,8 @@ html, body { background: var(--sidebar) }
   background: var(--card);
 }
 
+.toolbar { display: flex; flex-wrap: wrap; align-items: center; gap: 8px 16px; min-height: 60px; padding: 6px 10px }
+
 main { display: grid; grid-template-columns: minmax(0, 1fr); gap: 14px; align-items: start }
 
 /* Each action has one color, in the picture, the list and the panels. */

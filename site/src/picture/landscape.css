@@ -7,3 +7,5 @@
 .timber { fill: none; stroke: light-dark(#6f553c, #a08464) }
 .insulator { stroke: light-dark(#7d8d99, #b4c2cc); stroke-dasharray: 0.11 0.04 }
 .pole { fill: var(--picture-ink); font-size: 13px; font-weight: 700; text-anchor: middle }
+.heat { fill: url(#heat); transition: opacity var(--ease) }
+.glow { stop-color: light-dark(#ffe2a8, #4d3520) }

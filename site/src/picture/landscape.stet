@@ -26,6 +26,24 @@ fn hills(span: Span, frame: Frame, pixels: F64, phase: F64) -> Text {
   filled_below(ridge, frame)
 }
 
+// The sky warms with the wire, from nothing at 10 °C to a full glow at 80 °C.
+pub view Sky(frame: Frame, celsius: Int) {
+  warmth = (F64(celsius - 10) / 70.0).clamp(0.0, 1.0)
+
+  <linearGradient id="heat" x2="0" y2="1">
+    <stop class="glow" offset="0.1" stop-opacity="0"/>
+    <stop class="glow" offset="0.85"/>
+  </linearGradient>
+  <rect
+    class="heat"
+    x={frame.left}
+    y={-frame.top()}
+    width={frame.width}
+    height={frame.height}
+    opacity={warmth}
+  />
+}
+
 pub view Backdrop(span: Span, frame: Frame, pixel: F64) {
   step = frame.grid_step(60.0)
   highest = (frame.top() - span.ground_at(frame.left) - 20.0 * frame.pixel).to_int_clamped(0, 1000)

@@ -7,6 +7,7 @@ svg {
 }
 
 .zone { stroke: var(--refer); opacity: 0.13 }
+.intrusions { fill: var(--refer); stroke: var(--refer); opacity: 0.85; mask: url(#inside); pointer-events: none }
 
 @media (prefers-reduced-motion) {
   svg { --ease: 0s }

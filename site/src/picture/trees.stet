@@ -1,7 +1,8 @@
 // The trees, as they were outlined and as they'll grow.
 import ../rules/geometry { Point }
 import ../rules/span { Span }
-import ../rules/tree { Crown, Tree }
+import ../rules/tree { Crown }
+import ../state/viewing { Figure }
 import ./paths
 
 // This draws the very pieces that clearance is measured from, with their padding as a stroke.
@@ -29,14 +30,14 @@ view Trunk(polygon: [Point], span: Span) {
   <path class="limbs" d={limbs.join("")} stroke-width={girth * 0.3}/>
 }
 
-pub view TreeFigure(tree: Tree, span: Span, crown: Crown) {
-  polygon = tree.polygon(span)
+pub view TreeFigure(figure: Figure, span: Span) {
+  if figure.polygon.is_empty() { return }
 
-  <g class="tree shade-{tree.id.floor_mod(3)}" data-tree={tree.id}>
-    <CrownShape class="growth" crown={crown}/>
-    <path class="crown" d={paths.shape(polygon)}/>
-    <path class="leaves" d={paths.shape(polygon)}/>
-    <Trunk polygon={polygon} span={span}/>
+  <g class="tree shade-{figure.id.floor_mod(3)}" data-tree={figure.id}>
+    <CrownShape class="growth" crown={figure.crown}/>
+    <path class="crown" d={paths.shape(figure.polygon)}/>
+    <path class="leaves" d={paths.shape(figure.polygon)}/>
+    <Trunk polygon={figure.polygon} span={span}/>
   </g>
 }
 

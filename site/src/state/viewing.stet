@@ -1,10 +1,84 @@
 // What the planner is looking at. None of it changes a finding, and none of it is saved.
+import ../rules/geometry { Point }
+import ../rules/span
+import ../rules/tree { Crown, Tree, Year }
 import ./document
+
+// The last year that the picture can show, which is a little past the latest possible visit.
+pub const last_year = 12
+
+// A tree as the picture shows it: `polygon` is its crown today, and `crown` is that in the chosen
+// year.
+pub data Figure { key id: Int, tree: Tree, polygon: List<Point>, crown: Crown }
 
 var selected_id: Int? = none
 
+// With none chosen, the picture shows the condition in which the wire hangs lowest.
+var chosen_condition: Size? = none
+
+pub var year: Year = 0
+pub var is_trimmed = false
+
 pub live selected = document.current.trees.first_where(tree => @selected_id == tree.id)
+
+pub live condition: Size = {
+  hangings = document.corridor?.hangings else []
+  match @chosen_condition {
+    some(chosen) if chosen < hangings.size => chosen
+    else => if hangings.is_empty() { 0 } else { span.lowest(hangings) }
+  }
+}
+
+pub live figures = document.current.trees.map(tree => {
+  polygon = standing(tree)
+  Figure { id: tree.id, tree, polygon, crown: tree.growth.grow(polygon, @year) }
+})
+
+// The trees that are inside the limit in the chosen year, in any condition.
+pub live intruders: List<Tree> = match document.corridor {
+  some(corridor) => @figures
+    .filter(it => not it.polygon.is_empty() and corridor.is_inside(corridor.reading(it.crown)))
+    .map(it => it.tree)
+  none => []
+}
+
+// Trimming leaves a referred tree as it is, since that's not the contractor's to cut.
+fn standing(tree: Tree) -> List<Point> {
+  if @is_trimmed
+      and document.finding_for(tree.id) is some(finding)
+      and finding.job.action == :trim {
+    return finding.cut.kept
+  }
+
+  tree.polygon(document.current.span)
+}
 
 pub fn is_selected(id: Int) -> Bool { @selected_id == id }
 
 pub fn select(id: Int?) { @selected_id = id }
+
+pub fn show_year(chosen: Int) {
+  play.stop()
+  @year = chosen.clamp(0, last_year)
+}
+
+pub fn show_condition(chosen: Size?) {
+  play.stop()
+  @chosen_condition = chosen
+}
+
+pub fn show_trimmed(is_on: Bool) { @is_trimmed = is_on }
+
+// Starts on the morning of the survey, lowers the wire, and grows the trees until the next visit.
+pub action play() {
+  restart if running
+
+  (@year, @chosen_condition) = (0, 0)
+  await sleep(1s)
+  @chosen_condition = none
+  await sleep(300ms)
+  while @year < document.current.visit {
+    await sleep(900ms)
+    @year += 1
+  }
+}
