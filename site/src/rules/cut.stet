@@ -14,8 +14,9 @@ const step = 0.25
 type CutLine { path: List<Point>, reach: F64, drop: F64 }
 
 // `line` runs the width of the crown, and `kept` is the part of the crown under it, which is empty
-// if there's none. `lowest` is the line's least height above the ground, `depth` is the most that
-// stands above it, and `percent` is the share of the outline's area that comes off.
+// if there's none. `lowest` is the line's least height above the ground, so a level cut there is
+// enough. `depth` is the most that stands above the line, and `percent` is the share of the
+// outline's area that comes off.
 pub data Cut { line: List<Point>, kept: List<Point>, lowest: Meters, depth: Meters, percent: Int }
 
 // This undoes the growth that's to come, so what's on the line just reaches the limit at the visit.
@@ -39,6 +40,8 @@ fn CutLine.height_at(self, x: F64) -> F64 {
 
   highest - @drop
 }
+
+fn CutLine.at(self, x: F64) -> Point { Point { x, y: @height_at(x) } }
 
 fn CutLine.excess(self, point: Point) -> F64 { point.y - @height_at(point.x) }
 
@@ -71,11 +74,18 @@ pub fn for_tree(tree: Tree, corridor: Corridor, visit: Visit) -> Cut {
   polygon = with_short_edges(tree.polygon(corridor.span))
   box = geometry.bounds(polygon)
   (left, right) = (Point { x: box.left, y: 0.0 }, Point { x: box.right, y: 0.0 })
-  line = (steps(left, right) + [right]).map(point => point.raised(cut_line.height_at(point.x)))
+  line = (steps(left, right) + [right]).map(point => cut_line.at(point.x))
   kept = cut_line.part_below(polygon)
 
+  // Where the line has something to take off, only that stretch of it counts.
+  over = geometry.edges(polygon)
+    .filter(edge => cut_line.excess(edge.from) > 0.0 or cut_line.excess(edge.to) > 0.0)
+    .flat_map(edge => [cut_line.at(edge.from.x), cut_line.at(edge.to.x)])
   var lowest = F64.infinity(), depth = 0.0
-  for point in line { lowest = min(lowest, corridor.span.height_of(point)) }
+  for point in if over.is_empty() { line } else { over } {
+    lowest = min(lowest, corridor.span.height_of(point))
+  }
+
   for point in polygon { depth = max(depth, cut_line.excess(point)) }
 
   Cut {

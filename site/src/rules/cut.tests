@@ -24,6 +24,17 @@ test "a line that's below the ground is given as the ground" {
   expect for_tree(hedge(1, 6, 5), corridor_of(level_span), 10).lowest == 0
 }
 
+test "the height to cut to is taken where the line meets the crown" {
+  // The line falls by about 0.7 m across this crown, but only the peak at its left end is over it.
+  peaked = [
+    Corner { along: 5, height: 1 },
+    Corner { along: 13, height: 1 },
+    Corner { along: 5, height: 6.5 },
+  ]
+  cut = for_tree(Tree { ..hedge(1, 6, 0.5), outline: peaked }, corridor_of(level_span), 4)
+  expect 6.3 <= cut.lowest <= 6.4 and geometry.bounds(cut.line).bottom < 5.7
+}
+
 type Step = Int where 0 <= it <= 15
 type Place = Int where -10 <= it <= 60
 type Pace = Int where 0 <= it <= 8
@@ -61,4 +72,15 @@ test "a tree that would intrude by the visit has something to cut" (sketch: Sket
   if corridor.is_inside(corridor.reading_in(tree, visit)) {
     expect for_tree(tree, corridor, visit).depth > 0
   }
+}
+
+test "a level cut at the given height is enough" (sketch: Sketch, visit: Visit) {
+  (tree, corridor) = (sketch.tree(), sketch.corridor())
+  cut = for_tree(tree, corridor, visit)
+  if cut.depth == 0 or cut.lowest == 0 { return }
+  topped = with_short_edges(tree.polygon(corridor.span)).map(point => {
+    corridor.span.point_at(point.x, min(corridor.span.height_of(point), exact(cut.lowest)))
+  })
+
+  expect not corridor.is_inside(corridor.reading(tree.growth.grow(topped, visit)))
 }

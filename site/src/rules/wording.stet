@@ -22,9 +22,13 @@ pub fn instruction(action: Action, cut: Cut) -> (Text, Text) {
   match action {
     :refer => ("Keep crews off", "Line at {cut.lowest} m, for the utility")
     :trim if cut.kept.is_empty() => ("Consider removal", "The whole crown is above its line")
-    :trim => ("Cut to {cut.lowest} m", "{cut.depth} m off, {cut.percent}% of the crown")
+    :trim => ("Cut to {cut.lowest} m", "{cut.depth} m off, {share(cut)} of the crown")
     :leave => ("No cut", "Line at {cut.lowest} m")
   }
+}
+
+fn share(cut: Cut) -> Text {
+  if cut.percent == 0 { "under 1%" } else { "{cut.percent}%" }
 }
 
 pub fn tally(jobs: [Job], action: Action) -> Text {
