@@ -28,6 +28,23 @@ html, body { background: var(--sidebar) }
 
 main { display: grid; grid-template-columns: minmax(0, 1fr); gap: 14px; align-items: start }
 
+@media screen and (min-width: 1100px) {
+  main { grid-template-columns: minmax(0, 1fr) 28rem }
+  .stage { grid-column: 1 / -1 }
+}
+
+/* The panels of fields. */
+.editor { padding-top: 8px }
+.panel { display: grid; gap: 12px }
+.panel h3 { margin: 4px 0 0; font-size: 1rem }
+.fields { display: grid; grid-template-columns: repeat(3, minmax(0, 1fr)); gap: 10px; align-items: end }
+.fields.two { grid-template-columns: repeat(2, minmax(0, 1fr)) }
+.fields .whole { grid-column: 1 / -1 }
+.fields input { width: 100%; min-width: 0 }
+.fields .muted { white-space: nowrap }
+input:invalid { color: var(--refer) }
+.hint { margin: 0; color: var(--muted-foreground); font-size: 0.87rem }
+
 /* Each action has one color, in the picture, the list and the panels. */
 .refer { --tone: var(--refer) }
 .trim { --tone: var(--trim) }

@@ -1,15 +1,21 @@
+import widgets/tooltips
+import ./panels/editor { Editor }
 import ./panels/timeline { Conditions, Timeline }
+import ./panels/top_bar { TopBar }
+import ./panels/warnings { Warnings }
 import ./panels/work_list { WorkList }
 import ./picture/picture { Picture }
 import ./state/document
 
 view Page() {
   <div class="page">
-    <header><h1>"Line Sag and Trees"</h1></header>
+    <TopBar/>
     <main>
       <Stage/>
       <WorkList/>
+      <Editor/>
     </main>
+    <tooltips.Tooltips/>
   </div>
 }
 
@@ -19,6 +25,7 @@ view Stage() {
       if document.corridor is some(corridor) { <Conditions corridor={corridor}/> }
     </div>
     <Picture/>
+    <Warnings/>
     <Timeline/>
   </section>
 }

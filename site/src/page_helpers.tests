@@ -37,3 +37,11 @@ pub fn drawn(tab: BrowserTab, selector: Str) -> List<Point> {
 }
 
 pub fn work_list(tab: BrowserTab) -> List<Text> { tab.texts(css(".work tbody tr:has(.row-link)")) }
+
+pub fn enter(tab: BrowserTab, field: Str, text: Str) {
+  tab.type(field, text)
+  tab.press("enter")
+}
+
+// The first tree's year and clearance, as in "Year 3, 4.00 m".
+pub fn verdict(tab: BrowserTab) -> Text { tab.texts(css(".work .cell b"))[..2].join(", ") }

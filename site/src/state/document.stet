@@ -1,6 +1,7 @@
 // The survey that's open, which is saved in the browser, and all that's worked out from it.
 import locale
 import storage
+import extra/undo
 import ../rules/clearance { Corridor }
 import ../rules/cut { Cut }
 import ../rules/example
@@ -13,9 +14,12 @@ type Fit = fitted(Corridor) | misfit(Misfit)
 pub data Finding { key id: Int, job: Job, cut: Cut }
 
 var first_survey = example.surveyed_in(this_year())
-live store = storage.slot("survey", @first_survey)
+live store = storage.slot("survey", @first_survey, on.outside_change: @history.clear())
+var history = undo.History<Survey>.new(max_steps: 200)
 
 pub live current = @store.value
+pub live can_undo = @history.can_undo()
+pub live can_redo = @history.can_redo()
 
 live fit = fit_of(@current)
 pub live corridor: Corridor? = if @fit is :fitted(found) { found } else { none }
@@ -32,6 +36,23 @@ pub live findings: List<Finding> = match @fit {
     Finding { id: job.tree.id, job, cut: cut.for_tree(job.tree, found, @current.visit) }
   })
   :misfit(_) => []
+}
+
+// Makes a change, saves it, and lets it be undone as one step.
+pub fn change(make_change: fn(edit Survey)) {
+  var changed = copy @store.value
+  @history.change(edit changed, make_change)
+  if changed != @store.value { @store.set(changed) }
+}
+
+pub fn step_back() {
+  var earlier = copy @store.value
+  if @history.undo(edit earlier) { @store.set(earlier) }
+}
+
+pub fn step_forward() {
+  var later = copy @store.value
+  if @history.redo(edit later) { @store.set(later) }
 }
 
 pub fn finding_for(id: Int) -> Finding? { @findings.first_where(finding => finding.id == id) }

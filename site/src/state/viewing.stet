@@ -11,11 +11,17 @@ pub const last_year = 12
 // year.
 pub data Figure { key id: Int, tree: Tree, polygon: List<Point>, crown: Crown }
 
+pub table Panel | label: Str {
+  span          | "Span"
+  utility       | "Utility figures"
+}
+
 var selected_id: Int? = none
 
 // With none chosen, the picture shows the condition in which the wire hangs lowest.
 var chosen_condition: Size? = none
 
+pub var panel = Panel.span
 pub var year: Year = 0
 pub var is_trimmed = false
 
@@ -56,6 +62,8 @@ fn standing(tree: Tree) -> List<Point> {
 pub fn is_selected(id: Int) -> Bool { @selected_id == id }
 
 pub fn select(id: Int?) { @selected_id = id }
+
+pub fn show_panel(chosen: Panel) { @panel = chosen }
 
 pub fn show_year(chosen: Int) {
   play.stop()

@@ -1,0 +1,27 @@
+// The tabs in which the survey's numbers are typed.
+import widgets/tabs
+import ../state/viewing { Panel }
+import ./span_panel { SpanPanel }
+import ./utility_panel { UtilityPanel }
+
+pub view Editor() {
+  <section class="card editor" aria-label="Measurements and figures">
+    <tabs.Tabs
+      id="editor"
+      aria-label="What to edit"
+      items={Panel.all}
+      selected={viewing.panel}
+      on.select={viewing.show_panel(value)}
+    >
+      view label(panel) { {panel.label} }
+    </tabs.Tabs>
+    <tabs.Panel id="editor">
+      <div class="panel">
+        match viewing.panel {
+          :span => <SpanPanel/>
+          :utility => <UtilityPanel/>
+        }
+      </div>
+    </tabs.Panel>
+  </section>
+}

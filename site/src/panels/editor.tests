@@ -1,0 +1,91 @@
+import test_tabs { css, open_tab }
+import ../page_helpers { drawn, enter, open_hedge, verdict }
+import ../rules/geometry { Point }
+
+with test_tabs
+
+test "each of the span's fields moves the wire" {
+  tab = open_hedge()
+  enter(tab, "Span length m", "56")
+  enter(tab, "Wire at pole A m", "13")
+  enter(tab, "Wire at pole B m", "12.5")
+  enter(tab, "Slope up to B %", "-10")
+  enter(tab, "From pole A m", "20")
+  enter(tab, "Wire height m", "11.5")
+  wire = drawn(tab, ".measured")
+  expect [wire[0], wire[20], wire[56]]
+    == [Point { x: 0.0, y: 13.0 }, Point { x: 20.0, y: 9.5 }, Point { x: 56.0, y: 6.9 }]
+}
+
+test "the visit and the survey year change the work" {
+  tab = open_hedge()
+  enter(tab, "Next visit in years", "2")
+  enter(tab, "Survey year", "2040")
+  expect tab.texts(css(".work td .verdict")) == ["Can wait"]
+  expect tab.is_visible("Keeping 3.00 m from the wire until the visit in 2042")
+}
+
+test "a number that's out of range or isn't one changes nothing" {
+  tab = open_hedge()
+  for typed in ["5", "", "sixty"] { enter(tab, "Span length m", typed) }
+  expect verdict(tab) == "Year 3, 4.00 m" and tab.is_disabled("Undo")
+}
+
+test "measurements that fit no wire say why, until they're mended" {
+  tab = open_hedge()
+  enter(tab, "Span length m", "25")
+  expect tab.has_text(
+    css(".warnings"),
+    "No wire fits. The measured point has to be between the poles",
+  )
+  enter(tab, "From pole A m", "5")
+  expect tab.has_text(css(".warnings"), "near a pole")
+  enter(tab, "From pole A m", "12")
+  expect not tab.has_text(css(".warnings"), "pole")
+}
+
+test "the utility's figures decide the clearance and the referral" {
+  tab = open_hedge()
+  enter(tab, "Wire was at °C", "0")
+  tab.click("Utility figures")
+  tab.click("Remove Iced")
+  expect verdict(tab) == "Year 5, 5.00 m"
+    and tab.has_text(css(".warnings"), "No condition is hotter")
+
+  // sag² is 1 + 3/8 × 60² × 25e-6 × 100, so the sag is 2.09 m.
+  tab.click("Add a condition")
+  enter(tab, "Name of condition 2", "Hot")
+  enter(tab, "Temperature in Hot", "100")
+  enter(tab, "Expansion × 10⁻⁶ / °C", "25")
+  expect verdict(tab) == "Year 2, 3.90 m" and tab.count(css(".warnings p")) == 0
+  enter(tab, "Extra sag in Hot", "0.5")
+  enter(tab, "Clearance limit m", "3.5")
+  expect verdict(tab) == "Now, 3.40 m" and tab.is_visible("Refer to utility")
+}
+
+test "a condition keeps its name if it's blanked" {
+  tab = open_hedge()
+  tab.click("Utility figures")
+  enter(tab, "Name of condition 1", " ")
+  expect tab.value("Name of condition 1") == "Iced"
+}
+
+test "a change can be undone and redone, and outlasts a reload" {
+  tab = open_hedge()
+  enter(tab, "Wire height m", "10.5")
+  expect verdict(tab) == "Year 2, 3.50 m"
+  tab.click("Undo")
+  expect verdict(tab) == "Year 3, 4.00 m" and tab.value("Wire height m") == "11.00"
+  tab.click("Redo")
+  tab.reload()
+  expect verdict(tab) == "Year 2, 3.50 m"
+}
+
+test "two tabs keep each other's changes, and neither can undo the other's" {
+  first = open_hedge()
+  second = open_tab("/")
+  enter(first, "Wire height m", "10.5")
+  enter(second, "Span name", "Renamed")
+  expect first.value("Span name") == "Renamed" and verdict(second) == "Year 2, 3.50 m"
+  expect first.is_disabled("Undo")
+}

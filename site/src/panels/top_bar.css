@@ -1,0 +1,6 @@
+.top-bar { display: flex; flex-wrap: wrap; align-items: center; justify-content: space-between; gap: 4px 16px; padding: 10px 0 }
+hgroup { display: flex; flex-wrap: wrap; align-items: center; gap: 0 14px; min-width: 0; margin: 0 }
+h1 { display: flex; align-items: center; gap: 8px; margin: 0; font-size: 1.3rem }
+h1 :global(svg) { color: var(--primary-text) }
+p { margin: 0; overflow-wrap: anywhere }
+.row { --gap: 4px }
