@@ -35,7 +35,7 @@ main { display: grid; grid-template-columns: minmax(0, 1fr); gap: 14px; align-it
 
 /* The panels of fields. */
 .editor { padding-top: 8px }
-.panel { display: grid; gap: 12px }
+.panel { display: grid; gap: 12px; padding-top: 12px }
 .panel h3 { margin: 4px 0 0; font-size: 1rem }
 .fields { display: grid; grid-template-columns: repeat(3, minmax(0, 1fr)); gap: 10px; align-items: end }
 .fields.two { grid-template-columns: repeat(2, minmax(0, 1fr)) }

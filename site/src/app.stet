@@ -1,7 +1,9 @@
+import widgets/toasts
 import widgets/tooltips
 import ./panels/editor { Editor }
 import ./panels/timeline { Conditions, Timeline }
 import ./panels/top_bar { TopBar }
+import ./panels/tree_tools { TreeTools }
 import ./panels/warnings { Warnings }
 import ./panels/work_list { WorkList }
 import ./picture/picture { Picture }
@@ -15,6 +17,7 @@ view Page() {
       <WorkList/>
       <Editor/>
     </main>
+    <toasts.ToastList/>
     <tooltips.Tooltips/>
   </div>
 }
@@ -23,6 +26,7 @@ view Stage() {
   <section class="stage" aria-label="Side view">
     <div class="toolbar">
       if document.corridor is some(corridor) { <Conditions corridor={corridor}/> }
+      <TreeTools/>
     </div>
     <Picture/>
     <Warnings/>

@@ -2,6 +2,7 @@
 import widgets/tabs
 import ../state/viewing { Panel }
 import ./span_panel { SpanPanel }
+import ./tree_panel { TreePanel }
 import ./utility_panel { UtilityPanel }
 
 pub view Editor() {
@@ -18,6 +19,7 @@ pub view Editor() {
     <tabs.Panel id="editor">
       <div class="panel">
         match viewing.panel {
+          :tree => <TreePanel/>
           :span => <SpanPanel/>
           :utility => <UtilityPanel/>
         }

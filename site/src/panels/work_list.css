@@ -6,3 +6,8 @@ hgroup, hgroup p, .tallies { margin: 0 }
 .cell b { font-weight: 600; font-variant-numeric: tabular-nums }
 .cell small { color: var(--muted-foreground) }
 .row-link { font-weight: 600; text-align: start }
+
+/* The columns share the width by what's in them, and wrap sooner than be cut off. */
+.work :global(table) { table-layout: auto; min-width: 0 }
+.work :global(td) { white-space: normal; overflow-wrap: anywhere }
+.row-link, .cell { min-width: 5rem }

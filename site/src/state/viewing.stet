@@ -12,6 +12,7 @@ pub const last_year = 12
 pub data Figure { key id: Int, tree: Tree, polygon: List<Point>, crown: Crown }
 
 pub table Panel | label: Str {
+  tree          | "Tree"
   span          | "Span"
   utility       | "Utility figures"
 }
@@ -61,7 +62,10 @@ fn standing(tree: Tree) -> List<Point> {
 
 pub fn is_selected(id: Int) -> Bool { @selected_id == id }
 
-pub fn select(id: Int?) { @selected_id = id }
+pub fn select(id: Int?) {
+  @selected_id = id
+  if id is not none { @panel = :tree }
+}
 
 pub fn show_panel(chosen: Panel) { @panel = chosen }
 

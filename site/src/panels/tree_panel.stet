@@ -1,0 +1,87 @@
+// The selected tree: its size, its growth, and how its clearance runs out.
+import icons { Icon }
+import ../rules/outline { TreeHeight, TreeWidth }
+import ../rules/span { Along }
+import ../rules/tree { Tree }
+import ../rules/wording
+import ../state/document
+import ../state/trees
+import ../state/viewing
+import ./clearance_chart { ClearanceChart }
+import ./field { Field }
+
+pub view TreePanel() {
+  if viewing.selected is some(tree) {
+    <TreeForm key={tree.id} tree={tree}/>
+  } else {
+    <p class="empty">"Choose a tree in the picture or the list, to shape it and set its growth."</p>
+  }
+}
+
+view TreeForm(tree: Tree) {
+  live extent = outline.extent(tree.outline)
+
+  // Dragging can make a crown smaller than these fields take, and they're then blank.
+  live height = TreeHeight.of(@extent.top)
+  live width = TreeWidth.of(@extent.width())
+
+  fn move_to(middle: Along) {
+    trees.change(tree.id, it => it.outline = outline.shifted(it.outline, middle - @extent.middle()))
+  }
+
+  fn set_height(typed: TreeHeight?) {
+    chosen = typed else return
+    trees.change(tree.id, it => it.outline = outline.with_height(it.outline, chosen))
+  }
+
+  fn set_width(typed: TreeWidth?) {
+    chosen = typed else return
+    trees.change(tree.id, it => it.outline = outline.with_width(it.outline, chosen))
+  }
+
+  <div class="fields">
+    <label>
+      "Name of {wording.tag(tree)}"
+      <input value={tree.name} on.change={trees.change(tree.id, it => it.name = value.trim())}/>
+    </label>
+    <Field label="Grows up" unit="m/yr">
+      <input
+        inputmode="decimal"
+        value={tree.growth.up}
+        on.change={trees.change(tree.id, it => it.growth.up = value)}
+      />
+    </Field>
+    <Field label="Grows out" unit="m/yr">
+      <input
+        inputmode="decimal"
+        value={tree.growth.out}
+        on.change={trees.change(tree.id, it => it.growth.out = value)}
+      />
+    </Field>
+    <Field label="From pole A" unit="m">
+      <input value={@extent.middle()} on.change={move_to(value)}/>
+    </Field>
+    <Field label="Height" unit="m">
+      <input inputmode="decimal" value={@height} on.change={set_height(value)}/>
+    </Field>
+    <Field label="Width" unit="m">
+      <input inputmode="decimal" value={@width} on.change={set_width(value)}/>
+    </Field>
+  </div>
+  if tree.growth.out > tree.growth.up {
+    <p class="hint">
+      "It grows out in every direction, so its top also rises by {tree.growth.out} m a year."
+    </p>
+  }
+  if @extent.left < 0 or @extent.right > document.current.span.length {
+    <p class="alert warning">
+      "This crown reaches past a pole. Check it against the next span too."
+    </p>
+  }
+  if document.corridor is some(corridor) { <ClearanceChart tree={tree} corridor={corridor}/> }
+  <div class="row">
+    <button class="small" on.click={trees.remove(tree)}>
+      <Icon name={icons.trash_2}/>"Remove this tree"
+    </button>
+  </div>
+}

@@ -1,0 +1,32 @@
+// Adding, changing and removing trees.
+import widgets/toasts
+import ../rules/outline
+import ../rules/species { Species }
+import ../rules/tree { Growth, Outline, Tree }
+import ../rules/wording
+import ./document
+import ./viewing
+
+pub fn add(name: Str, corners: Outline, growth: Growth) {
+  var id: Int? = none
+  document.change(survey => id = survey.add_tree(name, corners, growth))
+  viewing.select(id)
+}
+
+pub fn add_example(species: Species) {
+  survey = document.current
+  place = outline.roomiest_place(survey.trees.map(tree => tree.outline), survey.span)
+  add(species.label, species.outline(place, 6), species.growth())
+}
+
+pub fn change(id: Int, make_change: fn(edit Tree)) {
+  var tree = document.current.tree(id) else return
+  make_change(edit tree)
+  document.change(survey => survey.update_tree(tree))
+}
+
+pub fn remove(tree: Tree) {
+  document.change(survey => survey.remove_tree(tree.id))
+  viewing.select(none)
+  toasts.show("Removed {wording.title(tree)}. Undo brings it back.")
+}
