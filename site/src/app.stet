@@ -1,3 +1,4 @@
+import widgets/shortcuts
 import widgets/toasts
 import widgets/tooltips
 import ./panels/editor { Editor }
@@ -8,9 +9,34 @@ import ./panels/warnings { Warnings }
 import ./panels/work_list { WorkList }
 import ./picture/picture { Picture }
 import ./state/document
+import ./state/dragging
+import ./state/viewing
+
+type Command = undo | redo | escape
+
+const commands = [
+  shortcuts.Command { id: Command.undo, label: "Undo", keys: "mod+z" },
+  shortcuts.Command { id: Command.redo, label: "Redo", keys: "mod+shift+z" },
+  shortcuts.Command { id: Command.escape, label: "Call off a drag, or deselect", keys: "escape" },
+]
+
+fn run(command: Command) {
+  was_dragging = dragging.is_dragging
+  dragging.cancel()
+  match command {
+    :undo => if not was_dragging { document.step_back() }
+    :redo => document.step_forward()
+    :escape => if not was_dragging { viewing.select(none) }
+  }
+}
 
 view Page() {
-  <div class="page">
+  var listener = shortcuts.Listener()
+
+  <div
+    class="page"
+    on.keydown={if @listener.press(event, commands) is some(command) { run(command) }}
+  >
     <TopBar/>
     <main>
       <Stage/>

@@ -45,3 +45,24 @@ pub fn enter(tab: BrowserTab, field: Str, text: Str) {
 
 // The first tree's year and clearance, as in "Year 3, 4.00 m".
 pub fn verdict(tab: BrowserTab) -> Text { tab.texts(css(".work .cell b"))[..2].join(", ") }
+
+// Moves the pointer to a point of the side view, in meters.
+pub fn aim(tab: BrowserTab, x: F64, y: F64) { tab.point_at(css("#picture"), x, -y) }
+
+// Presses at one point and moves to another, without letting go.
+pub fn pull(tab: BrowserTab, from: (F64, F64), to: (F64, F64)) {
+  aim(tab, from.0, from.1)
+  tab.pointer_down()
+  aim(tab, (from.0 + to.0) / 2.0, (from.1 + to.1) / 2.0)
+  aim(tab, to.0, to.1)
+}
+
+pub fn drag(tab: BrowserTab, from: (F64, F64), to: (F64, F64)) {
+  pull(tab, from, to)
+  tab.pointer_up()
+}
+
+// A path's points to the nearest half meter, which is all that a test's pointer has to hit.
+pub fn roughly(points: [Point]) -> List<(F64, F64)> {
+  points.map(point => ((point.x * 2.0).round() / 2.0, (point.y * 2.0).round() / 2.0))
+}

@@ -13,9 +13,9 @@ pub data Frame { left: F64, bottom: F64, width: F64, height: F64, pixel: F64 }
 pub fn Frame.around(survey: Survey, pixels_wide: F64) -> Frame {
   span = survey.span
   ends = span.straight_wire()
-  var landmarks = [ends.left, ends.right, span.point_at(0.0, 0.0), span.point_at(ends.right.x, 0.0)]
-    + survey.trees.flat_map(tree => tree.polygon(span))
-  box = geometry.bounds(landmarks)
+  feet = [span.point_at(0.0, 0.0), span.point_at(ends.right.x, 0.0)]
+  crowns = survey.trees.flat_map(tree => tree.polygon(span))
+  box = geometry.bounds(crowns + feet + [ends.left, ends.right, span.measured_point()])
 
   pixels_high = (pixels_wide * 0.33).clamp(240.0, 460.0).round()
   ground = min(span.ground_at(box.left), span.ground_at(box.right))
@@ -36,9 +36,9 @@ pub fn Frame.right(self) -> F64 { @left + @width }
 
 pub fn Frame.top(self) -> F64 { @bottom + @height }
 
-// The point that's these shares of the way across and down the picture.
-pub fn Frame.point_at(self, across: F64, down: F64) -> Point {
-  Point { x: @left + across * @width, y: @top() - down * @height }
+// The point under the pointer, for an event on the element that the frame fills.
+pub fn Frame.point_at(self, event: PointerEvent) -> Point {
+  Point { x: @left + @width * event.x / event.width, y: @top() - @height * event.y / event.height }
 }
 
 // A round number of meters between grid lines, which leaves them at least this many pixels apart.

@@ -7,3 +7,4 @@
 .leaves { fill: url(#leaves) }
 .trunk { fill: light-dark(#5b4430, #7a6047) }
 .limbs { fill: none; stroke: light-dark(#5b4430, #7a6047); stroke-linecap: round; opacity: 0.75 }
+.tree { cursor: grab }

@@ -30,10 +30,10 @@ view Trunk(polygon: [Point], span: Span) {
   <path class="limbs" d={limbs.join("")} stroke-width={girth * 0.3}/>
 }
 
-pub view TreeFigure(figure: Figure, span: Span) {
+pub view TreeFigure(figure: Figure, span: Span, ...g) {
   if figure.polygon.is_empty() { return }
 
-  <g class="tree shade-{figure.id.floor_mod(3)}" data-tree={figure.id}>
+  <g class="tree shade-{figure.id.floor_mod(3)}" data-tree={figure.id} ...>
     <CrownShape class="growth" crown={figure.crown}/>
     <path class="crown" d={paths.shape(figure.polygon)}/>
     <path class="leaves" d={paths.shape(figure.polygon)}/>

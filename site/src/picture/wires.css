@@ -2,3 +2,5 @@
 .wire { transition: d var(--ease) }
 .other-wire { opacity: 0.3 }
 .other-wire.measured { stroke: var(--measure); opacity: 1 }
+.reach { fill: none; stroke: var(--measure); stroke-opacity: 0; cursor: grab }
+.reach:hover { stroke-opacity: 0.2 }

@@ -14,9 +14,16 @@ pub view Zone(corridor: Corridor, ...g) {
   </g>
 }
 
-pub view Wires(corridor: Corridor, shown: Hanging, pixel: F64) {
+pub view Wires(corridor: Corridor, shown: Hanging, pixel: F64, on.grab) {
   for i, hanging in corridor.hangings key i {
     <path class="other-wire" class.measured={i == 0} d={curve(hanging)} stroke-width={pixel}/>
   }
   <path class="wire" d={curve(shown)} stroke-width={2.5 * pixel}/>
+  <path
+    class="reach"
+    d={curve(corridor.hangings[0])}
+    stroke-width={12.0 * pixel}
+    on.pointerdown={on.grab()}
+    on.pointermove={}
+  />
 }

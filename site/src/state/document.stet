@@ -14,10 +14,14 @@ type Fit = fitted(Corridor) | misfit(Misfit)
 pub data Finding { key id: Int, job: Job, cut: Cut }
 
 var first_survey = example.surveyed_in(this_year())
-live store = storage.slot("survey", @first_survey, on.outside_change: @history.clear())
+live store = storage.slot("survey", @first_survey, on.outside_change: forget_history())
 var history = undo.History<Survey>.new(max_steps: 200)
 
-pub live current = @store.value
+// The survey as it would be if the drag that's under way ended now.
+var draft: Survey? = none
+
+pub live saved = @store.value
+pub live current = @draft else @saved
 pub live can_undo = @history.can_undo()
 pub live can_redo = @history.can_redo()
 
@@ -40,19 +44,42 @@ pub live findings: List<Finding> = match @fit {
 
 // Makes a change, saves it, and lets it be undone as one step.
 pub fn change(make_change: fn(edit Survey)) {
+  drop_draft()
   var changed = copy @store.value
   @history.change(edit changed, make_change)
   if changed != @store.value { @store.set(changed) }
 }
 
 pub fn step_back() {
+  drop_draft()
   var earlier = copy @store.value
   if @history.undo(edit earlier) { @store.set(earlier) }
 }
 
 pub fn step_forward() {
+  drop_draft()
   var later = copy @store.value
   if @history.redo(edit later) { @store.set(later) }
+}
+
+// Shows a change to the saved survey, in place of any earlier draft.
+pub fn preview(make_change: fn(edit Survey)) {
+  var changed = copy @store.value
+  make_change(edit changed)
+  @draft = changed
+}
+
+pub fn keep_draft() {
+  kept = @draft.take() else return
+  change(survey => survey = kept)
+}
+
+pub fn drop_draft() { @draft = none }
+
+// After another tab's change, an undo or an older draft would erase its work.
+fn forget_history() {
+  drop_draft()
+  @history.clear()
 }
 
 pub fn finding_for(id: Int) -> Finding? { @findings.first_where(finding => finding.id == id) }

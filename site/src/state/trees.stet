@@ -20,9 +20,16 @@ pub fn add_example(species: Species) {
 }
 
 pub fn change(id: Int, make_change: fn(edit Tree)) {
-  var tree = document.current.tree(id) else return
+  var tree = document.saved.tree(id) else return
   make_change(edit tree)
   document.change(survey => survey.update_tree(tree))
+}
+
+pub fn remove_corner(id: Int, position: Size) {
+  change(id, tree => match outline.without_corner(tree.outline, position) {
+    some(fewer) => tree.outline = fewer
+    none => toasts.show("A crown needs at least three corners.")
+  })
 }
 
 pub fn remove(tree: Tree) {

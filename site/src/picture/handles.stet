@@ -1,0 +1,103 @@
+// The handles that are dragged, or moved with the arrow keys. Each one says what was gripped, and
+// the picture follows the pointer from there.
+import ../rules/geometry { Point }
+import ../rules/grip { Grip }
+import ../rules/span { Span }
+import ../rules/tree { Tree }
+import ../rules/wording
+import ../state/dragging
+import ../state/trees
+import ./paths
+import ./pin { Pin }
+
+// The empty on.pointermove makes the handle keep the pointer until it's let go.
+view Handle(label: Str, at: Point, pixel: F64, grip: Grip, on.grip: Grip, children: view(), ...g) {
+  <Pin at={at} pixel={pixel}>
+    <g
+      class="handle"
+      role="button"
+      tabindex="0"
+      aria-label={label}
+      on.pointerdown={on.grip(grip)}
+      on.pointermove={}
+      on.keydown={dragging.nudge(grip, event)}
+      ...
+    >
+      children()
+    </g>
+  </Pin>
+}
+
+pub view WireHandles(span: Span, pixel: F64, has_label: Bool, on.grip: Grip) {
+  ends = span.straight_wire()
+
+  <Handle
+    label="Wire's end at pole A"
+    class="end"
+    at={ends.left}
+    pixel={pixel}
+    grip={:end_a}
+    on.grip={on.grip(value)}
+  >
+    <circle class="reach" r="12"/><circle class="dot" r="4.5"/>
+  </Handle>
+  <Handle
+    label="Wire's end at pole B"
+    class="end"
+    at={ends.right}
+    pixel={pixel}
+    grip={:end_b}
+    on.grip={on.grip(value)}
+  >
+    <circle class="reach" r="12"/><circle class="dot" r="4.5"/>
+  </Handle>
+  <Handle
+    label="Measured point"
+    at={span.measured_point()}
+    pixel={pixel}
+    grip={:measured_point}
+    on.grip={on.grip(value)}
+  >
+    <circle class="reach" r="16"/><circle class="dot" r="7"/>
+    <path class="crosshair" d="M-11 0H11M0 -11V11"/>
+  </Handle>
+  if has_label {
+    <Pin at={span.measured_point()} pixel={pixel}>
+      <text class="measurement" y="-20">
+        "Measured {span.measured_height} m high, {span.measured_along} m from A"
+      </text>
+    </Pin>
+  }
+}
+
+pub view CrownHandles(tree: Tree, span: Span, pixel: F64, on.grip: Grip) {
+  polygon = tree.polygon(span)
+
+  <path class="outline" d={paths.shape(polygon)} stroke-width={1.5 * pixel}/>
+  for i, edge in geometry.edges(polygon) key i {
+    // A short edge has no room for a handle. It's only hidden, since it may be holding the pointer.
+    <Pin at={edge.from.toward(edge.to, 0.5)} pixel={pixel}>
+      <circle
+        class="split"
+        class.crowded={edge.from.distance_to(edge.to) < 24.0 * pixel}
+        r="3"
+        on.pointerdown={on.grip(:edge(tree.id, i))}
+        on.pointermove={}
+      />
+    </Pin>
+  }
+  for i, corner in polygon key i {
+    <Handle
+      label="Corner {i + 1} of {wording.tag(tree)}"
+      class="corner"
+      at={corner}
+      pixel={pixel}
+      grip={:corner(tree.id, i)}
+      on.grip={on.grip(value)}
+      on.dblclick={trees.remove_corner(tree.id, i)}
+      on.keydown.delete={trees.remove_corner(tree.id, i)}
+    >
+      <circle class="reach" r="8"/><circle class="dot" r="4"/>
+    </Handle>
+  }
+}

@@ -1,0 +1,90 @@
+import test_tabs { BrowserTab, css, open_tab }
+import ../page_helpers { aim, drag, drawn, enter, open_hedge, pull, roughly, verdict }
+
+with test_tabs
+
+fn crown(tab: BrowserTab) -> List<(F64, F64)> { roughly(drawn(tab, ".crown")) }
+
+fn wire(tab: BrowserTab, step: Size) -> (F64, F64) { roughly(drawn(tab, ".measured"))[step] }
+
+test "dragging the measured point refits the wire as it goes, and is one step to undo" {
+  tab = open_hedge()
+  pull(tab, (30.0, 11.0), (30.0, 9.5))
+  expect wire(tab, 28) == (30.0, 9.5) and tab.is_visible("Refer to utility")
+  tab.pointer_up()
+  tab.click("Undo")
+  expect verdict(tab) == "Year 3, 4.00 m" and tab.is_disabled("Undo")
+}
+
+test "the wire can be pulled by its curve or its ends, and a click on it changes nothing" {
+  tab = open_hedge()
+  drag(tab, (15.0, 11.25), (15.0, 11.25))
+  expect tab.is_disabled("Undo")
+  drag(tab, (15.0, 11.25), (15.0, 10.0))
+  drag(tab, (0.0, 12.0), (1.0, 13.0))
+  drag(tab, (60.0, 12.0), (60.0, 11.0))
+  expect [wire(tab, 0), wire(tab, 14), wire(tab, 56)] == [(0.0, 13.0), (15.0, 10.0), (60.0, 11.0)]
+}
+
+test "Escape calls off a drag" {
+  tab = open_hedge()
+  pull(tab, (30.0, 11.0), (30.0, 9.5))
+  tab.press("escape")
+  aim(tab, 30.0, 9.0)
+  tab.pointer_up()
+  expect verdict(tab) == "Year 3, 4.00 m" and tab.is_disabled("Undo")
+}
+
+test "a touch that the browser takes over changes nothing" {
+  tab = open_hedge()
+  tab.finger_down(css("#picture"), 30.0, -11.0)
+  tab.finger_move(css("#picture"), 30.0, -9.5)
+  expect verdict(tab) != "Year 3, 4.00 m"
+  tab.cancel_touch()
+  expect verdict(tab) == "Year 3, 4.00 m" and tab.is_disabled("Undo")
+}
+
+test "another tab's change during a drag isn't lost" {
+  tab = open_hedge()
+  other = open_tab("/")
+  pull(tab, (30.0, 11.0), (30.0, 10.0))
+  enter(other, "Span name", "Renamed")
+  aim(tab, 30.0, 9.5)
+  tab.pointer_up()
+  expect other.value("Span name") == "Renamed" and wire(other, 28) == (30.0, 9.5)
+}
+
+test "a tree slides along the ground, and its corners and edges shape it" {
+  tab = open_hedge()
+  drag(tab, (29.0, 4.0), (19.0, 7.0))
+  expect crown(tab) == [(18.0, 1.0), (22.0, 1.0), (22.0, 6.0), (18.0, 6.0)]
+  drag(tab, (22.0, 6.0), (23.0, 5.0))
+  drag(tab, (18.0, 3.5), (16.0, 4.0))
+  expect crown(tab) == [(18.0, 1.0), (22.0, 1.0), (23.0, 5.0), (18.0, 6.0), (16.0, 4.0)]
+  drag(tab, (45.0, 5.0), (45.0, 5.0))
+  expect tab.count(css(".corner")) == 0
+}
+
+test "corners can be removed, down to three" {
+  tab = open_hedge()
+  tab.click("T1 Hedge 1")
+  tab.double_click("Corner 1 of T1")
+  tab.press_in("Corner 1 of T1", "delete")
+  expect crown(tab) == [(32.0, 1.0), (32.0, 6.0), (28.0, 6.0)]
+  expect tab.is_visible("A crown needs at least three corners.")
+}
+
+test "the arrow keys move a handle" {
+  tab = open_hedge()
+  for key in ["down", "down", "shift+up", "right"] { tab.press_in("Measured point", key) }
+  expect (tab.value("Wire height m"), tab.value("From pole A m")) == ("10.81", "30.10")
+  tab.press("ctrl+z")
+  expect tab.value("From pole A m") == "30.00"
+}
+
+test "a drag follows the pointer when the picture is zoomed in" {
+  tab = open_hedge()
+  tab.click("Zoom in")
+  drag(tab, (30.0, 11.0), (30.0, 9.5))
+  expect wire(tab, 28) == (30.0, 9.5)
+}

@@ -1,0 +1,63 @@
+// A drag in the picture. It shows as a draft, and is only saved, as one step, when it's let go.
+import ../rules/geometry { Point }
+import ../rules/grip { Grip, Move }
+import ./document
+
+// A press that moves by less than this many pixels is a click, and changes nothing.
+const slop = 3.0
+
+// A press on the background has no grip.
+data Press { pointer: Int, grip: Grip?, start: Point, on_screen: Point, has_moved: Bool = false }
+
+var press: Press? = none
+
+pub live is_dragging = @press is some(press) and press.has_moved and press.grip is not none
+
+fn screen_point(event: PointerEvent) -> Point { Point { x: event.client_x, y: event.client_y } }
+
+fn Press.is_click(self, event: PointerEvent) -> Bool {
+  not @has_moved and @on_screen.distance_to(screen_point(event)) < slop
+}
+
+// A second finger means a pinch, so it calls off the first one's drag.
+pub fn begin(event: PointerEvent, grip: Grip?, start: Point) {
+  if @press is some(press) and press.pointer != event.id { return cancel() }
+  @press = Press { pointer: event.id, grip, start, on_screen: screen_point(event) }
+}
+
+pub fn follow(event: PointerEvent, point: Point) {
+  held = copy (@press else return)
+  if held.pointer != event.id or held.is_click(event) { return }
+  @press = Press { ..held, has_moved: true }
+  grip = held.grip else return
+  move = Move { across: point.x - held.start.x, up: point.y - held.start.y }
+  document.preview(survey => grip.move(edit survey, move))
+}
+
+// Returns true if the press was a click on the background.
+pub fn finish(event: PointerEvent) -> Bool {
+  held = @press.take() else return false
+  document.keep_draft()
+  held.grip is none and held.is_click(event)
+}
+
+pub fn cancel() {
+  @press = none
+  document.drop_draft()
+}
+
+// An arrow key moves a handle by 10 cm, or by 1 cm with Shift.
+pub fn nudge(grip: Grip, event: KeyEvent) {
+  step = if event.shift { 0.01 } else { 0.1 }
+  move = match event.key {
+    "ArrowLeft" => Move { across: -step, up: 0.0 }
+    "ArrowRight" => Move { across: step, up: 0.0 }
+    "ArrowUp" => Move { across: 0.0, up: step }
+    "ArrowDown" => Move { across: 0.0, up: -step }
+    else => return
+  }
+
+  event.prevent_default()
+  event.stop_propagation()
+  document.change(survey => grip.move(edit survey, move))
+}
