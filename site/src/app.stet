@@ -4,12 +4,13 @@ import widgets/tooltips
 import ./panels/editor { Editor }
 import ./panels/timeline { Conditions, Timeline }
 import ./panels/top_bar { TopBar }
-import ./panels/tree_tools { TreeTools }
+import ./panels/tree_tools { SketchTools, TreeTools }
 import ./panels/warnings { Warnings }
 import ./panels/work_list { WorkList }
 import ./picture/picture { Picture }
 import ./state/document
 import ./state/dragging
+import ./state/sketching
 import ./state/viewing
 
 type Command = undo | redo | escape
@@ -17,16 +18,18 @@ type Command = undo | redo | escape
 const commands = [
   shortcuts.Command { id: Command.undo, label: "Undo", keys: "mod+z" },
   shortcuts.Command { id: Command.redo, label: "Redo", keys: "mod+shift+z" },
-  shortcuts.Command { id: Command.escape, label: "Call off a drag, or deselect", keys: "escape" },
+  shortcuts.Command { id: Command.escape, label: "Call off a drag or an outline", keys: "escape" },
 ]
 
+// A key acts on the drag or the outline that's under way, before the survey.
 fn run(command: Command) {
-  was_dragging = dragging.is_dragging
-  dragging.cancel()
+  if dragging.is_dragging { return dragging.cancel() }
   match command {
-    :undo => if not was_dragging { document.step_back() }
+    :undo if sketching.is_active => sketching.take_back()
+    :undo => document.step_back()
     :redo => document.step_forward()
-    :escape => if not was_dragging { viewing.select(none) }
+    :escape if sketching.is_active => sketching.cancel()
+    :escape => viewing.select(none)
   }
 }
 
@@ -51,8 +54,12 @@ view Page() {
 view Stage() {
   <section class="stage" aria-label="Side view">
     <div class="toolbar">
-      if document.corridor is some(corridor) { <Conditions corridor={corridor}/> }
-      <TreeTools/>
+      if sketching.is_active {
+        <SketchTools/>
+      } else {
+        if document.corridor is some(corridor) { <Conditions corridor={corridor}/> }
+        <TreeTools/>
+      }
     </div>
     <Picture/>
     <Warnings/>

@@ -5,11 +5,13 @@ import ../rules/grip { Grip }
 import ../state/document
 import ../state/dragging
 import ../state/screen
+import ../state/sketching
 import ../state/viewing
 import ./frame { Frame }
 import ./handles { CrownHandles, WireHandles }
 import ./landscape { Backdrop, Ground, Sky }
 import ./marks { CutLine, Offcut, OffcutPattern, Tag }
+import ./sketch_pad { SketchPad }
 import ./trees { CrownShape, LeafPattern, TreeFigure }
 import ./wires { Wires, Zone }
 
@@ -20,7 +22,10 @@ pub view Picture() {
   live frame = Frame.around(document.saved, screen.picture_width)
 
   // A press ends out here, since the zooming frame takes the pointer for one on the background.
-  <div on.pointerup={if dragging.finish(event) { viewing.select(none) }} on.pointercancel={dragging.cancel()}>
+  <div
+    on.pointerup={if dragging.finish(event) { viewing.select(none) }}
+    on.pointercancel={dragging.cancel()}
+  >
     <zoomable.Zoomable label="Side view of the span" zoom={edit @zoom}>
       <Drawing frame={@frame} pixel={@frame.pixel / @zoom.scale}/>
     </zoomable.Zoomable>
@@ -85,6 +90,9 @@ view Drawing(frame: Frame, pixel: F64) {
     />
     if viewing.selected is some(tree) {
       <CrownHandles tree={tree} span={@span} pixel={pixel} on.grip={@touched = value}/>
+    }
+    if sketching.points is some(points) {
+      <SketchPad points={points} frame={frame} pixel={pixel}/>
     }
   </svg>
 }
