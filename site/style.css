@@ -9,6 +9,7 @@
   --leave: light-dark(#2f6b4c, #7fcf9c);
   --measure: light-dark(#1c5fc4, #82b8ff);
   --new-growth: light-dark(#9cc964, #79a850);
+  --soil: light-dark(#efe6d2, #24211b);
   --picture-ink: light-dark(#1f2a33, #e8eef2);
 }
 
@@ -61,3 +62,5 @@ input:invalid { color: var(--refer) }
 }
 
 .verdict.refer { background: var(--tone); color: var(--card) }
+
+.page > footer { margin-top: 14px }

@@ -7,6 +7,7 @@ import ./panels/top_bar { TopBar }
 import ./panels/tree_tools { SketchTools, TreeTools }
 import ./panels/warnings { Warnings }
 import ./panels/work_list { WorkList }
+import ./picture/legend { Legend }
 import ./picture/picture { Picture }
 import ./state/document
 import ./state/dragging
@@ -46,6 +47,9 @@ view Page() {
       <WorkList/>
       <Editor/>
     </main>
+    <footer class="hint">
+      "A planning aid, and not a permit to work near a live line. Crowns are taken to stand right under the wire, and wind isn't allowed for. Everything stays in this browser."
+    </footer>
     <toasts.ToastList/>
     <tooltips.Tooltips/>
   </div>
@@ -62,6 +66,7 @@ view Stage() {
       }
     </div>
     <Picture/>
+    <Legend/>
     <Warnings/>
     <Timeline/>
   </section>

@@ -3,7 +3,7 @@
 import ../rules/geometry { Point }
 import ../rules/grip { Grip }
 import ../rules/span { Span }
-import ../rules/tree { Tree }
+import ../rules/tree { Tree, most_corners }
 import ../rules/wording
 import ../state/dragging
 import ../state/trees
@@ -72,6 +72,7 @@ pub view WireHandles(span: Span, pixel: F64, has_label: Bool, on.grip: Grip) {
 
 pub view CrownHandles(tree: Tree, span: Span, pixel: F64, on.grip: Grip) {
   polygon = tree.polygon(span)
+  is_full = polygon.size == most_corners
 
   <path class="outline" d={paths.shape(polygon)} stroke-width={1.5 * pixel}/>
   for i, edge in geometry.edges(polygon) key i {
@@ -79,7 +80,7 @@ pub view CrownHandles(tree: Tree, span: Span, pixel: F64, on.grip: Grip) {
     <Pin at={edge.from.toward(edge.to, 0.5)} pixel={pixel}>
       <circle
         class="split"
-        class.crowded={edge.from.distance_to(edge.to) < 24.0 * pixel}
+        class.crowded={is_full or edge.from.distance_to(edge.to) < 24.0 * pixel}
         r="3"
         on.pointerdown={on.grip(:edge(tree.id, i))}
         on.pointermove={}

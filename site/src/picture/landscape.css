@@ -2,7 +2,7 @@
 .hills.far { fill: light-dark(#c3d8d6, #24384a) }
 .grid { fill: none; stroke: var(--picture-ink); opacity: 0.13 }
 .height { fill: var(--picture-ink); font-size: 11px; opacity: 0.75 }
-.soil { fill: light-dark(#efe6d2, #24211b) }
+.soil { fill: var(--soil) }
 .grass { fill: none; stroke: light-dark(#7ba358, #4a6b39) }
 .timber { fill: none; stroke: light-dark(#6f553c, #a08464) }
 .insulator { stroke: light-dark(#7d8d99, #b4c2cc); stroke-dasharray: 0.11 0.04 }

@@ -1,8 +1,9 @@
-// What the findings add to the picture: cut lines, and a tag under each tree.
+// What the findings add to the picture: cut lines, clearances, and a tag under each tree.
 import ../rules/geometry { Point }
 import ../rules/span { Span }
 import ../rules/wording
 import ../state/document { Finding }
+import ../state/viewing { Measure }
 import ./paths
 import ./pin { Pin }
 
@@ -26,6 +27,18 @@ pub view CutLine(finding: Finding, pixel: F64) {
       stroke-width={2.0 * pixel}
       stroke-dasharray="{6.0 * pixel} {3.0 * pixel}"
     />
+  </g>
+}
+
+// The figure goes near the wire's end of the line, where no crown or cut line is in its way.
+pub view Dimension(measure: Measure, pixel: F64) {
+  gap = measure.gap
+  <g class="dimension" class.inside={measure.is_inside} data-tree={measure.id}>
+    <path d={paths.line([gap.from, gap.to])} stroke-width={pixel}/>
+    <Pin at={gap.to} pixel={pixel}>
+      <circle r="2.5"/>
+      <text x="6" y="19">if measure.clearance == 0 { "Touching" } else { "{measure.clearance} m" }</text>
+    </Pin>
   </g>
 }
 

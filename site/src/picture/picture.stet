@@ -10,7 +10,7 @@ import ../state/viewing
 import ./frame { Frame }
 import ./handles { CrownHandles, WireHandles }
 import ./landscape { Backdrop, Ground, Sky }
-import ./marks { CutLine, Offcut, OffcutPattern, Tag }
+import ./marks { CutLine, Dimension, Offcut, OffcutPattern, Tag }
 import ./sketch_pad { SketchPad }
 import ./trees { CrownShape, LeafPattern, TreeFigure }
 import ./wires { Wires, Zone }
@@ -78,6 +78,11 @@ view Drawing(frame: Frame, pixel: F64) {
     <Ground span={@span} frame={frame} pixel={pixel}/>
     if document.corridor is some(corridor) and @shown is some(shown) {
       <Wires corridor={corridor} shown={shown} pixel={pixel} on.grab={@is_on_wire = true}/>
+    }
+    for measure in viewing.measures {
+      if @is_roomy or viewing.is_selected(measure.id) {
+        <Dimension measure={measure} pixel={pixel}/>
+      }
     }
     for finding in document.findings {
       <Tag finding={finding} span={@span} pixel={pixel} is_brief={not @is_roomy}/>

@@ -1,5 +1,5 @@
 import test_tabs { css }
-import ../page_helpers { drawn, open_hedge, open_survey, survey_of }
+import ../page_helpers { drawn, open_hedge, open_survey, roughly, survey_of }
 import ../rules/geometry { Bounds, Point }
 import ../rules/helpers { hedge }
 
@@ -22,4 +22,14 @@ test "every tree has a cut line for its own growth, and only those that are due 
   expect heights.map(height => height.to_fixed(1)) == ["6.0", "5.0", "7.0"]
   expect [1, 2, 3].map(id => tab.count(css(".offcut[data-tree='{id}']"))) == [0, 1, 1]
   expect tab.texts(css(".tag .year")) == ["Refer now", "Year 3", "Year 13"]
+}
+
+test "a clearance is drawn to the worst wire, whichever is shown, and follows the year" {
+  tab = open_hedge()
+  tab.click(css(".conditions b", text: "Cold"))
+  tab.type("Year shown", "3")
+  expect roughly(drawn(tab, ".dimension path")).map(point => point.1) == [7.5, 10.0]
+  expect tab.texts(css(".dimension.inside text")) == ["2.50 m"]
+  tab.type("Year shown", "9")
+  expect tab.texts(css(".dimension text")) == ["Touching"]
 }

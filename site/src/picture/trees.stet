@@ -20,8 +20,9 @@ view Trunk(polygon: [Point], span: Span) {
   foot = span.point_at(heart.x, -0.1)
   girth = (0.1 + (box.right - box.left) * 0.025).clamp(0.1, 0.45)
   fork = Point { ..heart, y: box.bottom }
-  limbs = polygon.filter(corner => corner.y > fork.toward(heart, 0.7).y).chunks(2).map(pair => {
-    paths.line([fork.toward(heart, 0.3), heart.toward(pair[0], 0.6)])
+  upper = polygon.filter(corner => corner.y > fork.toward(heart, 0.7).y)
+  limbs = upper.chunks(max(upper.size.ceil_div(4), 1)).map(group => {
+    paths.line([fork.toward(heart, 0.3), heart.toward(group[group.size / 2], 0.6)])
   })
 
   sides = [Point { ..foot, x: foot.x - girth }, heart, Point { ..foot, x: foot.x + girth }]

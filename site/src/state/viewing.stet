@@ -1,5 +1,7 @@
 // What the planner is looking at. None of it changes a finding, and none of it is saved.
-import ../rules/geometry { Point }
+import ../rules/clearance { Corridor }
+import ../rules/geometry { Gap, Point }
+import ../rules/meters { Meters }
 import ../rules/span
 import ../rules/tree { Crown, Tree, Year }
 import ./document
@@ -10,6 +12,9 @@ pub const last_year = 12
 // A tree as the picture shows it: `polygon` is its crown today, and `crown` is that in the chosen
 // year.
 pub data Figure { key id: Int, tree: Tree, polygon: List<Point>, crown: Crown }
+
+// A tree's shortest way to the wire in the chosen year.
+pub data Measure { key id: Int, tree: Tree, gap: Gap, clearance: Meters, is_inside: Bool }
 
 pub table Panel | label: Str {
   tree          | "Tree"
@@ -41,12 +46,23 @@ pub live figures = document.current.trees.map(tree => {
   Figure { id: tree.id, tree, polygon, crown: tree.growth.grow(polygon, @year) }
 })
 
-// The trees that are inside the limit in the chosen year, in any condition.
-pub live intruders: List<Tree> = match document.corridor {
-  some(corridor) => @figures
-    .filter(it => not it.polygon.is_empty() and corridor.is_inside(corridor.reading(it.crown)))
-    .map(it => it.tree)
+// These are in the worst condition, whichever is shown. A tree that's trimmed away has none.
+pub live measures: List<Measure> = match document.corridor {
+  some(corridor) => @figures.filter(it => not it.polygon.is_empty()).map(it => measure(it, corridor))
   none => []
+}
+
+pub live intruders = @measures.filter(it => it.is_inside).map(it => it.tree)
+
+fn measure(figure: Figure, corridor: Corridor) -> Measure {
+  reading = corridor.reading(figure.crown)
+  Measure {
+    id: figure.id,
+    tree: figure.tree,
+    gap: figure.crown.gap_to(corridor.hangings[reading.worst].path),
+    clearance: reading.clearance,
+    is_inside: corridor.is_inside(reading),
+  }
 }
 
 // Trimming leaves a referred tree as it is, since that's not the contractor's to cut.
