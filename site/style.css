@@ -64,3 +64,23 @@ input:invalid { color: var(--refer) }
 .verdict.refer { background: var(--tone); color: var(--card) }
 
 .page > footer { margin-top: 14px }
+
+/* The tags run along the bottom of the picture, so the zoom buttons go in the sky. */
+.stage .zoomable-buttons { inset-block: 8px auto }
+
+/* In one column, the fields stay next to the picture that they change. */
+@media screen and (max-width: 1099px) {
+  .work { order: 1 }
+}
+
+@media screen {
+  .print-only { display: none }
+}
+
+@media print {
+  .page .screen-only, .stage .zoomable-buttons { display: none }
+  html, body { background: none }
+  main { display: block; print-color-adjust: exact }
+  main > * { margin-bottom: 10px }
+  .basis p { margin: 0; font-size: 0.87rem }
+}

@@ -1,6 +1,7 @@
 import widgets/shortcuts
 import widgets/toasts
 import widgets/tooltips
+import ./panels/basis { Basis }
 import ./panels/editor { Editor }
 import ./panels/timeline { Conditions, Timeline }
 import ./panels/top_bar { TopBar }
@@ -46,6 +47,7 @@ view Page() {
       <Stage/>
       <WorkList/>
       <Editor/>
+      <Basis/>
     </main>
     <footer class="hint">
       "A planning aid, and not a permit to work near a live line. Crowns are taken to stand right under the wire, and wind isn't allowed for. Everything stays in this browser."

@@ -6,7 +6,7 @@ import ./tree_panel { TreePanel }
 import ./utility_panel { UtilityPanel }
 
 pub view Editor() {
-  <section class="card editor" aria-label="Measurements and figures">
+  <section class="card editor screen-only" aria-label="Measurements and figures">
     <tabs.Tabs
       id="editor"
       aria-label="What to edit"

@@ -24,3 +24,9 @@ small.danger { color: var(--refer) }
   .moment { flex: 1; width: auto }
   .trimmed { flex-basis: 100% }
 }
+
+/* A printout keeps only the words that say which condition and year its picture shows. */
+@media print {
+  .conditions button[aria-pressed="false"], .play, .years, .trimmed { display: none }
+  .moment { width: auto }
+}

@@ -1,5 +1,8 @@
 import icons { Icon }
+import uploads
+import widgets/menus
 import ../state/document
+import ../state/files
 
 pub view TopBar() {
   <header class="top-bar">
@@ -7,25 +10,44 @@ pub view TopBar() {
       <h1><Icon name={icons.utility_pole}/>"Line Sag and Trees"</h1>
       <p>{document.current.name}</p>
     </hgroup>
-    <div class="row">
-      <button
-        class="ghost icon"
-        aria-label="Undo"
-        data-tip="Undo"
+    <div class="row screen-only">
+      <IconButton
+        label="Undo"
+        icon={icons.undo_2}
         disabled={not document.can_undo}
         on.click={document.step_back()}
-      >
-        <Icon name={icons.undo_2}/>
-      </button>
-      <button
-        class="ghost icon"
-        aria-label="Redo"
-        data-tip="Redo"
+      />
+      <IconButton
+        label="Redo"
+        icon={icons.redo_2}
         disabled={not document.can_redo}
         on.click={document.step_forward()}
+      />
+      <menus.Menu class="ghost">
+        view label() { <Icon name={icons.file_plus}/>"New" }
+        <menus.MenuItem on.click={files.start_new()}>"An empty span"</menus.MenuItem>
+        <menus.MenuItem on.click={files.load_example()}>"The example"</menus.MenuItem>
+      </menus.Menu>
+      <uploads.FileButton
+        class="ghost"
+        accept=".json"
+        multiple={false}
+        on.files={for file in value { files.open(file) }}
       >
-        <Icon name={icons.redo_2}/>
-      </button>
+        <Icon name={icons.folder_open}/>"Open"
+      </uploads.FileButton>
+      <menus.Menu class="ghost">
+        view label() { <Icon name={icons.download}/>"Export" }
+        <menus.MenuItem on.click={Window.print()}>"Print the work order"</menus.MenuItem>
+        <menus.MenuItem disabled={document.corridor is none} on.click={files.download_work_list()}>
+          "Work list, as CSV"
+        </menus.MenuItem>
+        <menus.MenuItem on.click={files.save()}>"This span, to open later"</menus.MenuItem>
+      </menus.Menu>
     </div>
   </header>
+}
+
+view IconButton(label: Str, icon: icons.Drawing, ...button) {
+  <button class="ghost icon" aria-label={label} data-tip={label} ...><Icon name={icon}/></button>
 }

@@ -6,7 +6,7 @@ import ../state/sketching
 import ../state/trees
 
 pub view TreeTools() {
-  <div class="row end">
+  <div class="row end screen-only">
     <button on.click={sketching.start()}><Icon name={icons.pencil}/>"Outline a crown"</button>
     <menus.Menu>
       view label() { <Icon name={icons.tree_deciduous}/>"Add a tree" }

@@ -30,7 +30,7 @@ fn row_for(finding: Finding, corridor: Corridor, survey_year: Int) -> Row {
     tree: wording.title(finding.job.tree),
     action: finding.job.action,
     year: wording.first_year(forecast),
-    year_note: forecast.first_year.map(year => "{survey_year + year}") else "",
+    year_note: wording.calendar_year(forecast, survey_year),
     clearance: "{forecast.today.clearance} m",
     clearance_note: corridor.hangings[forecast.today.worst].condition.name,
     cut,

@@ -10,7 +10,7 @@ pub view Legend() {
       <li class="new-growth">"New growth"</li>
       <li class="cut-line">"Cut line"</li>
     </ul>
-    <p>
+    <p class="screen-only">
       if viewing.selected is none {
         "Drag the blue wire through your measured point. Choose a tree to shape it."
       } else {

@@ -14,6 +14,17 @@ const mill_lane = Span {
   measured_celsius: 8,
 }
 
+// What a new span starts as, until its own measurements are entered.
+pub const plain_span = Span {
+  length: 50,
+  slope: 0,
+  height_a: 12,
+  height_b: 12,
+  measured_along: 25,
+  measured_height: 11,
+  measured_celsius: 15,
+}
+
 const figures = Figures {
   expansion: 19.3,
   limit: 2.5,
@@ -35,7 +46,7 @@ const trees: List<(Species, Meters, Meters)> = [
 ]
 
 pub fn surveyed_in(year: CalendarYear) -> Survey {
-  var example = Survey("Mill Lane, poles 14 to 15", year, mill_lane, figures, 4)
+  var example = Survey("Example: Mill Lane, poles 14 to 15", year, mill_lane, figures, 4)
   for (species, middle, top) in trees {
     _ = example.add_tree(species.label, species.outline(middle, top), species.growth())
   }

@@ -17,6 +17,10 @@ pub fn first_year(forecast: Forecast) -> Text {
   }
 }
 
+pub fn calendar_year(forecast: Forecast, survey_year: Int) -> Text {
+  forecast.first_year.map(year => "{survey_year + year}") else ""
+}
+
 // What's to be done with the saw, as an order and a remark on it.
 pub fn instruction(action: Action, cut: Cut) -> (Text, Text) {
   match action {

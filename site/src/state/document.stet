@@ -22,6 +22,7 @@ var draft: Survey? = none
 
 pub live saved = @store.value
 pub live current = @draft else @saved
+pub live is_unreadable = @store.is_unreadable
 pub live can_undo = @history.can_undo()
 pub live can_redo = @history.can_redo()
 
@@ -89,7 +90,7 @@ fn fit_of(survey: Survey) -> Fit {
 }
 
 // A device whose clock is unset still gets a year, which the planner can correct.
-fn this_year() -> CalendarYear {
+pub fn this_year() -> CalendarYear {
   today = locale.local_date(Clock.now()) else return 2027
   CalendarYear.of(today.year) else 2027
 }

@@ -97,6 +97,11 @@ pub fn show_condition(chosen: Size?) {
 
 pub fn show_trimmed(is_on: Bool) { @is_trimmed = is_on }
 
+pub fn start_over() {
+  play.stop()
+  (@selected_id, @chosen_condition, @panel, @year, @is_trimmed) = (none, none, :span, 0, false)
+}
+
 // Starts on the morning of the survey, lowers the wire, and grows the trees until the next visit.
 pub action play() {
   restart if running

@@ -1,0 +1,23 @@
+// On paper there are no fields, so this says what the work order was worked out from.
+import ../state/document
+
+pub view Basis() {
+  live span = document.current.span
+  live figures = document.current.figures
+  live conditions = @figures.conditions.map(it => {
+    extra = if it.extra_sag > 0 { " with {it.extra_sag} m of extra sag" } else { "" }
+    "{it.name} at {it.celsius} °C{extra}"
+  })
+
+  <section class="basis print-only">
+    <p>
+      "Surveyed in {document.current.year}. The span is {@span.length} m, on a slope of {@span.slope}%. "
+      "The wire is {@span.height_a} m high at pole A and {@span.height_b} m at pole B. "
+      "At {@span.measured_celsius} °C, it was {@span.measured_height} m high, {@span.measured_along} m from A."
+    </p>
+    <p>
+      "It expands by {@figures.expansion} millionths for each °C. "
+      "Conditions: {(["As measured"] + @conditions).join("; ")}. Cut heights are above the ground."
+    </p>
+  </section>
+}

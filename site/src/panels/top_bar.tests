@@ -1,0 +1,70 @@
+import csv
+import test_tabs { BrowserTab, css, open_tab }
+import ../page_helpers { enter, open_hedge, open_survey, survey_of, verdict, work_list }
+import ../rules/helpers { hedge }
+
+with test_tabs
+
+fn choose(tab: BrowserTab, menu: Str, item: Str) {
+  tab.click(menu)
+  tab.click(item)
+}
+
+fn open_file(tab: BrowserTab, name: Str, contents: [u8]) {
+  tab.add_file(name, "application/json", contents)
+  tab.type(css("input[type=file]"), name)
+}
+
+test "the CSV has the work list, in its order" {
+  tab = open_survey(survey_of([hedge(1, 6, 0.5), hedge(2, 7.5, 0)]))
+  choose(tab, "Export", "Work list, as CSV")
+  file = tab.downloads()[0]
+  expect file.name == "Test span.csv"
+  expect csv.rows(file.text(), ',')[1..].map(row => row.join("|")) == [
+    "Test span|T2 Hedge 2|Refer to utility|Now|2030|2.50|Iced|Keep crews off|Line at 6.99 m, for the utility",
+    "Test span|T1 Hedge 1|Trim now|Year 3|2033|4.00|Iced|Cut to 4.99 m|1.01 m off, 20% of the crown",
+  ]
+}
+
+test "a saved span opens again after a new one is started" {
+  tab = open_hedge()
+  before = work_list(tab)
+  choose(tab, "Export", "This span, to open later")
+  choose(tab, "New", "An empty span")
+  expect work_list(tab).is_empty() and tab.is_visible("Within 3.00 m of the wire")
+  open_file(tab, "span.json", tab.downloads()[0].body)
+  expect work_list(tab) == before
+}
+
+test "a file that isn't a span changes nothing" {
+  tab = open_hedge()
+  open_file(tab, "notes.json", `{"name": "Shopping"}`)
+  expect tab.is_visible("notes.json isn't a span that this page saved.")
+  expect verdict(tab) == "Year 3, 4.00 m"
+}
+
+test "loading the example can be undone" {
+  tab = open_hedge()
+  choose(tab, "New", "The example")
+  expect work_list(tab).size == 6
+  tab.click("Undo")
+  expect verdict(tab) == "Year 3, 4.00 m"
+}
+
+test "saved text that can't be read is owned up to" {
+  tab = open_tab("/")
+  tab.store(:local, "survey", "damaged")
+  tab.reload()
+  expect tab.has_text(css(".warnings"), "couldn't be read, so this is the example")
+}
+
+test "a printout has the work and what it's based on, and no fields" {
+  tab = open_hedge()
+  enter(tab, "Wire at pole B m", "12.5")
+  tab.set_printing(true)
+  expect tab.texts(css(".basis p")) == [
+    "Surveyed in 2030. The span is 60.00 m, on a slope of 0%. The wire is 12.00 m high at pole A and 12.50 m at pole B. At 10 °C, it was 11.00 m high, 30.00 m from A.",
+    "It expands by 20.0 millionths for each °C. Conditions: As measured; Iced at 10 °C with 1.00 m of extra sag; Cold at -10 °C. Cut heights are above the ground.",
+  ]
+  expect work_list(tab).size == 1 and not tab.is_visible(css(".editor"))
+}
