@@ -73,9 +73,12 @@ pub fn bounds(points: [Point]) -> Bounds {
   box
 }
 
-// A quick test that's true only if all of the segment is at least this far from the box.
-fn Bounds.is_farther(self, segment: Segment, distance: F64) -> Bool {
-  (from, to) = (segment.from, segment.to)
+fn Bounds.has(self, point: Point) -> Bool {
+  @left <= point.x <= @right and @bottom <= point.y <= @top
+}
+
+// A quick test that's true only if all of a segment is at least this far from the box.
+fn Bounds.is_farther(self, from: Point, to: Point, distance: F64) -> Bool {
   across = max(max(@left - max(from.x, to.x), min(from.x, to.x) - @right), 0.0)
   up = max(max(@bottom - max(from.y, to.y), min(from.y, to.y) - @top), 0.0)
   across * across + up * up >= distance * distance
@@ -94,20 +97,47 @@ pub fn encloses(polygon: [Point], point: Point) -> Bool {
   turns != 0
 }
 
-// The shortest way from some filled polygons to a path. It has no length if they touch.
+fn gap_from_point(point: Point, path: [Point]) -> Gap {
+  var best = Gap.between(point, path[0])
+  for i in 1..path.size {
+    best = shorter(
+      best,
+      Gap.between(point, Segment { from: path[i - 1], to: path[i] }.nearest_to(point)),
+    )
+  }
+
+  best
+}
+
+fn highest_corner(polygons: [List<Point>]) -> Point? {
+  var highest: Point? = none
+  for polygon in polygons {
+    for corner in polygon {
+      if corner.y > (highest?.y else -F64.infinity()) { highest = corner }
+    }
+  }
+
+  highest
+}
+
+// The shortest way from some filled polygons to a path. It's endless if there are no corners, and
+// has no length if they touch.
 pub fn shortest_gap(polygons: [List<Point>], path: [Point]) -> Gap {
   require path.size >= 2
 
+  // The highest corner is usually about the nearest, so starting there rules out most of the rest.
   start = path[0]
-  var best = Gap { from: start, to: start, length: F64.infinity() }
+  top = highest_corner(polygons) else return Gap { from: start, to: start, length: F64.infinity() }
+  var best = gap_from_point(top, path)
   for polygon in polygons {
+    box = bounds(polygon)
+
     // A path that starts inside a polygon may never cross its edge.
-    if encloses(polygon, start) { return Gap.between(start, start) }
-    (box, sides) = (bounds(polygon), edges(polygon))
+    if box.has(start) and encloses(polygon, start) { return Gap.between(start, start) }
     for i in 1..path.size {
+      if box.is_farther(path[i - 1], path[i], best.length) { continue }
       segment = Segment { from: path[i - 1], to: path[i] }
-      if box.is_farther(segment, best.length) { continue }
-      for side in sides { best = shorter(best, side.gap_to(segment)) }
+      for side in edges(polygon) { best = shorter(best, side.gap_to(segment)) }
     }
   }
 
