@@ -54,7 +54,10 @@ pub view Timeline() {
       </ol>
     </div>
     <p class="moment" role="status">
-      <b>"Year {viewing.year} · {@survey.year + viewing.year}" if viewing.is_trimmed { ", after trimming" }</b>
+      <b>
+        "Year {viewing.year} · {@survey.year + viewing.year}"
+        if viewing.is_trimmed { ", after trimming" }
+      </b>
       <Intruders/>
     </p>
     <label class="trimmed">

@@ -7,7 +7,9 @@ pub view Warnings() {
 
   <div class="warnings" role="alert">
     if document.is_unreadable {
-      <p class="alert warning">"The span that was saved in this browser couldn't be read, so this is the example."</p>
+      <p class="alert warning">
+        "The span that was saved in this browser couldn't be read, so this is the example."
+      </p>
     }
     if document.misfit is some(why) {
       <p class="alert danger">"No wire fits. {wording.misfit(why)}"</p>

@@ -88,3 +88,13 @@ test "a drag follows the pointer when the picture is zoomed in" {
   drag(tab, (30.0, 11.0), (30.0, 9.5))
   expect wire(tab, 28) == (30.0, 9.5)
 }
+
+test "a drag ends when it's let go outside the picture, even if the wire it held has gone" {
+  tab = open_hedge()
+  pull(tab, (6.0, 11.65), (4.0, 2.0))
+  expect tab.has_text(css(".warnings"), "No wire fits")
+  aim(tab, 4.0, -8.0)
+  tab.pointer_up()
+  aim(tab, 30.0, 9.0)
+  expect tab.value("Wire height m") == "1.00" and tab.is_enabled("Undo")
+}

@@ -33,11 +33,14 @@ pub view CutLine(finding: Finding, pixel: F64) {
 // The figure goes near the wire's end of the line, where no crown or cut line is in its way.
 pub view Dimension(measure: Measure, pixel: F64) {
   gap = measure.gap
+
   <g class="dimension" class.inside={measure.is_inside} data-tree={measure.id}>
     <path d={paths.line([gap.from, gap.to])} stroke-width={pixel}/>
     <Pin at={gap.to} pixel={pixel}>
       <circle r="2.5"/>
-      <text x="6" y="19">if measure.clearance == 0 { "Touching" } else { "{measure.clearance} m" }</text>
+      <text x="6" y="19">
+        if measure.clearance == 0 { "Touching" } else { "{measure.clearance} m" }
+      </text>
     </Pin>
   </g>
 }

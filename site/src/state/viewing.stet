@@ -48,7 +48,8 @@ pub live figures = document.current.trees.map(tree => {
 
 // These are in the worst condition, whichever is shown. A tree that's trimmed away has none.
 pub live measures: List<Measure> = match document.corridor {
-  some(corridor) => @figures.filter(it => not it.polygon.is_empty()).map(it => measure(it, corridor))
+  some(corridor) =>
+    @figures.filter(it => not it.polygon.is_empty()).map(it => measure(it, corridor))
   none => []
 }
 

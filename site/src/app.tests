@@ -1,0 +1,65 @@
+import test_tabs { css, open_tab }
+import ./page_helpers { open_survey, survey_of, work_list }
+import ./rules/helpers { box, hedge }
+import ./rules/meters { Meters }
+import ./rules/span { Condition, Span }
+import ./rules/tree { Growth, Tree }
+
+with test_tabs
+
+test "a first visit shows the example, with a tree for each kind of action" {
+  tab = open_tab("/")
+  expect tab.texts(css(".row-link"))
+    == ["T3 Oak", "T4 Poplar", "T2 Maple", "T6 Oak", "T1 Spruce", "T5 Hawthorn"]
+  expect tab.texts(css(".tallies span")) == ["1 to refer", "3 to trim", "2 can wait"]
+
+  // A separate program, which measured the catenary's length by summing, gave these three.
+  clearances = [3, 4, 1].flat_map(id => tab.texts(css(".dimension[data-tree='{id}'] text")))
+  expect clearances == ["2.12 m", "3.69 m", "4.91 m"]
+}
+
+test "every panel fits a phone" {
+  tab = open_tab("/")
+  tab.resize(360, 740)
+  for target in ["Utility figures", "T3 Oak", "Span", "Outline a crown"] {
+    tab.click(target)
+    expect not tab.overflows_horizontally(css("html"))
+  }
+}
+
+test "a long span of forty trees has a row and a cut line for each" {
+  var survey = survey_of(List.filled_by(40, i => {
+    Tree {
+      ..hedge(i, 5, 0.2),
+      outline: box(Meters.units(i * 700), Meters.units(i * 700 + 500), 1, 5),
+    }
+  }))
+
+  survey.span = Span { ..survey.span, length: 300, measured_along: 150, measured_height: 9 }
+  tab = open_survey(survey)
+  expect work_list(tab).size == 40 and tab.count(css(".cut")) == 40
+}
+
+test "the most extreme figures still give a verdict" {
+  far = Tree { ..hedge(1, 5, 0), outline: box(399, 400, 0, 80), growth: Growth { up: 5, out: 5 } }
+  speck = Tree { ..hedge(2, 5, 0), outline: box(-100, -100, 0, 0) }
+  var survey = survey_of([far, speck])
+  survey.span = Span {
+    ..survey.span,
+    length: 10,
+    slope: -40,
+    measured_along: 5,
+    measured_height: 9.6,
+  }
+
+  survey.figures.conditions = [Condition { name: "Furnace", celsius: 250, extra_sag: 5 }]
+  tab = open_survey(survey)
+  tab.click("T2 Hedge 2")
+  tab.type("Year shown", "12")
+  expect tab.texts(css(".work td .verdict")) == ["Can wait", "Can wait"]
+}
+
+test "random use never breaks the page" {
+  set_time_limit(180s)
+  open_tab("/").run_random_steps(120)
+}
