@@ -25,9 +25,11 @@ test "the visit and the survey year change the work" {
   expect tab.is_visible("Keeping 3.00 m from the wire until the visit in 2042")
 }
 
-test "a number that's out of range or isn't one changes nothing" {
+test "a number that's out of range or isn't one changes nothing, and its range shows" {
   tab = open_hedge()
-  for typed in ["5", "", "sixty"] { enter(tab, "Span length m", typed) }
+  expect not tab.is_visible("10 to 300, to the centimeter")
+  for typed in ["5", "", "sixty", "55.125"] { enter(tab, "Span length m", typed) }
+  expect tab.is_visible("10 to 300, to the centimeter")
   expect verdict(tab) == "Year 3, 4.00 m" and tab.is_disabled("Undo")
 }
 

@@ -10,39 +10,38 @@ pub view SpanPanel() {
       "Span name"
       <input value={document.current.name} on.change={change(it => it.name = value.trim())}/>
     </label>
-    <Field label="Span length" unit="m">
+    <Field label="Span length" unit="m" range="10 to 300, to the centimeter">
       <input
         inputmode="decimal"
         value={@span.length}
         on.change={change(it => it.span.length = value)}
       />
     </Field>
-    <Field label="Wire at pole A" unit="m">
+    <Field label="Wire at pole A" unit="m" range="1 to 60, to the centimeter">
       <input
         inputmode="decimal"
         value={@span.height_a}
         on.change={change(it => it.span.height_a = value)}
       />
     </Field>
-    <Field label="Wire at pole B" unit="m">
+    <Field label="Wire at pole B" unit="m" range="1 to 60, to the centimeter">
       <input
         inputmode="decimal"
         value={@span.height_b}
         on.change={change(it => it.span.height_b = value)}
       />
     </Field>
-    <Field label="Slope up to B" unit="%">
+    <Field label="Slope up to B" unit="%" range="-40 to 40, in whole percent">
       <input value={@span.slope} on.change={change(it => it.span.slope = value)}/>
     </Field>
-    <label>
-      "Survey year"
+    <Field label="Survey year" unit="" range="A year, such as 2027">
       <input
         inputmode="numeric"
         value={document.current.year}
         on.change={change(it => it.year = value)}
       />
-    </label>
-    <Field label="Next visit in" unit="years">
+    </Field>
+    <Field label="Next visit in" unit="years" range="1 to 10 whole years">
       <input
         inputmode="numeric"
         value={document.current.visit}
@@ -52,21 +51,21 @@ pub view SpanPanel() {
   </div>
   <h3>"The measured point"</h3>
   <div class="fields">
-    <Field label="From pole A" unit="m">
+    <Field label="From pole A" unit="m" range="-100 to 400, to the centimeter">
       <input
         inputmode="decimal"
         value={@span.measured_along}
         on.change={change(it => it.span.measured_along = value)}
       />
     </Field>
-    <Field label="Wire height" unit="m">
+    <Field label="Wire height" unit="m" range="1 to 60, to the centimeter">
       <input
         inputmode="decimal"
         value={@span.measured_height}
         on.change={change(it => it.span.measured_height = value)}
       />
     </Field>
-    <Field label="Wire was at" unit="°C">
+    <Field label="Wire was at" unit="°C" range="-60 to 250, in whole degrees">
       <input
         value={@span.measured_celsius}
         on.change={change(it => it.span.measured_celsius = value)}

@@ -44,27 +44,27 @@ view TreeForm(tree: Tree) {
       "Name of {wording.tag(tree)}"
       <input value={tree.name} on.change={trees.change(tree.id, it => it.name = value.trim())}/>
     </label>
-    <Field label="Grows up" unit="m/yr">
+    <Field label="Grows up" unit="m/yr" range="0 to 5, to the centimeter">
       <input
         inputmode="decimal"
         value={tree.growth.up}
         on.change={trees.change(tree.id, it => it.growth.up = value)}
       />
     </Field>
-    <Field label="Grows out" unit="m/yr">
+    <Field label="Grows out" unit="m/yr" range="0 to 5, to the centimeter">
       <input
         inputmode="decimal"
         value={tree.growth.out}
         on.change={trees.change(tree.id, it => it.growth.out = value)}
       />
     </Field>
-    <Field label="From pole A" unit="m">
+    <Field label="From pole A" unit="m" range="-100 to 400, to the centimeter">
       <input value={@extent.middle()} on.change={move_to(value)}/>
     </Field>
-    <Field label="Height" unit="m">
+    <Field label="Height" unit="m" range="0.5 to 80, to the centimeter">
       <input inputmode="decimal" value={@height} on.change={set_height(value)}/>
     </Field>
-    <Field label="Width" unit="m">
+    <Field label="Width" unit="m" range="0.5 to 60, to the centimeter">
       <input inputmode="decimal" value={@width} on.change={set_width(value)}/>
     </Field>
   </div>

@@ -3,7 +3,7 @@ import icons { Icon }
 import ../rules/span { Condition }
 import ../state/document { change }
 import ../state/viewing
-import ./field { Field }
+import ./field { Field, Range }
 
 fn add_condition() {
   count = document.current.figures.conditions.size
@@ -27,14 +27,14 @@ pub view UtilityPanel() {
   live figures = document.current.figures
 
   <div class="fields two">
-    <Field label="Clearance limit" unit="m">
+    <Field label="Clearance limit" unit="m" range="0.1 to 15, to the centimeter">
       <input
         inputmode="decimal"
         value={@figures.limit}
         on.change={change(it => it.figures.limit = value)}
       />
     </Field>
-    <Field label="Expansion" unit="× 10⁻⁶ / °C">
+    <Field label="Expansion" unit="× 10⁻⁶ / °C" range="1 to 50, to one decimal">
       <input
         inputmode="decimal"
         value={@figures.expansion}
@@ -83,5 +83,6 @@ view ConditionRow(position: Size, condition: Condition) {
     >
       <Icon name={icons.x}/>
     </button>
+    <Range>"-60 to 250 whole degrees, and 0 to 5 m of extra sag"</Range>
   </div>
 }
