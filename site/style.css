@@ -78,6 +78,7 @@ input:invalid { color: var(--refer) }
 }
 
 @media print {
+  :root { --font-size: 12px }
   .page .screen-only, .stage .zoomable-buttons { display: none }
   html, body { background: none }
   main { display: block; print-color-adjust: exact }

@@ -8,7 +8,6 @@ import ./panels/top_bar { TopBar }
 import ./panels/tree_tools { SketchTools, TreeTools }
 import ./panels/warnings { Warnings }
 import ./panels/work_list { WorkList }
-import ./picture/legend { Legend }
 import ./picture/picture { Picture }
 import ./state/document
 import ./state/dragging
@@ -68,7 +67,6 @@ view Stage() {
       }
     </div>
     <Picture/>
-    <Legend/>
     <Warnings/>
     <Timeline/>
   </section>

@@ -20,6 +20,7 @@ small.danger { color: var(--refer) }
 .trimmed { display: flex; align-items: center; gap: 8px }
 
 @media (max-width: 600px) {
+  .conditions { flex-wrap: wrap }
   .years { order: -1; flex-basis: 100% }
   .moment { flex: 1; width: auto }
   .trimmed { flex-basis: 100% }

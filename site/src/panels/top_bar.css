@@ -2,5 +2,14 @@
 hgroup { display: flex; flex-wrap: wrap; align-items: center; gap: 0 14px; min-width: 0; margin: 0 }
 h1 { display: flex; align-items: center; gap: 8px; margin: 0; font-size: 1.3rem }
 h1 :global(svg) { color: var(--primary-text) }
-p { margin: 0; overflow-wrap: anywhere }
+p { margin: 0 }
+.span-name { margin-inline-start: auto; font-weight: 600; overflow-wrap: anywhere }
 .row { --gap: 4px }
+
+@media (max-width: 1260px) {
+  hgroup p { display: none }
+}
+
+@media (max-width: 600px) {
+  .span-name { margin-inline-start: 0 }
+}

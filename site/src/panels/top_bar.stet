@@ -8,8 +8,9 @@ pub view TopBar() {
   <header class="top-bar">
     <hgroup>
       <h1><Icon name={icons.utility_pole}/>"Line Sag and Trees"</h1>
-      <p>{document.current.name}</p>
+      <p class="screen-only">"Which trees will be too close before the next visit?"</p>
     </hgroup>
+    <b class="span-name">{document.current.name}</b>
     <div class="row screen-only">
       <IconButton
         label="Undo"

@@ -7,7 +7,6 @@ import ../rules/tree { Tree, most_corners }
 import ../rules/wording
 import ../state/dragging
 import ../state/trees
-import ./paths
 import ./pin { Pin }
 
 // The empty on.pointermove makes the handle keep the pointer until it's let go.
@@ -74,7 +73,6 @@ pub view CrownHandles(tree: Tree, span: Span, pixel: F64, on.grip: Grip) {
   polygon = tree.polygon(span)
   is_full = polygon.size == most_corners
 
-  <path class="outline" d={paths.shape(polygon)} stroke-width={1.5 * pixel}/>
   for i, edge in geometry.edges(polygon) key i {
     // A short edge has no room for a handle. It's only hidden, since it may be holding the pointer.
     <Pin at={edge.from.toward(edge.to, 0.5)} pixel={pixel}>

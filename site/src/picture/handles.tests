@@ -98,3 +98,13 @@ test "a drag ends when it's let go outside the picture, even if the wire it held
   aim(tab, 30.0, 9.0)
   expect tab.value("Wire height m") == "1.00" and tab.is_enabled("Undo")
 }
+
+test "a tag chooses its tree, and on a phone the corners wait for a closer look" {
+  tab = open_hedge()
+  tab.resize(390, 800)
+  tab.click(css(".tag .number"))
+  expect tab.is_visible("Drag the tree to move it, or zoom in to shape its crown.")
+  expect tab.count(css(".corner")) == 0
+  tab.click("Zoom in")
+  expect tab.count(css(".corner")) == 4
+}

@@ -1,8 +1,9 @@
 // What the picture's marks mean, and what can be done with it just now.
 import ../state/document
+import ../state/sketching
 import ../state/viewing
 
-pub view Legend() {
+pub view Legend(is_roomy: Bool) {
   <div class="legend">
     <ul aria-label="Key">
       <li class="blue-wire">"Measured wire"</li>
@@ -10,12 +11,26 @@ pub view Legend() {
       <li class="new-growth">"New growth"</li>
       <li class="cut-line">"Cut line"</li>
     </ul>
-    <p class="screen-only">
-      if viewing.selected is none {
-        "Drag the blue wire through your measured point. Choose a tree to shape it."
-      } else {
-        "Drag a corner to move it, or a dot to add one. Double-click a corner to remove it."
-      }
-    </p>
+    <p class="screen-only">{hint(is_roomy)}</p>
   </div>
+}
+
+fn hint(is_roomy: Bool) -> Str {
+  if sketching.is_active {
+    return "Ctrl+Z takes back a corner, and Escape drops the outline."
+  }
+
+  if document.corridor is none {
+    return "Drag the blue crosshair to where the wire was measured."
+  }
+
+  if viewing.selected is none {
+    return "Drag the blue wire through your measured point. Choose a tree to shape it."
+  }
+
+  if not is_roomy {
+    return "Drag the tree to move it, or zoom in to shape its crown."
+  }
+
+  "Drag a corner to move it, or a dot to add one. Double-click a corner to remove it."
 }

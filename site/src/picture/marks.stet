@@ -46,11 +46,11 @@ pub view Dimension(measure: Measure, pixel: F64) {
 }
 
 // `is_brief` leaves out the year, for a picture that's too small to hold it.
-pub view Tag(finding: Finding, span: Span, pixel: F64, is_brief: Bool) {
+pub view Tag(finding: Finding, span: Span, pixel: F64, is_brief: Bool, ...g) {
   box = geometry.bounds(finding.job.tree.polygon(span))
 
   <Pin at={span.point_at((box.left + box.right) / 2.0, 0.0)} pixel={pixel}>
-    <g class="tag {finding.job.action.name}" data-tree={finding.id}>
+    <g class="tag {finding.job.action.name}" data-tree={finding.id} ...>
       <rect x="-15" y="11" width="30" height="19" rx="9.5"/>
       <text class="number" y="24.5">{wording.tag(finding.job.tree)}</text>
       if not is_brief {

@@ -1,7 +1,7 @@
 // The side view of the span, layer by layer.
 import extra/zoomable
-import ../rules/clearance { Corridor }
 import ../rules/grip { Grip }
+import ../rules/span { Span }
 import ../state/document
 import ../state/dragging
 import ../state/screen
@@ -10,7 +10,9 @@ import ../state/viewing
 import ./frame { Frame }
 import ./handles { CrownHandles, WireHandles }
 import ./landscape { Backdrop, Ground, Sky }
+import ./legend { Legend }
 import ./marks { CutLine, Dimension, Offcut, OffcutPattern, Tag }
+import ./paths
 import ./sketch_pad { SketchPad }
 import ./trees { CrownShape, LeafPattern, TreeFigure }
 import ./wires { Wires, Zone }
@@ -20,6 +22,7 @@ pub view Picture() {
 
   // The frame follows the saved survey, so that it doesn't shift under a drag.
   live frame = Frame.around(document.saved, screen.picture_width)
+  live pixel = @frame.pixel / @zoom.scale
 
   // A press ends out here, since the zooming frame takes the pointer for one on the background.
   <div
@@ -27,10 +30,14 @@ pub view Picture() {
     on.pointercancel={dragging.cancel()}
   >
     <zoomable.Zoomable label="Side view of the span" zoom={edit @zoom}>
-      <Drawing frame={@frame} pixel={@frame.pixel / @zoom.scale}/>
+      <Drawing frame={@frame} pixel={@pixel}/>
     </zoomable.Zoomable>
   </div>
+  <Legend is_roomy={is_roomy(@pixel)}/>
 }
+
+// At a smaller scale than this, labels and corners would cover what they're about.
+fn is_roomy(pixel: F64) -> Bool { pixel < 0.11 }
 
 view Drawing(frame: Frame, pixel: F64) {
   // What a press landed on. A part notes it here, and the press then bubbles up to the <svg>.
@@ -39,13 +46,13 @@ view Drawing(frame: Frame, pixel: F64) {
 
   live span = document.current.span
   live shown = document.corridor?.hangings.get(viewing.condition)
-  live is_roomy = pixel < 0.11
 
   // A press that has a grip is kept from the frame round the picture, which would pan.
   fn press(event: PointerEvent) {
     point = frame.point_at(event)
     grip = if replace(edit @is_on_wire, false) { some(Grip.wire(point)) } else { @touched.take() }
     if event.button != 0 { return }
+    if grip is some(:tree(id)) { viewing.select(id) }
     if grip is not none { event.stop_propagation() }
     dragging.begin(event, grip, point)
   }
@@ -62,48 +69,54 @@ view Drawing(frame: Frame, pixel: F64) {
     <Backdrop span={@span} frame={frame} pixel={pixel}/>
     if document.corridor is some(corridor) { <Zone class="zone" corridor={corridor}/> }
     for figure in viewing.figures {
-      <TreeFigure
-        figure={figure}
-        span={@span}
-        on.pointerdown={
-          viewing.select(figure.id)
-          @touched = Grip.tree(figure.id)
-        }
-        on.pointermove={}
-      />
+      <TreeFigure figure={figure} span={@span} on.pointerdown={@touched = Grip.tree(figure.id)}/>
     }
-    if document.corridor is some(corridor) {
-      <Overlays corridor={corridor} frame={frame} pixel={pixel}/>
-    }
+    <Overlays frame={frame} pixel={pixel}/>
     <Ground span={@span} frame={frame} pixel={pixel}/>
     if document.corridor is some(corridor) and @shown is some(shown) {
       <Wires corridor={corridor} shown={shown} pixel={pixel} on.grab={@is_on_wire = true}/>
     }
-    for measure in viewing.measures {
-      if @is_roomy or viewing.is_selected(measure.id) {
-        <Dimension measure={measure} pixel={pixel}/>
-      }
-    }
-    for finding in document.findings {
-      <Tag finding={finding} span={@span} pixel={pixel} is_brief={not @is_roomy}/>
-    }
-    <WireHandles
-      span={@span}
-      pixel={pixel}
-      has_label={@is_roomy or dragging.is_dragging}
-      on.grip={@touched = value}
-    />
-    if viewing.selected is some(tree) {
-      <CrownHandles tree={tree} span={@span} pixel={pixel} on.grip={@touched = value}/>
-    }
+    <Foreground span={@span} pixel={pixel} on.grip={@touched = value}/>
     if sketching.points is some(points) {
       <SketchPad points={points} frame={frame} pixel={pixel}/>
     }
   </svg>
 }
 
+// The labels and the handles.
+view Foreground(span: Span, pixel: F64, on.grip: Grip) {
+  has_room = is_roomy(pixel)
+
+  for measure in viewing.measures {
+    if has_room or viewing.is_selected(measure.id) { <Dimension measure={measure} pixel={pixel}/> }
+  }
+  for finding in document.findings {
+    <Tag
+      finding={finding}
+      span={span}
+      pixel={pixel}
+      is_brief={not has_room}
+      on.pointerdown={on.grip(:tree(finding.id))}
+    />
+  }
+  <WireHandles
+    span={span}
+    pixel={pixel}
+    has_label={has_room or dragging.is_dragging}
+    on.grip={on.grip(value)}
+  />
+  if viewing.selected is some(tree) {
+    <path class="outline" d={paths.shape(tree.polygon(span))} stroke-width={1.5 * pixel}/>
+    if has_room {
+      <CrownHandles tree={tree} span={span} pixel={pixel} on.grip={on.grip(value)}/>
+    }
+  }
+}
+
 // What's to come off each crown, what of it is inside the limit, and its cut line.
-view Overlays(corridor: Corridor, frame: Frame, pixel: F64) {
+view Overlays(frame: Frame, pixel: F64) {
+  corridor = document.corridor else return
+
   if not viewing.is_trimmed {
     for finding in document.findings { <Offcut finding={finding} span={corridor.span}/> }
   }
