@@ -30,6 +30,14 @@ test "the chart has each year's clearance, and a bar shows its year" {
   expect tab.is_visible("Year 5 · 2035")
 }
 
+test "the chart's bars are to scale, and a year at the limit just reaches its line" {
+  tab = open_hedge()
+  tab.click("T1 Hedge 1")
+  bars = tab.bounding_boxes(css(".chart .bar"))
+  expect bars[0].height.is_near(2.0 * bars[4].height, 1.0)
+  expect bars[2].y.is_near(tab.bounding_box(css(".chart .limit")).y, 2.0)
+}
+
 test "a half-typed entry stays with its own tree when another is chosen" {
   tab = open_survey(survey_of([hedge(1, 6, 0.5), hedge(2, 4, 0.1)]))
   tab.click("T2 Hedge 2")

@@ -33,3 +33,17 @@ test "a clearance is drawn to the worst wire, whichever is shown, and follows th
   tab.type("Year shown", "9")
   expect tab.texts(css(".dimension text")) == ["Touching"]
 }
+
+test "what's painted red is the grown crown, seen through the limit round every wire" {
+  tab = open_hedge()
+  tab.type("Year shown", "4")
+  expect geometry.bounds(drawn(tab, ".intrusions path:last-child")).top == 8.0
+  expect tab.attribute(css("#inside > g"), "stroke-width") == "6"
+  expect geometry.bounds(drawn(tab, "#inside path:nth-child(2)")).bottom == 10.0
+}
+
+test "the offcut is the crown less what's under its line" {
+  offcut = roughly(drawn(open_hedge(), ".offcut"))
+  expect offcut[..4] == [(28.0, 1.0), (32.0, 1.0), (32.0, 6.0), (28.0, 6.0)]
+  expect offcut[4..].any(point => point.1 == 5.0) and offcut[4..].all(point => point.1 <= 5.0)
+}
