@@ -75,11 +75,33 @@ pub fn Span.fit(self) -> Wire {
   wire
 }
 
+// What it means for a wire to hang in a condition. Its length follows every degree between the
+// measuring and the condition, and then all of the extra sag is added.
+pub spec fn hangs_in(hanging: Hanging, condition: Condition, span: Span, figures: Figures) -> Bool {
+  fitted = span.straight_wire().through(span.measured_point())
+  strain = F64(figures.expansion.units) * 1e-7 * F64(condition.celsius - span.measured_celsius)
+  wire = fitted.stretched(1.0 + strain).lowered(exact(condition.extra_sag))
+  hanging.condition == condition
+    and identical(hanging.wire, wire)
+    and identical(hanging.path, wire.path())
+}
+
+// There's a wire as measured, then one for each entered condition, and no other.
+pub spec fn are_all_hung(hangings: [Hanging], span: Span, figures: Figures) -> Bool {
+  as_measured = Condition { name: "As measured", celsius: span.measured_celsius, extra_sag: 0 }
+  hangings.size == figures.conditions.size + 1
+    and hangs_in(hangings[0], as_measured, span, figures)
+    and every i, condition in figures.conditions {
+      hangs_in(hangings[i + 1], condition, span, figures)
+    }
+}
+
 // The wire as it was measured comes first, since that's an entered condition too.
 pub fn Span.hangings(self, figures: Figures) -> List<Hanging> {
-  claim if succeeds { result.size == figures.conditions.size + 1 }
+  claim if @fit() succeeds { never fails }
+  claim if succeeds { are_all_hung(result, self, figures) }
   claim if succeeds {
-    every i, condition in figures.conditions { result[i + 1].condition == condition }
+    identical(result[0].wire, @straight_wire().through(@measured_point()))
   }
 
   fitted = @fit()
@@ -96,6 +118,9 @@ pub fn Span.hangings(self, figures: Figures) -> List<Hanging> {
 pub fn lowest(hangings: [Hanging]) -> Size {
   require not hangings.is_empty()
   claim result < hangings.size
+  claim every hanging in hangings {
+    not (hanging.wire.curvature > hangings[result].wire.curvature)
+  }
 
   var found = 0
   for i, hanging in hangings {

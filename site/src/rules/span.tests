@@ -1,3 +1,6 @@
+import ./plain_wire
+import ./sites { Site }
+
 const level = Span {
   length: 60,
   slope: 0,
@@ -24,6 +27,46 @@ test "each condition is worked out from the measured temperature" {
   expect hangings[lowest(hangings)].condition.name == "Iced"
 }
 
+test "every degree counts, from the coldest that can be entered to the hottest" {
+  // By the same formula, sag² is 1 + 0.027 × 310, and then roughly 9 - 0.027 × 310.
+  hottest = figures([Condition { name: "Fault", celsius: 250 }])
+  expect Span { ..level, measured_celsius: -60 }.hangings(hottest)[1].wire.sag().to_fixed(1)
+    == "3.1"
+  coldest = figures([Condition { name: "Frost", celsius: -60 }])
+  slack = Span { ..level, measured_height: 9, measured_celsius: 250 }
+  expect slack.hangings(coldest)[1].wire.sag().to_fixed(1) == "0.7"
+}
+
+test "each wire is the plain model's, to a tenth of a millimeter" (site: Site) {
+  (span, given) = (site.span(), site.figures())
+  (hangings, curves) = (span.hangings(given), plain_wire.curves(span, given))
+  expect hangings.size == curves.size
+  for i, hanging in hangings {
+    for point in hanging.path { expect point.y.is_near(curves[i].height_at(point.x), 1e-4) }
+    expect hanging.path[hanging.path.size - 1].x.is_near(exact(span.length), 1e-9)
+  }
+}
+
+test "more heat or more ice never lifts a wire, and always lowers one that hangs" (site: Site) {
+  hangings = site.corridor().hangings
+  for mild in hangings {
+    for harsh in hangings {
+      (before, after) = (mild.condition, harsh.condition)
+      if after.celsius < before.celsius or after.extra_sag < before.extra_sag { continue }
+      expect harsh.wire.sag() >= mild.wire.sag() - 1e-4
+      is_harsher = after.celsius > before.celsius or after.extra_sag > before.extra_sag
+      if is_harsher and before.celsius > site.celsius { expect harsh.wire.sag() > mild.wire.sag() }
+    }
+  }
+}
+
+test "no wire is anywhere below the one that's called lowest" (site: Site) {
+  hangings = site.corridor().hangings
+  for point in hangings[lowest(hangings)].wire.points(20) {
+    for hanging in hangings { expect hanging.wire.height_at(point.x) >= point.y - 1e-9 }
+  }
+}
+
 test "with no conditions entered, there's still the measured wire" {
   expect level.hangings(figures([])).map(it => it.condition.name) == ["As measured"]
 }
@@ -39,6 +82,17 @@ test "a point that no hanging wire goes through is refused" {
   expect Span { ..level, length: 25 }.fit() fails Misfit.off_the_span
   expect Span { ..level, measured_along: 3, measured_height: 1 }.fit() fails Misfit.too_slack
   expect Span { ..level, measured_height: 12 }.fit().sag() < 1e-6
+}
+
+test "a point is taken right up to each of those bounds" {
+  for along in [Meters.units(300), Meters.units(5700)] {
+    expect Span { ..level, measured_along: along, measured_height: 11.9 }.fit() succeeds
+  }
+
+  expect Span { ..level, measured_along: 57.01 }.fit() fails Misfit.off_the_span
+  tall = Span { ..level, height_a: 20, height_b: 20 }
+  expect Span { ..tall, measured_height: 5.01 }.fit() succeeds
+  expect Span { ..tall, measured_height: 4.99 }.fit() fails Misfit.too_slack
 }
 
 test "a point outside the middle half is near a pole" {

@@ -1,7 +1,7 @@
 // All that a planner enters about one span. This is what's saved.
 import json { Json }
 import ./clearance { Corridor }
-import ./span { Figures, Span }
+import ./span { Figures, Span, are_all_hung }
 import ./tree { Growth, Outline, Tree }
 import ./work_order { Visit }
 
@@ -34,12 +34,9 @@ pub fn Survey.new(
 }
 
 pub fn Survey.corridor(self) -> Corridor {
+  claim if @span.fit() succeeds { never fails }
   claim if succeeds { result.span == @span and result.limit == @figures.limit }
-  claim if succeeds {
-    every i, condition in @figures.conditions {
-      i + 1 < result.hangings.size and result.hangings[i + 1].condition == condition
-    }
-  }
+  claim if succeeds { are_all_hung(result.hangings, @span, @figures) }
 
   Corridor { span: @span, hangings: @span.hangings(@figures), limit: @figures.limit }
 }
