@@ -1,5 +1,8 @@
-import ./geometry { Point }
-import ./helpers { box, corridor_of, hedge, level_span }
+import ./helpers { box, corridor_of, figures, hedge, level_span }
+import ./plain_search
+import ./plain_wire
+import ./sites { Shrub, Site }
+import ./span { Figures }
 import ./tree { Corner, Growth }
 
 fn forecast(tree: Tree) -> Forecast { corridor_of(level_span).forecast(tree) }
@@ -53,6 +56,7 @@ test "the two rates aren't added at the top" {
 }
 
 type Step = Int where 0 <= it <= 20
+type Spots = List<(Step, Step)> where 3 <= it.size <= 6
 type Pace = Int where 0 <= it <= 6
 
 fn drawn_tree(corners: [(Step, Step)], up: Pace, out: Pace) -> Tree {
@@ -73,30 +77,41 @@ test "clearance never improves with age" (corners: [(Step, Step); 4], up: Pace, 
   }
 }
 
-// This model has no strips or paths. It lowers points of the true curve in place of raising the
-// crown, and finds how near each comes to the outline. These trees end 15 m from pole A, so it
-// only searches the first 22 m of wire.
-test "clearance matches a plain search" (corners: [(Step, Step); 3], up: Pace, out: Pace) {
-  set_time_limit(120s)
-  (corridor, tree) = (corridor_of(Span { ..level_span, slope: 15 }), drawn_tree(corners, up, out))
-  polygon = tree.polygon(corridor.span)
-  sides = geometry.edges(polygon)
-  (padding, lift) = (F64(out) * 0.1, max(F64(up) * 0.2 - F64(out) * 0.1, 0.0))
-  var searched = F64.infinity()
-  for hanging in corridor.hangings {
-    for step in 0..=110 {
-      for rung in 0..=4 {
-        x = F64(step) * 0.2
-        dot = Point { x, y: hanging.wire.height_at(x) - lift * F64(rung) / 4.0 }
-        if geometry.encloses(polygon, dot) { searched = 0.0 }
-        for side in sides {
-          searched = min(searched, side.nearest_to(dot).distance_to(dot))
-        }
-      }
-    }
+// The search is at most 0.5 mm over, and the wire's path strays by at most 0.5 mm either way. So a
+// clearance can only differ from the searched one, rounded down, within a millimeter of a step.
+fn expect_as_searched(span: Span, given: Figures, tree: Tree, year: Year) {
+  (crown, hangings) = (tree.crown_in(span, year), span.hangings(given))
+  for i, curve in plain_wire.curves(span, given) {
+    searched = plain_search.distance(plain_search.corners(tree, span), tree.growth, year, curve)
+    expect searched - 0.001 <= crown.gap_to(hangings[i].path).length <= searched + 0.00051
+    expect searched - 0.011 <= meters.exact(distance(crown, hangings[i])) <= searched + 0.00051
   }
+}
 
-  // The dots are 0.2 m apart along the wire, and at most 0.3 m apart downward.
-  found = meters.exact(corridor.reading_in(tree, 2).clearance)
-  expect max(searched - padding, 0.0) - 0.27 <= found <= max(searched - padding, 0.0) + 0.001
+// Corners on a grid often coincide, line up, or stand right under the end of the wire.
+test "clearance matches a plain search" (corners: Spots, up: Pace, out: Pace) {
+  set_time_limit(120s)
+  expect_as_searched(Span { ..level_span, slope: 15 }, figures, drawn_tree(corners, up, out), 2)
+}
+
+test "clearance matches it on any span, in any year" (site: Site, shrub: Shrub, year: Year) {
+  set_time_limit(120s)
+  expect_as_searched(site.span(), site.figures(), shrub.under(site.corridor()), year)
+}
+
+test "a crown with the most corners is measured from whichever is nearest" {
+  // The others are all higher, but they're 30 m or more past the pole.
+  nearest = each(0..48)
+  outline = List.filled_by(48, i => if i == nearest {
+    Corner { along: 66, height: 4 }
+  } else {
+    Corner { along: Meters.units(9000 + i * 10), height: Meters.units(500 + i % 2 * 100) }
+  })
+
+  (corridor, tree) = (corridor_of(level_span), Tree { ..hedge(1, 5, 0.2), outline })
+  expect [0, 40].map(year => corridor.reading_in(tree, year).clearance) == [10, 6]
+}
+
+test "a crown that has the whole wire inside it is touching it" {
+  expect forecast(Tree { ..hedge(1, 5, 0), outline: box(-10, 70, 1, 30) }).today.clearance == 0
 }

@@ -33,6 +33,11 @@ test "both halves of an outline that crosses itself are filled" {
   expect encloses(bow_tie, Point { x: 0.5, y: 2.0 }) and encloses(bow_tie, Point { x: 3.5, y: 2.0 })
 }
 
+test "what an outline goes round twice is filled too" {
+  star = points([(0.0, 10.0), (6.0, -8.0), (-10.0, 3.0), (10.0, 3.0), (-6.0, -8.0)])
+  expect encloses(star, Point { x: 0.0, y: 0.0 })
+}
+
 type Coordinate = Int where 0 <= it <= 12
 type Spot { x: Coordinate, y: Coordinate }
 

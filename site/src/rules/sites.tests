@@ -1,9 +1,10 @@
-// Generated spans, for tests that shouldn't depend on one wire or one limit.
+// Generated spans and crowns, for tests that shouldn't depend on one wire or one limit.
 import ./clearance { Corridor }
 import ./meters { Meters }
 import ./span {
   Celsius, Condition, Expansion, ExtraSag, Figures, Limit, Slope, Span, SpanLength, WireHeight,
 }
+import ./tree { Corner, Growth, Rate, Tree }
 
 type Percent = Int where 6 <= it <= 94
 type PerMille = Int where 0 <= it <= 150
@@ -47,4 +48,38 @@ pub fn Site.figures(self) -> Figures {
 
 pub fn Site.corridor(self) -> Corridor {
   Corridor { span: @span(), hangings: @span().hangings(@figures()), limit: @limit }
+}
+
+type Offset = Meters where 0 <= it <= 8
+type Count = Int where 3 <= it <= 12
+type Place = Int where -20 <= it <= 120
+type Headroom = Meters where -12 <= it <= 6
+type Divisor = Int where 1 <= it <= 25
+
+// A crown that's placed by the wire, so that it's near enough to matter on any span. Its corners
+// come in any order, so it may be notched, crossed or flat. `place` is in percent of the span, and
+// `headroom` is how far under the limit it starts. Dividing the rates makes most of them lifelike.
+pub data Shrub {
+  offsets: [(Offset, Offset); 12],
+  corners: Count,
+  place: Place,
+  headroom: Headroom,
+  up: Rate,
+  out: Rate,
+  divisor: Divisor,
+}
+
+pub fn Shrub.under(self, corridor: Corridor) -> Tree {
+  span = corridor.span
+  middle = (span.length * @place).div(100, :floor)
+  x = meters.exact(middle.clamp(0, span.length))
+  wire = corridor.hangings[corridor.hangings.size - 1].wire
+  top = meters.nearest(wire.height_at(x) - span.ground_at(x)) - corridor.limit - @headroom
+  outline = @offsets[..@corners].map(((across, down)) => Corner {
+    along: middle - 4 + across,
+    height: (max(top, 8) - down).clamp(0, 80),
+  })
+
+  growth = Growth { up: @up.div(@divisor, :up), out: @out.div(2 * @divisor - 1, :up) }
+  Tree { id: 1, name: "Any", outline, growth }
 }
