@@ -1,7 +1,7 @@
 import csv
 import test_tabs { BrowserTab, css, open_tab }
 import ../page_helpers { enter, open_hedge, open_survey, survey_of, verdict, work_list }
-import ../rules/helpers { hedge }
+import ../rules/helpers { hedge, pincer }
 
 with test_tabs
 
@@ -23,6 +23,16 @@ test "the CSV has the work list, in its order" {
   expect csv.rows(file.text(), ',')[1..].map(row => row.join("|")) == [
     "Test span|T2 Hedge 2|Refer to utility|Now|2030|2.50|Iced|Keep crews off|Line at 6.99 m, for the utility",
     "Test span|T1 Hedge 1|Trim now|Year 3|2033|4.00|Iced|Cut to 4.99 m|1.01 m off, 20% of the crown",
+  ]
+}
+
+test "the CSV names today's worst condition, under its heading" {
+  tab = open_survey(survey_of([pincer(), hedge(2, 6.9, 5)]))
+  choose(tab, "Export", "Work list, as CSV")
+  expect csv.rows(tab.downloads()[0].text(), ',').map(row => row[3..7].join("|")) == [
+    "Intrudes|Calendar year|Clearance now (m)|Worst condition",
+    "Year 1|2031|3.10|Iced",
+    "Year 5|2035|3.67|Cold",
   ]
 }
 

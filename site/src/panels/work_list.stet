@@ -2,6 +2,7 @@
 import fields
 import extra/data_table
 import ../rules/clearance { Corridor }
+import ../rules/entry { Entry }
 import ../rules/wording
 import ../rules/work_order { Action }
 import ../state/document { Finding }
@@ -23,18 +24,17 @@ data Row {
 Row is fields.Fields
 
 fn row_for(finding: Finding, corridor: Corridor, survey_year: Int) -> Row {
-  forecast = finding.job.forecast
-  (cut, cut_note) = wording.instruction(finding.job.action, finding.cut)
+  entry = Entry(finding.job, finding.cut, corridor, survey_year)
   Row {
     id: finding.id,
-    tree: wording.title(finding.job.tree),
-    action: finding.job.action,
-    year: wording.first_year(forecast),
-    year_note: wording.calendar_year(forecast, survey_year),
-    clearance: "{forecast.today.clearance} m",
-    clearance_note: corridor.hangings[forecast.today.worst].condition.name,
-    cut,
-    cut_note,
+    tree: entry.title,
+    action: entry.action,
+    year: entry.first_year,
+    year_note: entry.calendar_year,
+    clearance: "{entry.clearance} m",
+    clearance_note: entry.condition,
+    cut: entry.order,
+    cut_note: entry.remark,
   }
 }
 

@@ -1,6 +1,6 @@
 import test_tabs { css }
 import ../page_helpers { open_survey, survey_of, work_list }
-import ../rules/helpers { box, hedge }
+import ../rules/helpers { box, hedge, pincer }
 import ../rules/tree { Tree }
 
 with test_tabs
@@ -29,6 +29,12 @@ test "a limb over the wire names the cold condition, and has no crown left to ke
   expect work_list(open_survey(survey_of([limb]))) == [
     "T1 Hedge 1 Trim now Year 3 2033 3.67 m Cold Consider removal The whole crown is above its line",
   ]
+}
+
+// By its first year inside, the pincer is nearest to the iced wire, and the hedge touches them all.
+test "the condition beside today's clearance is today's worst" {
+  tab = open_survey(survey_of([pincer(), hedge(2, 6.9, 5)]))
+  expect tab.texts(css(".work td:nth-child(4) .cell")) == ["3.10 m Iced", "3.67 m Cold"]
 }
 
 test "an empty list says what to do" {

@@ -1,7 +1,7 @@
 import test_tabs { css }
 import ../page_helpers { drawn, open_hedge, open_survey, roughly, survey_of }
 import ../rules/geometry { Bounds, Point }
-import ../rules/helpers { hedge }
+import ../rules/helpers { hedge, pincer }
 
 with test_tabs
 
@@ -32,6 +32,13 @@ test "a clearance is drawn to the worst wire, whichever is shown, and follows th
   expect tab.texts(css(".dimension.inside text")) == ["2.50 m"]
   tab.type("Year shown", "9")
   expect tab.texts(css(".dimension text")) == ["Touching"]
+}
+
+test "a clearance moves to another wire when that one becomes the worst" {
+  tab = open_survey(survey_of([pincer()]))
+  expect drawn(tab, ".dimension path").map(point => point.y.to_fixed(2)) == ["15.00", "11.32"]
+  tab.type("Year shown", "5")
+  expect drawn(tab, ".dimension path").map(point => point.y.to_fixed(2)) == ["7.50", "10.00"]
 }
 
 test "what's painted red is the grown crown, seen through the limit round every wire" {

@@ -1,4 +1,4 @@
-import ./helpers { box, corridor_of, figures, hedge, level_span }
+import ./helpers { box, corridor_of, figures, hedge, level_span, pincer }
 import ./plain_search
 import ./plain_wire
 import ./sites { Shrub, Site }
@@ -14,6 +14,11 @@ test "a tree under the wire is measured to the lowest one" {
 test "a limb above the wire is measured to the highest one" {
   limb = Tree { ..hedge(1, 5, 0), outline: box(29.9, 30.1, 15, 16) }
   expect forecast(limb).today == Reading { clearance: 3.67, worst: 2 }
+}
+
+test "the worst condition is found afresh for each year" {
+  expect forecast(pincer()).today == Reading { clearance: 3.67, worst: 2 }
+  expect forecast(pincer()).last == Reading { clearance: 2.5, worst: 1 }
 }
 
 test "a tree past a pole is measured to the end of the wire" {

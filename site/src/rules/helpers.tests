@@ -40,3 +40,10 @@ pub fn box(left: Along, right: Along, base: CrownHeight, top: CrownHeight) -> Li
 pub fn hedge(id: Int, top: CrownHeight, up: Rate) -> Tree {
   Tree { id, name: "Hedge {id}", outline: box(28, 32, 1, top), growth: Growth { up, out: 0 } }
 }
+
+// A crown that curls round pole A, with one tip above the middle of the wire and one below. The
+// upper tip is 3.67 m from the cold wire. The lower one is 5 m from the iced wire, and growing.
+pub fn pincer() -> Tree {
+  corners: List<(Along, CrownHeight)> = [(30, 5), (-10, 1), (-10, 20), (30, 15), (-8, 18), (-8, 2)]
+  Tree { ..hedge(1, 5, 0.5), outline: corners.map(((along, height)) => Corner { along, height }) }
+}

@@ -3,9 +3,9 @@ import browser
 import csv
 import json
 import widgets/toasts
+import ../rules/entry { Entry }
 import ../rules/example
 import ../rules/survey { Survey }
-import ../rules/wording
 import ./document
 import ./sketching
 import ./viewing
@@ -63,18 +63,17 @@ pub fn download_work_list() {
   var sheet = csv.Writer.for_people(',', [:words, :words])
   sheet.write_row(headings)
   for finding in document.findings {
-    forecast = finding.job.forecast
-    (cut, remark) = wording.instruction(finding.job.action, finding.cut)
+    entry = Entry(finding.job, finding.cut, corridor, survey.year)
     sheet.write_row([
       survey.name,
-      wording.title(finding.job.tree),
-      finding.job.action.label,
-      wording.first_year(forecast),
-      wording.calendar_year(forecast, survey.year),
-      "{forecast.today.clearance}",
-      corridor.hangings[forecast.today.worst].condition.name,
-      cut,
-      remark,
+      entry.title,
+      entry.action.label,
+      entry.first_year,
+      entry.calendar_year,
+      "{entry.clearance}",
+      entry.condition,
+      entry.order,
+      entry.remark,
     ])
   }
 

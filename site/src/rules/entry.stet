@@ -1,0 +1,48 @@
+// One tree's entry in the work order. The list and the CSV both show these, so they can't disagree.
+import ./clearance { Corridor, distance }
+import ./cut { Cut }
+import ./meters { Meters }
+import ./wording
+import ./work_order { Action, Job }
+
+// `clearance` is today's, and `condition` is the name of one that gives it.
+pub data Entry {
+  title: Text,
+  action: Action,
+  first_year: Text,
+  calendar_year: Text,
+  clearance: Meters,
+  condition: Text,
+  order: Text,
+  remark: Text,
+}
+
+spec fn tells_of_today(entry: Entry, job: Job, corridor: Corridor) -> Bool {
+  crown = job.tree.crown_in(corridor.span, 0)
+  (every hanging in corridor.hangings { entry.clearance <= distance(crown, hanging) })
+    and any hanging in corridor.hangings {
+      hanging.condition.name == entry.condition and distance(crown, hanging) == entry.clearance
+    }
+}
+
+pub fn Entry.new(job: Job, cut: Cut, corridor: Corridor, survey_year: Int) -> Entry {
+  // work_order.jobs claims that each of its jobs meets this condition.
+  claim if job.forecast == corridor.forecast(job.tree) { tells_of_today(result, job, corridor) }
+  claim result.action == job.action
+
+  // The harm: nothing beside a referral reads as an order to cut.
+  claim if job.action == :refer { result.order == "Keep crews off" }
+
+  today = job.forecast.today
+  (order, remark) = wording.instruction(job.action, cut)
+  Entry {
+    title: wording.title(job.tree),
+    action: job.action,
+    first_year: wording.first_year(job.forecast),
+    calendar_year: wording.calendar_year(job.forecast, survey_year),
+    clearance: today.clearance,
+    condition: corridor.hangings[today.worst].condition.name,
+    order,
+    remark,
+  }
+}
