@@ -6,7 +6,8 @@ import ./span
 import ./tree { Growth, Tree }
 import ./work_order { Visit }
 
-// The cut has a few millimeters to spare, which covers following its curve in straight steps.
+// The cut has a few millimeters to spare, which covers following its curve in straight steps. They
+// are measured square to the wire, since beside a steep one, a drop gains hardly any distance.
 const spare = 0.005
 const step = 0.25
 
@@ -23,8 +24,8 @@ pub data Cut { line: List<Point>, kept: List<Point>, lowest: Meters, depth: Mete
 fn CutLine.new(corridor: Corridor, growth: Growth, visit: Visit) -> CutLine {
   CutLine {
     path: corridor.hangings[span.lowest(corridor.hangings)].path,
-    reach: exact(corridor.limit) + growth.padding_after(visit),
-    drop: growth.lift_after(visit) + spare,
+    reach: exact(corridor.limit) + growth.padding_after(visit) + spare,
+    drop: growth.lift_after(visit),
   }
 }
 

@@ -1,5 +1,8 @@
 import ./helpers { box, corridor_of, hedge, level_span }
-import ./span { Slope, Span }
+import ./plain_search
+import ./plain_wire
+import ./sites { Shrub, Site }
+import ./span { Condition, Figures, Slope, Span }
 import ./tree { Corner }
 
 test "the cut leaves room for the limit and the growth until the visit" {
@@ -33,6 +36,28 @@ test "the height to cut to is taken where the line meets the crown" {
   ]
   cut = for_tree(Tree { ..hedge(1, 6, 0.5), outline: peaked }, corridor_of(level_span), 4)
   expect 6.3 <= cut.lowest <= 6.4 and geometry.bounds(cut.line).bottom < 5.7
+}
+
+test "what's kept beside a steep, slack wire is clear of it" {
+  steep = Span {
+    ..level_span,
+    length: 10,
+    height_a: 9.01,
+    height_b: 1,
+    measured_along: 0.6,
+    measured_height: 8.52,
+  }
+
+  iced = Condition { name: "Iced", celsius: 10, extra_sag: 3.57 }
+  hangings = steep.hangings(Figures { expansion: 20, limit: 0.1, conditions: [iced] })
+  corridor = Corridor { span: steep, hangings, limit: 0.1 }
+  outline = [
+    Corner { along: -4, height: 8.91 },
+    Corner { along: 2.11, height: 8.91 },
+    Corner { along: -3.89, height: 1.42 },
+  ]
+  tree = Tree { ..hedge(1, 5, 0), outline }
+  expect corridor.reading(tree.growth.grow(for_tree(tree, corridor, 1).kept, 1)).clearance == 0.1
 }
 
 type Step = Int where 0 <= it <= 15
@@ -83,4 +108,48 @@ test "a level cut at the given height is enough" (sketch: Sketch, visit: Visit) 
   })
 
   expect not corridor.is_inside(corridor.reading(tree.growth.grow(topped, visit)))
+}
+
+test "on any span, what's kept is clear at the visit, with little to spare" (
+  site: Site,
+  shrub: Shrub,
+  visit: Visit,
+) {
+  set_time_limit(120s)
+  corridor = site.corridor()
+  tree = shrub.under(corridor)
+  cut = for_tree(tree, corridor, visit)
+  if corridor.is_inside(corridor.reading_in(tree, visit)) { expect cut.depth > 0 }
+  if cut.kept.is_empty() { return }
+  clearance = corridor.reading(tree.growth.grow(cut.kept, visit)).clearance
+  expect clearance >= site.limit
+  if cut.depth > 0 and is_far_from_the_poles(tree, site, visit) {
+    expect clearance <= site.limit + 0.02
+  }
+}
+
+// Then no part of the crown can come within the limit of either end of the wire.
+fn is_far_from_the_poles(tree: Tree, site: Site, visit: Visit) -> Bool {
+  reach = site.limit + tree.growth.out * visit
+  tree.outline.all(corner => reach <= corner.along <= site.length - reach)
+}
+
+test "on any span, the line that's drawn is clear of the plain model's wires" (
+  site: Site,
+  shrub: Shrub,
+  visit: Visit,
+  pick: u8,
+) {
+  set_time_limit(120s)
+  tree = shrub.under(site.corridor())
+  line = for_tree(tree, site.corridor(), visit).line
+  box = geometry.bounds(plain_search.corners(tree, site.span()))
+  expect line[0].x.is_near(box.left, 1e-9) and line[line.size - 1].x.is_near(box.right, 1e-9)
+
+  // A drawn line is straight between its points, so it's highest above the curve between two.
+  i = Int(pick) % (line.size - 1)
+  stretch = [line[i], line[i + 1]]
+  for curve in plain_wire.curves(site.span(), site.figures()) {
+    expect plain_search.distance(stretch, tree.growth, visit, curve) >= exact(site.limit)
+  }
 }
