@@ -17,7 +17,7 @@ pub view Basis() {
     </p>
     <p>
       "It expands by {@figures.expansion} millionths for each °C. "
-      "Conditions: {(["As measured"] + @conditions).join("; ")}. Cut heights are above the ground."
+      "Conditions: {(["As measured"] + @conditions).join("; ")}. Cuts are level, even on a slope, and their heights are above the ground under the middle of the crown."
     </p>
   </section>
 }

@@ -22,7 +22,7 @@ test "the CSV has the work list, in its order" {
   expect file.name == "Test span.csv"
   expect csv.rows(file.text(), ',')[1..].map(row => row.join("|")) == [
     "Test span|T2 Hedge 2|Refer to utility|Now|2030|2.50|Iced|Keep crews off|Line at 6.99 m, for the utility",
-    "Test span|T1 Hedge 1|Trim now|Year 3|2033|4.00|Iced|Cut to 4.99 m|1.01 m off, 20% of the crown",
+    "Test span|T1 Hedge 1|Trim now|Year 3|2033|4.00|Iced|Cut to 4.99 m|Level, from the ground under its middle: 1.01 m off, 20% of the crown",
   ]
 }
 
@@ -74,7 +74,7 @@ test "a printout has the work and what it's based on, and no fields" {
   tab.set_printing(true)
   expect tab.texts(css(".basis p")) == [
     "Surveyed in 2030. The span is 60.00 m, on a slope of 0%. The wire is 12.00 m high at pole A and 12.50 m at pole B. At 10 °C, it was 11.00 m high, 30.00 m from A.",
-    "It expands by 20.0 millionths for each °C. Conditions: As measured; Iced at 10 °C with 1.00 m of extra sag; Cold at -10 °C. Cut heights are above the ground.",
+    "It expands by 20.0 millionths for each °C. Conditions: As measured; Iced at 10 °C with 1.00 m of extra sag; Cold at -10 °C. Cuts are level, even on a slope, and their heights are above the ground under the middle of the crown.",
   ]
   expect work_list(tab).size == 1 and not tab.is_visible(css(".editor"))
 }

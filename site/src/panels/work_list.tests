@@ -1,7 +1,8 @@
 import test_tabs { css }
 import ../page_helpers { open_survey, survey_of, work_list }
 import ../rules/helpers { box, hedge, pincer }
-import ../rules/tree { Tree }
+import ../rules/span { Condition }
+import ../rules/tree { Growth, Tree }
 
 with test_tabs
 
@@ -11,7 +12,7 @@ test "each tree is listed once, by urgency, with its year, its clearance and its
   ]))
   expect work_list(tab) == [
     "T3 Hedge 3 Refer to utility Now 2030 2.50 m Iced Keep crews off Line at 6.59 m, for the utility",
-    "T2 Hedge 2 Trim now Year 3 2033 4.00 m Iced Cut to 4.99 m 1.01 m off, 20% of the crown",
+    "T2 Hedge 2 Trim now Year 3 2033 4.00 m Iced Cut to 4.99 m Level, from the ground under its middle: 1.01 m off, 20% of the crown",
     "T4 Hedge 4 Can wait Year 7 2037 5.00 m Iced No cut Line at 5.79 m",
     "T1 Hedge 1 Can wait Not in 50 years 7.00 m Iced No cut Line at 6.99 m",
   ]
@@ -23,12 +24,26 @@ test "a limb over the wire names the cold condition, and has no crown left to ke
   limb = Tree {
     ..hedge(1, 5, 0),
     outline: box(29.9, 30.1, 15, 16),
-    growth: tree.Growth { up: 0.3, out: 0.3 },
+    growth: Growth { up: 0.3, out: 0.3 },
   }
 
   expect work_list(open_survey(survey_of([limb]))) == [
     "T1 Hedge 1 Trim now Year 3 2033 3.67 m Cold Consider removal The whole crown is above its line",
   ]
+}
+
+test "on a slope, the order is for a level cut" {
+  flat = Tree {
+    ..hedge(1, 5, 0),
+    outline: box(26, 34, 2, 6.5),
+    growth: Growth { up: 0.5, out: 0.1 },
+  }
+
+  var survey = survey_of([flat])
+  survey.span.slope = 10
+  survey.figures.conditions = [Condition { name: "Hot", celsius: 70 }]
+  expect open_survey(survey).texts(css(".work td:nth-child(5) .cell"))
+    == ["Cut to 4.98 m Level, from the ground under its middle: 1.92 m off, 34% of the crown"]
 }
 
 // By its first year inside, the pincer is nearest to the iced wire, and the hedge touches them all.

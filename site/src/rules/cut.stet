@@ -15,10 +15,20 @@ const step = 0.25
 type CutLine { path: List<Point>, reach: F64, drop: F64 }
 
 // `line` runs the width of the crown, and `kept` is the part of the crown under it, which is empty
-// if there's none. `lowest` is the line's least height above the ground, so a level cut there is
-// enough. `depth` is the most that stands above the line, and `percent` is the share of the
-// outline's area that comes off.
-pub data Cut { line: List<Point>, kept: List<Point>, lowest: Meters, depth: Meters, percent: Int }
+// if there's none.
+//
+// The rest is the level cut that a crew is told to make, which takes off all that's over the line.
+// `height` is above the ground under the middle of the crown, and is 0 if the line is lower still.
+// `depth` is how far the cut is below the top, and `percent` is the share of the outline's area
+// that comes off. `can_be_level` is false if no level cut that's low enough would leave a crown.
+pub data Cut {
+  line: List<Point>,
+  kept: List<Point>,
+  height: Meters,
+  depth: Meters,
+  percent: Int,
+  can_be_level: Bool,
+}
 
 // This undoes the growth that's to come, so what's on the line just reaches the limit at the visit.
 fn CutLine.new(corridor: Corridor, growth: Growth, visit: Visit) -> CutLine {
@@ -27,6 +37,10 @@ fn CutLine.new(corridor: Corridor, growth: Growth, visit: Visit) -> CutLine {
     reach: exact(corridor.limit) + growth.padding_after(visit) + spare,
     drop: growth.lift_after(visit),
   }
+}
+
+fn CutLine.level(y: F64) -> CutLine {
+  CutLine { path: [Point { x: 0.0, y }, Point { x: 1.0, y }], reach: 0.0, drop: 0.0 }
 }
 
 // A hanging wire lies above the line through any one of its pieces. So a point that's far enough
@@ -82,19 +96,29 @@ pub fn for_tree(tree: Tree, corridor: Corridor, visit: Visit) -> Cut {
   over = geometry.edges(polygon)
     .filter(edge => cut_line.excess(edge.from) > 0.0 or cut_line.excess(edge.to) > 0.0)
     .flat_map(edge => [cut_line.at(edge.from.x), cut_line.at(edge.to.x)])
-  var lowest = F64.infinity(), depth = 0.0
+
+  // Uphill of the middle, the height is taken from the ground right below. So it's also enough for
+  // a crew that measures from where it stands, and follows the slope.
+  foot = corridor.span.ground_at((box.left + box.right) / 2.0)
+  var lowest = F64.infinity()
   for point in if over.is_empty() { line } else { over } {
-    lowest = min(lowest, corridor.span.height_of(point))
+    lowest = min(lowest, point.y - max(foot, corridor.span.ground_at(point.x)))
   }
 
-  for point in polygon { depth = max(depth, cut_line.excess(point)) }
+  height = meters.rounded_down(lowest)
 
+  // A tree that's all under its line loses nothing.
+  level = if over.is_empty() { box.top } else { foot + exact(height) }
   Cut {
     line,
     kept,
-    lowest: meters.rounded_down(max(lowest, 0.0)),
-    depth: meters.rounded_up(depth),
-    percent: percent_lost(geometry.area(polygon), geometry.area(kept)),
+    height: max(height, 0),
+    depth: meters.rounded_up(box.top - level),
+    percent: percent_lost(
+      geometry.area(polygon),
+      geometry.area(CutLine.level(level).part_below(polygon)),
+    ),
+    can_be_level: height > 0 and box.bottom < level,
   }
 }
 

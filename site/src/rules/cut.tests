@@ -8,13 +8,13 @@ import ./tree { Corner }
 test "the cut leaves room for the limit and the growth until the visit" {
   // The iced wire's 10 m, less the 3 m limit, 4 × 0.5 m of growth and a little to spare.
   cut = for_tree(hedge(1, 6, 0.5), corridor_of(level_span), 4)
-  expect (cut.lowest, cut.depth, cut.percent) == (4.99, 1.01, 20)
+  expect (cut.height, cut.depth, cut.percent) == (4.99, 1.01, 20)
   expect (geometry.bounds(cut.line).left, geometry.bounds(cut.line).right) == (28.0, 32.0)
 }
 
 test "a tree that's under its line loses nothing" {
   cut = for_tree(hedge(1, 4, 0.5), corridor_of(level_span), 4)
-  expect (cut.lowest, cut.depth, cut.percent) == (4.99, 0, 0)
+  expect (cut.height, cut.depth, cut.percent) == (4.99, 0, 0)
 }
 
 test "a crown that's all above its line leaves nothing" {
@@ -24,7 +24,12 @@ test "a crown that's all above its line leaves nothing" {
 }
 
 test "a line that's below the ground is given as the ground" {
-  expect for_tree(hedge(1, 6, 5), corridor_of(level_span), 10).lowest == 0
+  expect for_tree(hedge(1, 6, 5), corridor_of(level_span), 10).height == 0
+}
+
+test "a crown that's flat on the ground, and still over its line, can't be cut level" {
+  cut = for_tree(Tree { ..hedge(1, 6, 5), outline: box(28, 32, 0, 0) }, corridor_of(level_span), 2)
+  expect cut.depth > 0 and not cut.can_be_level
 }
 
 test "the height to cut to is taken where the line meets the crown" {
@@ -35,7 +40,7 @@ test "the height to cut to is taken where the line meets the crown" {
     Corner { along: 5, height: 6.5 },
   ]
   cut = for_tree(Tree { ..hedge(1, 6, 0.5), outline: peaked }, corridor_of(level_span), 4)
-  expect 6.3 <= cut.lowest <= 6.4 and geometry.bounds(cut.line).bottom < 5.7
+  expect 6.3 <= cut.height <= 6.4 and geometry.bounds(cut.line).bottom < 5.7
 }
 
 test "what's kept beside a steep, slack wire is clear of it" {
@@ -99,12 +104,12 @@ test "a tree that would intrude by the visit has something to cut" (sketch: Sket
   }
 }
 
-test "a level cut at the given height is enough" (sketch: Sketch, visit: Visit) {
+test "a cut that follows the slope at the given height is enough" (sketch: Sketch, visit: Visit) {
   (tree, corridor) = (sketch.tree(), sketch.corridor())
   cut = for_tree(tree, corridor, visit)
-  if cut.depth == 0 or cut.lowest == 0 { return }
+  if cut.depth == 0 or cut.height == 0 { return }
   topped = with_short_edges(tree.polygon(corridor.span)).map(point => {
-    corridor.span.point_at(point.x, min(corridor.span.height_of(point), exact(cut.lowest)))
+    corridor.span.point_at(point.x, min(corridor.span.height_of(point), exact(cut.height)))
   })
 
   expect not corridor.is_inside(corridor.reading(tree.growth.grow(topped, visit)))
@@ -152,4 +157,15 @@ test "on any span, the line that's drawn is clear of the plain model's wires" (
   for curve in plain_wire.curves(site.span(), site.figures()) {
     expect plain_search.distance(stretch, tree.growth, visit, curve) >= exact(site.limit)
   }
+}
+
+test "on flat ground, a crew is never told to cut below the whole line" (
+  site: Site,
+  shrub: Shrub,
+  visit: Visit,
+) {
+  // Rounding takes up to 1 cm, and the line can dip by a few millimeters between its drawn points.
+  corridor = Site { ..site, slope: 0 }.corridor()
+  cut = for_tree(shrub.under(corridor), corridor, visit)
+  expect exact(cut.height) >= geometry.bounds(cut.line).bottom - 0.015
 }

@@ -24,10 +24,14 @@ pub fn calendar_year(forecast: Forecast, survey_year: Int) -> Text {
 // What's to be done with the saw, as an order and a remark on it.
 pub fn instruction(action: Action, cut: Cut) -> (Text, Text) {
   match action {
-    :refer => ("Keep crews off", "Line at {cut.lowest} m, for the utility")
+    :refer => ("Keep crews off", "Line at {cut.height} m, for the utility")
     :trim if cut.kept.is_empty() => ("Consider removal", "The whole crown is above its line")
-    :trim => ("Cut to {cut.lowest} m", "{cut.depth} m off, {share(cut)} of the crown")
-    :leave => ("No cut", "Line at {cut.lowest} m")
+    :trim if not cut.can_be_level => ("Consider removal", "A level cut would leave no crown")
+    :trim => (
+      "Cut to {cut.height} m",
+      "Level, from the ground under its middle: {cut.depth} m off, {share(cut)} of the crown",
+    )
+    :leave => ("No cut", "Line at {cut.height} m")
   }
 }
 

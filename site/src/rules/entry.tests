@@ -1,0 +1,119 @@
+// These tests act as the crew. They read the order's words, cut as those say, and have the plain
+// models measure what's left at the visit.
+import ./geometry { Point }
+import ./helpers { box, figures, hedge, level_span }
+import ./plain_search
+import ./plain_wire
+import ./sites { Shrub, Site }
+import ./span { Condition, Figures, Span }
+import ./tree { Corner, Growth, Tree }
+import ./work_order { Visit }
+
+type Case { span: Span, figures: Figures, tree: Tree, visit: Visit }
+
+fn Case.entry(self) -> Entry {
+  corridor = Corridor { span: @span, hangings: @span.hangings(@figures), limit: @figures.limit }
+  job = work_order.jobs([@tree], corridor, @visit)[0]
+  Entry(job, cut.for_tree(@tree, corridor, @visit), corridor, 2030)
+}
+
+fn number_between(text: Str, before: Str, after: Str) -> F64? {
+  (try text.cut_text(before).1).cut_text(after).0.to_float()
+}
+
+fn Case.crown(self) -> List<Point> { plain_search.corners(@tree, @span) }
+
+fn Case.middle(self) -> F64 {
+  alongs = @tree.outline.map(corner => corner.along).sorted()
+  plain_wire.float(alongs[0] + alongs[alongs.size - 1]) / 2.0
+}
+
+// The clearance at the visit, once the crown is pressed down to a straight line. That passes
+// `height` above the ground under the crown's middle, and rises by `tilt` for each meter.
+fn Case.clearance_after(self, height: F64, tilt: F64) -> F64 {
+  (crown, middle) = (@crown(), @middle())
+  ceiling = plain_wire.ground(@span, middle) + height
+  excesses = crown.map(corner => corner.y - ceiling - tilt * (corner.x - middle))
+  var topped = List<Point>()
+  for i, corner in crown {
+    next = (i + 1) % crown.size
+    topped.push(corner.raised(-max(excesses[i], 0.0)))
+    if excesses[i] * excesses[next] < 0.0 {
+      topped.push(corner.toward(crown[next], excesses[i] / (excesses[i] - excesses[next])))
+    }
+  }
+
+  var least = F64.infinity()
+  for curve in plain_wire.curves(@span, @figures) {
+    least = min(least, plain_search.distance(topped, @tree.growth, @visit, curve))
+  }
+
+  least
+}
+
+fn on_slope(slope: span.Slope, outline: tree.Outline) -> Case {
+  Case {
+    span: Span { ..level_span, slope },
+    figures: Figures { ..figures, conditions: [Condition { name: "Hot", celsius: 70 }] },
+    tree: Tree { ..hedge(1, 5, 0), outline, growth: Growth { up: 0.5, out: 0.1 } },
+    visit: 4,
+  }
+}
+
+test "on a slope, a level cut has to clear the wire at the crown's downhill end" {
+  // The hot wire is 10.40 m above the ground there, and that ground is 0.4 m below the middle's.
+  // Less the limit and 2 m of growth, that leaves 5 m, and a little less for the wire's tilt.
+  case = on_slope(each(10, -10), box(26, 34, 2, 6.5))
+  expect case.entry().order == "Cut to 4.98 m"
+  expect case.entry().remark.ends_with("1.92 m off, 34% of the crown")
+  expect 3.0 <= case.clearance_after(4.98, 0.0) <= 3.02
+
+  // This is the line's height above the ground right below it, which was once the order.
+  expect case.clearance_after(5.34, 0.0).is_near(2.65, 0.01)
+}
+
+test "a peak that's uphill of the middle is measured from the ground right below it" {
+  // The line meets this crown 32 m along, where it's 5.35 m high, and 5.55 m above the middle's
+  // foot.
+  wedge = [
+    Corner { along: 26, height: 2 },
+    Corner { along: 34, height: 2 },
+    Corner { along: 34, height: 6.5 },
+  ]
+  expect on_slope(10, wedge).entry().order == "Cut to 5.35 m"
+}
+
+test "a crown that no level cut would save isn't given a height to cut to" {
+  // Along its line, each would keep some of its crown. The second's line dips below its foot.
+  hanging_low_uphill = [
+    Corner { along: 26, height: 6.5 },
+    Corner { along: 34, height: 5 },
+    Corner { along: 34, height: 6.5 },
+  ]
+  case = each(on_slope(20, hanging_low_uphill), on_slope(40, box(10, 50, 1, 6.5)))
+  entry = case.entry()
+  expect (entry.order, entry.remark) == ("Consider removal", "A level cut would leave no crown")
+}
+
+test "on any span, a crew that does as it's told leaves the tree clear until the visit" (
+  site: Site,
+  shrub: Shrub,
+  visit: Visit,
+) {
+  set_time_limit(120s)
+  tree = shrub.under(site.corridor())
+  case = Case { span: site.span(), figures: site.figures(), tree, visit }
+  (entry, limit) = (case.entry(), plain_wire.float(site.limit))
+  top = geometry.bounds(case.crown()).top - plain_wire.ground(case.span, case.middle())
+
+  // An uncut tree is judged by the wire's path, which may stray by half a millimeter.
+  if entry.order == "No cut" { expect case.clearance_after(top, 0.0) >= limit - 0.00051 }
+  height = number_between(entry.order, "Cut to ", " m") else return
+  expect entry.remark.starts_with("Level, from the ground under its middle: ")
+  expect case.clearance_after(height, 0.0) >= limit
+  expect case.clearance_after(height, F64(site.slope) / 100.0) >= limit
+
+  // A crew that measures down from the top makes the same cut.
+  depth = number_between(entry.remark, ": ", " m off") else panic("the order has no depth")
+  expect height - 0.01 <= top - depth <= height + 1e-6
+}
