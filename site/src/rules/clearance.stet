@@ -53,7 +53,7 @@ pub spec fn is_first_year(corridor: Corridor, tree: Tree, first: Year?) -> Bool 
   match first {
     some(year) => intrudes(corridor, tree, year)
       and every earlier in 0..year { not intrudes(corridor, tree, earlier) }
-    none => every year in 0..=horizon { not intrudes(corridor, tree, year) }
+    none => every year in 0..=50 { not intrudes(corridor, tree, year) }
   }
 }
 

@@ -12,10 +12,14 @@ const noise = 1e-6
 
 // Clearances are rounded down, so that rounding never hides an intrusion.
 pub fn rounded_down(length: F64) -> Meters {
+  claim if length.abs() <= 1e6 { length - 0.01 < F64(result.units) / 100.0 <= length + 2e-6 }
+
   Meters.units(((length + noise) * 100.0).floor().to_int_clamped())
 }
 
 pub fn rounded_up(length: F64) -> Meters {
+  claim if length.abs() <= 1e6 { length - 2e-6 <= F64(result.units) / 100.0 < length + 0.01 }
+
   Meters.units(((length - noise) * 100.0).ceil().to_int_clamped())
 }
 

@@ -55,11 +55,19 @@ pub fn Survey.add_tree(edit self, name: Str, outline: Outline, growth: Growth) -
 
 // Replaces the tree that has the same number, if it's still there.
 pub fn Survey.update_tree(edit self, tree: Tree) {
+  claim @trees.size == old @trees.size
+  claim every i, before in old @trees {
+    @trees[i] == if before.id == tree.id { tree } else { before }
+  }
+
   position = @trees.find_where(other => other.id == tree.id) else return
   @trees[position] = tree
 }
 
 pub fn Survey.remove_tree(edit self, id: Int) {
+  claim every tree in @trees { tree.id != id and (old @trees).has(tree) }
+  claim every tree in old @trees { tree.id == id or @trees.has(tree) }
+
   position = @trees.find_where(tree => tree.id == id) else return
   _ = @trees.remove(position)
 }

@@ -67,5 +67,8 @@ pub fn jobs(trees: [Tree], corridor: Corridor, visit: Visit) -> List<Job> {
 
   claim every i in 1..result.size { result[i].action != :refer or result[i - 1].action == :refer }
 
+  // Nor is a tree that needs trimming buried below one that can wait.
+  claim every i in 1..result.size { result[i].action != :trim or result[i - 1].action != :leave }
+
   trees.map(tree => job_for(tree, corridor, visit)).sorted_by(urgency)
 }
