@@ -25,6 +25,25 @@ test "the visit and the survey year change the work" {
   expect tab.is_visible("Keeping 3.00 m from the wire until the visit in 2042")
 }
 
+test "the cut follows the visit and the limit" {
+  // It's the iced wire's 10 m, less the limit and 0.5 m for each year, with a little to spare.
+  tab = open_hedge()
+  enter(tab, "Next visit in years", "7")
+  expect tab.is_visible("Cut to 3.49 m")
+  tab.click("Utility figures")
+  enter(tab, "Clearance limit m", "2")
+  expect tab.is_visible("Cut to 4.49 m")
+}
+
+test "a frosty survey and a fault's heat both reach the verdict" {
+  // By the shallow-curve formula, sag² is 1 + 0.027 × 220, so the sag is 2.63 m and a little.
+  tab = open_hedge()
+  enter(tab, "Wire was at °C", "-20")
+  tab.click("Utility figures")
+  enter(tab, "Temperature in Cold", "200")
+  expect verdict(tab) == "Year 1, 3.36 m"
+}
+
 test "a number that's out of range or isn't one changes nothing, and its range shows" {
   tab = open_hedge()
   expect not tab.is_visible("10 to 300, to the centimeter")

@@ -159,7 +159,7 @@ test "on any span, the line that's drawn is clear of the plain model's wires" (
   }
 }
 
-test "on flat ground, a crew is never told to cut below the whole line" (
+test "on flat ground, the height is the line's, rounded down" (
   site: Site,
   shrub: Shrub,
   visit: Visit,
@@ -168,4 +168,9 @@ test "on flat ground, a crew is never told to cut below the whole line" (
   corridor = Site { ..site, slope: 0 }.corridor()
   cut = for_tree(shrub.under(corridor), corridor, visit)
   expect exact(cut.height) >= geometry.bounds(cut.line).bottom - 0.015
+
+  // With nothing to take off, the whole line counts, and its height is never rounded up.
+  if cut.depth == 0 and cut.height > 0 {
+    expect exact(cut.height) <= geometry.bounds(cut.line).bottom + 2e-6
+  }
 }

@@ -95,6 +95,17 @@ test "a crown that no level cut would save isn't given a height to cut to" {
   expect (entry.order, entry.remark) == ("Consider removal", "A level cut would leave no crown")
 }
 
+test "an entry has the tree's number, and the calendar year however far off it is" {
+  entry = Case { span: level_span, figures, tree: hedge(7, 6.51, 0.01), visit: 4 }.entry()
+  expect (entry.title, entry.first_year, entry.calendar_year) == ("T7 Hedge 7", "Year 50", "2080")
+}
+
+test "a sliver of a cut isn't given as 0% of the crown" {
+  entry = Case { span: level_span, figures, tree: hedge(1, 6.97, 0.01), visit: 4 }.entry()
+  expect entry.order == "Cut to 6.95 m"
+  expect entry.remark.ends_with(": 0.02 m off, under 1% of the crown")
+}
+
 test "on any span, a crew that does as it's told leaves the tree clear until the visit" (
   site: Site,
   shrub: Shrub,

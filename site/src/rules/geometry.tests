@@ -38,6 +38,10 @@ test "what an outline goes round twice is filled too" {
   expect encloses(star, Point { x: 0.0, y: 0.0 })
 }
 
+test "an area is the same whichever way round it was outlined" {
+  expect area(square()) == 16.0 and area(square().reversed()) == 16.0
+}
+
 type Coordinate = Int where 0 <= it <= 12
 type Spot { x: Coordinate, y: Coordinate }
 

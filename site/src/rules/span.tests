@@ -90,6 +90,12 @@ test "a point is taken right up to each of those bounds" {
   }
 
   expect Span { ..level, measured_along: 57.01 }.fit() fails Misfit.off_the_span
+
+  // The straight line is 12.005 m high in the middle of this one.
+  tilted = Span { ..level, height_b: 12.01 }
+  expect Span { ..tilted, measured_height: 12 }.fit() succeeds
+  expect Span { ..tilted, measured_height: 12.01 }.fit() fails Misfit.above_the_ends
+
   tall = Span { ..level, height_a: 20, height_b: 20 }
   expect Span { ..tall, measured_height: 5.01 }.fit() succeeds
   expect Span { ..tall, measured_height: 4.99 }.fit() fails Misfit.too_slack
