@@ -20,23 +20,34 @@ The arrow keys move a handle by 10 cm, or 1 cm with Shift, and Delete removes a 
 
 ## The rules, and how each is checked
 
-The rules are in site/src/rules, which has no vars or views. The proofs take the wires' shapes, the grown crowns and the distance between two of them as given, and cover what's concluded from those distances.
+The rules are in site/src/rules, which has no vars or views.
 
 **Proved**
 
-- A tree's clearance is the least of its distances over all the conditions, and the condition that's named is one that gives it. No entered condition is left out.
-- Each tree is in the work list exactly once, with the first whole year in which it's inside the limit. If it has no year, it stays clear for 50 years.
-- A tree is marked for referral exactly when it's inside the limit today, in any condition. So a crew is never told to trim one.
+The proofs stop at the geometry. They take as given how a wire is fitted, stretched and lowered, how a crown grows, and the distance between the two. They cover which figures go into the wires, and what's concluded from the distances.
+
+- There's a wire as measured, one for each entered condition, and no other. Each is the measured wire, stretched by the utility's expansion for every degree between the measuring and that condition, and then lowered by all of its extra sag. If the measured wire fits, every condition gets its wire.
+- A tree's clearance is the least of its distances to those wires. In a work order's entry, the clearance is today's, and the condition that's named is one that gives it today.
+- Each tree is in the work list exactly once, with the first whole year in which it's inside the entered limit. If it has no year, it stays clear for 50 years.
+- A tree is marked for referral exactly when it's inside the limit today, in any condition. Its order is then "Keep crews off".
 - A tree can wait exactly when it stays clear in every year up to and including the visit's.
-- The list is in order of year, and then of clearance in that year. No referral comes after other work.
-- No two trees have the same number.
+- The list is in order of year, and then of clearance in that year. Referrals come first, then trimming, and then what can wait.
+- Rounding a length down, as is done for clearances, takes off less than a centimeter, and adds at most two micrometers. That's for lengths up to 1,000 km.
+- No two trees have the same number, and adding, replacing or removing one leaves the others as they were.
 
 **Only tested**
 
-- The wire is a catenary through both ends and the measured point, and drops as it warms. It's compared with textbook values, and tried on generated spans.
-- A distance is the shortest one from the grown crown to the wire. It's compared with cases worked out by hand, and with a plain search on generated crowns.
-- What's left under a cut line stays clear until the visit, and a level cut at the listed height is enough. Both are tried on generated crowns and slopes.
-- All that the page shows, saves and exports. Page tests read back the figures and the drawing, and interrupt drags and outlines.
+The generated spans take the slope, the length, the ends' heights, the temperatures, the expansion and the limit from the whole range that the page allows, with up to three conditions. The generated crowns have 3 to 12 corners, and are up to 8 m across. The plain models share no code with what they check.
+
+- The wire is a catenary through both ends and the measured point, and more heat or ice never lifts it. It's compared with textbook values, and with a plain model to a tenth of a millimeter. Which measurements are refused is tested at each bound.
+- A distance is the shortest one from the grown crown to the wire. It's compared with cases worked out by hand, and with a plain search to a millimeter.
+- What's left under a cut line stays clear until the visit. Away from the poles, it then has at most 2 cm to spare.
+- A level cut at the listed height, measured from the ground under the middle of the crown, is enough until the visit. So is a level cut at the listed depth below the top. The test reads the order's words, cuts as they say, and has the plain models measure what's left.
+- That the page hands the open survey to the rules, and all that it shows, saves and exports. Page tests read back the figures and the drawing, and interrupt drags and outlines.
+
+**Checked as it runs**
+
+- Each figure that's typed, and each span that's opened or read back from the browser, is refused if it's out of range. So is a span in which two trees have the same number.
 
 ## What was decided where the brief is silent
 
@@ -45,6 +56,7 @@ The rules are in site/src/rules, which has no vars or views. The proofs take the
 - **Conditions.** The wire as measured counts as one. The worst is found for each tree, so a limb above the wire is measured to the highest wire. Temperatures between the entered ones aren't checked.
 - **Sag.** The wire's length follows its temperature, and its elasticity is left out. That overstates how far it moves, both down in heat and up in cold. Ice and creep are entered as extra sag.
 - **Growth.** Every part of a crown grows *out* in all directions and *up* at the top, at steady rates that never slow with age or quicken after a cut.
+- **Cuts.** The picture's cut line follows the wire, and shows the least that has to come off, as does **After trimming**. The work order gives a level cut, which takes off all of that, and more on a slope. Its height is above the ground under the middle of the crown, where the trunk is drawn, and is low enough even if a crew follows the slope. If such a cut would leave no crown, the order is "Consider removal". The share of the crown that comes off is only right for an outline that doesn't cross itself.
 - **One plane.** Crowns are measured as if they stood in line with the wire. Trunks, wind and the next span aren't measured.
 - **No wire, no verdict.** If the measurements fit no hanging wire, the page says why, and lists no trees until they're mended.
 
