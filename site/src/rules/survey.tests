@@ -27,6 +27,13 @@ test "a survey reads back, unless two trees share a number" {
   expect json.try_decode<Survey>(text.replace(`"id":2`, `"id":1`)) is none
 }
 
+test "a survey with a figure that's out of range doesn't read back" {
+  text = json.encode(example.surveyed_in(2027))
+  (good, bad) =
+    each((`"celsius":90`, `"celsius":251`), (`"slope":2`, `"slope":41`), (`"visit":4`, `"visit":0`))
+  expect text.contains(good) and json.try_decode<Survey>(text.replace(good, bad)) is none
+}
+
 test "the example's oak looks clear as measured, and is inside the limit when the wire is hot" {
   survey = example.surveyed_in(2027)
   corridor = survey.corridor()
