@@ -1,4 +1,6 @@
-import ./helpers { box, level_span }
+import ./helpers { box, corridor_of, hedge, level_span }
+import ./tree { Tree }
+import ./work_order
 
 fn points(pairs: [(F64, F64)]) -> List<Point> { pairs.map(((x, y)) => Point { x, y }) }
 
@@ -21,4 +23,16 @@ test "a traced ring keeps its top, and nearly all of its area" {
   kept = thinned(ring)
   expect kept.size == 24 and geometry.bounds(kept).top == 8.0
   expect geometry.area(kept) > 0.98 * geometry.area(ring)
+}
+
+test "a slender limb that's inside the limit is referred, however many corners are clicked" {
+  // The limb's tip is 2.72 m from the iced wire, and is lower than the crown's uphill end.
+  limb = [(22.0, 5.0), (22.8, 5.4), (23.0, 7.35), (23.4, 4.8)]
+  top = List.filled_by(12, i => (25.0 + F64(i), 4.6 + F64(i % 2)))
+  underside = List.filled_by(12, i => (36.0 - F64(i), 1.0 + F64(i % 2)))
+  hillside = Span { ..level_span, slope: 20 }
+  clicked = (limb + top + underside).map(((x, height)) => hillside.point_at(x, height))
+  tree = Tree { ..hedge(1, 5, 0.4), outline: outline_of(clicked, hillside) else panic("it's big") }
+  job = work_order.jobs([tree], corridor_of(hillside), 4)[0]
+  expect (job.action, job.forecast.today.clearance) == (:refer, 2.72)
 }
