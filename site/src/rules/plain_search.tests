@@ -16,7 +16,7 @@ pub fn corners(tree: Tree, span: Span) -> List<Point> {
 }
 
 // A point is inside if the outline turns all the way round it.
-fn distance_from(polygon: [Point], x: F64, y: F64) -> F64 {
+pub fn distance_from(polygon: [Point], x: F64, y: F64) -> F64 {
   var nearest = F64.infinity(), degrees = 0.0
   for i, corner in polygon {
     next = polygon[(i + 1) % polygon.size]

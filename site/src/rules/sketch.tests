@@ -1,4 +1,6 @@
 import ./helpers { box, corridor_of, hedge, level_span }
+import ./plain_search
+import ./span { Slope }
 import ./tree { Tree }
 import ./work_order
 
@@ -35,4 +37,51 @@ test "a slender limb that's inside the limit is referred, however many corners a
   tree = Tree { ..hedge(1, 5, 0.4), outline: outline_of(clicked, hillside) else panic("it's big") }
   job = work_order.jobs([tree], corridor_of(hillside), 4)[0]
   expect (job.action, job.forecast.today.clearance) == (:refer, 2.72)
+}
+
+type Reach = Int where 50 <= it <= 500
+type Count = Int where 25 <= it <= 90
+type Turn = Int where 360 <= it <= 500
+
+// A ragged line round a middle that's 10 m up, with each point's reach in centimeters. It may go
+// either way, and on past its start. A scribble visits the same points in no order.
+type Drawing {
+  reaches: [Reach; 90],
+  count: Count,
+  turn: Turn,
+  is_clockwise: Bool,
+  is_scribble: Bool,
+}
+
+fn Drawing.points(self, span: Span) -> List<Point> {
+  List.filled_by(@count, i => {
+    step = if @is_scribble { i * i } else { i }
+    angle = (F64(step * @turn) / F64(@count)).to_radians() * if @is_clockwise { -1.0 } else { 1.0 }
+    reach = F64(@reaches[i]) / 100.0
+    span.point_at(30.0 + reach * angle.cos(), 10.0 + reach * angle.sin())
+  })
+}
+
+test "every point that's drawn is in the crown, which is no higher or wider than they are" (
+  drawing: Drawing,
+  slope: Slope,
+) {
+  set_time_limit(120s)
+  span = Span { ..level_span, slope }
+  drawn = drawing.points(span)
+  outline = outline_of(drawn, span) else {
+    expect drawing.is_scribble
+    return
+  }
+
+  crown = plain_search.corners(Tree { ..hedge(1, 5, 0), outline }, span)
+
+  // Corners are rounded to the centimeter.
+  for point in drawn {
+    expect plain_search.distance_from(crown, point.x, point.y) <= 0.01
+  }
+
+  (got, wanted) = (geometry.bounds(crown), geometry.bounds(drawn))
+  expect got.left.is_near(wanted.left, 0.01) and got.right.is_near(wanted.right, 0.01)
+  expect got.top.is_near(wanted.top, 0.01) and got.bottom.is_near(wanted.bottom, 0.01)
 }
