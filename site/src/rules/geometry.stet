@@ -39,10 +39,16 @@ pub fn Segment.nearest_to(self, point: Point) -> Point {
   @from.toward(@to, share.clamp(0.0, 1.0))
 }
 
+// Where the lines through two segments meet, if they aren't parallel.
+pub fn Segment.meeting(self, other: Segment) -> Point? {
+  (start, end) = (other.side_of(@from), other.side_of(@to))
+  if start == end { none } else { @from.toward(@to, start / (start - end)) }
+}
+
 fn Segment.crossing(self, other: Segment) -> Point? {
   (start, end) = (other.side_of(@from), other.side_of(@to))
   if start * end >= 0.0 or @side_of(other.from) * @side_of(other.to) >= 0.0 { return none }
-  @from.toward(@to, start / (start - end))
+  @meeting(other)
 }
 
 // Two segments that don't cross are nearest at an end of one of them.
@@ -73,12 +79,12 @@ pub fn bounds(points: [Point]) -> Bounds {
   box
 }
 
-fn Bounds.has(self, point: Point) -> Bool {
+pub fn Bounds.has(self, point: Point) -> Bool {
   @left <= point.x <= @right and @bottom <= point.y <= @top
 }
 
 // A quick test that's true only if all of a segment is at least this far from the box.
-fn Bounds.is_farther(self, from: Point, to: Point, distance: F64) -> Bool {
+pub fn Bounds.is_farther(self, from: Point, to: Point, distance: F64) -> Bool {
   across = max(max(@left - max(from.x, to.x), min(from.x, to.x) - @right), 0.0)
   up = max(max(@bottom - max(from.y, to.y), min(from.y, to.y) - @top), 0.0)
   across * across + up * up >= distance * distance

@@ -1,36 +1,73 @@
 // Turning the points that someone clicks or traces into an outline.
-import ./geometry { Point }
+import ./geometry { Point, Segment }
 import ./outline
 import ./span { Span }
-import ./tree { Outline }
+import ./tree { Outline, most_corners }
 
-// A traced line is thinned to this many corners, which leaves room to drag each and to add more.
+// A traced line is thinned toward this many corners, which leaves room to drag each and add more.
 const most_traced = 24
+
+// In meters. Once the corners fit in an outline, thinning stops before a bigger change than this.
+const slight = 0.1
 
 // In square meters. Anything smaller is a slip of the hand.
 const least_size = 0.25
 
-// How much of the shape would be lost or gained without the corner at this position.
-fn importance(points: [Point], position: Size) -> F64 {
-  before = points[(position + points.size - 1) % points.size]
-  geometry.area([before, points[position], points[(position + 1) % points.size]])
+// A point this near to the crown is on its edge, give or take a float's last digits.
+const touching = 1e-6
+
+// A way to save a corner. The one at `position` goes, and the next moves to `next`, which may be
+// where it is already. That adds or takes away the triangle `change`.
+data Saving { position: Size, next: Point, change: [Point; 3] }
+
+// How far the outline moves.
+fn Saving.size(self) -> F64 {
+  Segment { from: @change[0], to: @change[2] }.nearest_to(@change[1]).distance_to(@change[1])
 }
 
-// The highest corner is never dropped, since it's usually the one that's nearest the wire.
-fn thinned(points: [Point]) -> List<Point> {
-  var kept: List<Point> = points
-  top = geometry.bounds(points).top
-  while kept.size > most_traced {
-    highest = kept.find_where(point => point.y == top)
-    var least = if highest == 0 { 1 } else { 0 }
-    for i in 0..kept.size {
-      if highest != i and importance(kept, i) < importance(kept, least) { least = i }
+// A corner can be skipped. Or the edge that starts at it can go, if the edges on either side run on
+// until they meet, which is the only way to save a corner of a round crown without cutting into it.
+fn savings(corners: [Point]) -> List<Saving> {
+  sides = geometry.edges(corners)
+  var found = List<Saving>()
+  for position, side in sides {
+    (before, after) =
+      (sides[(position + sides.size - 1) % sides.size], sides[(position + 1) % sides.size])
+    found.push(Saving { position, next: side.to, change: [before.from, side.from, side.to] })
+    if before.meeting(after) is some(next) {
+      found.push(Saving { position, next, change: [side.from, next, side.to] })
     }
-
-    _ = kept.remove(least)
   }
 
-  kept
+  found
+}
+
+// Makes the smallest change that keeps every drawn point in the crown, since any of them may be the
+// one that's nearest the wire. Nor does the crown get higher or wider than it was drawn.
+fn with_a_corner_fewer(corners: [Point], drawn: [Point]) -> List<Point>? {
+  box = geometry.bounds(drawn)
+  for saving in savings(corners).sorted_by(it => it.size()) {
+    if corners.size <= most_corners and saving.size() > slight { break }
+    if not box.has(saving.next) { continue }
+    var fewer: List<Point> = corners
+    fewer[(saving.position + 1) % fewer.size] = saving.next
+    _ = fewer.remove(saving.position)
+    changed = geometry.bounds(saving.change)
+    at_risk = drawn.filter(point => not changed.is_farther(point, point, 2.0 * touching))
+    if at_risk.all(point => covers(fewer, point)) { return fewer }
+  }
+
+  none
+}
+
+fn covers(crown: List<Point>, point: Point) -> Bool {
+  geometry.shortest_gap([crown], [point, point]).length <= touching
+}
+
+fn thinned(drawn: [Point]) -> List<Point> {
+  var corners: List<Point> = drawn
+  while corners.size > most_traced { corners = with_a_corner_fewer(corners, drawn) else break }
+  corners
 }
 
 // It's none if there are too few points, or they enclose next to nothing.

@@ -16,7 +16,7 @@ test "two points, or three in a row, make no outline" {
   expect outline_of(points([(1.0, 1.0), (3.0, 3.0), (5.0, 5.0)]), level_span) is none
 }
 
-test "a traced ring keeps its top, and nearly all of its area" {
+test "a traced ring keeps its top, and gains little area" {
   ring = List.filled_by(200, i => {
     angle = (F64(i) * 1.8).to_radians()
     Point { x: 10.0 + 3.0 * angle.sin(), y: 5.0 + 3.0 * angle.cos() }
@@ -24,7 +24,7 @@ test "a traced ring keeps its top, and nearly all of its area" {
 
   kept = thinned(ring)
   expect kept.size == 24 and geometry.bounds(kept).top == 8.0
-  expect geometry.area(kept) > 0.98 * geometry.area(ring)
+  expect geometry.area(ring) <= geometry.area(kept) < 1.02 * geometry.area(ring)
 }
 
 test "a slender limb that's inside the limit is referred, however many corners are clicked" {
@@ -84,4 +84,15 @@ test "every point that's drawn is in the crown, which is no higher or wider than
   (got, wanted) = (geometry.bounds(crown), geometry.bounds(drawn))
   expect got.left.is_near(wanted.left, 0.01) and got.right.is_near(wanted.right, 0.01)
   expect got.top.is_near(wanted.top, 0.01) and got.bottom.is_near(wanted.bottom, 0.01)
+}
+
+test "a scribble that goes over the same few points keeps them all" {
+  reaches: [Reach; 90] = [50; 90]
+  var drawing = Drawing { reaches, count: 90, turn: 500, is_clockwise: true, is_scribble: true }
+  for i in [80, 82, 83] { drawing.reaches[i] = 51 }
+  drawn = drawing.points(Span { ..level_span, slope: 1 })
+  crown = thinned(drawn)
+  for point in drawn {
+    expect plain_search.distance_from(crown, point.x, point.y) < 0.001
+  }
 }
