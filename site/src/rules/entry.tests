@@ -128,3 +128,11 @@ test "on any span, a crew that does as it's told leaves the tree clear until the
   depth = number_between(entry.remark, ": ", " m off") else panic("the order has no depth")
   expect height - 0.01 <= top - depth <= height + 1e-6
 }
+
+test "an outline that crosses itself loses the share that's drawn above the cut" {
+  // Each half of this hourglass is 5.5 m², and the cut leaves 1.12 m² of the upper one.
+  corners = box(28, 32, 1, 6.5)
+  tree = Tree { ..hedge(1, 5, 0.5), outline: [corners[0], corners[1], corners[3], corners[2]] }
+  entry = Case { span: level_span, figures, tree, visit: 4 }.entry()
+  expect entry.remark.ends_with(": 1.51 m off, 40% of the crown")
+}

@@ -96,3 +96,8 @@ test "a scribble that goes over the same few points keeps them all" {
     expect plain_search.distance_from(crown, point.x, point.y) < 0.001
   }
 }
+
+test "corners that are clicked out of order still make an outline" {
+  hourglass = points([(10.0, 2.0), (16.0, 2.0), (10.0, 8.0), (16.0, 8.0)])
+  expect outline_of(hourglass, level_span) is not none
+}
