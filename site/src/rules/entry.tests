@@ -136,3 +136,28 @@ test "an outline that crosses itself loses the share that's drawn above the cut"
   entry = Case { span: level_span, figures, tree, visit: 4 }.entry()
   expect entry.remark.ends_with(": 1.51 m off, 40% of the crown")
 }
+
+test "the share that comes off is that of the crown's points which are above the cut" (
+  site: Site,
+  shrub: Shrub,
+  visit: Visit,
+) {
+  set_time_limit(120s)
+  corridor = site.corridor()
+  case = Case { span: site.span(), figures: site.figures(), tree: shrub.under(corridor), visit }
+  (crown, made) = (case.crown(), cut.for_tree(case.tree, corridor, visit))
+  frame = geometry.bounds(crown)
+
+  // Steps of the golden ratio spread the points evenly, and in no rows.
+  spots = List.filled_by(4000, i => Point {
+    x: frame.left + (frame.right - frame.left) * (F64(i) * 0.618034 - (F64(i) * 0.618034).floor()),
+    y: frame.bottom + (frame.top - frame.bottom) * (F64(i) + 0.5) / 4000.0,
+  })
+
+  // A sliver holds too few of the points to judge by.
+  inside = spots.filter(spot => plain_search.distance_from(crown, spot.x, spot.y) == 0.0)
+  if not made.can_be_level or made.depth == 0 or not (800 <= inside.size < 4000) { return }
+  level = plain_wire.ground(case.span, case.middle()) + plain_wire.float(made.height)
+  above = inside.count(spot => spot.y > level)
+  expect F64(made.percent).is_near(100.0 * F64(above) / F64(inside.size), 3.0)
+}
