@@ -39,10 +39,6 @@ fn CutLine.new(corridor: Corridor, growth: Growth, visit: Visit) -> CutLine {
   }
 }
 
-fn CutLine.level(y: F64) -> CutLine {
-  CutLine { path: [Point { x: 0.0, y }, Point { x: 1.0, y }], reach: 0.0, drop: 0.0 }
-}
-
 // A hanging wire lies above the line through any one of its pieces. So a point that's far enough
 // below one of those lines is far enough from the whole wire, and from every wire above it.
 fn CutLine.height_at(self, x: F64) -> F64 {
@@ -114,15 +110,13 @@ pub fn for_tree(tree: Tree, corridor: Corridor, visit: Visit) -> Cut {
     kept,
     height: max(height, 0),
     depth: meters.rounded_up(box.top - level),
-    percent: percent_lost(
-      geometry.area(polygon),
-      geometry.area(CutLine.level(level).part_below(polygon)),
-    ),
+    percent: percent_above(tree.polygon(corridor.span), level),
     can_be_level: height > 0 and box.bottom < level,
   }
 }
 
-fn percent_lost(before: F64, after: F64) -> Int {
-  if before == 0.0 { return 0 }
-  (100.0 * (1.0 - after / before)).round().to_int_clamped(0, 100)
+fn percent_above(polygon: [Point], level: F64) -> Int {
+  whole = geometry.area(polygon)
+  if whole == 0.0 { return 0 }
+  (100.0 * (1.0 - geometry.area_below(polygon, level) / whole)).round().to_int_clamped(0, 100)
 }

@@ -150,8 +150,38 @@ pub fn shortest_gap(polygons: [List<Point>], path: [Point]) -> Gap {
   best
 }
 
-pub fn area(polygon: [Point]) -> F64 {
-  var twice = 0.0
-  for edge in edges(polygon) { twice += edge.from.x * edge.to.y - edge.to.x * edge.from.y }
-  twice.abs() / 2.0
+// How much of a level line is inside the polygon, going by the winding number as `encloses` does.
+fn width_at(sides: [Segment], y: F64) -> F64 {
+  crossings = sides.filter(side => (side.from.y <= y) != (side.to.y <= y)).map(side => {
+    point = side.from.toward(side.to, (y - side.from.y) / (side.to.y - side.from.y))
+    (point.x, if side.from.y <= y { 1 } else { -1 })
+  })
+
+  var width = 0.0, turns = 0, previous = 0.0
+  for (x, turn) in crossings.sorted_by(it => it.0) {
+    if turns != 0 { width += x - previous }
+    (turns, previous) = (turns + turn, x)
+  }
+
+  width
 }
+
+// The area that's filled in under a level line, even if the outline crosses itself. Between the
+// heights of its corners and crossings, a polygon's width changes steadily.
+pub fn area_below(polygon: [Point], level: F64) -> F64 {
+  sides = edges(polygon)
+  var marks: List<Point> = polygon
+  for i, side in sides {
+    marks.append(sides[..i].filter_map(other => side.crossing(other)))
+  }
+
+  heights = marks.map(mark => min(mark.y, level)).sorted_by(y => y)
+  var total = 0.0
+  for i in 1..heights.size {
+    total += width_at(sides, (heights[i - 1] + heights[i]) / 2.0) * (heights[i] - heights[i - 1])
+  }
+
+  total
+}
+
+pub fn area(polygon: [Point]) -> F64 { area_below(polygon, F64.infinity()) }
