@@ -1,7 +1,8 @@
 import test_tabs { css }
 import ../page_helpers { drawn, enter, open_hedge, open_survey, survey_of, verdict }
 import ../rules/geometry { Bounds }
-import ../rules/helpers { hedge }
+import ../rules/helpers { box, hedge }
+import ../rules/tree { Tree }
 
 with test_tabs
 
@@ -66,4 +67,17 @@ test "a crown that's past a pole is flagged" {
   expect not tab.has_text(css(".editor"), "reaches past a pole")
   enter(tab, "From pole A m", "58.5")
   expect tab.has_text(css(".editor"), "reaches past a pole")
+}
+
+test "a growth rate that's typed is kept when a finger chooses the next tree" {
+  tab = open_survey(survey_of([
+    hedge(1, 6, 0.5),
+    Tree { ..hedge(2, 5, 0.1), outline: box(10, 14, 1, 5) },
+  ]))
+  tab.click("T2 Hedge 2")
+  tab.type("Grows up m/yr", "1.5")
+  tab.finger_down(css("#picture"), 30.0, -4.0)
+  tab.finger_up()
+  expect tab.value("Name of T1") == "Hedge 1"
+  expect tab.texts(css(".work td .verdict")) == ["Trim now", "Trim now"]
 }
