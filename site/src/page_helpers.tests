@@ -66,3 +66,9 @@ pub fn drag(tab: BrowserTab, from: (F64, F64), to: (F64, F64)) {
 pub fn roughly(points: [Point]) -> List<(F64, F64)> {
   points.map(point => ((point.x * 2.0).round() / 2.0, (point.y * 2.0).round() / 2.0))
 }
+
+// Taps a point of the side view with a finger.
+pub fn touch(tab: BrowserTab, x: F64, y: F64) {
+  tab.finger_down(css("#picture"), x, -y)
+  tab.finger_up()
+}

@@ -1,6 +1,8 @@
 import test_tabs { css, open_tab }
-import ../page_helpers { drawn, enter, open_hedge, verdict }
+import ../page_helpers { drawn, enter, open_hedge, open_survey, survey_of, touch, verdict }
 import ../rules/geometry { Point }
+import ../rules/helpers { box, hedge }
+import ../rules/tree { Tree }
 
 with test_tabs
 
@@ -109,4 +111,26 @@ test "two tabs keep each other's changes, and neither can undo the other's" {
   enter(second, "Span name", "Renamed")
   expect first.value("Span name") == "Renamed" and verdict(second) == "Year 2, 3.50 m"
   expect first.is_disabled("Undo")
+}
+
+test "wherever a finger goes next, what was typed is kept" {
+  (panel, field, typed) = each(("Tree", "Height m", "4.25"), ("Span", "Wire at pole A m", "12.25"))
+  low = Tree { ..hedge(2, 5, 0.1), outline: box(10, 14, 1, 5) }
+  tab = open_survey(survey_of([hedge(1, 6, 0.5), low]))
+  tab.click("T1 Hedge 1")
+  tab.click(panel)
+  tab.type(field, typed)
+  match each("crown", "ground", "wire", "tag", "row", "tab") {
+    "crown" => touch(tab, 12.0, 3.0)
+    "ground" => touch(tab, 45.0, 3.0)
+    "wire" => touch(tab, 30.0, 11.0)
+    "tag" => tab.tap(css(".tag[data-tree='2'] .number"))
+    "row" => tab.tap("T2 Hedge 2")
+    else => tab.tap("Utility figures")
+  }
+
+  tab.reload()
+  tab.click("T1 Hedge 1")
+  tab.click(panel)
+  expect tab.value(field) == typed
 }

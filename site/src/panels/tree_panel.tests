@@ -1,5 +1,5 @@
 import test_tabs { css }
-import ../page_helpers { drawn, enter, open_hedge, open_survey, survey_of, verdict }
+import ../page_helpers { drawn, enter, open_hedge, open_survey, survey_of, touch, verdict }
 import ../rules/geometry { Bounds }
 import ../rules/helpers { box, hedge }
 import ../rules/tree { Tree }
@@ -76,8 +76,7 @@ test "a growth rate that's typed is kept when a finger chooses the next tree" {
   ]))
   tab.click("T2 Hedge 2")
   tab.type("Grows up m/yr", "1.5")
-  tab.finger_down(css("#picture"), 30.0, -4.0)
-  tab.finger_up()
+  touch(tab, 30.0, 4.0)
   expect tab.value("Name of T1") == "Hedge 1"
   expect tab.texts(css(".work td .verdict")) == ["Trim now", "Trim now"]
 }
