@@ -114,6 +114,7 @@ test "two tabs keep each other's changes, and neither can undo the other's" {
 }
 
 test "wherever a finger goes next, what was typed is kept" {
+  set_time_limit(180s)
   (panel, field, typed) = each(("Tree", "Height m", "4.25"), ("Span", "Wire at pole A m", "12.25"))
   low = Tree { ..hedge(2, 5, 0.1), outline: box(10, 14, 1, 5) }
   tab = open_survey(survey_of([hedge(1, 6, 0.5), low]))

@@ -1,5 +1,7 @@
 // The side view of the span, layer by layer.
+import browser
 import extra/zoomable
+import ../panels/field
 import ../rules/grip { Grip }
 import ../rules/span { Span }
 import ../state/document
@@ -26,6 +28,7 @@ pub view Picture() {
 
   // A press ends out here, since the zooming frame takes the pointer for one on the background.
   <div
+    on.mount={field.end_entries_before_presses(element)}
     on.pointerup={if dragging.finish(event) { viewing.select(none) }}
     on.pointercancel={dragging.cancel()}
   >
