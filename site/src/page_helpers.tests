@@ -43,6 +43,11 @@ pub fn enter(tab: BrowserTab, field: Str, text: Str) {
   tab.press("enter")
 }
 
+pub fn choose(tab: BrowserTab, menu: Str, item: Str) {
+  tab.click(menu)
+  tab.click(item)
+}
+
 // The first tree's year and clearance, as in "Year 3, 4.00 m".
 pub fn verdict(tab: BrowserTab) -> Text { tab.texts(css(".work .cell b"))[..2].join(", ") }
 

@@ -1,14 +1,9 @@
 import csv
 import test_tabs { BrowserTab, css, open_tab }
-import ../page_helpers { enter, open_hedge, open_survey, survey_of, verdict, work_list }
+import ../page_helpers { choose, enter, open_hedge, open_survey, survey_of, verdict, work_list }
 import ../rules/helpers { hedge, pincer }
 
 with test_tabs
-
-fn choose(tab: BrowserTab, menu: Str, item: Str) {
-  tab.click(menu)
-  tab.click(item)
-}
 
 fn open_file(tab: BrowserTab, name: Str, contents: [u8]) {
   tab.add_file(name, "application/json", contents)

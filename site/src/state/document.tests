@@ -1,6 +1,6 @@
 import json
-import test_tabs { BrowserTab, css }
-import ../page_helpers { enter, open_hedge, survey_of, work_list }
+import test_tabs { BrowserTab }
+import ../page_helpers { choose, drag, enter, open_hedge, survey_of, work_list }
 import ../rules/helpers { hedge }
 
 with test_tabs
@@ -17,4 +17,40 @@ test "a tab that slept through another's work doesn't erase it" {
   enter(tab, "Span name", "Renamed")
   tab.reload()
   expect tab.value("Span name") == "Renamed" and work_list(tab).size == 2
+}
+
+test "whatever such a tab does first, the other's work is kept" {
+  set_time_limit(180s)
+  tab = open_hedge()
+  enter(tab, "Next visit in years", "5")
+  enter(tab, "Next visit in years", "6")
+  tab.click("Undo")
+  tab.click("T1 Hedge 1")
+  miss_a_change(tab)
+  match each("type", "drag", "nudge", "add", "undo", "redo", "replace") {
+    "type" => enter(tab, "Height m", "5")
+    "drag" => drag(tab, (30.0, 11.0), (30.0, 10.5))
+    "nudge" => tab.press_in("Measured point", "down")
+    "add" => choose(tab, "Add a tree", "Oak")
+    "undo" => tab.click("Undo")
+    "redo" => tab.click("Redo")
+    else => {
+      choose(tab, "New", "The example")
+      tab.click("Undo")
+    }
+  }
+
+  tab.reload()
+  tab.click("T1 Hedge 1")
+  expect tab.value("Grows up m/yr") == "0.75" and tab.is_visible("T2 Hedge 2")
+}
+
+test "changes that can't be saved still add up" {
+  tab = open_hedge()
+  tab.set_storage_full(true)
+  enter(tab, "Span name", "Renamed")
+  enter(tab, "Next visit in years", "5")
+  expect tab.value("Span name") == "Renamed" and tab.value("Next visit in years") == "5"
+  tab.click("Undo")
+  expect tab.value("Span name") == "Renamed" and tab.value("Next visit in years") == "4"
 }
