@@ -45,6 +45,7 @@ pub live findings: List<Finding> = match @fit {
 
 // Makes a change, saves it, and lets it be undone as one step.
 pub fn change(make_change: fn(edit Survey)) {
+  catch_up()
   drop_draft()
   var changed = copy @store.value
   @history.change(edit changed, make_change)
@@ -52,12 +53,14 @@ pub fn change(make_change: fn(edit Survey)) {
 }
 
 pub fn step_back() {
+  catch_up()
   drop_draft()
   var earlier = copy @store.value
   if @history.undo(edit earlier) { @store.set(earlier) }
 }
 
 pub fn step_forward() {
+  catch_up()
   drop_draft()
   var later = copy @store.value
   if @history.redo(edit later) { @store.set(later) }
@@ -71,11 +74,22 @@ pub fn preview(make_change: fn(edit Survey)) {
 }
 
 pub fn keep_draft() {
+  catch_up()
   kept = @draft.take() else return
   change(survey => survey = kept)
 }
 
 pub fn drop_draft() { @draft = none }
+
+// A tab that was frozen hasn't heard what others saved, and would write its old copy over that.
+fn catch_up() { @store.read_again() }
+
+task catch_up_on_return {
+  loop {
+    await Window.wait_for(["visibilitychange"])
+    catch_up()
+  }
+}
 
 // After another tab's change, an undo or an older draft would erase its work.
 fn forget_history() {

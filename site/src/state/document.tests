@@ -45,10 +45,20 @@ test "whatever such a tab does first, the other's work is kept" {
   expect tab.value("Grows up m/yr") == "0.75" and tab.is_visible("T2 Hedge 2")
 }
 
+test "a tab that wakes shows the newest work" {
+  tab = open_hedge()
+  tab.hide()
+  miss_a_change(tab)
+  tab.show()
+  expect work_list(tab).size == 2
+}
+
 test "changes that can't be saved still add up" {
   tab = open_hedge()
   tab.set_storage_full(true)
   enter(tab, "Span name", "Renamed")
+  tab.hide()
+  tab.show()
   enter(tab, "Next visit in years", "5")
   expect tab.value("Span name") == "Renamed" and tab.value("Next visit in years") == "5"
   tab.click("Undo")

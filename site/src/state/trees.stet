@@ -20,9 +20,11 @@ pub fn add_example(species: Species) {
 }
 
 pub fn change(id: Int, make_change: fn(edit Tree)) {
-  var tree = document.saved.tree(id) else return
-  make_change(edit tree)
-  document.change(survey => survey.update_tree(tree))
+  document.change(survey => {
+    var tree = survey.tree(id) else return
+    make_change(edit tree)
+    survey.update_tree(tree)
+  })
 }
 
 pub fn remove_corner(id: Int, position: Size) {
