@@ -73,3 +73,12 @@ test "a printout has the work and what it's based on, and no fields" {
   ]
   expect work_list(tab).size == 1 and not tab.is_visible(css(".editor"))
 }
+
+test "a span that was replaced can be had back after a reload" {
+  tab = open_hedge()
+  before = work_list(tab)
+  choose(tab, "New", "An empty span")
+  tab.reload()
+  choose(tab, "New", "Back to Test span, 1 tree")
+  expect work_list(tab) == before
+}
