@@ -1,4 +1,5 @@
 import csv
+import json
 import test_tabs { BrowserTab, css, open_tab }
 import ../page_helpers { choose, enter, open_hedge, open_survey, survey_of, verdict, work_list }
 import ../rules/helpers { hedge, pincer }
@@ -81,4 +82,29 @@ test "a span that was replaced can be had back after a reload" {
   tab.reload()
   choose(tab, "New", "Back to Test span, 1 tree")
   expect work_list(tab) == before
+}
+
+test "however a span is replaced, and in whichever tab, it can be had back" {
+  set_time_limit(180s)
+  first = open_hedge()
+  before = first.stored(:local, "survey")
+  second = open_tab("/")
+  tab = if each(true, false) { first } else { second }
+  match each("empty", "example", "file") {
+    "empty" => choose(tab, "New", "An empty span")
+    "example" => choose(tab, "New", "The example")
+    else => open_file(tab, "other.json", json.encode(survey_of([])))
+  }
+
+  // Each tab's change makes the other forget its Undo.
+  enter(second, "Span name", "Second")
+  enter(first, "Span name", "Next span")
+  next = first.stored(:local, "survey")
+  count = work_list(first).size.with_noun("tree", "trees")
+  choose(first, "New", "Back to Test span, 1 tree")
+  expect first.stored(:local, "survey") == before
+
+  // Going back replaces a span too.
+  choose(first, "New", "Back to Next span, {count}")
+  expect first.stored(:local, "survey") == next
 }
