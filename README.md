@@ -15,6 +15,7 @@ It has no server, and keeps its survey in the browser. It's written in Stet, who
 3. **Outline a crown** by clicking or tracing, or **Add a tree** and drag its corners. Set how fast it grows.
 4. **Play** lowers the wire and grows the trees until the next visit. **After trimming** shows the cut trees growing back.
 5. **Export** prints the work order, or downloads the list or the span.
+6. **New** and **Open** replace the span, in every tab. The last ten that were replaced are listed under **New**, and any that you need for longer should be exported.
 
 The arrow keys move a handle by 10 cm, or 1 cm with Shift, and Delete removes a corner. Escape calls off a drag, and Ctrl+Z undoes a change.
 
@@ -65,4 +66,4 @@ The generated spans take the slope, the length, the ends' heights, the temperatu
 
 ## Stet's parts
 
-It uses the look, data_table, zoomable, undo, tabs, menus, toasts, tooltips, shortcuts, icons, and the file button from uploads. It leaves out panes, since the picture needs the page's whole width, and dialog, since every change can be undone and so needs no question first.
+It uses the look, data_table, zoomable, undo, tabs, menus, toasts, tooltips, shortcuts, icons, and the file button from uploads. It leaves out panes, since the picture needs the page's whole width, and dialog, since every change can be undone, and a replaced span is kept, so nothing needs a question first.

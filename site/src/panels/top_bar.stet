@@ -3,6 +3,7 @@ import uploads
 import widgets/menus
 import ../state/document
 import ../state/files
+import ../state/shelf
 
 pub view TopBar() {
   <header class="top-bar">
@@ -28,6 +29,11 @@ pub view TopBar() {
         view label() { <Icon name={icons.file_plus}/>"New" }
         <menus.MenuItem on.click={files.start_new()}>"An empty span"</menus.MenuItem>
         <menus.MenuItem on.click={files.load_example()}>"The example"</menus.MenuItem>
+        for i, earlier in shelf.spans key i {
+          <menus.MenuItem on.click={files.go_back_to(earlier)}>
+            "Back to {files.name_of(earlier)}, {earlier.trees.size.with_noun("tree", "trees")}"
+          </menus.MenuItem>
+        }
       </menus.Menu>
       <uploads.FileButton
         class="ghost"

@@ -1,8 +1,9 @@
 import csv
 import json
-import test_tabs { BrowserTab, css, open_tab }
+import test_tabs { BrowserTab, css, open_tab, role }
 import ../page_helpers { choose, enter, open_hedge, open_survey, survey_of, verdict, work_list }
 import ../rules/helpers { hedge, pincer }
+import ../rules/survey { Survey }
 
 with test_tabs
 
@@ -107,4 +108,22 @@ test "however a span is replaced, and in whichever tab, it can be had back" {
   // Going back replaces a span too.
   choose(first, "New", "Back to Next span, {count}")
   expect first.stored(:local, "survey") == next
+}
+
+test "the last ten spans are kept, latest first and each once" {
+  set_time_limit(120s)
+  tab = open_hedge()
+  for number in [1, 2, 3, 4, 5, 6, 7, 8, 9, 10, 3, 11] {
+    open_file(tab, "{number}.json", json.encode(named("S{number}")))
+  }
+
+  tab.click("New")
+  expect tab.texts(role(:menuitem))[2..]
+    == [3, 10, 9, 8, 7, 6, 5, 4, 2, 1].map(number => "Back to S{number}, 0 trees")
+}
+
+fn named(name: Str) -> Survey {
+  var survey = survey_of([])
+  survey.name = name
+  survey
 }

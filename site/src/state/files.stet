@@ -7,6 +7,7 @@ import ../rules/entry { Entry }
 import ../rules/example
 import ../rules/survey { Survey }
 import ./document
+import ./shelf
 import ./sketching
 import ./viewing
 
@@ -14,10 +15,12 @@ import ./viewing
 const largest_file = 2_000_000
 
 fn replace_survey(next: Survey, notice: Str) {
-  document.change(survey => survey = next)
+  var last = copy next
+  document.change(survey => swap(edit survey, edit last))
+  shelf.put(last)
   sketching.cancel()
   viewing.start_over()
-  toasts.show("{notice} Undo brings back the last span.")
+  toasts.show("{notice} The last span is kept under New.")
 }
 
 // The next span is usually on the same line, so it keeps the utility's figures.
@@ -33,6 +36,8 @@ pub fn load_example() {
   replace_survey(example.surveyed_in(document.this_year()), "Loaded the example.")
 }
 
+pub fn go_back_to(earlier: Survey) { replace_survey(earlier, "Went back to {name_of(earlier)}.") }
+
 pub action open(file: File) {
   queue if running
 
@@ -44,12 +49,12 @@ pub action open(file: File) {
   }
 }
 
-fn file_stem() -> Text {
-  if document.saved.name.is_blank() { "Span" } else { document.saved.name }
+pub fn name_of(survey: Survey) -> Text {
+  if survey.name.is_blank() { "Span" } else { survey.name }
 }
 
 pub fn save() {
-  Files.download(File([json.encode(document.saved)], "{file_stem()}.json"))
+  Files.download(File([json.encode(document.saved)], "{name_of(document.saved)}.json"))
 }
 
 const headings: List<Text> = [
@@ -78,5 +83,5 @@ pub fn download_work_list() {
   }
 
   // Excel needs the byte-order mark to read it as UTF-8.
-  Files.download(File(["\u{feff}{sheet.take_text()}"], "{file_stem()}.csv"))
+  Files.download(File(["\u{feff}{sheet.take_text()}"], "{name_of(document.saved)}.csv"))
 }
