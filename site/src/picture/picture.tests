@@ -1,4 +1,4 @@
-import test_tabs { css }
+import test_tabs { BrowserTab, css, open_tab }
 import ../page_helpers { drawn, open_hedge, open_survey, roughly, survey_of }
 import ../rules/geometry { Bounds, Point }
 import ../rules/helpers { hedge, pincer }
@@ -53,4 +53,18 @@ test "the offcut is the crown less what's under its line" {
   offcut = roughly(drawn(open_hedge(), ".offcut"))
   expect offcut[..4] == [(28.0, 1.0), (32.0, 1.0), (32.0, 6.0), (28.0, 6.0)]
   expect offcut[4..].any(point => point.1 == 5.0) and offcut[4..].all(point => point.1 <= 5.0)
+}
+
+fn tag_places(tab: BrowserTab) -> List<(F64, F64)> {
+  tab.bounding_boxes(css(".tag")).map(box => (box.x.round(), box.y.round()))
+}
+
+test "a printout shows every tree's tag, however the picture was zoomed" {
+  tab = open_tab("/")
+  tab.set_printing(true)
+  whole = tag_places(tab)
+  tab.set_printing(false)
+  for _ in 0..each(1, 3) { tab.click("Zoom in") }
+  tab.set_printing(true)
+  expect whole.size == 6 and tag_places(tab) == whole
 }
