@@ -1,6 +1,7 @@
 import icons { Icon }
 import uploads
 import widgets/menus
+import ../picture/picture
 import ../state/document
 import ../state/files
 import ../state/shelf
@@ -45,7 +46,7 @@ pub view TopBar() {
       </uploads.FileButton>
       <menus.Menu class="ghost">
         view label() { <Icon name={icons.download}/>"Export" }
-        <menus.MenuItem on.click={Window.print()}>"Print the work order"</menus.MenuItem>
+        <menus.MenuItem on.click={picture.print()}>"Print the work order"</menus.MenuItem>
         <menus.MenuItem disabled={document.corridor is none} on.click={files.download_work_list()}>
           "Work list, as CSV"
         </menus.MenuItem>

@@ -19,9 +19,26 @@ import ./sketch_pad { SketchPad }
 import ./trees { CrownShape, LeafPattern, TreeFigure }
 import ./wires { Wires, Zone }
 
-pub view Picture() {
-  var zoom = zoomable.Zoom.new()
+var zoom = zoomable.Zoom.new()
 
+// On paper, only the picture says which tree has which number, so all of it is printed.
+task show_all_in_print {
+  loop {
+    await Window.wait_for(["beforeprint"])
+    @zoom = zoomable.Zoom.new()
+  }
+}
+
+// When it's the page that asks to print, the task above can't redraw in time.
+pub action print() {
+  skip if running
+
+  @zoom = zoomable.Zoom.new()
+  await next_draw()
+  Window.print()
+}
+
+pub view Picture() {
   // The frame follows the saved survey, so that it doesn't shift under a drag.
   live frame = Frame.around(document.saved, screen.picture_width)
   live pixel = @frame.pixel / @zoom.scale

@@ -1,5 +1,5 @@
 import test_tabs { BrowserTab, css, open_tab }
-import ../page_helpers { drawn, open_hedge, open_survey, roughly, survey_of }
+import ../page_helpers { choose, drawn, open_hedge, open_survey, roughly, survey_of }
 import ../rules/geometry { Bounds, Point }
 import ../rules/helpers { hedge, pincer }
 
@@ -67,4 +67,13 @@ test "a printout shows every tree's tag, however the picture was zoomed" {
   for _ in 0..each(1, 3) { tab.click("Zoom in") }
   tab.set_printing(true)
   expect whole.size == 6 and tag_places(tab) == whole
+}
+
+test "the page's own way to print zooms out first" {
+  tab = open_tab("/")
+  whole = tag_places(tab)
+  tab.click("Zoom in")
+  expect tag_places(tab) != whole
+  choose(tab, "Export", "Print the work order")
+  expect tag_places(tab) == whole
 }
