@@ -108,3 +108,13 @@ test "a tag chooses its tree, and on a phone the corners wait for a closer look"
   tab.click("Zoom in")
   expect tab.count(css(".corner")) == 4
 }
+
+test "Enter on a corner adds one after it, which the arrow keys then move" {
+  tab = open_hedge()
+  tab.click("T1 Hedge 1")
+  tab.press_in("Corner 3 of T1", "enter")
+  expect crown(tab) == [(28.0, 1.0), (32.0, 1.0), (32.0, 6.0), (30.0, 6.0), (28.0, 6.0)]
+  tab.press("tab")
+  tab.press("up")
+  expect verdict(tab) == "Year 2, 3.90 m"
+}
