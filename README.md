@@ -17,7 +17,7 @@ It has no server, and keeps its survey in the browser. It's written in Stet, who
 5. **Export** prints the work order, or downloads the list or the span.
 6. **New** and **Open** replace the span, in every tab. The last ten that were replaced are listed under **New**, and any that you need for longer should be exported.
 
-The arrow keys move a handle by 10 cm, or 1 cm with Shift, and Delete removes a corner. Escape calls off a drag, and Ctrl+Z undoes a change.
+The arrow keys move a handle by 10 cm, or 1 cm with Shift. On a corner, Enter adds another after it, and Delete removes it. Escape calls off a drag, and Ctrl+Z undoes a change.
 
 ## The rules, and how each is checked
 

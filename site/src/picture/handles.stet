@@ -94,6 +94,7 @@ pub view CrownHandles(tree: Tree, span: Span, pixel: F64, on.grip: Grip) {
       grip={:corner(tree.id, i)}
       on.grip={on.grip(value)}
       on.dblclick={trees.remove_corner(tree.id, i)}
+      on.keydown.enter={trees.add_corner_after(tree.id, i)}
       on.keydown.delete={trees.remove_corner(tree.id, i)}
     >
       <circle class="reach" r="8"/><circle class="dot" r="4"/>

@@ -2,7 +2,7 @@
 import widgets/toasts
 import ../rules/outline
 import ../rules/species { Species }
-import ../rules/tree { Growth, Outline, Tree }
+import ../rules/tree { Growth, Outline, Tree, most_corners }
 import ../rules/wording
 import ./document
 import ./viewing
@@ -24,6 +24,13 @@ pub fn change(id: Int, make_change: fn(edit Tree)) {
     var tree = survey.tree(id) else return
     make_change(edit tree)
     survey.update_tree(tree)
+  })
+}
+
+pub fn add_corner_after(id: Int, position: Size) {
+  change(id, tree => match outline.split_edge(tree.outline, position) {
+    some(more) => tree.outline = more
+    none => toasts.show("A crown has at most {most_corners} corners.")
   })
 }
 
