@@ -1,5 +1,9 @@
 import test_tabs { BrowserTab, css, open_tab }
-import ../page_helpers { aim, drag, drawn, enter, open_hedge, pull, roughly, verdict }
+import ../page_helpers {
+  aim, drag, drawn, enter, open_hedge, open_survey, pull, roughly, survey_of, verdict,
+}
+import ../rules/helpers { hedge }
+import ../rules/span { Span }
 
 with test_tabs
 
@@ -117,4 +121,15 @@ test "Enter on a corner adds one after it, which the arrow keys then move" {
   tab.press("tab")
   tab.press("up")
   expect verdict(tab) == "Year 2, 3.90 m"
+}
+
+test "on the longest span, zooming in reaches the corners on any screen" {
+  set_time_limit(120s)
+  var survey = survey_of([hedge(1, 6, 0.5)])
+  survey.span = Span { ..survey.span, length: 300, slope: each(0, 40), measured_along: 150 }
+  tab = open_survey(survey)
+  tab.resize(each(320, 1400), 800)
+  tab.click("T1 Hedge 1")
+  for _ in 0..6 { tab.press_in("Side view of the span", "+") }
+  expect tab.count(css(".corner")) == 4
 }
