@@ -19,6 +19,9 @@ import ./sketch_pad { SketchPad }
 import ./trees { CrownShape, LeafPattern, TreeFigure }
 import ./wires { Wires, Zone }
 
+// However long the span, it can be zoomed until a pixel is this many meters, which suits a finger.
+const shaping_pixel = 0.04
+
 var zoom = zoomable.Zoom.new()
 
 // On paper, only the picture says which tree has which number, so all of it is printed.
@@ -49,7 +52,11 @@ pub view Picture() {
     on.pointerup={if dragging.finish(event) { viewing.select(none) }}
     on.pointercancel={dragging.cancel()}
   >
-    <zoomable.Zoomable label="Side view of the span" zoom={edit @zoom}>
+    <zoomable.Zoomable
+      label="Side view of the span"
+      zoom={edit @zoom}
+      most={max(8.0, @frame.pixel / shaping_pixel)}
+    >
       <Drawing frame={@frame} pixel={@pixel}/>
     </zoomable.Zoomable>
   </div>
