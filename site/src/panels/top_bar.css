@@ -4,6 +4,7 @@ h1 { display: flex; align-items: center; gap: 8px; margin: 0; font-size: 1.3rem 
 h1 :global(svg) { color: var(--primary-text) }
 p { margin: 0 }
 .span-name { margin-inline-start: auto; font-weight: 600; overflow-wrap: anywhere }
+.earlier { white-space: normal; overflow-wrap: anywhere }
 .row { --gap: 4px }
 
 @media (max-width: 1260px) {

@@ -32,7 +32,9 @@ pub view TopBar() {
         <menus.MenuItem on.click={files.load_example()}>"The example"</menus.MenuItem>
         for i, earlier in shelf.spans key i {
           <menus.MenuItem on.click={files.go_back_to(earlier)}>
-            "Back to {files.name_of(earlier)}, {earlier.trees.size.with_noun("tree", "trees")}"
+            <span class="earlier">
+              "Back to {files.name_of(earlier)}, {earlier.trees.size.with_noun("tree", "trees")}"
+            </span>
           </menus.MenuItem>
         }
       </menus.Menu>
