@@ -8,6 +8,17 @@ It has no server, and keeps its survey in the browser. It's written in Stet, who
     stet release        # writes the site to site/dist
     sh .ci/run          # proves the claims and runs the tests, which need Chromium
 
+## Open questions for the owner
+
+The brief doesn't settle these. Each of the first four can make a tree look safer than it is, so decide them before crews rely on the page.
+
+1. **Should an old survey still give orders?** "Now" is the survey's year. A survey from 2023 still says "Trim now" for a tree that it forecast to be inside the limit by 2025. The page could warn of that, or grow the trees to this year and refer it.
+2. **Should ice be added to a wire that can stretch?** Leaving out elasticity makes a cold wire too tight, and the extra sag is added to that. A 60 m span that sags 1.00 m at 40 °C is dead straight at 0 °C, so with 0.6 m of ice it hangs higher than it was measured. The page could ask for each condition's whole sag.
+3. **Should the temperatures between the entered ones count?** On a 300 m span that sags 3 m as measured and 8.9 m when hot, the wire passes through a crown between the two. With a 1 m limit, that tree is "Can wait". The page could measure to the whole band.
+4. **Should the work order mention the next span?** A tree that's 8 m past a pole, and taller than the wire, is "Can wait, Not in 50 years". Only its own panel says to check the next span, and the printout and the CSV don't.
+5. **Is "Line at 6.67 m" clear to a crew?** It's the height for a level cut, and could be read as the wire's. On a steep slope it can also be below the top of a tree that needs no cut.
+6. **May a number be used again?** If the last tree is removed, the next new one gets its number, which may be on an earlier printout.
+
 ## Using it
 
 1. Under **Span**, enter the span's length and the wire's height at each pole. Drag the blue wire through the point that you measured, or type that point.
@@ -25,7 +36,7 @@ The rules are in site/src/rules, which has no vars or views.
 
 **Proved**
 
-The proofs stop at the geometry. They take as given how a wire is fitted, stretched and lowered, how a crown grows, and the distance between the two. They cover which figures go into the wires, and what's concluded from the distances.
+The proofs stop at the geometry. They take as given the wire that's fitted to the measurements, how it's stretched and lowered, how a crown grows, and the distance between the two, with its rounding. They cover which temperature, expansion and extra sag go into each wire, and what's concluded from the distances. Of the work order's words, they cover only those named here. "Today" is the day of the survey.
 
 - There's a wire as measured, one for each entered condition, and no other. Each is the measured wire, stretched by the utility's expansion for every degree between the measuring and that condition, and then lowered by all of its extra sag. If the measured wire fits, every condition gets its wire.
 - A tree's clearance is the least of its distances to those wires. In a work order's entry, the clearance is today's, and the condition that's named is one that gives it today.
@@ -33,7 +44,7 @@ The proofs stop at the geometry. They take as given how a wire is fitted, stretc
 - A tree is marked for referral exactly when it's inside the limit today, in any condition. Its order is then "Keep crews off".
 - A tree can wait exactly when it stays clear in every year up to and including the visit's.
 - The list is in order of year, and then of clearance in that year. Referrals come first, then trimming, and then what can wait.
-- Rounding a length down, as is done for clearances, takes off less than a centimeter, and adds at most two micrometers. That's for lengths up to 1,000 km.
+- Rounding a length down takes off less than a centimeter, and adds at most two micrometers. That's for lengths up to 1,000 km.
 - No two trees have the same number, and adding, replacing or removing one leaves the others as they were.
 
 **Only tested**
@@ -41,7 +52,7 @@ The proofs stop at the geometry. They take as given how a wire is fitted, stretc
 The generated spans take the slope, the length, the ends' heights, the temperatures, the expansion and the limit from the whole range that the page allows, with up to three conditions. The generated crowns have 3 to 12 corners, and are up to 8 m across. The plain models share no code with what they check.
 
 - The wire is a catenary through both ends and the measured point, and more heat or ice never lifts it. It's compared with textbook values, and with a plain model to a tenth of a millimeter. Which measurements are refused is tested at each bound.
-- A distance is the shortest one from the grown crown to the wire. It's compared with cases worked out by hand, and with a plain search to a millimeter.
+- A distance is the shortest one from the grown crown to the wire. It's compared with cases worked out by hand, and with a plain search to a millimeter. It's then rounded down.
 - What's left under a cut line stays clear until the visit. Away from the poles, it then has at most 2 cm to spare.
 - A level cut at the listed height, measured from the ground under the middle of the crown, is enough until the visit. So is a level cut at the listed depth below the top. The test reads the order's words, cuts as they say, and has the plain models measure what's left.
 - The share of the crown that comes off is compared with a count of points, to 3%.
