@@ -101,3 +101,32 @@ test "corners that are clicked out of order still make an outline" {
   hourglass = points([(10.0, 2.0), (16.0, 2.0), (10.0, 8.0), (16.0, 8.0)])
   expect outline_of(hourglass, level_span) is not none
 }
+
+type Strokes = Int where 50 <= it <= 1500
+type Beat = Int where 10 <= it <= 99
+
+// The pointer swings across and up at different paces, as when a crown is colored in.
+fn colored_in(strokes: Strokes, beat: Beat) -> List<Point> {
+  List.filled_by(strokes, i => {
+    time = F64(i) * 0.09
+    Point {
+      x: 30.0 + 4.0 * time.sin() * (0.6 + 0.4 * (time * 0.031).cos()),
+      y: 7.0 + 4.0 * (time * F64(beat) / 100.0).cos() * (0.6 + 0.4 * (time * 0.047).sin()),
+    }
+  })
+}
+
+fn expect_all_in_the_crown(drawn: [Point]) {
+  outline = outline_of(drawn, level_span) else panic("the drawing was refused")
+  crown = plain_search.corners(Tree { ..hedge(1, 5, 0), outline }, level_span)
+  for point in drawn {
+    expect plain_search.distance_from(crown, point.x, point.y) <= 0.01
+  }
+}
+
+test "a crown that's colored in is taken" { expect_all_in_the_crown(colored_in(600, 83)) }
+
+test "however long a crown is colored in for, all of it is taken" (strokes: Strokes, beat: Beat) {
+  set_time_limit(120s)
+  expect_all_in_the_crown(colored_in(strokes, beat))
+}
