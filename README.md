@@ -56,7 +56,7 @@ The generated spans take the slope, the length, the ends' heights, the temperatu
 - What's left under a cut line stays clear until the visit. Away from the poles, it then has at most 2 cm to spare.
 - A level cut at the listed height, measured from the ground under the middle of the crown, is enough until the visit. So is a level cut at the listed depth below the top. The test reads the order's words, cuts as they say, and has the plain models measure what's left.
 - The share of the crown that comes off is compared with a count of points, to 3%.
-- Every point that's clicked or traced is in the crown that's kept, to a centimeter.
+- Every point that's clicked or traced above the ground is in the crown that's kept, to a centimeter.
 - That the page hands the open survey to the rules, and all that it shows, saves and exports. Page tests read back the figures and the drawing, and interrupt drags and outlines.
 
 **Checked as it runs**
@@ -69,7 +69,7 @@ The generated spans take the slope, the length, the ends' heights, the temperatu
 - **Rounding.** Lengths are in meters. Clearances are rounded down to the centimeter, from a curve that's followed to half a millimeter.
 - **Conditions.** The wire as measured counts as one. The worst is found for each tree, so a limb above the wire is measured to the highest wire. Temperatures between the entered ones aren't checked.
 - **Sag.** The wire's length follows its temperature, and its elasticity is left out. That overstates how far it moves, both down in heat and up in cold. Ice and creep are entered as extra sag.
-- **Outlines.** A crown has at most 48 corners. One that's drawn with more than 24 is smoothed, but only outward, and is never made higher or wider.
+- **Outlines.** A crown has at most 48 corners. One that's drawn with more than 24 is smoothed outward, so that no point is left out, and is never made higher or wider. A long scribble has its holes and hollows filled in.
 - **Growth.** Every part of a crown grows *out* in all directions and *up* at the top, at steady rates that never slow with age or quicken after a cut.
 - **Cuts.** The picture's cut line follows the wire, and shows the least that has to come off, as does **After trimming**. The work order gives a level cut, which takes off all of that, and more on a slope. Its height is above the ground under the middle of the crown, where the trunk is drawn, and is low enough even if a crew follows the slope. If such a cut would leave no crown, the order is "Consider removal".
 - **One plane.** Crowns are measured as if they stood in line with the wire. Trunks, wind and the next span aren't measured.

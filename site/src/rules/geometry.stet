@@ -150,6 +150,24 @@ pub fn shortest_gap(polygons: [List<Point>], path: [Point]) -> Gap {
   best
 }
 
+// The smallest polygon without hollows that holds all of the points.
+pub fn hull(points: [Point]) -> List<Point> {
+  in_order = points.sorted_by(point => (point.x, point.y))
+  left_turns(in_order) + left_turns(in_order.reversed())
+}
+
+// One side of a hull, without its last corner, which starts the other side.
+fn left_turns(points: [Point]) -> List<Point> {
+  var side = List<Point>()
+  for point in points {
+    while side is [.., from, to] and Segment { from, to }.side_of(point) <= 0.0 { _ = side.pop() }
+    side.push(point)
+  }
+
+  _ = side.pop()
+  side
+}
+
 // How much of a level line is inside the polygon, going by the winding number as `encloses` does.
 fn width_at(sides: [Segment], y: F64) -> F64 {
   crossings = sides.filter(side => (side.from.y <= y) != (side.to.y <= y)).map(side => {

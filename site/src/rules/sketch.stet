@@ -10,6 +10,9 @@ const most_traced = 24
 // In meters. Once the corners fit in an outline, thinning stops before a bigger change than this.
 const slight = 0.1
 
+// This many points go about once round the whole picture, so a longer line is a scribble.
+const longest_trace = 600
+
 // In square meters. Anything smaller is a slip of the hand.
 const least_size = 0.25
 
@@ -70,8 +73,18 @@ fn thinned(drawn: [Point]) -> List<Point> {
   corners
 }
 
+// A scribble has too many holes and hollows to keep, so they're filled in.
+fn corners_for(drawn: [Point]) -> List<Point> {
+  if drawn.size <= longest_trace {
+    corners = thinned(drawn)
+    if corners.size <= most_corners { return corners }
+  }
+
+  thinned(geometry.hull(drawn))
+}
+
 // It's none if there are too few points, or they enclose next to nothing.
 pub fn outline_of(points: [Point], span: Span) -> Outline? {
   if points.size < 3 or geometry.area(points) < least_size { return none }
-  Outline.of(thinned(points).map(point => outline.corner_near(point, span)))
+  Outline.of(corners_for(points).map(point => outline.corner_near(point, span)))
 }

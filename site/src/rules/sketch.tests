@@ -12,6 +12,7 @@ test "clicked corners are kept, as heights above the ground" {
 }
 
 test "two points, or three in a row, make no outline" {
+  expect outline_of([], level_span) is none
   expect outline_of(points([(1.0, 1.0), (5.0, 5.0)]), level_span) is none
   expect outline_of(points([(1.0, 1.0), (3.0, 3.0), (5.0, 5.0)]), level_span) is none
 }
@@ -70,7 +71,7 @@ test "every point that's drawn is in the crown, which is no higher or wider than
   span = Span { ..level_span, slope }
   drawn = drawing.points(span)
   outline = outline_of(drawn, span) else {
-    expect drawing.is_scribble
+    expect geometry.area(drawn) < 0.25
     return
   }
 
@@ -116,17 +117,21 @@ fn colored_in(strokes: Strokes, beat: Beat) -> List<Point> {
   })
 }
 
-fn expect_all_in_the_crown(drawn: [Point]) {
-  outline = outline_of(drawn, level_span) else panic("the drawing was refused")
+test "a crown that's colored in is taken" {
+  (strokes, beat) = each((600, 83), (699, 10))
+  expect outline_of(colored_in(strokes, beat), level_span) is not none
+}
+
+test "however long a crown is colored in for, all of it is taken" (strokes: Strokes, beat: Beat) {
+  set_time_limit(120s)
+  drawn = colored_in(strokes, beat)
+  outline = outline_of(drawn, level_span) else {
+    expect geometry.area(drawn) < 0.25
+    return
+  }
+
   crown = plain_search.corners(Tree { ..hedge(1, 5, 0), outline }, level_span)
   for point in drawn {
     expect plain_search.distance_from(crown, point.x, point.y) <= 0.01
   }
-}
-
-test "a crown that's colored in is taken" { expect_all_in_the_crown(colored_in(600, 83)) }
-
-test "however long a crown is colored in for, all of it is taken" (strokes: Strokes, beat: Beat) {
-  set_time_limit(120s)
-  expect_all_in_the_crown(colored_in(strokes, beat))
 }
