@@ -1,15 +1,25 @@
 // Opening the page on a survey that's simple enough to work out by hand, and reading its picture.
+import csv
 import json
 import test_tabs { BrowserTab, css, open_tab }
 import ./rules/geometry { Point }
 import ./rules/helpers { figures, hedge, level_span }
-import ./rules/survey { Survey }
+import ./rules/span { Condition }
+import ./rules/survey { CalendarYear, Survey }
 import ./rules/tree { Tree }
 
 // The lowest wire is 10 m up, the limit is 3 m, and the next visit is in 4 years.
 pub fn survey_of(trees: [Tree]) -> Survey {
   var survey = Survey("Test span", 2030, level_span, figures, 4)
   for tree in trees { _ = survey.add_tree(tree.name, tree.outline, tree.growth) }
+  survey
+}
+
+// The same span with one condition, in which the wire is 10.38 m up. A test's clock is in 2027.
+pub fn hot_survey(year: CalendarYear, trees: [Tree]) -> Survey {
+  var survey = survey_of(trees)
+  survey.year = year
+  survey.figures.conditions = [Condition { name: "Hot", celsius: 70 }]
   survey
 }
 
@@ -46,6 +56,13 @@ pub fn enter(tab: BrowserTab, field: Str, text: Str) {
 pub fn choose(tab: BrowserTab, menu: Str, item: Str) {
   tab.click(menu)
   tab.click(item)
+}
+
+// Downloads the CSV, and returns its rows, with the headings first.
+pub fn exported_rows(tab: BrowserTab) -> List<List<Text>> {
+  choose(tab, "Export", "Work list, as CSV")
+  files = tab.downloads()
+  csv.rows(files[files.size - 1].text(), ',')
 }
 
 // The first tree's year and clearance, as in "Year 3, 4.00 m".

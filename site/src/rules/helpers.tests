@@ -1,7 +1,7 @@
 // A span and trees that are simple enough to work out by hand.
 import ./clearance { Corridor }
 import ./span { Along, Condition, Figures, Span }
-import ./tree { Corner, CrownHeight, Growth, Rate, Tree }
+import ./tree { Corner, CrownHeight, Growth, Outline, Rate, Tree }
 
 // The middle of this wire is 11 m up as measured, 10 m when it's iced, and 11.32 m when it's cold.
 pub const level_span = Span {
@@ -39,6 +39,11 @@ pub fn box(left: Along, right: Along, base: CrownHeight, top: CrownHeight) -> Li
 // A flat-topped tree under the middle of the span.
 pub fn hedge(id: Int, top: CrownHeight, up: Rate) -> Tree {
   Tree { id, name: "Hedge {id}", outline: box(28, 32, 1, top), growth: Growth { up, out: 0 } }
+}
+
+// A tree that only grows up.
+pub fn upright(outline: Outline, up: Rate) -> Tree {
+  Tree { id: 1, name: "", outline, growth: Growth { up, out: 0 } }
 }
 
 // A crown that curls round pole A, with one tip above the middle of the wire and one below. The
