@@ -1,7 +1,7 @@
 // These tests act as the crew. They read the order's words, cut as those say, and have the plain
 // models measure what's left at the visit.
 import ./geometry { Point }
-import ./helpers { box, figures, hedge, level_span }
+import ./helpers { box, figures, fresh, hedge, level_span }
 import ./plain_search
 import ./plain_wire
 import ./sites { Shrub, Site }
@@ -13,7 +13,7 @@ type Case { span: Span, figures: Figures, tree: Tree, visit: Visit }
 
 fn Case.entry(self) -> Entry {
   corridor = Corridor { span: @span, hangings: @span.hangings(@figures), limit: @figures.limit }
-  job = work_order.jobs([@tree], corridor, @visit)[0]
+  job = work_order.jobs([@tree], corridor, @visit, fresh)[0]
   Entry(job, cut.for_tree(@tree, corridor, @visit), corridor, 2030)
 }
 

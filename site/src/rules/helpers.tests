@@ -1,5 +1,6 @@
 // A span and trees that are simple enough to work out by hand.
 import ./clearance { Corridor }
+import ./dates { Dates }
 import ./span { Along, Condition, Figures, Span }
 import ./tree { Corner, CrownHeight, Growth, Outline, Rate, Tree }
 
@@ -22,6 +23,8 @@ pub const figures = Figures {
     Condition { name: "Cold", celsius: -10 },
   ],
 }
+
+pub const fresh = Dates { survey_year: 2030, this_year: 2030 }
 
 pub fn corridor_of(span: Span) -> Corridor {
   Corridor { span, hangings: span.hangings(figures), limit: figures.limit }

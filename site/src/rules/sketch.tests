@@ -1,4 +1,4 @@
-import ./helpers { box, corridor_of, hedge, level_span }
+import ./helpers { box, corridor_of, fresh, hedge, level_span }
 import ./plain_search
 import ./span { Slope }
 import ./tree { Tree }
@@ -36,7 +36,7 @@ test "a slender limb that's inside the limit is referred, however many corners a
   hillside = Span { ..level_span, slope: 20 }
   clicked = (limb + top + underside).map(((x, height)) => hillside.point_at(x, height))
   tree = Tree { ..hedge(1, 5, 0.4), outline: outline_of(clicked, hillside) else panic("it's big") }
-  job = work_order.jobs([tree], corridor_of(hillside), 4)[0]
+  job = work_order.jobs([tree], corridor_of(hillside), 4, fresh)[0]
   expect (job.action, job.forecast.today.clearance) == (:refer, 2.72)
 }
 

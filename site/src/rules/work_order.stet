@@ -1,5 +1,6 @@
 // The work list: what's to be done about each tree, most urgent first.
 import ./clearance { Corridor, Forecast, intrudes, is_first_year }
+import ./dates { Dates }
 import ./meters { Meters }
 import ./tree { Tree }
 
@@ -28,10 +29,19 @@ fn urgency(job: Job) -> (Int, Meters) {
   (job.forecast.first_year else clearance.horizon + 1, job.forecast.last.clearance)
 }
 
-spec fn is_sound(job: Job, corridor: Corridor, visit: Visit) -> Bool {
+// It was inside the limit at the survey, or is forecast to be in some year up to this one.
+spec fn is_inside_by_now(corridor: Corridor, tree: Tree, dates: Dates) -> Bool {
+  intrudes(corridor, tree, 0) or any year in 0..=50 {
+    dates.survey_year + year <= dates.this_year and intrudes(corridor, tree, year)
+  }
+}
+
+spec fn is_sound(job: Job, corridor: Corridor, visit: Visit, dates: Dates) -> Bool {
+  is_referred = is_inside_by_now(corridor, job.tree, dates)
+  is_clear_until_visit = every year in 0..=visit { not intrudes(corridor, job.tree, year) }
   is_first_year(corridor, job.tree, job.forecast.first_year)
-    and (job.action == :refer) == intrudes(corridor, job.tree, 0)
-    and (job.action == :leave) == every year in 0..=visit { not intrudes(corridor, job.tree, year) }
+    and (job.action == :refer) == is_referred
+    and (job.action == :leave) == (is_clear_until_visit and not is_referred)
 }
 
 spec fn may_precede(a: Forecast, b: Forecast) -> Bool {
@@ -41,23 +51,23 @@ spec fn may_precede(a: Forecast, b: Forecast) -> Bool {
   sooner < later
 }
 
-fn job_for(tree: Tree, corridor: Corridor, visit: Visit) -> Job {
-  claim result.tree == tree and is_sound(result, corridor, visit)
+fn job_for(tree: Tree, corridor: Corridor, visit: Visit, dates: Dates) -> Job {
+  claim result.tree == tree and is_sound(result, corridor, visit, dates)
   claim result.forecast == corridor.forecast(tree)
 
   forecast = corridor.forecast(tree)
   Job { tree, forecast, action: action_for(forecast, visit) }
 }
 
-pub fn jobs(trees: [Tree], corridor: Corridor, visit: Visit) -> List<Job> {
+pub fn jobs(trees: [Tree], corridor: Corridor, visit: Visit, dates: Dates) -> List<Job> {
   // Each tree appears once, with its first year and the action that follows from it.
   claim is_permutation(result.map(job => job.tree), trees)
-  claim every job in result { is_sound(job, corridor, visit) }
+  claim every job in result { is_sound(job, corridor, visit, dates) }
   claim every job in result { job.forecast == corridor.forecast(job.tree) }
   claim every i in 1..result.size { may_precede(result[i - 1].forecast, result[i].forecast) }
 
-  // The harms: a crew is never sent to a tree that's too near the wire in any condition, and a
-  // referral is never buried below other work.
+  // The harms: a crew is never sent to a tree that was too near the wire in any condition, or that
+  // has grown too near by this year, and a referral is never buried below other work.
   claim every job in result {
     every hanging in corridor.hangings {
       job.action == :refer
@@ -65,10 +75,15 @@ pub fn jobs(trees: [Tree], corridor: Corridor, visit: Visit) -> List<Job> {
     }
   }
 
+  spec age = dates.this_year - dates.survey_year
+  claim every job in result {
+    if 0 <= age <= 50 and intrudes(corridor, job.tree, age) { job.action == :refer }
+  }
+
   claim every i in 1..result.size { result[i].action != :refer or result[i - 1].action == :refer }
 
   // Nor is a tree that needs trimming buried below one that can wait.
   claim every i in 1..result.size { result[i].action != :trim or result[i - 1].action != :leave }
 
-  trees.map(tree => job_for(tree, corridor, visit)).sorted_by(urgency)
+  trees.map(tree => job_for(tree, corridor, visit, dates)).sorted_by(urgency)
 }

@@ -1,7 +1,7 @@
-import ./helpers { corridor_of, hedge, level_span }
+import ./helpers { corridor_of, fresh, hedge, level_span }
 
 fn summary(trees: [Tree], visit: Visit) -> List<(Int, Int?, Action)> {
-  jobs(trees, corridor_of(level_span), visit)
+  jobs(trees, corridor_of(level_span), visit, fresh)
     .map(it => (it.tree.id, it.forecast.first_year, it.action))
 }
 

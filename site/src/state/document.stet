@@ -4,6 +4,7 @@ import storage
 import extra/undo
 import ../rules/clearance { Corridor }
 import ../rules/cut { Cut }
+import ../rules/dates { Dates }
 import ../rules/example
 import ../rules/span { Misfit }
 import ../rules/survey { CalendarYear, Survey }
@@ -13,6 +14,7 @@ type Fit = fitted(Corridor) | misfit(Misfit)
 
 pub data Finding { key id: Int, job: Job, cut: Cut }
 
+var clock_year = this_year()
 var first_survey = example.surveyed_in(this_year())
 live store = storage.slot("survey", @first_survey, on.outside_change: forget_history())
 var history = undo.History<Survey>.new(max_steps: 200)
@@ -25,6 +27,7 @@ pub live current = @draft else @saved
 pub live is_unreadable = @store.is_unreadable
 pub live can_undo = @history.can_undo()
 pub live can_redo = @history.can_redo()
+pub live dates = Dates { survey_year: @current.year, this_year: @clock_year }
 
 live fit = fit_of(@current)
 pub live corridor: Corridor? = if @fit is :fitted(found) { found } else { none }
@@ -32,7 +35,7 @@ pub live misfit: Misfit? = if @fit is :misfit(why) { why } else { none }
 
 // Without a wire, nothing can be said of any tree.
 pub live jobs: List<Job> = match @fit {
-  :fitted(found) => work_order.jobs(@current.trees, found, @current.visit)
+  :fitted(found) => work_order.jobs(@current.trees, found, @current.visit, @dates)
   :misfit(_) => []
 }
 
