@@ -12,7 +12,6 @@ It has no server, and keeps its survey in the browser. It's written in Stet, who
 
 The brief doesn't settle these. Each of the first four can make a tree look safer than it is, so decide them before crews rely on the page.
 
-1. **Should an old survey still give orders?** "Now" is the survey's year. A survey from 2023 still says "Trim now" for a tree that it forecast to be inside the limit by 2025. The page could warn of that, or grow the trees to this year and refer it.
 2. **Should ice be added to a wire that can stretch?** Leaving out elasticity makes a cold wire too tight, and the extra sag is added to that. A 60 m span that sags 1.00 m at 40 °C is dead straight at 0 °C, so with 0.6 m of ice it hangs higher than it was measured. The page could ask for each condition's whole sag.
 3. **Should the temperatures between the entered ones count?** On a 300 m span that sags 3 m as measured and 8.9 m when hot, the wire passes through a crown between the two. With a 1 m limit, that tree is "Can wait". The page could measure to the whole band.
 4. **Should the work order mention the next span?** A tree that's 8 m past a pole, and taller than the wire, is "Can wait, Not in 50 years". Only its own panel says to check the next span, and the printout and the CSV don't.
@@ -41,8 +40,8 @@ The proofs stop at the geometry. They take as given the wire that's fitted to th
 - There's a wire as measured, one for each entered condition, and no other. Each is the measured wire, stretched by the utility's expansion for every degree between the measuring and that condition, and then lowered by all of its extra sag. If the measured wire fits, every condition gets its wire.
 - A tree's clearance is the least of its distances to those wires. In a work order's entry, the clearance is today's, and the condition that's named is one that gives it today.
 - Each tree is in the work list exactly once, with the first whole year in which it's inside the entered limit. If it has no year, it stays clear for 50 years.
-- A tree is marked for referral exactly when it's inside the limit today, in any condition. Its order is then "Keep crews off".
-- A tree can wait exactly when it stays clear in every year up to and including the visit's.
+- A tree is marked for referral exactly when it was inside the limit at the survey, in any condition, or is forecast to be inside by this year. Its order is then "Keep crews off". Reading this year from the device's clock is only tested.
+- A tree can wait exactly when it isn't referred, and stays clear in every year up to and including the visit's.
 - The list is in order of year, and then of clearance in that year. Referrals come first, then trimming, and then what can wait.
 - Rounding a length down takes off less than a centimeter, and adds at most two micrometers. That's for lengths up to 1,000 km.
 - No two trees have the same number, and adding, replacing or removing one leaves the others as they were.

@@ -1,6 +1,6 @@
 // A survey that's read in a later year than it was made.
 import test_tabs { BrowserTab, css }
-import ./page_helpers { hot_survey, open_survey }
+import ./page_helpers { enter, exported_rows, hot_survey, open_survey, work_list }
 import ./rules/helpers { box, upright }
 import ./rules/survey { CalendarYear, Survey }
 import ./rules/work_order { Visit }
@@ -19,10 +19,34 @@ fn actions(tab: BrowserTab) -> List<Text> { tab.texts(css(".work td .verdict")) 
 
 test "a tree that was forecast to be inside the limit by this year is referred" {
   tab = open_survey(three_trees(2024, 5))
-  expect actions(tab) == ["Refer to utility", "Refer to utility", "Trim now"]
+  expect work_list(tab) == [
+    "T1 Refer to utility Year 2 2026 3.88 m Hot Keep crews off Forecast inside the limit by 2026. Measure again",
+    "T2 Refer to utility Year 3 2027 4.38 m Hot Keep crews off Forecast inside the limit by 2027. Measure again",
+    "T3 Trim now Year 4 2028 4.88 m Hot Cut to 4.87 m Level, from the ground under its middle: 0.63 m off, 18% of the crown",
+  ]
+  expect exported_rows(tab)[1..3].map(row => row[7..9].join("|")) == [
+    "Keep crews off|Forecast inside the limit by 2026. Measure again",
+    "Keep crews off|Forecast inside the limit by 2027. Measure again",
+  ]
+  expect tab.texts(css(".tag .year")) == ["Refer now", "Refer now", "Year 4"]
+  enter(tab, "Survey year", "2027")
+  expect actions(tab) == ["Trim now", "Trim now", "Trim now"]
 }
 
 test "it's referred even if it was to wait for a visit that's now past" {
   tab = open_survey(three_trees(2024, 1))
   expect actions(tab) == ["Refer to utility", "Refer to utility", "Can wait"]
+}
+
+test "a tree that was inside at the survey keeps its usual remark" {
+  tab = open_survey(hot_survey(2024, [upright(box(27, 33, 2, 8), 0.1)]))
+  expect tab.texts(css(".work td:nth-child(5) .cell"))
+    == ["Keep crews off Line at 6.97 m, for the utility"]
+}
+
+test "the picture doesn't trim a tree that's referred on its forecast" {
+  tab = open_survey(three_trees(2024, 5))
+  tab.click("After trimming")
+  tab.type("Year shown", "5")
+  expect tab.is_visible("Inside the limit: T1, T2")
 }

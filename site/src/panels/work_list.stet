@@ -2,6 +2,7 @@
 import fields
 import extra/data_table
 import ../rules/clearance { Corridor }
+import ../rules/dates { Dates }
 import ../rules/entry { Entry }
 import ../rules/wording
 import ../rules/work_order { Action }
@@ -23,8 +24,8 @@ data Row {
 
 Row is fields.Fields
 
-fn row_for(finding: Finding, corridor: Corridor, survey_year: Int) -> Row {
-  entry = Entry(finding.job, finding.cut, corridor, survey_year)
+fn row_for(finding: Finding, corridor: Corridor, dates: Dates) -> Row {
+  entry = Entry(finding.job, finding.cut, corridor, dates)
   Row {
     id: finding.id,
     tree: entry.title,
@@ -58,7 +59,7 @@ pub view WorkList() {
       }
     </header>
     if document.corridor is some(corridor) {
-      <Jobs rows={document.findings.map(finding => row_for(finding, corridor, @survey.year))}/>
+      <Jobs rows={document.findings.map(finding => row_for(finding, corridor, document.dates))}/>
     } else {
       <p class="empty">"No tree can be called clear until a wire fits the measurements."</p>
     }

@@ -1,6 +1,7 @@
 // One tree's entry in the work order. The list and the CSV both show these, so they can't disagree.
 import ./clearance { Corridor, distance }
 import ./cut { Cut }
+import ./dates { Dates }
 import ./meters { Meters }
 import ./wording
 import ./work_order { Action, Job }
@@ -25,7 +26,7 @@ spec fn tells_of_today(entry: Entry, job: Job, corridor: Corridor) -> Bool {
     }
 }
 
-pub fn Entry.new(job: Job, cut: Cut, corridor: Corridor, survey_year: Int) -> Entry {
+pub fn Entry.new(job: Job, cut: Cut, corridor: Corridor, dates: Dates) -> Entry {
   // work_order.jobs claims that each of its jobs meets this condition.
   claim if job.forecast == corridor.forecast(job.tree) { tells_of_today(result, job, corridor) }
   claim result.action == job.action
@@ -34,12 +35,12 @@ pub fn Entry.new(job: Job, cut: Cut, corridor: Corridor, survey_year: Int) -> En
   claim if job.action == :refer { result.order == "Keep crews off" }
 
   today = job.forecast.today
-  (order, remark) = wording.instruction(job.action, cut)
+  (order, remark) = wording.instruction(job, cut, dates)
   Entry {
     title: wording.title(job.tree),
     action: job.action,
     first_year: wording.first_year(job.forecast),
-    calendar_year: wording.calendar_year(job.forecast, survey_year),
+    calendar_year: wording.calendar_year(job.forecast, dates),
     clearance: today.clearance,
     condition: corridor.hangings[today.worst].condition.name,
     order,

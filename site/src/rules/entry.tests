@@ -14,7 +14,7 @@ type Case { span: Span, figures: Figures, tree: Tree, visit: Visit }
 fn Case.entry(self) -> Entry {
   corridor = Corridor { span: @span, hangings: @span.hangings(@figures), limit: @figures.limit }
   job = work_order.jobs([@tree], corridor, @visit, fresh)[0]
-  Entry(job, cut.for_tree(@tree, corridor, @visit), corridor, 2030)
+  Entry(job, cut.for_tree(@tree, corridor, @visit), corridor, fresh)
 }
 
 fn number_between(text: Str, before: Str, after: Str) -> F64? {

@@ -1,6 +1,7 @@
 // How findings are put into words, so that the picture, the list and the exports agree.
 import ./clearance { Forecast }
 import ./cut { Cut }
+import ./dates { Dates }
 import ./span { Misfit }
 import ./tree { Tree }
 import ./work_order { Action, Job }
@@ -17,13 +18,17 @@ pub fn first_year(forecast: Forecast) -> Text {
   }
 }
 
-pub fn calendar_year(forecast: Forecast, survey_year: Int) -> Text {
-  forecast.first_year.map(year => "{survey_year + year}") else ""
+pub fn calendar_year(forecast: Forecast, dates: Dates) -> Text {
+  forecast.first_year.map(year => "{dates.survey_year + year}") else ""
 }
 
 // What's to be done with the saw, as an order and a remark on it.
-pub fn instruction(action: Action, cut: Cut) -> (Text, Text) {
-  match action {
+pub fn instruction(job: Job, cut: Cut, dates: Dates) -> (Text, Text) {
+  match job.action {
+    :refer if job.forecast.first_year != 0 => (
+      "Keep crews off",
+      "Forecast inside the limit by {calendar_year(job.forecast, dates)}. Measure again",
+    )
     :refer => ("Keep crews off", "Line at {cut.height} m, for the utility")
     :trim if cut.kept.is_empty() => ("Consider removal", "The whole crown is above its line")
     :trim if not cut.can_be_level => ("Consider removal", "A level cut would leave no crown")

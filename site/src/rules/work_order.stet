@@ -16,9 +16,10 @@ pub table Action | label: Str {
 pub data Job { tree: Tree, forecast: Forecast, action: Action }
 
 // A tree that's inside in the year of the visit got there before the crew came back.
-fn action_for(forecast: Forecast, visit: Visit) -> Action {
+fn action_for(forecast: Forecast, visit: Visit, dates: Dates) -> Action {
   match forecast.first_year {
     some(0) => :refer
+    some(year) if dates.survey_year + year <= dates.this_year => :refer
     some(year) if year <= visit => :trim
     else => :leave
   }
@@ -56,7 +57,7 @@ fn job_for(tree: Tree, corridor: Corridor, visit: Visit, dates: Dates) -> Job {
   claim result.forecast == corridor.forecast(tree)
 
   forecast = corridor.forecast(tree)
-  Job { tree, forecast, action: action_for(forecast, visit) }
+  Job { tree, forecast, action: action_for(forecast, visit, dates) }
 }
 
 pub fn jobs(trees: [Tree], corridor: Corridor, visit: Visit, dates: Dates) -> List<Job> {

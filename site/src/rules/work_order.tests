@@ -29,3 +29,18 @@ test "identical trees are each listed, and no trees make no work" {
   expect summary([hedge(1, 6, 1), hedge(2, 6, 1)], 2) == [(1, 2, :trim), (2, 2, :trim)]
   expect summary([], 2).is_empty()
 }
+
+test "a survey's age refers more of the trees, and changes nothing else" {
+  // These are inside in years 0, 1, 4, 5 and 50, and never.
+  trees = [
+    hedge(1, 7.5, 0), hedge(2, 6.9, 0.2), hedge(3, 6, 0.3), hedge(4, 5, 0.45), hedge(5, 6.51, 0.01),
+    hedge(6, 3, 0),
+  ]
+  (this_year, referred) =
+    each((1990, 1), (2030, 1), (2031, 2), (2033, 2), (2034, 3), (2035, 4), (2079, 4), (2200, 5))
+  corridor = corridor_of(level_span)
+  at_first = jobs(trees, corridor, 4, fresh)
+  for i, job in jobs(trees, corridor, 4, Dates { ..fresh, this_year }) {
+    expect job == if i < referred { Job { ..at_first[i], action: :refer } } else { at_first[i] }
+  }
+}

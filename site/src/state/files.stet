@@ -68,7 +68,7 @@ pub fn download_work_list() {
   var sheet = csv.Writer.for_people(',', [:words, :words])
   sheet.write_row(headings)
   for finding in document.findings {
-    entry = Entry(finding.job, finding.cut, corridor, survey.year)
+    entry = Entry(finding.job, finding.cut, corridor, document.dates)
     sheet.write_row([
       survey.name,
       entry.title,
