@@ -1,5 +1,7 @@
 // A survey that's read in a later year than it was made.
-import test_tabs { BrowserTab, css }
+import clock { FakeClock }
+import json
+import test_tabs { BrowserTab, css, open_blank_tab, wait }
 import ./page_helpers { enter, exported_rows, hot_survey, open_survey, work_list }
 import ./rules/helpers { box, upright }
 import ./rules/survey { CalendarYear, Survey }
@@ -49,4 +51,24 @@ test "the picture doesn't trim a tree that's referred on its forecast" {
   tab.click("After trimming")
   tab.type("Year shown", "5")
   expect tab.is_visible("Inside the limit: T1, T2")
+}
+
+// 23:58:30 UTC on 2027-12-31.
+const new_years_eve = 1_830_297_510_000
+
+test "a page that's left open refers a tree as soon as its year begins"
+    with Clock = FakeClock { ms: new_years_eve } {
+  tab = open_survey(three_trees(2024, 5))
+  wait(80s)
+  expect actions(tab)[2] == "Trim now"
+  wait(11s)
+  expect actions(tab)[2] == "Refer to utility"
+}
+
+test "this year is the one where the device is" with Clock = FakeClock { ms: new_years_eve } {
+  tab = open_blank_tab()
+  tab.set_time_zone("Asia/Tokyo")
+  tab.visit("/")
+  tab.store(:local, "survey", json.encode(three_trees(2024, 5)))
+  expect actions(tab)[2] == "Refer to utility"
 }

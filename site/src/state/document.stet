@@ -91,6 +91,15 @@ task catch_up_on_return {
   loop {
     await Window.wait_for(["visibilitychange"])
     catch_up()
+    @clock_year = this_year()
+  }
+}
+
+// The page may be left open into a new year, which begins on the minute in every time zone.
+task follow_clock {
+  loop {
+    await sleep(1m - Duration.from_ms(Clock.now().ms().floor_mod(60_000)))
+    @clock_year = this_year()
   }
 }
 
