@@ -65,6 +65,7 @@ The generated spans take the slope, the length, the ends' heights, the temperatu
 ## What was decided where the brief is silent
 
 - **Years.** Year 0 is the survey's. A tree that crosses the limit after 1.4 years is listed in year 2. One that's exactly at the limit isn't inside it.
+- **Old surveys.** Years, clearances, cuts and the order count from the survey, however old it is. This year is the one on the device's calendar, or 2027 if that's not from 1990 to 2200. If the survey's is earlier, the screen, the printout and a last column of the CSV say so, and that the visit is overdue if its year is past too. The survey's year then stands in for "now". The forecast still ends 50 years after the survey.
 - **Rounding.** Lengths are in meters. Clearances are rounded down to the centimeter, from a curve that's followed to half a millimeter.
 - **Conditions.** The wire as measured counts as one. The worst is found for each tree, so a limb above the wire is measured to the highest wire. Temperatures between the entered ones aren't checked.
 - **Sag.** The wire's length follows its temperature, and its elasticity is left out. That overstates how far it moves, both down in heat and up in cold. Ice and creep are entered as extra sag.

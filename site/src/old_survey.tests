@@ -2,7 +2,7 @@
 import clock { FakeClock }
 import json
 import test_tabs { BrowserTab, css, open_blank_tab, wait }
-import ./page_helpers { enter, exported_rows, hot_survey, open_survey, work_list }
+import ./page_helpers { enter, exported_rows, hot_survey, open_survey, verdict, work_list }
 import ./rules/helpers { box, upright }
 import ./rules/survey { CalendarYear, Survey }
 import ./rules/work_order { Visit }
@@ -51,6 +51,56 @@ test "the picture doesn't trim a tree that's referred on its forecast" {
   tab.click("After trimming")
   tab.type("Year shown", "5")
   expect tab.is_visible("Inside the limit: T1, T2")
+}
+
+test "the screen, the printout and the CSV give an old survey's year, and an overdue visit" {
+  set_time_limit(120s)
+  (year, visit, notice) = each(
+    (2024, 5, "Surveyed in 2024. Years, clearances and cuts count from then."),
+    (2026, 1, "Surveyed in 2026. Years, clearances and cuts count from then."),
+    (
+      2024,
+      1,
+      "Surveyed in 2024. Years, clearances and cuts count from then. The visit in 2025 is overdue.",
+    ),
+    (
+      2024,
+      2,
+      "Surveyed in 2024. Years, clearances and cuts count from then. The visit in 2026 is overdue.",
+    ),
+  )
+  tab = open_survey(three_trees(year, visit))
+  expect tab.is_visible(notice)
+  expect exported_rows(tab).map(row => row[9..].join("|")) == ["Survey", notice, notice, notice]
+  tab.set_printing(true)
+  expect tab.is_visible(notice)
+}
+
+test "the CSV of an old survey with no trees still gives its year" {
+  expect exported_rows(open_survey(hot_survey(2024, [])))[1..].map(row => row.join("|"))
+    == ["Test span|||||||||Surveyed in 2024. Years, clearances and cuts count from then."]
+}
+
+test "only orders say now in an old survey, and one from this year or later has no notice" {
+  tab = open_survey(hot_survey(2026, [
+    upright(box(27, 33, 2, 8), 0.1), upright(box(7, 9, 2, 6), 1),
+  ]))
+  tab.click("T1")
+  expect not tab.screen()
+    .replace("Trim now", "")
+    .replace("Refer now", "")
+    .lower_ascii()
+    .contains("now")
+  expect verdict(tab) == "At survey, 2.38 m" and tab.is_visible("Clearance in 2026")
+  expect tab.texts(css(".years li"))[0] == "2026"
+  expect exported_rows(tab)[..2].map(row => row[3..6].join("|"))
+    == ["Intrudes|Calendar year|Clearance in 2026 (m)", "At survey|2026|2.38"]
+
+  tab.click("Span")
+  enter(tab, "Survey year", each("2027", "2028"))
+  expect verdict(tab) == "Now, 2.38 m" and tab.is_visible("Clearance now")
+  expect tab.texts(css(".years li"))[0] == "Now" and tab.count(css(".warnings p")) == 0
+  expect exported_rows(tab)[0][5..].join("|") == "Clearance now (m)|Worst condition|Cut|Remark"
 }
 
 // 23:58:30 UTC on 2027-12-31.

@@ -25,6 +25,7 @@ pub view Conditions(corridor: Corridor) {
 
 pub view Timeline() {
   live survey = document.current
+  live start: Text = if document.dates.is_old() { "{@survey.year}" } else { "Now" }
 
   <div class="timeline">
     if viewing.play.running {
@@ -48,7 +49,7 @@ pub view Timeline() {
       <ol aria-hidden="true">
         for year in 0..=viewing.last_year {
           <li class.visit={year == @survey.visit}>
-            if year == 0 { "Now" } else if year == @survey.visit { "Visit" } else { "{year}" }
+            if year == 0 { {@start} } else if year == @survey.visit { "Visit" } else { "{year}" }
           </li>
         }
       </ol>

@@ -11,6 +11,9 @@ pub view Warnings() {
         "The span that was saved in this browser couldn't be read, so this is the example."
       </p>
     }
+    if wording.old_survey_notice(document.dates, @survey.visit) is some(notice) {
+      <p class="alert warning">{notice}</p>
+    }
     if document.misfit is some(why) {
       <p class="alert danger">"No wire fits. {wording.misfit(why)}"</p>
     } else if @survey.span.is_measured_near_a_pole() {

@@ -71,7 +71,7 @@ view Jobs(rows: List<Row>) {
     data_table.column("tree", "Tree", sortable: false),
     data_table.column("action", "Action", sortable: false),
     data_table.column("year", "Intrudes", sortable: false),
-    data_table.column("clearance", "Clearance now", sortable: false),
+    data_table.column("clearance", wording.clearance_heading(document.dates), sortable: false),
     data_table.column("cut", "Cut", sortable: false),
   ]
   live table = data_table.table(rows, row => "{row.id}", @columns, is_paged: false)

@@ -58,7 +58,7 @@ pub view Tag(finding: Finding, span: Span, pixel: F64, is_brief: Bool, ...g) {
           if finding.job.action == :refer {
             "Refer now"
           } else {
-            {wording.first_year(finding.job.forecast)}
+            {wording.first_year(finding.job.forecast, document.dates)}
           }
         </text>
       }

@@ -39,7 +39,7 @@ pub fn Entry.new(job: Job, cut: Cut, corridor: Corridor, dates: Dates) -> Entry 
   Entry {
     title: wording.title(job.tree),
     action: job.action,
-    first_year: wording.first_year(job.forecast),
+    first_year: wording.first_year(job.forecast, dates),
     calendar_year: wording.calendar_year(job.forecast, dates),
     clearance: today.clearance,
     condition: corridor.hangings[today.worst].condition.name,

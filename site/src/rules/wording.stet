@@ -4,14 +4,15 @@ import ./cut { Cut }
 import ./dates { Dates }
 import ./span { Misfit }
 import ./tree { Tree }
-import ./work_order { Action, Job }
+import ./work_order { Action, Job, Visit }
 
 pub fn tag(tree: Tree) -> Text { "T{tree.id}" }
 
 pub fn title(tree: Tree) -> Text { "{tag(tree)} {tree.name}".trim() }
 
-pub fn first_year(forecast: Forecast) -> Text {
+pub fn first_year(forecast: Forecast, dates: Dates) -> Text {
   match forecast.first_year {
+    some(0) if dates.is_old() => "At survey"
     some(0) => "Now"
     some(year) => "Year {year}"
     none => "Not in {clearance.horizon} years"
@@ -20,6 +21,17 @@ pub fn first_year(forecast: Forecast) -> Text {
 
 pub fn calendar_year(forecast: Forecast, dates: Dates) -> Text {
   forecast.first_year.map(year => "{dates.survey_year + year}") else ""
+}
+
+pub fn clearance_heading(dates: Dates) -> Text {
+  if dates.is_old() { "Clearance in {dates.survey_year}" } else { "Clearance now" }
+}
+
+pub fn old_survey_notice(dates: Dates, visit: Visit) -> Text? {
+  if not dates.is_old() { return none }
+  due = dates.survey_year + visit
+  overdue = if due < dates.this_year { " The visit in {due} is overdue." } else { "" }
+  "Surveyed in {dates.survey_year}. Years, clearances and cuts count from then.{overdue}"
 }
 
 // What's to be done with the saw, as an order and a remark on it.

@@ -6,6 +6,7 @@ import widgets/toasts
 import ../rules/entry { Entry }
 import ../rules/example
 import ../rules/survey { Survey }
+import ../rules/wording
 import ./document
 import ./shelf
 import ./sketching
@@ -57,19 +58,18 @@ pub fn save() {
   Files.download(File([json.encode(document.saved)], "{name_of(document.saved)}.json"))
 }
 
-const headings: List<Text> = [
-  "Span", "Tree", "Action", "Intrudes", "Calendar year", "Clearance now (m)", "Worst condition",
-  "Cut", "Remark",
-]
+fn headings() -> List<Text> {
+  clearance = "{wording.clearance_heading(document.dates)} (m)"
+  ["Span", "Tree", "Action", "Intrudes", "Calendar year", clearance, "Worst condition", "Cut", "Remark"]
+}
 
 pub fn download_work_list() {
   corridor = document.corridor else return
   survey = document.current
-  var sheet = csv.Writer.for_people(',', [:words, :words])
-  sheet.write_row(headings)
+  var rows: List<List<Text>> = [headings()]
   for finding in document.findings {
     entry = Entry(finding.job, finding.cut, corridor, document.dates)
-    sheet.write_row([
+    rows.push([
       survey.name,
       entry.title,
       entry.action.label,
@@ -81,6 +81,15 @@ pub fn download_work_list() {
       entry.remark,
     ])
   }
+
+  // An old survey says so in every row, so that no sorting or filtering can lose that.
+  if wording.old_survey_notice(document.dates, survey.visit) is some(notice) {
+    if rows.size == 1 { rows.push([survey.name] + List.filled(rows[0].size - 1, Text())) }
+    for i, edit row in rows { row.push(if i == 0 { "Survey" } else { notice }) }
+  }
+
+  var sheet = csv.Writer.for_people(',', [:words, :words])
+  for row in rows { sheet.write_row(row) }
 
   // Excel needs the byte-order mark to read it as UTF-8.
   Files.download(File(["\u{feff}{sheet.take_text()}"], "{name_of(document.saved)}.csv"))
