@@ -35,10 +35,10 @@ The rules are in site/src/rules, which has no vars or views.
 
 **Proved**
 
-The proofs stop at the geometry. They take as given the wire that's fitted to the measurements, how it's stretched and lowered, how a crown grows, and the distance between the two, with its rounding. They cover which temperature, expansion and extra sag go into each wire, and what's concluded from the distances. Of the work order's words, they cover only those named here. "Today" is the day of the survey.
+The proofs stop at the geometry. They take as given the wire that's fitted to the measurements, how it's stretched and lowered, how a crown grows, and the distance between the two, with its rounding. They cover which temperature, expansion and extra sag go into each wire, and what's concluded from the distances. Of the work order's words, they cover only those named here.
 
 - There's a wire as measured, one for each entered condition, and no other. Each is the measured wire, stretched by the utility's expansion for every degree between the measuring and that condition, and then lowered by all of its extra sag. If the measured wire fits, every condition gets its wire.
-- A tree's clearance is the least of its distances to those wires. In a work order's entry, the clearance is today's, and the condition that's named is one that gives it today.
+- A tree's clearance is the least of its distances to those wires. In a work order's entry, the clearance is the one at the survey, and the condition that's named is one that gives it then.
 - Each tree is in the work list exactly once, with the first whole year in which it's inside the entered limit. If it has no year, it stays clear for 50 years.
 - A tree is marked for referral exactly when it was inside the limit at the survey, in any condition, or is forecast to be inside by this year. Its order is then "Keep crews off". Reading this year from the device's clock is only tested.
 - A tree can wait exactly when it isn't referred, and stays clear in every year up to and including the visit's.

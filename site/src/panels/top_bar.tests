@@ -23,7 +23,7 @@ test "the CSV has the work list, in its order" {
   ]
 }
 
-test "the CSV names today's worst condition, under its heading" {
+test "the CSV names the worst condition at the survey, under its heading" {
   tab = open_survey(survey_of([pincer(), hedge(2, 6.9, 5)]))
   choose(tab, "Export", "Work list, as CSV")
   expect csv.rows(tab.downloads()[0].text(), ',').map(row => row[3..7].join("|")) == [

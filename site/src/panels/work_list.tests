@@ -47,7 +47,7 @@ test "on a slope, the order is for a level cut" {
 }
 
 // By its first year inside, the pincer is nearest to the iced wire, and the hedge touches them all.
-test "the condition beside today's clearance is today's worst" {
+test "the condition beside the survey's clearance is the worst at the survey" {
   tab = open_survey(survey_of([pincer(), hedge(2, 6.9, 5)]))
   expect tab.texts(css(".work td:nth-child(4) .cell")) == ["3.10 m Iced", "3.67 m Cold"]
 }

@@ -13,7 +13,7 @@ pub data Corridor { span: Span, hangings: List<Hanging>, limit: Limit } where ha
 pub data Reading { clearance: Meters, worst: Size }
 
 // `last` is the reading in the year that the tree intrudes, or at the horizon if it never does.
-pub data Forecast { today: Reading, first_year: Year?, last: Reading }
+pub data Forecast { at_survey: Reading, first_year: Year?, last: Reading }
 
 pub fn distance(crown: Crown, hanging: Hanging) -> Meters {
   meters.rounded_down(crown.gap_to(hanging.path).length)
@@ -59,14 +59,16 @@ pub spec fn is_first_year(corridor: Corridor, tree: Tree, first: Year?) -> Bool 
 
 pub fn Corridor.forecast(self, tree: Tree) -> Forecast {
   claim is_first_year(self, tree, result.first_year)
-  claim result.today == @reading_in(tree, 0)
+  claim result.at_survey == @reading_in(tree, 0)
   claim result.last == @reading_in(tree, result.first_year else horizon)
 
-  today = @reading_in(tree, 0)
+  at_survey = @reading_in(tree, 0)
   for year in 0..=horizon {
     reading = @reading_in(tree, year)
-    if @is_inside(reading) { return Forecast { today, first_year: year, last: reading } }
+    if @is_inside(reading) {
+      return Forecast { at_survey, first_year: year, last: reading }
+    }
   }
 
-  Forecast { today, first_year: none, last: @reading_in(tree, horizon) }
+  Forecast { at_survey, first_year: none, last: @reading_in(tree, horizon) }
 }

@@ -8,22 +8,22 @@ import ./tree { Corner, Growth }
 fn forecast(tree: Tree) -> Forecast { corridor_of(level_span).forecast(tree) }
 
 test "a tree under the wire is measured to the lowest one" {
-  expect forecast(hedge(1, 5, 0.3)).today == Reading { clearance: 5, worst: 1 }
+  expect forecast(hedge(1, 5, 0.3)).at_survey == Reading { clearance: 5, worst: 1 }
 }
 
 test "a limb above the wire is measured to the highest one" {
   limb = Tree { ..hedge(1, 5, 0), outline: box(29.9, 30.1, 15, 16) }
-  expect forecast(limb).today == Reading { clearance: 3.67, worst: 2 }
+  expect forecast(limb).at_survey == Reading { clearance: 3.67, worst: 2 }
 }
 
 test "the worst condition is found afresh for each year" {
-  expect forecast(pincer()).today == Reading { clearance: 3.67, worst: 2 }
+  expect forecast(pincer()).at_survey == Reading { clearance: 3.67, worst: 2 }
   expect forecast(pincer()).last == Reading { clearance: 2.5, worst: 1 }
 }
 
 test "a tree past a pole is measured to the end of the wire" {
   beyond = Tree { ..hedge(1, 5, 0), outline: box(66, 70, 1, 4) }
-  expect forecast(beyond).today.clearance == 10
+  expect forecast(beyond).at_survey.clearance == 10
 }
 
 test "the first year is the first whole one inside the limit" {
@@ -118,5 +118,5 @@ test "a crown with the most corners is measured from whichever is nearest" {
 }
 
 test "a crown that has the whole wire inside it is touching it" {
-  expect forecast(Tree { ..hedge(1, 5, 0), outline: box(-10, 70, 1, 30) }).today.clearance == 0
+  expect forecast(Tree { ..hedge(1, 5, 0), outline: box(-10, 70, 1, 30) }).at_survey.clearance == 0
 }

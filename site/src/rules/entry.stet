@@ -6,7 +6,7 @@ import ./meters { Meters }
 import ./wording
 import ./work_order { Action, Job }
 
-// `clearance` is today's, and `condition` is the name of one that gives it.
+// `clearance` is the one at the survey, and `condition` is the name of one that gives it.
 pub data Entry {
   title: Text,
   action: Action,
@@ -18,7 +18,7 @@ pub data Entry {
   remark: Text,
 }
 
-spec fn tells_of_today(entry: Entry, job: Job, corridor: Corridor) -> Bool {
+spec fn tells_of_the_survey(entry: Entry, job: Job, corridor: Corridor) -> Bool {
   crown = job.tree.crown_in(corridor.span, 0)
   (every hanging in corridor.hangings { entry.clearance <= distance(crown, hanging) })
     and any hanging in corridor.hangings {
@@ -28,21 +28,24 @@ spec fn tells_of_today(entry: Entry, job: Job, corridor: Corridor) -> Bool {
 
 pub fn Entry.new(job: Job, cut: Cut, corridor: Corridor, dates: Dates) -> Entry {
   // work_order.jobs claims that each of its jobs meets this condition.
-  claim if job.forecast == corridor.forecast(job.tree) { tells_of_today(result, job, corridor) }
+  claim if job.forecast == corridor.forecast(job.tree) {
+    tells_of_the_survey(result, job, corridor)
+  }
+
   claim result.action == job.action
 
   // The harm: nothing beside a referral reads as an order to cut.
   claim if job.action == :refer { result.order == "Keep crews off" }
 
-  today = job.forecast.today
+  at_survey = job.forecast.at_survey
   (order, remark) = wording.instruction(job, cut, dates)
   Entry {
     title: wording.title(job.tree),
     action: job.action,
     first_year: wording.first_year(job.forecast, dates),
     calendar_year: wording.calendar_year(job.forecast, dates),
-    clearance: today.clearance,
-    condition: corridor.hangings[today.worst].condition.name,
+    clearance: at_survey.clearance,
+    condition: corridor.hangings[at_survey.worst].condition.name,
     order,
     remark,
   }

@@ -37,7 +37,7 @@ test "a slender limb that's inside the limit is referred, however many corners a
   clicked = (limb + top + underside).map(((x, height)) => hillside.point_at(x, height))
   tree = Tree { ..hedge(1, 5, 0.4), outline: outline_of(clicked, hillside) else panic("it's big") }
   job = work_order.jobs([tree], corridor_of(hillside), 4, fresh)[0]
-  expect (job.action, job.forecast.today.clearance) == (:refer, 2.72)
+  expect (job.action, job.forecast.at_survey.clearance) == (:refer, 2.72)
 }
 
 type Reach = Int where 50 <= it <= 500

@@ -15,7 +15,7 @@ test "the work is ordered by year, with referrals first" {
 }
 
 test "within a year, the tree that will be deeper inside comes first" {
-  // The slow one is nearer today, but the fast one overtakes it.
+  // The slow one is nearer at first, but the fast one overtakes it.
   (slow, fast) = (hedge(1, 6.81, 0.1), hedge(2, 6, 0.9))
   expect summary([slow, fast], 3) == [(2, 2, :trim), (1, 2, :trim)]
 }

@@ -60,7 +60,17 @@ pub fn save() {
 
 fn headings() -> List<Text> {
   clearance = "{wording.clearance_heading(document.dates)} (m)"
-  ["Span", "Tree", "Action", "Intrudes", "Calendar year", clearance, "Worst condition", "Cut", "Remark"]
+  [
+    "Span",
+    "Tree",
+    "Action",
+    "Intrudes",
+    "Calendar year",
+    clearance,
+    "Worst condition",
+    "Cut",
+    "Remark",
+  ]
 }
 
 pub fn download_work_list() {
@@ -84,8 +94,13 @@ pub fn download_work_list() {
 
   // An old survey says so in every row, so that no sorting or filtering can lose that.
   if wording.old_survey_notice(document.dates, survey.visit) is some(notice) {
-    if rows.size == 1 { rows.push([survey.name] + List.filled(rows[0].size - 1, Text())) }
-    for i, edit row in rows { row.push(if i == 0 { "Survey" } else { notice }) }
+    if rows.size == 1 {
+      rows.push([survey.name] + List.filled(rows[0].size - 1, Text()))
+    }
+
+    for i, edit row in rows {
+      row.push(if i == 0 { "Survey" } else { notice })
+    }
   }
 
   var sheet = csv.Writer.for_people(',', [:words, :words])

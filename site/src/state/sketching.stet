@@ -21,7 +21,7 @@ var is_tracing = false
 
 pub live is_active = @points is not none
 
-// Outlines are of today's trees, so the picture goes back to them.
+// Outlines are of the trees as surveyed, so the picture goes back to them.
 pub fn start() {
   viewing.select(none)
   viewing.show_year(0)

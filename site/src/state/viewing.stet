@@ -9,8 +9,8 @@ import ./document
 // The last year that the picture can show, which is a little past the latest possible visit.
 pub const last_year = 12
 
-// A tree as the picture shows it: `polygon` is its crown today, and `crown` is that in the chosen
-// year.
+// A tree as the picture shows it: `polygon` is its crown as surveyed, and `crown` is that in the
+// chosen year.
 pub data Figure { key id: Int, tree: Tree, polygon: List<Point>, crown: Crown }
 
 // A tree's shortest way to the wire in the chosen year.
