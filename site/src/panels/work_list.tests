@@ -1,6 +1,6 @@
 import test_tabs { css }
-import ../page_helpers { open_survey, survey_of, work_list }
-import ../rules/helpers { box, hedge, pincer }
+import ../page_helpers { enter, hot_survey, open_survey, survey_of, work_list }
+import ../rules/helpers { box, hedge, pincer, upright }
 import ../rules/span { Condition }
 import ../rules/tree { Growth, Tree }
 
@@ -50,6 +50,18 @@ test "on a slope, the order is for a level cut" {
 test "the condition beside the survey's clearance is the worst at the survey" {
   tab = open_survey(survey_of([pincer(), hedge(2, 6.9, 5)]))
   expect tab.texts(css(".work td:nth-child(4) .cell")) == ["3.10 m Iced", "3.67 m Cold"]
+}
+
+test "ice lowers a wire that was measured warm, onto a tree that's then referred" {
+  var survey = hot_survey(2027, [upright(box(28, 32, 2, 7.6), 0)])
+  survey.span.measured_celsius = 40
+  survey.figures.conditions = [Condition { name: "Ice", celsius: 0, extra_sag: 0.6 }]
+  tab = open_survey(survey)
+  expect work_list(tab)[0].starts_with("T1 Refer to utility Now 2027 2.80 m Ice Keep crews off")
+  expect tab.is_visible("0 °C · sags 1.60 m")
+  tab.click("Utility figures")
+  enter(tab, "Extra sag in Ice", "0")
+  expect tab.is_visible("0 °C · sags 0.00 m")
 }
 
 test "an empty list says what to do" {

@@ -27,6 +27,15 @@ test "each condition is worked out from the measured temperature" {
   expect hangings[lowest(hangings)].condition.name == "Iced"
 }
 
+test "extra sag is added to the lower of the measured wire and the one at that temperature" {
+  hangings = Span { ..level, measured_celsius: 40 }.hangings(figures([
+    Condition { name: "Ice", celsius: 0, extra_sag: 0.6 },
+    Condition { name: "Frost", celsius: 0 },
+    Condition { name: "Creep", celsius: 100, extra_sag: 0.6 },
+  ]))
+  expect hangings.map(it => "{meters.nearest(it.wire.sag())}") == ["1.00", "1.60", "0.00", "2.22"]
+}
+
 test "every degree counts, from the coldest that can be entered to the hottest" {
   // By the same formula, sag² is 1 + 0.027 × 310, and then roughly 9 - 0.027 × 310.
   hottest = figures([Condition { name: "Fault", celsius: 250 }])
