@@ -69,6 +69,14 @@ test "more heat or more ice never lifts a wire, and always lowers one that hangs
   }
 }
 
+test "a wire with extra sag hangs at least that much lower than the measured one" (site: Site) {
+  (hangings, middle) = (site.corridor().hangings, exact(site.length) / 2.0)
+  for hanging in hangings.filter(it => it.condition.extra_sag > 0) {
+    drop = hangings[0].wire.height_at(middle) - hanging.wire.height_at(middle)
+    expect drop >= exact(hanging.condition.extra_sag) - 1e-9
+  }
+}
+
 test "no wire is anywhere below the one that's called lowest" (site: Site) {
   hangings = site.corridor().hangings
   for point in hangings[lowest(hangings)].wire.points(20) {
