@@ -12,7 +12,6 @@ It has no server, and keeps its survey in the browser. It's written in Stet, who
 
 The brief doesn't settle these. Each of the first four can make a tree look safer than it is, so decide them before crews rely on the page.
 
-2. **Should ice be added to a wire that can stretch?** Leaving out elasticity makes a cold wire too tight, and the extra sag is added to that. A 60 m span that sags 1.00 m at 40 °C is dead straight at 0 °C, so with 0.6 m of ice it hangs higher than it was measured. The page could ask for each condition's whole sag.
 3. **Should the temperatures between the entered ones count?** On a 300 m span that sags 3 m as measured and 8.9 m when hot, the wire passes through a crown between the two. With a 1 m limit, that tree is "Can wait". The page could measure to the whole band.
 4. **Should the work order mention the next span?** A tree that's 8 m past a pole, and taller than the wire, is "Can wait, Not in 50 years". Only its own panel says to check the next span, and the printout and the CSV don't.
 5. **Is "Line at 6.67 m" clear to a crew?** It's the height for a level cut, and could be read as the wire's. On a steep slope it can also be below the top of a tree that needs no cut.
@@ -37,7 +36,7 @@ The rules are in site/src/rules, which has no vars or views.
 
 The proofs stop at the geometry. They take as given the wire that's fitted to the measurements, how it's stretched and lowered, how a crown grows, and the distance between the two, with its rounding. They cover which temperature, expansion and extra sag go into each wire, and what's concluded from the distances. Of the work order's words, they cover only those named here.
 
-- There's a wire as measured, one for each entered condition, and no other. Each is the measured wire, stretched by the utility's expansion for every degree between the measuring and that condition, and then lowered by all of its extra sag. If the measured wire fits, every condition gets its wire.
+- There's a wire as measured, one for each entered condition, and no other. Each is the measured wire, stretched by the utility's expansion for every degree between the measuring and that condition. Any extra sag is all added to that wire or to the measured one, whichever sags more. If the measured wire fits, every condition gets its wire.
 - A tree's clearance is the least of its distances to those wires. In a work order's entry, the clearance is the one at the survey, and the condition that's named is one that gives it then.
 - Each tree is in the work list exactly once, with the first whole year in which it's inside the entered limit. If it has no year, it stays clear for 50 years.
 - A tree is marked for referral exactly when it was inside the limit at the survey, in any condition, or is forecast to be inside by this year. Its order is then "Keep crews off". Reading this year from the device's clock is only tested.
@@ -50,7 +49,7 @@ The proofs stop at the geometry. They take as given the wire that's fitted to th
 
 The generated spans take the slope, the length, the ends' heights, the temperatures, the expansion and the limit from the whole range that the page allows, with up to three conditions. The generated crowns have 3 to 12 corners, and are up to 8 m across. The plain models share no code with what they check.
 
-- The wire is a catenary through both ends and the measured point, and more heat or ice never lifts it. It's compared with textbook values, and with a plain model to a tenth of a millimeter. Which measurements are refused is tested at each bound.
+- The wire is a catenary through both ends and the measured point, and more heat or ice never lifts it. With extra sag, it's at least that much lower at mid-span than it was measured. It's compared with textbook values, and with a plain model to a tenth of a millimeter. Which measurements are refused is tested at each bound.
 - A distance is the shortest one from the grown crown to the wire. It's compared with cases worked out by hand, and with a plain search to a millimeter. It's then rounded down.
 - What's left under a cut line stays clear until the visit. Away from the poles, it then has at most 2 cm to spare.
 - A level cut at the listed height, measured from the ground under the middle of the crown, is enough until the visit. So is a level cut at the listed depth below the top. The test reads the order's words, cuts as they say, and has the plain models measure what's left.
@@ -69,6 +68,7 @@ The generated spans take the slope, the length, the ends' heights, the temperatu
 - **Rounding.** Lengths are in meters. Clearances are rounded down to the centimeter, from a curve that's followed to half a millimeter.
 - **Conditions.** The wire as measured counts as one. The worst is found for each tree, so a limb above the wire is measured to the highest wire. Temperatures between the entered ones aren't checked.
 - **Sag.** The wire's length follows its temperature, and its elasticity is left out. That overstates how far it moves, both down in heat and up in cold. Ice and creep are entered as extra sag.
+- **Extra sag** is added to whichever hangs lower: the wire at that temperature, or the wire as measured. That overstates the sag of a wire that was measured hot, since none of its tightening in the cold is counted. So a tree below may be referred or cut when it needn't be, and measuring on a cool day keeps that small.
 - **Outlines.** A crown has at most 48 corners. One that's drawn with more than 24 is smoothed outward, so that no point is left out, and is never made higher or wider. A long scribble has its holes and hollows filled in.
 - **Growth.** Every part of a crown grows *out* in all directions and *up* at the top, at steady rates that never slow with age or quicken after a cut.
 - **Cuts.** The picture's cut line follows the wire, and shows the least that has to come off, as does **After trimming**. The work order gives a level cut, which takes off all of that, and more on a slope. Its height is above the ground under the middle of the crown, where the trunk is drawn, and is low enough even if a crew follows the slope. If such a cut would leave no crown, the order is "Consider removal".

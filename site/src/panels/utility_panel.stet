@@ -54,7 +54,7 @@ pub view UtilityPanel() {
     <Icon name={icons.plus}/>"Add a condition"
   </button>
   <p class="hint">
-    "Take these from the utility: the ones that the page starts with are only examples. Extra sag is for ice or creep, at mid-span."
+    "Take these from the utility: the ones that the page starts with are only examples. Extra sag is for ice or creep, at mid-span. It's added to whichever hangs lower: the wire at that temperature, or the wire as measured."
   </p>
 }
 

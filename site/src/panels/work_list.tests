@@ -60,6 +60,7 @@ test "ice lowers a wire that was measured warm, onto a tree that's then referred
   expect work_list(tab)[0].starts_with("T1 Refer to utility Now 2027 2.80 m Ice Keep crews off")
   expect tab.is_visible("0 °C · sags 1.60 m")
   tab.click("Utility figures")
+  expect tab.has_text(css(".editor"), "the wire at that temperature, or the wire as measured")
   enter(tab, "Extra sag in Ice", "0")
   expect tab.is_visible("0 °C · sags 0.00 m")
 }

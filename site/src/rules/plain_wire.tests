@@ -56,7 +56,9 @@ pub fn curves(span: Span, figures: Figures) -> List<Curve> {
     millionths = F64(figures.expansion.units * (condition.celsius - span.measured_celsius)) / 10.0
     length = measured.length_to(width) * (1.0 + millionths / 1e6)
     warmed = tightest(span, curve => curve.length_to(width) >= length)
-    middle = warmed.height_at(width / 2.0) - float(condition.extra_sag)
+    if condition.extra_sag == 0 { return warmed }
+    lower = min(warmed.height_at(width / 2.0), measured.height_at(width / 2.0))
+    middle = lower - float(condition.extra_sag)
     tightest(span, curve => curve.height_at(width / 2.0) <= middle)
   })
 }

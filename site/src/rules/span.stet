@@ -76,11 +76,14 @@ pub fn Span.fit(self) -> Wire {
 }
 
 // What it means for a wire to hang in a condition. Its length follows every degree between the
-// measuring and the condition, and then all of the extra sag is added.
+// measuring and the condition. Any extra sag is all added to that wire or to the measured one,
+// whichever hangs lower.
 pub spec fn hangs_in(hanging: Hanging, condition: Condition, span: Span, figures: Figures) -> Bool {
   fitted = span.straight_wire().through(span.measured_point())
   strain = F64(figures.expansion.units) * 1e-7 * F64(condition.celsius - span.measured_celsius)
-  wire = fitted.stretched(1.0 + strain).lowered(exact(condition.extra_sag))
+  warmed = fitted.stretched(1.0 + strain)
+  lower = if warmed.sag() < fitted.sag() { fitted } else { warmed }
+  wire = if condition.extra_sag == 0 { warmed } else { lower.lowered(exact(condition.extra_sag)) }
   hanging.condition == condition
     and identical(hanging.wire, wire)
     and identical(hanging.path, wire.path())
@@ -109,7 +112,13 @@ pub fn Span.hangings(self, figures: Figures) -> List<Hanging> {
   per_degree = F64(figures.expansion.units) * 1e-7
   ([as_measured] + figures.conditions).map(condition => {
     warming = F64(condition.celsius - @measured_celsius)
-    wire = fitted.stretched(1.0 + per_degree * warming).lowered(exact(condition.extra_sag))
+    var wire = fitted.stretched(1.0 + per_degree * warming)
+    if condition.extra_sag > 0 {
+      // With no elasticity, a cold wire comes out too tight to add a load to.
+      if wire.sag() < fitted.sag() { wire = fitted }
+      wire = wire.lowered(exact(condition.extra_sag))
+    }
+
     Hanging { condition, wire, path: wire.path() }
   })
 }
