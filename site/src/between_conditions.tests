@@ -1,0 +1,33 @@
+// A crown that the wire passes through, on its way from one condition to another.
+import test_tabs { css }
+import ./page_helpers { hot_survey, open_survey }
+import ./rules/helpers { box, upright }
+import ./rules/span { Span }
+import ./rules/survey { Survey }
+
+with test_tabs
+
+// The middle of this wire is 17 m up as measured, and 11.25 m when it's hot. T1 is between the two.
+fn long_span() -> Survey {
+  var survey =
+    hot_survey(2027, [upright(box(148, 152, 13.5, 14.5), 0), upright(box(148, 152, 2, 9), 0)])
+  survey.span = Span {
+    ..survey.span,
+    length: 300,
+    height_a: 20,
+    height_b: 20,
+    measured_along: 150,
+    measured_height: 17,
+  }
+
+  (survey.figures.limit, survey.figures.conditions[0].celsius) = (1, 110)
+  survey
+}
+
+test "a crown between two wires has no clearance, and is referred" {
+  tab = open_survey(long_span())
+  expect tab.is_visible("110 °C · sags 8.75 m")
+  expect tab.texts(css(".work td .verdict")) == ["Refer to utility", "Can wait"]
+  expect tab.texts(css(".work td:nth-child(4) .cell"))
+    == ["0.00 m Between conditions", "2.24 m Hot"]
+}
