@@ -47,6 +47,12 @@ fn tightest(span: Span, is_slack_enough: fn(Curve) -> Bool) -> Curve {
   aimed(span, least_where(1e-13, 15.0 / float(span.length), it => is_slack_enough(aimed(span, it))))
 }
 
+// Whether a point is above one of the curves and below another.
+pub fn passes_through(curves: [Curve], x: F64, y: F64) -> Bool {
+  over = curves.filter(curve => 0.0 <= x <= curve.width).map(curve => curve.height_at(x) - y)
+  over.any(height => height >= 0.0) and over.any(height => height <= 0.0)
+}
+
 // The wire as measured, and then in each condition.
 pub fn curves(span: Span, figures: Figures) -> List<Curve> {
   (width, along) = (float(span.length), float(span.measured_along))

@@ -1,4 +1,9 @@
 import ./helpers { corridor_of, fresh, hedge, level_span }
+import ./plain_search
+import ./plain_wire
+import ./sites { Shrub, Site }
+import ./span { Celsius, ExtraSag }
+import ./tree { Corner }
 
 fn summary(trees: [Tree], visit: Visit) -> List<(Int, Int?, Action)> {
   jobs(trees, corridor_of(level_span), visit, fresh)
@@ -42,5 +47,37 @@ test "a survey's age refers more of the trees, and changes nothing else" {
   at_first = jobs(trees, corridor, 4, fresh)
   for i, job in jobs(trees, corridor, 4, Dates { ..fresh, this_year }) {
     expect job == if i < referred { Job { ..at_first[i], action: :refer } } else { at_first[i] }
+  }
+}
+
+type Percent = Int where 0 <= it <= 100
+
+test "on any span, a crown that the wire passes through is referred" (
+  drawn: Site,
+  weather: (Celsius, ExtraSag),
+  shrub: Shrub,
+  along: Percent,
+  share: Percent,
+  picks: (u8, u8),
+) {
+  set_time_limit(120s)
+  site = Site { ..drawn, weathers: [weather] + drawn.weathers[..min(drawn.weathers.size, 2)] }
+  (span, curves) = (site.span(), plain_wire.curves(site.span(), site.figures()))
+
+  // One corner goes part of the way from one wire to the next. Most crowns are shrunk, so that they
+  // fit between the two.
+  (i, x) = (Int(picks.0) % curves.size, plain_wire.float(site.length) * F64(along) / 100.0)
+  (from, to) = (curves[i].height_at(x), curves[(i + 1) % curves.size].height_at(x))
+  height = from + (to - from) * F64(share) / 100.0 - plain_wire.ground(span, x)
+  anchor = shrub.offsets[Int(picks.1) % shrub.corners]
+  outline = shrub.offsets[..shrub.corners].map(((across, up)) => Corner {
+    along: meters.nearest(x) + (across - anchor.0).div(shrub.divisor, :down),
+    height: (meters.nearest(height) + (up - anchor.1).div(shrub.divisor, :down)).clamp(0, 80),
+  })
+
+  tree = Tree { ..hedge(1, 5, 0), outline }
+  if plain_search.corners(tree, span).any(it => plain_wire.passes_through(curves, it.x, it.y)) {
+    job = jobs([tree], site.corridor(), 1, fresh)[0]
+    expect job.action == :refer and job.forecast.at_survey.clearance == 0
   }
 }
