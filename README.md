@@ -12,7 +12,6 @@ It has no server, and keeps its survey in the browser. It's written in Stet, who
 
 The brief doesn't settle these. Each of the first four can make a tree look safer than it is, so decide them before crews rely on the page.
 
-3. **Should the temperatures between the entered ones count?** On a 300 m span that sags 3 m as measured and 8.9 m when hot, the wire passes through a crown between the two. With a 1 m limit, that tree is "Can wait". The page could measure to the whole band.
 4. **Should the work order mention the next span?** A tree that's 8 m past a pole, and taller than the wire, is "Can wait, Not in 50 years". Only its own panel says to check the next span, and the printout and the CSV don't.
 5. **Is "Line at 6.67 m" clear to a crew?** It's the height for a level cut, and could be read as the wire's. On a steep slope it can also be below the top of a tree that needs no cut.
 6. **May a number be used again?** If the last tree is removed, the next new one gets its number, which may be on an earlier printout.
@@ -34,12 +33,12 @@ The rules are in site/src/rules, which has no vars or views.
 
 **Proved**
 
-The proofs stop at the geometry. They take as given the wire that's fitted to the measurements, how it's stretched and lowered, how a crown grows, and the distance between the two, with its rounding. They cover which temperature, expansion and extra sag go into each wire, and what's concluded from the distances. Of the work order's words, they cover only those named here.
+The proofs stop at the geometry. They take as given the wire that's fitted to the measurements, how it's stretched and lowered, how a crown grows, the distance between the two, with its rounding, and whether a crown lies between two wires. They cover which temperature, expansion and extra sag go into each wire, and what's concluded from the distances. Of the work order's words, they cover only those named here.
 
 - There's a wire as measured, one for each entered condition, and no other. Each is the measured wire, stretched by the utility's expansion for every degree between the measuring and that condition. Any extra sag is all added to that wire or to the measured one, whichever sags more. If the measured wire fits, every condition gets its wire.
-- A tree's clearance is the least of its distances to those wires. In a work order's entry, the clearance is the one at the survey, and the condition that's named is one that gives it then.
+- A tree's clearance is the least of its distances to those wires, or nothing if it's found to lie between two of them. In a work order's entry, the clearance is the one at the survey. The condition that's named is one that gives it then, or "Between conditions" for a crown that lies between two wires and touches none.
 - Each tree is in the work list exactly once, with the first whole year in which it's inside the entered limit. If it has no year, it stays clear for 50 years.
-- A tree is marked for referral exactly when it was inside the limit at the survey, in any condition, or is forecast to be inside by this year. Its order is then "Keep crews off". Reading this year from the device's clock is only tested.
+- A tree is marked for referral exactly when it was inside the limit at the survey, in any condition or between two, or is forecast to be inside by this year. Its order is then "Keep crews off". Reading this year from the device's clock is only tested.
 - A tree can wait exactly when it isn't referred, and stays clear in every year up to and including the visit's.
 - The list is in order of year, and then of clearance in that year. Referrals come first, then trimming, and then what can wait.
 - Rounding a length down takes off less than a centimeter, and adds at most two micrometers. That's for lengths up to 1,000 km.
@@ -51,6 +50,7 @@ The generated spans take the slope, the length, the ends' heights, the temperatu
 
 - The wire is a catenary through both ends and the measured point, and more heat or ice never lifts it. With extra sag, it's at least that much lower at mid-span than it was measured. It's compared with textbook values, and with a plain model to a tenth of a millimeter. Which measurements are refused is tested at each bound.
 - A distance is the shortest one from the grown crown to the wire. It's compared with cases worked out by hand, and with a plain search to a millimeter. It's then rounded down.
+- A crown with any part between two wires has a clearance of 0.00 m, and is referred. Which crowns those are is compared with the plain model's wires.
 - What's left under a cut line stays clear until the visit. Away from the poles, it then has at most 2 cm to spare.
 - A level cut at the listed height, measured from the ground under the middle of the crown, is enough until the visit. So is a level cut at the listed depth below the top. The test reads the order's words, cuts as they say, and has the plain models measure what's left.
 - The share of the crown that comes off is compared with a count of points, to 3%.
@@ -66,7 +66,7 @@ The generated spans take the slope, the length, the ends' heights, the temperatu
 - **Years.** Year 0 is the survey's. A tree that crosses the limit after 1.4 years is listed in year 2. One that's exactly at the limit isn't inside it.
 - **Old surveys.** Years, clearances, cuts and the order count from the survey, however old it is. This year is the one on the device's calendar, or 2027 if that's not from 1990 to 2200. If the survey's is earlier, the screen, the printout and a last column of the CSV say so, and that the visit is overdue if its year is past too. The survey's year then stands in for "now". The forecast still ends 50 years after the survey.
 - **Rounding.** Lengths are in meters. Clearances are rounded down to the centimeter, from a curve that's followed to half a millimeter.
-- **Conditions.** The wire as measured counts as one. The worst is found for each tree, so a limb above the wire is measured to the highest wire. Temperatures between the entered ones aren't checked.
+- **Conditions.** The wire as measured counts as one. The worst is found for each tree, so a limb above the wire is measured to the highest wire. The wire also hangs everywhere between them, and the picture shades all of that. A crown touches a wire if it's under a centimeter from it.
 - **Sag.** The wire's length follows its temperature, and its elasticity is left out. That overstates how far it moves, both down in heat and up in cold. Ice and creep are entered as extra sag.
 - **Extra sag** is added to whichever hangs lower: the wire at that temperature, or the wire as measured. That overstates the sag of a wire that was measured hot, since none of its tightening in the cold is counted. So a tree below may be referred or cut when it needn't be, and measuring on a cool day keeps that small.
 - **Outlines.** A crown has at most 48 corners. One that's drawn with more than 24 is smoothed outward, so that no point is left out, and is never made higher or wider. A long scribble has its holes and hollows filled in.

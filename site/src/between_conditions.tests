@@ -1,6 +1,7 @@
 // A crown that the wire passes through, on its way from one condition to another.
 import test_tabs { css }
-import ./page_helpers { hot_survey, open_survey }
+import ./page_helpers { drawn, exported_rows, hot_survey, open_survey }
+import ./rules/geometry { Point }
 import ./rules/helpers { box, upright }
 import ./rules/span { Span }
 import ./rules/survey { Survey }
@@ -30,4 +31,20 @@ test "a crown between two wires has no clearance, and is referred" {
   expect tab.texts(css(".work td .verdict")) == ["Refer to utility", "Can wait"]
   expect tab.texts(css(".work td:nth-child(4) .cell"))
     == ["0.00 m Between conditions", "2.24 m Hot"]
+  expect exported_rows(tab)[1][5..8].join("|") == "0.00|Between conditions|Keep crews off"
+}
+
+test "the picture and the chart agree with the list" {
+  tab = open_survey(long_span())
+  tab.click("T1")
+  expect tab.texts(css(".dimension.inside text")) == ["0.00 m, between conditions"]
+  expect drawn(tab, ".dimension.inside path").map(point => point.y) == [13.5, 13.5]
+  expect tab.is_visible("Inside the limit: T1")
+  expect tab.is_visible("Year 0: 0.00 m") and tab.count(css(".chart button:not(.inside)")) == 0
+
+  // The crown is painted red wherever this is white.
+  expect tab.attribute(css("#inside > g"), "fill") == "white"
+  swept = drawn(tab, "#inside path:nth-child(2)")
+  expect [9.0, 14.0, 18.0].map(y => geometry.encloses(swept, Point { x: 150.0, y }))
+    == [false, true, false]
 }

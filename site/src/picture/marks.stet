@@ -32,14 +32,20 @@ pub view CutLine(finding: Finding, pixel: F64) {
 
 // The figure goes near the wire's end of the line, where no crown or cut line is in its way.
 pub view Dimension(measure: Measure, pixel: F64) {
-  gap = measure.gap
+  (gap, reading) = (measure.gap, measure.reading)
 
   <g class="dimension" class.inside={measure.is_inside} data-tree={measure.id}>
     <path d={paths.line([gap.from, gap.to])} stroke-width={pixel}/>
     <Pin at={gap.to} pixel={pixel}>
       <circle r="2.5"/>
       <text x="6" y="19">
-        if measure.clearance == 0 { "Touching" } else { "{measure.clearance} m" }
+        if reading.worst is none {
+          "{reading.clearance} m, between conditions"
+        } else if reading.clearance == 0 {
+          "Touching"
+        } else {
+          "{reading.clearance} m"
+        }
       </text>
     </Pin>
   </g>

@@ -9,7 +9,7 @@ svg {
 
 svg.dragging { --ease: 0s; cursor: grabbing }
 
-.zone { stroke: var(--refer); opacity: 0.13 }
+.zone { fill: var(--refer); stroke: var(--refer); opacity: 0.13 }
 .outline { fill: none; stroke: var(--measure); pointer-events: none }
 .intrusions { fill: var(--refer); stroke: var(--refer); opacity: 0.85; mask: url(#inside); pointer-events: none }
 

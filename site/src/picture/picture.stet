@@ -155,7 +155,7 @@ view Overlays(frame: Frame, pixel: F64) {
     width={frame.width}
     height={frame.height}
   >
-    <Zone corridor={corridor} stroke="white"/>
+    <Zone corridor={corridor} fill="white" stroke="white"/>
   </mask>
   <g class="intrusions">
     for figure in viewing.figures { <CrownShape crown={figure.crown}/> }

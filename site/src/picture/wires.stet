@@ -5,12 +5,19 @@ import ../rules/span { Hanging }
 import ./paths
 
 // Every wire is drawn in the same number of pieces, so that the browser can ease one into another.
-pub fn curve(hanging: Hanging) -> Text { paths.line(hanging.wire.points(56)) }
+const pieces = 56
 
-// A stroke that's twice the limit wide covers just the points that are within the limit.
+pub fn curve(hanging: Hanging) -> Text { paths.line(hanging.wire.points(pieces)) }
+
+// Each shape is all that the wire passes through from as measured to one condition. A stroke that's
+// twice the limit wide adds just the points that are within the limit.
 pub view Zone(corridor: Corridor, ...g) {
-  <g fill="none" stroke-width={2.0 * exact(corridor.limit)} stroke-linecap="round" ...>
-    for i, hanging in corridor.hangings key i { <path d={curve(hanging)}/> }
+  back = corridor.hangings[0].wire.points(pieces).reversed()
+
+  <g stroke-width={2.0 * exact(corridor.limit)} stroke-linejoin="round" ...>
+    for i, hanging in corridor.hangings key i {
+      <path d={paths.shape(hanging.wire.points(pieces) + back)}/>
+    }
   </g>
 }
 

@@ -9,8 +9,9 @@ pub const horizon = 50
 // The span, with its wire in every entered condition, and the utility's limit.
 pub data Corridor { span: Span, hangings: List<Hanging>, limit: Limit } where hangings.size >= 1
 
-// A clearance, and the position of the condition that gave it.
-pub data Reading { clearance: Meters, worst: Size }
+// A clearance, and the position of the condition that gave it. That's none for a crown that's
+// between two wires, and touches none.
+pub data Reading { clearance: Meters, worst: Size? }
 
 // `last` is the reading in the year that the tree intrudes, or at the horizon if it never does.
 pub data Forecast { at_survey: Reading, first_year: Year?, last: Reading }
@@ -19,12 +20,24 @@ pub fn distance(crown: Crown, hanging: Hanging) -> Meters {
   meters.rounded_down(crown.gap_to(hanging.path).length)
 }
 
+// On its way from one condition to another, the wire hangs everywhere in between. This only asks
+// about one corner, since a crown that's partly between two wires touches one of them anyway.
+pub fn Corridor.passes_through(self, crown: Crown) -> Bool {
+  corner = crown.pieces.first()?.first() else return false
+  0.0 <= corner.x <= meters.exact(@span.length)
+    and @hangings.any(it => it.wire.height_at(corner.x) >= corner.y)
+    and @hangings.any(it => it.wire.height_at(corner.x) <= corner.y)
+}
+
 // The worst condition is found for each tree. It's usually the one with the most sag, but a limb
 // above the wire is nearest in the one with the least.
 pub fn Corridor.reading(self, crown: Crown) -> Reading {
   claim every hanging in @hangings { result.clearance <= distance(crown, hanging) }
-  claim result.worst < @hangings.size
-  claim result.clearance == distance(crown, @hangings[result.worst])
+  claim if @passes_through(crown) { result.clearance <= 0 }
+  claim match result.worst {
+    some(i) => i < @hangings.size and result.clearance == distance(crown, @hangings[i])
+    none => result.clearance == 0 and is_between(self, crown)
+  }
 
   var reading = Reading { clearance: distance(crown, @hangings[0]), worst: 0 }
   for i in 1..@hangings.size {
@@ -32,7 +45,16 @@ pub fn Corridor.reading(self, crown: Crown) -> Reading {
     if clearance < reading.clearance { reading = Reading { clearance, worst: i } }
   }
 
+  if reading.clearance > 0 and @passes_through(crown) {
+    return Reading { clearance: 0, worst: none }
+  }
+
   reading
+}
+
+pub spec fn is_between(corridor: Corridor, crown: Crown) -> Bool {
+  corridor.passes_through(crown)
+    and every hanging in corridor.hangings { distance(crown, hanging) > 0 }
 }
 
 pub fn Corridor.reading_in(self, tree: Tree, year: Year) -> Reading {
@@ -44,9 +66,9 @@ pub fn Corridor.is_inside(self, reading: Reading) -> Bool { reading.clearance < 
 
 // What it means to intrude, without reference to how the worst condition is found.
 pub spec fn intrudes(corridor: Corridor, tree: Tree, year: Year) -> Bool {
-  any hanging in corridor.hangings {
-    distance(tree.crown_in(corridor.span, year), hanging) < corridor.limit
-  }
+  crown = tree.crown_in(corridor.span, year)
+  corridor.passes_through(crown)
+    or any hanging in corridor.hangings { distance(crown, hanging) < corridor.limit }
 }
 
 pub spec fn is_first_year(corridor: Corridor, tree: Tree, first: Year?) -> Bool {

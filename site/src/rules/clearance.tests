@@ -1,9 +1,9 @@
-import ./helpers { box, corridor_of, figures, hedge, level_span, pincer }
+import ./helpers { box, corridor_of, figures, hedge, level_span, pincer, upright }
 import ./plain_search
 import ./plain_wire
 import ./sites { Shrub, Site }
 import ./span { Figures }
-import ./tree { Corner, Growth }
+import ./tree { Corner, CrownHeight, Growth }
 
 fn forecast(tree: Tree) -> Forecast { corridor_of(level_span).forecast(tree) }
 
@@ -24,6 +24,27 @@ test "the worst condition is found afresh for each year" {
 test "a tree past a pole is measured to the end of the wire" {
   beyond = Tree { ..hedge(1, 5, 0), outline: box(66, 70, 1, 4) }
   expect forecast(beyond).at_survey.clearance == 10
+}
+
+test "a crown between any two wires has no clearance, and names a wire only if it touches one" {
+  // The wires are 10 m, 11 m and 11.32 m up.
+  (base, top, clearance, worst): (CrownHeight, CrownHeight, Meters, Size?) = each(
+    (9.5, 9.9, 0.1, 1),
+    (9.5, 10.5, 0, 1),
+    (10.4, 10.6, 0, none),
+    (10.5, 11.1, 0, 0),
+    (11.1, 11.2, 0, none),
+    (11.5, 12, 0.17, 2),
+  )
+  corners = box(29.9, 30.1, base, top)
+  outline = if each(true, false) { corners } else { corners.reversed() }
+  expect forecast(upright(outline, 0)).at_survey == Reading { clearance, worst }
+}
+
+test "past a pole, nothing is between the wires" {
+  // If the wires went on, they'd be from 12.5 to 13.6 m up at each of these.
+  beyond = each(box(70, 71, 13, 13.1), box(-11, -10, 13, 13.1))
+  expect forecast(upright(beyond, 0)).at_survey.clearance == 10.04
 }
 
 test "the first year is the first whole one inside the limit" {
@@ -86,11 +107,18 @@ test "clearance never improves with age" (corners: [(Step, Step); 4], up: Pace, 
 // clearance can only differ from the searched one, rounded down, within a millimeter of a step.
 fn expect_as_searched(span: Span, given: Figures, tree: Tree, year: Year) {
   (crown, hangings) = (tree.crown_in(span, year), span.hangings(given))
-  for i, curve in plain_wire.curves(span, given) {
-    searched = plain_search.distance(plain_search.corners(tree, span), tree.growth, year, curve)
+  (corners, curves) = (plain_search.corners(tree, span), plain_wire.curves(span, given))
+  var least = F64.infinity()
+  for i, curve in curves {
+    searched = plain_search.distance(corners, tree.growth, year, curve)
+    least = min(least, searched)
     expect searched - 0.001 <= crown.gap_to(hangings[i].path).length <= searched + 0.00051
     expect searched - 0.011 <= meters.exact(distance(crown, hangings[i])) <= searched + 0.00051
   }
+
+  if corners.any(it => plain_wire.passes_through(curves, it.x, it.y)) { least = 0.0 }
+  reading = Corridor { span, hangings, limit: given.limit }.reading(crown)
+  expect least - 0.011 <= meters.exact(reading.clearance) <= least + 0.00051
 }
 
 // Corners on a grid often coincide, line up, or stand right under the end of the wire.

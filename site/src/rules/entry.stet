@@ -1,12 +1,12 @@
 // One tree's entry in the work order. The list and the CSV both show these, so they can't disagree.
-import ./clearance { Corridor, distance }
+import ./clearance { Corridor, distance, is_between }
 import ./cut { Cut }
 import ./dates { Dates }
 import ./meters { Meters }
 import ./wording
 import ./work_order { Action, Job }
 
-// `clearance` is the one at the survey, and `condition` is the name of one that gives it.
+// `clearance` is the one at the survey, and `condition` names one that gives it, if any does.
 pub data Entry {
   title: Text,
   action: Action,
@@ -20,6 +20,10 @@ pub data Entry {
 
 spec fn tells_of_the_survey(entry: Entry, job: Job, corridor: Corridor) -> Bool {
   crown = job.tree.crown_in(corridor.span, 0)
+  if is_between(corridor, crown) {
+    return entry.clearance == 0 and entry.condition == "Between conditions"
+  }
+
   (every hanging in corridor.hangings { entry.clearance <= distance(crown, hanging) })
     and any hanging in corridor.hangings {
       hanging.condition.name == entry.condition and distance(crown, hanging) == entry.clearance
@@ -45,7 +49,10 @@ pub fn Entry.new(job: Job, cut: Cut, corridor: Corridor, dates: Dates) -> Entry 
     first_year: wording.first_year(job.forecast, dates),
     calendar_year: wording.calendar_year(job.forecast, dates),
     clearance: at_survey.clearance,
-    condition: corridor.hangings[at_survey.worst].condition.name,
+    condition: match at_survey.worst {
+      some(i) => corridor.hangings[i].condition.name
+      none => "Between conditions"
+    },
     order,
     remark,
   }

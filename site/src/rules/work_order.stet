@@ -67,13 +67,18 @@ pub fn jobs(trees: [Tree], corridor: Corridor, visit: Visit, dates: Dates) -> Li
   claim every job in result { job.forecast == corridor.forecast(job.tree) }
   claim every i in 1..result.size { may_precede(result[i - 1].forecast, result[i].forecast) }
 
-  // The harms: a crew is never sent to a tree that was too near the wire in any condition, or that
-  // has grown too near by this year, and a referral is never buried below other work.
+  // The harms: a crew is never sent to a tree that was too near the wire in any condition or
+  // between two, or that has grown too near by this year, and a referral is never buried below
+  // other work.
   claim every job in result {
     every hanging in corridor.hangings {
       job.action == :refer
         or clearance.distance(job.tree.crown_in(corridor.span, 0), hanging) >= corridor.limit
     }
+  }
+
+  claim every job in result {
+    job.action == :refer or not corridor.passes_through(job.tree.crown_in(corridor.span, 0))
   }
 
   spec age = dates.this_year - dates.survey_year

@@ -1,7 +1,6 @@
 // What the planner is looking at. None of it changes a finding, and none of it is saved.
-import ../rules/clearance { Corridor }
+import ../rules/clearance { Corridor, Reading }
 import ../rules/geometry { Gap, Point }
-import ../rules/meters { Meters }
 import ../rules/span
 import ../rules/tree { Crown, Tree, Year }
 import ./document
@@ -14,7 +13,7 @@ pub const last_year = 12
 pub data Figure { key id: Int, tree: Tree, polygon: List<Point>, crown: Crown }
 
 // A tree's shortest way to the wire in the chosen year.
-pub data Measure { key id: Int, tree: Tree, gap: Gap, clearance: Meters, is_inside: Bool }
+pub data Measure { key id: Int, tree: Tree, gap: Gap, reading: Reading, is_inside: Bool }
 
 pub table Panel | label: Str {
   tree          | "Tree"
@@ -57,11 +56,14 @@ pub live intruders = @measures.filter(it => it.is_inside).map(it => it.tree)
 
 fn measure(figure: Figure, corridor: Corridor) -> Measure {
   reading = corridor.reading(figure.crown)
+  wire = corridor.hangings[reading.worst else span.lowest(corridor.hangings)]
+  gap = figure.crown.gap_to(wire.path)
   Measure {
     id: figure.id,
     tree: figure.tree,
-    gap: figure.crown.gap_to(corridor.hangings[reading.worst].path),
-    clearance: reading.clearance,
+    // Between two wires there's no gap to draw, so the crown's underside is marked.
+    gap: if reading.worst is none { Gap.between(gap.from, gap.from) } else { gap },
+    reading,
     is_inside: corridor.is_inside(reading),
   }
 }
