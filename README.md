@@ -13,7 +13,6 @@ It has no server, and keeps its survey in the browser. It's written in Stet, who
 The brief doesn't settle these. Each of the first four can make a tree look safer than it is, so decide them before crews rely on the page.
 
 4. **Should the work order mention the next span?** A tree that's 8 m past a pole, and taller than the wire, is "Can wait, Not in 50 years". Only its own panel says to check the next span, and the printout and the CSV don't.
-5. **Is "Line at 6.67 m" clear to a crew?** It's the height for a level cut, and could be read as the wire's. On a steep slope it can also be below the top of a tree that needs no cut.
 6. **May a number be used again?** If the last tree is removed, the next new one gets its number, which may be on an earlier printout.
 
 ## Using it
@@ -71,7 +70,7 @@ The generated spans take the slope, the length, the ends' heights, the temperatu
 - **Extra sag** is added to whichever hangs lower: the wire at that temperature, or the wire as measured. That overstates the sag of a wire that was measured hot, since none of its tightening in the cold is counted. So a tree below may be referred or cut when it needn't be, and measuring on a cool day keeps that small.
 - **Outlines.** A crown has at most 48 corners. One that's drawn with more than 24 is smoothed outward, so that no point is left out, and is never made higher or wider. A long scribble has its holes and hollows filled in.
 - **Growth.** Every part of a crown grows *out* in all directions and *up* at the top, at steady rates that never slow with age or quicken after a cut.
-- **Cuts.** The picture's cut line follows the wire, and shows the least that has to come off, as does **After trimming**. The work order gives a level cut, which takes off all of that, and more on a slope. Its height is above the ground under the middle of the crown, where the trunk is drawn, and is low enough even if a crew follows the slope. If such a cut would leave no crown, the order is "Consider removal".
+- **Cuts.** The picture's cut line follows the wire, and shows the least that has to come off, as does **After trimming**. The work order gives a level cut, which takes off all of that, and more on a slope. Its height is above the ground under the middle of the crown, where the trunk is drawn, and is low enough even if a crew follows the slope. If such a cut would leave no crown, the order is "Consider removal". A tree that can wait is given no height, since on a slope that can be below its top.
 - **One plane.** Crowns are measured as if they stood in line with the wire. Trunks, wind and the next span aren't measured.
 - **No wire, no verdict.** If the measurements fit no hanging wire, the page says why, and lists no trees until they're mended.
 

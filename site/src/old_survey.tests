@@ -43,7 +43,7 @@ test "it's referred even if it was to wait for a visit that's now past" {
 test "a tree that was inside at the survey keeps its usual remark" {
   tab = open_survey(hot_survey(2024, [upright(box(27, 33, 2, 8), 0.1)]))
   expect tab.texts(css(".work td:nth-child(5) .cell"))
-    == ["Keep crews off Line at 6.97 m, for the utility"]
+    == ["Keep crews off Cut line at 6.97 m, for the utility"]
 }
 
 test "the picture doesn't trim a tree that's referred on its forecast" {

@@ -11,10 +11,10 @@ test "each tree is listed once, by urgency, with its year, its clearance and its
     hedge(1, 3, 0), hedge(2, 6, 0.5), hedge(3, 7.5, 0.1), hedge(4, 5, 0.3),
   ]))
   expect work_list(tab) == [
-    "T3 Hedge 3 Refer to utility Now 2030 2.50 m Iced Keep crews off Line at 6.59 m, for the utility",
+    "T3 Hedge 3 Refer to utility Now 2030 2.50 m Iced Keep crews off Cut line at 6.59 m, for the utility",
     "T2 Hedge 2 Trim now Year 3 2033 4.00 m Iced Cut to 4.99 m Level, from the ground under its middle: 1.01 m off, 20% of the crown",
-    "T4 Hedge 4 Can wait Year 7 2037 5.00 m Iced No cut Line at 5.79 m",
-    "T1 Hedge 1 Can wait Not in 50 years 7.00 m Iced No cut Line at 6.99 m",
+    "T4 Hedge 4 Can wait Year 7 2037 5.00 m Iced No cut Clear until the visit",
+    "T1 Hedge 1 Can wait Not in 50 years 7.00 m Iced No cut Clear until the visit",
   ]
   expect tab.texts(css(".tallies span")) == ["1 to refer", "1 to trim", "2 can wait"]
   expect tab.is_visible("Keeping 3.00 m from the wire until the visit in 2034")
@@ -63,6 +63,19 @@ test "ice lowers a wire that was measured warm, onto a tree that's then referred
   expect tab.has_text(css(".editor"), "the wire at that temperature, or the wire as measured")
   enter(tab, "Extra sag in Ice", "0")
   expect tab.is_visible("0 °C · sags 0.00 m")
+}
+
+test "a referral gives the height of its cut line, and a tree that can wait gives none" {
+  expect work_list(open_survey(hot_survey(2027, [upright(box(27, 33, 2, 8), 0.1)]))) == [
+    "T1 Refer to utility Now 2027 2.38 m Hot Keep crews off Cut line at 6.97 m, for the utility",
+  ]
+
+  // A level line would be below the top of this one.
+  var hillside = hot_survey(2027, [upright(box(24, 36, 2, 6), 0.1)])
+  hillside.span.slope = 30
+  tab = open_survey(hillside)
+  expect work_list(tab) == ["T1 Can wait Year 12 2039 4.10 m Hot No cut Clear until the visit"]
+  expect tab.count(css(".cut .line")) == 1
 }
 
 test "an empty list says what to do" {

@@ -41,14 +41,14 @@ pub fn instruction(job: Job, cut: Cut, dates: Dates) -> (Text, Text) {
       "Keep crews off",
       "Forecast inside the limit by {calendar_year(job.forecast, dates)}. Measure again",
     )
-    :refer => ("Keep crews off", "Line at {cut.height} m, for the utility")
+    :refer => ("Keep crews off", "Cut line at {cut.height} m, for the utility")
     :trim if cut.kept.is_empty() => ("Consider removal", "The whole crown is above its line")
     :trim if not cut.can_be_level => ("Consider removal", "A level cut would leave no crown")
     :trim => (
       "Cut to {cut.height} m",
       "Level, from the ground under its middle: {cut.depth} m off, {share(cut)} of the crown",
     )
-    :leave => ("No cut", "Line at {cut.height} m")
+    :leave => ("No cut", "Clear until the visit")
   }
 }
 
