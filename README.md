@@ -12,7 +12,6 @@ It has no server, and keeps its survey in the browser. It's written in Stet, who
 
 The brief doesn't settle these. Each of the first four can make a tree look safer than it is, so decide them before crews rely on the page.
 
-4. **Should the work order mention the next span?** A tree that's 8 m past a pole, and taller than the wire, is "Can wait, Not in 50 years". Only its own panel says to check the next span, and the printout and the CSV don't.
 6. **May a number be used again?** If the last tree is removed, the next new one gets its number, which may be on an earlier printout.
 
 ## Using it
@@ -39,6 +38,7 @@ The proofs stop at the geometry. They take as given the wire that's fitted to th
 - Each tree is in the work list exactly once, with the first whole year in which it's inside the entered limit. If it has no year, it stays clear for 50 years.
 - A tree is marked for referral exactly when it was inside the limit at the survey, in any condition or between two, or is forecast to be inside by this year. Its order is then "Keep crews off". Reading this year from the device's clock is only tested.
 - A tree can wait exactly when it isn't referred, and stays clear in every year up to and including the visit's.
+- An entry has a note about the next span exactly when some of its crown, as surveyed, is past a pole. Which pole it names is only tested.
 - The list is in order of year, and then of clearance in that year. Referrals come first, then trimming, and then what can wait.
 - Rounding a length down takes off less than a centimeter, and adds at most two micrometers. That's for lengths up to 1,000 km.
 - No two trees have the same number, and adding, replacing or removing one leaves the others as they were.
@@ -71,7 +71,7 @@ The generated spans take the slope, the length, the ends' heights, the temperatu
 - **Outlines.** A crown has at most 48 corners. One that's drawn with more than 24 is smoothed outward, so that no point is left out, and is never made higher or wider. A long scribble has its holes and hollows filled in.
 - **Growth.** Every part of a crown grows *out* in all directions and *up* at the top, at steady rates that never slow with age or quicken after a cut.
 - **Cuts.** The picture's cut line follows the wire, and shows the least that has to come off, as does **After trimming**. The work order gives a level cut, which takes off all of that, and more on a slope. Its height is above the ground under the middle of the crown, where the trunk is drawn, and is low enough even if a crew follows the slope. If such a cut would leave no crown, the order is "Consider removal". A tree that can wait is given no height, since on a slope that can be below its top.
-- **One plane.** Crowns are measured as if they stood in line with the wire. Trunks, wind and the next span aren't measured.
+- **One plane.** Crowns are measured as if they stood in line with the wire. Trunks, wind and the next span aren't measured. A crown that's past a pole as surveyed has a note beside its remark, and in the CSV the two share a cell.
 - **No wire, no verdict.** If the measurements fit no hanging wire, the page says why, and lists no trees until they're mended.
 
 ## Stet's parts

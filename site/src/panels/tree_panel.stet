@@ -73,7 +73,7 @@ view TreeForm(tree: Tree) {
       "It grows out in every direction, so its top also rises by {tree.growth.out} m a year."
     </p>
   }
-  if @extent.left < 0 or @extent.right > document.current.span.length {
+  if @extent.is_past_pole_a() or @extent.is_past_pole_b(document.current.span) {
     <p class="alert warning">
       "This crown reaches past a pole. Check it against the next span too."
     </p>

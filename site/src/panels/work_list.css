@@ -5,6 +5,7 @@ hgroup, hgroup p, .tallies { margin: 0 }
 .cell { display: grid; line-height: 1.3 }
 .cell b { font-weight: 600; font-variant-numeric: tabular-nums }
 .cell small { color: var(--muted-foreground) }
+.cell .caution { color: var(--trim); font-weight: 600 }
 .row-link { font-weight: 600; text-align: start }
 
 /* The columns share the width by what's in them, and wrap sooner than be cut off. */

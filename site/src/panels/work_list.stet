@@ -20,6 +20,7 @@ data Row {
   clearance_note: Text,
   cut: Text,
   cut_note: Text,
+  pole_note: Text?,
 }
 
 Row is fields.Fields
@@ -36,6 +37,7 @@ fn row_for(finding: Finding, corridor: Corridor, dates: Dates) -> Row {
     clearance_note: entry.condition,
     cut: entry.order,
     cut_note: entry.remark,
+    pole_note: entry.pole_note,
   }
 }
 
@@ -93,12 +95,15 @@ view Jobs(rows: List<Row>) {
         "action" => <span class="verdict {row.action.name}">{row.action.label}</span>
         "year" => <Cell text={row.year} note={row.year_note}/>
         "clearance" => <Cell text={row.clearance} note={row.clearance_note}/>
-        else => <Cell text={row.cut} note={row.cut_note}/>
+        else => <Cell text={row.cut} note={row.cut_note} warning={row.pole_note}/>
       }
     }
   </data_table.Table>
 }
 
-view Cell(text: Str, note: Str) {
-  <div class="cell"><b>{text}</b> <small>{note}</small></div>
+view Cell(text: Str, note: Str, warning: Text? = none) {
+  <div class="cell">
+    <b>{text}</b> <small>{note}</small>
+    if warning is some(words) { <small class="caution">{words}</small> }
+  </div>
 }

@@ -1,5 +1,5 @@
 import test_tabs { css }
-import ../page_helpers { enter, hot_survey, open_survey, survey_of, work_list }
+import ../page_helpers { enter, exported_rows, hot_survey, open_survey, survey_of, work_list }
 import ../rules/helpers { box, hedge, pincer, upright }
 import ../rules/span { Condition }
 import ../rules/tree { Growth, Tree }
@@ -76,6 +76,24 @@ test "a referral gives the height of its cut line, and a tree that can wait give
   tab = open_survey(hillside)
   expect work_list(tab) == ["T1 Can wait Year 12 2039 4.10 m Hot No cut Clear until the visit"]
   expect tab.count(css(".cut .line")) == 1
+}
+
+test "the list, the CSV and the printout say which pole a crown is past" {
+  crowns = [box(68, 74, 3, 16), box(-2, 4, 2, 5), box(54, 60, 2, 5)]
+  tab = open_survey(hot_survey(2027, crowns.map(crown => upright(crown, 0))))
+  cuts: List<Text> = [
+    "No cut Clear until the visit",
+    "No cut Clear until the visit Past pole A: check the next span too",
+    "No cut Clear until the visit Past pole B: check the next span too",
+  ]
+  expect exported_rows(tab)[1..].map(row => "{row[1]}|{row[2]}|{row[8]}").sorted() == [
+    "T1|Can wait|Clear until the visit. Past pole B: check the next span too",
+    "T2|Can wait|Clear until the visit. Past pole A: check the next span too",
+    "T3|Can wait|Clear until the visit",
+  ]
+  tab.set_printing(each(false, true))
+  expect tab.texts(css(".row-link")) == ["T3", "T2", "T1"]
+  expect tab.texts(css(".work td:nth-child(5) .cell")) == cuts
 }
 
 test "an empty list says what to do" {

@@ -16,6 +16,7 @@ pub data Entry {
   condition: Text,
   order: Text,
   remark: Text,
+  pole_note: Text?,
 }
 
 spec fn tells_of_the_survey(entry: Entry, job: Job, corridor: Corridor) -> Bool {
@@ -41,6 +42,10 @@ pub fn Entry.new(job: Job, cut: Cut, corridor: Corridor, dates: Dates) -> Entry 
   // The harm: nothing beside a referral reads as an order to cut.
   claim if job.action == :refer { result.order == "Keep crews off" }
 
+  // Whatever its action, a tree has a note exactly when some of its crown is past a pole.
+  claim (result.pole_note is none)
+    == every corner in job.tree.outline { 0 <= corner.along <= corridor.span.length }
+
   at_survey = job.forecast.at_survey
   (order, remark) = wording.instruction(job, cut, dates)
   Entry {
@@ -55,5 +60,6 @@ pub fn Entry.new(job: Job, cut: Cut, corridor: Corridor, dates: Dates) -> Entry 
     },
     order,
     remark,
+    pole_note: wording.pole_note(job.tree, corridor.span),
   }
 }

@@ -100,6 +100,17 @@ test "an entry has the tree's number, and the calendar year however far off it i
   expect (entry.title, entry.first_year, entry.calendar_year) == ("T7 Hedge 7", "Year 50", "2080")
 }
 
+test "a crown that's past a pole as surveyed has a note, whatever its action" {
+  (outline, action, note): (tree.Outline, Action, Text?) = each(
+    (box(-0.01, 5, 1, 11), :refer, "Past pole A: check the next span too"),
+    (box(55, 60.01, 1, 8), :trim, "Past pole B: check the next span too"),
+    (box(-0.01, 60.01, 1, 2), :leave, "Past both poles: check the next span too"),
+    (box(0, 60, 1, 2), :leave, none),
+  )
+  entry = on_slope(0, outline).entry()
+  expect (entry.action, entry.pole_note) == (action, note)
+}
+
 test "a sliver of a cut isn't given as 0% of the crown" {
   entry = Case { span: level_span, figures, tree: hedge(1, 6.97, 0.01), visit: 4 }.entry()
   expect entry.order == "Cut to 6.95 m"

@@ -16,6 +16,11 @@ pub fn Extent.middle(self) -> Along { (@left + @right).div(2, :down) }
 
 pub fn Extent.width(self) -> Meters { @right - @left }
 
+// A crown that ends exactly at a pole isn't past it.
+pub fn Extent.is_past_pole_a(self) -> Bool { @left < 0 }
+
+pub fn Extent.is_past_pole_b(self, span: Span) -> Bool { @right > span.length }
+
 pub fn extent(outline: Outline) -> Extent {
   var found = Extent { left: rightmost, right: leftmost, top: 0 }
   for corner in outline {

@@ -2,7 +2,8 @@
 import ./clearance { Forecast }
 import ./cut { Cut }
 import ./dates { Dates }
-import ./span { Misfit }
+import ./outline
+import ./span { Misfit, Span }
 import ./tree { Tree }
 import ./work_order { Action, Job, Visit }
 
@@ -50,6 +51,19 @@ pub fn instruction(job: Job, cut: Cut, dates: Dates) -> (Text, Text) {
     )
     :leave => ("No cut", "Clear until the visit")
   }
+}
+
+// The next span's wire isn't measured, and may be nearer than this one's.
+pub fn pole_note(tree: Tree, span: Span) -> Text? {
+  extent = outline.extent(tree.outline)
+  poles = match (extent.is_past_pole_a(), extent.is_past_pole_b(span)) {
+    (true, true) => "both poles"
+    (true, false) => "pole A"
+    (false, true) => "pole B"
+    (false, false) => return none
+  }
+
+  "Past {poles}: check the next span too"
 }
 
 fn share(cut: Cut) -> Text {

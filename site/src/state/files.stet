@@ -88,7 +88,7 @@ pub fn download_work_list() {
       "{entry.clearance}",
       entry.condition,
       entry.order,
-      entry.remark,
+      if entry.pole_note is some(note) { "{entry.remark}. {note}" } else { entry.remark },
     ])
   }
 
