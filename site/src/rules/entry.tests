@@ -123,7 +123,10 @@ test "on any span, a crew that does as it's told leaves the tree clear until the
   visit: Visit,
 ) {
   set_time_limit(120s)
-  tree = shrub.under(site.corridor())
+
+  // Few crowns are due a cut as they're drawn, so each is also tried growing fast, further down.
+  due = Shrub { ..shrub, headroom: 1, up: 2, divisor: 1 }
+  tree = each(shrub, due).under(site.corridor())
   case = Case { span: site.span(), figures: site.figures(), tree, visit }
   (entry, limit) = (case.entry(), plain_wire.float(site.limit))
   top = geometry.bounds(case.crown()).top - plain_wire.ground(case.span, case.middle())
