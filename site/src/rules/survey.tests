@@ -13,6 +13,24 @@ test "a new tree gets a number that no other has" {
   expect survey.trees.map(tree => tree.id) == [1, 3, 4, 5, 6, 7]
 }
 
+type Step = add | remove(position: u8) | remove_newest | save_and_open
+
+test "whatever is added, removed and saved, trees are numbered in turn" (steps: List<Step>) {
+  start = example.surveyed_in(2027)
+  var survey = Survey("New", 2027, start.span, start.figures, 4), added = 0
+  for step in steps + [:add] {
+    match step {
+      :add => {
+        added += 1
+        expect add_hedge(edit survey) == added
+      }
+      :remove(position) => survey.remove_tree(Int(position) % (added + 1))
+      :remove_newest => survey.remove_tree(added)
+      :save_and_open => survey = json.decode<Survey>(json.encode(survey))
+    }
+  }
+}
+
 test "changing or removing a tree that has gone does nothing" {
   var survey = example.surveyed_in(2027)
   survey.update_tree(hedge(9, 5, 0))
