@@ -10,9 +10,7 @@ It has no server, and keeps its survey in the browser. It's written in Stet, who
 
 ## Open questions for the owner
 
-The brief doesn't settle these. Each of the first four can make a tree look safer than it is, so decide them before crews rely on the page.
-
-6. **May a number be used again?** If the last tree is removed, the next new one gets its number, which may be on an earlier printout.
+1. **Should an earlier copy of a span know the numbers given out since?** A span has no identity, so each copy only knows the numbers that it had when it was saved. Opening an older file, or going back to an older copy under **New**, acts like undoing the additions since, and can give their numbers out again. The page could give each span an id, and keep its highest number in the browser, though that wouldn't reach another device.
 
 ## Using it
 
@@ -41,7 +39,7 @@ The proofs stop at the geometry. They take as given the wire that's fitted to th
 - An entry has a note about the next span exactly when some of its crown, as surveyed, is past a pole. Which pole it names is only tested.
 - The list is in order of year, and then of clearance in that year. Referrals come first, then trimming, and then what can wait.
 - Rounding a length down takes off less than a centimeter, and adds at most two micrometers. That's for lengths up to 1,000 km.
-- No two trees have the same number, and adding, replacing or removing one leaves the others as they were.
+- No two trees have the same number, and adding, replacing or removing one leaves the others as they were. A new tree gets the number after the highest that its span has had, and replacing or removing a tree frees no number. That this lasts through saving is only tested.
 
 **Only tested**
 
@@ -71,6 +69,7 @@ The generated spans take the slope, the length, the ends' heights, the temperatu
 - **Outlines.** A crown has at most 48 corners. One that's drawn with more than 24 is smoothed outward, so that no point is left out, and is never made higher or wider. A long scribble has its holes and hollows filled in.
 - **Growth.** Every part of a crown grows *out* in all directions and *up* at the top, at steady rates that never slow with age or quicken after a cut.
 - **Cuts.** The picture's cut line follows the wire, and shows the least that has to come off, as does **After trimming**. The work order gives a level cut, which takes off all of that, and more on a slope. Its height is above the ground under the middle of the crown, where the trunk is drawn, and is low enough even if a crew follows the slope. If such a cut would leave no crown, the order is "Consider removal". A tree that can wait is given no height, since on a slope that can be below its top.
+- **Numbers.** A span remembers the highest number that it has removed, wherever it's saved. One that was saved without that goes on from its highest tree, and a new span starts at T1. Undoing an addition frees its number.
 - **One plane.** Crowns are measured as if they stood in line with the wire. Trunks, wind and the next span aren't measured. A crown that's past a pole as surveyed has a note beside its remark, and in the CSV the two share a cell.
 - **No wire, no verdict.** If the measurements fit no hanging wire, the page says why, and lists no trees until they're mended.
 

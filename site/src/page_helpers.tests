@@ -58,6 +58,11 @@ pub fn choose(tab: BrowserTab, menu: Str, item: Str) {
   tab.click(item)
 }
 
+pub fn open_file(tab: BrowserTab, name: Str, contents: [u8]) {
+  tab.add_file(name, "application/json", contents)
+  tab.type(css("input[type=file]"), name)
+}
+
 // Downloads the CSV, and returns its rows, with the headings first.
 pub fn exported_rows(tab: BrowserTab) -> List<List<Text>> {
   choose(tab, "Export", "Work list, as CSV")

@@ -1,16 +1,13 @@
 import csv
 import json
-import test_tabs { BrowserTab, css, open_tab, role }
-import ../page_helpers { choose, enter, open_hedge, open_survey, survey_of, verdict, work_list }
+import test_tabs { css, open_tab, role }
+import ../page_helpers {
+  choose, enter, open_file, open_hedge, open_survey, survey_of, verdict, work_list,
+}
 import ../rules/helpers { hedge, pincer }
 import ../rules/survey { Survey }
 
 with test_tabs
-
-fn open_file(tab: BrowserTab, name: Str, contents: [u8]) {
-  tab.add_file(name, "application/json", contents)
-  tab.type(css("input[type=file]"), name)
-}
 
 test "the CSV has the work list, in its order" {
   tab = open_survey(survey_of([hedge(1, 6, 0.5), hedge(2, 7.5, 0)]))

@@ -15,7 +15,7 @@ pub live spans = @store.value.spans
 
 pub fn put(survey: Survey) {
   @store.change(shelf => {
-    shelf.spans.retain(other => other != survey)
+    shelf.spans.retain(other => not survey.supersedes(other))
     shelf.spans.insert(0, copy survey)
     shelf.spans.truncate(most_spans)
   })
