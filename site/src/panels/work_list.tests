@@ -96,6 +96,15 @@ test "the list, the CSV and the printout say which pole a crown is past" {
   expect tab.texts(css(".work td:nth-child(5) .cell")) == cuts
 }
 
+test "a list of a hundred trees has every one, on the screen and in the printout" {
+  set_time_limit(180s)
+  tab = open_survey(survey_of(List.filled_by(100, i => hedge(i, 8, 0))))
+  titles = List.filled_by(100, i => "T{i + 1} Hedge {i}")
+  expect tab.texts(css(".row-link")) == titles
+  tab.set_printing(true)
+  expect tab.texts(css(".row-link")) == titles
+}
+
 test "an empty list says what to do" {
   expect open_survey(survey_of([]))
     .is_visible("There are no trees yet. Add or outline one in the picture.")
