@@ -83,22 +83,29 @@ view Jobs(rows: List<Row>) {
     label="Work list"
     empty="There are no trees yet. Add or outline one in the picture."
   >
-    view cell(row, field) {
-      match field {
-        "tree" => <button
-          class="link row-link"
-          aria-current={viewing.is_selected(row.id)}
-          on.click={viewing.select(row.id)}
-        >
-          {row.tree}
-        </button>
-        "action" => <span class="verdict {row.action.name}">{row.action.label}</span>
-        "year" => <Cell text={row.year} note={row.year_note}/>
-        "clearance" => <Cell text={row.clearance} note={row.clearance_note}/>
-        else => <Cell text={row.cut} note={row.cut_note} warning={row.pole_note}/>
+    // The table's own body draws only the rows in view, which would leave trees off a printout.
+    view body() {
+      for index, row in @table.page key row.id {
+        <data_table.TableRow table={@table} index={index} row={row} cell={JobCell}/>
       }
     }
   </data_table.Table>
+}
+
+view JobCell(row: Row, field: Text) {
+  match field {
+    "tree" => <button
+      class="link row-link"
+      aria-current={viewing.is_selected(row.id)}
+      on.click={viewing.select(row.id)}
+    >
+      {row.tree}
+    </button>
+    "action" => <span class="verdict {row.action.name}">{row.action.label}</span>
+    "year" => <Cell text={row.year} note={row.year_note}/>
+    "clearance" => <Cell text={row.clearance} note={row.clearance_note}/>
+    else => <Cell text={row.cut} note={row.cut_note} warning={row.pole_note}/>
+  }
 }
 
 view Cell(text: Str, note: Str, warning: Text? = none) {
