@@ -11,6 +11,7 @@ It has no server, and keeps its survey in the browser. It's written in Stet, who
 ## Open questions for the owner
 
 1. **Should an earlier copy of a span know the numbers given out since?** A span has no identity, so each copy only knows the numbers that it had when it was saved. Opening an older file, or going back to an older copy under **New**, acts like undoing the additions since, and can give their numbers out again. The page could give each span an id, and keep its highest number in the browser, though that wouldn't reach another device.
+2. **Should tags that overlap be moved apart?** Where two trees stand close together, the picture draws the less urgent one's tag on top, so a green tag can hide a referral's red one. The list has both. The page could stagger the tags, or put the more urgent on top.
 
 ## Using it
 
@@ -32,7 +33,7 @@ The rules are in site/src/rules, which has no vars or views.
 The proofs stop at the geometry. They take as given the wire that's fitted to the measurements, how it's stretched and lowered, how a crown grows, the distance between the two, with its rounding, and whether a crown lies between two wires. They cover which temperature, expansion and extra sag go into each wire, and what's concluded from the distances. Of the work order's words, they cover only those named here.
 
 - There's a wire as measured, one for each entered condition, and no other. Each is the measured wire, stretched by the utility's expansion for every degree between the measuring and that condition. Any extra sag is all added to that wire or to the measured one, whichever sags more. If the measured wire fits, every condition gets its wire.
-- A tree's clearance is the least of its distances to those wires, or nothing if it's found to lie between two of them. In a work order's entry, the clearance is the one at the survey. The condition that's named is one that gives it then, or "Between conditions" for a crown that lies between two wires and touches none.
+- A tree's clearance is the least of its distances to those wires, or zero if it's found to lie between two of them. In a work order's entry, the clearance is the one at the survey. The condition that's named is one that gives it then, or "Between conditions" for a crown that lies between two wires and touches none.
 - Each tree is in the work list exactly once, with the first whole year in which it's inside the entered limit. If it has no year, it stays clear for 50 years.
 - A tree is marked for referral exactly when it was inside the limit at the survey, in any condition or between two, or is forecast to be inside by this year. Its order is then "Keep crews off". Reading this year from the device's clock is only tested.
 - A tree can wait exactly when it isn't referred, and stays clear in every year up to and including the visit's.
@@ -75,4 +76,4 @@ The generated spans take the slope, the length, the ends' heights, the temperatu
 
 ## Stet's parts
 
-It uses the look, data_table, zoomable, undo, tabs, menus, toasts, tooltips, shortcuts, icons, and the file button from uploads. It leaves out panes, since the picture needs the page's whole width, and dialog, since every change can be undone, and a replaced span is kept, so nothing needs a question first.
+It uses the look, data_table, zoomable, undo, tabs, menus, toasts, tooltips, shortcuts, icons, and the file button from uploads. The table is given its own body, since its usual one would leave rows off a long printout. It leaves out panes, since the picture needs the page's whole width, and dialog, since every change can be undone, and a replaced span is kept, so nothing needs a question first.
