@@ -1,17 +1,12 @@
 # Line Sag and Trees
 
-A power line that looks clear on a cool morning hangs lower on a hot afternoon. This page fits a hanging wire to field measurements, grows the trees under it year by year, and tells a trimming planner which to refer to the utility, which to cut now and how far, and which can wait.
+A power line that looks clear on a cool morning hangs lower on a hot afternoon. This page fits a hanging wire to field measurements, grows the trees under and beside it year by year, and tells a trimming planner which to refer to the utility, which to cut now and how far, and which can wait.
 
 It has no server, and keeps its survey in the browser. It's written in Stet, whose pages are experimental. It's a planning aid, and not a permit to work near a live line.
 
     stet run --watch    # serves it at http://127.0.0.1:8080, and needs Node 22.15 or later
     stet release        # writes the site to site/dist
     sh .ci/run          # proves the claims and runs the tests, which need Chromium
-
-## Open questions for the owner
-
-1. **Should an earlier copy of a span know the numbers given out since?** A span has no identity, so each copy only knows the numbers that it had when it was saved. Opening an older file, or going back to an older copy under **New**, acts like undoing the additions since, and can give their numbers out again. The page could give each span an id, and keep its highest number in the browser, though that wouldn't reach another device.
-2. **Should tags that overlap be moved apart?** Where two trees stand close together, the picture draws the less urgent one's tag on top, so a green tag can hide a referral's red one. The list has both. The page could stagger the tags, or put the more urgent on top.
 
 ## Using it
 
@@ -59,6 +54,18 @@ The generated spans take the slope, the length, the ends' heights, the temperatu
 
 - Each figure that's typed, and each span that's opened or read back from the browser, is refused if it's out of range. So is a span in which two trees have the same number.
 
+## Trees beside the line, and wind
+
+- **Position.** "To the side" is the level distance from the still wire to the crown's nearest edge, from 0 to 50 m, on the left or the right as seen from pole A. The crown has its whole outline at that distance and beyond, and growing out brings it nearer. Heights are from the ground under the wire.
+- **Wind.** A condition's "Swing" is from 0 to 90°. Each point of its wire swings both ways, through every angle up to that, round the point straight above it on the line between the wire's ends. The wire as measured hangs still, and so does the wire between conditions.
+- **Clearance** is the shortest distance in three dimensions to any of those places. It reads "Between conditions" when no condition is as near, to the centimeter.
+- **Side cuts.** A tree that isn't at 0 can be cut upright, parallel to the line, unless that takes off half its outline's width or more. The order is for whichever cut can be made and takes fewer meters off, or the side cut on a tie. If neither can, it's "Consider removal".
+- **Older spans** open with both figures at 0, and give the answers that they did.
+
+## What's left out
+
+Trees that fall, lean or sway, limbs that break, trunks, ground that slopes across the line, other wires on the same poles, poles and insulators that move, a wire that gallops or is stretched by the wind, and the next span.
+
 ## What was decided where the brief is silent
 
 - **Years.** Year 0 is the survey's. A tree that crosses the limit after 1.4 years is listed in year 2. One that's exactly at the limit isn't inside it.
@@ -70,8 +77,9 @@ The generated spans take the slope, the length, the ends' heights, the temperatu
 - **Outlines.** A crown has at most 48 corners. One that's drawn with more than 24 is smoothed outward, so that no point is left out, and is never made higher or wider. A long scribble has its holes and hollows filled in.
 - **Growth.** Every part of a crown grows *out* in all directions and *up* at the top, at steady rates that never slow with age or quicken after a cut.
 - **Cuts.** The picture's cut line follows the wire, and shows the least that has to come off, as does **After trimming**. The work order gives a level cut, which takes off all of that, and more on a slope. Its height is above the ground under the middle of the crown, where the trunk is drawn, and is low enough even if a crew follows the slope. If such a cut would leave no crown, the order is "Consider removal". A tree that can wait is given no height, since on a slope that can be below its top.
-- **Numbers.** A span remembers the highest number that it has removed, wherever it's saved. One that was saved without that goes on from its highest tree, and a new span starts at T1. Undoing an addition frees its number.
-- **One plane.** Crowns are measured as if they stood in line with the wire. Trunks, wind and the next span aren't measured. A crown that's past a pole as surveyed has a note beside its remark, and in the CSV the two share a cell.
+- **Numbers.** A span remembers the highest number that it has removed, wherever it's saved. One that was saved without that goes on from its highest tree, and a new span starts at T1. Undoing an addition frees its number. An older copy of a span, from a file or from under **New**, only knows the numbers that it had when it was saved, so it can give later ones out again.
+- **Tags.** Tags that would overlap are moved apart. Where there's no room, the more urgent is on top.
+- **Past a pole.** A crown that's past a pole as surveyed has a note beside its remark, and in the CSV the two share a cell.
 - **No wire, no verdict.** If the measurements fit no hanging wire, the page says why, and lists no trees until they're mended.
 
 ## Stet's parts
