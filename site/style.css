@@ -41,7 +41,7 @@ main { display: grid; grid-template-columns: minmax(0, 1fr); gap: 14px; align-it
 .fields { display: grid; grid-template-columns: repeat(3, minmax(0, 1fr)); gap: 10px; align-items: end }
 .fields.two { grid-template-columns: repeat(2, minmax(0, 1fr)) }
 .fields .whole { grid-column: 1 / -1 }
-.fields input { width: 100%; min-width: 0 }
+.fields input, .fields select { width: 100%; min-width: 0 }
 .fields .muted { white-space: nowrap }
 input:invalid { color: var(--refer) }
 .hint { margin: 0; color: var(--muted-foreground); font-size: 0.87rem }

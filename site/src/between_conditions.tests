@@ -1,6 +1,6 @@
 // A crown that the wire passes through, on its way from one condition to another.
 import test_tabs { css }
-import ./page_helpers { drawn, exported_rows, hot_survey, open_survey }
+import ./page_helpers { drawn, enter, exported_rows, hot_survey, open_survey }
 import ./rules/geometry { Point }
 import ./rules/helpers { box, upright }
 import ./rules/span { Span }
@@ -47,4 +47,17 @@ test "the picture and the chart agree with the list" {
   swept = drawn(tab, "#inside path:nth-child(2)")
   expect [9.0, 14.0, 18.0].map(y => geometry.encloses(swept, Point { x: 150.0, y }))
     == [false, true, false]
+}
+
+test "a crown that's beside the wire between conditions is measured across to it" {
+  tab = open_survey(long_span())
+  tab.click("T1")
+  enter(tab, "To the side m", "0.8")
+  expect tab.texts(css(".work td .verdict")) == ["Refer to utility", "Can wait"]
+  expect tab.texts(css(".work td:nth-child(4) .cell"))[0] == "0.80 m Between conditions"
+  expect tab.texts(css(".dimension.inside text")) == ["0.80 m, between conditions"]
+  enter(tab, "To the side m", "1")
+  expect tab.texts(css(".work td .verdict")) == ["Can wait", "Can wait"]
+  enter(tab, "Grows out m/yr", "0.01")
+  expect tab.is_visible("Year 1: 0.99 m") and tab.is_visible("Trim now")
 }

@@ -71,14 +71,14 @@ test "the screen, the printout and the CSV give an old survey's year, and an ove
   )
   tab = open_survey(three_trees(year, visit))
   expect tab.is_visible(notice)
-  expect exported_rows(tab).map(row => row[9..].join("|")) == ["Survey", notice, notice, notice]
+  expect exported_rows(tab).map(row => row[11..].join("|")) == ["Survey", notice, notice, notice]
   tab.set_printing(true)
   expect tab.is_visible(notice)
 }
 
 test "the CSV of an old survey with no trees still gives its year" {
   expect exported_rows(open_survey(hot_survey(2024, [])))[1..].map(row => row.join("|"))
-    == ["Test span|||||||||Surveyed in 2024. Years, clearances and cuts count from then."]
+    == ["Test span|||||||||||Surveyed in 2024. Years, clearances and cuts count from then."]
 }
 
 test "only orders say now in an old survey, and one from this year or later has no notice" {
@@ -100,7 +100,8 @@ test "only orders say now in an old survey, and one from this year or later has 
   enter(tab, "Survey year", each("2027", "2028"))
   expect verdict(tab) == "Now, 2.38 m" and tab.is_visible("Clearance now")
   expect tab.texts(css(".years li"))[0] == "Now" and tab.count(css(".warnings p")) == 0
-  expect exported_rows(tab)[0][5..].join("|") == "Clearance now (m)|Worst condition|Cut|Remark"
+  expect exported_rows(tab)[0][5..].join("|")
+    == "Clearance now (m)|Worst condition|Cut|Remark|Side|To the side (m)"
 }
 
 // 23:58:30 UTC on 2027-12-31.

@@ -11,7 +11,11 @@ import ./rules/tree { Tree }
 // The lowest wire is 10 m up, the limit is 3 m, and the next visit is in 4 years.
 pub fn survey_of(trees: [Tree]) -> Survey {
   var survey = Survey("Test span", 2030, level_span, figures, 4)
-  for tree in trees { _ = survey.add_tree(tree.name, tree.outline, tree.growth) }
+  for tree in trees {
+    id = survey.add_tree(tree.name, tree.outline, tree.growth)
+    survey.update_tree(Tree { ..tree, id })
+  }
+
   survey
 }
 

@@ -15,8 +15,8 @@ test "the CSV has the work list, in its order" {
   file = tab.downloads()[0]
   expect file.name == "Test span.csv"
   expect csv.rows(file.text(), ',')[1..].map(row => row.join("|")) == [
-    "Test span|T2 Hedge 2|Refer to utility|Now|2030|2.50|Iced|Keep crews off|Cut line at 6.99 m, for the utility",
-    "Test span|T1 Hedge 1|Trim now|Year 3|2033|4.00|Iced|Cut to 4.99 m|Level, from the ground under its middle: 1.01 m off, 20% of the crown",
+    "Test span|T2 Hedge 2|Refer to utility|Now|2030|2.50|Iced|Keep crews off|Cut line at 6.99 m, for the utility||0.00",
+    "Test span|T1 Hedge 1|Trim now|Year 3|2033|4.00|Iced|Cut to 4.99 m|Level, from the ground under its middle: 1.01 m off, 20% of the crown||0.00",
   ]
 }
 

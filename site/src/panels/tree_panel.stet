@@ -1,8 +1,8 @@
-// The selected tree: its size, its growth, and how its clearance runs out.
+// The selected tree: its size, its place, its growth, and how its clearance runs out.
 import icons { Icon }
 import ../rules/outline { TreeHeight, TreeWidth }
 import ../rules/span { Along }
-import ../rules/tree { Tree }
+import ../rules/tree { Side, Tree }
 import ../rules/wording
 import ../state/document
 import ../state/trees
@@ -67,7 +67,11 @@ view TreeForm(tree: Tree) {
     <Field label="Width" unit="m" range="0.5 to 60, to the centimeter">
       <input inputmode="decimal" value={@width} on.change={set_width(value)}/>
     </Field>
+    <Position tree={tree}/>
   </div>
+  <p class="hint">
+    "To the side is measured level, from the still wire to the crown's nearest edge. At 0, the tree is in line with the wire."
+  </p>
   if tree.growth.out > tree.growth.up {
     <p class="hint">
       "It grows out in every direction, so its top also rises by {tree.growth.out} m a year."
@@ -84,4 +88,20 @@ view TreeForm(tree: Tree) {
       <Icon name={icons.trash_2}/>"Remove this tree"
     </button>
   </div>
+}
+
+view Position(tree: Tree) {
+  <Field label="To the side" unit="m" range="0 to 50, to the centimeter">
+    <input
+      inputmode="decimal"
+      value={tree.aside}
+      on.change={trees.change(tree.id, it => it.aside = value)}
+    />
+  </Field>
+  <label>
+    "Side, from pole A"
+    <select value={tree.side} on.change={trees.change(tree.id, it => it.side = value)}>
+      for side in Side.all { <option value={side.name}>{side.label}</option> }
+    </select>
+  </label>
 }

@@ -6,6 +6,7 @@ hgroup, hgroup p, .tallies { margin: 0 }
 .cell b { font-weight: 600; font-variant-numeric: tabular-nums }
 .cell small { color: var(--muted-foreground) }
 .cell .caution { color: var(--trim); font-weight: 600 }
+.position { display: block; color: var(--muted-foreground); white-space: nowrap }
 .row-link { font-weight: 600; text-align: start }
 
 /* The columns share the width by what's in them, and wrap sooner than be cut off. */

@@ -13,6 +13,7 @@ import ../state/viewing
 data Row {
   id: Int,
   tree: Text,
+  tree_note: Text?,
   action: Action,
   year: Text,
   year_note: Text,
@@ -30,6 +31,7 @@ fn row_for(finding: Finding, corridor: Corridor, dates: Dates) -> Row {
   Row {
     id: finding.id,
     tree: entry.title,
+    tree_note: wording.position(finding.job.tree),
     action: entry.action,
     year: entry.first_year,
     year_note: entry.calendar_year,
@@ -94,18 +96,23 @@ view Jobs(rows: List<Row>) {
 
 view JobCell(row: Row, field: Text) {
   match field {
-    "tree" => <button
-      class="link row-link"
-      aria-current={viewing.is_selected(row.id)}
-      on.click={viewing.select(row.id)}
-    >
-      {row.tree}
-    </button>
+    "tree" => <TreeCell row={row}/>
     "action" => <span class="verdict {row.action.name}">{row.action.label}</span>
     "year" => <Cell text={row.year} note={row.year_note}/>
     "clearance" => <Cell text={row.clearance} note={row.clearance_note}/>
     else => <Cell text={row.cut} note={row.cut_note} warning={row.pole_note}/>
   }
+}
+
+view TreeCell(row: Row) {
+  <button
+    class="link row-link"
+    aria-current={viewing.is_selected(row.id)}
+    on.click={viewing.select(row.id)}
+  >
+    {row.tree}
+  </button>
+  if row.tree_note is some(note) { <small class="position">{note}</small> }
 }
 
 view Cell(text: Str, note: Str, warning: Text? = none) {

@@ -10,7 +10,7 @@ pub const horizon = 50
 pub data Corridor { span: Span, hangings: List<Hanging>, limit: Limit } where hangings.size >= 1
 
 // A clearance, and the position of the condition that gave it. That's none for a crown that's
-// between two wires, and touches none.
+// nearer to the wire between conditions than in any of them.
 pub data Reading { clearance: Meters, worst: Size? }
 
 // `last` is the reading in the year that the tree intrudes, or at the horizon if it never does.
@@ -20,9 +20,15 @@ pub fn distance(crown: Crown, hanging: Hanging) -> Meters {
   meters.rounded_down(crown.gap_to(hanging.path).length)
 }
 
-// On its way from one condition to another, the wire hangs everywhere in between. This only asks
-// about one corner, since a crown that's partly between two wires touches one of them anyway.
-pub fn Corridor.passes_through(self, crown: Crown) -> Bool {
+// The distance to a still wire that's level with the crown.
+pub fn distance_across(crown: Crown) -> Meters {
+  meters.rounded_down(max(crown.aside - crown.padding, 0.0))
+}
+
+// On its way from one condition to another, the wire hangs everywhere in between, and so may come
+// level with a crown. This only asks about one corner, since a crown that's partly between two
+// wires is level with one of them anyway.
+pub fn Corridor.sweeps_past(self, crown: Crown) -> Bool {
   corner = crown.pieces.first()?.first() else return false
   0.0 <= corner.x <= meters.exact(@span.length)
     and @hangings.any(it => it.wire.height_at(corner.x) >= corner.y)
@@ -33,10 +39,10 @@ pub fn Corridor.passes_through(self, crown: Crown) -> Bool {
 // above the wire is nearest in the one with the least.
 pub fn Corridor.reading(self, crown: Crown) -> Reading {
   claim every hanging in @hangings { result.clearance <= distance(crown, hanging) }
-  claim if @passes_through(crown) { result.clearance <= 0 }
+  claim if @sweeps_past(crown) { result.clearance <= distance_across(crown) }
   claim match result.worst {
     some(i) => i < @hangings.size and result.clearance == distance(crown, @hangings[i])
-    none => result.clearance == 0 and is_between(self, crown)
+    none => result.clearance == distance_across(crown) and is_between(self, crown)
   }
 
   var reading = Reading { clearance: distance(crown, @hangings[0]), worst: 0 }
@@ -45,16 +51,16 @@ pub fn Corridor.reading(self, crown: Crown) -> Reading {
     if clearance < reading.clearance { reading = Reading { clearance, worst: i } }
   }
 
-  if reading.clearance > 0 and @passes_through(crown) {
-    return Reading { clearance: 0, worst: none }
+  if reading.clearance > distance_across(crown) and @sweeps_past(crown) {
+    return Reading { clearance: distance_across(crown), worst: none }
   }
 
   reading
 }
 
 pub spec fn is_between(corridor: Corridor, crown: Crown) -> Bool {
-  corridor.passes_through(crown)
-    and every hanging in corridor.hangings { distance(crown, hanging) > 0 }
+  corridor.sweeps_past(crown)
+    and every hanging in corridor.hangings { distance(crown, hanging) > distance_across(crown) }
 }
 
 pub fn Corridor.reading_in(self, tree: Tree, year: Year) -> Reading {
@@ -67,7 +73,7 @@ pub fn Corridor.is_inside(self, reading: Reading) -> Bool { reading.clearance < 
 // What it means to intrude, without reference to how the worst condition is found.
 pub spec fn intrudes(corridor: Corridor, tree: Tree, year: Year) -> Bool {
   crown = tree.crown_in(corridor.span, year)
-  corridor.passes_through(crown)
+  (corridor.sweeps_past(crown) and distance_across(crown) < corridor.limit)
     or any hanging in corridor.hangings { distance(crown, hanging) < corridor.limit }
 }
 

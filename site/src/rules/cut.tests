@@ -62,7 +62,9 @@ test "what's kept beside a steep, slack wire is clear of it" {
     Corner { along: -3.89, height: 1.42 },
   ]
   tree = Tree { ..hedge(1, 5, 0), outline }
-  expect corridor.reading(tree.growth.grow(for_tree(tree, corridor, 1).kept, 1)).clearance == 0.1
+  expect corridor.reading(
+    tree.growth.grow(for_tree(tree, corridor, 1).kept, 1, tree.aside)
+  ).clearance == 0.1
 }
 
 type Step = Int where 0 <= it <= 15
@@ -90,7 +92,7 @@ test "what's kept is still clear at the visit, with little to spare" (
   (tree, corridor) = (sketch.tree(), sketch.corridor())
   cut = for_tree(tree, corridor, visit)
   if cut.kept.is_empty() { return }
-  clearance = corridor.reading(tree.growth.grow(cut.kept, visit)).clearance
+  clearance = corridor.reading(tree.growth.grow(cut.kept, visit, tree.aside)).clearance
   expect clearance >= corridor.limit
 
   // Near a pole, the line follows the wire's direction on past its end.
@@ -112,7 +114,7 @@ test "a cut that follows the slope at the given height is enough" (sketch: Sketc
     corridor.span.point_at(point.x, min(corridor.span.height_of(point), exact(cut.height)))
   })
 
-  expect not corridor.is_inside(corridor.reading(tree.growth.grow(topped, visit)))
+  expect not corridor.is_inside(corridor.reading(tree.growth.grow(topped, visit, tree.aside)))
 }
 
 test "on any span, what's kept is clear at the visit, with little to spare" (
@@ -126,7 +128,7 @@ test "on any span, what's kept is clear at the visit, with little to spare" (
   cut = for_tree(tree, corridor, visit)
   if corridor.is_inside(corridor.reading_in(tree, visit)) { expect cut.depth > 0 }
   if cut.kept.is_empty() { return }
-  clearance = corridor.reading(tree.growth.grow(cut.kept, visit)).clearance
+  clearance = corridor.reading(tree.growth.grow(cut.kept, visit, tree.aside)).clearance
   expect clearance >= site.limit
   if cut.depth > 0 and is_far_from_the_poles(tree, site, visit) {
     expect clearance <= site.limit + 0.02

@@ -1,5 +1,5 @@
 // One tree's entry in the work order. The list and the CSV both show these, so they can't disagree.
-import ./clearance { Corridor, distance, is_between }
+import ./clearance { Corridor, distance, distance_across, is_between }
 import ./cut { Cut }
 import ./dates { Dates }
 import ./meters { Meters }
@@ -22,7 +22,7 @@ pub data Entry {
 spec fn tells_of_the_survey(entry: Entry, job: Job, corridor: Corridor) -> Bool {
   crown = job.tree.crown_in(corridor.span, 0)
   if is_between(corridor, crown) {
-    return entry.clearance == 0 and entry.condition == "Between conditions"
+    return entry.clearance == distance_across(crown) and entry.condition == "Between conditions"
   }
 
   (every hanging in corridor.hangings { entry.clearance <= distance(crown, hanging) })

@@ -5,7 +5,8 @@ pub data Point { x: F64, y: F64 }
 pub data Segment { from: Point, to: Point }
 pub data Bounds { left: F64, right: F64, bottom: F64, top: F64 }
 
-// The nearest two points of two shapes, and how far apart they are.
+// The nearest two points of two shapes, and how far apart they are. That includes any distance
+// across the line, which the side view doesn't show.
 pub data Gap { from: Point, to: Point, length: F64 }
 
 pub fn Point.distance_to(self, other: Point) -> F64 {

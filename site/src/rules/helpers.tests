@@ -2,7 +2,7 @@
 import ./clearance { Corridor }
 import ./dates { Dates }
 import ./span { Along, Condition, Figures, Span }
-import ./tree { Corner, CrownHeight, Growth, Outline, Rate, Tree }
+import ./tree { Aside, Corner, CrownHeight, Growth, Outline, Rate, Tree }
 
 // The middle of this wire is 11 m up as measured, 10 m when it's iced, and 11.32 m when it's cold.
 pub const level_span = Span {
@@ -47,6 +47,11 @@ pub fn hedge(id: Int, top: CrownHeight, up: Rate) -> Tree {
 // A tree that only grows up.
 pub fn upright(outline: Outline, up: Rate) -> Tree {
   Tree { id: 1, name: "", outline, growth: Growth { up, out: 0 } }
+}
+
+// A tree that's taller than the wire, on the left of the middle of the span.
+pub fn tall(aside: Aside) -> Tree {
+  Tree { id: 1, name: "", outline: box(26, 34, 3, 16), growth: Growth { up: 0.5, out: 0.3 }, aside }
 }
 
 // A crown that curls round pole A, with one tip above the middle of the wire and one below. The

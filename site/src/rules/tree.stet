@@ -1,6 +1,6 @@
-// A tree is the outline of its crown, and how fast that grows.
+// A tree is the outline of its crown, where that stands, and how fast it grows.
 import json { Json }
-import ./geometry { Point }
+import ./geometry { Gap, Point }
 import ./meters { Meters, exact }
 import ./span { Along, Span }
 
@@ -8,6 +8,7 @@ pub const most_corners = 48
 
 pub type CrownHeight = Meters where 0 <= it <= 80, "must be from 0 to 80 m"
 pub type Rate = Meters where 0 <= it <= 5, "must be from 0 to 5 m a year"
+pub type Aside = Meters where 0 <= it <= 50, "must be from 0 to 50 m"
 pub type Year = Int where 0 <= it <= 50
 
 pub data Corner is Json { along: Along, height: CrownHeight }
@@ -17,10 +18,27 @@ pub type Outline = List<Corner> where 3 <= it.size <= most_corners, "must have 3
 // direction.
 pub data Growth is Json { up: Rate, out: Rate }
 
-pub data Tree is Json { key id: Int, name: Text, outline: Outline, growth: Growth }
+// As seen from pole A.
+pub table Side | label: Str {
+  left | "Left"
+  right | "Right"
+}
 
-// A crown is all that lies within `padding` of any of the pieces.
-pub data Crown { pieces: List<List<Point>>, padding: F64 }
+pub Side is Json
+
+// `aside` is the level distance from the still wire to the crown's nearest edge.
+pub data Tree is Json {
+  key id: Int,
+  name: Text,
+  outline: Outline,
+  growth: Growth,
+  aside: Aside = 0,
+  side: Side = :left,
+}
+
+// Each piece starts `aside` from the still wire, and goes on away from it. A crown is all that lies
+// within `padding` of any of them.
+pub data Crown { pieces: List<List<Point>>, padding: F64, aside: F64 }
 
 pub fn Growth.padding_after(self, years: Year) -> F64 { exact(@out) * F64(years) }
 
@@ -31,7 +49,7 @@ pub fn Growth.lift_after(self, years: Year) -> F64 {
 
 // The polygon comes first, and then the strip that each of its edges sweeps as it rises. Each strip
 // is wound the same way, so that they can be filled as one shape.
-pub fn Growth.grow(self, polygon: [Point], years: Year) -> Crown {
+pub fn Growth.grow(self, polygon: [Point], years: Year, aside: Meters) -> Crown {
   lift = @lift_after(years)
   var pieces: List<List<Point>> = [polygon]
   for edge in geometry.edges(polygon) {
@@ -44,20 +62,24 @@ pub fn Growth.grow(self, polygon: [Point], years: Year) -> Crown {
     pieces.push([left, right, right.raised(lift), left.raised(lift)])
   }
 
-  Crown { pieces, padding: @padding_after(years) }
+  Crown { pieces, padding: @padding_after(years), aside: exact(aside) }
 }
 
 pub fn Tree.polygon(self, span: Span) -> List<Point> {
   @outline.map(corner => span.point_at(exact(corner.along), exact(corner.height)))
 }
 
-pub fn Tree.crown_in(self, span: Span, year: Year) -> Crown { @growth.grow(@polygon(span), year) }
+pub fn Tree.crown_in(self, span: Span, year: Year) -> Crown {
+  @growth.grow(@polygon(span), year, @aside)
+}
 
 // The shortest way from the crown's surface to a wire's path.
-pub fn Crown.gap_to(self, path: [Point]) -> geometry.Gap {
+pub fn Crown.gap_to(self, path: [Point]) -> Gap {
   require path.size >= 2
 
-  inner = geometry.shortest_gap(@pieces, path)
-  if inner.length <= @padding { return geometry.Gap.between(inner.to, inner.to) }
-  geometry.Gap.between(inner.from.toward(inner.to, @padding / inner.length), inner.to)
+  flat = geometry.shortest_gap(@pieces, path)
+  inner = Gap { ..flat, length: flat.length.hypot(@aside) }
+  if inner.length <= @padding { return Gap.between(inner.to, inner.to) }
+  from = inner.from.toward(inner.to, @padding / inner.length)
+  Gap { from, to: inner.to, length: inner.length - @padding }
 }

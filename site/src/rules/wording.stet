@@ -11,6 +11,10 @@ pub fn tag(tree: Tree) -> Text { "T{tree.id}" }
 
 pub fn title(tree: Tree) -> Text { "{tag(tree)} {tree.name}".trim() }
 
+pub fn position(tree: Tree) -> Text? {
+  if tree.aside == 0 { none } else { "{tree.aside} m {tree.side.name}" }
+}
+
 pub fn first_year(forecast: Forecast, dates: Dates) -> Text {
   match forecast.first_year {
     some(0) if dates.is_old() => "At survey"

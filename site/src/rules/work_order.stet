@@ -78,7 +78,10 @@ pub fn jobs(trees: [Tree], corridor: Corridor, visit: Visit, dates: Dates) -> Li
   }
 
   claim every job in result {
-    job.action == :refer or not corridor.passes_through(job.tree.crown_in(corridor.span, 0))
+    crown = job.tree.crown_in(corridor.span, 0)
+    if corridor.sweeps_past(crown) and job.action != :refer {
+      job.tree.aside > 0 and clearance.distance_across(crown) >= corridor.limit
+    }
   }
 
   spec age = dates.this_year - dates.survey_year

@@ -70,6 +70,8 @@ fn headings() -> List<Text> {
     "Worst condition",
     "Cut",
     "Remark",
+    "Side",
+    "To the side (m)",
   ]
 }
 
@@ -79,6 +81,7 @@ pub fn download_work_list() {
   var rows: List<List<Text>> = [headings()]
   for finding in document.findings {
     entry = Entry(finding.job, finding.cut, corridor, document.dates)
+    tree = finding.job.tree
     rows.push([
       survey.name,
       entry.title,
@@ -89,6 +92,8 @@ pub fn download_work_list() {
       entry.condition,
       entry.order,
       if entry.pole_note is some(note) { "{entry.remark}. {note}" } else { entry.remark },
+      if tree.aside == 0 { "" } else { tree.side.label },
+      "{tree.aside}",
     ])
   }
 

@@ -42,7 +42,7 @@ pub live condition: Size = {
 
 pub live figures = document.current.trees.map(tree => {
   polygon = standing(tree)
-  Figure { id: tree.id, tree, polygon, crown: tree.growth.grow(polygon, @year) }
+  Figure { id: tree.id, tree, polygon, crown: tree.growth.grow(polygon, @year, tree.aside) }
 })
 
 // These are in the worst condition, whichever is shown. A tree that's trimmed away has none.
