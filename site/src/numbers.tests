@@ -74,3 +74,16 @@ test "a span that was saved before goes on from its highest number, even if that
   if each(true, false) { remove(tab, "T5 Ash") }
   expect add_spruce(tab) == "T6 Spruce"
 }
+
+test "a span that was saved before has its trees in line, and no wind" {
+  tab = open_tab("/")
+  open_file(
+    tab,
+    "older.json",
+    older_file.replace(`"conditions":[]`, `"conditions":[{"name":"Hot","celsius":70}]`),
+  )
+  tab.click("T5 Ash")
+  expect tab.value("To the side m") == "0.00"
+  tab.click("Utility figures")
+  expect tab.value("Swing in Hot") == "0"
+}

@@ -4,7 +4,7 @@ import json
 import test_tabs { BrowserTab, css, open_tab }
 import ./rules/geometry { Point }
 import ./rules/helpers { figures, hedge, level_span }
-import ./rules/span { Condition }
+import ./rules/span { Condition, Swing }
 import ./rules/survey { CalendarYear, Survey }
 import ./rules/tree { Tree }
 
@@ -24,6 +24,13 @@ pub fn hot_survey(year: CalendarYear, trees: [Tree]) -> Survey {
   var survey = survey_of(trees)
   survey.year = year
   survey.figures.conditions = [Condition { name: "Hot", celsius: 70 }]
+  survey
+}
+
+// That span this year, with a gale too, in which the wire sags by 1 m.
+pub fn gale_survey(swing: Swing, trees: [Tree]) -> Survey {
+  var survey = hot_survey(2027, trees)
+  survey.figures.conditions.push(Condition { name: "Gale", celsius: 10, swing })
   survey
 }
 

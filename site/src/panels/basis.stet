@@ -6,7 +6,7 @@ pub view Basis() {
   live figures = document.current.figures
   live conditions = @figures.conditions.map(it => {
     extra = if it.extra_sag > 0 { " with {it.extra_sag} m of extra sag" } else { "" }
-    "{it.name} at {it.celsius} °C{extra}"
+    "{it.name} at {it.celsius} °C{extra}, swing {it.swing}°"
   })
 
   <section class="basis print-only">

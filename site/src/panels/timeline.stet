@@ -17,6 +17,7 @@ pub view Conditions(corridor: Corridor) {
         <b>{hanging.condition.name}</b>
         <small>
           "{hanging.condition.celsius} °C · sags {meters.nearest(hanging.wire.sag())} m"
+          if hanging.condition.swing > 0 { " · swings {hanging.condition.swing}°" }
         </small>
       </button>
     }

@@ -43,7 +43,7 @@ pub view UtilityPanel() {
     </Field>
   </div>
   <div class="condition heading" aria-hidden="true">
-    <h3>"Conditions"</h3><small>"Wire, °C"</small><small>"Extra sag, m"</small>
+    <h3>"Conditions"</h3><small>"Wire, °C"</small><small>"Extra sag, m"</small><small>"Swing, °"</small>
   </div>
   <div class="conditions" tabindex="-1">
     for i, condition in @figures.conditions key i {
@@ -54,7 +54,7 @@ pub view UtilityPanel() {
     <Icon name={icons.plus}/>"Add a condition"
   </button>
   <p class="hint">
-    "Take these from the utility: the ones that the page starts with are only examples. Extra sag is for ice or creep, at mid-span. It's added to whichever hangs lower: the wire at that temperature, or the wire as measured."
+    "Take these from the utility: the ones that the page starts with are only examples. Extra sag is for ice or creep, at mid-span. It's added to whichever hangs lower: the wire at that temperature, or the wire as measured. Swing is how far the wind blows that wire out, to both sides."
   </p>
 }
 
@@ -76,6 +76,12 @@ view ConditionRow(position: Size, condition: Condition) {
       value={condition.extra_sag}
       on.change={change(it => it.figures.conditions[position].extra_sag = value)}
     />
+    <input
+      aria-label="Swing in {condition.name}"
+      inputmode="numeric"
+      value={condition.swing}
+      on.change={change(it => it.figures.conditions[position].swing = value)}
+    />
     <button
       class="ghost icon"
       aria-label="Remove {condition.name}"
@@ -83,6 +89,6 @@ view ConditionRow(position: Size, condition: Condition) {
     >
       <Icon name={icons.x}/>
     </button>
-    <Range>"-60 to 250 whole degrees, and 0 to 5 m of extra sag"</Range>
+    <Range>"-60 to 250 whole degrees, 0 to 5 m of extra sag, and 0 to 90 whole degrees of swing"</Range>
   </div>
 }

@@ -1,4 +1,5 @@
 // How near a tree is to the wire, and when it first comes too near.
+import ./geometry { Gap }
 import ./meters { Meters }
 import ./span { Hanging, Limit, Span }
 import ./tree { Crown, Tree, Year }
@@ -16,8 +17,15 @@ pub data Reading { clearance: Meters, worst: Size? }
 // `last` is the reading in the year that the tree intrudes, or at the horizon if it never does.
 pub data Forecast { at_survey: Reading, first_year: Year?, last: Reading }
 
+// The shortest way from a crown to one condition's wire, at any angle of its swing.
+pub fn gap(crown: Crown, hanging: Hanging) -> Gap {
+  still = crown.gap_to(hanging.path)
+  if hanging.condition.swing == 0 { return still }
+  geometry.shorter(still, crown.padded(hanging.sweep.gap_from(crown)))
+}
+
 pub fn distance(crown: Crown, hanging: Hanging) -> Meters {
-  meters.rounded_down(crown.gap_to(hanging.path).length)
+  meters.rounded_down(gap(crown, hanging).length)
 }
 
 // The distance to a still wire that's level with the crown.

@@ -23,7 +23,7 @@ pub fn Point.toward(self, other: Point, share: F64) -> Point {
 
 pub fn Gap.between(from: Point, to: Point) -> Gap { Gap { from, to, length: from.distance_to(to) } }
 
-fn shorter(a: Gap, b: Gap) -> Gap {
+pub fn shorter(a: Gap, b: Gap) -> Gap {
   if b.length < a.length { b } else { a }
 }
 

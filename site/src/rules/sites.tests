@@ -2,7 +2,7 @@
 import ./clearance { Corridor }
 import ./meters { Meters }
 import ./span {
-  Celsius, Condition, Expansion, ExtraSag, Figures, Limit, Slope, Span, SpanLength, WireHeight,
+  Celsius, Condition, Expansion, ExtraSag, Figures, Limit, Slope, Span, SpanLength, Swing, WireHeight,
 }
 import ./tree { Corner, Growth, Rate, Tree }
 
@@ -82,4 +82,40 @@ pub fn Shrub.under(self, corridor: Corridor) -> Tree {
 
   growth = Growth { up: @up.div(@divisor, :up), out: @out.div(2 * @divisor - 1, :up) }
   Tree { id: 1, name: "Any", outline, growth }
+}
+
+type Share = Int where 0 <= it <= 110
+
+// A crown beside a span that has wind. `across` is in percent of how far out the wire and the limit
+// reach, with four years' growth, and `raised` is in percent of the sag.
+pub data Scene {
+  site: Site,
+  gale: (Celsius, ExtraSag),
+  swings: [Swing; 3],
+  shrub: Shrub,
+  across: Share,
+  raised: Share,
+}
+
+pub fn Scene.figures(self) -> Figures {
+  weathers = @site.weathers[..min(@site.weathers.size, 2)] + [@gale]
+  var figures = Site { ..@site, weathers }.figures()
+  for i, edit condition in figures.conditions { condition.swing = @swings[i] }
+  figures
+}
+
+pub fn Scene.corridor(self) -> Corridor {
+  Corridor { span: @site.span(), hangings: @site.span().hangings(@figures()), limit: @site.limit }
+}
+
+pub fn Scene.tree(self) -> Tree {
+  corridor = @corridor()
+  (tree, gale) = (@shrub.under(corridor), corridor.hangings[corridor.hangings.size - 1])
+  lift = meters.nearest(gale.wire.sag() * F64(@raised) / 100.0)
+  reach = meters.nearest(gale.sweep.widest.z) + corridor.limit + tree.growth.out * 4
+  Tree {
+    ..tree,
+    outline: tree.outline.map(corner => Corner { ..corner, height: min(corner.height + lift, 80) }),
+    aside: min((reach * @across).div(100, :up), 50),
+  }
 }

@@ -2,6 +2,7 @@
 import json { Json }
 import ./geometry { Point }
 import ./meters { Meters, exact }
+import ./sweep { Sweep }
 import ./wire { Wire }
 
 pub type SpanLength = Meters where 10 <= it <= 300, "must be from 10 to 300 m"
@@ -10,6 +11,7 @@ pub type Along = Meters where -100 <= it <= 400, "must be from -100 to 400 m"
 pub type Slope = Int where -40 <= it <= 40, "must be from -40 to 40%"
 pub type Celsius = Int where -60 <= it <= 250, "must be from -60 to 250 °C"
 pub type ExtraSag = Meters where 0 <= it <= 5, "must be from 0 to 5 m"
+pub type Swing = Int where 0 <= it <= 90, "must be from 0 to 90°"
 pub type Limit = Meters where 0.1 <= it <= 15, "must be from 0.1 to 15 m"
 
 // In millionths of the wire's length for each degree Celsius.
@@ -27,16 +29,23 @@ pub data Span is Json {
   measured_celsius: Celsius,
 }
 
-// Extra sag is for what the temperature doesn't explain, such as ice or creep.
-pub data Condition is Json { name: Text, celsius: Celsius, extra_sag: ExtraSag = 0 }
+// Extra sag is for what the temperature doesn't explain, such as ice or creep. The swing is how far
+// the wind blows the wire out to either side, in degrees.
+pub data Condition is Json {
+  name: Text,
+  celsius: Celsius,
+  extra_sag: ExtraSag = 0,
+  swing: Swing = 0,
+}
 
 pub data Figures is Json { expansion: Expansion, limit: Limit, conditions: List<Condition> }
 
 // Why no hanging wire goes through the measured point.
 pub type Misfit = off_the_span | above_the_ends | too_slack
 
-// The wire in one condition.
-pub data Hanging { condition: Condition, wire: Wire, path: List<Point> } where path.size >= 2
+// The wire in one condition. `path` is where it hangs still, and `sweep` is where it swings.
+pub data Hanging { condition: Condition, wire: Wire, path: List<Point>, sweep: Sweep }
+  where path.size >= 2
 
 // Turns a distance from pole A and a height above the ground into a point of the side view.
 pub fn Span.point_at(self, along: F64, height: F64) -> Point {
@@ -77,7 +86,7 @@ pub fn Span.fit(self) -> Wire {
 
 // What it means for a wire to hang in a condition. Its length follows every degree between the
 // measuring and the condition. Any extra sag is all added to that wire or to the measured one,
-// whichever hangs lower.
+// whichever hangs lower. It swings by that condition's angle.
 pub spec fn hangs_in(hanging: Hanging, condition: Condition, span: Span, figures: Figures) -> Bool {
   fitted = span.straight_wire().through(span.measured_point())
   strain = F64(figures.expansion.units) * 1e-7 * F64(condition.celsius - span.measured_celsius)
@@ -87,11 +96,18 @@ pub spec fn hangs_in(hanging: Hanging, condition: Condition, span: Span, figures
   hanging.condition == condition
     and identical(hanging.wire, wire)
     and identical(hanging.path, wire.path())
+    and identical(hanging.sweep, Sweep(wire, condition.swing))
 }
 
 // There's a wire as measured, then one for each entered condition, and no other.
 pub spec fn are_all_hung(hangings: [Hanging], span: Span, figures: Figures) -> Bool {
-  as_measured = Condition { name: "As measured", celsius: span.measured_celsius, extra_sag: 0 }
+  as_measured = Condition {
+    name: "As measured",
+    celsius: span.measured_celsius,
+    extra_sag: 0,
+    swing: 0,
+  }
+
   hangings.size == figures.conditions.size + 1
     and hangs_in(hangings[0], as_measured, span, figures)
     and every i, condition in figures.conditions {
@@ -119,7 +135,7 @@ pub fn Span.hangings(self, figures: Figures) -> List<Hanging> {
       wire = wire.lowered(exact(condition.extra_sag))
     }
 
-    Hanging { condition, wire, path: wire.path() }
+    Hanging { condition, wire, path: wire.path(), sweep: Sweep(wire, condition.swing) }
   })
 }
 

@@ -38,7 +38,7 @@ pub data Tree is Json {
 
 // Each piece starts `aside` from the still wire, and goes on away from it. A crown is all that lies
 // within `padding` of any of them.
-pub data Crown { pieces: List<List<Point>>, padding: F64, aside: F64 }
+pub data Crown { pieces: List<List<Point>>, lift: F64, padding: F64, aside: F64 }
 
 pub fn Growth.padding_after(self, years: Year) -> F64 { exact(@out) * F64(years) }
 
@@ -62,7 +62,7 @@ pub fn Growth.grow(self, polygon: [Point], years: Year, aside: Meters) -> Crown 
     pieces.push([left, right, right.raised(lift), left.raised(lift)])
   }
 
-  Crown { pieces, padding: @padding_after(years), aside: exact(aside) }
+  Crown { pieces, lift, padding: @padding_after(years), aside: exact(aside) }
 }
 
 pub fn Tree.polygon(self, span: Span) -> List<Point> {
@@ -73,12 +73,19 @@ pub fn Tree.crown_in(self, span: Span, year: Year) -> Crown {
   @growth.grow(@polygon(span), year, @aside)
 }
 
+// The outline, raised by all of its growth upward.
+pub fn Crown.top(self) -> List<Point> { @pieces[0].map(corner => corner.raised(@lift)) }
+
 // The shortest way from the crown's surface to a wire's path.
 pub fn Crown.gap_to(self, path: [Point]) -> Gap {
   require path.size >= 2
 
   flat = geometry.shortest_gap(@pieces, path)
-  inner = Gap { ..flat, length: flat.length.hypot(@aside) }
+  @padded(Gap { ..flat, length: flat.length.hypot(@aside) })
+}
+
+// What the padding leaves of a gap from one of the pieces.
+pub fn Crown.padded(self, inner: Gap) -> Gap {
   if inner.length <= @padding { return Gap.between(inner.to, inner.to) }
   from = inner.from.toward(inner.to, @padding / inner.length)
   Gap { from, to: inner.to, length: inner.length - @padding }

@@ -78,3 +78,12 @@ pub fn Wire.path(self) -> List<Point> {
   widest = (8.0 * path_tolerance / @curvature).sqrt()
   @points((@right.x / widest).ceil().to_int_clamped(1, 10_000))
 }
+
+// On a steep wire, a piece strays further straight down than square to the curve, and swinging
+// turns that across the line. So these pieces are shorter, by how steep the wire gets.
+pub fn Wire.path_to_swing(self) -> List<Point> {
+  tilt = ((@right.y - @left.y) / @level_length()).asinh()
+  steepness = (tilt.abs() + @curvature * @right.x / 2.0).cosh()
+  widest = (8.0 * path_tolerance / (@curvature * steepness)).sqrt()
+  @points((@right.x / widest).ceil().to_int_clamped(1, 10_000))
+}

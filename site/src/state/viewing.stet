@@ -57,7 +57,7 @@ pub live intruders = @measures.filter(it => it.is_inside).map(it => it.tree)
 fn measure(figure: Figure, corridor: Corridor) -> Measure {
   reading = corridor.reading(figure.crown)
   wire = corridor.hangings[reading.worst else span.lowest(corridor.hangings)]
-  gap = figure.crown.gap_to(wire.path)
+  gap = clearance.gap(figure.crown, wire)
   Measure {
     id: figure.id,
     tree: figure.tree,

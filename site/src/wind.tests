@@ -1,0 +1,82 @@
+// The wire swinging in wind.
+import json
+import test_tabs { BrowserTab, css }
+import ./page_helpers { choose, enter, gale_survey, hot_survey, open_file, open_survey }
+import ./rules/helpers { box, tall, upright }
+import ./rules/tree { Tree }
+
+with test_tabs
+
+// The first tree's action, year and clearance.
+fn finding(tab: BrowserTab) -> Text {
+  tab.texts(css(".work tbody tr:has(.row-link) td"))[1..4].join(", ")
+}
+
+test "a gale swings the wire toward a tree beside it, on any slope" {
+  set_time_limit(120s)
+  var survey = gale_survey(45, [Tree { ..tall(4), side: each(:left, :right) }])
+  survey.span.slope = each(0, 30)
+  tab = open_survey(survey)
+  expect finding(tab) == "Trim now, Year 1 2028, 3.29 m Gale"
+  enter(tab, "Survey year", "2026")
+  expect finding(tab) == "Refer to utility, Year 1 2027, 3.29 m Gale"
+  expect tab.is_visible("Forecast inside the limit by 2027. Measure again")
+}
+
+test "the wire swings less near a pole" {
+  tab = open_survey(hot_survey(2027, [tall(4)]))
+  tab.click("Utility figures")
+  enter(tab, "Swing in Hot", "45")
+  expect finding(tab) == "Refer to utility, Now 2027, 2.85 m Hot"
+  expect tab.is_visible("70 °C · sags 1.62 m · swings 45°")
+  tab.click("T1")
+  enter(tab, "From pole A m", "4")
+  expect finding(tab) == "Trim now, Year 2 2029, 3.46 m Hot"
+}
+
+test "a tree is referred if the wire is too near part of the way through its swing" {
+  tab = open_survey(hot_survey(2027, [Tree { ..upright(box(27, 33, 2, 7.9), 0), aside: 2 }]))
+  tab.click("Utility figures")
+  enter(tab, "Swing in Hot", "60")
+  expect finding(tab) == "Refer to utility, Now 2027, 2.94 m Hot"
+  tab.click("Undo")
+  expect finding(tab) == "Can wait, Not in 50 years, 3.18 m Hot"
+  expect tab.value("Swing in Hot") == "0"
+}
+
+test "a swinging wire rises toward a limb above it" {
+  tab = open_survey(hot_survey(2027, [upright(box(28, 32, 14.2, 17), 0)]))
+  tab.click("Utility figures")
+  tab.click("Add a condition")
+  enter(tab, "Name of condition 2", "Gale")
+  enter(tab, "Temperature in Gale", "10")
+  expect finding(tab) == "Can wait, Not in 50 years, 3.19 m As measured"
+  enter(tab, "Swing in Gale", "60")
+  expect finding(tab) == "Refer to utility, Now 2027, 2.69 m Gale"
+}
+
+test "swings are kept by a new span, last through Export, Open and a reload, and are printed" {
+  tab = open_survey(gale_survey(45, [tall(4)]))
+  choose(tab, "Export", "This span, to open later")
+  choose(tab, "New", "An empty span")
+  tab.click("Utility figures")
+  expect tab.value("Swing in Gale") == "45"
+  enter(tab, "Swing in Gale", "10")
+  open_file(tab, "span.json", tab.downloads()[0].body)
+  tab.reload()
+  tab.set_printing(true)
+  expect tab.has_text(css(".basis"), "Hot at 70 °C, swing 0°; Gale at 10 °C, swing 45°.")
+}
+
+test "a swing that's out of range is refused, whether typed or in a file" {
+  set_time_limit(120s)
+  survey = gale_survey(90, [tall(4)])
+  tab = open_survey(survey)
+  tab.click("Utility figures")
+  bad = each("91", "-1", "4.5")
+  enter(tab, "Swing in Gale", bad)
+  expect tab.screen().contains("0 to 90 whole degrees of swing")
+  open_file(tab, "bad.json", json.encode(survey).replace(`"swing":90`, `"swing":` + bad))
+  expect tab.is_visible("bad.json isn't a span that this page saved.")
+  expect finding(tab) == "Trim now, Year 1 2028, 3.00 m Gale" and tab.is_disabled("Undo")
+}
