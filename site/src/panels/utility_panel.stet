@@ -43,7 +43,10 @@ pub view UtilityPanel() {
     </Field>
   </div>
   <div class="condition heading" aria-hidden="true">
-    <h3>"Conditions"</h3><small>"Wire, °C"</small><small>"Extra sag, m"</small><small>"Swing, °"</small>
+    <h3>"Conditions"</h3>
+    <small>"Wire, °C"</small>
+    <small>"Extra sag, m"</small>
+    <small>"Swing, °"</small>
   </div>
   <div class="conditions" tabindex="-1">
     for i, condition in @figures.conditions key i {
@@ -89,6 +92,8 @@ view ConditionRow(position: Size, condition: Condition) {
     >
       <Icon name={icons.x}/>
     </button>
-    <Range>"-60 to 250 whole degrees, 0 to 5 m of extra sag, and 0 to 90 whole degrees of swing"</Range>
+    <Range>
+      "-60 to 250 whole degrees, 0 to 5 m of extra sag, and 0 to 90 whole degrees of swing"
+    </Range>
   </div>
 }

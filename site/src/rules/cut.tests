@@ -1,9 +1,9 @@
 import ./helpers { box, corridor_of, hedge, level_span }
 import ./plain_search
 import ./plain_wire
-import ./sites { Shrub, Site }
+import ./sites { Scene, Shrub, Site }
 import ./span { Condition, Figures, Slope, Span }
-import ./tree { Corner }
+import ./tree { Corner, Growth }
 
 test "the cut leaves room for the limit and the growth until the visit" {
   // The iced wire's 10 m, less the 3 m limit, 4 × 0.5 m of growth and a little to spare.
@@ -110,9 +110,11 @@ test "a cut that follows the slope at the given height is enough" (sketch: Sketc
   (tree, corridor) = (sketch.tree(), sketch.corridor())
   cut = for_tree(tree, corridor, visit)
   if cut.depth == 0 or cut.height == 0 { return }
-  topped = with_short_edges(tree.polygon(corridor.span)).map(point => {
-    corridor.span.point_at(point.x, min(corridor.span.height_of(point), exact(cut.height)))
-  })
+  topped = CutLine(corridor, tree, visit)
+    .with_short_edges(tree.polygon(corridor.span))
+    .map(point => {
+      corridor.span.point_at(point.x, min(corridor.span.height_of(point), exact(cut.height)))
+    })
 
   expect not corridor.is_inside(corridor.reading(tree.growth.grow(topped, visit, tree.aside)))
 }
@@ -175,4 +177,38 @@ test "on flat ground, the height is the line's, rounded down" (
   if cut.depth == 0 and cut.height > 0 {
     expect exact(cut.height) <= geometry.bounds(cut.line).bottom + 2e-6
   }
+}
+
+test "beside the line and in wind, what's kept is clear at the visit, with little to spare" (
+  scene: Scene,
+  visit: Visit,
+) {
+  set_time_limit(240s)
+  (corridor, tree) = (scene.corridor(), scene.tree())
+  cut = for_tree(tree, corridor, visit)
+  if corridor.is_inside(corridor.reading_in(tree, visit)) { expect cut.depth > 0 }
+  if cut.kept.is_empty() { return }
+  clearance = corridor.reading(tree.growth.grow(cut.kept, visit, tree.aside)).clearance
+  expect clearance >= corridor.limit
+
+  // A cut goes straight up from the end of a line, so one that's over the wire has more to spare.
+  top = geometry.bounds(tree.crown_in(corridor.span, visit).top()).top
+  is_below = corridor.hangings.all(it => it.sweep.rim.all(spot => spot.y >= top))
+  if cut.depth > 0 and is_below and is_far_from_the_poles(tree, scene.site, visit) {
+    expect clearance <= corridor.limit + 0.02
+  }
+}
+
+test "beside the line, each point of the cut line just reaches the limit at the visit" (
+  scene: Scene,
+  visit: Visit,
+  pick: u8,
+) {
+  set_time_limit(120s)
+  (corridor, tree) =
+    (scene.corridor(), Tree { ..scene.tree(), aside: max(scene.tree().aside, 0.01) })
+  line = for_tree(tree, corridor, visit).line
+  if line.is_empty() { return }
+  twig = tree.growth.grow([line[Int(pick) % line.size]], visit, tree.aside)
+  expect corridor.reading(twig).clearance == corridor.limit
 }

@@ -3,8 +3,9 @@
 import ./geometry { Point }
 import ./helpers { box, figures, fresh, hedge, level_span }
 import ./plain_search
+import ./plain_wind { Grown }
 import ./plain_wire
-import ./sites { Shrub, Site }
+import ./sites { Scene, Shrub, Site }
 import ./span { Condition, Figures, Span }
 import ./tree { Corner, Growth, Tree }
 import ./work_order { Visit }
@@ -28,9 +29,9 @@ fn Case.middle(self) -> F64 {
   plain_wire.float(alongs[0] + alongs[alongs.size - 1]) / 2.0
 }
 
-// The clearance at the visit, once the crown is pressed down to a straight line. That passes
-// `height` above the ground under the crown's middle, and rises by `tilt` for each meter.
-fn Case.clearance_after(self, height: F64, tilt: F64) -> F64 {
+// The crown, pressed down to a straight line. That passes `height` above the ground under the
+// crown's middle, and rises by `tilt` for each meter.
+fn Case.topped(self, height: F64, tilt: F64) -> List<Point> {
   (crown, middle) = (@crown(), @middle())
   ceiling = plain_wire.ground(@span, middle) + height
   excesses = crown.map(corner => corner.y - ceiling - tilt * (corner.x - middle))
@@ -43,6 +44,12 @@ fn Case.clearance_after(self, height: F64, tilt: F64) -> F64 {
     }
   }
 
+  topped
+}
+
+// The clearance at the visit after such a cut, for a tree at 0 in still air.
+fn Case.clearance_after(self, height: F64, tilt: F64) -> F64 {
+  topped = @topped(height, tilt)
   var least = F64.infinity()
   for curve in plain_wire.curves(@span, @figures) {
     least = min(least, plain_search.distance(topped, @tree.growth, @visit, curve))
@@ -174,4 +181,47 @@ test "the share that comes off is that of the crown's points which are above the
   level = plain_wire.ground(case.span, case.middle()) + plain_wire.float(made.height)
   above = inside.count(spot => spot.y > level)
   expect F64(made.percent).is_near(100.0 * F64(above) / F64(inside.size), 3.0)
+}
+
+fn beside(outline: tree.Outline, growth: Growth, aside: tree.Aside, swing: span.Swing = 0) -> Case {
+  var case = on_slope(0, outline)
+  (case.tree.growth, case.tree.aside, case.figures.conditions[0].swing) = (growth, aside, swing)
+  case
+}
+
+test "a level cut allows for position and wind" {
+  near = beside(box(27, 33, 2, 6.5), Growth { up: 0.5, out: 0.2 }, 1).entry()
+  expect (near.clearance, near.first_year, near.order) == (4, "Year 3", "Cut to 5.51 m")
+  expect near.remark.contains(": 0.99 m off")
+  windy = beside(box(27, 33, 2, 6.5), Growth { up: 0.5, out: 0 }, 2, swing: 60).entry()
+  expect (windy.clearance, windy.first_year, windy.order) == (4.23, "Year 3", "Cut to 5.83 m")
+}
+
+fn Case.clearance_in_wind(self, polygon: [Point], aside: F64) -> F64 {
+  plain_wind.clearance(
+    Grown { polygon, aside, growth: @tree.growth, years: @visit },
+    @span,
+    @figures,
+  )
+}
+
+test "beside the line and in wind, a crew that does as it's told leaves the tree clear" (
+  drawn: Scene,
+  visit: Visit,
+) {
+  set_time_limit(240s)
+  due = Shrub { ..drawn.shrub, headroom: 1, up: 2, divisor: 1 }
+  scene = each(drawn, Scene { ..drawn, shrub: due })
+  case = Case { span: scene.site.span(), figures: scene.figures(), tree: scene.tree(), visit }
+  (entry, limit) = (case.entry(), plain_wire.float(scene.site.limit))
+  aside = plain_wire.float(case.tree.aside)
+  if entry.order == "No cut" {
+    expect case.clearance_in_wind(case.crown(), aside) >= limit - 0.0006
+  }
+
+  if number_between(entry.order, "Cut to ", " m") is some(height) {
+    for tilt in [0.0, F64(scene.site.slope) / 100.0] {
+      expect case.clearance_in_wind(case.topped(height, tilt), aside) >= limit
+    }
+  }
 }

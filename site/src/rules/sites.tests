@@ -2,7 +2,8 @@
 import ./clearance { Corridor }
 import ./meters { Meters }
 import ./span {
-  Celsius, Condition, Expansion, ExtraSag, Figures, Limit, Slope, Span, SpanLength, Swing, WireHeight,
+  Celsius, Condition, Expansion, ExtraSag, Figures, Limit, Slope, Span, SpanLength, Swing,
+  WireHeight,
 }
 import ./tree { Corner, Growth, Rate, Tree }
 

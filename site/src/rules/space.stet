@@ -6,12 +6,18 @@ pub data Spot { x: F64, y: F64, z: F64 }
 pub fn Spot.side_view(self) -> Point { Point { x: @x, y: @y } }
 
 pub fn Spot.toward(self, other: Spot, share: F64) -> Spot {
-  Spot { x: @x + (other.x - @x) * share, y: @y + (other.y - @y) * share, z: @z + (other.z - @z) * share }
+  Spot {
+    x: @x + (other.x - @x) * share,
+    y: @y + (other.y - @y) * share,
+    z: @z + (other.z - @z) * share,
+  }
 }
 
 pub fn Spot.dot(self, other: Spot) -> F64 { @x * other.x + @y * other.y + @z * other.z }
 
-fn Spot.less(self, other: Spot) -> Spot { Spot { x: @x - other.x, y: @y - other.y, z: @z - other.z } }
+fn Spot.less(self, other: Spot) -> Spot {
+  Spot { x: @x - other.x, y: @y - other.y, z: @z - other.z }
+}
 
 pub fn at(point: Point, z: F64) -> Spot { Spot { x: point.x, y: point.y, z } }
 

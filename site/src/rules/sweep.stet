@@ -13,6 +13,9 @@ import ./wire { Wire }
 const wire_precision = 1e-6
 const crown_precision = 1e-5
 
+// This is above any wire.
+const out_of_reach = 1e4
+
 // The circle on which one point of the wire swings. `pivot` is the height of its center.
 data Circle { x: F64, pivot: F64, radius: F64 }
 
@@ -137,4 +140,26 @@ fn Sweep.gap_to_rim(self, crown: Crown, known: Gap) -> Gap {
   }
 
   best
+}
+
+// The lowest height at x that's within `reach` of the wire, for something that's `aside` from it.
+pub fn Sweep.floor_at(self, x: F64, aside: F64, reach: F64) -> F64? {
+  (from, to) = (max(x - reach, 0.0), min(x + reach, @length))
+  if from > to { return none }
+  lowest = valley.bottom(from, to, wire_precision, along => {
+    left_over = max(reach * reach - (along - x) * (along - x), 0.0).sqrt()
+    @circle_at(along).floor(@angle, aside, left_over)
+  })
+
+  if lowest.value < out_of_reach { lowest.value } else { none }
+}
+
+// The same for one point of the wire. If it falls short, this says by how much, to lead a search.
+fn Circle.floor(self, angle: F64, aside: F64, reach: F64) -> F64 {
+  outer = @radius + reach
+  if aside <= outer * angle.sin() { return @pivot - (outer * outer - aside * aside).sqrt() }
+  swung = @at(angle)
+  across = aside - swung.z
+  if across > reach { return out_of_reach + (across - reach) }
+  swung.y - max(reach * reach - across * across, 0.0).sqrt()
 }

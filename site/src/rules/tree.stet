@@ -20,8 +20,8 @@ pub data Growth is Json { up: Rate, out: Rate }
 
 // As seen from pole A.
 pub table Side | label: Str {
-  left | "Left"
-  right | "Right"
+  left         | "Left"
+  right        | "Right"
 }
 
 pub Side is Json
