@@ -20,6 +20,8 @@ test "a tall tree is measured across to the wire, from either side" {
   enter(tab, "To the side m", "4")
   expect verdict(tab) == "Year 4, 4.00 m" and tab.is_visible("Trim now")
   expect tab.is_visible("Year 4: 2.80 m") and tab.texts(css(".dimension text")) == ["4.00 m"]
+  expect exported_rows(tab)[1][7..9].join("|")
+    == "Side cut, 4.20 m from the line|Upright, measured level from under the still wire: 0.20 m off"
   tab.type("Side, from pole A", "Right")
   expect verdict(tab) == "Year 4, 4.00 m" and positions(tab) == ["4.00 m right"]
   enter(tab, "To the side m", "8")

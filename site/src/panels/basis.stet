@@ -17,7 +17,8 @@ pub view Basis() {
     </p>
     <p>
       "It expands by {@figures.expansion} millionths for each °C. "
-      "Conditions: {(["As measured"] + @conditions).join("; ")}. Cuts are level, even on a slope, and their heights are above the ground under the middle of the crown."
+      "Conditions: {(["As measured"] + @conditions).join("; ")}. Cuts to a height are level, even on a slope, and are measured from the ground under the middle of the crown. "
+      "For a tree beside the line, that's the ground under the wire, opposite its middle. Side cuts are upright, and parallel to the line. Left and right are as seen from pole A."
     </p>
   </section>
 }

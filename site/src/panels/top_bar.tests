@@ -68,7 +68,7 @@ test "a printout has the work and what it's based on, and no fields" {
   tab.set_printing(true)
   expect tab.texts(css(".basis p")) == [
     "Surveyed in 2030. The span is 60.00 m, on a slope of 0%. The wire is 12.00 m high at pole A and 12.50 m at pole B. At 10 °C, it was 11.00 m high, 30.00 m from A.",
-    "It expands by 20.0 millionths for each °C. Conditions: As measured; Iced at 10 °C with 1.00 m of extra sag, swing 0°; Cold at -10 °C, swing 0°. Cuts are level, even on a slope, and their heights are above the ground under the middle of the crown.",
+    "It expands by 20.0 millionths for each °C. Conditions: As measured; Iced at 10 °C with 1.00 m of extra sag, swing 0°; Cold at -10 °C, swing 0°. Cuts to a height are level, even on a slope, and are measured from the ground under the middle of the crown. For a tree beside the line, that's the ground under the wire, opposite its middle. Side cuts are upright, and parallel to the line. Left and right are as seen from pole A.",
   ]
   expect work_list(tab).size == 1 and not tab.is_visible(css(".editor"))
 }

@@ -79,10 +79,13 @@ pub fn Corridor.reading_in(self, tree: Tree, year: Year) -> Reading {
 pub fn Corridor.is_inside(self, reading: Reading) -> Bool { reading.clearance < @limit }
 
 // What it means to intrude, without reference to how the worst condition is found.
-pub spec fn intrudes(corridor: Corridor, tree: Tree, year: Year) -> Bool {
-  crown = tree.crown_in(corridor.span, year)
+pub spec fn is_too_near(corridor: Corridor, crown: Crown) -> Bool {
   (corridor.sweeps_past(crown) and distance_across(crown) < corridor.limit)
     or any hanging in corridor.hangings { distance(crown, hanging) < corridor.limit }
+}
+
+pub spec fn intrudes(corridor: Corridor, tree: Tree, year: Year) -> Bool {
+  is_too_near(corridor, tree.crown_in(corridor.span, year))
 }
 
 pub spec fn is_first_year(corridor: Corridor, tree: Tree, first: Year?) -> Bool {

@@ -3,6 +3,7 @@ import ./clearance { Corridor }
 import ./cut_line { CutLine, sky }
 import ./geometry { Point }
 import ./meters { Meters, exact }
+import ./side_cut { SideCut }
 import ./tree { Tree }
 import ./work_order { Visit }
 
@@ -13,6 +14,8 @@ import ./work_order { Visit }
 // `height` is above the ground under the middle of the crown, and is 0 if the line is lower still.
 // `depth` is how far the cut is below the top, and `percent` is the share of the outline's area
 // that comes off. `can_be_level` is false if no level cut that's low enough would leave a crown.
+//
+// If there's a `side` cut, that's made in place of all this.
 pub data Cut {
   line: List<Point>,
   kept: List<Point>,
@@ -20,9 +23,22 @@ pub data Cut {
   depth: Meters,
   percent: Int,
   can_be_level: Bool,
+  side: SideCut?,
 }
 
 pub fn for_tree(tree: Tree, corridor: Corridor, visit: Visit) -> Cut {
+  // A side cut that can be made is ordered, unless a level cut can be and takes less off.
+  claim match side_cut.for_tree(tree, corridor, visit) {
+    some(side) if not (result.can_be_level and result.depth < side.depth) => result.side == side
+    else => result.side is none
+  }
+
+  top = from_the_top(tree, corridor, visit)
+  side = side_cut.for_tree(tree, corridor, visit) else return top
+  if side.depth <= top.depth or not top.can_be_level { Cut { ..top, side } } else { top }
+}
+
+fn from_the_top(tree: Tree, corridor: Corridor, visit: Visit) -> Cut {
   cut_line = CutLine(corridor, tree, visit)
   polygon = cut_line.with_short_edges(tree.polygon(corridor.span))
   box = geometry.bounds(polygon)
@@ -53,6 +69,7 @@ pub fn for_tree(tree: Tree, corridor: Corridor, visit: Visit) -> Cut {
     depth: meters.rounded_up(box.top - level),
     percent: percent_above(tree.polygon(corridor.span), level),
     can_be_level: height > 0 and box.bottom < level,
+    side: none,
   }
 }
 

@@ -1,4 +1,5 @@
 import ./helpers { box, corridor_of, hedge, level_span }
+import ./outline { extent }
 import ./plain_search
 import ./plain_wire
 import ./sites { Scene, Shrub, Site }
@@ -179,10 +180,7 @@ test "on flat ground, the height is the line's, rounded down" (
   }
 }
 
-test "beside the line and in wind, what's kept is clear at the visit, with little to spare" (
-  scene: Scene,
-  visit: Visit,
-) {
+test "beside the line and in wind, what's kept is clear at the visit" (scene: Scene, visit: Visit) {
   set_time_limit(240s)
   (corridor, tree) = (scene.corridor(), scene.tree())
   cut = for_tree(tree, corridor, visit)
@@ -190,13 +188,20 @@ test "beside the line and in wind, what's kept is clear at the visit, with littl
   if cut.kept.is_empty() { return }
   clearance = corridor.reading(tree.growth.grow(cut.kept, visit, tree.aside)).clearance
   expect clearance >= corridor.limit
+}
 
-  // A cut goes straight up from the end of a line, so one that's over the wire has more to spare.
-  top = geometry.bounds(tree.crown_in(corridor.span, visit).top()).top
-  is_below = corridor.hangings.all(it => it.sweep.rim.all(spot => spot.y >= top))
-  if cut.depth > 0 and is_below and is_far_from_the_poles(tree, scene.site, visit) {
-    expect clearance <= corridor.limit + 0.02
-  }
+test "beside the line, a level cut of a square crown on flat ground has little to spare" (
+  drawn: Scene,
+  visit: Visit,
+) {
+  set_time_limit(120s)
+  scene = Scene { ..drawn, site: Site { ..drawn.site, slope: 0 }, across: max(drawn.across, 1) }
+  (corridor, sides) = (scene.corridor(), extent(scene.tree().outline))
+  tree = Tree { ..scene.tree(), outline: box(sides.left, sides.right, 0, 80) }
+  cut = for_tree(tree, corridor, visit)
+  if cut.depth == 0 or not cut.can_be_level { return }
+  topped = Tree { ..tree, outline: box(sides.left, sides.right, 0, cut.height) }
+  expect corridor.limit <= corridor.reading_in(topped, visit).clearance <= corridor.limit + 0.01
 }
 
 test "beside the line, each point of the cut line just reaches the limit at the visit" (

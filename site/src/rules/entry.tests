@@ -1,7 +1,7 @@
 // These tests act as the crew. They read the order's words, cut as those say, and have the plain
 // models measure what's left at the visit.
 import ./geometry { Point }
-import ./helpers { box, figures, fresh, hedge, level_span }
+import ./helpers { box, figures, fresh, hedge, level_span, tall }
 import ./plain_search
 import ./plain_wind { Grown }
 import ./plain_wire
@@ -224,4 +224,70 @@ test "beside the line and in wind, a crew that does as it's told leaves the tree
       expect case.clearance_in_wind(case.topped(height, tilt), aside) >= limit
     }
   }
+
+  if number_between(entry.order, "Side cut, ", " m") is some(line) {
+    expect limit - 1e-6 <= case.clearance_in_wind(case.crown(), line) <= limit + 0.02
+    depth = number_between(entry.remark, ": ", " m off") else panic("the order has no depth")
+    frame = geometry.bounds(case.crown())
+    expect depth.is_near(line - aside, 1e-6) and 0.0 < depth < (frame.right - frame.left) / 2.0
+  }
+
+  // Removal is only advised if the deepest side cut that's allowed wouldn't do.
+  if entry.order == "Consider removal" and aside > 0.0 {
+    frame = geometry.bounds(case.crown())
+    deepest = max((frame.right - frame.left) / 2.0 - 0.01, 0.0)
+    expect case.clearance_in_wind(case.crown(), aside + deepest) < limit + 0.002
+  }
+}
+
+fn Case.instruction(self) -> Text { "{@entry().order}. {@entry().remark}" }
+
+fn side_cut(line: Str, depth: Str) -> Text {
+  "Side cut, {line} m from the line. Upright, measured level from under the still wire: {depth} m off"
+}
+
+test "a tall tree beside the line has a side cut, which allows for a gale on any slope" {
+  var case = Case {
+    ..on_slope(each(0, 30), tall(4).outline),
+    tree: Tree { ..tall(4), side: each(:left, :right) },
+  }
+
+  expect case.instruction() == side_cut("4.20", "0.20")
+  case.figures.conditions.push(Condition { name: "Gale", celsius: 10, swing: 45 })
+  expect case.instruction() == side_cut("4.91", "0.91")
+}
+
+test "a referral gives its side cut line, and a tree near a pole needs less off" {
+  expect beside(box(26, 34, 3, 16), tall(4).growth, 4, swing: 45).instruction()
+    == "Keep crews off. Side cut line at 5.35 m, for the utility"
+  expect beside(box(0, 8, 3, 16), tall(4).growth, 4, swing: 45).instruction()
+    == side_cut("4.74", "0.74")
+}
+
+test "a side cut that would reach the trunk gives way to a level cut, or else to removal" {
+  (outline, order): (tree.Outline, Text) = each(
+    (box(28, 32, 3, 16), "Side cut, 4.60 m from the line"),
+    (box(29, 31.21, 3, 16), "Side cut, 4.60 m from the line"),
+    (box(29, 31.2, 3, 16), "Cut to 7.39 m"),
+    (box(29, 31, 3, 16), "Cut to 7.39 m"),
+    (box(29, 31, 8, 16), "Consider removal"),
+    (box(28, 32, 8, 16), "Side cut, 4.60 m from the line"),
+  )
+  entry = beside(outline, Growth { up: 0.4, out: 0.4 }, 3.5).entry()
+  expect (entry.clearance, entry.first_year, entry.order) == (3.5, "Year 2", order)
+}
+
+test "the cut that takes less off is ordered, and the side cut on a tie" {
+  // Either crown grows almost level with the wire, so it would lose 2.90 m from its side. A level
+  // cut is at the wire's 10.38 m, less the limit, 4 m of growth and a little to spare.
+  growth = Growth { up: 1, out: 0 }
+  expect beside(box(26, 34, 1, 6.27), growth, 0.1).instruction() == side_cut("3.00", "2.90")
+  expect beside(box(26, 34, 1, 6.26), growth, 0.1)
+    .instruction()
+    .starts_with("Cut to 3.37 m. Level, from the ground under its middle: 2.89 m off")
+}
+
+test "a referral that neither cut would save still keeps crews off" {
+  expect beside(box(29, 31, 9, 16), Growth { up: 0, out: 0 }, 1).instruction()
+    == "Keep crews off. Cut line at 7.54 m, for the utility"
 }

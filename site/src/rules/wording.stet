@@ -46,7 +46,12 @@ pub fn instruction(job: Job, cut: Cut, dates: Dates) -> (Text, Text) {
       "Keep crews off",
       "Forecast inside the limit by {calendar_year(job.forecast, dates)}. Measure again",
     )
+    :refer if cut.side is some(side) => ("Keep crews off", "Side cut line at {side.line} m, for the utility")
     :refer => ("Keep crews off", "Cut line at {cut.height} m, for the utility")
+    :trim if cut.side is some(side) => (
+      "Side cut, {side.line} m from the line",
+      "Upright, measured level from under the still wire: {side.depth} m off",
+    )
     :trim if cut.kept.is_empty() => ("Consider removal", "The whole crown is above its line")
     :trim if not cut.can_be_level => ("Consider removal", "A level cut would leave no crown")
     :trim => (
