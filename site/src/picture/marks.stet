@@ -9,15 +9,18 @@ import ./pin { Pin }
 
 // The whole crown less the part that's kept, by the even-odd rule.
 pub view Offcut(finding: Finding, span: Span) {
-  if finding.job.action == :leave { return }
+  if finding.job.action == :leave or finding.cut.side is not none { return }
 
   whole = paths.shape(finding.job.tree.polygon(span))
 
   <path class="offcut" data-tree={finding.id} d={whole + paths.shape(finding.cut.kept)}/>
 }
 
+// A side cut faces the viewer, so it has no line here.
 pub view CutLine(finding: Finding, pixel: F64) {
   line = finding.cut.line
+
+  if line.is_empty() or finding.cut.side is not none { return }
 
   <g class="cut {finding.job.action.name}" data-tree={finding.id}>
     <path class="halo" d={paths.line(line)} stroke-width={4.0 * pixel}/>

@@ -158,7 +158,12 @@ view Overlays(frame: Frame, pixel: F64) {
     <Zone corridor={corridor} fill="white" stroke="white"/>
   </mask>
   <g class="intrusions">
-    for figure in viewing.figures { <CrownShape crown={figure.crown}/> }
+    for figure in viewing.figures {
+      // From here, a crown that's well to the side can look as if it's within the limit.
+      if figure.tree.aside == 0 or viewing.intruders.any(tree => tree.id == figure.id) {
+        <CrownShape crown={figure.crown} data-tree={figure.id}/>
+      }
+    }
   </g>
   for finding in document.findings { <CutLine finding={finding} pixel={pixel}/> }
 }

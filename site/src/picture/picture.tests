@@ -1,7 +1,9 @@
 import test_tabs { BrowserTab, css, open_tab }
-import ../page_helpers { choose, drawn, open_hedge, open_survey, roughly, survey_of }
+import ../page_helpers {
+  choose, drawn, gale_survey, hot_survey, open_hedge, open_survey, roughly, survey_of,
+}
 import ../rules/geometry { Bounds, Point }
-import ../rules/helpers { hedge, pincer }
+import ../rules/helpers { box, hedge, pincer, tall, upright }
 
 with test_tabs
 
@@ -55,8 +57,37 @@ test "the offcut is the crown less what's under its line" {
   expect offcut[4..].any(point => point.1 == 5.0) and offcut[4..].all(point => point.1 <= 5.0)
 }
 
+test "a tree that only overlaps the wire in the picture isn't marked until it's inside the limit" {
+  tab = open_survey(hot_survey(2027, [tall(4), tall(8)]))
+  expect tab.count(css(".intrusions > g")) == 0 and tab.count(css(".dimension.inside")) == 0
+  expect tab.is_visible("No tree is inside the limit")
+  tab.type("Year shown", "4")
+  expect tab.attribute(css(".intrusions > g"), "data-tree") == "1"
+  expect tab.texts(css(".dimension.inside text")) == ["2.80 m"]
+}
+
+test "a tree with a side cut isn't drawn topped, and after trimming it's clear until the visit" {
+  tab = open_survey(hot_survey(2027, [tall(4)]))
+  expect tab.count(css(".cut")) == 0 and tab.count(css(".offcut")) == 0
+  tab.click("After trimming")
+  expect geometry.bounds(drawn(tab, ".crown")).top == 16.0
+  expect tab.texts(css(".dimension text")) == ["4.20 m"]
+  tab.type("Year shown", "4")
+  expect tab.is_visible("No tree is inside the limit")
+  tab.type("Year shown", "5")
+  expect tab.is_visible("Inside the limit: T1")
+}
+
+test "the limit and a limb's clearance are drawn from where the wire rises to in wind" {
+  tab = open_survey(gale_survey(60, [upright(box(28, 32, 14.2, 17), 0)]))
+  expect roughly(drawn(tab, ".dimension path")).map(point => point.1) == [14.0, 11.5]
+  risen = drawn(tab, "#inside .risen")
+  expect [10.9, 11.1, 11.4, 11.6].map(y => geometry.encloses(risen, Point { x: 30.0, y }))
+    == [false, true, true, false]
+}
+
 fn tag_places(tab: BrowserTab) -> List<(F64, F64)> {
-  tab.bounding_boxes(css(".tag")).map(box => (box.x.round(), box.y.round()))
+  tab.bounding_boxes(css(".tag")).map(it => (it.x.round(), it.y.round()))
 }
 
 test "a printout shows every tree's tag, however the picture was zoomed" {

@@ -9,14 +9,19 @@ const pieces = 56
 
 pub fn curve(hanging: Hanging) -> Text { paths.line(hanging.wire.points(pieces)) }
 
-// Each shape is all that the wire passes through from as measured to one condition. A stroke that's
-// twice the limit wide adds just the points that are within the limit.
+// Each shape is all that the wire passes through from as measured to one condition, or as it rises
+// in its swing. A stroke that's twice the limit wide adds just the points that are within the
+// limit.
 pub view Zone(corridor: Corridor, ...g) {
   back = corridor.hangings[0].wire.points(pieces).reversed()
 
   <g stroke-width={2.0 * exact(corridor.limit)} stroke-linejoin="round" ...>
     for i, hanging in corridor.hangings key i {
       <path d={paths.shape(hanging.wire.points(pieces) + back)}/>
+      if hanging.condition.swing > 0 {
+        risen = hanging.sweep.rim.map(spot => spot.side_view())
+        <path class="risen" d={paths.shape(risen + hanging.path.reversed())}/>
+      }
     }
   </g>
 }

@@ -34,7 +34,9 @@ fn nearest_line(tree: Tree, corridor: Corridor, visit: Visit) -> Meters {
 }
 
 pub spec fn keeps_clear(line: Meters, tree: Tree, corridor: Corridor, visit: Visit) -> Bool {
-  every year in 0..=visit { not is_too_near(corridor, regrown(tree, corridor, line, year)) }
+  every year in 0..=visit {
+    not is_too_near(corridor, regrown(tree, corridor, line, year))
+  }
 }
 
 fn is_enough(line: Meters, tree: Tree, corridor: Corridor, visit: Visit) -> Bool {

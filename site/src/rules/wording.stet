@@ -46,7 +46,8 @@ pub fn instruction(job: Job, cut: Cut, dates: Dates) -> (Text, Text) {
       "Keep crews off",
       "Forecast inside the limit by {calendar_year(job.forecast, dates)}. Measure again",
     )
-    :refer if cut.side is some(side) => ("Keep crews off", "Side cut line at {side.line} m, for the utility")
+    :refer if cut.side is some(side) =>
+      ("Keep crews off", "Side cut line at {side.line} m, for the utility")
     :refer => ("Keep crews off", "Cut line at {cut.height} m, for the utility")
     :trim if cut.side is some(side) => (
       "Side cut, {side.line} m from the line",

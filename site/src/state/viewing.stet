@@ -1,6 +1,7 @@
 // What the planner is looking at. None of it changes a finding, and none of it is saved.
 import ../rules/clearance { Corridor, Reading }
 import ../rules/geometry { Gap, Point }
+import ../rules/meters { Meters }
 import ../rules/span
 import ../rules/tree { Crown, Tree, Year }
 import ./document
@@ -40,9 +41,10 @@ pub live condition: Size = {
   }
 }
 
-pub live figures = document.current.trees.map(tree => {
-  polygon = standing(tree)
-  Figure { id: tree.id, tree, polygon, crown: tree.growth.grow(polygon, @year, tree.aside) }
+// The farthest from the line come first, so that they hide no nearer one.
+pub live figures = document.current.trees.sorted_by(tree => -tree.aside.units).map(tree => {
+  (polygon, aside) = standing(tree)
+  Figure { id: tree.id, tree, polygon, crown: tree.growth.grow(polygon, @year, aside) }
 })
 
 // These are in the worst condition, whichever is shown. A tree that's trimmed away has none.
@@ -68,15 +70,18 @@ fn measure(figure: Figure, corridor: Corridor) -> Measure {
   }
 }
 
-// Trimming leaves a referred tree as it is, since that's not the contractor's to cut.
-fn standing(tree: Tree) -> List<Point> {
+// A crown's outline, and how far it is to the side. Trimming leaves a referred tree as it is, since
+// that's not the contractor's to cut.
+fn standing(tree: Tree) -> (List<Point>, Meters) {
+  whole = tree.polygon(document.current.span)
   if @is_trimmed
       and document.finding_for(tree.id) is some(finding)
       and finding.job.action == :trim {
-    return finding.cut.kept
+    if finding.cut.side is some(side) { return (whole, side.line) }
+    return (finding.cut.kept, tree.aside)
   }
 
-  tree.polygon(document.current.span)
+  (whole, tree.aside)
 }
 
 pub fn is_selected(id: Int) -> Bool { @selected_id == id }
