@@ -30,7 +30,7 @@ test "a tree that was forecast to be inside the limit by this year is referred" 
     "Keep crews off|Forecast inside the limit by 2026. Measure again",
     "Keep crews off|Forecast inside the limit by 2027. Measure again",
   ]
-  expect tab.texts(css(".tag .year")) == ["Refer now", "Refer now", "Year 4"]
+  expect tab.texts(css(".tag .year")) == ["Year 4", "Refer now", "Refer now"]
   enter(tab, "Survey year", "2027")
   expect actions(tab) == ["Trim now", "Trim now", "Trim now"]
 }

@@ -1,6 +1,6 @@
 // Which part of the side view the picture shows. It's to scale, so a meter is as long up as across.
 // The picture's units are meters too, but its y is negated, since SVG's goes downward.
-import ../rules/geometry { Point }
+import ../rules/geometry { Bounds, Point }
 import ../rules/meters { exact }
 import ../rules/survey { Survey }
 
@@ -35,6 +35,10 @@ pub fn Frame.around(survey: Survey, pixels_wide: F64) -> Frame {
 pub fn Frame.right(self) -> F64 { @left + @width }
 
 pub fn Frame.top(self) -> F64 { @bottom + @height }
+
+pub fn Frame.holds(self, box: Bounds) -> Bool {
+  @left <= box.left and box.right <= @right() and @bottom <= box.bottom and box.top <= @top()
+}
 
 // The point under the pointer, for an event on the element that the frame fills.
 pub fn Frame.point_at(self, event: PointerEvent) -> Point {

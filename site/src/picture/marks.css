@@ -4,8 +4,6 @@
 .cut .halo { stroke: var(--card); stroke-linecap: round; opacity: 0.9 }
 .cut .line { stroke: var(--tone) }
 .cut.leave { opacity: 0.7 }
-.tag { font-size: 12px; font-weight: 700; text-anchor: middle; fill: var(--tone); cursor: grab }
-.tag .number { fill: var(--card); font-size: 11px }
 .dimension { color: var(--picture-ink); fill: currentColor; pointer-events: none }
 .dimension.inside { color: light-dark(#9e1b1b, #ffb3ad) }
 .dimension path { stroke: currentColor; opacity: 0.7; transition: d var(--ease) }

@@ -1,9 +1,11 @@
-// What the findings add to the picture: cut lines, clearances, and a tag under each tree.
-import ../rules/geometry { Point }
+// What the findings add to the picture: cut lines and clearances.
+import ../rules/clearance { Reading }
+import ../rules/geometry { Bounds }
 import ../rules/span { Span }
 import ../rules/wording
 import ../state/document { Finding }
 import ../state/viewing { Measure }
+import ./labels { Label }
 import ./paths
 import ./pin { Pin }
 
@@ -33,46 +35,57 @@ pub view CutLine(finding: Finding, pixel: F64) {
   </g>
 }
 
-// The figure goes near the wire's end of the line, where no crown or cut line is in its way.
-pub view Dimension(measure: Measure, pixel: F64) {
-  (gap, reading) = (measure.gap, measure.reading)
+fn figure(reading: Reading) -> Text {
+  if reading.worst is none { return "{reading.clearance} m, between conditions" }
+  if reading.clearance == 0 { "Touching" } else { "{reading.clearance} m" }
+}
+
+fn named_figure(measure: Measure) -> Text {
+  "{wording.tag(measure.tree)}: {figure(measure.reading)}"
+}
+
+// A figure goes near the wire's end of its line, where no crown or cut line is in its way.
+fn figure_box(measure: Measure, words: Str, row: Int, pixel: F64) -> Bounds {
+  (left, top) = (measure.gap.to.x + 6.0 * pixel, measure.gap.to.y - F64(7 + 18 * row) * pixel)
+  Bounds {
+    left,
+    right: left + F64(words.size) * labels.letter_width * pixel,
+    bottom: top - 16.0 * pixel,
+    top,
+  }
+}
+
+// A figure that would cover a smaller one moves down, and then names its tree.
+pub view Dimensions(measures: List<Measure>, pixel: F64) {
+  live in_order = measures.sorted_by(it => it.reading.clearance)
+  live wanted = @in_order.map(it => Label {
+    home: figure_box(it, figure(it.reading), 0, pixel),
+    others: [1, 2, 3].map(row => figure_box(it, named_figure(it), row, pixel)),
+  })
+
+  live boxes = labels.spread(@wanted)
+
+  for back, measure in @in_order.reversed() key measure.id {
+    i = measures.size - 1 - back
+    words = if @boxes[i] == @wanted[i].home {
+      figure(measure.reading)
+    } else {
+      named_figure(measure)
+    }
+    <Dimension measure={measure} words={words} box={@boxes[i]} pixel={pixel}/>
+  }
+}
+
+view Dimension(measure: Measure, words: Str, box: Bounds, pixel: F64) {
+  gap = measure.gap
 
   <g class="dimension" class.inside={measure.is_inside} data-tree={measure.id}>
     <path d={paths.line([gap.from, gap.to])} stroke-width={pixel}/>
     <Pin at={gap.to} pixel={pixel}>
       <circle r="2.5"/>
-      <text x="6" y="19">
-        if reading.worst is none {
-          "{reading.clearance} m, between conditions"
-        } else if reading.clearance == 0 {
-          "Touching"
-        } else {
-          "{reading.clearance} m"
-        }
-      </text>
+      <text x="6" y={((gap.to.y - box.top) / pixel).round() + 12.0}>{words}</text>
     </Pin>
   </g>
-}
-
-// `is_brief` leaves out the year, for a picture that's too small to hold it.
-pub view Tag(finding: Finding, span: Span, pixel: F64, is_brief: Bool, ...g) {
-  box = geometry.bounds(finding.job.tree.polygon(span))
-
-  <Pin at={span.point_at((box.left + box.right) / 2.0, 0.0)} pixel={pixel}>
-    <g class="tag {finding.job.action.name}" data-tree={finding.id} ...>
-      <rect x="-15" y="11" width="30" height="19" rx="9.5"/>
-      <text class="number" y="24.5">{wording.tag(finding.job.tree)}</text>
-      if not is_brief {
-        <text class="year" y="45">
-          if finding.job.action == :refer {
-            "Refer now"
-          } else {
-            {wording.first_year(finding.job.forecast, document.dates)}
-          }
-        </text>
-      }
-    </g>
-  </Pin>
 }
 
 pub view OffcutPattern() {

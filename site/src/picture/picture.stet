@@ -2,9 +2,10 @@
 import browser
 import extra/zoomable
 import ../panels/field
+import ../rules/geometry
 import ../rules/grip { Grip }
 import ../rules/span { Span }
-import ../state/document
+import ../state/document { Finding }
 import ../state/dragging
 import ../state/screen
 import ../state/sketching
@@ -13,9 +14,10 @@ import ./frame { Frame }
 import ./handles { CrownHandles, WireHandles }
 import ./landscape { Backdrop, Ground, Sky }
 import ./legend { Legend }
-import ./marks { CutLine, Dimension, Offcut, OffcutPattern, Tag }
+import ./marks { CutLine, Dimensions, Offcut, OffcutPattern }
 import ./paths
 import ./sketch_pad { SketchPad }
+import ./tags { Post, Tags }
 import ./trees { CrownShape, LeafPattern, TreeFigure }
 import ./wires { Wires, Zone }
 
@@ -103,29 +105,41 @@ view Drawing(frame: Frame, pixel: F64) {
     if document.corridor is some(corridor) and @shown is some(shown) {
       <Wires corridor={corridor} shown={shown} pixel={pixel} on.grab={@is_on_wire = true}/>
     }
-    <Foreground span={@span} pixel={pixel} on.grip={@touched = value}/>
+    <Foreground span={@span} frame={frame} pixel={pixel} on.grip={@touched = value}/>
     if sketching.points is some(points) {
       <SketchPad points={points} frame={frame} pixel={pixel}/>
     }
   </svg>
 }
 
+// A tag goes in the soil under its tree.
+fn post_under(finding: Finding, span: Span, pixel: F64) -> Post {
+  box = geometry.bounds(finding.job.tree.polygon(span))
+  foot = span.point_at((box.left + box.right) / 2.0, 0.0)
+  Post {
+    finding,
+    foot,
+    home: foot.raised(-20.5 * pixel),
+    slope: span.ground_at(1.0),
+    outward: -1.0,
+  }
+}
+
 // The labels and the handles.
-view Foreground(span: Span, pixel: F64, on.grip: Grip) {
+view Foreground(span: Span, frame: Frame, pixel: F64, on.grip: Grip) {
   has_room = is_roomy(pixel)
 
-  for measure in viewing.measures {
-    if has_room or viewing.is_selected(measure.id) { <Dimension measure={measure} pixel={pixel}/> }
-  }
-  for finding in document.findings {
-    <Tag
-      finding={finding}
-      span={span}
-      pixel={pixel}
-      is_brief={not has_room}
-      on.pointerdown={on.grip(:tree(finding.id))}
-    />
-  }
+  <Dimensions
+    measures={viewing.measures.filter(it => has_room or viewing.is_selected(it.id))}
+    pixel={pixel}
+  />
+  <Tags
+    posts={document.findings.map(finding => post_under(finding, span, pixel))}
+    frame={frame}
+    pixel={pixel}
+    has_captions={has_room}
+    on.choose={on.grip(:tree(value))}
+  />
   <WireHandles
     span={span}
     pixel={pixel}

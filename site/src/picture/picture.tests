@@ -23,7 +23,7 @@ test "every tree has a cut line for its own growth, and only those that are due 
   heights = [1, 2, 3].map(id => geometry.bounds(drawn(tab, ".cut[data-tree='{id}'] .line")).bottom)
   expect heights.map(height => height.to_fixed(1)) == ["6.0", "5.0", "7.0"]
   expect [1, 2, 3].map(id => tab.count(css(".offcut[data-tree='{id}']"))) == [0, 1, 1]
-  expect tab.texts(css(".tag .year")) == ["Refer now", "Year 3", "Year 13"]
+  expect tab.texts(css(".tag .year")) == ["Year 13", "Year 3", "Refer now"]
 }
 
 test "a clearance is drawn to the worst wire, whichever is shown, and follows the year" {
