@@ -9,6 +9,7 @@ import ./panels/tree_tools { SketchTools, TreeTools }
 import ./panels/warnings { Warnings }
 import ./panels/work_list { WorkList }
 import ./picture/picture { Picture }
+import ./picture/plan { Plan }
 import ./state/document
 import ./state/dragging
 import ./state/sketching
@@ -57,7 +58,7 @@ view Page() {
 }
 
 view Stage() {
-  <section class="stage" aria-label="Side view">
+  <section class="stage" aria-label="Views of the span">
     <div class="toolbar">
       if sketching.is_active {
         <SketchTools/>
@@ -69,5 +70,6 @@ view Stage() {
     <Picture/>
     <Warnings/>
     <Timeline/>
+    <Plan/>
   </section>
 }

@@ -69,6 +69,9 @@ pub fn choose(tab: BrowserTab, menu: Str, item: Str) {
   tab.click(item)
 }
 
+// The view from above has such a button too.
+pub fn zoom_in(tab: BrowserTab) { tab.click(css(".stage > div [aria-label='Zoom in']")) }
+
 pub fn open_file(tab: BrowserTab, name: Str, contents: [u8]) {
   tab.add_file(name, "application/json", contents)
   tab.type(css("input[type=file]"), name)

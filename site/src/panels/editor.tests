@@ -125,7 +125,7 @@ test "wherever a finger goes next, what was typed is kept" {
     "crown" => touch(tab, 12.0, 3.0)
     "ground" => touch(tab, 45.0, 3.0)
     "wire" => touch(tab, 30.0, 11.0)
-    "tag" => tab.tap(css(".tag[data-tree='2'] .number"))
+    "tag" => tab.tap(css("#picture .tag[data-tree='2'] .number"))
     "row" => tab.tap("T2 Hedge 2")
     else => tab.tap("Utility figures")
   }

@@ -7,6 +7,13 @@ import ../rules/survey { Survey }
 // The room that's kept under the ground for labels, in pixels.
 const label_strip = 58.0
 
+// However long the span, it can be zoomed until a pixel is this many meters, which suits a finger.
+const shaping_pixel = 0.04
+
+// The view from above has this much room at each side, and at most this much between, in pixels.
+const plan_margin = 28.0
+const tallest_plan = 360.0
+
 // `pixel` is the length of one pixel in meters.
 pub data Frame { left: F64, bottom: F64, width: F64, height: F64, pixel: F64 }
 
@@ -31,6 +38,21 @@ pub fn Frame.around(survey: Survey, pixels_wide: F64) -> Frame {
     pixel,
   }
 }
+
+// The frame for the view from above, which lines up with this one unless that would be too tall.
+pub fn Frame.from_above(self, bottom: F64, top: F64) -> Frame {
+  pixel = max(@pixel, (top - bottom) / tallest_plan)
+  (width, margin) = (@width * pixel / @pixel, plan_margin * pixel)
+  Frame {
+    left: @left - (width - @width) / 2.0,
+    bottom: bottom - margin,
+    width,
+    height: top - bottom + 2.0 * margin,
+    pixel,
+  }
+}
+
+pub fn Frame.most_zoom(self) -> F64 { max(8.0, @pixel / shaping_pixel) }
 
 pub fn Frame.right(self) -> F64 { @left + @width }
 

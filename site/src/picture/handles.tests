@@ -1,6 +1,6 @@
 import test_tabs { BrowserTab, css, open_tab }
 import ../page_helpers {
-  aim, drag, drawn, enter, open_hedge, open_survey, pull, roughly, survey_of, verdict,
+  aim, drag, drawn, enter, open_hedge, open_survey, pull, roughly, survey_of, verdict, zoom_in,
 }
 import ../rules/helpers { hedge }
 import ../rules/span { Span }
@@ -88,7 +88,7 @@ test "the arrow keys move a handle" {
 
 test "a drag follows the pointer when the picture is zoomed in" {
   tab = open_hedge()
-  tab.click("Zoom in")
+  zoom_in(tab)
   drag(tab, (30.0, 11.0), (30.0, 9.5))
   expect wire(tab, 28) == (30.0, 9.5)
 }
@@ -106,10 +106,10 @@ test "a drag ends when it's let go outside the picture, even if the wire it held
 test "a tag chooses its tree, and on a phone the corners wait for a closer look" {
   tab = open_hedge()
   tab.resize(390, 800)
-  tab.click(css(".tag .number"))
+  tab.click(css("#picture .tag .number"))
   expect tab.is_visible("Drag the tree to move it, or zoom in to shape its crown.")
   expect tab.count(css(".corner")) == 0
-  tab.click("Zoom in")
+  zoom_in(tab)
   expect tab.count(css(".corner")) == 4
 }
 

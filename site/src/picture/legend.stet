@@ -15,6 +15,18 @@ pub view Legend(is_roomy: Bool) {
   </div>
 }
 
+pub view PlanLegend() {
+  <div class="legend">
+    <ul aria-label="Key to the view from above">
+      <li class="widest-swing">"Widest swing"</li>
+      <li class="limit">"Limit, at the wire's height"</li>
+      <li class="intruder">"Crown inside the limit"</li>
+      <li class="cut-line">"Side cut"</li>
+    </ul>
+    <b>"From above. Left of the line, from pole A, is at the top."</b>
+  </div>
+}
+
 fn hint(is_roomy: Bool) -> Str {
   if sketching.is_active {
     return "Ctrl+Z takes back a corner, and Escape drops the outline."

@@ -1,8 +1,8 @@
 .offcut, .cut { pointer-events: none }
 .offcut { fill: url(#offcut); fill-rule: evenodd }
 .cut { fill: none }
-.cut .halo { stroke: var(--card); stroke-linecap: round; opacity: 0.9 }
-.cut .line { stroke: var(--tone) }
+.halo { stroke: var(--card); stroke-linecap: round; opacity: 0.9 }
+.line { stroke: var(--tone) }
 .cut.leave { opacity: 0.7 }
 .dimension { color: var(--picture-ink); fill: currentColor; pointer-events: none }
 .dimension.inside { color: light-dark(#9e1b1b, #ffb3ad) }

@@ -1,6 +1,6 @@
 // What the findings add to the picture: cut lines and clearances.
 import ../rules/clearance { Reading }
-import ../rules/geometry { Bounds }
+import ../rules/geometry { Bounds, Point }
 import ../rules/span { Span }
 import ../rules/wording
 import ../state/document { Finding }
@@ -25,14 +25,18 @@ pub view CutLine(finding: Finding, pixel: F64) {
   if line.is_empty() or finding.cut.side is not none { return }
 
   <g class="cut {finding.job.action.name}" data-tree={finding.id}>
-    <path class="halo" d={paths.line(line)} stroke-width={4.0 * pixel}/>
-    <path
-      class="line"
-      d={paths.line(line)}
-      stroke-width={2.0 * pixel}
-      stroke-dasharray="{6.0 * pixel} {3.0 * pixel}"
-    />
+    <DashedLine points={line} pixel={pixel}/>
   </g>
+}
+
+pub view DashedLine(points: [Point], pixel: F64) {
+  <path class="halo" d={paths.line(points)} stroke-width={4.0 * pixel}/>
+  <path
+    class="line"
+    d={paths.line(points)}
+    stroke-width={2.0 * pixel}
+    stroke-dasharray="{6.0 * pixel} {3.0 * pixel}"
+  />
 }
 
 fn figure(reading: Reading) -> Text {

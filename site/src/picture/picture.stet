@@ -16,21 +16,24 @@ import ./landscape { Backdrop, Ground, Sky }
 import ./legend { Legend }
 import ./marks { CutLine, Dimensions, Offcut, OffcutPattern }
 import ./paths
+import ./plan
 import ./sketch_pad { SketchPad }
 import ./tags { Post, Tags }
 import ./trees { CrownShape, LeafPattern, TreeFigure }
 import ./wires { Wires, Zone }
 
-// However long the span, it can be zoomed until a pixel is this many meters, which suits a finger.
-const shaping_pixel = 0.04
-
 var zoom = zoomable.Zoom.new()
+
+fn show_all() {
+  @zoom = zoomable.Zoom.new()
+  plan.show_all()
+}
 
 // On paper, only the picture says which tree has which number, so all of it is printed.
 task show_all_in_print {
   loop {
     await Window.wait_for(["beforeprint"])
-    @zoom = zoomable.Zoom.new()
+    show_all()
   }
 }
 
@@ -38,7 +41,7 @@ task show_all_in_print {
 pub action print() {
   skip if running
 
-  @zoom = zoomable.Zoom.new()
+  show_all()
   await next_draw()
   Window.print()
 }
@@ -54,11 +57,7 @@ pub view Picture() {
     on.pointerup={if dragging.finish(event) { viewing.select(none) }}
     on.pointercancel={dragging.cancel()}
   >
-    <zoomable.Zoomable
-      label="Side view of the span"
-      zoom={edit @zoom}
-      most={max(8.0, @frame.pixel / shaping_pixel)}
-    >
+    <zoomable.Zoomable label="Side view of the span" zoom={edit @zoom} most={@frame.most_zoom()}>
       <Drawing frame={@frame} pixel={@pixel}/>
     </zoomable.Zoomable>
   </div>
@@ -174,7 +173,7 @@ view Overlays(frame: Frame, pixel: F64) {
   <g class="intrusions">
     for figure in viewing.figures {
       // From here, a crown that's well to the side can look as if it's within the limit.
-      if figure.tree.aside == 0 or viewing.intruders.any(tree => tree.id == figure.id) {
+      if figure.tree.aside == 0 or viewing.is_inside(figure.id) {
         <CrownShape crown={figure.crown} data-tree={figure.id}/>
       }
     }

@@ -1,6 +1,6 @@
 import test_tabs { BrowserTab, css, open_tab }
 import ../page_helpers {
-  choose, drawn, gale_survey, hot_survey, open_hedge, open_survey, roughly, survey_of,
+  choose, drawn, gale_survey, hot_survey, open_hedge, open_survey, roughly, survey_of, zoom_in,
 }
 import ../rules/geometry { Bounds, Point }
 import ../rules/helpers { box, hedge, pincer, tall, upright }
@@ -87,7 +87,7 @@ test "the limit and a limb's clearance are drawn from where the wire rises to in
 }
 
 fn tag_places(tab: BrowserTab) -> List<(F64, F64)> {
-  tab.bounding_boxes(css(".tag")).map(it => (it.x.round(), it.y.round()))
+  tab.bounding_boxes(css("#picture .tag")).map(it => (it.x.round(), it.y.round()))
 }
 
 test "a printout shows every tree's tag, however the picture was zoomed" {
@@ -95,7 +95,7 @@ test "a printout shows every tree's tag, however the picture was zoomed" {
   tab.set_printing(true)
   whole = tag_places(tab)
   tab.set_printing(false)
-  for _ in 0..each(1, 3) { tab.click("Zoom in") }
+  for _ in 0..each(1, 3) { zoom_in(tab) }
   tab.set_printing(true)
   expect whole.size == 6 and tag_places(tab) == whole
 }
@@ -103,7 +103,7 @@ test "a printout shows every tree's tag, however the picture was zoomed" {
 test "the page's own way to print zooms out first" {
   tab = open_tab("/")
   whole = tag_places(tab)
-  tab.click("Zoom in")
+  zoom_in(tab)
   expect tag_places(tab) != whole
   choose(tab, "Export", "Print the work order")
   expect tag_places(tab) == whole

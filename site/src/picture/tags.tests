@@ -18,7 +18,7 @@ fn are_apart(tab: BrowserTab, selector: Str, count: Size) -> Bool {
   })
 }
 
-test "the tags of trees at the same place can all be read, on the screen and on paper" {
+test "the tags of trees at the same place can be read in both views, on the screen and on paper" {
   set_time_limit(120s)
   var survey = hot_survey(2027, [tall(2), Tree { ..tall(8), side: :right }, tall(2.5)])
   (width, slope) = each((1400, 0), (360, 40))
@@ -28,6 +28,7 @@ test "the tags of trees at the same place can all be read, on the screen and on 
   for is_printing in [false, true] {
     tab.set_printing(is_printing)
     expect are_apart(tab, "#picture .tag", 3) and tab.count(css("#picture .leader")) == 2
+    expect are_apart(tab, "#plan .tag", 3)
   }
 }
 

@@ -57,6 +57,9 @@ fn Sweep.circle_at(self, x: F64) -> Circle {
   }
 }
 
+// How far out one point of the wire swings.
+pub fn Sweep.width_at(self, x: F64) -> F64 { @circle_at(x).at(@angle).z }
+
 // The shortest way from a crown, less its padding, to the wire at any angle.
 pub fn Sweep.gap_from(self, crown: Crown) -> Gap {
   // Short of its full swing, the wire can only be nearest to something that's below it. So just

@@ -84,6 +84,8 @@ fn standing(tree: Tree) -> (List<Point>, Meters) {
   (whole, tree.aside)
 }
 
+pub fn is_inside(id: Int) -> Bool { @intruders.any(tree => tree.id == id) }
+
 pub fn is_selected(id: Int) -> Bool { @selected_id == id }
 
 pub fn select(id: Int?) {
