@@ -50,7 +50,7 @@ view Page() {
       <Basis/>
     </main>
     <footer class="hint">
-      "A planning aid, and not a permit to work near a live line. Only crowns are measured, as if they stood in line with the wire, and wind isn't allowed for. Everything stays in this browser."
+      "A planning aid, and not a permit to work near a live line. Only standing crowns are measured, to one wire. It leaves out falling or swaying trees, breaking limbs, trunks, ground that slopes across the line, a wire that gallops, and the next span. Everything stays in this browser."
     </footer>
     <toasts.ToastList/>
     <tooltips.Tooltips/>

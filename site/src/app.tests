@@ -16,6 +16,9 @@ test "a first visit shows the example, with a tree for each kind of action" {
   // A separate program, which measured the catenary's length by summing, gave these three.
   clearances = [3, 4, 1].flat_map(id => tab.texts(css(".dimension[data-tree='{id}'] text")))
   expect clearances == ["2.12 m", "3.69 m", "4.91 m"]
+  expect work_list(tab)
+    .any(row => row.starts_with("T6 Oak 3.20 m left Trim now") and row.contains("Gale Side cut, "))
+  expect tab.count(css(".side-cut")) == 1
 }
 
 test "every panel fits a phone" {

@@ -3,6 +3,7 @@ import ./meters { Meters }
 import ./span { Condition, Figures, Span }
 import ./species { Species }
 import ./survey { CalendarYear, Survey }
+import ./tree { Aside, Side, Tree }
 
 const mill_lane = Span {
   length: 56,
@@ -32,23 +33,26 @@ const figures = Figures {
     Condition { name: "Hot afternoon, full load", celsius: 90 },
     Condition { name: "Ice storm", celsius: 0, extra_sag: 0.6 },
     Condition { name: "Winter night", celsius: -15 },
+    Condition { name: "Gale", celsius: 15, swing: 50 },
   ],
 }
 
-// Each tree's species, its distance from pole A, and its height.
-const trees: List<(Species, Meters, Meters)> = [
-  (:spruce, 5, 6.9),
-  (:maple, 13.5, 7.4),
-  (:oak, 23.5, 8.5),
-  (:poplar, 34, 6.9),
-  (:hawthorn, 41, 4.2),
-  (:oak, 50, 7.6),
+// Each tree's species, its distance from pole A, its height, and where it is to the side.
+const trees: List<(Species, Meters, Meters, Aside, Side)> = [
+  (:spruce, 5, 6.9, 0, :left),
+  (:maple, 13.5, 7.4, 0, :left),
+  (:oak, 23.5, 8.5, 0, :left),
+  (:poplar, 34, 6.9, 0, :left),
+  (:hawthorn, 41, 4.2, 1.5, :right),
+  (:oak, 49, 13, 3.2, :left),
 ]
 
 pub fn surveyed_in(year: CalendarYear) -> Survey {
   var example = Survey("Example: Mill Lane, poles 14 to 15", year, mill_lane, figures, 4)
-  for (species, middle, top) in trees {
-    _ = example.add_tree(species.label, species.outline(middle, top), species.growth())
+  for (species, middle, top, aside, side) in trees {
+    (name, outline, growth) = (species.label, species.outline(middle, top), species.growth())
+    id = example.add_tree(name, outline, growth)
+    example.update_tree(Tree { id, name, outline, growth, aside, side })
   }
 
   example
