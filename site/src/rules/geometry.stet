@@ -72,13 +72,25 @@ pub fn edges(polygon: [Point]) -> List<Segment> {
 pub fn bounds(points: [Point]) -> Bounds {
   far = F64.infinity()
   var box = Bounds { left: far, right: -far, bottom: far, top: -far }
-  for point in points {
-    (box.left, box.right) = (min(box.left, point.x), max(box.right, point.x))
-    (box.bottom, box.top) = (min(box.bottom, point.y), max(box.top, point.y))
+  for point in points { box.take_in(point) }
+  box
+}
+
+pub fn bounds_of_all(polygons: [List<Point>]) -> Bounds {
+  var box = bounds([])
+  for polygon in polygons {
+    for point in polygon { box.take_in(point) }
   }
 
   box
 }
+
+fn Bounds.take_in(edit self, point: Point) {
+  (@left, @right) = (min(@left, point.x), max(@right, point.x))
+  (@bottom, @top) = (min(@bottom, point.y), max(@top, point.y))
+}
+
+pub fn Segment.bounds(self) -> Bounds { bounds([@from, @to]) }
 
 pub fn Bounds.has(self, point: Point) -> Bool {
   @left <= point.x <= @right and @bottom <= point.y <= @top
@@ -136,15 +148,26 @@ pub fn shortest_gap(polygons: [List<Point>], path: [Point]) -> Gap {
   start = path[0]
   top = highest_corner(polygons) else return Gap { from: start, to: start, length: F64.infinity() }
   var best = gap_from_point(top, path)
+  whole = bounds_of_all(polygons)
+  var near = List<Segment>()
+  for i in 1..path.size {
+    if whole.is_farther(path[i - 1], path[i], best.length) { continue }
+    near.push(Segment { from: path[i - 1], to: path[i] })
+  }
+
   for polygon in polygons {
     box = bounds(polygon)
 
     // A path that starts inside a polygon may never cross its edge.
     if box.has(start) and encloses(polygon, start) { return Gap.between(start, start) }
-    for i in 1..path.size {
-      if box.is_farther(path[i - 1], path[i], best.length) { continue }
-      segment = Segment { from: path[i - 1], to: path[i] }
-      for side in edges(polygon) { best = shorter(best, side.gap_to(segment)) }
+    for segment in near {
+      if box.is_farther(segment.from, segment.to, best.length) { continue }
+      around = segment.bounds()
+      for i, from in polygon {
+        to = polygon[(i + 1) % polygon.size]
+        if around.is_farther(from, to, best.length) { continue }
+        best = shorter(best, Segment { from, to }.gap_to(segment))
+      }
     }
   }
 

@@ -62,14 +62,54 @@ pub fn Sweep.width_at(self, x: F64) -> F64 { @circle_at(x).at(@angle).z }
 
 // The shortest way from a crown, less its padding, to the wire at any angle.
 pub fn Sweep.gap_from(self, crown: Crown) -> Gap {
+  top = crown.top()
+  peak = top.max_by(corner => corner.y) else panic("a crown that's measured has corners")
+  var best = @gap_to_rim(crown, @gap_from_point(peak, crown.aside))
+  var wall = @wall_across(best)
+
   // Short of its full swing, the wire can only be nearest to something that's below it. So just
   // the top of the crown's growth counts.
-  var best = Gap { from: @widest.side_view(), to: @widest.side_view(), length: F64.infinity() }
-  for edge in geometry.edges(crown.top()) {
-    best = shorter(best, @gap_from_edge(edge, crown.aside))
+  for edge in geometry.edges(top) {
+    at_least = min(wall.distance_to(edge.from, crown.aside), wall.distance_to(edge.to, crown.aside))
+    if max(at_least, 0.0) >= best.length - crown_precision { continue }
+    if @is_over_the_rim(edge, crown.aside, best.length) { continue }
+    found = @gap_from_edge(edge, crown.aside)
+    if found.length < best.length { (best, wall) = (found, @wall_across(found)) }
   }
 
-  @gap_to_rim(crown, best)
+  best
+}
+
+// A plane that has all of the sweep behind it, so nothing is nearer to the wire than to this.
+data Wall { facing: Spot, offset: F64 }
+
+fn Wall.distance_to(self, point: Point, aside: F64) -> F64 {
+  @facing.dot(space.at(point, aside)) - @offset
+}
+
+// The wall that's square to a gap.
+fn Sweep.wall_across(self, gap: Gap) -> Wall {
+  length = max(gap.length, crown_precision)
+  (x, y) = ((gap.from.x - gap.to.x) / length, (gap.from.y - gap.to.y) / length)
+  facing = Spot { x, y, z: max(1.0 - x * x - y * y, 0.0).sqrt() }
+  angle = min(facing.z.atan2(-y), @angle)
+  gain = facing.z * angle.sin() - y * angle.cos()
+  var offset = -F64.infinity()
+  for circle in @circles {
+    offset = max(offset, x * circle.x + y * circle.pivot + gain * circle.radius)
+  }
+
+  Wall { facing, offset }
+}
+
+// Whether all of the wire that's within reach of an edge is nearest to it at its full swing.
+fn Sweep.is_over_the_rim(self, edge: Segment, aside: F64, reach: F64) -> Bool {
+  start = @circles[0].pivot
+  slope = (@circles[@circles.size - 1].pivot - start) / @length
+  below = start
+    + slope.abs() * reach
+    + max(slope * edge.from.x - edge.from.y, slope * edge.to.x - edge.to.y)
+  aside.atan2(below) >= @angle
 }
 
 // Where along the spindle it's nearest to a point, and the square of that distance.
@@ -84,11 +124,11 @@ fn Sweep.nearest_circle(self, point: Point, aside: F64) -> valley.Bottom {
 
 // The wire is swung as far toward the point as it goes. If the point is inside its circle, the wire
 // meets the crown further out.
-fn Sweep.swung_toward(self, point: Point, aside: F64) -> Spot {
+fn Sweep.gap_from_point(self, point: Point, aside: F64) -> Gap {
   circle = @circle_at(@nearest_circle(point, aside).at)
   below = circle.pivot - point.y
   out = max(circle.radius * circle.radius - below * below, aside * aside).sqrt()
-  circle.at(min(out.atan2(below), @angle))
+  gap_between(point, aside, circle.at(min(out.atan2(below), @angle)))
 }
 
 fn Sweep.gap_from_edge(self, edge: Segment, aside: F64) -> Gap {
@@ -97,8 +137,7 @@ fn Sweep.gap_from_edge(self, edge: Segment, aside: F64) -> Gap {
     @nearest_circle(edge.from.toward(edge.to, share), aside).value
   })
 
-  point = edge.from.toward(edge.to, nearest.at)
-  gap_between(point, aside, @swung_toward(point, aside))
+  @gap_from_point(edge.from.toward(edge.to, nearest.at), aside)
 }
 
 fn gap_between(point: Point, aside: F64, spot: Spot) -> Gap {
@@ -106,24 +145,45 @@ fn gap_between(point: Point, aside: F64, spot: Spot) -> Gap {
   Gap { ..flat, length: flat.length.hypot(max(aside - spot.z, 0.0)) }
 }
 
-// The rim, with each z changed to how far it falls short of the crown's face.
-fn Sweep.rim_short_of(self, aside: F64) -> List<Spot> {
-  var path = List<Spot>()
-  for i, spot in @rim {
-    if i > 0 and (@rim[i - 1].z < aside) != (spot.z < aside) {
-      crossing = spot.toward(@rim[i - 1], (aside - spot.z) / (@rim[i - 1].z - spot.z))
-      path.push(Spot { ..crossing, z: 0.0 })
-    }
+// A straight piece of the rim, with each z changed to how far it falls short of a crown's face.
+data Stretch { start: Spot, end: Spot, flat: Segment }
 
-    path.push(Spot { ..spot, z: max(aside - spot.z, 0.0) })
+fn Stretch.new(start: Spot, end: Spot, aside: F64) -> Stretch {
+  Stretch {
+    start: Spot { ..start, z: max(aside - start.z, 0.0) },
+    end: Spot { ..end, z: max(aside - end.z, 0.0) },
+    flat: Segment { from: start.side_view(), to: end.side_view() },
+  }
+}
+
+// What's left of a distance for the side view, once some of it has gone across the line.
+fn room_in(distance: F64, across: F64) -> F64 {
+  max(distance * distance - across * across, 0.0).sqrt()
+}
+
+// The parts of the rim that may be within reach of a crown. One is split where it passes the face.
+fn Sweep.stretches_near(self, crown: Crown, reach: F64) -> List<Stretch> {
+  (box, aside) = (geometry.bounds_of_all(crown.pieces), crown.aside)
+  var near = List<Stretch>()
+  for i in max(@rim.partition_point(spot => spot.x < box.left - reach), 1)..@rim.size {
+    (start, end) = (@rim[i - 1], @rim[i])
+    if start.x > box.right + reach { break }
+    room = room_in(reach, max(aside - max(start.z, end.z), 0.0))
+    if box.is_farther(start.side_view(), end.side_view(), room) { continue }
+    if (start.z < aside) == (end.z < aside) {
+      near.push(Stretch(start, end, aside))
+    } else {
+      crossing = start.toward(end, (aside - start.z) / (end.z - start.z))
+      near.extend([Stretch(start, crossing, aside), Stretch(crossing, end, aside)])
+    }
   }
 
-  path
+  near
 }
 
 // The shortest way to the wire at its full swing, unless the known one is shorter.
 fn Sweep.gap_to_rim(self, crown: Crown, known: Gap) -> Gap {
-  (path, peak) = (@rim_short_of(crown.aside), @widest.side_view())
+  (near, peak) = (@stretches_near(crown, known.length), @widest.side_view())
   var best = known
   for piece in crown.pieces {
     box = geometry.bounds(piece)
@@ -133,12 +193,15 @@ fn Sweep.gap_to_rim(self, crown: Crown, known: Gap) -> Gap {
       return gap_between(peak, crown.aside, @widest)
     }
 
-    for i in 1..path.size {
-      (start, end) = (path[i - 1], path[i])
-      across = min(start.z, end.z)
-      room = max(best.length * best.length - across * across, 0.0).sqrt()
-      if box.is_farther(start.side_view(), end.side_view(), room) { continue }
-      for edge in geometry.edges(piece) { best = shorter(best, space.gap(edge, start, end)) }
+    for stretch in near {
+      room = room_in(best.length, min(stretch.start.z, stretch.end.z))
+      if box.is_farther(stretch.flat.from, stretch.flat.to, room) { continue }
+      around = stretch.flat.bounds()
+      for i, from in piece {
+        to = piece[(i + 1) % piece.size]
+        if around.is_farther(from, to, room) { continue }
+        best = shorter(best, space.gap(Segment { from, to }, stretch.start, stretch.end))
+      }
     }
   }
 
@@ -150,8 +213,7 @@ pub fn Sweep.floor_at(self, x: F64, aside: F64, reach: F64) -> F64? {
   (from, to) = (max(x - reach, 0.0), min(x + reach, @length))
   if from > to { return none }
   lowest = valley.bottom(from, to, wire_precision, along => {
-    left_over = max(reach * reach - (along - x) * (along - x), 0.0).sqrt()
-    @circle_at(along).floor(@angle, aside, left_over)
+    @circle_at(along).floor(@angle, aside, room_in(reach, along - x))
   })
 
   if lowest.value < out_of_reach { lowest.value } else { none }
@@ -164,5 +226,5 @@ fn Circle.floor(self, angle: F64, aside: F64, reach: F64) -> F64 {
   swung = @at(angle)
   across = aside - swung.z
   if across > reach { return out_of_reach + (across - reach) }
-  swung.y - max(reach * reach - across * across, 0.0).sqrt()
+  swung.y - room_in(reach, across)
 }
