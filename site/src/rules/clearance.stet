@@ -19,6 +19,11 @@ pub data Forecast { at_survey: Reading, first_year: Year?, last: Reading }
 
 // The shortest way from a crown to one condition's wire, at any angle of its swing.
 pub fn gap(crown: Crown, hanging: Hanging) -> Gap {
+  claim if hanging.condition.swing == 0 { identical(result, crown.gap_to(hanging.path)) }
+
+  // The harm: wind never makes a tree look farther from the wire.
+  claim not (result.length > crown.gap_to(hanging.path).length)
+
   still = crown.gap_to(hanging.path)
   if hanging.condition.swing == 0 { return still }
   geometry.shorter(still, crown.padded(hanging.sweep.gap_from(crown)))
@@ -96,9 +101,19 @@ pub spec fn is_first_year(corridor: Corridor, tree: Tree, first: Year?) -> Bool 
   }
 }
 
+spec fn is_least(reading: Reading, corridor: Corridor, crown: Crown) -> Bool {
+  i = reading.worst
+    else return is_between(corridor, crown) and reading.clearance == distance_across(crown)
+  not is_between(corridor, crown)
+    and i < corridor.hangings.size
+    and reading.clearance == distance(crown, corridor.hangings[i])
+    and every hanging in corridor.hangings { reading.clearance <= distance(crown, hanging) }
+}
+
 pub fn Corridor.forecast(self, tree: Tree) -> Forecast {
   claim is_first_year(self, tree, result.first_year)
   claim result.at_survey == @reading_in(tree, 0)
+  claim is_least(result.at_survey, self, tree.crown_in(@span, 0))
   claim result.last == @reading_in(tree, result.first_year else horizon)
 
   at_survey = @reading_in(tree, 0)

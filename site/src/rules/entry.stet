@@ -42,6 +42,10 @@ pub fn Entry.new(job: Job, cut: Cut, corridor: Corridor, dates: Dates) -> Entry 
   // The harm: nothing beside a referral reads as an order to cut.
   claim if job.action == :refer { result.order == "Keep crews off" }
 
+  claim if job.action == :trim and cut.side is some(side) {
+    result.order == "Side cut, {side.line} m from the line"
+  }
+
   // Whatever its action, a tree has a note exactly when some of its crown is past a pole.
   claim (result.pole_note is none)
     == every corner in job.tree.outline { 0 <= corner.along <= corridor.span.length }

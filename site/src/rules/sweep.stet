@@ -31,7 +31,7 @@ pub type Sweep {
   angle: F64,
   pub readonly rim: List<Spot>,
   pub readonly widest: Spot,
-}
+} where circles.size >= 2
 
 fn circle_of(wire: Wire, x: F64) -> Circle {
   pivot = wire.left.toward(wire.right, x / wire.right.x).y
@@ -60,10 +60,13 @@ fn Sweep.circle_at(self, x: F64) -> Circle {
 // How far out one point of the wire swings.
 pub fn Sweep.width_at(self, x: F64) -> F64 { @circle_at(x).at(@angle).z }
 
-// The shortest way from a crown, less its padding, to the wire at any angle.
+// The shortest way from a crown, less its padding, to the wire at any angle. It's endless if there
+// are no corners.
 pub fn Sweep.gap_from(self, crown: Crown) -> Gap {
   top = crown.top()
-  peak = top.max_by(corner => corner.y) else panic("a crown that's measured has corners")
+  peak = top.max_by(corner => corner.y)
+    else return Gap { from: @widest.side_view(), to: @widest.side_view(), length: F64.infinity() }
+
   var best = @gap_to_rim(crown, @gap_from_point(peak, crown.aside))
   var wall = @wall_across(best)
 

@@ -39,6 +39,7 @@ pub data Tree is Json {
 // Each piece starts `aside` from the still wire, and goes on away from it. A crown is all that lies
 // within `padding` of any of them.
 pub data Crown { pieces: List<List<Point>>, lift: F64, padding: F64, aside: F64 }
+  where pieces.size >= 1
 
 pub fn Growth.padding_after(self, years: Year) -> F64 { exact(@out) * F64(years) }
 

@@ -9,7 +9,10 @@ pub fn bottom(from: F64, to: F64, precision: F64, curve: fn(F64) -> F64) -> Bott
   var near = from, far = to
   start = far + (near - far) * golden
   var best = Bottom { at: start, value: curve(start) }
-  while (far - near).abs() > precision {
+
+  // This many rounds would narrow it down by more digits than a float has.
+  for _ in 0..100 {
+    if (far - near).abs() <= precision { break }
     at = far + (best.at - far) * golden
     value = curve(at)
     if value < best.value {

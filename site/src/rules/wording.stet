@@ -41,6 +41,11 @@ pub fn old_survey_notice(dates: Dates, visit: Visit) -> Text? {
 
 // What's to be done with the saw, as an order and a remark on it.
 pub fn instruction(job: Job, cut: Cut, dates: Dates) -> (Text, Text) {
+  claim if job.action == :refer { result.0 == "Keep crews off" }
+  claim if job.action == :trim and cut.side is some(side) {
+    result.0 == "Side cut, {side.line} m from the line"
+  }
+
   match job.action {
     :refer if job.forecast.first_year != 0 => (
       "Keep crews off",
@@ -65,6 +70,8 @@ pub fn instruction(job: Job, cut: Cut, dates: Dates) -> (Text, Text) {
 
 // The next span's wire isn't measured, and may be nearer than this one's.
 pub fn pole_note(tree: Tree, span: Span) -> Text? {
+  claim (result is none) == every corner in tree.outline { 0 <= corner.along <= span.length }
+
   extent = outline.extent(tree.outline)
   poles = match (extent.is_past_pole_a(), extent.is_past_pole_b(span)) {
     (true, true) => "both poles"
