@@ -1,6 +1,7 @@
 import test_tabs { BrowserTab, css, open_tab }
 import ../page_helpers {
-  choose, drawn, gale_survey, hot_survey, open_hedge, open_survey, roughly, survey_of, zoom_in,
+  choose, drawn, enter, gale_survey, hot_survey, open_hedge, open_survey, roughly, survey_of,
+  zoom_in,
 }
 import ../rules/geometry { Bounds, Point }
 import ../rules/helpers { box, hedge, pincer, tall, upright }
@@ -64,6 +65,9 @@ test "a tree that only overlaps the wire in the picture isn't marked until it's 
   tab.type("Year shown", "4")
   expect tab.attribute(css(".intrusions > g"), "data-tree") == "1"
   expect tab.texts(css(".dimension.inside text")) == ["2.80 m"]
+  tab.click("T2")
+  enter(tab, "To the side m", "4.1")
+  expect tab.is_visible("Inside the limit: T1, T2")
 }
 
 test "a tree with a side cut isn't drawn topped, and after trimming it's clear until the visit" {

@@ -54,7 +54,7 @@ pub live measures: List<Measure> = match document.corridor {
   none => []
 }
 
-pub live intruders = @measures.filter(it => it.is_inside).map(it => it.tree)
+pub live intruders = document.current.trees.filter(tree => is_inside(tree.id))
 
 fn measure(figure: Figure, corridor: Corridor) -> Measure {
   reading = corridor.reading(figure.crown)
@@ -84,7 +84,7 @@ fn standing(tree: Tree) -> (List<Point>, Meters) {
   (whole, tree.aside)
 }
 
-pub fn is_inside(id: Int) -> Bool { @intruders.any(tree => tree.id == id) }
+pub fn is_inside(id: Int) -> Bool { @measures.any(it => it.id == id and it.is_inside) }
 
 pub fn is_selected(id: Int) -> Bool { @selected_id == id }
 
