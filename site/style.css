@@ -46,6 +46,10 @@ main { display: grid; grid-template-columns: minmax(0, 1fr); gap: 14px; align-it
 input:invalid { color: var(--refer) }
 .hint { margin: 0; color: var(--muted-foreground); font-size: 0.87rem }
 
+@media (max-width: 480px) {
+  .fields { grid-template-columns: repeat(2, minmax(0, 1fr)) }
+}
+
 /* Each action has one color, in the picture, the list and the panels. */
 .refer { --tone: var(--refer) }
 .trim { --tone: var(--trim) }

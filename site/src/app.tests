@@ -30,6 +30,15 @@ test "every panel fits a phone" {
   }
 }
 
+test "on a phone, a condition's name and a growth rate have room to be read" {
+  tab = open_tab("/")
+  tab.resize(360, 740)
+  for (panel, field) in [("Utility figures", "Name of condition 1"), ("T3 Oak", "Grows up m/yr")] {
+    tab.click(panel)
+    expect not tab.overflows_horizontally(field)
+  }
+}
+
 test "a long span of forty trees has a row and a cut line for each" {
   var survey = survey_of(List.filled_by(40, i => {
     Tree {

@@ -10,8 +10,9 @@ const label_strip = 58.0
 // However long the span, it can be zoomed until a pixel is this many meters, which suits a finger.
 const shaping_pixel = 0.04
 
-// The view from above has this much room at each side, and at most this much between, in pixels.
-const plan_margin = 28.0
+// The view from above has this much room at each side, which keeps its crowns out from under the
+// zoom buttons, and at most this much between. They're in pixels.
+const plan_margin = 46.0
 const tallest_plan = 360.0
 
 // `pixel` is the length of one pixel in meters.
