@@ -35,3 +35,11 @@ pub fn spread(labels: [Label]) -> List<Bounds> {
 
   taken
 }
+
+pub fn are_apart(boxes: [Bounds]) -> Bool {
+  for i, box in boxes {
+    if not is_free(box, boxes[..i]) { return false }
+  }
+
+  true
+}

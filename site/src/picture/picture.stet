@@ -24,7 +24,8 @@ import ./wires { Wires, Zone }
 
 var zoom = zoomable.Zoom.new()
 
-fn show_all() {
+fn lay_out_for_paper() {
+  screen.set_printing(true)
   @zoom = zoomable.Zoom.new()
   plan.show_all()
 }
@@ -33,7 +34,7 @@ fn show_all() {
 task show_all_in_print {
   loop {
     await Window.wait_for(["beforeprint"])
-    show_all()
+    lay_out_for_paper()
   }
 }
 
@@ -41,9 +42,13 @@ task show_all_in_print {
 pub action print() {
   skip if running
 
-  show_all()
+  lay_out_for_paper()
   await next_draw()
   Window.print()
+
+  // That task only hears of this print now that it's over, so let it finish first.
+  await next_draw()
+  screen.set_printing(false)
 }
 
 pub view Picture() {

@@ -6,6 +6,7 @@ import ./frame { Frame }
 import ./labels { Label, letter_width }
 import ./paths
 import ./pin { Pin }
+import ../state/screen
 
 // These are in pixels. A tag's size includes a little room round it.
 const tag_width = 32.0
@@ -50,25 +51,29 @@ fn Post.label(self, frame: Frame, pixel: F64, has_caption: Bool) -> Label {
   }
 }
 
-// The posts come most urgent first. Those get the best places, and are drawn on top.
+// The posts come most urgent first. Those get the best places, and are drawn on top. If their
+// captions would crowd them, they all go without.
 pub view Tags(posts: List<Post>, frame: Frame, pixel: F64, has_captions: Bool, on.choose: Int) {
-  live wanted = posts.map(post => post.label(frame, pixel, has_captions))
+  live size = pixel * screen.tag_scale
+  live captions_fit = has_captions
+    and labels.are_apart(labels.spread(posts.map(post => post.label(frame, @size, true))))
+  live wanted = posts.map(post => post.label(frame, @size, @captions_fit))
   live boxes = labels.spread(@wanted)
 
   for i, post in posts key post.finding.id {
     if @boxes[i] != @wanted[i].home {
       <path
         class="leader {post.finding.job.action.name}"
-        d={paths.line([post.foot, number_in(@boxes[i], pixel)])}
-        stroke-width={1.5 * pixel}
+        d={paths.line([post.foot, number_in(@boxes[i], @size)])}
+        stroke-width={1.5 * @size}
       />
     }
   }
   for i, post in posts.reversed() key post.finding.id {
-    <Pin at={number_in(@boxes[posts.size - 1 - i], pixel)} pixel={pixel}>
+    <Pin at={number_in(@boxes[posts.size - 1 - i], @size)} pixel={@size}>
       <Tag
         finding={post.finding}
-        has_caption={has_captions}
+        has_caption={@captions_fit}
         on.pointerdown={on.choose(post.finding.id)}
       />
     </Pin>

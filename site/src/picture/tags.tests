@@ -38,13 +38,31 @@ test "so can their clearances, and one that's moved names its tree" {
   expect are_apart(tab, ".dimension text", 2)
 }
 
+// All of the trees stand at the same place, and only T5 is referred.
+fn open_thicket(count: Size) -> BrowserTab {
+  open_survey(hot_survey(2027, List.filled_by(count, i => hedge(i, if i == 4 { 8 } else { 2 }, 0))))
+}
+
+test "crowded tags give up their captions, sooner than overlap" {
+  tab = open_thicket(9)
+  expect are_apart(tab, "#picture .tag", 9) and tab.count(css(".tag .year")) == 0
+}
+
 test "where there's no room, the most urgent tag is on top" {
   set_time_limit(120s)
-  tab = open_survey(
-    hot_survey(2027, List.filled_by(9, i => hedge(i, if i == 4 { 8 } else { 2 }, 0)))
-  )
-  expect not are_apart(tab, "#picture .tag", 9)
-  expect tab.texts(css("#picture .tag .number"))[8] == "T5"
-  tab.click(css("#picture .tag.refer .number"))
+  (tab, picture) = (open_thicket(20), each("#picture", "#plan"))
+  expect not are_apart(tab, "{picture} .tag", 20)
+  expect tab.texts(css("{picture} .tag .number"))[19] == "T5"
+  tab.click(css("{picture} .tag.refer .number"))
   expect tab.value("Name of T5") == "Hedge 4"
+}
+
+test "tags are drawn larger while a wide picture is printed, since it's shrunk to fit" {
+  tab = open_thicket(1)
+  tab.resize(1400, 900)
+  for (is_printing, width) in [(true, 51.0), (false, 30.0)] {
+    tab.set_printing(is_printing)
+    expect tab.bounding_boxes(css(".tag rect")).map(it => it.width.is_near(width, 2.0))
+      == [true, true]
+  }
 }
