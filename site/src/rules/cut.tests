@@ -217,3 +217,12 @@ test "beside the line, each point of the cut line just reaches the limit at the 
   twig = tree.growth.grow([line[Int(pick) % line.size]], visit, tree.aside)
   expect corridor.reading(twig).clearance == corridor.limit
 }
+
+test "a cut line has no spike where the wire goes out of reach, wherever its steps fall" {
+  // The wire's end is 12 m up, and its reach ends inside this crown.
+  corridor = corridor_of(level_span)
+  for centimeters in 1..300 {
+    tree = Tree { ..hedge(1, 5, 0), outline: box(-4, 2, 1, 15), aside: Meters.units(centimeters) }
+    expect geometry.bounds(for_tree(tree, corridor, 1).line).top <= 12.0
+  }
+}

@@ -90,7 +90,11 @@ fn height_under(path: [Point], reach: F64, x: F64) -> F64 {
 fn height_on(curve: [Point], x: F64) -> F64 {
   next = curve.partition_point(point => point.x < x)
   (from, to) = (curve[max(next - 1, 0)], curve[min(next, curve.size - 1)])
-  if from.x == to.x { to.y } else { from.toward(to, (x - from.x) / (to.x - from.x)).y }
+  if from.x == to.x or x == to.x { return to.y }
+
+  // The wire goes out of reach somewhere in this tiny step, and not gradually.
+  if max(from.y, to.y) == sky { return min(from.y, to.y) }
+  from.toward(to, (x - from.x) / (to.x - from.x)).y
 }
 
 pub fn CutLine.at(self, x: F64) -> Point {
