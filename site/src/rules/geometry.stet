@@ -156,6 +156,7 @@ pub fn shortest_gap(polygons: [List<Point>], path: [Point]) -> Gap {
   }
 
   for polygon in polygons {
+    if best.length == 0.0 { break }
     box = bounds(polygon)
 
     // A path that starts inside a polygon may never cross its edge.

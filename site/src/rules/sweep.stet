@@ -67,7 +67,10 @@ pub fn Sweep.gap_from(self, crown: Crown) -> Gap {
   peak = top.max_by(corner => corner.y)
     else return Gap { from: @widest.side_view(), to: @widest.side_view(), length: F64.infinity() }
 
-  var best = @gap_to_rim(crown, @gap_from_point(peak, crown.aside))
+  // A good start rules out most of the rest. The peak may have grown past the wire on its way up.
+  passing = @circle_at(min(max(peak.x, 0.0), @length)).at(@angle).y
+  start = Point { ..peak, y: min(max(passing, peak.y - crown.lift), peak.y) }
+  var best = @gap_to_rim(crown, @gap_from_point(start, crown.aside))
   var wall = @wall_across(best)
 
   // Short of its full swing, the wire can only be nearest to something that's below it. So just
