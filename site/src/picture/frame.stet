@@ -40,6 +40,12 @@ pub fn Frame.around(survey: Survey, pixels_wide: F64) -> Frame {
   }
 }
 
+// Larger tags need a deeper strip.
+pub fn Frame.for_tags(self, scale: F64) -> Frame {
+  extra = label_strip * (scale - 1.0) * @pixel
+  Frame { ..self, bottom: @bottom - extra, height: @height + extra }
+}
+
 // The frame for the view from above, which lines up with this one unless that would be too tall.
 pub fn Frame.from_above(self, bottom: F64, top: F64) -> Frame {
   pixel = max(@pixel, (top - bottom) / tallest_plan)

@@ -53,7 +53,7 @@ pub action print() {
 
 pub view Picture() {
   // The frame follows the saved survey, so that it doesn't shift under a drag.
-  live frame = Frame.around(document.saved, screen.picture_width)
+  live frame = Frame.around(document.saved, screen.picture_width).for_tags(screen.tag_scale)
   live pixel = @frame.pixel / @zoom.scale
 
   // A press ends out here, since the zooming frame takes the pointer for one on the background.
@@ -123,7 +123,7 @@ fn post_under(finding: Finding, span: Span, pixel: F64) -> Post {
   Post {
     finding,
     foot,
-    home: foot.raised(-20.5 * pixel),
+    home: foot.raised(-20.5 * pixel * screen.tag_scale),
     slope: span.ground_at(1.0),
     outward: -1.0,
   }

@@ -76,7 +76,12 @@ view Drawing(frame: Frame, pixel: F64) {
 fn post_on(finding: Finding, pixel: F64) -> Post {
   crown = Footprint(finding.job.tree)
   near = finding.cut.side.map(side => exact(side.line)) else crown.near
-  out = if crown.is_in_line() { 0.0 } else { max(crown.trunk, near + 14.0 * pixel) }
+  out = if crown.is_in_line() {
+    0.0
+  } else {
+    max(crown.trunk, near + 14.0 * pixel * screen.tag_scale)
+  }
+
   home = crown.at(crown.middle(), out)
   Post {
     finding,

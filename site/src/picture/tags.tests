@@ -64,5 +64,7 @@ test "tags are drawn larger while a wide picture is printed, since it's shrunk t
     tab.set_printing(is_printing)
     expect tab.bounding_boxes(css(".tag rect")).map(it => it.width.is_near(width, 2.0))
       == [true, true]
+    (whole, caption) = (tab.bounding_box(css("#picture")), tab.bounding_box(css(".tag .year")))
+    expect caption.y + caption.height < whole.y + whole.height
   }
 }
