@@ -11,9 +11,9 @@ It has no server, and keeps its survey in the browser. It's written in Stet, who
 ## Using it
 
 1. Under **Span**, enter the span's length and the wire's height at each pole. Drag the blue wire through the point that you measured, or type that point.
-2. Under **Utility figures**, enter the clearance limit, the expansion, and each condition to check. The example's figures and growth rates are made up.
-3. **Outline a crown** by clicking or tracing, or **Add a tree** and drag its corners. Set how fast it grows.
-4. **Play** lowers the wire and grows the trees until the next visit. **After trimming** shows the cut trees growing back.
+2. Under **Utility figures**, enter the clearance limit, the expansion, and each condition to check, with its swing in wind. The example's figures and growth rates are made up.
+3. **Outline a crown** by clicking or tracing, or **Add a tree** and drag its corners. Set how fast it grows, and how far it is to the side.
+4. **Play** lowers the wire and grows the trees until the next visit. **After trimming** shows the cut trees growing back. The view from above follows both, and has the side cuts.
 5. **Export** prints the work order, or downloads the list or the span.
 6. **New** and **Open** replace the span, in every tab. The last ten that were replaced are listed under **New**, and any that you need for longer should be exported.
 
@@ -25,12 +25,14 @@ The rules are in site/src/rules, which has no vars or views.
 
 **Proved**
 
-The proofs stop at the geometry. They take as given the wire that's fitted to the measurements, how it's stretched and lowered, how a crown grows, the distance between the two, with its rounding, and whether a crown lies between two wires. They cover which temperature, expansion and extra sag go into each wire, and what's concluded from the distances. Of the work order's words, they cover only those named here.
+The proofs stop at the geometry. They take as given the wire that's fitted to the measurements, how it's stretched, lowered and swung, how a crown grows, the distance between the two, with its rounding, and whether a crown is level with the wire between conditions. They cover which temperature, expansion, extra sag and swing go into each wire, and what's concluded from the distances. Of the work order's words, they cover only those named here.
 
-- There's a wire as measured, one for each entered condition, and no other. Each is the measured wire, stretched by the utility's expansion for every degree between the measuring and that condition. Any extra sag is all added to that wire or to the measured one, whichever sags more. If the measured wire fits, every condition gets its wire.
-- A tree's clearance is the least of its distances to those wires, or zero if it's found to lie between two of them. In a work order's entry, the clearance is the one at the survey. The condition that's named is one that gives it then, or "Between conditions" for a crown that lies between two wires and touches none.
+- There's a wire as measured, one for each entered condition, and no other. Each is the measured wire, stretched by the utility's expansion for every degree between the measuring and that condition. Any extra sag is all added to that wire or to the measured one, whichever sags more. Each swings by its own condition's angle, and the measured one hangs still. If the measured wire fits, every condition gets its wire.
+- With no swing, a distance is the one to the still wire, and no swing makes it longer.
+- A tree's clearance is the least of its distances to those wires, and of its distance across the line if it's found to be level with the wire between two of them. In a work order's entry, the clearance is the one at the survey. The condition that's named is one that gives it then, or "Between conditions" if none is as near.
 - Each tree is in the work list exactly once, with the first whole year in which it's inside the entered limit. If it has no year, it stays clear for 50 years.
 - A tree is marked for referral exactly when it was inside the limit at the survey, in any condition or between two, or is forecast to be inside by this year. Its order is then "Keep crews off". Reading this year from the device's clock is only tested.
+- A side cut that's ordered leaves the tree clear in every year up to and including the visit's. It's never for a tree at 0, and takes off under half the outline's width. One that's found is ordered unless a level cut can be made and takes less off, and a crew's order gives its line. That one is found whenever it can be made, and is no deeper than it need be, is only tested.
 - A tree can wait exactly when it isn't referred, and stays clear in every year up to and including the visit's.
 - An entry has a note about the next span exactly when some of its crown, as surveyed, is past a pole. Which pole it names is only tested.
 - The list is in order of year, and then of clearance in that year. Referrals come first, then trimming, and then what can wait.
@@ -39,13 +41,13 @@ The proofs stop at the geometry. They take as given the wire that's fitted to th
 
 **Only tested**
 
-The generated spans take the slope, the length, the ends' heights, the temperatures, the expansion and the limit from the whole range that the page allows, with up to three conditions. The generated crowns have 3 to 12 corners, and are up to 8 m across. The plain models share no code with what they check.
+The generated spans take the slope, the length, the ends' heights, the temperatures, the expansion, the swings and the limit from the whole range that the page allows, with up to three conditions. The generated crowns have 3 to 12 corners, and are up to 8 m across. The plain models share no code with what they check.
 
 - The wire is a catenary through both ends and the measured point, and more heat or ice never lifts it. With extra sag, it's at least that much lower at mid-span than it was measured. It's compared with textbook values, and with a plain model to a tenth of a millimeter. Which measurements are refused is tested at each bound.
-- A distance is the shortest one from the grown crown to the wire. It's compared with cases worked out by hand, and with a plain search to a millimeter. It's then rounded down.
-- A crown with any part between two wires has a clearance of 0.00 m, and is referred. Which crowns those are is compared with the plain model's wires.
-- What's left under a cut line stays clear until the visit. Away from the poles, it then has at most 2 cm to spare.
-- A level cut at the listed height, measured from the ground under the middle of the crown, is enough until the visit. So is a level cut at the listed depth below the top. The test reads the order's words, cuts as they say, and has the plain models measure what's left.
+- A distance is the shortest one from the grown crown to the wire. It's compared with cases worked out by hand, and with a plain search to a millimeter. It's then rounded down. Beside the line and in wind, that search covers every angle, but follows only the likeliest places, and it also measures from the place that the page found.
+- A crown at 0 with any part between two wires has a clearance of 0.00 m, and is referred. Which crowns those are is compared with the plain model's wires.
+- What's left under a cut line stays clear until the visit. For a tree at 0 that's away from the poles, it then has at most 2 cm to spare. For one beside the line, every point of the line has under 1 cm.
+- A level cut at the listed height, measured from the ground under the middle of the crown, is enough until the visit. So is a level cut at the listed depth below the top. So is a side cut at the listed distance, with at most 2 cm to spare. The tests read the order's words, cut as they say, and have the plain models measure what's left.
 - The share of the crown that comes off is compared with a count of points, to 3%.
 - Every point that's clicked or traced above the ground is in the crown that's kept, to a centimeter.
 - That the page hands the open survey to the rules, and all that it shows, saves and exports. Page tests read back the figures and the drawing, and interrupt drags and outlines.
@@ -78,7 +80,10 @@ Trees that fall, lean or sway, limbs that break, trunks, ground that slopes acro
 - **Growth.** Every part of a crown grows *out* in all directions and *up* at the top, at steady rates that never slow with age or quicken after a cut.
 - **Cuts.** The picture's cut line follows the wire, and shows the least that has to come off, as does **After trimming**. The work order gives a level cut, which takes off all of that, and more on a slope. Its height is above the ground under the middle of the crown, where the trunk is drawn, and is low enough even if a crew follows the slope. If such a cut would leave no crown, the order is "Consider removal". A tree that can wait is given no height, since on a slope that can be below its top.
 - **Numbers.** A span remembers the highest number that it has removed, wherever it's saved. One that was saved without that goes on from its highest tree, and a new span starts at T1. Undoing an addition frees its number. An older copy of a span, from a file or from under **New**, only knows the numbers that it had when it was saved, so it can give later ones out again.
-- **Tags.** Tags that would overlap are moved apart. Where there's no room, the more urgent is on top.
+- **A referral** always reads "Keep crews off", even where neither cut could be made. It then gives the height of its cut line.
+- **The side view** paints a tree beside the line red only while it's truly inside the limit. It then paints all of it that overlaps the limit from there, which may be more than is inside.
+- **The view from above** draws a crown as deep as its outline is wide. One at 0 is centered on the wire, and any other is square toward it, as it's measured. A low crown can overlap the limit there and still be clear, so only those that are inside are red.
+- **Tags** that would overlap are moved apart, each with a line to its tree. If that isn't enough, they all lose their years, and where there's still no room, the more urgent is on top. A clearance that would cover a smaller one moves down, and names its tree.
 - **Past a pole.** A crown that's past a pole as surveyed has a note beside its remark, and in the CSV the two share a cell.
 - **No wire, no verdict.** If the measurements fit no hanging wire, the page says why, and lists no trees until they're mended.
 
