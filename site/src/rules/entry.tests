@@ -205,6 +205,14 @@ fn Case.clearance_in_wind(self, polygon: [Point], aside: F64) -> F64 {
   )
 }
 
+// A quick search can miss the nearest place, so it takes a far longer one to say that there's none.
+fn Case.comes_within(self, distance: F64, aside: F64) -> Bool {
+  [150, 20_000].any(most_patches => {
+    grown = Grown { polygon: @crown(), aside, growth: @tree.growth, years: @visit, most_patches }
+    plain_wind.clearance(grown, @span, @figures) < distance
+  })
+}
+
 test "beside the line and in wind, a crew that does as it's told leaves the tree clear" (
   drawn: Scene,
   visit: Visit,
@@ -226,7 +234,8 @@ test "beside the line and in wind, a crew that does as it's told leaves the tree
   }
 
   if number_between(entry.order, "Side cut, ", " m") is some(line) {
-    expect limit - 1e-6 <= case.clearance_in_wind(case.crown(), line) <= limit + 0.02
+    expect case.clearance_in_wind(case.crown(), line) >= limit - 1e-6
+    expect case.comes_within(limit + 0.02, line)
     depth = number_between(entry.remark, ": ", " m off") else panic("the order has no depth")
     frame = geometry.bounds(case.crown())
     expect depth.is_near(line - aside, 1e-6) and 0.0 < depth < (frame.right - frame.left) / 2.0
@@ -236,7 +245,7 @@ test "beside the line and in wind, a crew that does as it's told leaves the tree
   if entry.order == "Consider removal" and aside > 0.0 {
     frame = geometry.bounds(case.crown())
     deepest = max((frame.right - frame.left) / 2.0 - 0.01, 0.0)
-    expect case.clearance_in_wind(case.crown(), aside + deepest) < limit + 0.002
+    expect case.comes_within(limit + 0.002, aside + deepest)
   }
 }
 

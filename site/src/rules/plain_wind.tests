@@ -6,11 +6,15 @@ import ./plain_wire { Curve, float }
 import ./span { Figures, Span }
 import ./tree { Growth }
 
-// Only this many of the likeliest patches are followed. Each answer is the distance to a real place
-// of the wire, so it's never under the true one.
-const most_patches = 150
-
-pub data Grown { polygon: List<Point>, aside: F64, growth: Growth, years: Int }
+// The search follows only the likeliest patches, so it can be over the true distance. It's never
+// under, since each answer is the distance to a real place of the wire.
+pub data Grown {
+  polygon: List<Point>,
+  aside: F64,
+  growth: Growth,
+  years: Int,
+  most_patches: Size = 150,
+}
 
 fn Grown.spread(self) -> F64 { float(@growth.out) * F64(@years) }
 
@@ -52,7 +56,7 @@ fn search(grown: Grown, curve: Curve, whole: Patch) -> F64 {
     }
 
     halves.sort_by(it => it.0)
-    halves.truncate(most_patches)
+    halves.truncate(grown.most_patches)
     patches = halves.map(it => it.1)
   }
 
