@@ -8,11 +8,15 @@ It has no server, and keeps its survey in the browser. It's written in Stet, who
     stet release        # writes the site to site/dist
     sh .ci/run          # proves the claims and runs the tests, which need Chromium
 
+## Open question
+
+**Should a hold ever take the place of a referral?** The ticket gives every tree on hold the action "On hold", at the end of the list. SPEC.md says that a tree that's already inside the limit is always marked for referral, and the ticket doesn't lift that. So such a tree stays referred, and its hold only takes away its cut, as [Trees on hold](#trees-on-hold) says.
+
 ## Using it
 
 1. Under **Span**, enter the span's length and the wire's height at each pole. Drag the blue wire through the point that you measured, or type that point.
 2. Under **Utility figures**, enter the clearance limit, the expansion, and each condition to check, with its swing in wind. The example's figures and growth rates are made up.
-3. **Outline a crown** by clicking or tracing, or **Add a tree** and drag its corners. Set how fast it grows, and how far it is to the side.
+3. **Outline a crown** by clicking or tracing, or **Add a tree** and drag its corners. Set how fast it grows, and how far it is to the side. If it has to be left alone, say why under **On hold**.
 4. **Play** lowers the wire and grows the trees until the next visit. **After trimming** shows the cut trees growing back. The view from above follows both, and has the side cuts.
 5. **Export** prints the work order, or downloads the list or the span.
 6. **New** and **Open** replace the span, in every tab. The last ten that were replaced are listed under **New**, and any that you need for longer should be exported.
@@ -64,6 +68,14 @@ The generated spans take the slope, the length, the ends' heights, the temperatu
 - **Side cuts.** A tree that isn't at 0 can be cut upright, parallel to the line, unless that takes off half its outline's width or more. The order is for whichever cut can be made and takes fewer meters off, or the side cut on a tie. If neither can, it's "Consider removal".
 - **Older spans** open with both figures at 0, and give the answers that they did.
 
+## Trees on hold
+
+- **The choice** is "No", "Owner refused", "Nesting birds" or "Protected tree". New trees and those in older spans have "No", and a file with any other reason is refused.
+- **No crew is ever given a cut** for a tree on hold, on screen, on paper or in the CSV. Its cut line is still drawn, to show the owner, but nothing is shaded as coming off, and **After trimming** leaves it whole.
+- **A hold changes no clearance or year,** and lifting it gives back just the order that the tree would have had.
+- **In the list,** it reads "On hold", "Do not cut" and its reason. Such trees come last, in the usual order, and have a tally of their own when there are any. Their tags are gray, and read "On hold" wherever a tag has a year.
+- **A referral outranks a hold.** A tree on hold that was inside the limit at the survey, or is forecast to be by this year, keeps its place, its red tag and "Keep crews off", and is counted only as one to refer. Its remark gives no cut line, and starts as in "On hold: Nesting birds. Do not cut".
+
 ## What's left out
 
 Trees that fall, lean or sway, limbs that break, trunks, ground that slopes across the line, other wires on the same poles, poles and insulators that move, a wire that gallops or is stretched by the wind, and the next span.
@@ -80,7 +92,7 @@ Trees that fall, lean or sway, limbs that break, trunks, ground that slopes acro
 - **Growth.** Every part of a crown grows *out* in all directions and *up* at the top, at steady rates that never slow with age or quicken after a cut.
 - **Cuts.** The picture's cut line follows the wire, and shows the least that has to come off, as does **After trimming**. The work order gives a level cut, which takes off all of that, and more on a slope. Its height is above the ground under the middle of the crown, where the trunk is drawn, and is low enough even if a crew follows the slope. If such a cut would leave no crown, the order is "Consider removal". A tree that can wait is given no height, since on a slope that can be below its top.
 - **Numbers.** A span remembers the highest number that it has removed, wherever it's saved. One that was saved without that goes on from its highest tree, and a new span starts at T1. Undoing an addition frees its number. An older copy of a span, from a file or from under **New**, only knows the numbers that it had when it was saved, so it can give later ones out again.
-- **A referral** always reads "Keep crews off", even where neither cut could be made. It then gives the height of its cut line.
+- **A referral** always reads "Keep crews off", even where neither cut could be made. It then gives the height of its cut line, unless it's on hold.
 - **The side view** paints a tree beside the line red only while it's truly inside the limit. It then paints all of it that overlaps the limit from there, which may be more than is inside.
 - **The view from above** draws a crown as deep as its outline is wide. One at 0 is centered on the wire, and any other is square toward it, as it's measured. A low crown can overlap the limit there and still be clear, so only those that are inside are red.
 - **Tags** that would overlap are moved apart, each with a line to its tree. If that isn't enough, they all lose their years, and where there's still no room, the more urgent is on top. A clearance that would cover a smaller one moves down, and names its tree.
