@@ -3,10 +3,10 @@ import csv
 import json
 import test_tabs { BrowserTab, css, open_tab }
 import ./rules/geometry { Point }
-import ./rules/helpers { figures, hedge, level_span }
+import ./rules/helpers { box, figures, hedge, level_span, tall }
 import ./rules/span { Condition, Swing }
 import ./rules/survey { CalendarYear, Survey }
-import ./rules/tree { Tree }
+import ./rules/tree { Growth, Tree }
 
 // The lowest wire is 10 m up, the limit is 3 m, and the next visit is in 4 years.
 pub fn survey_of(trees: [Tree]) -> Survey {
@@ -34,6 +34,17 @@ pub fn gale_survey(swing: Swing, trees: [Tree]) -> Survey {
   survey
 }
 
+// On that span, T1 is due a side cut, T2 and T3 are due level cuts, and T4 can wait.
+pub fn four_trees() -> List<Tree> {
+  growth = Growth { up: 0.5, out: 0.2 }
+  [
+    tall(4),
+    Tree { id: 2, name: "", outline: box(10, 16, 2, 6), growth },
+    Tree { id: 3, name: "", outline: box(40, 46, 2, 6.5), growth },
+    Tree { id: 4, name: "", outline: box(50, 54, 1, 3), growth: Growth { up: 0.3, out: 0.1 } },
+  ]
+}
+
 pub fn open_survey(survey: Survey) -> BrowserTab {
   tab = open_tab("/")
   tab.store(:local, "survey", json.encode(survey))
@@ -43,6 +54,8 @@ pub fn open_survey(survey: Survey) -> BrowserTab {
 
 // One tree, from 28 to 32 m along, that's 6 m high and grows 0.5 m a year.
 pub fn open_hedge() -> BrowserTab { open_survey(survey_of([hedge(1, 6, 0.5)])) }
+
+pub fn open_four_trees() -> BrowserTab { open_survey(hot_survey(2027, four_trees())) }
 
 fn number(text: Str) -> F64 { text.to_float() else panic("{text} isn't a number") }
 
@@ -67,6 +80,13 @@ pub fn enter(tab: BrowserTab, field: Str, text: Str) {
 pub fn choose(tab: BrowserTab, menu: Str, item: Str) {
   tab.click(menu)
   tab.click(item)
+}
+
+pub fn select(tab: BrowserTab, title: Str) { tab.click(css(".row-link", text: title)) }
+
+pub fn set_hold(tab: BrowserTab, title: Str, reason: Str) {
+  select(tab, title)
+  tab.type("On hold", reason)
 }
 
 // The view from above has such a button too.

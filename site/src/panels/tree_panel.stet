@@ -2,7 +2,7 @@
 import icons { Icon }
 import ../rules/outline { TreeHeight, TreeWidth }
 import ../rules/span { Along }
-import ../rules/tree { Side, Tree }
+import ../rules/tree { Hold, Side, Tree }
 import ../rules/wording
 import ../state/document
 import ../state/trees
@@ -68,6 +68,12 @@ view TreeForm(tree: Tree) {
       <input inputmode="decimal" value={@width} on.change={set_width(value)}/>
     </Field>
     <Position tree={tree}/>
+    <label>
+      "On hold"
+      <select value={tree.hold} on.change={trees.change(tree.id, it => it.hold = value)}>
+        for hold in Hold.all { <option value={hold.name}>{hold.label}</option> }
+      </select>
+    </label>
   </div>
   <p class="hint">
     "To the side is measured level, from the still wire to the crown's nearest edge. At 0, the tree is in line with the wire."

@@ -26,6 +26,16 @@ pub table Side | label: Str {
 
 pub Side is Json
 
+// Why a tree has to be left alone, if it does.
+pub table Hold   | label: Str {
+  no             | "No"
+  owner_refused  | "Owner refused"
+  nesting_birds  | "Nesting birds"
+  protected_tree | "Protected tree"
+}
+
+pub Hold is Json
+
 // `aside` is the level distance from the still wire to the crown's nearest edge.
 pub data Tree is Json {
   key id: Int,
@@ -34,6 +44,7 @@ pub data Tree is Json {
   growth: Growth,
   aside: Aside = 0,
   side: Side = :left,
+  hold: Hold = :no,
 }
 
 // Each piece starts `aside` from the still wire, and goes on away from it. A crown is all that lies
