@@ -7,6 +7,7 @@
   --refer: light-dark(#c62f2f, #ff7b72);
   --trim: light-dark(#b45a00, #ffb454);
   --leave: light-dark(#2f6b4c, #7fcf9c);
+  --hold: light-dark(#616161, #b3b3b3);
   --measure: light-dark(#1c5fc4, #82b8ff);
   --new-growth: light-dark(#9cc964, #79a850);
   --soil: light-dark(#efe6d2, #24211b);
@@ -54,6 +55,7 @@ input:invalid { color: var(--refer) }
 .refer { --tone: var(--refer) }
 .trim { --tone: var(--trim) }
 .leave { --tone: var(--leave) }
+.hold { --tone: var(--hold) }
 
 .verdict {
   padding: 3px 10px;

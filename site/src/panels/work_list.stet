@@ -57,7 +57,8 @@ pub view WorkList() {
       if not document.jobs.is_empty() {
         <p class="tallies">
           for action in Action.all {
-            <span class="verdict {action.name}">{wording.tally(document.jobs, action)}</span>
+            tally = wording.tally(document.jobs, action) else continue
+            <span class="verdict {action.name}">{tally}</span>
           }
         </p>
       }

@@ -77,6 +77,8 @@ pub fn Growth.grow(self, polygon: [Point], years: Year, aside: Meters) -> Crown 
   Crown { pieces, lift, padding: @padding_after(years), aside: exact(aside) }
 }
 
+pub fn Tree.is_on_hold(self) -> Bool { @hold != :no }
+
 pub fn Tree.polygon(self, span: Span) -> List<Point> {
   @outline.map(corner => span.point_at(exact(corner.along), exact(corner.height)))
 }

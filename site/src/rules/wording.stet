@@ -47,10 +47,8 @@ pub fn instruction(job: Job, cut: Cut, dates: Dates) -> (Text, Text) {
   }
 
   match job.action {
-    :refer if job.forecast.first_year != 0 => (
-      "Keep crews off",
-      "Forecast inside the limit by {calendar_year(job.forecast, dates)}. Measure again",
-    )
+    :refer if job.tree.is_on_hold() => ("Keep crews off", held_referral(job, dates))
+    :refer if job.forecast.first_year != 0 => ("Keep crews off", measure_again(job.forecast, dates))
     :refer if cut.side is some(side) =>
       ("Keep crews off", "Side cut line at {side.line} m, for the utility")
     :refer => ("Keep crews off", "Cut line at {cut.height} m, for the utility")
@@ -65,7 +63,18 @@ pub fn instruction(job: Job, cut: Cut, dates: Dates) -> (Text, Text) {
       "Level, from the ground under its middle: {cut.depth} m off, {share(cut)} of the crown",
     )
     :leave => ("No cut", "Clear until the visit")
+    :hold => ("Do not cut", job.tree.hold.label)
   }
+}
+
+fn measure_again(forecast: Forecast, dates: Dates) -> Text {
+  "Forecast inside the limit by {calendar_year(forecast, dates)}. Measure again"
+}
+
+// This gives no cut line, since a crew reads the same list as the utility.
+fn held_referral(job: Job, dates: Dates) -> Text {
+  hold = "On hold: {job.tree.hold.label}. Do not cut"
+  if job.forecast.first_year == 0 { hold } else { "{hold}. {measure_again(job.forecast, dates)}" }
 }
 
 // The next span's wire isn't measured, and may be nearer than this one's.
@@ -87,12 +96,14 @@ fn share(cut: Cut) -> Text {
   if cut.percent == 0 { "under 1%" } else { "{cut.percent}%" }
 }
 
-pub fn tally(jobs: [Job], action: Action) -> Text {
+pub fn tally(jobs: [Job], action: Action) -> Text? {
   count = jobs.count(job => job.action == action)
   match action {
     :refer => "{count} to refer"
     :trim => "{count} to trim"
     :leave => "{count} can wait"
+    :hold if count == 0 => none
+    :hold => "{count} on hold"
   }
 }
 

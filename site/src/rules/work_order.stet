@@ -11,23 +11,30 @@ pub table Action | label: Str {
   refer          | "Refer to utility"
   trim           | "Trim now"
   leave          | "Can wait"
+  hold           | "On hold"
 }
 
+// A tree on hold is never a crew's job, though it may still be the utility's.
 pub data Job { tree: Tree, forecast: Forecast, action: Action }
+  where action == :refer or (action == :hold) == tree.is_on_hold()
 
-// A tree that's inside in the year of the visit got there before the crew came back.
-fn action_for(forecast: Forecast, visit: Visit, dates: Dates) -> Action {
+// A tree that's inside in the year of the visit got there before the crew came back. One that's
+// already inside is referred even if it's on hold, since the utility has to hear of it either way.
+fn action_for(tree: Tree, forecast: Forecast, visit: Visit, dates: Dates) -> Action {
   match forecast.first_year {
     some(0) => :refer
     some(year) if dates.survey_year + year <= dates.this_year => :refer
+    _ if tree.is_on_hold() => :hold
     some(year) if year <= visit => :trim
     else => :leave
   }
 }
 
-// Sooner comes first, and within a year, the tree that's then nearer the wire.
-fn urgency(job: Job) -> (Int, Meters) {
-  (job.forecast.first_year else clearance.horizon + 1, job.forecast.last.clearance)
+// Holds come last. Otherwise sooner comes first, and within a year, the tree that's then nearer the
+// wire.
+fn urgency(job: Job) -> (Bool, Int, Meters) {
+  year = job.forecast.first_year else clearance.horizon + 1
+  (job.action == :hold, year, job.forecast.last.clearance)
 }
 
 // It was inside the limit at the survey, or is forecast to be in some year up to this one.
@@ -39,13 +46,17 @@ spec fn is_inside_by_now(corridor: Corridor, tree: Tree, dates: Dates) -> Bool {
 
 spec fn is_sound(job: Job, corridor: Corridor, visit: Visit, dates: Dates) -> Bool {
   is_referred = is_inside_by_now(corridor, job.tree, dates)
+  is_held = job.tree.hold != :no
   is_clear_until_visit = every year in 0..=visit { not intrudes(corridor, job.tree, year) }
   is_first_year(corridor, job.tree, job.forecast.first_year)
     and (job.action == :refer) == is_referred
-    and (job.action == :leave) == (is_clear_until_visit and not is_referred)
+    and (job.action == :hold) == (is_held and not is_referred)
+    and (job.action == :leave) == (is_clear_until_visit and not is_referred and not is_held)
 }
 
-spec fn may_precede(a: Forecast, b: Forecast) -> Bool {
+spec fn may_precede(first: Job, second: Job) -> Bool {
+  if (first.action == :hold) != (second.action == :hold) { return second.action == :hold }
+  (a, b) = (first.forecast, second.forecast)
   if a.first_year == b.first_year { return a.last.clearance <= b.last.clearance }
   sooner = a.first_year else return false
   later = b.first_year else return true
@@ -57,7 +68,7 @@ fn job_for(tree: Tree, corridor: Corridor, visit: Visit, dates: Dates) -> Job {
   claim result.forecast == corridor.forecast(tree)
 
   forecast = corridor.forecast(tree)
-  Job { tree, forecast, action: action_for(forecast, visit, dates) }
+  Job { tree, forecast, action: action_for(tree, forecast, visit, dates) }
 }
 
 pub fn jobs(trees: [Tree], corridor: Corridor, visit: Visit, dates: Dates) -> List<Job> {
@@ -65,7 +76,7 @@ pub fn jobs(trees: [Tree], corridor: Corridor, visit: Visit, dates: Dates) -> Li
   claim is_permutation(result.map(job => job.tree), trees)
   claim every job in result { is_sound(job, corridor, visit, dates) }
   claim every job in result { job.forecast == corridor.forecast(job.tree) }
-  claim every i in 1..result.size { may_precede(result[i - 1].forecast, result[i].forecast) }
+  claim every i in 1..result.size { may_precede(result[i - 1], result[i]) }
 
   // The harms: a crew is never sent to a tree that was too near the wire in any condition or
   // between two, or that has grown too near by this year, and a referral is never buried below
@@ -91,8 +102,10 @@ pub fn jobs(trees: [Tree], corridor: Corridor, visit: Visit, dates: Dates) -> Li
 
   claim every i in 1..result.size { result[i].action != :refer or result[i - 1].action == :refer }
 
-  // Nor is a tree that needs trimming buried below one that can wait.
-  claim every i in 1..result.size { result[i].action != :trim or result[i - 1].action != :leave }
+  // Nor is a tree that needs trimming buried below one that can wait, or is on hold.
+  claim every i in 1..result.size {
+    result[i].action != :trim or result[i - 1].action is :refer | :trim
+  }
 
   trees.map(tree => job_for(tree, corridor, visit, dates)).sorted_by(urgency)
 }

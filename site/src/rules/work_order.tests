@@ -1,9 +1,10 @@
+import ./cut
 import ./helpers { corridor_of, fresh, hedge, level_span }
 import ./plain_search
 import ./plain_wire
-import ./sites { Shrub, Site }
+import ./sites { Scene, Shrub, Site }
 import ./span { Celsius, ExtraSag }
-import ./tree { Corner }
+import ./tree { Corner, Hold }
 
 fn summary(trees: [Tree], visit: Visit) -> List<(Int, Int?, Action)> {
   jobs(trees, corridor_of(level_span), visit, fresh)
@@ -48,6 +49,34 @@ test "a survey's age refers more of the trees, and changes nothing else" {
   for i, job in jobs(trees, corridor, 4, Dates { ..fresh, this_year }) {
     expect job == if i < referred { Job { ..at_first[i], action: :refer } } else { at_first[i] }
   }
+}
+
+fn held(tree: Tree) -> Tree { Tree { ..tree, hold: :nesting_birds } }
+
+test "trees on hold come last, in the usual order, unless they're already inside" {
+  trees = [
+    held(hedge(1, 3, 0)), held(hedge(2, 6.81, 0.1)), held(hedge(3, 6, 0.9)), hedge(4, 3, 0),
+    hedge(5, 7.2, 0), held(hedge(6, 7.5, 0)), hedge(7, 6, 0.3),
+  ]
+  expect summary(trees, 4) == [
+    (6, 0, :refer), (5, 0, :refer), (7, 4, :trim), (4, none, :leave),
+    (3, 2, :hold), (2, 2, :hold), (1, none, :hold),
+  ]
+}
+
+test "on any span, a hold changes no forecast, no cut line and no referral" (
+  scene: Scene,
+  hold: Hold,
+  visit: Visit,
+) {
+  set_time_limit(120s)
+  (corridor, free) = (scene.corridor(), scene.tree())
+  tree = Tree { ..free, hold }
+  before = jobs([free], corridor, visit, fresh)[0]
+  after = jobs([tree], corridor, visit, fresh)[0]
+  expect after.forecast == before.forecast
+  expect after.action == if hold == :no or before.action == :refer { before.action } else { :hold }
+  expect cut.for_tree(tree, corridor, visit) == cut.for_tree(free, corridor, visit)
 }
 
 type Percent = Int where 0 <= it <= 100
