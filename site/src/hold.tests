@@ -2,9 +2,10 @@
 import json
 import test_tabs { BrowserTab, css }
 import ./page_helpers {
-  choose, enter, exported_rows, four_trees, hot_survey, open_file, open_four_trees, open_survey,
-  select, set_hold, work_list,
+  choose, drawn, enter, exported_rows, four_trees, hot_survey, open_file, open_four_trees,
+  open_survey, select, set_hold, work_list,
 }
+import ./rules/geometry
 import ./rules/helpers { box, tall }
 import ./rules/tree { Tree }
 
@@ -170,4 +171,48 @@ test "holds fit a phone, and the choice has room for its reason" {
   set_hold(tab, "T1", "Protected tree")
   set_hold(tab, "T3", "Owner refused")
   expect not tab.overflows_horizontally(css("html")) and not tab.overflows_horizontally("On hold")
+}
+
+fn open_with_two_holds() -> BrowserTab {
+  tab = open_four_trees()
+  set_hold(tab, "T1", "Nesting birds")
+  set_hold(tab, "T3", "Owner refused")
+  tab
+}
+
+test "a tree on hold has a gray tag in both views, and its cut line with nothing shaded" {
+  tab = open_with_two_holds()
+  tab.set_printing(each(false, true))
+  expect tab.texts(css("#picture .tag.hold text")) == ["T1", "On hold", "T3", "On hold"]
+  expect tab.texts(css("#plan .tag.hold")) == ["T1", "T3"]
+  expect geometry.bounds(drawn(tab, ".cut[data-tree='3'] .line")).bottom.is_near(5.55, 0.01)
+  expect drawn(tab, ".side-cut[data-tree='1'] .line").map(point => point.y) == [4.2, 4.2]
+  expect tab.attribute(css(".offcut"), "data-tree") == "2" and tab.count(css(".slice")) == 0
+}
+
+// A drawn cut follows the wire, so it may leave a crown's other end as it was.
+fn top_at_b_end(tab: BrowserTab, id: Int) -> Text {
+  crown = drawn(tab, ".tree[data-tree='{id}'] .crown")
+  right = geometry.bounds(crown).right
+  geometry.bounds(crown.filter(point => point.x == right)).top.to_fixed(1)
+}
+
+test "After trimming leaves a tree on hold whole, so it grows inside the limit" {
+  tab = open_with_two_holds()
+  tab.click("After trimming")
+  expect [1, 2, 3].map(id => top_at_b_end(tab, id)) == ["16.0", "5.7", "6.5"]
+  expect geometry.bounds(drawn(tab, ".canopy[data-tree='1'] .foliage")).bottom == 4.0
+  tab.type("Year shown", "3")
+  expect tab.is_visible("Inside the limit: T3")
+  expect tab.texts(css(".dimension.inside text")) == ["2.55 m"]
+  tab.type("Year shown", "4")
+  expect tab.is_visible("Inside the limit: T1, T3")
+}
+
+test "a referred tree on hold keeps its red tag and its cut line, and has nothing shaded" {
+  tab = open_survey(hot_survey(2027, [tall(each(0, 2))]))
+  expect tab.count(css(".offcut, .slice")) == 1
+  set_hold(tab, "T1", "Protected tree")
+  expect tab.texts(css(".tag.refer text")) == ["T1", "Refer now", "T1"]
+  expect tab.count(css(".offcut, .slice")) == 0 and tab.count(css(".cut, .side-cut")) == 1
 }

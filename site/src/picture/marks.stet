@@ -12,6 +12,7 @@ import ./pin { Pin }
 // The whole crown less the part that's kept, by the even-odd rule.
 pub view Offcut(finding: Finding, span: Span) {
   if finding.job.action == :leave or finding.cut.side is not none { return }
+  if finding.job.tree.is_on_hold() { return }
 
   whole = paths.shape(finding.job.tree.polygon(span))
 

@@ -152,7 +152,7 @@ view SideCut(finding: Finding, pixel: F64) {
   line = crown.across_at(exact(side.line))
 
   <g class="side-cut {finding.job.action.name}" data-tree={finding.id}>
-    if not viewing.is_trimmed {
+    if not viewing.is_trimmed and not finding.job.tree.is_on_hold() {
       <path class="slice" d={paths.shape(line + crown.across_at(crown.near).reversed())}/>
     }
     <DashedLine points={line} pixel={pixel}/>

@@ -23,8 +23,11 @@ const most_nudges = 10
 pub data Post { finding: Finding, foot: Point, home: Point, slope: F64, outward: F64 }
 
 fn caption(finding: Finding) -> Text {
-  if finding.job.action == :refer { return "Refer now" }
-  wording.first_year(finding.job.forecast, document.dates)
+  match finding.job.action {
+    :refer => "Refer now"
+    :hold => "On hold"
+    :trim | :leave => wording.first_year(finding.job.forecast, document.dates)
+  }
 }
 
 // A caption takes up the second row.

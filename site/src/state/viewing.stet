@@ -70,8 +70,8 @@ fn measure(figure: Figure, corridor: Corridor) -> Measure {
   }
 }
 
-// A crown's outline, and how far it is to the side. Trimming leaves a referred tree as it is, since
-// that's not the contractor's to cut.
+// A crown's outline, and how far it is to the side. Trimming leaves a tree that's referred or on
+// hold as it is, since that's not the contractor's to cut.
 fn standing(tree: Tree) -> (List<Point>, Meters) {
   whole = tree.polygon(document.current.span)
   if @is_trimmed
