@@ -167,10 +167,13 @@ test "so is one that has grown inside since the survey" {
 
 test "holds fit a phone, and the choice has room for its reason" {
   tab = open_four_trees()
-  tab.resize(360, 740)
+  tab.resize(each(360, 1400), 740)
   set_hold(tab, "T1", "Protected tree")
   set_hold(tab, "T3", "Owner refused")
-  expect not tab.overflows_horizontally(css("html")) and not tab.overflows_horizontally("On hold")
+  expect not tab.overflows_horizontally(css("html"))
+
+  // A select cuts its words short without overflowing, and these need about 150 pixels.
+  expect tab.bounding_box("On hold").width > 180.0
 }
 
 fn open_with_two_holds() -> BrowserTab {

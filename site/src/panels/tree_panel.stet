@@ -68,7 +68,7 @@ view TreeForm(tree: Tree) {
       <input inputmode="decimal" value={@width} on.change={set_width(value)}/>
     </Field>
     <Position tree={tree}/>
-    <label>
+    <label class="whole">
       "On hold"
       <select value={tree.hold} on.change={trees.change(tree.id, it => it.hold = value)}>
         for hold in Hold.all { <option value={hold.name}>{hold.label}</option> }
