@@ -6,7 +6,10 @@ import ../rules/span { Span }
 import ../rules/tree { Tree, most_corners }
 import ../rules/wording
 import ../state/dragging
+import ../state/screen
 import ../state/trees
+import ./frame { Frame }
+import ./labels
 import ./pin { Pin }
 
 // The empty on.pointermove makes the handle keep the pointer until it's let go.
@@ -27,7 +30,7 @@ view Handle(label: Str, at: Point, pixel: F64, grip: Grip, on.grip: Grip, childr
   </Pin>
 }
 
-pub view WireHandles(span: Span, pixel: F64, has_label: Bool, on.grip: Grip) {
+pub view WireHandles(span: Span, pixel: F64, on.grip: Grip) {
   ends = span.straight_wire()
 
   <Handle
@@ -60,13 +63,19 @@ pub view WireHandles(span: Span, pixel: F64, has_label: Bool, on.grip: Grip) {
     <circle class="reach" r="16"/><circle class="dot" r="7"/>
     <path class="crosshair" d="M-11 0H11M0 -11V11"/>
   </Handle>
-  if has_label {
-    <Pin at={span.measured_point()} pixel={pixel}>
-      <text class="measurement" y="-20">
-        "Measured {span.measured_height} m high, {span.measured_along} m from A"
-      </text>
-    </Pin>
+}
+
+// The measured point's label. Like a tag, it's drawn larger for paper, and kept within the frame.
+pub view Measurement(span: Span, frame: Frame, pixel: F64) {
+  words = "Measured {span.measured_height} m high, {span.measured_along} m from A"
+  (point, size) = (span.measured_point(), pixel * screen.tag_scale)
+  half = min(F64(words.size) * labels.letter_width * size, frame.width) / 2.0
+  at = Point {
+    x: min(max(point.x, frame.left + half), frame.right() - half),
+    y: min(point.y + 20.0 * size, frame.top() - 16.0 * size),
   }
+
+  <Pin at={at} pixel={size}><text class="measurement">{words}</text></Pin>
 }
 
 pub view CrownHandles(tree: Tree, span: Span, pixel: F64, on.grip: Grip) {

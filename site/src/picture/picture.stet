@@ -11,7 +11,7 @@ import ../state/screen
 import ../state/sketching
 import ../state/viewing
 import ./frame { Frame }
-import ./handles { CrownHandles, WireHandles }
+import ./handles { CrownHandles, Measurement, WireHandles }
 import ./landscape { Backdrop, Ground, Sky }
 import ./legend { Legend }
 import ./marks { CutLine, Dimensions, Offcut, OffcutPattern }
@@ -144,18 +144,16 @@ view Foreground(span: Span, frame: Frame, pixel: F64, on.grip: Grip) {
     has_captions={has_room}
     on.choose={on.grip(:tree(value))}
   />
-  <WireHandles
-    span={span}
-    pixel={pixel}
-    has_label={has_room or dragging.is_dragging}
-    on.grip={on.grip(value)}
-  />
+  <WireHandles span={span} pixel={pixel} on.grip={on.grip(value)}/>
   if viewing.selected is some(tree) {
     <path class="outline" d={paths.shape(tree.polygon(span))} stroke-width={1.5 * pixel}/>
     if has_room {
       <CrownHandles tree={tree} span={span} pixel={pixel} on.grip={on.grip(value)}/>
     }
   }
+
+  // This comes last, so that no crown's outline or handles cross its words.
+  if has_room or dragging.is_dragging { <Measurement span={span} frame={frame} pixel={pixel}/> }
 }
 
 // What's to come off each crown, what of it is inside the limit, and its cut line.

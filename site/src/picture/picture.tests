@@ -112,3 +112,31 @@ test "the page's own way to print zooms out first" {
   choose(tab, "Export", "Print the work order")
   expect tag_places(tab) == whole
 }
+
+test "the measured point's label is drawn over a crown and its handles, and larger for paper" {
+  tab = open_survey(hot_survey(2027, [tall(4)]))
+  tab.resize(1400, 900)
+  tab.click("T1")
+  for (is_printing, size) in [(false, 12.0), (true, 20.5)] {
+    tab.set_printing(is_printing)
+    expect tab.texts(css("#picture > :last-child .measurement"))
+      == ["Measured 11.00 m high, 30.00 m from A"]
+    (label, point) = (tab.bounding_box(css(".measurement")), tab.bounding_box("Measured point"))
+    expect size <= label.height < 2.0 * size and label.y + label.height < point.y + 6.0
+    expect (label.x + label.width / 2.0).is_near(point.x + point.width / 2.0, 1.0)
+  }
+}
+
+test "all of that label is in the picture, even beside a pole and under a small limit" {
+  var survey = hot_survey(2027, [])
+  (survey.span.length, survey.span.measured_along) = each((60, 3), (60, 57), (20, 10))
+  (survey.span.measured_height, survey.figures.limit) = (11.9, 0.5)
+  tab = open_survey(survey)
+  tab.resize(1400, 900)
+  for is_printing in [false, true] {
+    tab.set_printing(is_printing)
+    (label, whole) = (tab.bounding_box(css(".measurement")), tab.bounding_box(css("#picture")))
+    expect whole.x <= label.x and label.x + label.width <= whole.x + whole.width
+    expect whole.y <= label.y
+  }
+}
