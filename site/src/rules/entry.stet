@@ -46,6 +46,10 @@ pub fn Entry.new(job: Job, cut: Cut, corridor: Corridor, dates: Dates) -> Entry 
     result.order == "Side cut, {side.line} m from the line"
   }
 
+  claim if job.action == :hold {
+    result.order == "Do not cut" and result.remark == job.tree.hold.label
+  }
+
   // Whatever its action, a tree has a note exactly when some of its crown is past a pole.
   claim (result.pole_note is none)
     == every corner in job.tree.outline { 0 <= corner.along <= corridor.span.length }
@@ -65,5 +69,18 @@ pub fn Entry.new(job: Job, cut: Cut, corridor: Corridor, dates: Dates) -> Entry 
     order,
     remark,
     pole_note: wording.pole_note(job.tree, corridor.span),
+  }
+}
+
+// The harm: a crew is given a cut for a tree on hold. Its order is to stay away, and nothing in its
+// entry tells what the cut would have been.
+pub proof fn hold_gives_no_cut(job: Job, cut: Cut, other: Cut, corridor: Corridor, dates: Dates) {
+  require job.tree.hold != :no
+  claim if Entry(job, cut, corridor, dates) returns entry {
+    entry.order == "Do not cut" or entry.order == "Keep crews off"
+  }
+
+  claim if Entry(job, cut, corridor, dates) returns entry {
+    if Entry(job, other, corridor, dates) returns twin { entry == twin }
   }
 }

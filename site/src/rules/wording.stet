@@ -42,6 +42,7 @@ pub fn old_survey_notice(dates: Dates, visit: Visit) -> Text? {
 // What's to be done with the saw, as an order and a remark on it.
 pub fn instruction(job: Job, cut: Cut, dates: Dates) -> (Text, Text) {
   claim if job.action == :refer { result.0 == "Keep crews off" }
+  claim if job.action == :hold { result.0 == "Do not cut" and result.1 == job.tree.hold.label }
   claim if job.action == :trim and cut.side is some(side) {
     result.0 == "Side cut, {side.line} m from the line"
   }

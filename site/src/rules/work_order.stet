@@ -2,7 +2,7 @@
 import ./clearance { Corridor, Forecast, intrudes, is_first_year }
 import ./dates { Dates }
 import ./meters { Meters }
-import ./tree { Tree }
+import ./tree { Hold, Tree }
 
 // How many years away the next visit is.
 pub type Visit = Int where 1 <= it <= 10, "must be from 1 to 10 years"
@@ -108,4 +108,9 @@ pub fn jobs(trees: [Tree], corridor: Corridor, visit: Visit, dates: Dates) -> Li
   }
 
   trees.map(tree => job_for(tree, corridor, visit, dates)).sorted_by(urgency)
+}
+
+// The harm: a hold makes a tree look any farther from the wire, or any later to reach it.
+pub proof fn hold_changes_no_forecast(tree: Tree, hold: Hold, corridor: Corridor) {
+  claim corridor.forecast(Tree { ..tree, hold }) == corridor.forecast(tree)
 }
