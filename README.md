@@ -35,11 +35,14 @@ The proofs stop at the geometry. They take as given the wire that's fitted to th
 - With no swing, a distance is the one to the still wire, and no swing makes it longer.
 - A tree's clearance is the least of its distances to those wires, and of its distance across the line if it's found to be level with the wire between two of them. In a work order's entry, the clearance is the one at the survey. The condition that's named is one that gives it then, or "Between conditions" if none is as near.
 - Each tree is in the work list exactly once, with the first whole year in which it's inside the entered limit. If it has no year, it stays clear for 50 years.
-- A tree is marked for referral exactly when it was inside the limit at the survey, in any condition or between two, or is forecast to be inside by this year. Its order is then "Keep crews off". Reading this year from the device's clock is only tested.
-- A side cut that's ordered leaves the tree clear in every year up to and including the visit's. It's never for a tree at 0, and takes off under half the outline's width. One that's found is ordered unless a level cut can be made and takes less off, and a crew's order gives its line. That one is found whenever it can be made, and is no deeper than it need be, is only tested.
-- A tree can wait exactly when it isn't referred, and stays clear in every year up to and including the visit's.
+- A tree is marked for referral exactly when it was inside the limit at the survey, in any condition or between two, or is forecast to be inside by this year, whether or not it's on hold. Its order is then "Keep crews off". Reading this year from the device's clock is only tested.
+- A side cut that's ordered leaves the tree clear in every year up to and including the visit's. It's never for a tree at 0, and takes off under half the outline's width. One that's found is chosen unless a level cut can be made and takes less off, and the order for a tree that's to be trimmed gives its line. That one is found whenever it can be made, and is no deeper than it need be, is only tested.
+- A tree can wait exactly when it's neither referred nor on hold, and stays clear in every year up to and including the visit's.
+- A tree is listed as on hold exactly when it has a hold and isn't referred. Its order is then "Do not cut", with its reason as the remark.
+- Any tree with a hold has the order "Do not cut" or "Keep crews off", and its entry is the same whatever its cut would have been. That the list, the printout and the CSV show just that entry, and that the pictures shade and trim none of it, is only tested.
+- A hold changes neither a tree's clearance nor its year. That it changes no cut line, and that lifting it gives the order back, is only tested.
 - An entry has a note about the next span exactly when some of its crown, as surveyed, is past a pole. Which pole it names is only tested.
-- The list is in order of year, and then of clearance in that year. Referrals come first, then trimming, and then what can wait.
+- Referrals come first in the list, then trimming, then what can wait, and then what's on hold. Each of those is in order of year, and then of clearance in that year.
 - Rounding a length down takes off less than a centimeter, and adds at most two micrometers. That's for lengths up to 1,000 km.
 - No two trees have the same number, and adding, replacing or removing one leaves the others as they were. A new tree gets the number after the highest that its span has had, and replacing or removing a tree frees no number. That this lasts through saving is only tested.
 
@@ -54,11 +57,11 @@ The generated spans take the slope, the length, the ends' heights, the temperatu
 - A level cut at the listed height, measured from the ground under the middle of the crown, is enough until the visit. So is a level cut at the listed depth below the top. So is a side cut at the listed distance, with at most 2 cm to spare. The tests read the order's words, cut as they say, and have the plain models measure what's left.
 - The share of the crown that comes off is compared with a count of points, to 3%.
 - Every point that's clicked or traced above the ground is in the crown that's kept, to a centimeter.
-- That the page hands the open survey to the rules, and all that it shows, saves and exports. Page tests read back the figures and the drawing, and interrupt drags and outlines.
+- That the page hands the open survey to the rules, and all that it shows, saves and exports. Page tests read back the figures and the drawing, and interrupt drags and outlines. Colors, such as a hold's gray and the rim round the measured point's label, were only looked at.
 
 **Checked as it runs**
 
-- Each figure that's typed, and each span that's opened or read back from the browser, is refused if it's out of range. So is a span in which two trees have the same number.
+- Each figure that's typed, and each span that's opened or read back from the browser, is refused if it's out of range. So is a span in which two trees have the same number, or one has an unknown reason for its hold.
 
 ## Trees beside the line, and wind
 
@@ -96,6 +99,7 @@ Trees that fall, lean or sway, limbs that break, trunks, ground that slopes acro
 - **The side view** paints a tree beside the line red only while it's truly inside the limit. It then paints all of it that overlaps the limit from there, which may be more than is inside.
 - **The view from above** draws a crown as deep as its outline is wide. One at 0 is centered on the wire, and any other is square toward it, as it's measured. A low crown can overlap the limit there and still be clear, so only those that are inside are red.
 - **Tags** that would overlap are moved apart, each with a line to its tree. If that isn't enough, they all lose their years, and where there's still no room, the more urgent is on top. A clearance that would cover a smaller one moves down, and names its tree.
+- **The measured point's label** has a solid rim, is drawn over every crown and its handles, and is larger on paper. It moves to stay within the picture. At a small scale, as on a phone, it only shows during a drag or after zooming in, and the printout's last lines give its figures.
 - **Past a pole.** A crown that's past a pole as surveyed has a note beside its remark, and in the CSV the two share a cell.
 - **No wire, no verdict.** If the measurements fit no hanging wire, the page says why, and lists no trees until they're mended.
 
