@@ -29,22 +29,43 @@ The rules are in site/src/rules, which has no vars or views.
 
 **Proved**
 
-The proofs stop at the geometry. They take as given the wire that's fitted to the measurements, how it's stretched, lowered and swung, how a crown grows, the distance between the two, with its rounding, and whether a crown is level with the wire between conditions. They cover which temperature, expansion, extra sag and swing go into each wire, and what's concluded from the distances. Of the work order's words, they cover only those named here.
+The proofs cover what's concluded from the distances, and not the distances themselves. Three things that the rules below rely on are only tested:
 
-- There's a wire as measured, one for each entered condition, and no other. Each is the measured wire, stretched by the utility's expansion for every degree between the measuring and that condition. Any extra sag is all added to that wire or to the measured one, whichever sags more. Each swings by its own condition's angle, and the measured one hangs still. If the measured wire fits, every condition gets its wire.
-- With no swing, a distance is the one to the still wire, and no swing makes it longer.
-- A tree's clearance is the least of its distances to those wires, and of its distance across the line if it's found to be level with the wire between two of them. In a work order's entry, the clearance is the one at the survey. The condition that's named is one that gives it then, or "Between conditions" if none is as near.
-- Each tree is in the work list exactly once, with the first whole year in which it's inside the entered limit. If it has no year, it stays clear for 50 years.
-- A tree is marked for referral exactly when it was inside the limit at the survey, in any condition or between two, or is forecast to be inside by this year, whether or not it's on hold. Its order is then "Keep crews off". Reading this year from the device's clock is only tested.
-- A side cut that's ordered leaves the tree clear in every year up to and including the visit's. It's never for a tree at 0, and takes off under half the outline's width. One that's found is chosen unless a level cut can be made and takes less off, and the order for a tree that's to be trimmed gives its line. That one is found whenever it can be made, and is no deeper than it need be, is only tested.
+- The geometry: how the wire is fitted, stretched, lowered and swung, how a crown grows, how far apart the two are, and whether the wire comes level with a crown between two conditions.
+- Everything about a level cut, including whether one can be made, its height, and that it's enough.
+- The way in and out: that the rules get what was typed or drawn, and this year's date, and that the screen, the printout and the CSV show their answers. Of the work order's wording, only what's named below is proved.
+
+*Wires and clearances*
+
+- If the measurements fit a wire, there's one as measured, one for each entered condition, and no other. Each uses its own temperature and swing, and the utility's expansion. Its extra sag is added to the wire at that temperature or the wire as measured, whichever sags more. The measured wire hangs still.
+- Wind never makes a tree look farther from the wire than it is from the still one. That every angle of the swing is counted is only tested.
+- A tree's listed clearance is its least distance to any of those wires, at the survey. If the wire comes level with it between two conditions, its distance to the side counts too. The list names a condition that gives that clearance, or "Between conditions" if none does.
+- Rounding down takes less than a centimeter off a length of up to 1,000 km, and adds at most two micrometers.
+
+*The work list*
+
+- Each tree is listed exactly once, with the first whole year in which it's inside the entered limit. If it has no year, it stays clear for 50 years.
+- A tree is referred exactly when it was inside the limit at the survey, or is forecast to be by this year, whether or not it's on hold. Its order is then "Keep crews off".
 - A tree can wait exactly when it's neither referred nor on hold, and stays clear in every year up to and including the visit's.
+- Referrals come first, then trimming, then what can wait, and then what's on hold. Each group is in order of year, and then of clearance in that year.
+- A tree has a note about the next span exactly when some of its crown, as surveyed, is past a pole. Which pole it names is only tested.
+
+*Side cuts*
+
+- A side cut leaves the tree clear in every year up to and including the visit's. That's checked on every call: the page measures each cut that it proposes, and gives up on a side cut if none passes. That it finds one whenever one can be made, and cuts no deeper than it need, is only tested.
+- A side cut is never for a tree at 0 to the side, and takes off under half the outline's width.
+- A side cut that's found is chosen, unless a level cut can be made and takes less off. A tree that's to be trimmed then reads "Side cut", with that cut's distance from the line.
+
+*Holds*
+
 - A tree is listed as on hold exactly when it has a hold and isn't referred. Its order is then "Do not cut", with its reason as the remark.
-- Any tree with a hold has the order "Do not cut" or "Keep crews off", and its entry is the same whatever its cut would have been. That the list, the printout and the CSV show just that entry, and that the pictures shade and trim none of it, is only tested.
+- Any tree with a hold has the order "Do not cut" or "Keep crews off", and nothing in its entry depends on what its cut would have been. That the pictures shade and trim none of it is only tested.
 - A hold changes neither a tree's clearance nor its year. That it changes no cut line, and that lifting it gives the order back, is only tested.
-- An entry has a note about the next span exactly when some of its crown, as surveyed, is past a pole. Which pole it names is only tested.
-- Referrals come first in the list, then trimming, then what can wait, and then what's on hold. Each of those is in order of year, and then of clearance in that year.
-- Rounding a length down takes off less than a centimeter, and adds at most two micrometers. That's for lengths up to 1,000 km.
-- No two trees have the same number, and adding, replacing or removing one leaves the others as they were. A new tree gets the number after the highest that its span has had, and replacing or removing a tree frees no number. That this lasts through saving is only tested.
+
+*Trees' numbers*
+
+- No two trees in a span have the same number, and adding, changing or removing one leaves the others as they were.
+- A new tree gets the number after the highest that its span has had, even if that tree was removed. That this lasts through saving is only tested. Undoing an addition, or going back to an older copy, can give a number out again.
 
 **Only tested**
 
@@ -56,7 +77,7 @@ The generated spans take the slope, the length, the ends' heights, the temperatu
 - What's left under a cut line stays clear until the visit. For a tree at 0 that's away from the poles, it then has at most 2 cm to spare. For one beside the line, every point of the line has under 1 cm.
 - A level cut at the listed height, measured from the ground under the middle of the crown, is enough until the visit. So is a level cut at the listed depth below the top. So is a side cut at the listed distance, with at most 2 cm to spare. The tests read the order's words, cut as they say, and have the plain models measure what's left.
 - The share of the crown that comes off is compared with a count of points, to 3%.
-- Every point that's clicked or traced above the ground is in the crown that's kept, to a centimeter.
+- Every point that's clicked or traced above the ground is in the crown that's kept, to a centimeter. That's tested only for the points that the page takes, and it drops one that's too near the one before it, or the first (see REVIEWS.md).
 - That the page hands the open survey to the rules, and all that it shows, saves and exports. Page tests read back the figures and the drawing, and interrupt drags and outlines. Colors, such as a hold's gray and the rim round the measured point's label, were only looked at.
 
 **Checked as it runs**
