@@ -49,3 +49,61 @@ Each of these was seen, and follows from a rule or a gap that README.md or a tic
 3. **Older copies under New look like the latest.** Going back to a span, holding a tree and replacing the span again leaves two entries that both read "Back to Test, 4 trees", and only one has the hold. Ten such visits to one span pushed another off the list.
 4. **With the browser's storage full, New loses the saved span.** The page says that changes couldn't be saved, but also "The last span is kept under New". After a reload, there's only the empty one.
 5. **The measured point's label isn't printed from a phone,** and doesn't show on a 150 m span at 1440 pixels until it's zoomed. The ticket asks for it on screen and on paper.
+
+## 2027-01-09, a second look, at commit 7da3ee3
+
+The code is the same as above, so those bugs and questions stand. The plain span is the same too, and "the four trees" are TICKET.md's.
+
+### What was tried
+
+The first review checked the arithmetic, so this one looked at what happens when one action runs into the next. All of it was on the built page in Chromium, with a mouse and with emulated touch.
+
+- Leaving a field for each kind of control, double-clicks, pinches, both kinds of undo, shaping and outlining while zoomed, drags that reorder the list or end outside the picture, and traces of up to 770 points.
+- 1,960 random clicks, drags, keys and entries in 28 sessions. Nothing panicked, and each list was the same after a reload.
+- Crowns that are a point, a line or 500 m wide, damaged storage, six locales, and printing from a phone, in dark mode and during an outline.
+- On a 300 m span with crowns of 48 corners, an edit takes 0.2 s with 40 trees in three winds, 0.7 s in ten, and 1.5 s with 300 trees in three.
+
+### Bugs, worst first
+
+**5. Closing an outline with a double-click removes its first corner.** If that's the treetop, a referral is lost.
+
+- *Input.* On the plain span, 1440 pixels wide, choose **Outline a crown**, and click (30, 8), (33, 6.5), (33, 3), (27, 3) and (27, 6.5). End with a double-click on (30, 8).
+- *Right answer.* 2.38 m, "Refer to utility", as a single click there gives. The page says "End where you began", and README.md that every clicked point is in the crown.
+- *What it did.* It said "Outlined", and saved the crown without (30, 8): 3.88 m, year 3, "Trim now". A double tap at 1180 pixels does the same. Unlike bug 2, no corner is near another.
+- *Also.* In the example, with no tree chosen and so no corners shown, double-click just inside the top of T1. Its top goes, and 4.91 m in year 7 becomes 6.94 m in year 12.
+
+**6. Typing the span's length and then dragging the wire down can pull it straight.** That's step 1 in README.md, without pressing Enter.
+
+- *Input.* The plain span has a rectangle from 27 to 33 m along and 2 to 7 m up, growing 0.5 m up and 0.2 m out. At 1440 pixels, type 80 for the length, and stay in the field. Press the blue wire 24 m from A, and drag it down 12 pixels.
+- *Right answer.* A point below the 11.04 m where the wire was taken hold of. With Enter pressed first, the same drag saves 10.24 m at 24 m, and the tree is referred, at 2.38 m.
+- *What it did.* The picture changed scale at the press, and it saved 12.00 m at 32 m, a wire with no sag. The tree reads 3.35 m, "Trim now", with no warning. It's the same by touch at 1180 pixels. Unlike bug 1, the wire fits throughout.
+
+**7. During an outline, the Undo button takes back the last saved change, and not the last corner.** Finishing the outline then loses that change for good.
+
+- *Input.* With the four trees, 390 pixels wide, set T3 to "Nesting birds". Choose **Outline a crown**, and tap (18, 2), (24, 2), (24, 6) and, by mistake, (21, 10). Tap Undo, and finish the outline.
+- *Right answer.* The last corner goes and T3 stays on hold, as with Ctrl+Z. A phone has only the button.
+- *What it did.* The corner stayed, and the hold was lifted with no message, while the list was off the screen. T3 reads "Trim now", "Cut to 5.55 m", and Redo is disabled. It's the same with a mouse at 1440 pixels.
+
+**8. A click on a row is lost if it ends an entry that moves that row.** The next change then goes to the wrong tree.
+
+- *Input.* With the four trees, choose T3, type 0.2 for "Grows up", and stay in the field. Click T2 in the list, and set **On hold** to "Nesting birds".
+- *Right answer.* T2 is on hold, as it is if Enter is pressed first.
+- *What it did.* The form stayed on T3, which got the hold. T2 still reads "Cut to 5.72 m". It's the same by touch at 390 pixels.
+
+**9. A pinch during an outline draws corners, and doesn't zoom.**
+
+- *Input.* On the plain span, 390 pixels wide, choose **Outline a crown**, and tap (27, 2) and (33, 2). Spread two fingers round (30, 7), to zoom in for the top.
+- *Right answer.* It zooms, or at least adds no corner. At other times, a second finger calls off what the first was doing.
+- *What it did.* It added 21 corners that zigzag between the fingers, up to 15.8 m high. By bug 7, a phone can't take them back, so the outline has to be started again.
+- *Also.* Outside an outline, a pinch doesn't zoom if either finger lands on a crown, or the first on the wire, though the hint says to zoom in to shape a crown.
+
+### For the owner to decide
+
+Each of these was seen, and may be as intended.
+
+6. **Typing a greater height can clear a tree.** "Height" raises the crown's base too, and trunks are left out. On the plain span, lower the wire to 9 m at the poles and 8 m in the middle, and add an oak. At 25 m high, it's referred. At 30 m, its crown starts 12 m up, and it reads 3.99 m, "Can wait", with no warning, though it's at 0 to the side and its trunk is in line with the wire. Should a crown at 0 that's wholly over the wire get a warning?
+7. **The CSV leaves out the warning that heat isn't allowed for.** On the plain span, a rectangle from 27 to 33 m along and 2 to 7.6 m up, growing 0.05 m up and 0.02 m out, is referred at 2.78 m. Remove Hot, and the screen warns, but the CSV says just "Can wait", "Clear until the visit". It does carry the notice about an old survey.
+8. **A survey's year in the future gets no warning.** On the plain span, a rectangle from 27 to 33 m along and 2 to 6.5 m up, growing 0.5 m up and 0.2 m out, is referred if it was surveyed in 2024. Mistyped as 2042, it reads "Trim now". An earlier ticket left later years as they were.
+9. **On a phone, a swipe to scroll or an unsteady tap can change the survey.** In the example, a swipe up that starts on the wire moved the measured point to 12.25 m high at 20 m, and made every cut 0.2 to 0.3 m shallower. A tap on the wire that slips 4 pixels replaces the measured point too, and on the plain span, one on a tag moves its tree 0.78 m. A real phone may ignore so small a slip.
+10. **In a field, Ctrl+Z undoes only the text.** Type 11 over a wire height of 10, and press Tab and Ctrl+Z. The field reads 10.00, but the list and the saved span keep 11 until the field is left.
+11. **A level cut can be ordered for "100% of the crown".** On the plain span, an added oak that's 7 m high and grows 1.13 m up reads "Cut to 2.85 m", with that remark. Should there be a share above which it's "Consider removal"?
