@@ -1,9 +1,13 @@
 // The wire swinging in wind.
 import json
 import test_tabs { BrowserTab, css }
-import ./page_helpers { choose, enter, gale_survey, hot_survey, open_file, open_survey }
+import ./page_helpers {
+  choose, drawn, enter, gale_survey, hot_survey, open_file, open_survey, work_list,
+}
+import ./rules/geometry
 import ./rules/helpers { box, tall, upright }
-import ./rules/tree { Tree }
+import ./rules/span { Condition }
+import ./rules/tree { Aside, Growth, Outline, Rate, Tree }
 
 with test_tabs
 
@@ -79,4 +83,42 @@ test "a swing that's out of range is refused, whether typed or in a file" {
   open_file(tab, "bad.json", json.encode(survey).replace(`"swing":90`, `"swing":` + bad))
   expect tab.is_visible("bad.json isn't a span that this page saved.")
   expect finding(tab) == "Trim now, Year 1 2028, 3.00 m Gale" and tab.is_disabled("Undo")
+}
+
+// This wire was measured at 35 °C, so it's straight in its gale, at -5 °C.
+fn open_summer_span(outline: Outline, aside: Aside, out: Rate) -> BrowserTab {
+  tree = Tree { id: 1, name: "", outline, growth: Growth { up: 0.3, out }, aside }
+  var survey = hot_survey(2027, [tree])
+  survey.span.measured_celsius = 35
+  survey.figures.conditions = [
+    Condition { name: "Hot", celsius: 80 },
+    Condition { name: "Gale", celsius: -5, swing: 60 },
+  ]
+  open_survey(survey)
+}
+
+test "a cold gale swings the wire as measured, however warm that was" {
+  tab = open_summer_span(box(26, 34, 3, 16), 3.4, 0.05)
+  enter(tab, "Wire was at °C", each("35", "10"))
+  expect finding(tab) == "Refer to utility, Now 2027, 2.53 m Gale"
+  expect tab.is_visible("Side cut line at 4.07 m, for the utility")
+  swing = geometry.bounds(drawn(tab, ".swing"))
+  expect (swing.bottom.to_fixed(2), swing.top.to_fixed(2)) == ("-0.87", "0.87")
+  expect tab.texts(css(".conditions b")) == ["As measured", "Hot", "Gale"]
+}
+
+test "the year and the cut follow a cold gale, and not a cold day" {
+  tab = open_summer_span(box(26, 34, 3, 16), 4, 0.1)
+  expect finding(tab) == "Trim now, Year 2 2029, 3.13 m Gale"
+  expect work_list(tab)[0].ends_with(
+    "Side cut, 4.27 m from the line Upright, measured level from under the still wire: 0.27 m off"
+  )
+  tab.click("Utility figures")
+  enter(tab, "Swing in Gale", "0")
+  expect finding(tab) == "Can wait, Year 11 2038, 4.00 m As measured"
+}
+
+test "a cold gale's own wire still counts, for a limb above it" {
+  expect work_list(open_summer_span(box(26, 34, 15, 18), 1.5, 0.05))
+    == ["T1 1.50 m left Can wait Year 8 2035 3.35 m Gale No cut Clear until the visit"]
 }
