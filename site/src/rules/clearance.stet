@@ -1,7 +1,8 @@
 // How near a tree is to the wire, and when it first comes too near.
 import ./geometry { Gap }
 import ./meters { Meters }
-import ./span { Hanging, Limit, Span }
+import ./span { Figures, Hanging, Limit, Span }
+import ./sweep { Sweep }
 import ./tree { Crown, Tree, Year }
 
 // The last year that's forecast. Year 0 is the survey's.
@@ -27,6 +28,19 @@ pub fn gap(crown: Crown, hanging: Hanging) -> Gap {
   still = crown.gap_to(hanging.path)
   if hanging.condition.swing == 0 { return still }
   geometry.shorter(still, crown.padded(hanging.sweep.gap_from(crown)))
+}
+
+// The harm: a wire that the cold has tightened hides how far its wind blows the measured one.
+pub proof fn tight_wire_hides_no_swing(span: Span, figures: Figures, crown: Crown) {
+  claim if span.hangings(figures) returns hangings {
+    measured = hangings[0].wire
+    every hanging in hangings {
+      blown = crown.padded(Sweep(measured, hanging.condition.swing).gap_from(crown))
+      if hanging.condition.swing > 0 and hanging.wire.sag() < measured.sag() {
+        not (gap(crown, hanging).length > blown.length)
+      }
+    }
+  }
 }
 
 pub fn distance(crown: Crown, hanging: Hanging) -> Meters {

@@ -79,12 +79,21 @@ pub fn distance_near(grown: Grown, curve: Curve, degrees: Int, point: Point) -> 
   search(grown, curve, [along, (angles[0], angles[1]), (0.0, grown.rise())])
 }
 
+// A wind swings its condition's own wire, and the wire as measured too, if that hangs lower.
+pub fn blown(own: Curve, measured: Curve, degrees: Int) -> List<Curve> {
+  middle = own.width / 2.0
+  is_lower = measured.height_at(middle) < own.height_at(middle)
+  if degrees > 0 and is_lower { [own, measured] } else { [own] }
+}
+
 // The least distance to the wire as measured, in each condition, and between them.
 pub fn clearance(grown: Grown, span: Span, figures: Figures) -> F64 {
   curves = plain_wire.curves(span, figures)
   var least = distance(grown, curves[0], 0)
   for i, condition in figures.conditions {
-    least = min(least, distance(grown, curves[i + 1], condition.swing))
+    for curve in blown(curves[i + 1], curves[0], condition.swing) {
+      least = min(least, distance(grown, curve, condition.swing))
+    }
   }
 
   if grown.polygon.any(it => plain_wire.passes_through(curves, it.x, it.y)) {
