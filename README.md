@@ -37,8 +37,8 @@ The proofs cover what's concluded from the distances, and not the distances them
 
 *Wires and clearances*
 
-- If the measurements fit a wire, there's one as measured, one for each entered condition, and no other. Each uses its own temperature and swing, and the utility's expansion. Its extra sag is added to the wire at that temperature or the wire as measured, whichever sags more. The measured wire hangs still.
-- Wind never makes a tree look farther from the wire than it is from the still one. That every angle of the swing is counted is only tested.
+- If the measurements fit a wire, there's one as measured, one for each entered condition, and no other. Each uses its own temperature and swing, and the utility's expansion. Its extra sag is added to the wire at that temperature or the wire as measured, whichever sags more. Its swing is also applied to the wire as measured, if that sags more than its own. Otherwise the measured wire hangs still.
+- Wind never makes a tree look farther from the wire than it is from the still one. Nor is it farther from a windy condition than from the measured wire in that wind, if that sags more. That every angle of the swing is counted is only tested.
 - A tree's listed clearance is its least distance to any of those wires, at the survey. If the wire comes level with it between two conditions, its distance to the side counts too. The list names a condition that gives that clearance, or "Between conditions" if none does.
 - Rounding down takes less than a centimeter off a length of up to 1,000 km, and adds at most two micrometers.
 
@@ -73,6 +73,7 @@ The generated spans take the slope, the length, the ends' heights, the temperatu
 
 - The wire is a catenary through both ends and the measured point, and more heat or ice never lifts it. With extra sag, it's at least that much lower at mid-span than it was measured. It's compared with textbook values, and with a plain model to a tenth of a millimeter. Which measurements are refused is tested at each bound.
 - A distance is the shortest one from the grown crown to the wire. It's compared with cases worked out by hand, and with a plain search to a millimeter. It's then rounded down. Beside the line and in wind, that search covers every angle, but follows only the likeliest places, and it also measures from the place that the page found.
+- A cold wind with no extra sag gives no more clearance than the same wind at the measured temperature.
 - A crown at 0 with any part between two wires has a clearance of 0.00 m, and is referred. Which crowns those are is compared with the plain model's wires.
 - What's left under a cut line stays clear until the visit. For a tree at 0 that's away from the poles, it then has at most 2 cm to spare. For one beside the line, every point of the line has under 1 cm.
 - A level cut at the listed height, measured from the ground under the middle of the crown, is enough until the visit. So is a level cut at the listed depth below the top. So is a side cut at the listed distance, with at most 2 cm to spare. The tests read the order's words, cut as they say, and have the plain models measure what's left.
@@ -87,7 +88,8 @@ The generated spans take the slope, the length, the ends' heights, the temperatu
 ## Trees beside the line, and wind
 
 - **Position.** "To the side" is the level distance from the still wire to the crown's nearest edge, from 0 to 50 m, on the left or the right as seen from pole A. The crown has its whole outline at that distance and beyond, and growing out brings it nearer. Heights are from the ground under the wire.
-- **Wind.** A condition's "Swing" is from 0 to 90°. Each point of its wire swings both ways, through every angle up to that, round the point straight above it on the line between the wire's ends. The wire as measured hangs still, and so does the wire between conditions.
+- **Wind.** A condition's "Swing" is from 0 to 90°. Each point of its wire swings both ways, through every angle up to that, round the point straight above it on the line between the wire's ends. The wire between conditions hangs still.
+- **A cold wind.** A condition's wind also swings the wire as measured, through the same angles, if that hangs lower than its own. Both wires count, and are listed under the condition's name. So a cold wind never gives more clearance than the same wind on the wire as measured, unless extra sag is entered. The sag on a condition's button is that of its own wire.
 - **Clearance** is the shortest distance in three dimensions to any of those places. It reads "Between conditions" when no condition is as near, to the centimeter.
 - **Side cuts.** A tree that isn't at 0 can be cut upright, parallel to the line, unless that takes off half its outline's width or more. The order is for whichever cut can be made and takes fewer meters off, or the side cut on a tie. If neither can, it's "Consider removal".
 - **Older spans** open with both figures at 0, and give the answers that they did.

@@ -4,7 +4,7 @@ import test_tabs { BrowserTab, css }
 import ./page_helpers {
   choose, drawn, enter, gale_survey, hot_survey, open_file, open_survey, work_list,
 }
-import ./rules/geometry
+import ./rules/geometry { Point }
 import ./rules/helpers { box, tall, upright }
 import ./rules/span { Condition }
 import ./rules/tree { Aside, Growth, Outline, Rate, Tree }
@@ -116,6 +116,12 @@ test "the year and the cut follow a cold gale, and not a cold day" {
   tab.click("Utility figures")
   enter(tab, "Swing in Gale", "0")
   expect finding(tab) == "Can wait, Year 11 2038, 4.00 m As measured"
+}
+
+test "the limit is drawn from where a cold gale lifts the measured wire to" {
+  risen = drawn(open_summer_span(box(26, 34, 3, 16), 4, 0.1), "#inside .risen:last-child")
+  expect [10.9, 11.1, 11.4, 11.6].map(y => geometry.encloses(risen, Point { x: 30.0, y }))
+    == [false, true, true, false]
 }
 
 test "a cold gale's own wire still counts, for a limb above it" {

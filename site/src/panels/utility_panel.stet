@@ -57,7 +57,7 @@ pub view UtilityPanel() {
     <Icon name={icons.plus}/>"Add a condition"
   </button>
   <p class="hint">
-    "Take these from the utility: the ones that the page starts with are only examples. Extra sag is for ice or creep, at mid-span. It's added to whichever hangs lower: the wire at that temperature, or the wire as measured. Swing is how far the wind blows that wire out, to both sides."
+    "Take these from the utility: the ones that the page starts with are only examples. Extra sag is for ice or creep, at mid-span. It's added to whichever hangs lower: the wire at that temperature, or the wire as measured. Swing is how far the wind blows that wire out, to both sides. It blows the wire as measured too, if that hangs lower."
   </p>
 }
 

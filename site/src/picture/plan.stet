@@ -25,7 +25,10 @@ pub fn show_all() { @zoom = zoomable.Zoom.new() }
 fn widest_swing(corridor: Corridor) -> List<Point> {
   corridor.span.straight_wire().points(56).map(point => {
     var y = 0.0
-    for hanging in corridor.hangings { y = max(y, hanging.sweep.width_at(point.x)) }
+    for hanging in corridor.hangings {
+      for sweep in hanging.sweeps { y = max(y, sweep.width_at(point.x)) }
+    }
+
     Point { ..point, y }
   })
 }

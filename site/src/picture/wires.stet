@@ -19,8 +19,9 @@ pub view Zone(corridor: Corridor, ...g) {
     for i, hanging in corridor.hangings key i {
       <path d={paths.shape(hanging.wire.points(pieces) + back)}/>
       if hanging.condition.swing > 0 {
-        risen = hanging.sweep.rim.map(spot => spot.side_view())
-        <path class="risen" d={paths.shape(risen + hanging.path.reversed())}/>
+        for j, sweep in hanging.sweeps key j {
+          <path class="risen" d={paths.shape(sweep.side_view())}/>
+        }
       }
     }
   </g>

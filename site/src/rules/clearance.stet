@@ -18,16 +18,23 @@ pub data Reading { clearance: Meters, worst: Size? }
 // `last` is the reading in the year that the tree intrudes, or at the horizon if it never does.
 pub data Forecast { at_survey: Reading, first_year: Year?, last: Reading }
 
-// The shortest way from a crown to one condition's wire, at any angle of its swing.
+// The shortest way from a crown to one condition's wire, or to anywhere in its sweeps.
 pub fn gap(crown: Crown, hanging: Hanging) -> Gap {
   claim if hanging.condition.swing == 0 { identical(result, crown.gap_to(hanging.path)) }
+  claim every sweep in hanging.sweeps {
+    hanging.condition.swing == 0 or not (result.length > crown.padded(sweep.gap_from(crown)).length)
+  }
 
   // The harm: wind never makes a tree look farther from the wire.
   claim not (result.length > crown.gap_to(hanging.path).length)
 
-  still = crown.gap_to(hanging.path)
-  if hanging.condition.swing == 0 { return still }
-  geometry.shorter(still, crown.padded(hanging.sweep.gap_from(crown)))
+  var shortest = crown.gap_to(hanging.path)
+  if hanging.condition.swing == 0 { return shortest }
+  for sweep in hanging.sweeps {
+    shortest = geometry.shorter(shortest, crown.padded(sweep.gap_from(crown)))
+  }
+
+  shortest
 }
 
 // The harm: a wire that the cold has tightened hides how far its wind blows the measured one.

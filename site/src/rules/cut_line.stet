@@ -41,9 +41,10 @@ pub fn CutLine.new(corridor: Corridor, tree: Tree, visit: Visit) -> CutLine {
   box = geometry.bounds(tree.polygon(corridor.span))
   var curves = List<List<Point>>()
   for i, hanging in corridor.hangings {
-    is_in_reach = tree.aside < meters.rounded_up(hanging.sweep.widest.z + reach)
-    if is_in_reach and (i == lowest or hanging.condition.swing > 0) {
-      curves.push(margin.curve_under(hanging.sweep, box.left, box.right))
+    if i != lowest and hanging.condition.swing == 0 { continue }
+    for sweep in hanging.sweeps {
+      is_in_reach = tree.aside < meters.rounded_up(sweep.widest.z + reach)
+      if is_in_reach { curves.push(margin.curve_under(sweep, box.left, box.right)) }
     }
   }
 

@@ -20,7 +20,10 @@ pub fn regrown(tree: Tree, corridor: Corridor, line: Meters, year: Year) -> Crow
 fn nearest_line(tree: Tree, corridor: Corridor, visit: Visit) -> Meters {
   // Beyond the widest swing, the curve doesn't matter, so that line needs nothing to spare.
   var widest = 0.0
-  for hanging in corridor.hangings { widest = max(widest, hanging.sweep.widest.z) }
+  for hanging in corridor.hangings {
+    for sweep in hanging.sweeps { widest = max(widest, sweep.widest.z) }
+  }
+
   var near: Meters = tree.aside
   var far = meters.rounded_up(widest + exact(corridor.limit) + tree.growth.padding_after(visit))
   while far - near > 0.01 {

@@ -113,7 +113,8 @@ pub fn Scene.tree(self) -> Tree {
   corridor = @corridor()
   (tree, gale) = (@shrub.under(corridor), corridor.hangings[corridor.hangings.size - 1])
   lift = meters.nearest(gale.wire.sag() * F64(@raised) / 100.0)
-  reach = meters.nearest(gale.sweep.widest.z) + corridor.limit + tree.growth.out * 4
+  widest = gale.sweeps[gale.sweeps.size - 1].widest
+  reach = meters.nearest(widest.z) + corridor.limit + tree.growth.out * 4
   Tree {
     ..tree,
     outline: tree.outline.map(corner => Corner { ..corner, height: min(corner.height + lift, 80) }),

@@ -43,8 +43,9 @@ pub data Figures is Json { expansion: Expansion, limit: Limit, conditions: List<
 // Why no hanging wire goes through the measured point.
 pub type Misfit = off_the_span | above_the_ends | too_slack
 
-// The wire in one condition. `path` is where it hangs still, and `sweep` is where it swings.
-pub data Hanging { condition: Condition, wire: Wire, path: List<Point>, sweep: Sweep }
+// The wire in one condition. `path` is where it hangs still. `sweeps` are where it swings, and then
+// where its wind swings the wire as measured, if that counts too.
+pub data Hanging { condition: Condition, wire: Wire, path: List<Point>, sweeps: List<Sweep> }
   where path.size >= 2
 
 // Turns a distance from pole A and a height above the ground into a point of the side view.
@@ -86,17 +87,21 @@ pub fn Span.fit(self) -> Wire {
 
 // What it means for a wire to hang in a condition. Its length follows every degree between the
 // measuring and the condition. Any extra sag is all added to that wire or to the measured one,
-// whichever hangs lower. It swings by that condition's angle.
+// whichever hangs lower. It swings by that condition's angle, and so does the measured wire, if
+// that hangs lower.
 pub spec fn hangs_in(hanging: Hanging, condition: Condition, span: Span, figures: Figures) -> Bool {
   fitted = span.straight_wire().through(span.measured_point())
   strain = F64(figures.expansion.units) * 1e-7 * F64(condition.celsius - span.measured_celsius)
   warmed = fitted.stretched(1.0 + strain)
   lower = if warmed.sag() < fitted.sag() { fitted } else { warmed }
   wire = if condition.extra_sag == 0 { warmed } else { lower.lowered(exact(condition.extra_sag)) }
+  blows_measured = condition.swing > 0 and wire.sag() < fitted.sag()
   hanging.condition == condition
     and identical(hanging.wire, wire)
     and identical(hanging.path, wire.path())
-    and identical(hanging.sweep, Sweep(wire, condition.swing))
+    and hanging.sweeps.size == (if blows_measured { 2 } else { 1 })
+    and identical(hanging.sweeps[0], Sweep(wire, condition.swing))
+    and if blows_measured { identical(hanging.sweeps[1], Sweep(fitted, condition.swing)) }
 }
 
 // There's a wire as measured, then one for each entered condition, and no other.
@@ -135,7 +140,13 @@ pub fn Span.hangings(self, figures: Figures) -> List<Hanging> {
       wire = wire.lowered(exact(condition.extra_sag))
     }
 
-    Hanging { condition, wire, path: wire.path(), sweep: Sweep(wire, condition.swing) }
+    // It also comes out too tight to swing as far as it really would.
+    var sweeps: List<Sweep> = [Sweep(wire, condition.swing)]
+    if condition.swing > 0 and wire.sag() < fitted.sag() {
+      sweeps.push(Sweep(fitted, condition.swing))
+    }
+
+    Hanging { condition, wire, path: wire.path(), sweeps }
   })
 }
 

@@ -29,7 +29,7 @@ pub type Sweep {
   circles: List<Circle>,
   length: F64,
   angle: F64,
-  pub readonly rim: List<Spot>,
+  rim: List<Spot>,
   pub readonly widest: Spot,
 } where circles.size >= 2
 
@@ -55,6 +55,11 @@ fn Sweep.circle_at(self, x: F64) -> Circle {
     pivot: before.pivot + (after.pivot - before.pivot) * share,
     radius: before.radius + (after.radius - before.radius) * share,
   }
+}
+
+// The outline of all that the wire rises through, as it's seen from the side.
+pub fn Sweep.side_view(self) -> List<Point> {
+  (@rim + @circles.reversed().map(circle => circle.at(0.0))).map(spot => spot.side_view())
 }
 
 // How far out one point of the wire swings.
