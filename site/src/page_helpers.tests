@@ -128,6 +128,12 @@ pub fn roughly(points: [Point]) -> List<(F64, F64)> {
   points.map(point => ((point.x * 2.0).round() / 2.0, (point.y * 2.0).round() / 2.0))
 }
 
+pub fn click_at(tab: BrowserTab, x: F64, y: F64) {
+  aim(tab, x, y)
+  tab.pointer_down()
+  tab.pointer_up()
+}
+
 // Taps a point of the side view with a finger.
 pub fn touch(tab: BrowserTab, x: F64, y: F64) {
   tab.finger_down(css("#picture"), x, -y)

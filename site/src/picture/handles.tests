@@ -78,6 +78,13 @@ test "corners can be removed, down to three" {
   expect tab.is_visible("A crown needs at least three corners.")
 }
 
+test "a double-click that chooses a tree doesn't remove a corner that then appears under it" {
+  tab = open_hedge()
+  aim(tab, 31.9, 5.9)
+  tab.double_click(css("#picture"))
+  expect tab.count(css(".corner")) == 4 and tab.is_disabled("Undo")
+}
+
 test "the arrow keys move a handle" {
   tab = open_hedge()
   for key in ["down", "down", "shift+up", "right"] { tab.press_in("Measured point", key) }

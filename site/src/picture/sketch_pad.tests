@@ -1,5 +1,7 @@
 import test_tabs { BrowserTab, css }
-import ../page_helpers { aim, drawn, open_survey, roughly, survey_of }
+import ../page_helpers {
+  aim, click_at, drawn, hot_survey, open_survey, roughly, survey_of, touch, verdict,
+}
 
 with test_tabs
 
@@ -9,20 +11,27 @@ fn start_outline() -> BrowserTab {
   tab
 }
 
-fn click_at(tab: BrowserTab, corners: [(F64, F64)]) {
-  for (x, y) in corners {
-    aim(tab, x, y)
-    tab.pointer_down()
-    tab.pointer_up()
-  }
+fn start_outline_at(width: Int) -> BrowserTab {
+  tab = open_survey(hot_survey(2027, []))
+  tab.resize(width, 900)
+  tab.click("Outline a crown")
+  tab
+}
+
+fn click_all(tab: BrowserTab, corners: [(F64, F64)]) {
+  for (x, y) in corners { click_at(tab, x, y) }
+}
+
+fn touch_all(tab: BrowserTab, corners: [(F64, F64)]) {
+  for (x, y) in corners { touch(tab, x, y) }
 }
 
 const triangle = [(26.0, 2.0), (34.0, 2.0), (30.0, 8.0)]
 
 test "clicking the corners and then the first again makes a tree, which is judged at once" {
   tab = start_outline()
-  click_at(tab, triangle)
-  click_at(tab, triangle[..1])
+  click_all(tab, triangle)
+  click_all(tab, triangle[..1])
   expect roughly(drawn(tab, ".crown")) == triangle
   expect tab.texts(css(".work td .verdict")) == ["Refer to utility"]
   expect tab.value("Name of T1") == "New tree" and tab.is_visible("Outline a crown")
@@ -39,21 +48,51 @@ test "tracing round a crown makes a tree" {
 
 test "too few corners are refused, and a wrong one can be taken back" {
   tab = start_outline()
-  click_at(tab, triangle[..2])
+  click_all(tab, triangle[..2])
   tab.click("Finish the outline")
   expect tab.is_visible("An outline needs at least three corners, with some room between them.")
-  click_at(tab, [(40.0, 9.0)])
+  click_all(tab, [(40.0, 9.0)])
   tab.press("ctrl+z")
-  click_at(tab, triangle[2..])
+  click_all(tab, triangle[2..])
   tab.click("Finish the outline")
   expect roughly(drawn(tab, ".crown")) == triangle
 }
 
 test "Escape drops an outline, and the next one starts afresh" {
   tab = start_outline()
-  click_at(tab, triangle)
+  click_all(tab, triangle)
   expect drawn(tab, ".sketch").size == 3
   tab.press("escape")
   tab.click("Outline a crown")
   expect drawn(tab, ".sketch").is_empty() and tab.count(css(".crown")) == 0
+}
+
+test "on a phone, a treetop is kept though it's near the corner before it" {
+  tab = start_outline_at(390)
+  touch_all(tab, [(27.0, 3.0), (27.0, 6.5), (30.0, 7.0), (30.3, 8.0), (33.0, 6.5), (33.0, 3.0)])
+  tab.tap("Finish the outline")
+  expect drawn(tab, ".crown").size == 6 and verdict(tab) == "Now, 2.38 m"
+}
+
+test "a treetop is kept though it's the tap that closes the outline" {
+  tab = start_outline_at(390)
+  touch_all(tab, [(28.7, 6.5), (27.0, 3.0), (33.0, 3.0), (31.5, 6.5), (30.0, 8.0)])
+  expect drawn(tab, ".crown").size == 5 and verdict(tab) == "Now, 2.38 m"
+}
+
+test "a treetop is kept though it's where a trace is let go" {
+  tab = start_outline_at(390)
+  aim(tab, 28.7, 6.5)
+  tab.pointer_down()
+  for (x, y) in [(27.0, 3.0), (33.0, 3.0), (30.3, 7.2), (30.0, 8.0)] { aim(tab, x, y) }
+  tab.pointer_up()
+  expect verdict(tab) == "Now, 2.38 m"
+}
+
+test "a treetop is kept though the outline is closed by a double-click on it" {
+  tab = start_outline_at(1440)
+  click_all(tab, [(30.0, 8.0), (33.0, 6.5), (33.0, 3.0), (27.0, 3.0), (27.0, 6.5)])
+  aim(tab, 30.0, 8.0)
+  tab.double_click(css("#picture"))
+  expect drawn(tab, ".crown").size == 5 and verdict(tab) == "Now, 2.38 m"
 }
