@@ -1,7 +1,9 @@
+import random { Rng }
 import test_tabs { BrowserTab, css }
 import ../page_helpers {
   aim, click_at, drawn, hot_survey, open_survey, roughly, survey_of, touch, verdict,
 }
+import ../rules/plain_search
 
 with test_tabs
 
@@ -95,4 +97,47 @@ test "a treetop is kept though the outline is closed by a double-click on it" {
   aim(tab, 30.0, 8.0)
   tab.double_click(css("#picture"))
   expect drawn(tab, ".crown").size == 5 and verdict(tab) == "Now, 2.38 m"
+}
+
+// One of nine places that are 3 m apart, missed by a little or a lot. So points are often together.
+fn any_spot(edit rng: Rng) -> (F64, F64) {
+  miss = [0.0, 0.2, 1.2][rng.below(3)]
+  (
+    27.0 + F64(3 * rng.below(3)) + miss * (2.0 * rng.float() - 1.0),
+    2.0 + F64(3 * rng.below(3)) + miss * (2.0 * rng.float() - 1.0),
+  )
+}
+
+// Each run takes seconds in Chromium, so the outlines come from a few seeds.
+test "every point that's clicked or tapped, and not taken back, is in the crown that's saved" {
+  set_time_limit(120s)
+  var rng = random.new(each(0..16))
+  tab = start_outline_at([320, 390, 820, 1440][rng.below(4)])
+  var kept: List<(F64, F64)> = [(27.0, 2.0), (33.0, 2.0), (30.0, 5.0)]
+  click_all(tab, kept)
+  for _ in 0..10 {
+    (x, y) = any_spot(edit rng)
+    match rng.below(7) {
+      0 | 1 => click_at(tab, x, y)
+      2 | 3 | 4 => touch(tab, x, y)
+      5 => {
+        aim(tab, x, y)
+        tab.double_click(css("#picture"))
+        kept.push((x, y))
+      }
+      else => {
+        tab.press("ctrl+z")
+        _ = kept.pop()
+        continue
+      }
+    }
+
+    kept.push((x, y))
+    if tab.count(css(".pad")) == 0 { break }
+  }
+
+  if tab.count(css(".pad")) == 1 { tab.click("Finish the outline") }
+  tab.reload()
+  crown = drawn(tab, ".crown")
+  for (x, y) in kept { expect plain_search.distance_from(crown, x, y) <= 0.01 }
 }
