@@ -78,7 +78,7 @@ The generated spans take the slope, the length, the ends' heights, the temperatu
 - What's left under a cut line stays clear until the visit. For a tree at 0 that's away from the poles, it then has at most 2 cm to spare. For one beside the line, every point of the line has under 1 cm.
 - A level cut at the listed height, measured from the ground under the middle of the crown, is enough until the visit. So is a level cut at the listed depth below the top. So is a side cut at the listed distance, with at most 2 cm to spare. The tests read the order's words, cut as they say, and have the plain models measure what's left.
 - The share of the crown that comes off is compared with a count of points, to 3%.
-- Every point that's clicked or traced above the ground is in the crown that's kept, to a centimeter. That's tested only for the points that the page takes, and it drops one that's too near the one before it, or the first (see REVIEWS.md).
+- Every point that's clicked or tapped above the ground, and not taken back, is in the crown that's saved, to a centimeter. So is every point that's taken from a trace.
 - That the page hands the open survey to the rules, and all that it shows, saves and exports. Page tests read back the figures and the drawing, and interrupt drags and outlines. Colors, such as a hold's gray and the rim round the measured point's label, were only looked at.
 
 **Checked as it runs**
@@ -114,6 +114,7 @@ Trees that fall, lean or sway, limbs that break, trunks, ground that slopes acro
 - **Conditions.** The wire as measured counts as one. The worst is found for each tree, so a limb above the wire is measured to the highest wire. The wire also hangs everywhere between them, and the picture shades all of that. A crown touches a wire if it's under a centimeter from it.
 - **Sag.** The wire's length follows its temperature, and its elasticity is left out. That overstates how far it moves, both down in heat and up in cold. Ice and creep are entered as extra sag.
 - **Extra sag** is added to whichever hangs lower: the wire at that temperature, or the wire as measured. That overstates the sag of a wire that was measured hot, since none of its tightening in the cold is counted. So a tree below may be referred or cut when it needn't be, and measuring on a cool day keeps that small.
+- **Drawing an outline.** Every click or tap is kept, however near it is to another, and so is the point that closes the outline. One that's under the ground is moved up to it. A trace gives a point every 6 pixels, and one where it's let go. From the fourth point on, letting go within 12 pixels of the first closes the outline, once it has been farther away than that. A double-click removes a corner only if both clicks were on its handle.
 - **Outlines.** A crown has at most 48 corners. One that's drawn with more than 24 is smoothed outward, so that no point is left out, and is never made higher or wider. A long scribble has its holes and hollows filled in.
 - **Growth.** Every part of a crown grows *out* in all directions and *up* at the top, at steady rates that never slow with age or quicken after a cut.
 - **Cuts.** The picture's cut line follows the wire, and shows the least that has to come off, as does **After trimming**. The work order gives a level cut, which takes off all of that, and more on a slope. Its height is above the ground under the middle of the crown, where the trunk is drawn, and is low enough even if a crew follows the slope. If such a cut would leave no crown, the order is "Consider removal". A tree that can wait is given no height, since on a slope that can be below its top.

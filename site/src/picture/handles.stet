@@ -102,7 +102,9 @@ pub view CrownHandles(tree: Tree, span: Span, pixel: F64, on.grip: Grip) {
       pixel={pixel}
       grip={:corner(tree.id, i)}
       on.grip={on.grip(value)}
-      on.dblclick={trees.remove_corner(tree.id, i)}
+      on.dblclick={
+        if dragging.was_pressed_twice(:corner(tree.id, i)) { trees.remove_corner(tree.id, i) }
+      }
       on.keydown.enter={trees.add_corner_after(tree.id, i)}
       on.keydown.delete={trees.remove_corner(tree.id, i)}
     >

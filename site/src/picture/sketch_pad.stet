@@ -20,10 +20,10 @@ pub view SketchPad(points: [Point], frame: Frame, pixel: F64) {
     height={frame.height}
     on.pointerdown={
       event.stop_propagation()
-      if event.button == 0 { sketching.press(frame.point_at(event), pixel) }
+      if event.button == 0 { sketching.press(frame.point_at(event)) }
     }
     on.pointermove={sketching.trace(frame.point_at(event), pixel)}
-    on.pointerup={sketching.lift(pixel)}
+    on.pointerup={sketching.lift(frame.point_at(event), pixel)}
     on.pointercancel={sketching.interrupt()}
   />
 }

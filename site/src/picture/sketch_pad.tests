@@ -43,9 +43,10 @@ test "tracing round a crown makes a tree" {
   tab = start_outline()
   aim(tab, 10.0, 2.0)
   tab.pointer_down()
-  for (x, y) in [(14.0, 2.0), (14.0, 5.0), (10.0, 5.0), (10.0, 2.2)] { aim(tab, x, y) }
+  for (x, y) in [(14.0, 2.0), (14.0, 5.0), (10.0, 5.0), (10.0, 2.4)] { aim(tab, x, y) }
   tab.pointer_up()
-  expect roughly(drawn(tab, ".crown")) == [(10.0, 2.0), (14.0, 2.0), (14.0, 5.0), (10.0, 5.0)]
+  expect roughly(drawn(tab, ".crown"))
+    == [(10.0, 2.0), (14.0, 2.0), (14.0, 5.0), (10.0, 5.0), (10.0, 2.5)]
 }
 
 test "too few corners are refused, and a wrong one can be taken back" {
@@ -97,6 +98,26 @@ test "a treetop is kept though the outline is closed by a double-click on it" {
   aim(tab, 30.0, 8.0)
   tab.double_click(css("#picture"))
   expect drawn(tab, ".crown").size == 5 and verdict(tab) == "Now, 2.38 m"
+}
+
+test "a crown that's all near its first corner isn't closed before its last" {
+  tab = start_outline_at(390)
+  touch_all(tab, [(30.0, 6.5), (31.0, 6.5), (31.0, 7.5), (30.5, 7.5), (30.0, 8.0)])
+  tab.tap("Finish the outline")
+  expect drawn(tab, ".crown").size == 5 and verdict(tab) == "Now, 2.38 m"
+}
+
+test "a tap that slips a little is one corner, and quick taps don't zoom the picture" {
+  tab = start_outline_at(390)
+  before = tab.bounding_box(css("#picture"))
+  for x in [30.0, 30.2] {
+    tab.finger_down(css("#picture"), x, -7.0)
+    tab.finger_move(css("#picture"), x, -7.5)
+    tab.finger_up()
+  }
+
+  tab.double_click(css("#picture"))
+  expect drawn(tab, ".sketch").size == 4 and tab.bounding_box(css("#picture")) == before
 }
 
 // One of nine places that are 3 m apart, missed by a little or a lot. So points are often together.

@@ -2,7 +2,7 @@
 import ./geometry { Point, Segment }
 import ./outline
 import ./span { Span }
-import ./tree { Outline, most_corners }
+import ./tree { Corner, Outline, most_corners }
 
 // A traced line is thinned toward this many corners, which leaves room to drag each and add more.
 const most_traced = 24
@@ -83,8 +83,18 @@ fn corners_for(drawn: [Point]) -> List<Point> {
   thinned(geometry.hull(drawn))
 }
 
+// A place that's clicked twice in a row, or both first and last, needs only one corner.
+fn without_repeats(corners: [Corner]) -> List<Corner> {
+  var kept = List<Corner>()
+  for i, corner in corners {
+    if corner != corners[(i + 1) % corners.size] { kept.push(corner) }
+  }
+
+  kept
+}
+
 // It's none if there are too few points, or they enclose next to nothing.
 pub fn outline_of(points: [Point], span: Span) -> Outline? {
   if points.size < 3 or geometry.area(points) < least_size { return none }
-  Outline.of(corners_for(points).map(point => outline.corner_near(point, span)))
+  Outline.of(without_repeats(corners_for(points).map(point => outline.corner_near(point, span))))
 }

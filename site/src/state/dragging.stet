@@ -11,6 +11,9 @@ data Press { pointer: Int, grip: Grip?, start: Point, on_screen: Point, has_move
 
 var press: Press? = none
 
+// What the last two presses landed on.
+var last_grips: (Grip?, Grip?) = (none, none)
+
 pub live is_dragging = @press is some(press) and press.has_moved and press.grip is not none
 
 fn screen_point(event: PointerEvent) -> Point { Point { x: event.client_x, y: event.client_y } }
@@ -23,7 +26,12 @@ fn Press.is_click(self, event: PointerEvent) -> Bool {
 pub fn begin(event: PointerEvent, grip: Grip?, start: Point) {
   if @press is some(press) and press.pointer != event.id { return cancel() }
   @press = Press { pointer: event.id, grip, start, on_screen: screen_point(event) }
+  @last_grips = (@last_grips.1, grip)
 }
+
+// The browser gives a double-click to whatever is under its second click, even if that only
+// appeared after the first.
+pub fn was_pressed_twice(grip: Grip) -> Bool { @last_grips.0 == grip and @last_grips.1 == grip }
 
 pub fn follow(event: PointerEvent, point: Point) {
   held = copy (@press else return)
@@ -42,7 +50,7 @@ pub fn finish(event: PointerEvent) -> Bool {
 }
 
 pub fn cancel() {
-  @press = none
+  (@press, @last_grips) = (none, (none, none))
   document.drop_draft()
 }
 
