@@ -87,6 +87,20 @@ test "every point that's drawn is in the crown, which is no higher or wider than
   expect got.top.is_near(wanted.top, 0.01) and got.bottom.is_near(wanted.bottom, 0.01)
 }
 
+test "an outline that dips under the ground keeps every point that's above it" (
+  drawing: Drawing,
+  slope: Slope,
+) {
+  set_time_limit(120s)
+  span = Span { ..level_span, slope }
+  drawn = drawing.points(span).map(point => point.raised(-9.0))
+  outline = outline_of(drawn, span) else return
+  crown = plain_search.corners(Tree { ..hedge(1, 5, 0), outline }, span)
+  for point in drawn.filter(it => span.height_of(it) >= 0.0) {
+    expect plain_search.distance_from(crown, point.x, point.y) <= 0.01
+  }
+}
+
 test "a scribble that goes over the same few points keeps them all" {
   reaches: [Reach; 90] = [50; 90]
   var drawing = Drawing { reaches, count: 90, turn: 500, is_clockwise: true, is_scribble: true }
