@@ -46,12 +46,13 @@ fn savings(corners: [Point]) -> List<Saving> {
 }
 
 // Makes the smallest change that keeps every drawn point in the crown, since any of them may be the
-// one that's nearest the wire. Nor does the crown get higher or wider than it was drawn.
-fn with_a_corner_fewer(corners: [Point], drawn: [Point]) -> List<Point>? {
+// one that's nearest the wire. Nor does the crown get higher or wider than it was drawn, or go
+// under the ground.
+fn with_a_corner_fewer(corners: [Point], drawn: [Point], span: Span) -> List<Point>? {
   box = geometry.bounds(drawn)
   for saving in savings(corners).sorted_by(it => it.size()) {
     if corners.size <= most_corners and saving.size() > slight { break }
-    if not box.has(saving.next) { continue }
+    if not box.has(saving.next) or span.height_of(saving.next) < -touching { continue }
     var fewer: List<Point> = corners
     fewer[(saving.position + 1) % fewer.size] = saving.next
     _ = fewer.remove(saving.position)
@@ -67,20 +68,23 @@ fn covers(crown: List<Point>, point: Point) -> Bool {
   geometry.shortest_gap([crown], [point, point]).length <= touching
 }
 
-fn thinned(drawn: [Point]) -> List<Point> {
+fn thinned(drawn: [Point], span: Span) -> List<Point> {
   var corners: List<Point> = drawn
-  while corners.size > most_traced { corners = with_a_corner_fewer(corners, drawn) else break }
+  while corners.size > most_traced {
+    corners = with_a_corner_fewer(corners, drawn, span) else break
+  }
+
   corners
 }
 
 // A scribble has too many holes and hollows to keep, so they're filled in.
-fn corners_for(drawn: [Point]) -> List<Point> {
+fn corners_for(drawn: [Point], span: Span) -> List<Point> {
   if drawn.size <= longest_trace {
-    corners = thinned(drawn)
+    corners = thinned(drawn, span)
     if corners.size <= most_corners { return corners }
   }
 
-  thinned(geometry.hull(drawn))
+  thinned(geometry.hull(drawn), span)
 }
 
 // A place that's clicked twice in a row, or both first and last, needs only one corner.
@@ -96,5 +100,8 @@ fn without_repeats(corners: [Corner]) -> List<Corner> {
 // It's none if there are too few points, or they enclose next to nothing.
 pub fn outline_of(points: [Point], span: Span) -> Outline? {
   if points.size < 3 or geometry.area(points) < least_size { return none }
-  Outline.of(without_repeats(corners_for(points).map(point => outline.corner_near(point, span))))
+  drawn = points.map(point => Point { ..point, y: max(point.y, span.ground_at(point.x)) })
+  Outline.of(
+    without_repeats(corners_for(drawn, span).map(point => outline.corner_near(point, span)))
+  )
 }

@@ -23,7 +23,7 @@ test "a traced ring keeps its top, and gains little area" {
     Point { x: 10.0 + 3.0 * angle.sin(), y: 5.0 + 3.0 * angle.cos() }
   })
 
-  kept = thinned(ring)
+  kept = thinned(ring, level_span)
   expect kept.size == 24 and geometry.bounds(kept).top == 8.0
   expect geometry.area(ring) <= geometry.area(kept) < 1.02 * geometry.area(ring)
 }
@@ -87,11 +87,7 @@ test "every point that's drawn is in the crown, which is no higher or wider than
   expect got.top.is_near(wanted.top, 0.01) and got.bottom.is_near(wanted.bottom, 0.01)
 }
 
-test "an outline that dips under the ground keeps every point that's above it" (
-  drawing: Drawing,
-  slope: Slope,
-) {
-  set_time_limit(120s)
+fn expect_kept_above_ground(drawing: Drawing, slope: Slope) {
   span = Span { ..level_span, slope }
   drawn = drawing.points(span).map(point => point.raised(-9.0))
   outline = outline_of(drawn, span) else return
@@ -101,12 +97,32 @@ test "an outline that dips under the ground keeps every point that's above it" (
   }
 }
 
+test "an outline that dips under the ground keeps every point that's above it" (
+  drawing: Drawing,
+  slope: Slope,
+) {
+  set_time_limit(120s)
+  expect_kept_above_ground(drawing, slope)
+}
+
+test "a low shoot is kept, though the corners beside it are under the ground" {
+  var reaches: [Reach; 90] = [50; 90]
+  for (i, reach) in [(63, 214), (64, 207), (65, 184), (66, 155), (69, 52), (72, 194)] {
+    reaches[i] = reach
+  }
+
+  expect_kept_above_ground(
+    Drawing { reaches, count: 89, turn: 464, is_clockwise: false, is_scribble: false },
+    0,
+  )
+}
+
 test "a scribble that goes over the same few points keeps them all" {
   reaches: [Reach; 90] = [50; 90]
   var drawing = Drawing { reaches, count: 90, turn: 500, is_clockwise: true, is_scribble: true }
   for i in [80, 82, 83] { drawing.reaches[i] = 51 }
   drawn = drawing.points(Span { ..level_span, slope: 1 })
-  crown = thinned(drawn)
+  crown = thinned(drawn, level_span)
   for point in drawn {
     expect plain_search.distance_from(crown, point.x, point.y) < 0.001
   }
