@@ -55,6 +55,10 @@ pub fn open_survey(survey: Survey) -> BrowserTab {
 // One tree, from 28 to 32 m along, that's 6 m high and grows 0.5 m a year.
 pub fn open_hedge() -> BrowserTab { open_survey(survey_of([hedge(1, 6, 0.5)])) }
 
+pub fn saved(tab: BrowserTab) -> Survey {
+  json.decode<Survey>(tab.stored(:local, "survey") else panic("no span is saved"))
+}
+
 pub fn open_four_trees() -> BrowserTab { open_survey(hot_survey(2027, four_trees())) }
 
 fn number(text: Str) -> F64 { text.to_float() else panic("{text} isn't a number") }
@@ -109,6 +113,14 @@ pub fn verdict(tab: BrowserTab) -> Text { tab.texts(css(".work .cell b"))[..2].j
 
 // Moves the pointer to a point of the side view, in meters.
 pub fn aim(tab: BrowserTab, x: F64, y: F64) { tab.point_at(css("#picture"), x, -y) }
+
+// Where a point of the side view is just now, in pixels from the window's corner.
+pub fn on_screen(tab: BrowserTab, x: F64, y: F64) -> Point {
+  view_box = tab.attribute(css("#picture"), "viewBox") else panic("the picture has no frame")
+  [left, top, width, _] = view_box.split(' ').list().map(number) else panic("a frame has four")
+  box = tab.bounding_box(css("#picture"))
+  Point { x: box.x + (x - left) * box.width / width, y: box.y + (-y - top) * box.width / width }
+}
 
 // Presses at one point and moves to another, without letting go.
 pub fn pull(tab: BrowserTab, from: (F64, F64), to: (F64, F64)) {
