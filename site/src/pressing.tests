@@ -1,9 +1,11 @@
 // A press acts on what it landed on, though an entry that it ends may move everything.
-import test_tabs { BrowserTab, css, open_tab }
+import test_tabs { BoundingBox, BrowserTab, css, open_tab }
 import ./page_helpers {
-  enter, hot_survey, on_screen, open_four_trees, open_survey, saved, select, verdict,
+  enter, four_trees, hot_survey, on_screen, open_four_trees, open_survey, saved, select, set_hold,
+  touch, verdict,
 }
 import ./rules/geometry { Point }
+import ./rules/grip { Grip, Move }
 import ./rules/helpers { box }
 import ./rules/tree { Growth, Tree }
 
@@ -87,4 +89,135 @@ test "a click on a row chooses its tree, though the entry that it ends moves the
   tab.type("On hold", "Nesting birds")
   trees = saved(tab).trees
   expect (trees[1].hold, trees[2].hold, trees[2].growth.up) == (:nesting_birds, :no, 0.2)
+}
+
+const long_name = "Poles 14 to 15 on Mill Lane, from the ford past the old forge to the crossroads"
+
+// Each of these rescales the picture, moves it, or moves or takes away something in the page.
+table Entry | panel: Str        | field: Str            | text: Str {
+  longer    | "Span"            | "Span length m"       | "80"
+  misfit    | "Span"            | "Wire at pole B m"    | "9.5"
+  sloping   | "Span"            | "Slope up to B %"     | "-10"
+  older     | "Span"            | "Survey year"         | "2020"
+  renamed   | "Span"            | "Span name"           | long_name
+  wider     | "Utility figures" | "Clearance limit m"   | "12"
+  relabeled | "Utility figures" | "Name of condition 1" | long_name
+  taller    | "Tree"            | "Height m"            | "30"
+  spreading | "Tree"            | "Grows out m/yr"      | "1"
+}
+
+// T2 is chosen, and the entry is typed but not ended. Every screen and pointer gets its turn.
+fn start_typing(entry: Entry, turn: Int) -> (BrowserTab, Pointer) {
+  tab = open_four_trees()
+  tab.resize([1440, 390, 820][turn % 3], 3000)
+  select(tab, "T2")
+  tab.click(entry.panel)
+  tab.type(entry.field, entry.text)
+  (tab, Pointer.all[turn / 3 % 2])
+}
+
+fn placing(tab: BrowserTab, picture: Str) -> (BoundingBox, Text?) {
+  (tab.bounding_box(css(picture)), tab.attribute(css(picture), "viewBox"))
+}
+
+type Part = wire | crosshair | end | crown | tag
+
+test "whatever was just typed is kept, and a drag moves what it took hold of in a still picture" {
+  set_time_limit(120s)
+  (entry, part) = (each(Entry.all), each(Part.all))
+  (tab, pointer) = start_typing(entry, Int(entry) + Int(part))
+  (before, still) = (saved(tab), placing(tab, "#picture"))
+  from = match part {
+    :wire => on_screen(tab, 20.0, 11.11)
+    :crosshair => on_screen(tab, 30.0, 11.0)
+    :end => on_screen(tab, 0.0, 12.0)
+    :crown => on_screen(tab, 43.0, 5.0)
+    :tag => middle_of(tab, css("#picture .tag[data-tree='3'] .number"))
+  }
+
+  meter = on_screen(tab, 1.0, 0.0).x - on_screen(tab, 0.0, 0.0).x
+  pointer.press(tab, from)
+  var expected = saved(tab)
+  expect expected != before and placing(tab, "#picture") == still
+  pointer.move(tab, Point { x: from.x + 2.0 * meter, y: from.y + 3.0 * meter })
+  expect placing(tab, "#picture") == still
+  pointer.lift(tab)
+
+  grip: Grip = match part {
+    :wire => :wire(expected.span.point_at(20.0, 11.11))
+    :crosshair => :measured_point
+    :end => :end_a
+    :crown | :tag => :tree(3)
+  }
+
+  grip.move(edit expected, Move { across: 2.0, up: -3.0 })
+  expect saved(tab) == expected
+
+  // The picture then catches up.
+  settled = placing(tab, "#picture")
+  tab.reload()
+  expect placing(tab, "#picture") == settled
+}
+
+test "whatever was just typed, a press in the view from above chooses its tree, and it stays still" {
+  set_time_limit(120s)
+  entry = each(Entry.all)
+  (tab, pointer) = start_typing(entry, Int(entry))
+  (before, still) = (saved(tab), placing(tab, "#plan"))
+  pointer.press(tab, middle_of(tab, css("#plan .tag[data-tree='3']")))
+  expect placing(tab, "#plan") == still
+  pointer.lift(tab)
+  expect tab.is_visible("Name of T3") and saved(tab) != before
+}
+
+test "whatever was just typed, a click does what it would have done after Enter" {
+  set_time_limit(120s)
+  entry = each(Entry.all)
+  targets = [css(".row-link", text: "T3"), "After trimming", "Add a tree", "Utility figures"]
+  i = each(0..targets.size)
+  (tab, pointer) = start_typing(entry, Int(entry) + i)
+  pointer.press(tab, middle_of(tab, targets[i]))
+  pointer.lift(tab)
+  if entry == :misfit and i == 0 {
+    // There's no list after Enter.
+    expect tab.is_visible("Name of T3") and tab.has_text(css(".warnings"), "No wire fits")
+    return
+  }
+
+  outcome = (tab.texts(css(".page > header, main")), saved(tab))
+  tab.close()
+  (twin, _) = start_typing(entry, Int(entry) + i)
+  twin.press("enter")
+  twin.click(targets[i])
+  expect outcome == (twin.texts(css(".page > header, main")), saved(twin))
+}
+
+test "a click acts on what it pressed, though another tab moves that meanwhile" {
+  (tab, other) = (open_four_trees(), open_tab("/"))
+  tab.resize(1440, 2000)
+  pointer = each(Pointer.all)
+  pointer.press(tab, middle_of(tab, css(".row-link", text: "T3")))
+  set_hold(other, "T3", "Nesting birds")
+  pointer.lift(tab)
+  expect tab.value("On hold") == "nesting_birds" and tab.is_visible("Name of T3")
+}
+
+test "the picture stays still though a drag shortens a page that's scrolled to its end" {
+  tab = open_survey(hot_survey(2027, four_trees() + four_trees() + four_trees()))
+  tab.resize(1440, 1900)
+  tab.scroll_by(css(".work"), 0.0, 2000.0)
+  (still, from) = (placing(tab, "#picture"), on_screen(tab, 0.0, 12.0))
+  Pointer.mouse.press(tab, from)
+  Pointer.mouse.move(tab, on_screen(tab, 0.0, 9.0))
+  expect tab.has_text(css(".warnings"), "No wire fits") and placing(tab, "#picture") == still
+}
+
+test "the tap that closes an outline doesn't also press what then moves under it" {
+  tab = open_tab("/")
+  tab.resize(390, 2000)
+  tab.click("Outline a crown")
+  y = each(12.0, 16.0, 20.0, 24.0)
+  for (x, up) in [(40.0, y), (46.0, y), (43.0, y + 4.0), (40.0, y)] { touch(tab, x, up) }
+  expect tab.is_visible("Name of T7") and tab.count(css("[aria-expanded=true], .pad")) == 0
+  expect tab.texts(css(".conditions [aria-pressed=true] b")) == ["Hot afternoon, full load"]
 }
