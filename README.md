@@ -79,6 +79,7 @@ The generated spans take the slope, the length, the ends' heights, the temperatu
 - A level cut at the listed height, measured from the ground under the middle of the crown, is enough until the visit. So is a level cut at the listed depth below the top. So is a side cut at the listed distance, with at most 2 cm to spare. The tests read the order's words, cut as they say, and have the plain models measure what's left.
 - The share of the crown that comes off is compared with a count of points, to 3%.
 - Every point that's clicked or tapped above the ground, and not taken back, is in the crown that's saved, to a centimeter. So is every point that's taken from a trace.
+- A press acts on what it landed on. Drags and clicks are tried after nine kinds of entry, on three widths of screen, with a mouse and with emulated touch, in Chromium.
 - That the page hands the open survey to the rules, and all that it shows, saves and exports. Page tests read back the figures and the drawing, and interrupt drags and outlines. Colors, such as a hold's gray and the rim round the measured point's label, were only looked at.
 
 **Checked as it runs**
@@ -114,6 +115,7 @@ Trees that fall, lean or sway, limbs that break, trunks, ground that slopes acro
 - **Conditions.** The wire as measured counts as one. The worst is found for each tree, so a limb above the wire is measured to the highest wire. The wire also hangs everywhere between them, and the picture shades all of that. A crown touches a wire if it's under a centimeter from it.
 - **Sag.** The wire's length follows its temperature, and its elasticity is left out. That overstates how far it moves, both down in heat and up in cold. Ice and creep are entered as extra sag.
 - **Extra sag** is added to whichever hangs lower: the wire at that temperature, or the wire as measured. That overstates the sag of a wire that was measured hot, since none of its tightening in the cold is counted. So a tree below may be referred or cut when it needn't be, and measuring on a cool day keeps that small.
+- **Presses.** A click, tap or drag acts on what it landed on, whatever was typed just before, and whatever moves meanwhile. What was typed is kept, and a drag then moves its part as far as the pointer goes. A picture keeps its place and its scale until it's let go. If anything else moves, it still gets its click, unless the pointer has slid 12 pixels or more.
 - **Drawing an outline.** Every click or tap is kept, however near it is to another, and so is the point that closes the outline. One that's under the ground is moved up to it. A trace gives a point every 6 pixels, and one where it's let go. From the fourth point on, letting go within 12 pixels of the first closes the outline, once it has been farther away than that. A double-click removes a corner only if both clicks were on its handle.
 - **Outlines.** A crown has at most 48 corners. One that's drawn with more than 24 is smoothed outward, so that no point is left out, and is never made higher or wider. A long scribble has its holes and hollows filled in.
 - **Growth.** Every part of a crown grows *out* in all directions and *up* at the top, at steady rates that never slow with age or quicken after a cut.

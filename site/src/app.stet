@@ -10,6 +10,7 @@ import ./panels/warnings { Warnings }
 import ./panels/work_list { WorkList }
 import ./picture/picture { Picture }
 import ./picture/plan { Plan }
+import ./state/clicks
 import ./state/document
 import ./state/dragging
 import ./state/sketching
@@ -40,6 +41,7 @@ view Page() {
 
   <div
     class="page"
+    on.mount={clicks.follow()}
     on.keydown={if @listener.press(event, commands) is some(command) { run(command) }}
   >
     <TopBar/>

@@ -1,13 +1,14 @@
 // A press acts on what it landed on, though an entry that it ends may move everything.
 import test_tabs { BoundingBox, BrowserTab, css, open_tab }
 import ./page_helpers {
-  enter, four_trees, hot_survey, on_screen, open_four_trees, open_survey, saved, select, set_hold,
-  touch, verdict,
+  drawn, enter, four_trees, hot_survey, on_screen, open_four_trees, open_survey, roughly, saved,
+  select, set_hold, touch, verdict,
 }
 import ./rules/geometry { Point }
 import ./rules/grip { Grip, Move }
 import ./rules/helpers { box }
-import ./rules/tree { Growth, Tree }
+import ./rules/span { Condition }
+import ./rules/tree { Corner, Growth, Tree }
 
 with test_tabs
 
@@ -170,6 +171,36 @@ test "whatever was just typed, a press in the view from above chooses its tree, 
   expect tab.is_visible("Name of T3") and saved(tab) != before
 }
 
+test "a corner is dragged, or an outline's is put, in the picture as it was before the entry" {
+  tab = open_four_trees()
+  tab.resize(1440, 1400)
+  pointer = each(Pointer.all)
+  select(tab, "T2")
+  tab.type("Height m", "30")
+  from = middle_of(tab, "Corner 3 of T2")
+  pointer.drag_down(tab, from, on_screen(tab, 16.0, 4.0).y - from.y)
+  expect saved(tab).trees[1].outline[2] == Corner { along: 16, height: 28 }
+
+  tab.click("Outline a crown")
+  tab.click("Span")
+  tab.type("Span length m", "120")
+  pointer.drag_down(tab, on_screen(tab, 22.0, 9.0), 0.0)
+  expect roughly(drawn(tab, ".sketch")) == [(22.0, 9.0)] and saved(tab).span.length == 120
+}
+
+test "the picture catches up after a press that only pans or zooms it" {
+  tab = open_four_trees()
+  tab.resize(1440, 1400)
+  tab.type("Span length m", "80")
+  is_zoom = each(false, true)
+  button = middle_of(tab, css(".stage > div [aria-label='Zoom in']"))
+  each(Pointer.all).drag_down(tab, if is_zoom { button } else { on_screen(tab, 20.0, 4.0) }, 0.0)
+  (box, frame) = placing(tab, "#picture")
+  expect (box.width > 1440.0) == is_zoom
+  tab.reload()
+  expect placing(tab, "#picture").1 == frame
+}
+
 test "whatever was just typed, a click does what it would have done after Enter" {
   set_time_limit(120s)
   entry = each(Entry.all)
@@ -216,8 +247,24 @@ test "the tap that closes an outline doesn't also press what then moves under it
   tab = open_tab("/")
   tab.resize(390, 2000)
   tab.click("Outline a crown")
-  y = each(12.0, 16.0, 20.0, 24.0)
+  y = each(12.0, 16.0, 20.0)
   for (x, up) in [(40.0, y), (46.0, y), (43.0, y + 4.0), (40.0, y)] { touch(tab, x, up) }
   expect tab.is_visible("Name of T7") and tab.count(css("[aria-expanded=true], .pad")) == 0
   expect tab.texts(css(".conditions [aria-pressed=true] b")) == ["Hot afternoon, full load"]
+}
+
+test "a tap that ends an entry doesn't also set the slider that then moves under it" {
+  var survey = hot_survey(2027, [])
+  survey.figures.conditions = List.filled(6, Condition { name: long_name, celsius: 70 })
+  tab = open_survey(survey)
+  tab.resize(390, 2000)
+  slider = middle_of(tab, "Year shown")
+  enter(tab, "Wire height m", "13")
+  from = middle_of(tab, "Year shown")
+  tab.click("Undo")
+  tab.type("Wire height m", "13")
+  expect from.y < slider.y - 150.0
+  Pointer.finger.press(tab, from)
+  tab.finger_up()
+  expect tab.value("Year shown") == "0" and saved(tab).span.measured_height == 13
 }

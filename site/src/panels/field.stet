@@ -14,11 +14,7 @@ pub view Range(children: view()) {
   <small class="range">children()</small>
 }
 
-// A press in this element may take away the field that's being typed in. A mouse ends the entry
-// first, but a finger only does once it's lifted, by which time the entry would be lost.
-pub fn end_entries_before_presses(element: HTMLElement) {
-  element.on_pointerdown(
-    _ => document.active_element?.as<HTMLInputElement>()?.blur(),
-    capture: true,
-  )
-}
+pub fn is_typing() -> Bool { document.active_element?.as<HTMLInputElement>() is not none }
+
+// What was typed is lost if its field goes before the next draw.
+pub fn end_entry() { document.active_element?.as<HTMLInputElement>()?.blur() }

@@ -8,6 +8,7 @@ import ../rules/wording
 import ../rules/work_order { Action }
 import ../state/document { Finding }
 import ../state/viewing
+import ./field
 
 // Each `note` is the small print under the cell before it.
 data Row {
@@ -95,8 +96,8 @@ view Jobs(rows: List<Row>) {
   </data_table.Table>
 }
 
-view JobCell(row: Row, field: Text) {
-  match field {
+view JobCell(row: Row, column: Text) {
+  match column {
     "tree" => <TreeCell row={row}/>
     "action" => <span class="verdict {row.action.name}">{row.action.label}</span>
     "year" => <Cell text={row.year} note={row.year_note}/>
@@ -105,11 +106,21 @@ view JobCell(row: Row, field: Text) {
   }
 }
 
+action choose(id: Int) {
+  queue if running
+
+  field.end_entry()
+  await next_draw()
+  viewing.select(id)
+}
+
+// An entry may take the whole list away, so a press leaves it open until the click.
 view TreeCell(row: Row) {
   <button
     class="link row-link"
     aria-current={viewing.is_selected(row.id)}
-    on.click={viewing.select(row.id)}
+    on.mousedown={if field.is_typing() { event.prevent_default() }}
+    on.click={choose(row.id)}
   >
     {row.tree}
   </button>

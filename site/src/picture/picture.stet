@@ -1,7 +1,6 @@
 // The side view of the span, layer by layer.
 import browser
 import extra/zoomable
-import ../panels/field
 import ../rules/geometry
 import ../rules/grip { Grip }
 import ../rules/span { Span }
@@ -18,6 +17,7 @@ import ./marks { CutLine, Dimensions, Offcut, OffcutPattern }
 import ./paths
 import ./plan
 import ./sketch_pad { SketchPad }
+import ./stillness
 import ./tags { Post, Tags }
 import ./trees { CrownShape, LeafPattern, TreeFigure }
 import ./wires { Wires, Zone }
@@ -52,13 +52,12 @@ pub action print() {
 }
 
 pub view Picture() {
-  // The frame follows the saved survey, so that it doesn't shift under a drag.
-  live frame = Frame.around(document.saved, screen.picture_width).for_tags(screen.tag_scale)
+  live frame = Frame.around(stillness.survey, screen.picture_width).for_tags(screen.tag_scale)
   live pixel = @frame.pixel / @zoom.scale
 
   // A press ends out here, since the zooming frame takes the pointer for one on the background.
   <div
-    on.mount={field.end_entries_before_presses(element)}
+    on.mount={stillness.hold_under_presses(element)}
     on.pointerup={if dragging.finish(event) { viewing.select(none) }}
     on.pointercancel={dragging.cancel()}
   >
@@ -82,12 +81,14 @@ view Drawing(frame: Frame, pixel: F64) {
 
   // A press that has a grip is kept from the frame round the picture, which would pan.
   fn press(event: PointerEvent) {
+    // The wire was pressed where it was drawn, and an entry may have tilted the ground since.
     point = frame.point_at(event)
-    grip = if replace(edit @is_on_wire, false) { some(Grip.wire(point)) } else { @touched.take() }
+    on_wire = @span.point_at(point.x, stillness.survey.span.height_of(point))
+    grip = if replace(edit @is_on_wire, false) { some(Grip.wire(on_wire)) } else { @touched.take() }
     if event.button != 0 { return }
     if grip is some(:tree(id)) { viewing.select(id) }
     if grip is not none { event.stop_propagation() }
-    dragging.begin(event, grip, point)
+    dragging.begin(event, grip)
   }
 
   <svg
@@ -95,7 +96,7 @@ view Drawing(frame: Frame, pixel: F64) {
     class.dragging={dragging.is_dragging}
     viewBox="{frame.left} {-frame.top()} {frame.width} {frame.height}"
     on.pointerdown={press(event)}
-    on.pointermove={dragging.follow(event, frame.point_at(event))}
+    on.pointermove={dragging.follow(event, frame.width / event.width)}
   >
     <defs><LeafPattern/><OffcutPattern/></defs>
     <Sky frame={frame} celsius={@shown?.condition.celsius else 0}/>

@@ -1,7 +1,6 @@
 // The view from above. Its x is along the line, and its y is to the left as seen from pole A.
 import browser
 import extra/zoomable
-import ../panels/field
 import ../rules/clearance { Corridor }
 import ../rules/geometry { Point }
 import ../rules/meters { exact }
@@ -15,6 +14,7 @@ import ./legend { PlanLegend }
 import ./marks { DashedLine }
 import ./paths
 import ./pin { Pin }
+import ./stillness
 import ./tags { Post, Tags }
 
 var zoom = zoomable.Zoom.new()
@@ -41,12 +41,12 @@ fn frame_for(survey: Survey, pixels_wide: F64) -> Frame {
 }
 
 pub view Plan() {
-  live frame = frame_for(document.saved, screen.picture_width)
+  live frame = frame_for(stillness.survey, screen.picture_width)
 
   <section
     class="plan"
     aria-label="View from above"
-    on.mount={field.end_entries_before_presses(element)}
+    on.mount={stillness.hold_under_presses(element)}
   >
     <zoomable.Zoomable label="The span from above" zoom={edit @zoom} most={@frame.most_zoom()}>
       <Drawing frame={@frame} pixel={@frame.pixel / @zoom.scale}/>

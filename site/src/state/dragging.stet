@@ -7,7 +7,7 @@ import ./document
 const slop = 3.0
 
 // A press on the background has no grip.
-data Press { pointer: Int, grip: Grip?, start: Point, on_screen: Point, has_moved: Bool = false }
+data Press { pointer: Int, grip: Grip?, on_screen: Point, has_moved: Bool = false }
 
 var press: Press? = none
 
@@ -23,9 +23,9 @@ fn Press.is_click(self, event: PointerEvent) -> Bool {
 }
 
 // A second finger means a pinch, so it calls off the first one's drag.
-pub fn begin(event: PointerEvent, grip: Grip?, start: Point) {
+pub fn begin(event: PointerEvent, grip: Grip?) {
   if @press is some(press) and press.pointer != event.id { return cancel() }
-  @press = Press { pointer: event.id, grip, start, on_screen: screen_point(event) }
+  @press = Press { pointer: event.id, grip, on_screen: screen_point(event) }
   @last_grips = (@last_grips.1, grip)
 }
 
@@ -33,12 +33,15 @@ pub fn begin(event: PointerEvent, grip: Grip?, start: Point) {
 // appeared after the first.
 pub fn was_pressed_twice(grip: Grip) -> Bool { @last_grips.0 == grip and @last_grips.1 == grip }
 
-pub fn follow(event: PointerEvent, point: Point) {
+// This goes by how far the pointer has moved, and not by what's under it now. `pixel` is the length
+// of one pixel in meters.
+pub fn follow(event: PointerEvent, pixel: F64) {
   held = copy (@press else return)
   if held.pointer != event.id or held.is_click(event) { return }
   @press = Press { ..held, has_moved: true }
   grip = held.grip else return
-  move = Move { across: point.x - held.start.x, up: point.y - held.start.y }
+  (from, to) = (held.on_screen, screen_point(event))
+  move = Move { across: (to.x - from.x) * pixel, up: (from.y - to.y) * pixel }
   document.preview(survey => grip.move(edit survey, move))
 }
 
