@@ -1,7 +1,8 @@
 import random { Rng }
 import test_tabs { BrowserTab, css }
 import ../page_helpers {
-  aim, click_at, drawn, hot_survey, open_survey, roughly, survey_of, touch, verdict,
+  aim, click_at, drawn, hot_survey, open_four_trees, open_survey, roughly, saved, set_hold,
+  survey_of, touch, verdict,
 }
 import ../rules/plain_search
 
@@ -118,6 +119,37 @@ test "a tap that slips a little is one corner, and quick taps don't zoom the pic
 
   tab.double_click(css("#picture"))
   expect drawn(tab, ".sketch").size == 4 and tab.bounding_box(css("#picture")) == before
+}
+
+// T3 has just been put on hold, and the last of the outline's four corners is a mistake.
+fn outline_after_a_hold() -> BrowserTab {
+  tab = open_four_trees()
+  tab.resize(390, 900)
+  set_hold(tab, "T3", "Nesting birds")
+  tab.tap("Outline a crown")
+  touch_all(tab, [(18.0, 2.0), (24.0, 2.0), (24.0, 6.0), (21.0, 10.0)])
+  tab
+}
+
+test "during an outline, the Undo button takes back a corner, and not the hold before it" {
+  tab = outline_after_a_hold()
+  tab.tap("Undo")
+  tab.tap("Finish the outline")
+  expect roughly(drawn(tab, ".tree[data-tree='5'] .crown"))
+    == [(18.0, 2.0), (24.0, 2.0), (24.0, 6.0)]
+  expect tab.is_visible("Do not cut")
+  tab.tap("Undo")
+  expect saved(tab).trees.size == 4 and tab.is_visible("Do not cut")
+  tab.tap("Undo")
+  expect not tab.is_visible("Do not cut") and tab.is_visible("Cut to 5.55 m")
+}
+
+test "with no corner left, it does nothing" {
+  tab = outline_after_a_hold()
+  for _ in 0..6 { tab.tap("Undo") }
+  expect drawn(tab, ".sketch").is_empty()
+  tab.tap("Cancel")
+  expect tab.is_visible("Do not cut")
 }
 
 // One of nine places that are 3 m apart, missed by a little or a lot. So points are often together.
