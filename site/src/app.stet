@@ -16,6 +16,10 @@ import ./state/dragging
 import ./state/sketching
 import ./state/viewing
 
+// Nothing undoes or redoes a saved change without going by way of the outline that's under way.
+claim never uses document.step_back except [run]
+claim never uses document.step_forward except [run]
+
 type Command = undo | redo | escape
 
 const commands = [

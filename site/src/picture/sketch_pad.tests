@@ -152,6 +152,35 @@ test "with no corner left, it does nothing" {
   expect tab.is_visible("Do not cut")
 }
 
+test "during an outline, no way to undo or redo changes the span, or what they do afterward" {
+  set_time_limit(120s)
+  var rng = random.new(each(0..6))
+  tab = open_four_trees()
+
+  // There may be nothing to undo, or to redo.
+  for title in ["T2", "T3"][..rng.below(3)] { set_hold(tab, title, "Nesting birds") }
+  if rng.chance(0.7) { tab.press_in("Outline a crown", "ctrl+z") }
+  (before, could) = (saved(tab), ["Undo", "Redo"].map(button => tab.is_enabled(button)))
+  tab.click("Outline a crown")
+  var corners = 0
+  for i in 0..10 {
+    step = ["corner", "corner", "Undo", "Redo", "ctrl+z", "ctrl+shift+z"][rng.below(6)]
+    match step {
+      "corner" => touch(tab, 10.0 + 4.0 * F64(i), 5.0)
+      "Undo" => tab.tap("Undo")
+      "Redo" => if tab.is_enabled("Redo") { tab.tap("Redo") }
+      else => tab.press(step)
+    }
+
+    if step == "corner" { corners += 1 }
+    if step is "Undo" | "ctrl+z" { corners = max(corners - 1, 0) }
+    expect saved(tab) == before and drawn(tab, ".sketch").size == corners
+  }
+
+  tab.click("Cancel")
+  expect ["Undo", "Redo"].map(button => tab.is_enabled(button)) == could
+}
+
 // One of nine places that are 3 m apart, missed by a little or a lot. So points are often together.
 fn any_spot(edit rng: Rng) -> (F64, F64) {
   miss = [0.0, 0.2, 1.2][rng.below(3)]
