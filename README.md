@@ -21,7 +21,7 @@ It has no server, and keeps its survey in the browser. It's written in Stet, who
 5. **Export** prints the work order, or downloads the list or the span.
 6. **New** and **Open** replace the span, in every tab. The last ten that were replaced are listed under **New**, and any that you need for longer should be exported.
 
-The arrow keys move a handle by 10 cm, or 1 cm with Shift. On a corner, Enter adds another after it, and Delete removes it. Escape calls off a drag, and Ctrl+Z undoes a change.
+The arrow keys move a handle by 10 cm, or 1 cm with Shift. On a corner, Enter adds another after it, and Delete removes it. Escape calls off a drag, and Ctrl+Z undoes a change. During an outline, **Undo** and Ctrl+Z take back its last corner, if it has one, and neither Undo nor Redo changes the span.
 
 ## The rules, and how each is checked
 
@@ -79,6 +79,7 @@ The generated spans take the slope, the length, the ends' heights, the temperatu
 - A level cut at the listed height, measured from the ground under the middle of the crown, is enough until the visit. So is a level cut at the listed depth below the top. So is a side cut at the listed distance, with at most 2 cm to spare. The tests read the order's words, cut as they say, and have the plain models measure what's left.
 - The share of the crown that comes off is compared with a count of points, to 3%.
 - Every point that's clicked or tapped above the ground, and not taken back, is in the crown that's saved, to a centimeter. So is every point that's taken from a trace.
+- During an outline, Undo and Redo leave the saved span alone, by button or by key. The compiler checks that there's no other way to undo or redo.
 - A press acts on what it landed on. Drags and clicks are tried after nine kinds of entry, on three widths of screen, with a mouse and with emulated touch, in Chromium.
 - That the page hands the open survey to the rules, and all that it shows, saves and exports. Page tests read back the figures and the drawing, and interrupt drags and outlines. Colors, such as a hold's gray and the rim round the measured point's label, were only looked at.
 

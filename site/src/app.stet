@@ -14,11 +14,12 @@ import ./state/clicks
 import ./state/document
 import ./state/dragging
 import ./state/sketching
+import ./state/undoing
 import ./state/viewing
 
-// Nothing undoes or redoes a saved change without going by way of the outline that's under way.
-claim never uses document.step_back except [run]
-claim never uses document.step_forward except [run]
+// Nothing undoes or redoes a saved change without first looking for an outline that's under way.
+claim never uses document.step_back except [undoing.undo]
+claim never uses document.step_forward except [undoing.redo]
 
 type Command = undo | redo | escape
 
@@ -32,9 +33,8 @@ const commands = [
 fn run(command: Command) {
   if dragging.is_dragging { return dragging.cancel() }
   match command {
-    :undo if sketching.is_active => sketching.take_back()
-    :undo => document.step_back()
-    :redo => document.step_forward()
+    :undo => undoing.undo()
+    :redo => undoing.redo()
     :escape if sketching.is_active => sketching.cancel()
     :escape => viewing.select(none)
   }

@@ -5,6 +5,7 @@ import ../picture/picture
 import ../state/document
 import ../state/files
 import ../state/shelf
+import ../state/undoing
 
 pub view TopBar() {
   <header class="top-bar">
@@ -17,14 +18,14 @@ pub view TopBar() {
       <IconButton
         label="Undo"
         icon={icons.undo_2}
-        disabled={not document.can_undo}
-        on.click={document.step_back()}
+        disabled={not undoing.can_undo}
+        on.click={undoing.undo()}
       />
       <IconButton
         label="Redo"
         icon={icons.redo_2}
-        disabled={not document.can_redo}
-        on.click={document.step_forward()}
+        disabled={not undoing.can_redo}
+        on.click={undoing.redo()}
       />
       <menus.Menu class="ghost">
         view label() { <Icon name={icons.file_plus}/>"New" }
