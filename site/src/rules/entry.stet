@@ -16,6 +16,7 @@ pub data Entry {
   condition: Text,
   order: Text,
   remark: Text,
+  trunk_note: Text?,
   pole_note: Text?,
 }
 
@@ -54,6 +55,16 @@ pub fn Entry.new(job: Job, cut: Cut, corridor: Corridor, dates: Dates) -> Entry 
   claim (result.pole_note is none)
     == every corner in job.tree.outline { 0 <= corner.along <= corridor.span.length }
 
+  // The harm: a tree stands in line with the wire and reaches above it, and nobody is told.
+  spec is_unreferred_in_line = job.tree.aside == 0 and job.action != :refer
+  claim every corner in job.tree.polygon(corridor.span) {
+    is_over = 0.0 <= corner.x <= meters.exact(corridor.span.length)
+      and corner.y > corridor.hangings[0].wire.height_at(corner.x)
+    if is_unreferred_in_line and is_over { result.trunk_note == "Over the wire: check the trunk" }
+  }
+
+  claim result.trunk_note is none or is_unreferred_in_line
+
   at_survey = job.forecast.at_survey
   (order, remark) = wording.instruction(job, cut, dates)
   Entry {
@@ -68,6 +79,7 @@ pub fn Entry.new(job: Job, cut: Cut, corridor: Corridor, dates: Dates) -> Entry 
     },
     order,
     remark,
+    trunk_note: none,
     pole_note: wording.pole_note(job.tree, corridor.span),
   }
 }

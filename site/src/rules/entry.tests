@@ -118,6 +118,55 @@ test "a crown that's past a pole as surveyed has a note, whatever its action" {
   expect (entry.action, entry.pole_note) == (action, note)
 }
 
+// Whether the plain model's wire as measured is under some point of the crown's outline. Its edges
+// are tried at their ends, and wherever they pass a pole.
+fn Case.has_crown_over_wire(self) -> Bool {
+  (crown, wire) = (@crown(), plain_wire.curves(@span, @figures)[0])
+  for i, from in crown {
+    to = crown[(i + 1) % crown.size]
+    shares = [0.0, (0.0 - from.x) / (to.x - from.x), (wire.width - from.x) / (to.x - from.x)]
+    for point in shares.filter(share => 0.0 <= share <= 1.0).map(share => from.toward(to, share)) {
+      if -1e-9 <= point.x <= wire.width + 1e-9 and point.y > wire.height_at(point.x) { return true }
+    }
+  }
+
+  false
+}
+
+type Lift = Meters where 0 <= it <= 30
+
+test "a tree has the trunk's note just when it's at 0, isn't referred, and is over the wire" (
+  site: Site,
+  shrub: Shrub,
+  lift: Lift,
+) {
+  set_time_limit(120s)
+
+  // Each crown is tried as it's drawn, high above the wire, and above the end at either pole.
+  place = each(shrub.place, 0, 100)
+  var tree = Shrub { ..shrub, place }.under(site.corridor())
+  raised = each(0, lift, site.limit * 2 + 14 + lift)
+  for edit corner in tree.outline { corner.height = min(corner.height + raised, 80) }
+  tree.aside = each(0, 0.01)
+  case = Case { span: site.span(), figures: site.figures(), tree, visit: 4 }
+  entry = case.entry()
+  is_due = tree.aside == 0 and entry.action != :refer and case.has_crown_over_wire()
+  expect (entry.trunk_note is not none) == is_due
+}
+
+test "any part of a crown can be the one that's over the wire" {
+  (outline, has_note): (tree.Outline, Bool) = each(
+    (box(-5, 65, 16, 19), true),
+    (box(60, 66, 16, 19), true),
+    (box(60.01, 66, 16, 19), false),
+    (box(-6, 0, 16, 19), true),
+    (box(-12, -4, 2, 19), false),
+    (box(-5, 65, 1, 3), false),
+    (helpers.pincer().outline, true),
+  )
+  expect (on_slope(0, outline).entry().trunk_note is not none) == has_note
+}
+
 test "a sliver of a cut isn't given as 0% of the crown" {
   entry = Case { span: level_span, figures, tree: hedge(1, 6.97, 0.01), visit: 4 }.entry()
   expect entry.order == "Cut to 6.95 m"
