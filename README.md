@@ -49,6 +49,7 @@ The proofs cover what's concluded from the distances, and not the distances them
 - A tree can wait exactly when it's neither referred nor on hold, and stays clear in every year up to and including the visit's.
 - Referrals come first, then trimming, then what can wait, and then what's on hold. Each group is in order of year, and then of clearance in that year.
 - A tree has a note about the next span exactly when some of its crown, as surveyed, is past a pole. Which pole it names is only tested.
+- A tree at 0 that isn't referred has the note about its trunk if a corner of its crown is straight above the wire as measured. No referral has it, and nor does a tree beside the line. The other crowns at 0 are only tested: that one that's above the wire only between its corners has it, and one that's nowhere above it doesn't.
 
 *Side cuts*
 
@@ -127,6 +128,7 @@ Trees that fall, lean or sway, limbs that break, trunks, ground that slopes acro
 - **The view from above** draws a crown as deep as its outline is wide. One at 0 is centered on the wire, and any other is square toward it, as it's measured. A low crown can overlap the limit there and still be clear, so only those that are inside are red.
 - **Tags** that would overlap are moved apart, each with a line to its tree. If that isn't enough, they all lose their years, and where there's still no room, the more urgent is on top. A clearance that would cover a smaller one moves down, and names its tree.
 - **The measured point's label** has a solid rim, is drawn over every crown and its handles, and is larger on paper. It moves to stay within the picture. At a small scale, as on a phone, it only shows during a drag or after zooming in, and the printout's last lines give its figures.
+- **Over the wire.** Trunks still aren't measured, and the page can't know where one really stands. So a tree that's at 0 to the side, isn't referred, and has some of its crown, as surveyed, straight above the wire as measured has the note "Over the wire: check the trunk". It's shown as the note about the next span is, and ahead of that one. It changes no clearance, year, action or cut.
 - **Past a pole.** A crown that's past a pole as surveyed has a note beside its remark, and in the CSV the two share a cell.
 - **No wire, no verdict.** If the measurements fit no hanging wire, the page says why, and lists no trees until they're mended.
 

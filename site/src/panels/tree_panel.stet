@@ -18,6 +18,12 @@ pub view TreePanel() {
   }
 }
 
+fn is_over_the_wire(id: Int) -> Bool {
+  corridor = document.corridor else return false
+  finding = document.finding_for(id) else return false
+  wording.trunk_note(finding.job, corridor) is not none
+}
+
 view TreeForm(tree: Tree) {
   live extent = outline.extent(tree.outline)
 
@@ -82,6 +88,9 @@ view TreeForm(tree: Tree) {
     <p class="hint">
       "It grows out in every direction, so its top also rises by {tree.growth.out} m a year."
     </p>
+  }
+  if is_over_the_wire(tree.id) {
+    <p class="alert warning">"This crown is over the wire. Check its trunk."</p>
   }
   if @extent.is_past_pole_a() or @extent.is_past_pole_b(document.current.span) {
     <p class="alert warning">

@@ -22,7 +22,7 @@ data Row {
   clearance_note: Text,
   cut: Text,
   cut_note: Text,
-  pole_note: Text?,
+  cautions: List<Text>,
 }
 
 Row is fields.Fields
@@ -40,7 +40,7 @@ fn row_for(finding: Finding, corridor: Corridor, dates: Dates) -> Row {
     clearance_note: entry.condition,
     cut: entry.order,
     cut_note: entry.remark,
-    pole_note: entry.pole_note,
+    cautions: entry.notes(),
   }
 }
 
@@ -102,7 +102,7 @@ view JobCell(row: Row, column: Text) {
     "action" => <span class="verdict {row.action.name}">{row.action.label}</span>
     "year" => <Cell text={row.year} note={row.year_note}/>
     "clearance" => <Cell text={row.clearance} note={row.clearance_note}/>
-    else => <Cell text={row.cut} note={row.cut_note} warning={row.pole_note}/>
+    else => <Cell text={row.cut} note={row.cut_note} cautions={row.cautions}/>
   }
 }
 
@@ -127,9 +127,9 @@ view TreeCell(row: Row) {
   if row.tree_note is some(note) { <small class="position">{note}</small> }
 }
 
-view Cell(text: Str, note: Str, warning: Text? = none) {
+view Cell(text: Str, note: Str, cautions: List<Text> = []) {
   <div class="cell">
     <b>{text}</b> <small>{note}</small>
-    if warning is some(words) { <small class="caution">{words}</small> }
+    for words in cautions { <small class="caution">{words}</small> }
   </div>
 }

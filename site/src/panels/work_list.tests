@@ -28,7 +28,7 @@ test "a limb over the wire names the cold condition, and has no crown left to ke
   }
 
   expect work_list(open_survey(survey_of([limb]))) == [
-    "T1 Hedge 1 Trim now Year 3 2033 3.67 m Cold Consider removal The whole crown is above its line",
+    "T1 Hedge 1 Trim now Year 3 2033 3.67 m Cold Consider removal The whole crown is above its line Over the wire: check the trunk",
   ]
 }
 

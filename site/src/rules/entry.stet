@@ -20,6 +20,9 @@ pub data Entry {
   pole_note: Text?,
 }
 
+// What's shown after the remark, in order.
+pub fn Entry.notes(self) -> List<Text> { [@trunk_note, @pole_note].filter_map(note => note) }
+
 spec fn tells_of_the_survey(entry: Entry, job: Job, corridor: Corridor) -> Bool {
   crown = job.tree.crown_in(corridor.span, 0)
   if is_between(corridor, crown) {
@@ -56,10 +59,10 @@ pub fn Entry.new(job: Job, cut: Cut, corridor: Corridor, dates: Dates) -> Entry 
     == every corner in job.tree.outline { 0 <= corner.along <= corridor.span.length }
 
   // The harm: a tree stands in line with the wire and reaches above it, and nobody is told.
+  spec measured = corridor.hangings[0].wire
   spec is_unreferred_in_line = job.tree.aside == 0 and job.action != :refer
   claim every corner in job.tree.polygon(corridor.span) {
-    is_over = 0.0 <= corner.x <= meters.exact(corridor.span.length)
-      and corner.y > corridor.hangings[0].wire.height_at(corner.x)
+    is_over = 0.0 <= corner.x <= measured.right.x and corner.y > measured.height_at(corner.x)
     if is_unreferred_in_line and is_over { result.trunk_note == "Over the wire: check the trunk" }
   }
 
@@ -79,7 +82,7 @@ pub fn Entry.new(job: Job, cut: Cut, corridor: Corridor, dates: Dates) -> Entry 
     },
     order,
     remark,
-    trunk_note: none,
+    trunk_note: wording.trunk_note(job, corridor),
     pole_note: wording.pole_note(job.tree, corridor.span),
   }
 }

@@ -40,6 +40,11 @@ pub fn Segment.nearest_to(self, point: Point) -> Point {
   @from.toward(@to, share.clamp(0.0, 1.0))
 }
 
+pub fn Segment.passes_over(self, point: Point) -> Bool {
+  (@from.x < point.x < @to.x and @side_of(point) < 0.0)
+    or (@to.x < point.x < @from.x and @side_of(point) > 0.0)
+}
+
 // Where the lines through two segments meet, if they aren't parallel.
 pub fn Segment.meeting(self, other: Segment) -> Point? {
   (start, end) = (other.side_of(@from), other.side_of(@to))

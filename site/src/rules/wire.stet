@@ -30,6 +30,13 @@ pub fn Wire.height_at(self, x: F64) -> F64 {
 // How far the middle of the wire is below the straight line between its ends.
 pub fn Wire.sag(self) -> F64 { (@left.y + @right.y) / 2.0 - @height_at(@right.x / 2.0) }
 
+// Whether some of a polygon is straight above the wire, for one that doesn't touch it. That can
+// only be so at a corner, or along an edge that's over the whole span.
+pub fn Wire.runs_under(self, polygon: [Point]) -> Bool {
+  polygon.any(corner => 0.0 <= corner.x <= @right.x and corner.y > @height_at(corner.x))
+    or geometry.edges(polygon).any(edge => edge.passes_over(@left))
+}
+
 // Finds, by halving, the tightest wire between the same ends that's slack enough.
 fn Wire.slackened_until(self, is_slack_enough: fn(Wire) -> Bool) -> Wire {
   // The slackest that's tried sags by seven times its span, which is beyond any that can be

@@ -1,5 +1,5 @@
 // How findings are put into words, so that the picture, the list and the exports agree.
-import ./clearance { Forecast }
+import ./clearance { Corridor, Forecast }
 import ./cut { Cut }
 import ./dates { Dates }
 import ./outline
@@ -76,6 +76,13 @@ fn measure_again(forecast: Forecast, dates: Dates) -> Text {
 fn held_referral(job: Job, dates: Dates) -> Text {
   hold = "On hold: {job.tree.hold.label}. Do not cut"
   if job.forecast.first_year == 0 { hold } else { "{hold}. {measure_again(job.forecast, dates)}" }
+}
+
+// Only crowns are measured, so the page can't know that the trunk misses the wire.
+pub fn trunk_note(job: Job, corridor: Corridor) -> Text? {
+  if job.tree.aside > 0 or job.action == :refer { return none }
+  if not corridor.hangings[0].wire.runs_under(job.tree.polygon(corridor.span)) { return none }
+  "Over the wire: check the trunk"
 }
 
 // The next span's wire isn't measured, and may be nearer than this one's.

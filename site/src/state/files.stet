@@ -91,7 +91,7 @@ pub fn download_work_list() {
       "{entry.clearance}",
       entry.condition,
       entry.order,
-      if entry.pole_note is some(note) { "{entry.remark}. {note}" } else { entry.remark },
+      ([entry.remark] + entry.notes()).join(". "),
       if tree.aside == 0 { "" } else { tree.side.label },
       "{tree.aside}",
     ])
