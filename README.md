@@ -8,10 +8,6 @@ It has no server, and keeps its survey in the browser. It's written in Stet, who
     stet release        # writes the site to site/dist
     sh .ci/run          # proves the claims and runs the tests, which need Chromium
 
-## Open question
-
-**Should a hold ever take the place of a referral?** The ticket gives every tree on hold the action "On hold", at the end of the list. SPEC.md says that a tree that's already inside the limit is always marked for referral, and the ticket doesn't lift that. So such a tree stays referred, and its hold only takes away its cut, as [Trees on hold](#trees-on-hold) says.
-
 ## Using it
 
 1. Under **Span**, enter the span's length and the wire's height at each pole. Drag the blue wire through the point that you measured, or type that point.
