@@ -45,7 +45,7 @@ The proofs cover what's concluded from the distances, and not the distances them
 - A tree can wait exactly when it's neither referred nor on hold, and stays clear in every year up to and including the visit's.
 - Referrals come first, then trimming, then what can wait, and then what's on hold. Each group is in order of year, and then of clearance in that year.
 - A tree has a note about the next span exactly when some of its crown, as surveyed, is past a pole. Which pole it names is only tested.
-- A tree at 0 that isn't referred has the note about its trunk if a corner of its crown is straight above the wire as measured. No referral has it, and nor does a tree beside the line. The other crowns at 0 are only tested: that one that's above the wire only between its corners has it, and one that's nowhere above it doesn't.
+- A tree at 0 that isn't referred has the note about its trunk if a corner of its crown is straight above the wire as measured. No referral has it, and nor does a tree beside the line. It's only tested that a crown gets it for an edge that's over the whole span, and that one that's nowhere above the wire doesn't.
 
 *Side cuts*
 
@@ -113,8 +113,8 @@ Trees that fall, lean or sway, limbs that break, trunks, ground that slopes acro
 - **Conditions.** The wire as measured counts as one. The worst is found for each tree, so a limb above the wire is measured to the highest wire. The wire also hangs everywhere between them, and the picture shades all of that. A crown touches a wire if it's under a centimeter from it.
 - **Sag.** The wire's length follows its temperature, and its elasticity is left out. That overstates how far it moves, both down in heat and up in cold. Ice and creep are entered as extra sag.
 - **Extra sag** is added to whichever hangs lower: the wire at that temperature, or the wire as measured. That overstates the sag of a wire that was measured hot, since none of its tightening in the cold is counted. So a tree below may be referred or cut when it needn't be, and measuring on a cool day keeps that small.
-- **Presses.** A click, tap or drag acts on what it landed on, whatever was typed just before, and whatever moves meanwhile. What was typed is kept, and a drag then moves its part as far as the pointer goes. A picture keeps its place and its scale until it's let go. If anything else moves, it still gets its click, unless the pointer has slid 12 pixels or more.
-- **Drawing an outline.** Every click or tap is kept, however near it is to another, and so is the point that closes the outline. One that's under the ground is moved up to it. A trace gives a point every 6 pixels, and one where it's let go. From the fourth point on, letting go within 12 pixels of the first closes the outline, once it has been farther away than that. A double-click removes a corner only if both clicks were on its handle.
+- **Presses.** A click, tap or drag acts on what it landed on, whatever was typed just before, and whatever moves meanwhile. What was typed is kept, and a drag then moves its part as far as the pointer goes. A picture keeps its place and its scale until it's let go. If anything else moves, it still gets its click, unless the pointer has slid 12 pixels or more. The page passes that click on itself, which package.stet lets just one module do.
+- **Drawing an outline.** Every click or tap is kept, however near it is to another, and so is the point that closes the outline. One that's where no crown can be, under the ground or over 80 m up, is moved to that bound. A trace gives a point every 6 pixels, and one where it's let go. From the fourth point on, letting go within 12 pixels of the first closes the outline, once it has been farther away than that. A double-click removes a corner only if both clicks were on its handle.
 - **Outlines.** A crown has at most 48 corners. One that's drawn with more than 24 is smoothed outward, so that no point is left out, and is never made higher or wider. A long scribble has its holes and hollows filled in.
 - **Growth.** Every part of a crown grows *out* in all directions and *up* at the top, at steady rates that never slow with age or quicken after a cut.
 - **Cuts.** The picture's cut line follows the wire, and shows the least that has to come off, as does **After trimming**. The work order gives a level cut, which takes off all of that, and more on a slope. Its height is above the ground under the middle of the crown, where the trunk is drawn, and is low enough even if a crew follows the slope. If such a cut would leave no crown, the order is "Consider removal". A tree that can wait is given no height, since on a slope that can be below its top.
