@@ -48,3 +48,35 @@ test "the tree's own panel warns of it too, as soon as a greater height lifts th
   enter(tab, "Height m", "21")
   expect tab.texts(css(".editor .alert")) == ["This crown is over the wire. Check its trunk."]
 }
+
+test "one row of the CSV can have a hold, both notes and an old survey's notice" {
+  tab = open_crown(box(57, 63, 16, 19))
+  enter(tab, "Survey year", "2021")
+  set_hold(tab, "T1", "Protected tree")
+  expect exported_rows(tab)[1] == [
+    "Test span",
+    "T1",
+    "On hold",
+    "Year 11",
+    "2032",
+    "4.00",
+    "As measured",
+    "Do not cut",
+    "Protected tree. Over the wire: check the trunk. Past pole B: check the next span too",
+    "",
+    "0.00",
+    "Surveyed in 2021. Years, clearances and cuts count from then. The visit in 2025 is overdue.",
+  ]
+}
+
+test "the panel warns of the trunk and then of the next span, which it does even with no wire" {
+  tab = open_crown(box(57, 63, 16, 19))
+  next_span = "This crown reaches past a pole. Check it against the next span too."
+  select(tab, "T1")
+  expect tab.texts(css(".editor .alert"))
+    == ["This crown is over the wire. Check its trunk.", next_span]
+  tab.click("Span")
+  enter(tab, "Wire height m", "13")
+  tab.click("Tree")
+  expect tab.texts(css(".editor .alert")) == [next_span]
+}

@@ -268,3 +268,32 @@ test "a tap that ends an entry doesn't also set the slider that then moves under
   tab.finger_up()
   expect tab.value("Year shown") == "0" and saved(tab).span.measured_height == 13
 }
+
+test "a tree is removed after what was typed for it is kept, so one Undo brings both back" {
+  tab = open_survey(hot_survey(2027, [four_trees()[1]]))
+  (pointer, width) = each((Pointer.mouse, 1440), (Pointer.finger, 390))
+  tab.resize(width, 2600)
+  select(tab, "T1")
+  tab.type("Grows out m/yr", "1")
+  pointer.press(tab, middle_of(tab, "Remove this tree"))
+  pointer.lift(tab)
+  expect saved(tab).trees.is_empty()
+  tab.click("Undo")
+  expect saved(tab).trees.map(tree => tree.growth.out) == [1]
+}
+
+test "a condition is removed after what was typed for another is kept" {
+  var survey = hot_survey(2027, [])
+  survey.figures.conditions.extend([
+    Condition { name: "Ice", celsius: 0, extra_sag: 0.5 },
+    Condition { name: "Gale", celsius: 10, swing: 45 },
+  ])
+  tab = open_survey(survey)
+  (pointer, width) = each((Pointer.mouse, 1440), (Pointer.finger, 390))
+  tab.resize(width, 2600)
+  tab.click("Utility figures")
+  tab.type("Temperature in Hot", "5")
+  pointer.press(tab, middle_of(tab, "Remove Ice"))
+  pointer.lift(tab)
+  expect saved(tab).figures.conditions.map(it => "{it.name} {it.celsius}") == ["Hot 5", "Gale 10"]
+}

@@ -128,3 +128,30 @@ test "a cold gale's own wire still counts, for a limb above it" {
   expect work_list(open_summer_span(box(26, 34, 15, 18), 1.5, 0.05))
     == ["T1 1.50 m left Can wait Year 8 2035 3.35 m Gale No cut Clear until the visit"]
 }
+
+test "a level cut allows for a cold gale, and without its swing a side cut takes less" {
+  growth = Growth { up: 0.5, out: 0 }
+  var survey =
+    hot_survey(2027, [Tree { id: 1, name: "", outline: box(27, 33, 2, 7), growth, aside: 2 }])
+  survey.span.measured_celsius = 35
+  survey.figures.conditions = [Condition { name: "Gale", celsius: -5, swing: 60 }]
+  tab = open_survey(survey)
+  expect work_list(tab) == [
+    "T1 2.00 m left Trim now Year 4 2031 4.38 m Gale Cut to 6.53 m Level, from the ground under its middle: 0.47 m off, 9% of the crown",
+  ]
+  tab.click("Utility figures")
+  enter(tab, "Swing in Gale", "0")
+  expect work_list(tab)[0].contains("4.47 m As measured Side cut, 2.24 m from the line")
+}
+
+test "a cold gale with ice swings the iced wire" {
+  tab = open_summer_span(box(26, 34, 3, 16), 4.3, 0.05)
+  tab.click("Utility figures")
+  enter(tab, "Extra sag in Gale", "0.5")
+  expect tab.is_visible("-5 °C · sags 1.50 m · swings 60°")
+  swing = geometry.bounds(drawn(tab, ".swing"))
+  expect (swing.bottom.to_fixed(2), swing.top.to_fixed(2)) == ("-1.30", "1.30")
+  expect work_list(tab) == [
+    "T1 4.30 m left Trim now Year 1 2028 3.00 m Gale Side cut, 4.50 m from the line Upright, measured level from under the still wire: 0.20 m off",
+  ]
+}

@@ -30,6 +30,12 @@ test "the CSV names the worst condition at the survey, under its heading" {
   ]
 }
 
+test "the CSV of a span with no name is called Span" {
+  tab = open_survey(named(""))
+  choose(tab, "Export", "Work list, as CSV")
+  expect tab.downloads()[0].name == "Span.csv"
+}
+
 test "a saved span opens again after a new one is started" {
   tab = open_hedge()
   before = work_list(tab)

@@ -1,10 +1,11 @@
 import test_tabs { BrowserTab, css, open_tab }
 import ../page_helpers {
   choose, drawn, enter, gale_survey, hot_survey, open_hedge, open_survey, roughly, survey_of,
-  zoom_in,
+  work_list, zoom_in,
 }
 import ../rules/geometry { Bounds, Point }
 import ../rules/helpers { box, hedge, pincer, tall, upright }
+import ../rules/tree { Growth, Tree }
 
 with test_tabs
 
@@ -139,4 +140,16 @@ test "all of that label is in the picture, even beside a pole and under a small 
     expect whole.x <= label.x and label.x + label.width <= whole.x + whole.width
     expect whole.y <= label.y
   }
+}
+
+test "after trimming, a tree that's up for removal has gone, but its tags, line and row stay" {
+  growth = Growth { up: 0.5, out: 0.2 }
+  tab = open_survey(hot_survey(2027, [
+    Tree { id: 1, name: "", outline: box(27, 33, 5.8, 7), growth },
+  ]))
+  row = "T1 Trim now Year 1 2028 3.38 m Hot Consider removal The whole crown is above its line"
+  marks = [".crown", ".canopy", ".offcut", ".dimension", ".tag", ".cut .line"]
+  expect work_list(tab) == [row] and marks.map(it => tab.count(css(it))) == [1, 1, 1, 1, 2, 1]
+  tab.click("After trimming")
+  expect work_list(tab) == [row] and marks.map(it => tab.count(css(it))) == [0, 0, 0, 0, 2, 1]
 }
