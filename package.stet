@@ -4,6 +4,6 @@ stet 56 sha384:658c0ceddce032c2ec93ad0d6c2df790ca35b82e3f3ce2910de0543e517042ed5
 limits site
   may connect to self
   // That includes clicking, which the page does only to pass on a click of the planner's own.
-  only site/src/state/clicks may use Navigation
+  only site/src/press/clicks may use Navigation
 
 ui site/

@@ -10,9 +10,9 @@ import ./panels/warnings { Warnings }
 import ./panels/work_list { WorkList }
 import ./picture/picture { Picture }
 import ./picture/plan { Plan }
-import ./state/clicks
+import ./press/dragging
+import ./press/press
 import ./state/document
-import ./state/dragging
 import ./state/sketching
 import ./state/undoing
 import ./state/viewing
@@ -40,15 +40,18 @@ fn run(command: Command) {
   }
 }
 
+// A press in a picture fixes the height of each band that's above it, so that the picture stays
+// still. So whatever goes above a picture has to be marked `data-band`, or be a child of something
+// that's marked `data-bands`. It can't have a `style`, since press/stillness sets and clears that.
 view Page() {
   var listener = shortcuts.Listener()
 
   <div
     class="page"
-    on.mount={clicks.follow()}
+    on.mount={press.follow()}
     on.keydown={if @listener.press(event, commands) is some(command) { run(command) }}
   >
-    <TopBar/>
+    <TopBar data-band=""/>
     <main>
       <Stage/>
       <WorkList/>
@@ -64,7 +67,7 @@ view Page() {
 }
 
 view Stage() {
-  <section class="stage" aria-label="Views of the span">
+  <section class="stage" aria-label="Views of the span" data-bands="">
     <div class="toolbar">
       if sketching.is_active {
         <SketchTools/>

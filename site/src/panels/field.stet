@@ -1,5 +1,3 @@
-import browser
-
 // A label round an input and its unit. The input's type refuses a number that's out of range, and
 // `range` is what the planner is then told.
 pub view Field(label: Str, unit: Str, range: Str, children: view()) {
@@ -13,8 +11,3 @@ pub view Field(label: Str, unit: Str, range: Str, children: view()) {
 pub view Range(children: view()) {
   <small class="range">children()</small>
 }
-
-pub fn is_typing() -> Bool { document.active_element?.as<HTMLInputElement>() is not none }
-
-// What was typed is lost if its field goes before the next draw.
-pub fn end_entry() { document.active_element?.as<HTMLInputElement>()?.blur() }

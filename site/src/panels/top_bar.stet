@@ -7,8 +7,8 @@ import ../state/files
 import ../state/shelf
 import ../state/undoing
 
-pub view TopBar() {
-  <header class="top-bar">
+pub view TopBar(...header) {
+  <header class="top-bar" ...>
     <hgroup>
       <h1><Icon name={icons.utility_pole}/>"Line Sag and Trees"</h1>
       <p class="screen-only">"Which trees will be too close before the next visit?"</p>

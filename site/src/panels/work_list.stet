@@ -1,6 +1,7 @@
 // The work list. Its order is the finding, so its columns can't be sorted.
 import fields
 import extra/data_table
+import ../press/press
 import ../rules/clearance { Corridor }
 import ../rules/dates { Dates }
 import ../rules/entry { Entry }
@@ -8,7 +9,6 @@ import ../rules/wording
 import ../rules/work_order { Action }
 import ../state/document { Finding }
 import ../state/viewing
-import ./field
 
 // Each `note` is the small print under the cell before it.
 data Row {
@@ -106,21 +106,12 @@ view JobCell(row: Row, column: Text) {
   }
 }
 
-action choose(id: Int) {
-  queue if running
-
-  field.end_entry()
-  await next_draw()
-  viewing.select(id)
-}
-
-// An entry may take the whole list away, so a press leaves it open until the click.
 view TreeCell(row: Row) {
   <button
     class="link row-link"
     aria-current={viewing.is_selected(row.id)}
-    on.mousedown={if field.is_typing() { event.prevent_default() }}
-    on.click={choose(row.id)}
+    on.mousedown={press.put_off_entry(event)}
+    on.click={press.choose_tree(row.id)}
   >
     {row.tree}
   </button>

@@ -1,11 +1,12 @@
 // The handles that are dragged, or moved with the arrow keys. Each one says what was gripped, and
-// the picture follows the pointer from there.
+// press/press takes it from there.
+import ../press/dragging
+import ../press/press
 import ../rules/geometry { Point }
 import ../rules/grip { Grip }
 import ../rules/span { Span }
 import ../rules/tree { Tree, most_corners }
 import ../rules/wording
-import ../state/dragging
 import ../state/screen
 import ../state/trees
 import ./frame { Frame }
@@ -13,14 +14,14 @@ import ./labels
 import ./pin { Pin }
 
 // The empty on.pointermove makes the handle keep the pointer until it's let go.
-view Handle(label: Str, at: Point, pixel: F64, grip: Grip, on.grip: Grip, children: view(), ...g) {
+view Handle(label: Str, at: Point, pixel: F64, grip: Grip, children: view(), ...g) {
   <Pin at={at} pixel={pixel}>
     <g
       class="handle"
       role="button"
       tabindex="0"
       aria-label={label}
-      on.pointerdown={on.grip(grip)}
+      on.pointerdown={press.land_on(:grip(grip))}
       on.pointermove={}
       on.keydown={dragging.nudge(grip, event)}
       ...
@@ -30,36 +31,16 @@ view Handle(label: Str, at: Point, pixel: F64, grip: Grip, on.grip: Grip, childr
   </Pin>
 }
 
-pub view WireHandles(span: Span, pixel: F64, on.grip: Grip) {
+pub view WireHandles(span: Span, pixel: F64) {
   ends = span.straight_wire()
 
-  <Handle
-    label="Wire's end at pole A"
-    class="end"
-    at={ends.left}
-    pixel={pixel}
-    grip={:end_a}
-    on.grip={on.grip(value)}
-  >
+  <Handle label="Wire's end at pole A" class="end" at={ends.left} pixel={pixel} grip={:end_a}>
     <circle class="reach" r="12"/><circle class="dot" r="4.5"/>
   </Handle>
-  <Handle
-    label="Wire's end at pole B"
-    class="end"
-    at={ends.right}
-    pixel={pixel}
-    grip={:end_b}
-    on.grip={on.grip(value)}
-  >
+  <Handle label="Wire's end at pole B" class="end" at={ends.right} pixel={pixel} grip={:end_b}>
     <circle class="reach" r="12"/><circle class="dot" r="4.5"/>
   </Handle>
-  <Handle
-    label="Measured point"
-    at={span.measured_point()}
-    pixel={pixel}
-    grip={:measured_point}
-    on.grip={on.grip(value)}
-  >
+  <Handle label="Measured point" at={span.measured_point()} pixel={pixel} grip={:measured_point}>
     <circle class="reach" r="16"/><circle class="dot" r="7"/>
     <path class="crosshair" d="M-11 0H11M0 -11V11"/>
   </Handle>
@@ -78,7 +59,7 @@ pub view Measurement(span: Span, frame: Frame, pixel: F64) {
   <Pin at={at} pixel={size}><text class="measurement">{words}</text></Pin>
 }
 
-pub view CrownHandles(tree: Tree, span: Span, pixel: F64, on.grip: Grip) {
+pub view CrownHandles(tree: Tree, span: Span, pixel: F64) {
   polygon = tree.polygon(span)
   is_full = polygon.size == most_corners
 
@@ -89,7 +70,7 @@ pub view CrownHandles(tree: Tree, span: Span, pixel: F64, on.grip: Grip) {
         class="split"
         class.crowded={is_full or edge.from.distance_to(edge.to) < 24.0 * pixel}
         r="3"
-        on.pointerdown={on.grip(:edge(tree.id, i))}
+        on.pointerdown={press.land_on(:grip(:edge(tree.id, i)))}
         on.pointermove={}
       />
     </Pin>
@@ -101,7 +82,6 @@ pub view CrownHandles(tree: Tree, span: Span, pixel: F64, on.grip: Grip) {
       at={corner}
       pixel={pixel}
       grip={:corner(tree.id, i)}
-      on.grip={on.grip(value)}
       on.dblclick={
         if dragging.was_pressed_twice(:corner(tree.id, i)) { trees.remove_corner(tree.id, i) }
       }

@@ -1,11 +1,12 @@
 // The side view of the span, layer by layer.
 import browser
 import extra/zoomable
+import ../press/dragging
+import ../press/press
+import ../press/stillness
 import ../rules/geometry
-import ../rules/grip { Grip }
 import ../rules/span { Span }
 import ../state/document { Finding }
-import ../state/dragging
 import ../state/screen
 import ../state/sketching
 import ../state/viewing
@@ -17,7 +18,6 @@ import ./marks { CutLine, Dimensions, Offcut, OffcutPattern }
 import ./paths
 import ./plan
 import ./sketch_pad { SketchPad }
-import ./stillness
 import ./tags { Post, Tags }
 import ./trees { CrownShape, LeafPattern, TreeFigure }
 import ./wires { Wires, Zone }
@@ -57,9 +57,9 @@ pub view Picture() {
 
   // A press ends out here, since the zooming frame takes the pointer for one on the background.
   <div
-    on.mount={stillness.hold_under_presses(element)}
-    on.pointerup={if dragging.finish(event) { viewing.select(none) }}
-    on.pointercancel={dragging.cancel()}
+    on.mount={press.follow_in_picture(element)}
+    on.pointerup={press.let_go(event)}
+    on.pointercancel={press.call_off()}
   >
     <zoomable.Zoomable label="Side view of the span" zoom={edit @zoom} most={@frame.most_zoom()}>
       <Drawing frame={@frame} pixel={@pixel}/>
@@ -72,45 +72,33 @@ pub view Picture() {
 fn is_roomy(pixel: F64) -> Bool { pixel < 0.11 }
 
 view Drawing(frame: Frame, pixel: F64) {
-  // What a press landed on. A part notes it here, and the press then bubbles up to the <svg>.
-  var touched: Grip? = none
-  var is_on_wire = false
-
   live span = document.current.span
   live shown = document.corridor?.hangings.get(viewing.condition)
-
-  // A press that has a grip is kept from the frame round the picture, which would pan.
-  fn press(event: PointerEvent) {
-    // The wire was pressed where it was drawn, and an entry may have tilted the ground since.
-    point = frame.point_at(event)
-    on_wire = @span.point_at(point.x, stillness.survey.span.height_of(point))
-    grip = if replace(edit @is_on_wire, false) { some(Grip.wire(on_wire)) } else { @touched.take() }
-    if event.button != 0 { return }
-    if grip is some(:tree(id)) { viewing.select(id) }
-    if grip is not none { event.stop_propagation() }
-    dragging.begin(event, grip)
-  }
 
   <svg
     id="picture"
     class.dragging={dragging.is_dragging}
     viewBox="{frame.left} {-frame.top()} {frame.width} {frame.height}"
-    on.pointerdown={press(event)}
-    on.pointermove={dragging.follow(event, frame.width / event.width)}
+    on.pointerdown={press.take_hold(event, frame.point_at(event))}
+    on.pointermove={press.move(event, frame.width / event.width)}
   >
     <defs><LeafPattern/><OffcutPattern/></defs>
     <Sky frame={frame} celsius={@shown?.condition.celsius else 0}/>
     <Backdrop span={@span} frame={frame} pixel={pixel}/>
     if document.corridor is some(corridor) { <Zone class="zone" corridor={corridor}/> }
     for figure in viewing.figures {
-      <TreeFigure figure={figure} span={@span} on.pointerdown={@touched = Grip.tree(figure.id)}/>
+      <TreeFigure
+        figure={figure}
+        span={@span}
+        on.pointerdown={press.land_on(:grip(:tree(figure.id)))}
+      />
     }
     <Overlays frame={frame} pixel={pixel}/>
     <Ground span={@span} frame={frame} pixel={pixel}/>
     if document.corridor is some(corridor) and @shown is some(shown) {
-      <Wires corridor={corridor} shown={shown} pixel={pixel} on.grab={@is_on_wire = true}/>
+      <Wires corridor={corridor} shown={shown} pixel={pixel}/>
     }
-    <Foreground span={@span} frame={frame} pixel={pixel} on.grip={@touched = value}/>
+    <Foreground span={@span} frame={frame} pixel={pixel}/>
     if sketching.points is some(points) {
       <SketchPad points={points} frame={frame} pixel={pixel}/>
     }
@@ -131,7 +119,7 @@ fn post_under(finding: Finding, span: Span, pixel: F64) -> Post {
 }
 
 // The labels and the handles.
-view Foreground(span: Span, frame: Frame, pixel: F64, on.grip: Grip) {
+view Foreground(span: Span, frame: Frame, pixel: F64) {
   has_room = is_roomy(pixel)
 
   <Dimensions
@@ -143,13 +131,13 @@ view Foreground(span: Span, frame: Frame, pixel: F64, on.grip: Grip) {
     frame={frame}
     pixel={pixel}
     has_captions={has_room}
-    on.choose={on.grip(:tree(value))}
+    on.choose={press.land_on(:grip(:tree(value)))}
   />
-  <WireHandles span={span} pixel={pixel} on.grip={on.grip(value)}/>
+  <WireHandles span={span} pixel={pixel}/>
   if viewing.selected is some(tree) {
     <path class="outline" d={paths.shape(tree.polygon(span))} stroke-width={1.5 * pixel}/>
     if has_room {
-      <CrownHandles tree={tree} span={span} pixel={pixel} on.grip={on.grip(value)}/>
+      <CrownHandles tree={tree} span={span} pixel={pixel}/>
     }
   }
 

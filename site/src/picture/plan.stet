@@ -1,6 +1,8 @@
 // The view from above. Its x is along the line, and its y is to the left as seen from pole A.
 import browser
 import extra/zoomable
+import ../press/press
+import ../press/stillness
 import ../rules/clearance { Corridor }
 import ../rules/geometry { Point }
 import ../rules/meters { exact }
@@ -14,7 +16,6 @@ import ./legend { PlanLegend }
 import ./marks { DashedLine }
 import ./paths
 import ./pin { Pin }
-import ./stillness
 import ./tags { Post, Tags }
 
 var zoom = zoomable.Zoom.new()
@@ -43,11 +44,7 @@ fn frame_for(survey: Survey, pixels_wide: F64) -> Frame {
 pub view Plan() {
   live frame = frame_for(stillness.survey, screen.picture_width)
 
-  <section
-    class="plan"
-    aria-label="View from above"
-    on.mount={stillness.hold_under_presses(element)}
-  >
+  <section class="plan" aria-label="View from above" on.mount={press.follow_in_picture(element)}>
     <zoomable.Zoomable label="The span from above" zoom={edit @zoom} most={@frame.most_zoom()}>
       <Drawing frame={@frame} pixel={@frame.pixel / @zoom.scale}/>
     </zoomable.Zoomable>

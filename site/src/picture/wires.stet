@@ -1,4 +1,5 @@
 // The wire in every condition, and the space round it that has to be kept clear.
+import ../press/press
 import ../rules/clearance { Corridor }
 import ../rules/meters { exact }
 import ../rules/span { Hanging }
@@ -27,7 +28,7 @@ pub view Zone(corridor: Corridor, ...g) {
   </g>
 }
 
-pub view Wires(corridor: Corridor, shown: Hanging, pixel: F64, on.grab) {
+pub view Wires(corridor: Corridor, shown: Hanging, pixel: F64) {
   for i, hanging in corridor.hangings key i {
     <path class="other-wire" class.measured={i == 0} d={curve(hanging)} stroke-width={pixel}/>
   }
@@ -36,7 +37,7 @@ pub view Wires(corridor: Corridor, shown: Hanging, pixel: F64, on.grab) {
     class="reach"
     d={curve(corridor.hangings[0])}
     stroke-width={12.0 * pixel}
-    on.pointerdown={on.grab()}
+    on.pointerdown={press.land_on(:wire)}
     on.pointermove={}
   />
 }

@@ -1,10 +1,10 @@
 // Outlining a new crown, by clicking its corners or by tracing round it.
 import widgets/toasts
+import ../press/dragging
 import ../rules/geometry { Point }
 import ../rules/sketch
 import ../rules/tree { Growth }
 import ./document
-import ./dragging
 import ./trees
 import ./viewing
 

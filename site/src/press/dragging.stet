@@ -1,31 +1,36 @@
-// A drag in the picture. It shows as a draft, and is only saved, as one step, when it's let go.
+// A drag in the side view. It shows as a draft, and is only saved, as one step, when it's let go.
+// press.stet says when each step of one is called.
 import ../rules/geometry { Point }
 import ../rules/grip { Grip, Move }
-import ./document
+import ../state/document
 
 // A press that moves by less than this many pixels is a click, and changes nothing.
 const slop = 3.0
 
-// A press on the background has no grip.
-data Press { pointer: Int, grip: Grip?, on_screen: Point, has_moved: Bool = false }
+// `start` is in the window's pixels. A drag on the background has no grip.
+data Drag { pointer: Int, start: Point, grip: Grip?, has_moved: Bool = false }
 
-var press: Press? = none
+var drag: Drag? = none
 
 // What the last two presses landed on.
 var last_grips: (Grip?, Grip?) = (none, none)
 
-pub live is_dragging = @press is some(press) and press.has_moved and press.grip is not none
+pub live is_dragging = @drag is some(drag) and drag.has_moved and drag.grip is not none
 
-fn screen_point(event: PointerEvent) -> Point { Point { x: event.client_x, y: event.client_y } }
+// How far the pointer has gone, in pixels.
+fn Drag.travel(self, event: PointerEvent) -> Move {
+  Move { across: event.client_x - @start.x, up: @start.y - event.client_y }
+}
 
-fn Press.is_click(self, event: PointerEvent) -> Bool {
-  not @has_moved and @on_screen.distance_to(screen_point(event)) < slop
+fn Drag.is_click(self, event: PointerEvent) -> Bool {
+  travel = @travel(event)
+  not @has_moved and travel.across.hypot(travel.up) < slop
 }
 
 // A second finger means a pinch, so it calls off the first one's drag.
-pub fn begin(event: PointerEvent, grip: Grip?) {
-  if @press is some(press) and press.pointer != event.id { return cancel() }
-  @press = Press { pointer: event.id, grip, on_screen: screen_point(event) }
+pub fn begin(pointer: Int, start: Point, grip: Grip?) {
+  if @drag is some(drag) and drag.pointer != pointer { return cancel() }
+  @drag = Drag { pointer, start, grip }
   @last_grips = (@last_grips.1, grip)
 }
 
@@ -36,24 +41,24 @@ pub fn was_pressed_twice(grip: Grip) -> Bool { @last_grips.0 == grip and @last_g
 // This goes by how far the pointer has moved, and not by what's under it now. `pixel` is the length
 // of one pixel in meters.
 pub fn follow(event: PointerEvent, pixel: F64) {
-  held = copy (@press else return)
+  held = copy (@drag else return)
   if held.pointer != event.id or held.is_click(event) { return }
-  @press = Press { ..held, has_moved: true }
+  @drag = Drag { ..held, has_moved: true }
   grip = held.grip else return
-  (from, to) = (held.on_screen, screen_point(event))
-  move = Move { across: (to.x - from.x) * pixel, up: (from.y - to.y) * pixel }
+  travel = held.travel(event)
+  move = Move { across: travel.across * pixel, up: travel.up * pixel }
   document.preview(survey => grip.move(edit survey, move))
 }
 
-// Returns true if the press was a click on the background.
+// Returns true if it was only a click on the background.
 pub fn finish(event: PointerEvent) -> Bool {
-  held = @press.take() else return false
+  held = @drag.take() else return false
   document.keep_draft()
   held.grip is none and held.is_click(event)
 }
 
 pub fn cancel() {
-  (@press, @last_grips) = (none, (none, none))
+  (@drag, @last_grips) = (none, (none, none))
   document.drop_draft()
 }
 
