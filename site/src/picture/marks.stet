@@ -11,22 +11,22 @@ import ./pin { Pin }
 
 // The whole crown less the part that's kept, by the even-odd rule.
 pub view Offcut(finding: Finding, span: Span) {
-  if finding.job.action == :leave or finding.cut.side is not none { return }
-  if finding.job.tree.is_on_hold() { return }
+  level = finding.cut.off_the_top() else return
+
+  if not finding.job.has_offcut() { return }
 
   whole = paths.shape(finding.job.tree.polygon(span))
 
-  <path class="offcut" data-tree={finding.id} d={whole + paths.shape(finding.cut.kept)}/>
+  <path class="offcut" data-tree={finding.id} d={whole + paths.shape(level.kept)}/>
 }
 
-// A side cut faces the viewer, so it has no line here.
-pub view CutLine(finding: Finding, pixel: F64) {
-  line = finding.cut.line
+pub view CutLineMark(finding: Finding, pixel: F64) {
+  level = finding.cut.off_the_top() else return
 
-  if line.is_empty() or finding.cut.side is not none { return }
+  if level.line.is_empty() { return }
 
   <g class="cut {finding.job.action.name}" data-tree={finding.id}>
-    <DashedLine points={line} pixel={pixel}/>
+    <DashedLine points={level.line} pixel={pixel}/>
   </g>
 }
 

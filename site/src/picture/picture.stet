@@ -14,7 +14,7 @@ import ./frame { Frame }
 import ./handles { CrownHandles, Measurement, WireHandles }
 import ./landscape { Backdrop, Ground, Sky }
 import ./legend { Legend }
-import ./marks { CutLine, Dimensions, Offcut, OffcutPattern }
+import ./marks { CutLineMark, Dimensions, Offcut, OffcutPattern }
 import ./paths
 import ./plan
 import ./sketch_pad { SketchPad }
@@ -170,5 +170,5 @@ view Overlays(frame: Frame, pixel: F64) {
       }
     }
   </g>
-  for finding in document.findings { <CutLine finding={finding} pixel={pixel}/> }
+  for finding in document.findings { <CutLineMark finding={finding} pixel={pixel}/> }
 }

@@ -59,7 +59,7 @@ view Drawing(frame: Frame, pixel: F64) {
       <Canopy figure={figure} pixel={pixel} on.pointerdown={viewing.select(figure.id)}/>
     }
     if document.corridor is some(corridor) { <Wire corridor={corridor} pixel={pixel}/> }
-    for finding in document.findings { <SideCut finding={finding} pixel={pixel}/> }
+    for finding in document.findings { <SideCutMark finding={finding} pixel={pixel}/> }
     <Pole name="A" x={0.0} pixel={pixel}/>
     <Pole name="B" x={exact(document.current.span.length)} pixel={pixel}/>
     <Tags
@@ -75,7 +75,7 @@ view Drawing(frame: Frame, pixel: F64) {
 // A tag goes on its tree's trunk, or further out if it would hide the crown's near edge.
 fn post_on(finding: Finding, pixel: F64) -> Post {
   crown = Footprint(finding.job.tree)
-  near = finding.cut.side.map(side => exact(side.line)) else crown.near
+  near = finding.cut.off_the_side().map(side => exact(side.line)) else crown.near
   out = if crown.is_in_line() {
     0.0
   } else {
@@ -146,13 +146,13 @@ view Wire(corridor: Corridor, pixel: F64) {
   <path class="still" d="M0 0H{corridor.span.length}" stroke-width={1.5 * pixel}/>
 }
 
-view SideCut(finding: Finding, pixel: F64) {
-  side = finding.cut.side else return
+view SideCutMark(finding: Finding, pixel: F64) {
+  side = finding.cut.off_the_side() else return
   crown = Footprint(finding.job.tree)
   line = crown.across_at(exact(side.line))
 
   <g class="side-cut {finding.job.action.name}" data-tree={finding.id}>
-    if not viewing.is_trimmed and not finding.job.tree.is_on_hold() {
+    if not viewing.is_trimmed and finding.job.has_offcut() {
       <path class="slice" d={paths.shape(line + crown.across_at(crown.near).reversed())}/>
     }
     <DashedLine points={line} pixel={pixel}/>

@@ -7,38 +7,73 @@ import ./side_cut { SideCut }
 import ./tree { Tree }
 import ./work_order { Visit }
 
+// A tree that can wait has a level cut that takes nothing off. A removal keeps the level cut that
+// couldn't be made, since its line is still drawn, and its height is given to the utility.
+pub type Cut = side(SideCut) | level(LevelCut) | removal(LevelCut, why: Removal)
+
+pub type Removal = all_above_its_line | level_cut_leaves_nothing
+
 // `line` runs across as much of the crown as is within reach of the wire. `kept` is the part of the
-// crown that isn't over it, which is empty if there's none.
+// crown that isn't over it, which is empty if there's none. The pictures show these two.
 //
-// The rest is the level cut that a crew is told to make, which takes off all that's over the line.
-// `height` is above the ground under the middle of the crown, and is 0 if the line is lower still.
-// `depth` is how far the cut is below the top, and `percent` is the share of the outline's area
-// that comes off. `can_be_level` is false if no level cut that's low enough would leave a crown.
-//
-// If there's a `side` cut, that's made in place of all this.
-pub data Cut {
-  line: List<Point>,
-  kept: List<Point>,
-  height: Meters,
-  depth: Meters,
-  percent: Int,
-  can_be_level: Bool,
-  side: SideCut?,
+// A crew cuts level, and so takes off all that's over the line, or more. `height` is above the
+// ground under the middle of the crown, and is 0 if the line is lower still. `depth` is how far the
+// cut is below the top, and `percent` is the share of the outline's area that comes off.
+pub type LevelCut {
+  pub line: List<Point>,
+  pub kept: List<Point>,
+  pub height: Meters,
+  pub depth: Meters,
+  pub percent: Int,
+  leaves_a_crown: Bool,
 }
+
+// A crown's outline in the side view, and how far it is to the side.
+pub data Standing { polygon: List<Point>, aside: Meters }
 
 pub fn for_tree(tree: Tree, corridor: Corridor, visit: Visit) -> Cut {
   // A side cut that can be made is ordered, unless a level cut can be and takes less off.
+  spec top = level_cut(tree, corridor, visit)
   claim match side_cut.for_tree(tree, corridor, visit) {
-    some(side) if not (result.can_be_level and result.depth < side.depth) => result.side == side
-    else => result.side is none
+    some(side) if not (top.leaves_a_crown and top.depth < side.depth) => result == :side(side)
+    else => result is not :side(_)
   }
 
-  top = from_the_top(tree, corridor, visit)
-  side = side_cut.for_tree(tree, corridor, visit) else return top
-  if side.depth <= top.depth or not top.can_be_level { Cut { ..top, side } } else { top }
+  claim if result is :level(level) { identical(level, top) and top.leaves_a_crown }
+  claim if result is :removal(level, _) {
+    identical(level, top) and (top.kept.is_empty() or not top.leaves_a_crown)
+  }
+
+  level = level_cut(tree, corridor, visit)
+  match side_cut.for_tree(tree, corridor, visit) {
+    some(side) if side.depth <= level.depth or not level.leaves_a_crown => :side(side)
+    _ if level.kept.is_empty() => :removal(level, :all_above_its_line)
+    _ if not level.leaves_a_crown => :removal(level, :level_cut_leaves_nothing)
+    else => :level(level)
+  }
 }
 
-fn from_the_top(tree: Tree, corridor: Corridor, visit: Visit) -> Cut {
+// The side view draws a cut off the top, and the view from above draws one off the side.
+pub fn Cut.off_the_top(self) -> read LevelCut? {
+  match self {
+    :level(level) | :removal(level, _) => level
+    :side(_) => none
+  }
+}
+
+pub fn Cut.off_the_side(self) -> SideCut? {
+  if self is :side(side) { side } else { none }
+}
+
+// What After trimming shows, which is the crown less only what has to come off.
+pub fn Cut.applied_to(self, whole: Standing) -> Standing {
+  match self {
+    :side(side) => Standing { ..whole, aside: side.line }
+    :level(level) | :removal(level, _) => Standing { ..whole, polygon: level.kept }
+  }
+}
+
+fn level_cut(tree: Tree, corridor: Corridor, visit: Visit) -> LevelCut {
   cut_line = CutLine(corridor, tree, visit)
   polygon = cut_line.with_short_edges(tree.polygon(corridor.span))
   box = geometry.bounds(polygon)
@@ -62,14 +97,13 @@ fn from_the_top(tree: Tree, corridor: Corridor, visit: Visit) -> Cut {
 
   // A tree that's all under its line loses nothing.
   level = if over.is_empty() { box.top } else { foot + exact(height) }
-  Cut {
+  LevelCut {
     line: line.filter(point => point.y < sky),
     kept,
     height: max(height, 0),
     depth: meters.rounded_up(box.top - level),
     percent: percent_above(tree.polygon(corridor.span), level),
-    can_be_level: height > 0 and box.bottom < level,
-    side: none,
+    leaves_a_crown: height > 0 and box.bottom < level,
   }
 }
 

@@ -8,29 +8,29 @@ import ./tree { Corner, Growth }
 
 test "the cut leaves room for the limit and the growth until the visit" {
   // The iced wire's 10 m, less the 3 m limit, 4 × 0.5 m of growth and a little to spare.
-  cut = for_tree(hedge(1, 6, 0.5), corridor_of(level_span), 4)
+  cut = level_cut(hedge(1, 6, 0.5), corridor_of(level_span), 4)
   expect (cut.height, cut.depth, cut.percent) == (4.99, 1.01, 20)
   expect (geometry.bounds(cut.line).left, geometry.bounds(cut.line).right) == (28.0, 32.0)
 }
 
 test "a tree that's under its line loses nothing" {
-  cut = for_tree(hedge(1, 4, 0.5), corridor_of(level_span), 4)
+  cut = level_cut(hedge(1, 4, 0.5), corridor_of(level_span), 4)
   expect (cut.height, cut.depth, cut.percent) == (4.99, 0, 0)
 }
 
 test "a crown that's all above its line leaves nothing" {
   tall = Tree { ..hedge(1, 6, 0.5), outline: box(28, 32, 5.5, 6.5) }
-  cut = for_tree(tall, corridor_of(level_span), 4)
+  cut = level_cut(tall, corridor_of(level_span), 4)
   expect cut.kept.is_empty() and cut.percent == 100
 }
 
 test "a line that's below the ground is given as the ground" {
-  expect for_tree(hedge(1, 6, 5), corridor_of(level_span), 10).height == 0
+  expect level_cut(hedge(1, 6, 5), corridor_of(level_span), 10).height == 0
 }
 
 test "a crown that's flat on the ground, and still over its line, can't be cut level" {
-  cut = for_tree(Tree { ..hedge(1, 6, 5), outline: box(28, 32, 0, 0) }, corridor_of(level_span), 2)
-  expect cut.depth > 0 and not cut.can_be_level
+  cut = level_cut(Tree { ..hedge(1, 6, 5), outline: box(28, 32, 0, 0) }, corridor_of(level_span), 2)
+  expect cut.depth > 0 and not cut.leaves_a_crown
 }
 
 test "the height to cut to is taken where the line meets the crown" {
@@ -40,7 +40,7 @@ test "the height to cut to is taken where the line meets the crown" {
     Corner { along: 13, height: 1 },
     Corner { along: 5, height: 6.5 },
   ]
-  cut = for_tree(Tree { ..hedge(1, 6, 0.5), outline: peaked }, corridor_of(level_span), 4)
+  cut = level_cut(Tree { ..hedge(1, 6, 0.5), outline: peaked }, corridor_of(level_span), 4)
   expect 6.3 <= cut.height <= 6.4 and geometry.bounds(cut.line).bottom < 5.7
 }
 
@@ -64,7 +64,7 @@ test "what's kept beside a steep, slack wire is clear of it" {
   ]
   tree = Tree { ..hedge(1, 5, 0), outline }
   expect corridor.reading(
-    tree.growth.grow(for_tree(tree, corridor, 1).kept, 1, tree.aside)
+    tree.growth.grow(level_cut(tree, corridor, 1).kept, 1, tree.aside)
   ).clearance == 0.1
 }
 
@@ -91,7 +91,7 @@ test "what's kept is still clear at the visit, with little to spare" (
   visit: Visit,
 ) {
   (tree, corridor) = (sketch.tree(), sketch.corridor())
-  cut = for_tree(tree, corridor, visit)
+  cut = level_cut(tree, corridor, visit)
   if cut.kept.is_empty() { return }
   clearance = corridor.reading(tree.growth.grow(cut.kept, visit, tree.aside)).clearance
   expect clearance >= corridor.limit
@@ -103,13 +103,13 @@ test "what's kept is still clear at the visit, with little to spare" (
 test "a tree that would intrude by the visit has something to cut" (sketch: Sketch, visit: Visit) {
   (tree, corridor) = (sketch.tree(), sketch.corridor())
   if corridor.is_inside(corridor.reading_in(tree, visit)) {
-    expect for_tree(tree, corridor, visit).depth > 0
+    expect level_cut(tree, corridor, visit).depth > 0
   }
 }
 
 test "a cut that follows the slope at the given height is enough" (sketch: Sketch, visit: Visit) {
   (tree, corridor) = (sketch.tree(), sketch.corridor())
-  cut = for_tree(tree, corridor, visit)
+  cut = level_cut(tree, corridor, visit)
   if cut.depth == 0 or cut.height == 0 { return }
   topped = CutLine(corridor, tree, visit)
     .with_short_edges(tree.polygon(corridor.span))
@@ -128,7 +128,7 @@ test "on any span, what's kept is clear at the visit, with little to spare" (
   set_time_limit(120s)
   corridor = site.corridor()
   tree = shrub.under(corridor)
-  cut = for_tree(tree, corridor, visit)
+  cut = level_cut(tree, corridor, visit)
   if corridor.is_inside(corridor.reading_in(tree, visit)) { expect cut.depth > 0 }
   if cut.kept.is_empty() { return }
   clearance = corridor.reading(tree.growth.grow(cut.kept, visit, tree.aside)).clearance
@@ -152,7 +152,7 @@ test "on any span, the line that's drawn is clear of the plain model's wires" (
 ) {
   set_time_limit(120s)
   tree = shrub.under(site.corridor())
-  line = for_tree(tree, site.corridor(), visit).line
+  line = level_cut(tree, site.corridor(), visit).line
   box = geometry.bounds(plain_search.corners(tree, site.span()))
   expect line[0].x.is_near(box.left, 1e-9) and line[line.size - 1].x.is_near(box.right, 1e-9)
 
@@ -171,7 +171,7 @@ test "on flat ground, the height is the line's, rounded down" (
 ) {
   // Rounding takes up to 1 cm, and the line can dip by a few millimeters between its drawn points.
   corridor = Site { ..site, slope: 0 }.corridor()
-  cut = for_tree(shrub.under(corridor), corridor, visit)
+  cut = level_cut(shrub.under(corridor), corridor, visit)
   expect exact(cut.height) >= geometry.bounds(cut.line).bottom - 0.015
 
   // With nothing to take off, the whole line counts, and its height is never rounded up.
@@ -183,7 +183,7 @@ test "on flat ground, the height is the line's, rounded down" (
 test "beside the line and in wind, what's kept is clear at the visit" (scene: Scene, visit: Visit) {
   set_time_limit(240s)
   (corridor, tree) = (scene.corridor(), scene.tree())
-  cut = for_tree(tree, corridor, visit)
+  cut = level_cut(tree, corridor, visit)
   if corridor.is_inside(corridor.reading_in(tree, visit)) { expect cut.depth > 0 }
   if cut.kept.is_empty() { return }
   clearance = corridor.reading(tree.growth.grow(cut.kept, visit, tree.aside)).clearance
@@ -198,8 +198,8 @@ test "beside the line, a level cut of a square crown on flat ground has little t
   scene = Scene { ..drawn, site: Site { ..drawn.site, slope: 0 }, across: max(drawn.across, 1) }
   (corridor, sides) = (scene.corridor(), extent(scene.tree().outline))
   tree = Tree { ..scene.tree(), outline: box(sides.left, sides.right, 0, 80) }
-  cut = for_tree(tree, corridor, visit)
-  if cut.depth == 0 or not cut.can_be_level { return }
+  cut = level_cut(tree, corridor, visit)
+  if cut.depth == 0 or not cut.leaves_a_crown { return }
   topped = Tree { ..tree, outline: box(sides.left, sides.right, 0, cut.height) }
   expect corridor.limit <= corridor.reading_in(topped, visit).clearance <= corridor.limit + 0.01
 }
@@ -212,7 +212,7 @@ test "beside the line, each point of the cut line just reaches the limit at the 
   set_time_limit(120s)
   (corridor, tree) =
     (scene.corridor(), Tree { ..scene.tree(), aside: max(scene.tree().aside, 0.01) })
-  line = for_tree(tree, corridor, visit).line
+  line = level_cut(tree, corridor, visit).line
   if line.is_empty() { return }
   twig = tree.growth.grow([line[Int(pick) % line.size]], visit, tree.aside)
   expect corridor.reading(twig).clearance == corridor.limit
@@ -223,6 +223,6 @@ test "a cut line has no spike where the wire goes out of reach, wherever its ste
   corridor = corridor_of(level_span)
   for centimeters in 1..300 {
     tree = Tree { ..hedge(1, 5, 0), outline: box(-4, 2, 1, 15), aside: Meters.units(centimeters) }
-    expect geometry.bounds(for_tree(tree, corridor, 1).line).top <= 12.0
+    expect geometry.bounds(level_cut(tree, corridor, 1).line).top <= 12.0
   }
 }

@@ -3,7 +3,7 @@ import ./clearance { Corridor, distance, distance_across, is_between }
 import ./cut { Cut }
 import ./dates { Dates }
 import ./meters { Meters }
-import ./wording
+import ./wording { Instruction }
 import ./work_order { Action, Job }
 
 // `clearance` is the one at the survey, and `condition` names one that gives it, if any does.
@@ -46,7 +46,7 @@ pub fn Entry.new(job: Job, cut: Cut, corridor: Corridor, dates: Dates) -> Entry 
   // The harm: nothing beside a referral reads as an order to cut.
   claim if job.action == :refer { result.order == "Keep crews off" }
 
-  claim if job.action == :trim and cut.side is some(side) {
+  claim if job.action == :trim and cut is :side(side) {
     result.order == "Side cut, {side.line} m from the line"
   }
 
@@ -69,7 +69,7 @@ pub fn Entry.new(job: Job, cut: Cut, corridor: Corridor, dates: Dates) -> Entry 
   claim result.trunk_note is none or is_unreferred_in_line
 
   at_survey = job.forecast.at_survey
-  (order, remark) = wording.instruction(job, cut, dates)
+  Instruction { order, remark } = wording.instruction(job, cut, dates)
   Entry {
     title: wording.title(job.tree),
     action: job.action,

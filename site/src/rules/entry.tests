@@ -215,7 +215,8 @@ test "the share that comes off is that of the crown's points which are above the
   set_time_limit(120s)
   corridor = site.corridor()
   case = Case { span: site.span(), figures: site.figures(), tree: shrub.under(corridor), visit }
-  (crown, made) = (case.crown(), cut.for_tree(case.tree, corridor, visit))
+  :level(made) = cut.for_tree(case.tree, corridor, visit) else return
+  crown = case.crown()
   frame = geometry.bounds(crown)
 
   // Steps of the golden ratio spread the points evenly, and in no rows.
@@ -226,7 +227,7 @@ test "the share that comes off is that of the crown's points which are above the
 
   // A sliver holds too few of the points to judge by.
   inside = spots.filter(spot => plain_search.distance_from(crown, spot.x, spot.y) == 0.0)
-  if not made.can_be_level or made.depth == 0 or not (800 <= inside.size < 4000) { return }
+  if made.depth == 0 or not (800 <= inside.size < 4000) { return }
   level = plain_wire.ground(case.span, case.middle()) + plain_wire.float(made.height)
   above = inside.count(spot => spot.y > level)
   expect F64(made.percent).is_near(100.0 * F64(above) / F64(inside.size), 3.0)

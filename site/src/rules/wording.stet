@@ -1,6 +1,6 @@
 // How findings are put into words, so that the picture, the list and the exports agree.
 import ./clearance { Corridor, Forecast }
-import ./cut { Cut }
+import ./cut { Cut, LevelCut, Removal }
 import ./dates { Dates }
 import ./outline
 import ./span { Misfit, Span }
@@ -39,32 +39,56 @@ pub fn old_survey_notice(dates: Dates, visit: Visit) -> Text? {
   "Surveyed in {dates.survey_year}. Years, clearances and cuts count from then.{overdue}"
 }
 
-// What's to be done with the saw, as an order and a remark on it.
-pub fn instruction(job: Job, cut: Cut, dates: Dates) -> (Text, Text) {
-  claim if job.action == :refer { result.0 == "Keep crews off" }
-  claim if job.action == :hold { result.0 == "Do not cut" and result.1 == job.tree.hold.label }
-  claim if job.action == :trim and cut.side is some(side) {
-    result.0 == "Side cut, {side.line} m from the line"
+// What's to be done with the saw.
+pub data Instruction { order: Text, remark: Text }
+
+pub fn instruction(job: Job, cut: Cut, dates: Dates) -> Instruction {
+  claim if job.action == :refer { result.order == "Keep crews off" }
+  claim if job.action == :hold {
+    result.order == "Do not cut" and result.remark == job.tree.hold.label
+  }
+
+  claim if job.action == :trim and cut is :side(side) {
+    result.order == "Side cut, {side.line} m from the line"
   }
 
   match job.action {
-    :refer if job.tree.is_on_hold() => ("Keep crews off", held_referral(job, dates))
-    :refer if job.forecast.first_year != 0 => ("Keep crews off", measure_again(job.forecast, dates))
-    :refer if cut.side is some(side) =>
-      ("Keep crews off", "Side cut line at {side.line} m, for the utility")
-    :refer => ("Keep crews off", "Cut line at {cut.height} m, for the utility")
-    :trim if cut.side is some(side) => (
-      "Side cut, {side.line} m from the line",
-      "Upright, measured level from under the still wire: {side.depth} m off",
-    )
-    :trim if cut.kept.is_empty() => ("Consider removal", "The whole crown is above its line")
-    :trim if not cut.can_be_level => ("Consider removal", "A level cut would leave no crown")
-    :trim => (
-      "Cut to {cut.height} m",
-      "Level, from the ground under its middle: {cut.depth} m off, {share(cut)} of the crown",
-    )
-    :leave => ("No cut", "Clear until the visit")
-    :hold => ("Do not cut", job.tree.hold.label)
+    :refer => Instruction { order: "Keep crews off", remark: referral(job, cut, dates) }
+    :trim => trimming(cut)
+    :leave => Instruction { order: "No cut", remark: "Clear until the visit" }
+    :hold => Instruction { order: "Do not cut", remark: job.tree.hold.label }
+  }
+}
+
+fn trimming(cut: Cut) -> Instruction {
+  match cut {
+    :side(side) => Instruction {
+      order: "Side cut, {side.line} m from the line",
+      remark: "Upright, measured level from under the still wire: {side.depth} m off",
+    }
+    :level(level) => Instruction {
+      order: "Cut to {level.height} m",
+      remark: "Level, from the ground under its middle: {level.depth} m off, {share(level)} of the crown",
+    }
+    :removal(_, why) => Instruction { order: "Consider removal", remark: removal(why) }
+  }
+}
+
+fn share(level: LevelCut) -> Text {
+  if level.percent == 0 { "under 1%" } else { "{level.percent}%" }
+}
+
+table removal(why: Removal) -> Str {
+  :all_above_its_line       => "The whole crown is above its line"
+  :level_cut_leaves_nothing => "A level cut would leave no crown"
+}
+
+fn referral(job: Job, cut: Cut, dates: Dates) -> Text {
+  if job.tree.is_on_hold() { return held_referral(job, dates) }
+  if job.forecast.first_year != 0 { return measure_again(job.forecast, dates) }
+  match cut {
+    :side(side) => "Side cut line at {side.line} m, for the utility"
+    :level(level) | :removal(level, _) => "Cut line at {level.height} m, for the utility"
   }
 }
 
@@ -98,10 +122,6 @@ pub fn pole_note(tree: Tree, span: Span) -> Text? {
   }
 
   "Past {poles}: check the next span too"
-}
-
-fn share(cut: Cut) -> Text {
-  if cut.percent == 0 { "under 1%" } else { "{cut.percent}%" }
 }
 
 pub fn tally(jobs: [Job], action: Action) -> Text? {

@@ -18,6 +18,9 @@ pub table Action | label: Str {
 pub data Job { tree: Tree, forecast: Forecast, action: Action }
   where action == :refer or (action == :hold) == tree.is_on_hold()
 
+// Whether the pictures shade some of the tree as having to come off, for a crew or the utility.
+pub fn Job.has_offcut(self) -> Bool { @action != :leave and not @tree.is_on_hold() }
+
 // A tree that's inside in the year of the visit got there before the crew came back. One that's
 // already inside is referred even if it's on hold, since the utility has to hear of it either way.
 fn action_for(tree: Tree, forecast: Forecast, visit: Visit, dates: Dates) -> Action {

@@ -1,7 +1,7 @@
 // What the planner is looking at. None of it changes a finding, and none of it is saved.
 import ../rules/clearance { Corridor, Reading }
+import ../rules/cut { Standing }
 import ../rules/geometry { Gap, Point }
-import ../rules/meters { Meters }
 import ../rules/span
 import ../rules/tree { Crown, Tree, Year }
 import ./document
@@ -43,7 +43,7 @@ pub live condition: Size = {
 
 // The farthest from the line come first, so that they hide no nearer one.
 pub live figures = document.current.trees.sorted_by(tree => -tree.aside.units).map(tree => {
-  (polygon, aside) = standing(tree)
+  Standing { polygon, aside } = standing(tree)
   Figure { id: tree.id, tree, polygon, crown: tree.growth.grow(polygon, @year, aside) }
 })
 
@@ -70,18 +70,13 @@ fn measure(figure: Figure, corridor: Corridor) -> Measure {
   }
 }
 
-// A crown's outline, and how far it is to the side. Trimming leaves a tree that's referred or on
-// hold as it is, since that's not the contractor's to cut.
-fn standing(tree: Tree) -> (List<Point>, Meters) {
-  whole = tree.polygon(document.current.span)
-  if @is_trimmed
-      and document.finding_for(tree.id) is some(finding)
-      and finding.job.action == :trim {
-    if finding.cut.side is some(side) { return (whole, side.line) }
-    return (finding.cut.kept, tree.aside)
-  }
-
-  (whole, tree.aside)
+// Trimming leaves a tree that's referred or on hold as it is, since that's not the contractor's to
+// cut.
+fn standing(tree: Tree) -> Standing {
+  whole = Standing { polygon: tree.polygon(document.current.span), aside: tree.aside }
+  if not @is_trimmed { return whole }
+  finding = document.finding_for(tree.id) else return whole
+  if finding.job.action == :trim { finding.cut.applied_to(whole) } else { whole }
 }
 
 pub fn is_inside(id: Int) -> Bool { @measures.any(it => it.id == id and it.is_inside) }
