@@ -17,6 +17,7 @@ import ./marks { DashedLine }
 import ./paths
 import ./pin { Pin }
 import ./tags { Post, Tags }
+import ./wires
 
 var zoom = zoomable.Zoom.new()
 
@@ -24,12 +25,9 @@ pub fn show_all() { @zoom = zoomable.Zoom.new() }
 
 // The farthest that the wire swings to the left, in any condition.
 fn widest_swing(corridor: Corridor) -> List<Point> {
-  corridor.span.straight_wire().points(56).map(point => {
+  corridor.span.straight_wire().points(wires.pieces).map(point => {
     var y = 0.0
-    for hanging in corridor.hangings {
-      for sweep in hanging.sweeps { y = max(y, sweep.width_at(point.x)) }
-    }
-
+    for sweep in corridor.outer_sweeps { y = max(y, sweep.width_at(point.x)) }
     Point { ..point, y }
   })
 }
@@ -58,7 +56,7 @@ view Drawing(frame: Frame, pixel: F64) {
     for figure in viewing.figures {
       <Canopy figure={figure} pixel={pixel} on.pointerdown={viewing.select(figure.id)}/>
     }
-    if document.corridor is some(corridor) { <Wire corridor={corridor} pixel={pixel}/> }
+    if document.corridor is some(corridor) { <WireFromAbove corridor={corridor} pixel={pixel}/> }
     for finding in document.findings { <SideCutMark finding={finding} pixel={pixel}/> }
     <Pole name="A" x={0.0} pixel={pixel}/>
     <Pole name="B" x={exact(document.current.span.length)} pixel={pixel}/>
@@ -137,7 +135,7 @@ view Canopy(figure: Figure, pixel: F64, ...g) {
   </g>
 }
 
-view Wire(corridor: Corridor, pixel: F64) {
+view WireFromAbove(corridor: Corridor, pixel: F64) {
   left = widest_swing(corridor)
   swing = paths.shape(left + left.reversed().map(point => Point { ..point, y: -point.y }))
 

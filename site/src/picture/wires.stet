@@ -2,27 +2,26 @@
 import ../press/press
 import ../rules/clearance { Corridor }
 import ../rules/meters { exact }
-import ../rules/span { Hanging }
+import ../rules/span { Hanging, measured_position }
+import ../rules/wire { Wire }
 import ./paths
 
 // Every wire is drawn in the same number of pieces, so that the browser can ease one into another.
-const pieces = 56
+pub const pieces = 56
 
-pub fn curve(hanging: Hanging) -> Text { paths.line(hanging.wire.points(pieces)) }
+fn curve(wire: Wire) -> Text { paths.line(wire.points(pieces)) }
 
 // Each shape is all that the wire passes through from as measured to one condition, or as it rises
 // in its swing. A stroke that's twice the limit wide adds just the points that are within the
 // limit.
 pub view Zone(corridor: Corridor, ...g) {
-  back = corridor.hangings[0].wire.points(pieces).reversed()
+  back = corridor.measured_wire().points(pieces).reversed()
 
   <g stroke-width={2.0 * exact(corridor.limit)} stroke-linejoin="round" ...>
     for i, hanging in corridor.hangings key i {
       <path d={paths.shape(hanging.wire.points(pieces) + back)}/>
-      if hanging.condition.swing > 0 {
-        for j, sweep in hanging.sweeps key j {
-          <path class="risen" d={paths.shape(sweep.side_view())}/>
-        }
+      for j, sweep in hanging.sweeps key j {
+        <path class="risen" d={paths.shape(sweep.side_view())}/>
       }
     }
   </g>
@@ -30,12 +29,17 @@ pub view Zone(corridor: Corridor, ...g) {
 
 pub view Wires(corridor: Corridor, shown: Hanging, pixel: F64) {
   for i, hanging in corridor.hangings key i {
-    <path class="other-wire" class.measured={i == 0} d={curve(hanging)} stroke-width={pixel}/>
+    <path
+      class="other-wire"
+      class.measured={i == measured_position}
+      d={curve(hanging.wire)}
+      stroke-width={pixel}
+    />
   }
-  <path class="wire" d={curve(shown)} stroke-width={2.5 * pixel}/>
+  <path class="wire" d={curve(shown.wire)} stroke-width={2.5 * pixel}/>
   <path
     class="reach"
-    d={curve(corridor.hangings[0])}
+    d={curve(corridor.measured_wire())}
     stroke-width={12.0 * pixel}
     on.pointerdown={press.land_on(:wire)}
     on.pointermove={}

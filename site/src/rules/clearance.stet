@@ -1,15 +1,20 @@
 // How near a tree is to the wire, and when it first comes too near.
 import ./geometry { Gap }
 import ./meters { Meters }
-import ./span { Figures, Hanging, Limit, Span }
+import ./span { Figures, Hanging, Limit, Span, lowest, measured_position }
 import ./sweep { Sweep }
 import ./tree { Crown, Tree, Year }
+import ./wire { Wire }
 
 // The last year that's forecast. Year 0 is the survey's.
 pub const horizon = 50
 
 // The span, with its wire in every entered condition, and the utility's limit.
-pub data Corridor { span: Span, hangings: List<Hanging>, limit: Limit } where hangings.size >= 1
+//
+// `outer_sweeps` has everywhere that the wire goes down or out to. That's each wind's sweeps, and
+// the lowest wire, which is a sweep of no angle if it hangs still.
+pub data Corridor { span: Span, hangings: List<Hanging>, limit: Limit, outer_sweeps: List<Sweep> }
+  where hangings.size >= 1
 
 // A clearance, and the position of the condition that gave it. That's none for a crown that's
 // nearer to the wire between conditions than in any of them.
@@ -18,18 +23,27 @@ pub data Reading { clearance: Meters, worst: Size? }
 // `last` is the reading in the year that the tree intrudes, or at the horizon if it never does.
 pub data Forecast { at_survey: Reading, first_year: Year?, last: Reading }
 
+pub fn Corridor.new(span: Span, figures: Figures) -> Corridor {
+  hangings = span.hangings(figures)
+  var outer_sweeps = hangings.flat_map(hanging => hanging.sweeps)
+  bottom = hangings[lowest(hangings)]
+  if bottom.sweeps.is_empty() { outer_sweeps.push(Sweep(bottom.wire, 0)) }
+  Corridor { span, hangings, limit: figures.limit, outer_sweeps }
+}
+
+pub fn Corridor.measured_wire(self) -> Wire { @hangings[measured_position].wire }
+
 // The shortest way from a crown to one condition's wire, or to anywhere in its sweeps.
 pub fn gap(crown: Crown, hanging: Hanging) -> Gap {
   claim if hanging.condition.swing == 0 { identical(result, crown.gap_to(hanging.path)) }
   claim every sweep in hanging.sweeps {
-    hanging.condition.swing == 0 or not (result.length > crown.padded(sweep.gap_from(crown)).length)
+    not (result.length > crown.padded(sweep.gap_from(crown)).length)
   }
 
   // The harm: wind never makes a tree look farther from the wire.
   claim not (result.length > crown.gap_to(hanging.path).length)
 
   var shortest = crown.gap_to(hanging.path)
-  if hanging.condition.swing == 0 { return shortest }
   for sweep in hanging.sweeps {
     shortest = geometry.shorter(shortest, crown.padded(sweep.gap_from(crown)))
   }
@@ -62,7 +76,7 @@ pub fn distance_across(crown: Crown) -> Meters {
 // On its way from one condition to another, the wire hangs everywhere in between, and so may come
 // level with a crown. This only asks about one corner, since a crown that's partly between two
 // wires is level with one of them anyway.
-pub fn Corridor.sweeps_past(self, crown: Crown) -> Bool {
+pub fn Corridor.comes_level_with(self, crown: Crown) -> Bool {
   corner = crown.pieces.first()?.first() else return false
   0.0 <= corner.x <= meters.exact(@span.length)
     and @hangings.any(it => it.wire.height_at(corner.x) >= corner.y)
@@ -73,7 +87,7 @@ pub fn Corridor.sweeps_past(self, crown: Crown) -> Bool {
 // above the wire is nearest in the one with the least.
 pub fn Corridor.reading(self, crown: Crown) -> Reading {
   claim every hanging in @hangings { result.clearance <= distance(crown, hanging) }
-  claim if @sweeps_past(crown) { result.clearance <= distance_across(crown) }
+  claim if @comes_level_with(crown) { result.clearance <= distance_across(crown) }
   claim match result.worst {
     some(i) => i < @hangings.size and result.clearance == distance(crown, @hangings[i])
     none => result.clearance == distance_across(crown) and is_between(self, crown)
@@ -85,7 +99,7 @@ pub fn Corridor.reading(self, crown: Crown) -> Reading {
     if clearance < reading.clearance { reading = Reading { clearance, worst: i } }
   }
 
-  if reading.clearance > distance_across(crown) and @sweeps_past(crown) {
+  if reading.clearance > distance_across(crown) and @comes_level_with(crown) {
     return Reading { clearance: distance_across(crown), worst: none }
   }
 
@@ -93,7 +107,7 @@ pub fn Corridor.reading(self, crown: Crown) -> Reading {
 }
 
 pub spec fn is_between(corridor: Corridor, crown: Crown) -> Bool {
-  corridor.sweeps_past(crown)
+  corridor.comes_level_with(crown)
     and every hanging in corridor.hangings { distance(crown, hanging) > distance_across(crown) }
 }
 
@@ -106,7 +120,7 @@ pub fn Corridor.is_inside(self, reading: Reading) -> Bool { reading.clearance < 
 
 // What it means to intrude, without reference to how the worst condition is found.
 pub spec fn is_too_near(corridor: Corridor, crown: Crown) -> Bool {
-  (corridor.sweeps_past(crown) and distance_across(crown) < corridor.limit)
+  (corridor.comes_level_with(crown) and distance_across(crown) < corridor.limit)
     or any hanging in corridor.hangings { distance(crown, hanging) < corridor.limit }
 }
 

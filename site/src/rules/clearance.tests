@@ -117,7 +117,7 @@ fn expect_as_searched(span: Span, given: Figures, tree: Tree, year: Year) {
   }
 
   if corners.any(it => plain_wire.passes_through(curves, it.x, it.y)) { least = 0.0 }
-  reading = Corridor { span, hangings, limit: given.limit }.reading(crown)
+  reading = Corridor(span, given).reading(crown)
   expect least - 0.011 <= meters.exact(reading.clearance) <= least + 0.00051
 }
 

@@ -55,8 +55,7 @@ test "what's kept beside a steep, slack wire is clear of it" {
   }
 
   iced = Condition { name: "Iced", celsius: 10, extra_sag: 3.57 }
-  hangings = steep.hangings(Figures { expansion: 20, limit: 0.1, conditions: [iced] })
-  corridor = Corridor { span: steep, hangings, limit: 0.1 }
+  corridor = Corridor(steep, Figures { expansion: 20, limit: 0.1, conditions: [iced] })
   outline = [
     Corner { along: -4, height: 8.91 },
     Corner { along: 2.11, height: 8.91 },

@@ -30,22 +30,18 @@ pub type CutLine =
 pub fn CutLine.new(corridor: Corridor, tree: Tree, visit: Visit) -> CutLine {
   (reach, drop) =
     (exact(corridor.limit) + tree.growth.padding_after(visit), tree.growth.lift_after(visit))
-  lowest = span.lowest(corridor.hangings)
 
   // Swinging only takes a wire away from what's right below it.
   if tree.aside == 0 {
-    return :in_line(corridor.hangings[lowest].path, reach + spare, drop)
+    return :in_line(corridor.hangings[span.lowest(corridor.hangings)].path, reach + spare, drop)
   }
 
   margin = Margin { aside: exact(tree.aside), reach: reach + spare_beside, drop }
   box = geometry.bounds(tree.polygon(corridor.span))
   var curves = List<List<Point>>()
-  for i, hanging in corridor.hangings {
-    if i != lowest and hanging.condition.swing == 0 { continue }
-    for sweep in hanging.sweeps {
-      is_in_reach = tree.aside < meters.rounded_up(sweep.widest.z + reach)
-      if is_in_reach { curves.push(margin.curve_under(sweep, box.left, box.right)) }
-    }
+  for sweep in corridor.outer_sweeps {
+    is_in_reach = tree.aside < meters.rounded_up(sweep.widest.z + reach)
+    if is_in_reach { curves.push(margin.curve_under(sweep, box.left, box.right)) }
   }
 
   :beside(curves)

@@ -13,7 +13,7 @@ import ./work_order { Visit }
 type Case { span: Span, figures: Figures, tree: Tree, visit: Visit }
 
 fn Case.entry(self) -> Entry {
-  corridor = Corridor { span: @span, hangings: @span.hangings(@figures), limit: @figures.limit }
+  corridor = Corridor(@span, @figures)
   job = work_order.jobs([@tree], corridor, @visit, fresh)[0]
   Entry(job, cut.for_tree(@tree, corridor, @visit), corridor, fresh)
 }

@@ -26,9 +26,7 @@ pub const figures = Figures {
 
 pub const fresh = Dates { survey_year: 2030, this_year: 2030 }
 
-pub fn corridor_of(span: Span) -> Corridor {
-  Corridor { span, hangings: span.hangings(figures), limit: figures.limit }
-}
+pub fn corridor_of(span: Span) -> Corridor { Corridor(span, figures) }
 
 pub fn box(left: Along, right: Along, base: CrownHeight, top: CrownHeight) -> List<Corner> {
   [

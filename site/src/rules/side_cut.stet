@@ -20,9 +20,7 @@ pub fn regrown(tree: Tree, corridor: Corridor, line: Meters, year: Year) -> Crow
 fn nearest_line(tree: Tree, corridor: Corridor, visit: Visit) -> Meters {
   // Beyond the widest swing, the curve doesn't matter, so that line needs nothing to spare.
   var widest = 0.0
-  for hanging in corridor.hangings {
-    for sweep in hanging.sweeps { widest = max(widest, sweep.widest.z) }
-  }
+  for sweep in corridor.outer_sweeps { widest = max(widest, sweep.widest.z) }
 
   var near: Meters = tree.aside
   var far = meters.rounded_up(widest + exact(corridor.limit) + tree.growth.padding_after(visit))

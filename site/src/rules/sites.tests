@@ -47,9 +47,7 @@ pub fn Site.figures(self) -> Figures {
   Figures { expansion: @expansion, limit: @limit, conditions }
 }
 
-pub fn Site.corridor(self) -> Corridor {
-  Corridor { span: @span(), hangings: @span().hangings(@figures()), limit: @limit }
-}
+pub fn Site.corridor(self) -> Corridor { Corridor(@span(), @figures()) }
 
 type Offset = Meters where 0 <= it <= 8
 type Count = Int where 3 <= it <= 12
@@ -105,16 +103,14 @@ pub fn Scene.figures(self) -> Figures {
   figures
 }
 
-pub fn Scene.corridor(self) -> Corridor {
-  Corridor { span: @site.span(), hangings: @site.span().hangings(@figures()), limit: @site.limit }
-}
+pub fn Scene.corridor(self) -> Corridor { Corridor(@site.span(), @figures()) }
 
 pub fn Scene.tree(self) -> Tree {
   corridor = @corridor()
   (tree, gale) = (@shrub.under(corridor), corridor.hangings[corridor.hangings.size - 1])
   lift = meters.nearest(gale.wire.sag() * F64(@raised) / 100.0)
-  widest = gale.sweeps[gale.sweeps.size - 1].widest
-  reach = meters.nearest(widest.z) + corridor.limit + tree.growth.out * 4
+  widest = gale.sweeps.last()?.widest.z else 0.0
+  reach = meters.nearest(widest) + corridor.limit + tree.growth.out * 4
   Tree {
     ..tree,
     outline: tree.outline.map(corner => Corner { ..corner, height: min(corner.height + lift, 80) }),

@@ -43,10 +43,13 @@ pub data Figures is Json { expansion: Expansion, limit: Limit, conditions: List<
 // Why no hanging wire goes through the measured point.
 pub type Misfit = off_the_span | above_the_ends | too_slack
 
-// The wire in one condition. `path` is where it hangs still. `sweeps` are where it swings, and then
-// where its wind swings the wire as measured, if that counts too.
+// The wire in one condition. `path` is where it hangs still, and `sweeps` has all that its wind
+// blows it through, if there's any wind.
 pub data Hanging { condition: Condition, wire: Wire, path: List<Point>, sweeps: List<Sweep> }
-  where path.size >= 2
+  where path.size >= 2 and sweeps.is_empty() == (condition.swing == 0)
+
+// Where the wire as measured is among a span's hangings.
+pub const measured_position: Size = 0
 
 // Turns a distance from pole A and a height above the ground into a point of the side view.
 pub fn Span.point_at(self, along: F64, height: F64) -> Point {
@@ -99,8 +102,9 @@ pub spec fn hangs_in(hanging: Hanging, condition: Condition, span: Span, figures
   hanging.condition == condition
     and identical(hanging.wire, wire)
     and identical(hanging.path, wire.path())
-    and hanging.sweeps.size == (if blows_measured { 2 } else { 1 })
-    and identical(hanging.sweeps[0], Sweep(wire, condition.swing))
+    and hanging.sweeps.size
+      == (if condition.swing == 0 { 0 } else if blows_measured { 2 } else { 1 })
+    and (if condition.swing > 0 { identical(hanging.sweeps[0], Sweep(wire, condition.swing)) })
     and if blows_measured { identical(hanging.sweeps[1], Sweep(fitted, condition.swing)) }
 }
 
@@ -125,7 +129,7 @@ pub fn Span.hangings(self, figures: Figures) -> List<Hanging> {
   claim if @fit() succeeds { never fails }
   claim if succeeds { are_all_hung(result, self, figures) }
   claim if succeeds {
-    identical(result[0].wire, @straight_wire().through(@measured_point()))
+    identical(result[measured_position].wire, @straight_wire().through(@measured_point()))
   }
 
   fitted = @fit()
@@ -140,14 +144,19 @@ pub fn Span.hangings(self, figures: Figures) -> List<Hanging> {
       wire = wire.lowered(exact(condition.extra_sag))
     }
 
-    // It also comes out too tight to swing as far as it really would.
-    var sweeps: List<Sweep> = [Sweep(wire, condition.swing)]
-    if condition.swing > 0 and wire.sag() < fitted.sag() {
-      sweeps.push(Sweep(fitted, condition.swing))
-    }
-
-    Hanging { condition, wire, path: wire.path(), sweeps }
+    Hanging { condition, wire, path: wire.path(), sweeps: blown(wire, fitted, condition.swing) }
   })
+}
+
+// A cold wire also comes out too tight to swing as far as it really would, so its wind blows the
+// measured one too.
+fn blown(wire: Wire, measured: Wire, swing: Swing) -> List<Sweep> {
+  if swing == 0 { return [] }
+  if wire.sag() < measured.sag() {
+    [Sweep(wire, swing), Sweep(measured, swing)]
+  } else {
+    [Sweep(wire, swing)]
+  }
 }
 
 // The position of the wire that hangs lowest. It's lowest all the way along.

@@ -40,7 +40,7 @@ pub fn Survey.corridor(self) -> Corridor {
   claim if succeeds { result.span == @span and result.limit == @figures.limit }
   claim if succeeds { are_all_hung(result.hangings, @span, @figures) }
 
-  Corridor { span: @span, hangings: @span.hangings(@figures), limit: @figures.limit }
+  Corridor(@span, @figures)
 }
 
 pub fn Survey.tree(self, id: Int) -> Tree? { @trees.first_where(tree => tree.id == id) }

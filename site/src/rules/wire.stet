@@ -20,11 +20,13 @@ fn Wire.level_length(self) -> F64 { 2.0 * (@curvature * @right.x / 2.0).sinh() /
 
 pub fn Wire.length(self) -> F64 { @level_length().hypot(@right.y - @left.y) }
 
+// The slope at mid-span is the sinh of this.
+fn Wire.tilt(self) -> F64 { ((@right.y - @left.y) / @level_length()).asinh() }
+
 // This is a difference of two coshes, written as a product so that it stays exact for a taut wire.
 pub fn Wire.height_at(self, x: F64) -> F64 {
-  tilt = ((@right.y - @left.y) / @level_length()).asinh()
   half = @curvature / 2.0
-  @left.y + (half * x).sinh() * (tilt + half * (x - @right.x)).sinh() / half
+  @left.y + (half * x).sinh() * (@tilt() + half * (x - @right.x)).sinh() / half
 }
 
 // How far the middle of the wire is below the straight line between its ends.
@@ -80,17 +82,18 @@ pub fn Wire.points(self, pieces: Size) -> List<Point> {
   })
 }
 
-// The curve as straight pieces to measure to. One of width w strays by curvature × w² / 8.
-pub fn Wire.path(self) -> List<Point> {
-  widest = (8.0 * path_tolerance / @curvature).sqrt()
+// A straight piece of width w strays by curvature × w² / 8 from a curve.
+fn Wire.path_for(self, curvature: F64) -> List<Point> {
+  widest = (8.0 * path_tolerance / curvature).sqrt()
   @points((@right.x / widest).ceil().to_int_clamped(1, 10_000))
 }
+
+// The curve as straight pieces to measure to.
+pub fn Wire.path(self) -> List<Point> { @path_for(@curvature) }
 
 // On a steep wire, a piece strays further straight down than square to the curve, and swinging
 // turns that across the line. So these pieces are shorter, by how steep the wire gets.
 pub fn Wire.path_to_swing(self) -> List<Point> {
-  tilt = ((@right.y - @left.y) / @level_length()).asinh()
-  steepness = (tilt.abs() + @curvature * @right.x / 2.0).cosh()
-  widest = (8.0 * path_tolerance / (@curvature * steepness)).sqrt()
-  @points((@right.x / widest).ceil().to_int_clamped(1, 10_000))
+  steepness = (@tilt().abs() + @curvature * @right.x / 2.0).cosh()
+  @path_for(@curvature * steepness)
 }

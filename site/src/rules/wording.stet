@@ -105,7 +105,7 @@ fn held_referral(job: Job, dates: Dates) -> Text {
 // Only crowns are measured, so the page can't know that the trunk misses the wire.
 pub fn trunk_note(job: Job, corridor: Corridor) -> Text? {
   if job.tree.aside > 0 or job.action == :refer { return none }
-  if not corridor.hangings[0].wire.runs_under(job.tree.polygon(corridor.span)) { return none }
+  if not corridor.measured_wire().runs_under(job.tree.polygon(corridor.span)) { return none }
   "Over the wire: check the trunk"
 }
 

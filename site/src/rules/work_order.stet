@@ -93,7 +93,7 @@ pub fn jobs(trees: [Tree], corridor: Corridor, visit: Visit, dates: Dates) -> Li
 
   claim every job in result {
     crown = job.tree.crown_in(corridor.span, 0)
-    if corridor.sweeps_past(crown) and job.action != :refer {
+    if corridor.comes_level_with(crown) and job.action != :refer {
       job.tree.aside > 0 and clearance.distance_across(crown) >= corridor.limit
     }
   }

@@ -111,7 +111,7 @@ pub fn start_over() {
 pub action play() {
   restart if running
 
-  (@year, @chosen_condition) = (0, 0)
+  (@year, @chosen_condition) = (0, span.measured_position)
   await sleep(1s)
   @chosen_condition = none
   await sleep(300ms)
