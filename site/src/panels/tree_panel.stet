@@ -18,12 +18,6 @@ pub view TreePanel() {
   }
 }
 
-fn is_over_the_wire(id: Int) -> Bool {
-  corridor = document.corridor else return false
-  finding = document.finding_for(id) else return false
-  wording.trunk_note(finding.job, corridor) is not none
-}
-
 view TreeForm(tree: Tree) {
   live extent = outline.extent(tree.outline)
 
@@ -89,14 +83,7 @@ view TreeForm(tree: Tree) {
       "It grows out in every direction, so its top also rises by {tree.growth.out} m a year."
     </p>
   }
-  if is_over_the_wire(tree.id) {
-    <p class="alert warning">"This crown is over the wire. Check its trunk."</p>
-  }
-  if @extent.is_past_pole_a() or @extent.is_past_pole_b(document.current.span) {
-    <p class="alert warning">
-      "This crown reaches past a pole. Check it against the next span too."
-    </p>
-  }
+  for note in document.notes_for(tree) { <p class="alert warning">{note.warning}</p> }
   if document.corridor is some(corridor) { <ClearanceChart tree={tree} corridor={corridor}/> }
   <div class="row">
     <button class="small" on.click={trees.remove(tree)}>

@@ -1,48 +1,12 @@
 // The work list. Its order is the finding, so its columns can't be sorted.
-import fields
 import extra/data_table
 import ../press/press
-import ../rules/clearance { Corridor }
-import ../rules/dates { Dates }
 import ../rules/entry { Entry }
+import ../rules/note { Note }
 import ../rules/wording
 import ../rules/work_order { Action }
-import ../state/document { Finding }
+import ../state/document
 import ../state/viewing
-
-// Each `note` is the small print under the cell before it.
-data Row {
-  id: Int,
-  tree: Text,
-  tree_note: Text?,
-  action: Action,
-  year: Text,
-  year_note: Text,
-  clearance: Text,
-  clearance_note: Text,
-  cut: Text,
-  cut_note: Text,
-  cautions: List<Text>,
-}
-
-Row is fields.Fields
-
-fn row_for(finding: Finding, corridor: Corridor, dates: Dates) -> Row {
-  entry = Entry(finding.job, finding.cut, corridor, dates)
-  Row {
-    id: finding.id,
-    tree: entry.title,
-    tree_note: wording.position(finding.job.tree),
-    action: entry.action,
-    year: entry.first_year,
-    year_note: entry.calendar_year,
-    clearance: "{entry.clearance} m",
-    clearance_note: entry.condition,
-    cut: entry.order,
-    cut_note: entry.remark,
-    cautions: entry.notes(),
-  }
-}
 
 pub view WorkList() {
   live survey = document.current
@@ -64,23 +28,24 @@ pub view WorkList() {
         </p>
       }
     </header>
-    if document.corridor is some(corridor) {
-      <Jobs rows={document.findings.map(finding => row_for(finding, corridor, document.dates))}/>
+    if document.corridor is not none {
+      <Entries entries={document.entries}/>
     } else {
       <p class="empty">"No tree can be called clear until a wire fits the measurements."</p>
     }
   </section>
 }
 
-view Jobs(rows: List<Row>) {
+view Entries(entries: List<Entry>) {
+  // Each column is named for a field that it shows, but not for a number, which would be set right.
   live columns = [
-    data_table.column("tree", "Tree", sortable: false),
+    data_table.column("title", "Tree", sortable: false),
     data_table.column("action", "Action", sortable: false),
-    data_table.column("year", "Intrudes", sortable: false),
-    data_table.column("clearance", wording.clearance_heading(document.dates), sortable: false),
-    data_table.column("cut", "Cut", sortable: false),
+    data_table.column("first_year", "Intrudes", sortable: false),
+    data_table.column("condition", wording.clearance_heading(document.dates), sortable: false),
+    data_table.column("order", "Cut", sortable: false),
   ]
-  live table = data_table.table(rows, row => "{row.id}", @columns, is_paged: false)
+  live table = data_table.table(entries, entry => "{entry.id}", @columns, is_paged: false)
 
   <data_table.Table
     table={@table}
@@ -90,37 +55,39 @@ view Jobs(rows: List<Row>) {
     // The table's own body draws only the rows in view, which would leave trees off a printout.
     view body() {
       for index, row in @table.page key row.id {
-        <data_table.TableRow table={@table} index={index} row={row} cell={JobCell}/>
+        <data_table.TableRow table={@table} index={index} row={row} cell={EntryCell}/>
       }
     }
   </data_table.Table>
 }
 
-view JobCell(row: Row, column: Text) {
+view EntryCell(entry: Entry, column: Text) {
   match column {
-    "tree" => <TreeCell row={row}/>
-    "action" => <span class="verdict {row.action.name}">{row.action.label}</span>
-    "year" => <Cell text={row.year} note={row.year_note}/>
-    "clearance" => <Cell text={row.clearance} note={row.clearance_note}/>
-    else => <Cell text={row.cut} note={row.cut_note} cautions={row.cautions}/>
+    "title" => <TreeCell entry={entry}/>
+    "action" => <span class="verdict {entry.action.name}">{entry.action.label}</span>
+    "first_year" => <Cell text={entry.first_year} small_print={entry.calendar_year}/>
+    "condition" => <Cell text="{entry.clearance} m" small_print={entry.condition}/>
+    else => <Cell text={entry.order} small_print={entry.remark} notes={entry.notes}/>
   }
 }
 
-view TreeCell(row: Row) {
+view TreeCell(entry: Entry) {
   <button
     class="link row-link"
-    aria-current={viewing.is_selected(row.id)}
+    aria-current={viewing.is_selected(entry.id)}
     on.mousedown={press.put_off_entry(event)}
-    on.click={press.choose_tree(row.id)}
+    on.click={press.choose_tree(entry.id)}
   >
-    {row.tree}
+    {entry.title}
   </button>
-  if row.tree_note is some(note) { <small class="position">{note}</small> }
+  if entry.side is some(side) {
+    <small class="position">"{entry.aside} m {side.name}"</small>
+  }
 }
 
-view Cell(text: Str, note: Str, cautions: List<Text> = []) {
+view Cell(text: Str, small_print: Str, notes: List<Note> = []) {
   <div class="cell">
-    <b>{text}</b> <small>{note}</small>
-    for words in cautions { <small class="caution">{words}</small> }
+    <b>{text}</b> <small>{small_print}</small>
+    for note in notes { <small class="caution">{note.brief}</small> }
   </div>
 }

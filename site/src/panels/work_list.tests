@@ -105,6 +105,11 @@ test "a list of a hundred trees has every one, on the screen and in the printout
   expect tab.texts(css(".row-link")) == titles
 }
 
+test "a clearance lines up on the left, like the words in the other columns" {
+  tab = open_survey(survey_of([hedge(1, 6, 0.5)]))
+  expect tab.count(css(".work td")) == 5 and tab.count(css(".work .numeric")) == 0
+}
+
 test "an empty list says what to do" {
   expect open_survey(survey_of([]))
     .is_visible("There are no trees yet. Add or outline one in the picture.")

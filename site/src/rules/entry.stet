@@ -1,14 +1,21 @@
 // One tree's entry in the work order. The list and the CSV both show these, so they can't disagree.
+import fields
 import ./clearance { Corridor, distance, distance_across, is_between }
 import ./cut { Cut }
 import ./dates { Dates }
 import ./meters { Meters }
+import ./note { Note }
+import ./tree { Side }
 import ./wording { Instruction }
 import ./work_order { Action, Job }
 
-// `clearance` is the one at the survey, and `condition` names one that gives it, if any does.
+// A tree that's at 0 has no `side`. `clearance` is the one at the survey, and `condition` names one
+// that gives it, if any does.
 pub data Entry {
+  key id: Int,
   title: Text,
+  aside: Meters,
+  side: Side?,
   action: Action,
   first_year: Text,
   calendar_year: Text,
@@ -16,12 +23,11 @@ pub data Entry {
   condition: Text,
   order: Text,
   remark: Text,
-  trunk_note: Text?,
-  pole_note: Text?,
+  notes: List<Note>,
 }
 
-// What's shown after the remark, in order.
-pub fn Entry.notes(self) -> List<Text> { [@trunk_note, @pole_note].filter_map(note => note) }
+// This lets a table have entries as its rows.
+pub Entry is fields.Fields
 
 spec fn tells_of_the_survey(entry: Entry, job: Job, corridor: Corridor) -> Bool {
   crown = job.tree.crown_in(corridor.span, 0)
@@ -54,8 +60,9 @@ pub fn Entry.new(job: Job, cut: Cut, corridor: Corridor, dates: Dates) -> Entry 
     result.order == "Do not cut" and result.remark == job.tree.hold.label
   }
 
-  // Whatever its action, a tree has a note exactly when some of its crown is past a pole.
-  claim (result.pole_note is none)
+  // Whatever its action, a tree has a note about the next span exactly when some of its crown is
+  // past a pole.
+  claim (every note in result.notes { note == :over_the_wire })
     == every corner in job.tree.outline { 0 <= corner.along <= corridor.span.length }
 
   // The harm: a tree stands in line with the wire and reaches above it, and nobody is told.
@@ -63,15 +70,20 @@ pub fn Entry.new(job: Job, cut: Cut, corridor: Corridor, dates: Dates) -> Entry 
   spec is_unreferred_in_line = job.tree.aside == 0 and job.action != :refer
   claim every corner in job.tree.polygon(corridor.span) {
     is_over = 0.0 <= corner.x <= measured.right.x and corner.y > measured.height_at(corner.x)
-    if is_unreferred_in_line and is_over { result.trunk_note == "Over the wire: check the trunk" }
+    if is_unreferred_in_line and is_over {
+      any note in result.notes { note.brief == "Over the wire: check the trunk" }
+    }
   }
 
-  claim result.trunk_note is none or is_unreferred_in_line
+  claim not result.notes.has(:over_the_wire) or is_unreferred_in_line
 
   at_survey = job.forecast.at_survey
   Instruction { order, remark } = wording.instruction(job, cut, dates)
   Entry {
+    id: job.tree.id,
     title: wording.title(job.tree),
+    aside: job.tree.aside,
+    side: if job.tree.aside == 0 { none } else { job.tree.side },
     action: job.action,
     first_year: wording.first_year(job.forecast, dates),
     calendar_year: wording.calendar_year(job.forecast, dates),
@@ -82,8 +94,7 @@ pub fn Entry.new(job: Job, cut: Cut, corridor: Corridor, dates: Dates) -> Entry 
     },
     order,
     remark,
-    trunk_note: wording.trunk_note(job, corridor),
-    pole_note: wording.pole_note(job.tree, corridor.span),
+    notes: note.for_job(job, corridor),
   }
 }
 

@@ -108,14 +108,14 @@ test "an entry has the tree's number, and the calendar year however far off it i
 }
 
 test "a crown that's past a pole as surveyed has a note, whatever its action" {
-  (outline, action, note): (tree.Outline, Action, Text?) = each(
-    (box(-0.01, 5, 1, 11), :refer, "Past pole A: check the next span too"),
-    (box(55, 60.01, 1, 8), :trim, "Past pole B: check the next span too"),
-    (box(-0.01, 60.01, 1, 2), :leave, "Past both poles: check the next span too"),
-    (box(0, 60, 1, 2), :leave, none),
+  (outline, action, notes): (tree.Outline, Action, List<Text>) = each(
+    (box(-0.01, 5, 1, 11), :refer, ["Past pole A: check the next span too"]),
+    (box(55, 60.01, 1, 8), :trim, ["Past pole B: check the next span too"]),
+    (box(-0.01, 60.01, 1, 2), :leave, ["Past both poles: check the next span too"]),
+    (box(0, 60, 1, 2), :leave, []),
   )
   entry = on_slope(0, outline).entry()
-  expect (entry.action, entry.pole_note) == (action, note)
+  expect entry.action == action and entry.notes.map(it => Text(it.brief)) == notes
 }
 
 // Whether the plain model's wire as measured is under some point of the crown's outline. Its edges
@@ -151,7 +151,7 @@ test "a tree has the trunk's note just when it's at 0, isn't referred, and is ov
   case = Case { span: site.span(), figures: site.figures(), tree, visit: 4 }
   entry = case.entry()
   is_due = tree.aside == 0 and entry.action != :refer and case.has_crown_over_wire()
-  expect (entry.trunk_note is not none) == is_due
+  expect entry.notes.has(:over_the_wire) == is_due
 }
 
 test "any part of a crown can be the one that's over the wire" {
@@ -164,7 +164,7 @@ test "any part of a crown can be the one that's over the wire" {
     (box(-5, 65, 1, 3), false),
     (helpers.pincer().outline, true),
   )
-  expect (on_slope(0, outline).entry().trunk_note is not none) == has_note
+  expect on_slope(0, outline).entry().notes.has(:over_the_wire) == has_note
 }
 
 test "a sliver of a cut isn't given as 0% of the crown" {

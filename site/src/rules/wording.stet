@@ -1,19 +1,14 @@
 // How findings are put into words, so that the picture, the list and the exports agree.
-import ./clearance { Corridor, Forecast }
+import ./clearance { Forecast }
 import ./cut { Cut, LevelCut, Removal }
 import ./dates { Dates }
-import ./outline
-import ./span { Misfit, Span }
+import ./span { Misfit }
 import ./tree { Tree }
 import ./work_order { Action, Job, Visit }
 
 pub fn tag(tree: Tree) -> Text { "T{tree.id}" }
 
 pub fn title(tree: Tree) -> Text { "{tag(tree)} {tree.name}".trim() }
-
-pub fn position(tree: Tree) -> Text? {
-  if tree.aside == 0 { none } else { "{tree.aside} m {tree.side.name}" }
-}
 
 pub fn first_year(forecast: Forecast, dates: Dates) -> Text {
   match forecast.first_year {
@@ -100,28 +95,6 @@ fn measure_again(forecast: Forecast, dates: Dates) -> Text {
 fn held_referral(job: Job, dates: Dates) -> Text {
   hold = "On hold: {job.tree.hold.label}. Do not cut"
   if job.forecast.first_year == 0 { hold } else { "{hold}. {measure_again(job.forecast, dates)}" }
-}
-
-// Only crowns are measured, so the page can't know that the trunk misses the wire.
-pub fn trunk_note(job: Job, corridor: Corridor) -> Text? {
-  if job.tree.aside > 0 or job.action == :refer { return none }
-  if not corridor.measured_wire().runs_under(job.tree.polygon(corridor.span)) { return none }
-  "Over the wire: check the trunk"
-}
-
-// The next span's wire isn't measured, and may be nearer than this one's.
-pub fn pole_note(tree: Tree, span: Span) -> Text? {
-  claim (result is none) == every corner in tree.outline { 0 <= corner.along <= span.length }
-
-  extent = outline.extent(tree.outline)
-  poles = match (extent.is_past_pole_a(), extent.is_past_pole_b(span)) {
-    (true, true) => "both poles"
-    (true, false) => "pole A"
-    (false, true) => "pole B"
-    (false, false) => return none
-  }
-
-  "Past {poles}: check the next span too"
 }
 
 pub fn tally(jobs: [Job], action: Action) -> Text? {

@@ -5,9 +5,12 @@ import extra/undo
 import ../rules/clearance { Corridor }
 import ../rules/cut { Cut }
 import ../rules/dates { Dates }
+import ../rules/entry { Entry }
 import ../rules/example
+import ../rules/note { Note }
 import ../rules/span { Misfit }
 import ../rules/survey { CalendarYear, Survey }
+import ../rules/tree { Tree }
 import ../rules/work_order { Job }
 
 type Fit = fitted(Corridor) | misfit(Misfit)
@@ -43,6 +46,12 @@ pub live findings: List<Finding> = match @fit {
   :fitted(found) => @jobs.map(job => {
     Finding { id: job.tree.id, job, cut: cut.for_tree(job.tree, found, @current.visit) }
   })
+  :misfit(_) => []
+}
+
+// The work order, which the list, the printout and the CSV all show.
+pub live entries: List<Entry> = match @fit {
+  :fitted(found) => @findings.map(finding => Entry(finding.job, finding.cut, found, @dates))
   :misfit(_) => []
 }
 
@@ -110,6 +119,12 @@ fn forget_history() {
 }
 
 pub fn finding_for(id: Int) -> Finding? { @findings.first_where(finding => finding.id == id) }
+
+// With no wire there are no entries, but a crown can still be past a pole.
+pub fn notes_for(tree: Tree) -> List<Note> {
+  @entries.first_where(entry => entry.id == tree.id)?.notes
+    else note.about_the_next_span(tree, @current.span)
+}
 
 fn fit_of(survey: Survey) -> Fit {
   :fitted(survey.corridor() catch why { return :misfit(why) })

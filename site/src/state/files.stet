@@ -3,10 +3,9 @@ import browser
 import csv
 import json
 import widgets/toasts
-import ../rules/entry { Entry }
 import ../rules/example
+import ../rules/sheet
 import ../rules/survey { Survey }
-import ../rules/wording
 import ./document
 import ./shelf
 import ./sketching
@@ -58,59 +57,13 @@ pub fn save() {
   Files.download(File([json.encode(document.saved)], "{name_of(document.saved)}.json"))
 }
 
-fn headings() -> List<Text> {
-  clearance = "{wording.clearance_heading(document.dates)} (m)"
-  [
-    "Span",
-    "Tree",
-    "Action",
-    "Intrudes",
-    "Calendar year",
-    clearance,
-    "Worst condition",
-    "Cut",
-    "Remark",
-    "Side",
-    "To the side (m)",
-  ]
-}
-
 pub fn download_work_list() {
-  corridor = document.corridor else return
-  survey = document.current
-  var rows: List<List<Text>> = [headings()]
-  for finding in document.findings {
-    entry = Entry(finding.job, finding.cut, corridor, document.dates)
-    tree = finding.job.tree
-    rows.push([
-      survey.name,
-      entry.title,
-      entry.action.label,
-      entry.first_year,
-      entry.calendar_year,
-      "{entry.clearance}",
-      entry.condition,
-      entry.order,
-      ([entry.remark] + entry.notes()).join(". "),
-      if tree.aside == 0 { "" } else { tree.side.label },
-      "{tree.aside}",
-    ])
+  if document.corridor is none { return }
+  var writer = csv.Writer.for_people(',', [:words, :words])
+  for row in sheet.rows(document.entries, document.current, document.dates) {
+    writer.write_row(row)
   }
-
-  // An old survey says so in every row, so that no sorting or filtering can lose that.
-  if wording.old_survey_notice(document.dates, survey.visit) is some(notice) {
-    if rows.size == 1 {
-      rows.push([survey.name] + List.filled(rows[0].size - 1, Text()))
-    }
-
-    for i, edit row in rows {
-      row.push(if i == 0 { "Survey" } else { notice })
-    }
-  }
-
-  var sheet = csv.Writer.for_people(',', [:words, :words])
-  for row in rows { sheet.write_row(row) }
 
   // Excel needs the byte-order mark to read it as UTF-8.
-  Files.download(File(["\u{feff}{sheet.take_text()}"], "{name_of(document.saved)}.csv"))
+  Files.download(File(["\u{feff}{writer.take_text()}"], "{name_of(document.saved)}.csv"))
 }
