@@ -1,9 +1,9 @@
 import icons { Icon }
 import uploads
 import widgets/menus
-import ../picture/picture
 import ../state/document
 import ../state/files
+import ../state/printing
 import ../state/shelf
 import ../state/undoing
 
@@ -49,7 +49,7 @@ pub view TopBar(...header) {
       </uploads.FileButton>
       <menus.Menu class="ghost">
         view label() { <Icon name={icons.download}/>"Export" }
-        <menus.MenuItem on.click={picture.print()}>"Print the work order"</menus.MenuItem>
+        <menus.MenuItem on.click={printing.print()}>"Print the work order"</menus.MenuItem>
         <menus.MenuItem disabled={document.corridor is none} on.click={files.download_work_list()}>
           "Work list, as CSV"
         </menus.MenuItem>

@@ -7,7 +7,7 @@ import ../rules/grip { Grip }
 import ../rules/span { Span }
 import ../rules/tree { Tree, most_corners }
 import ../rules/wording
-import ../state/screen
+import ../state/printing
 import ../state/trees
 import ./frame { Frame }
 import ./labels
@@ -49,7 +49,7 @@ pub view WireHandles(span: Span, pixel: F64) {
 // The measured point's label. Like a tag, it's drawn larger for paper, and kept within the frame.
 pub view Measurement(span: Span, frame: Frame, pixel: F64) {
   words = "Measured {span.measured_height} m high, {span.measured_along} m from A"
-  (point, size) = (span.measured_point(), pixel * screen.tag_scale)
+  (point, size) = (span.measured_point(), pixel * printing.tag_scale)
   half = min(F64(words.size) * labels.letter_width * size, frame.width) / 2.0
   at = Point {
     x: min(max(point.x, frame.left + half), frame.right() - half),

@@ -1,12 +1,13 @@
 // The side view of the span, layer by layer.
 import browser
-import extra/zoomable
+import extra/zoomable { Zoom }
 import ../press/dragging
 import ../press/press
 import ../press/stillness
 import ../rules/geometry
 import ../rules/span { Span }
 import ../state/document { Finding }
+import ../state/printing
 import ../state/screen
 import ../state/sketching
 import ../state/viewing
@@ -16,43 +17,15 @@ import ./landscape { Backdrop, Ground, Sky }
 import ./legend { Legend }
 import ./marks { CutLineMark, Dimensions, Offcut, OffcutPattern }
 import ./paths
-import ./plan
 import ./sketch_pad { SketchPad }
 import ./tags { Post, Tags }
 import ./trees { CrownShape, LeafPattern, TreeFigure }
+import ./viewport { Viewport }
 import ./wires { Wires, Zone }
 
-var zoom = zoomable.Zoom.new()
-
-fn lay_out_for_paper() {
-  screen.set_printing(true)
-  @zoom = zoomable.Zoom.new()
-  plan.show_all()
-}
-
-// On paper, only the picture says which tree has which number, so all of it is printed.
-task show_all_in_print {
-  loop {
-    await Window.wait_for(["beforeprint"])
-    lay_out_for_paper()
-  }
-}
-
-// When it's the page that asks to print, the task above can't redraw in time.
-pub action print() {
-  skip if running
-
-  lay_out_for_paper()
-  await next_draw()
-  Window.print()
-
-  // That task only hears of this print now that it's over, so let it finish first.
-  await next_draw()
-  screen.set_printing(false)
-}
-
 pub view Picture() {
-  live frame = Frame.around(stillness.survey, screen.picture_width).for_tags(screen.tag_scale)
+  var zoom = Zoom.new()
+  live frame = Frame.around(stillness.survey, screen.picture_width).for_tags(printing.tag_scale)
   live pixel = @frame.pixel / @zoom.scale
 
   // A press ends out here, since the zooming frame takes the pointer for one on the background.
@@ -61,9 +34,9 @@ pub view Picture() {
     on.pointerup={press.let_go(event)}
     on.pointercancel={press.call_off()}
   >
-    <zoomable.Zoomable label="Side view of the span" zoom={edit @zoom} most={@frame.most_zoom()}>
+    <Viewport label="Side view of the span" frame={@frame} zoom={edit @zoom}>
       <Drawing frame={@frame} pixel={@pixel}/>
-    </zoomable.Zoomable>
+    </Viewport>
   </div>
   <Legend is_roomy={is_roomy(@pixel)}/>
 }
@@ -112,7 +85,7 @@ fn post_under(finding: Finding, span: Span, pixel: F64) -> Post {
   Post {
     finding,
     foot,
-    home: foot.raised(-20.5 * pixel * screen.tag_scale),
+    home: foot.raised(-20.5 * pixel * printing.tag_scale),
     slope: span.ground_at(1.0),
     outward: -1.0,
   }

@@ -1,6 +1,6 @@
 // The view from above. Its x is along the line, and its y is to the left as seen from pole A.
 import browser
-import extra/zoomable
+import extra/zoomable { Zoom }
 import ../press/press
 import ../press/stillness
 import ../rules/clearance { Corridor }
@@ -8,6 +8,7 @@ import ../rules/geometry { Point }
 import ../rules/meters { exact }
 import ../rules/survey { Survey }
 import ../state/document { Finding }
+import ../state/printing
 import ../state/screen
 import ../state/viewing { Figure }
 import ./footprint { Footprint }
@@ -17,11 +18,8 @@ import ./marks { DashedLine }
 import ./paths
 import ./pin { Pin }
 import ./tags { Post, Tags }
+import ./viewport { Viewport }
 import ./wires
-
-var zoom = zoomable.Zoom.new()
-
-pub fn show_all() { @zoom = zoomable.Zoom.new() }
 
 // The farthest that the wire swings to the left, in any condition.
 fn widest_swing(corridor: Corridor) -> List<Point> {
@@ -40,12 +38,13 @@ fn frame_for(survey: Survey, pixels_wide: F64) -> Frame {
 }
 
 pub view Plan() {
+  var zoom = Zoom.new()
   live frame = frame_for(stillness.survey, screen.picture_width)
 
   <section class="plan" aria-label="View from above" on.mount={press.follow_in_picture(element)}>
-    <zoomable.Zoomable label="The span from above" zoom={edit @zoom} most={@frame.most_zoom()}>
+    <Viewport label="The span from above" frame={@frame} zoom={edit @zoom}>
       <Drawing frame={@frame} pixel={@frame.pixel / @zoom.scale}/>
-    </zoomable.Zoomable>
+    </Viewport>
     <PlanLegend/>
   </section>
 }
@@ -77,7 +76,7 @@ fn post_on(finding: Finding, pixel: F64) -> Post {
   out = if crown.is_in_line() {
     0.0
   } else {
-    max(crown.trunk, near + 14.0 * pixel * screen.tag_scale)
+    max(crown.trunk, near + 14.0 * pixel * printing.tag_scale)
   }
 
   home = crown.at(crown.middle(), out)

@@ -2,11 +2,11 @@
 import ../rules/geometry { Bounds, Point }
 import ../rules/wording
 import ../state/document { Finding }
+import ../state/printing
 import ./frame { Frame }
 import ./labels { Label, letter_width }
 import ./paths
 import ./pin { Pin }
-import ../state/screen
 
 // These are in pixels. A tag's size includes a little room round it.
 const tag_width = 32.0
@@ -57,7 +57,7 @@ fn Post.label(self, frame: Frame, pixel: F64, has_caption: Bool) -> Label {
 // The posts come most urgent first. Those get the best places, and are drawn on top. If their
 // captions would crowd them, they all go without.
 pub view Tags(posts: List<Post>, frame: Frame, pixel: F64, has_captions: Bool, on.choose: Int) {
-  live size = pixel * screen.tag_scale
+  live size = pixel * printing.tag_scale
   live captions_fit = has_captions
     and labels.are_apart(labels.spread(posts.map(post => post.label(frame, @size, true))))
   live wanted = posts.map(post => post.label(frame, @size, @captions_fit))
