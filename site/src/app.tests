@@ -1,5 +1,6 @@
 import test_tabs { css, open_tab }
-import ./page_helpers { open_survey, survey_of, work_list }
+import ./list_helpers { listed, tallies, work_list }
+import ./page_helpers { open_survey, survey_of }
 import ./rules/helpers { box, hedge }
 import ./rules/meters { Meters }
 import ./rules/span { Condition, Span }
@@ -9,9 +10,9 @@ with test_tabs
 
 test "a first visit shows the example, with a tree for each kind of action" {
   tab = open_tab("/")
-  expect tab.texts(css(".row-link"))
+  expect listed(tab, :title)
     == ["T3 Oak", "T4 Poplar", "T2 Maple", "T6 Oak", "T1 Spruce", "T5 Hawthorn"]
-  expect tab.texts(css(".tallies span")) == ["1 to refer", "3 to trim", "2 can wait"]
+  expect tallies(tab) == ["1 to refer", "3 to trim", "2 can wait"]
 
   // A separate program, which measured the catenary's length by summing, gave these three.
   clearances = [3, 4, 1].flat_map(id => tab.texts(css(".dimension[data-tree='{id}'] text")))
@@ -68,7 +69,7 @@ test "the most extreme figures still give a verdict" {
   tab = open_survey(survey)
   tab.click("T2 Hedge 2")
   tab.type("Year shown", "12")
-  expect tab.texts(css(".work td .verdict")) == ["Can wait", "Can wait"]
+  expect listed(tab, :action) == ["Can wait", "Can wait"]
 }
 
 test "random use never breaks the page" {

@@ -1,5 +1,6 @@
 // A crown that the wire passes through, on its way from one condition to another.
 import test_tabs { css }
+import ./list_helpers { listed }
 import ./page_helpers { drawn, enter, exported_rows, hot_survey, open_survey }
 import ./rules/geometry { Point }
 import ./rules/helpers { box, upright }
@@ -28,9 +29,8 @@ fn long_span() -> Survey {
 test "a crown between two wires has no clearance, and is referred" {
   tab = open_survey(long_span())
   expect tab.is_visible("110 °C · sags 8.75 m")
-  expect tab.texts(css(".work td .verdict")) == ["Refer to utility", "Can wait"]
-  expect tab.texts(css(".work td:nth-child(4) .cell"))
-    == ["0.00 m Between conditions", "2.24 m Hot"]
+  expect listed(tab, :action) == ["Refer to utility", "Can wait"]
+  expect listed(tab, :clearance_cell) == ["0.00 m Between conditions", "2.24 m Hot"]
   expect exported_rows(tab)[1][5..8].join("|") == "0.00|Between conditions|Keep crews off"
 }
 
@@ -53,11 +53,11 @@ test "a crown that's beside the wire between conditions is measured across to it
   tab = open_survey(long_span())
   tab.click("T1")
   enter(tab, "To the side m", "0.8")
-  expect tab.texts(css(".work td .verdict")) == ["Refer to utility", "Can wait"]
-  expect tab.texts(css(".work td:nth-child(4) .cell"))[0] == "0.80 m Between conditions"
+  expect listed(tab, :action) == ["Refer to utility", "Can wait"]
+  expect listed(tab, :clearance_cell)[0] == "0.80 m Between conditions"
   expect tab.texts(css(".dimension.inside text")) == ["0.80 m, between conditions"]
   enter(tab, "To the side m", "1")
-  expect tab.texts(css(".work td .verdict")) == ["Can wait", "Can wait"]
+  expect listed(tab, :action) == ["Can wait", "Can wait"]
   enter(tab, "Grows out m/yr", "0.01")
   expect tab.is_visible("Year 1: 0.99 m") and tab.is_visible("Trim now")
 }

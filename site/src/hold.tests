@@ -1,19 +1,16 @@
 // Trees that have to be left alone.
 import json
 import test_tabs { BrowserTab, css }
+import ./list_helpers { listed, tallies, work_list }
 import ./page_helpers {
   choose, drawn, enter, exported_rows, four_trees, hot_survey, open_file, open_four_trees,
-  open_survey, select, set_hold, work_list,
+  open_survey, select, set_hold,
 }
 import ./rules/geometry
 import ./rules/helpers { box, tall }
 import ./rules/tree { Tree }
 
 with test_tabs
-
-fn titles(tab: BrowserTab) -> Text { tab.texts(css(".row-link")).join(", ") }
-
-fn tallies(tab: BrowserTab) -> Text { tab.texts(css(".tallies span")).join(", ") }
 
 // What the choice holds for each of the four trees.
 fn holds(tab: BrowserTab) -> List<Text> {
@@ -63,12 +60,10 @@ test "a span that was saved before there were holds has none, and lists what it 
   }
 
   expect holds(tab) == ["no", "no", "no", "no"]
-  expect tab.texts(css(".work .cell b")).chunks(3).map(row => row.join("|")) == [
-    "Year 3|4.05 m|Cut to 5.55 m",
-    "Year 4|4.72 m|Cut to 5.72 m",
-    "Year 4|4.00 m|Side cut, 4.20 m from the line",
-    "Year 17|8.07 m|No cut",
-  ]
+  expect listed(tab, :year) == ["Year 3", "Year 4", "Year 4", "Year 17"]
+  expect listed(tab, :clearance) == ["4.05 m", "4.72 m", "4.00 m", "8.07 m"]
+  expect listed(tab, :order)
+    == ["Cut to 5.55 m", "Cut to 5.72 m", "Side cut, 4.20 m from the line", "No cut"]
 }
 
 test "a file with any other reason is refused, and the open span stays" {
@@ -85,10 +80,10 @@ test "a tree on hold goes last with no cut, and lifting the hold gives its order
   tab = open_four_trees()
   before = work_list(tab)
   set_hold(tab, "T3", "Owner refused")
-  expect titles(tab) == "T2, T1, T4, T3"
+  expect listed(tab, :title) == ["T2", "T1", "T4", "T3"]
   expect work_list(tab)
     == before[1..] + ["T3 On hold Year 3 2030 4.05 m Hot Do not cut Owner refused"]
-  expect tallies(tab) == "0 to refer, 2 to trim, 1 can wait, 1 on hold"
+  expect tallies(tab) == ["0 to refer", "2 to trim", "1 can wait", "1 on hold"]
   match each("choose", "button", "key") {
     "choose" => tab.type("On hold", "No")
     "button" => tab.click("Undo")
@@ -96,7 +91,7 @@ test "a tree on hold goes last with no cut, and lifting the hold gives its order
   }
 
   expect work_list(tab) == before and before[0].contains("4.05 m Hot Cut to 5.55 m")
-  expect tallies(tab) == "0 to refer, 3 to trim, 1 can wait"
+  expect tallies(tab) == ["0 to refer", "3 to trim", "1 can wait"]
 }
 
 test "holds keep the usual order, and neither the screen, the printout nor the CSV has their cuts" {
@@ -112,8 +107,8 @@ test "holds keep the usual order, and neither the screen, the printout nor the C
   ]
   for is_printing in [false, true] {
     tab.set_printing(is_printing)
-    expect titles(tab) == "T2, T3, T1, T4"
-    expect tallies(tab) == "0 to refer, 1 to trim, 0 can wait, 3 on hold"
+    expect listed(tab, :title) == ["T2", "T3", "T1", "T4"]
+    expect tallies(tab) == ["0 to refer", "1 to trim", "0 can wait", "3 on hold"]
     expect work_list(tab)[2]
       == "T1 4.00 m left On hold Year 4 2031 4.00 m As measured Do not cut Nesting birds"
     expect not tab.screen().contains("4.20") and not tab.screen().contains("5.55")
@@ -137,7 +132,7 @@ test "a tree that's changed while it's on hold stays so, and then has its new or
   enter(tab, "Grows up m/yr", "0.2")
   expect work_list(tab)[3] == "T3 On hold Year 6 2033 4.05 m Hot Do not cut Owner refused"
   tab.type("On hold", "No")
-  expect titles(tab) == "T2, T1, T3, T4"
+  expect listed(tab, :title) == ["T2", "T1", "T3", "T4"]
   expect work_list(tab)[2] == "T3 Can wait Year 6 2033 4.05 m Hot No cut Clear until the visit"
 }
 
@@ -150,7 +145,7 @@ test "a tree on hold that's already inside the limit is still referred, with no 
   expect row[1..4].join("|") == "T5|Refer to utility|Now"
   expect row[7..9].join("|") == "Keep crews off|On hold: Nesting birds. Do not cut"
   expect work_list(tab)[0].ends_with("Keep crews off On hold: Nesting birds. Do not cut")
-  expect tallies(tab) == "1 to refer, 3 to trim, 1 can wait"
+  expect tallies(tab) == ["1 to refer", "3 to trim", "1 can wait"]
   tab.type("On hold", "No")
   expect work_list(tab) == before
 }

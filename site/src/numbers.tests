@@ -1,5 +1,6 @@
 // A tree's number may be on a crew's printout, so its span never gives it out again.
 import test_tabs { BrowserTab, css, open_tab, role }
+import ./list_helpers { listed }
 import ./page_helpers { choose, open_file }
 
 with test_tabs
@@ -12,7 +13,7 @@ fn remove(tab: BrowserTab, title: Str) {
 // Returns the new tree's title.
 fn add_spruce(tab: BrowserTab) -> Text {
   choose(tab, "Add a tree", "Spruce")
-  tab.texts(css(".row-link[aria-current=true]")).join(", ")
+  listed(tab, :chosen_title).join(", ")
 }
 
 test "a removed tree's number isn't given out again after a reload, or Export and Open" {

@@ -2,7 +2,8 @@
 import clock { FakeClock }
 import json
 import test_tabs { BrowserTab, css, open_blank_tab, wait }
-import ./page_helpers { enter, exported_rows, hot_survey, open_survey, verdict, work_list }
+import ./list_helpers { first_row, listed, work_list }
+import ./page_helpers { enter, exported_rows, hot_survey, open_survey }
 import ./rules/helpers { box, upright }
 import ./rules/survey { CalendarYear, Survey }
 import ./rules/work_order { Visit }
@@ -17,8 +18,6 @@ fn three_trees(year: CalendarYear, visit: Visit) -> Survey {
   survey
 }
 
-fn actions(tab: BrowserTab) -> List<Text> { tab.texts(css(".work td .verdict")) }
-
 test "a tree that was forecast to be inside the limit by this year is referred" {
   tab = open_survey(three_trees(2024, 5))
   expect work_list(tab) == [
@@ -32,18 +31,17 @@ test "a tree that was forecast to be inside the limit by this year is referred" 
   ]
   expect tab.texts(css(".tag .year")) == ["Year 4", "Refer now", "Refer now"]
   enter(tab, "Survey year", "2027")
-  expect actions(tab) == ["Trim now", "Trim now", "Trim now"]
+  expect listed(tab, :action) == ["Trim now", "Trim now", "Trim now"]
 }
 
 test "it's referred even if it was to wait for a visit that's now past" {
   tab = open_survey(three_trees(2024, 1))
-  expect actions(tab) == ["Refer to utility", "Refer to utility", "Can wait"]
+  expect listed(tab, :action) == ["Refer to utility", "Refer to utility", "Can wait"]
 }
 
 test "a tree that was inside at the survey keeps its usual remark" {
   tab = open_survey(hot_survey(2024, [upright(box(27, 33, 2, 8), 0.1)]))
-  expect tab.texts(css(".work td:nth-child(5) .cell"))
-    == ["Keep crews off Cut line at 6.97 m, for the utility"]
+  expect listed(tab, :order_cell) == ["Keep crews off Cut line at 6.97 m, for the utility"]
 }
 
 test "the picture doesn't trim a tree that's referred on its forecast" {
@@ -91,14 +89,15 @@ test "only orders say now in an old survey, and one from this year or later has 
     .replace("Refer now", "")
     .lower_ascii()
     .contains("now")
-  expect verdict(tab) == "At survey, 2.38 m" and tab.is_visible("Clearance in 2026")
+  expect first_row(tab, [:year, :clearance]) == "At survey, 2.38 m"
+    and tab.is_visible("Clearance in 2026")
   expect tab.texts(css(".years li"))[0] == "2026"
   expect exported_rows(tab)[..2].map(row => row[3..6].join("|"))
     == ["Intrudes|Calendar year|Clearance in 2026 (m)", "At survey|2026|2.38"]
 
   tab.click("Span")
   enter(tab, "Survey year", each("2027", "2028"))
-  expect verdict(tab) == "Now, 2.38 m" and tab.is_visible("Clearance now")
+  expect first_row(tab, [:year, :clearance]) == "Now, 2.38 m" and tab.is_visible("Clearance now")
   expect tab.texts(css(".years li"))[0] == "Now" and tab.count(css(".warnings p")) == 0
   expect exported_rows(tab)[0][5..].join("|")
     == "Clearance now (m)|Worst condition|Cut|Remark|Side|To the side (m)"
@@ -111,9 +110,9 @@ test "a page that's left open refers a tree as soon as its year begins"
     with Clock = FakeClock { ms: new_years_eve } {
   tab = open_survey(three_trees(2024, 5))
   wait(80s)
-  expect actions(tab)[2] == "Trim now"
+  expect listed(tab, :action)[2] == "Trim now"
   wait(11s)
-  expect actions(tab)[2] == "Refer to utility"
+  expect listed(tab, :action)[2] == "Refer to utility"
 }
 
 test "this year is the one where the device is" with Clock = FakeClock { ms: new_years_eve } {
@@ -121,5 +120,5 @@ test "this year is the one where the device is" with Clock = FakeClock { ms: new
   tab.set_time_zone("Asia/Tokyo")
   tab.visit("/")
   tab.store(:local, "survey", json.encode(three_trees(2024, 5)))
-  expect actions(tab)[2] == "Refer to utility"
+  expect listed(tab, :action)[2] == "Refer to utility"
 }

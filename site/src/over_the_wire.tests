@@ -1,7 +1,8 @@
 // A crown that's above the wire, whose trunk may be in line with it.
 import test_tabs { BrowserTab, css }
+import ./list_helpers { listed, work_list }
 import ./page_helpers {
-  enter, exported_rows, hot_survey, open_four_trees, open_survey, select, set_hold, work_list,
+  enter, exported_rows, hot_survey, open_four_trees, open_survey, select, set_hold,
 }
 import ./rules/helpers { box }
 import ./rules/tree { Growth, Outline, Tree }
@@ -28,8 +29,8 @@ test "a crown over the wire has a note, even on hold, but not beside the line" {
 
 test "a referral has no such note, and nor has a tree that's under the wire or beside it" {
   tab = open_crown(box(25, 35, 13, 19))
-  expect tab.is_visible("Refer to utility") and tab.count(css(".caution")) == 0
-  expect open_four_trees().count(css(".caution")) == 0
+  expect tab.is_visible("Refer to utility") and listed(tab, :note).is_empty()
+  expect listed(open_four_trees(), :note).is_empty()
 }
 
 test "it comes before the note about the next span, on screen, on paper and in the CSV" {
@@ -38,7 +39,7 @@ test "it comes before the note about the next span, on screen, on paper and in t
   expect exported_rows(tab)[1][2..9].join("|")
     == "Can wait|Year 11|2038|4.00|As measured|No cut|Clear until the visit. {note}. {next_span}"
   tab.set_printing(each(false, true))
-  expect tab.texts(css(".work .caution")) == [note, next_span]
+  expect listed(tab, :note) == [note, next_span]
 }
 
 test "the tree's own panel warns of it too, as soon as a greater height lifts the crown" {

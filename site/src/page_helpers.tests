@@ -2,6 +2,7 @@
 import csv
 import json
 import test_tabs { BrowserTab, css, open_tab }
+import ./list_helpers { row_link }
 import ./rules/geometry { Point }
 import ./rules/helpers { box, figures, hedge, level_span, tall }
 import ./rules/span { Condition, Swing }
@@ -74,8 +75,6 @@ pub fn drawn(tab: BrowserTab, selector: Str) -> List<Point> {
   })
 }
 
-pub fn work_list(tab: BrowserTab) -> List<Text> { tab.texts(css(".work tbody tr:has(.row-link)")) }
-
 pub fn enter(tab: BrowserTab, field: Str, text: Str) {
   tab.type(field, text)
   tab.press("enter")
@@ -86,7 +85,7 @@ pub fn choose(tab: BrowserTab, menu: Str, item: Str) {
   tab.click(item)
 }
 
-pub fn select(tab: BrowserTab, title: Str) { tab.click(css(".row-link", text: title)) }
+pub fn select(tab: BrowserTab, title: Str) { tab.click(row_link(title)) }
 
 pub fn set_hold(tab: BrowserTab, title: Str, reason: Str) {
   select(tab, title)
@@ -107,9 +106,6 @@ pub fn exported_rows(tab: BrowserTab) -> List<List<Text>> {
   files = tab.downloads()
   csv.rows(files[files.size - 1].text(), ',')
 }
-
-// The first tree's year and clearance, as in "Year 3, 4.00 m".
-pub fn verdict(tab: BrowserTab) -> Text { tab.texts(css(".work .cell b"))[..2].join(", ") }
 
 // Moves the pointer to a point of the side view, in meters.
 pub fn aim(tab: BrowserTab, x: F64, y: F64) { tab.point_at(css("#picture"), x, -y) }

@@ -1,8 +1,9 @@
 // A press acts on what it landed on, though an entry that it ends may move everything.
 import test_tabs { BoundingBox, BrowserTab, css, open_tab }
+import ./list_helpers { first_row, row_link }
 import ./page_helpers {
   drawn, enter, four_trees, hot_survey, on_screen, open_four_trees, open_survey, roughly, saved,
-  select, set_hold, touch, verdict,
+  select, set_hold, touch,
 }
 import ./rules/geometry { Point }
 import ./rules/grip { Grip, Move }
@@ -61,7 +62,7 @@ test "the wire goes down as far as it's dragged, though the span's length was ju
   each(Pointer.mouse, Pointer.finger).drag_down(tab, on_screen(tab, 24.0, 11.04), 12.0)
   span = saved(tab).span
   expect (span.length, span.measured_along, span.measured_height) == (80, 24, 10.45)
-  expect verdict(tab) == "Now, 2.56 m"
+  expect first_row(tab, [:year, :clearance]) == "Now, 2.56 m"
 }
 
 test "on a phone, a drag isn't thrown by the wire starting or ceasing to fit" {
@@ -85,7 +86,7 @@ test "a click on a row chooses its tree, though the entry that it ends moves the
   tab.resize(width, 2600)
   select(tab, "T3")
   tab.type("Grows up m/yr", "0.2")
-  pointer.press(tab, middle_of(tab, css(".row-link", text: "T2")))
+  pointer.press(tab, middle_of(tab, row_link("T2")))
   pointer.lift(tab)
   tab.type("On hold", "Nesting birds")
   trees = saved(tab).trees
@@ -204,7 +205,7 @@ test "the picture catches up after a press that only pans or zooms it" {
 test "whatever was just typed, a click does what it would have done after Enter" {
   set_time_limit(120s)
   entry = each(Entry.all)
-  targets = [css(".row-link", text: "T3"), "After trimming", "Add a tree", "Utility figures"]
+  targets = [row_link("T3"), "After trimming", "Add a tree", "Utility figures"]
   i = each(0..targets.size)
   (tab, pointer) = start_typing(entry, Int(entry) + i)
   pointer.press(tab, middle_of(tab, targets[i]))
@@ -227,7 +228,7 @@ test "a click acts on what it pressed, though another tab moves that meanwhile" 
   (tab, other) = (open_four_trees(), open_tab("/"))
   tab.resize(1440, 2000)
   pointer = each(Pointer.all)
-  pointer.press(tab, middle_of(tab, css(".row-link", text: "T3")))
+  pointer.press(tab, middle_of(tab, row_link("T3")))
   set_hold(other, "T3", "Nesting birds")
   pointer.lift(tab)
   expect tab.value("On hold") == "nesting_birds" and tab.is_visible("Name of T3")

@@ -1,9 +1,8 @@
 // The wire swinging in wind.
 import json
 import test_tabs { BrowserTab, css }
-import ./page_helpers {
-  choose, drawn, enter, gale_survey, hot_survey, open_file, open_survey, work_list,
-}
+import ./list_helpers { Part, first_row, work_list }
+import ./page_helpers { choose, drawn, enter, gale_survey, hot_survey, open_file, open_survey }
 import ./rules/geometry { Point }
 import ./rules/helpers { box, tall, upright }
 import ./rules/span { Condition }
@@ -11,19 +10,16 @@ import ./rules/tree { Aside, Growth, Outline, Rate, Tree }
 
 with test_tabs
 
-// The first tree's action, year and clearance.
-fn finding(tab: BrowserTab) -> Text {
-  tab.texts(css(".work tbody tr:has(.row-link) td"))[1..4].join(", ")
-}
+const outlook: List<Part> = [:action, :year_cell, :clearance_cell]
 
 test "a gale swings the wire toward a tree beside it, on any slope" {
   set_time_limit(120s)
   var survey = gale_survey(45, [Tree { ..tall(4), side: each(:left, :right) }])
   survey.span.slope = each(0, 30)
   tab = open_survey(survey)
-  expect finding(tab) == "Trim now, Year 1 2028, 3.29 m Gale"
+  expect first_row(tab, outlook) == "Trim now, Year 1 2028, 3.29 m Gale"
   enter(tab, "Survey year", "2026")
-  expect finding(tab) == "Refer to utility, Year 1 2027, 3.29 m Gale"
+  expect first_row(tab, outlook) == "Refer to utility, Year 1 2027, 3.29 m Gale"
   expect tab.is_visible("Forecast inside the limit by 2027. Measure again")
 }
 
@@ -31,20 +27,20 @@ test "the wire swings less near a pole" {
   tab = open_survey(hot_survey(2027, [tall(4)]))
   tab.click("Utility figures")
   enter(tab, "Swing in Hot", "45")
-  expect finding(tab) == "Refer to utility, Now 2027, 2.85 m Hot"
+  expect first_row(tab, outlook) == "Refer to utility, Now 2027, 2.85 m Hot"
   expect tab.is_visible("70 °C · sags 1.62 m · swings 45°")
   tab.click("T1")
   enter(tab, "From pole A m", "4")
-  expect finding(tab) == "Trim now, Year 2 2029, 3.46 m Hot"
+  expect first_row(tab, outlook) == "Trim now, Year 2 2029, 3.46 m Hot"
 }
 
 test "a tree is referred if the wire is too near part of the way through its swing" {
   tab = open_survey(hot_survey(2027, [Tree { ..upright(box(27, 33, 2, 7.9), 0), aside: 2 }]))
   tab.click("Utility figures")
   enter(tab, "Swing in Hot", "60")
-  expect finding(tab) == "Refer to utility, Now 2027, 2.94 m Hot"
+  expect first_row(tab, outlook) == "Refer to utility, Now 2027, 2.94 m Hot"
   tab.click("Undo")
-  expect finding(tab) == "Can wait, Not in 50 years, 3.18 m Hot"
+  expect first_row(tab, outlook) == "Can wait, Not in 50 years, 3.18 m Hot"
   expect tab.value("Swing in Hot") == "0"
 }
 
@@ -54,9 +50,9 @@ test "a swinging wire rises toward a limb above it" {
   tab.click("Add a condition")
   enter(tab, "Name of condition 2", "Gale")
   enter(tab, "Temperature in Gale", "10")
-  expect finding(tab) == "Can wait, Not in 50 years, 3.19 m As measured"
+  expect first_row(tab, outlook) == "Can wait, Not in 50 years, 3.19 m As measured"
   enter(tab, "Swing in Gale", "60")
-  expect finding(tab) == "Refer to utility, Now 2027, 2.69 m Gale"
+  expect first_row(tab, outlook) == "Refer to utility, Now 2027, 2.69 m Gale"
 }
 
 test "swings are kept by a new span, last through Export, Open and a reload, and are printed" {
@@ -82,7 +78,7 @@ test "a swing that's out of range is refused, whether typed or in a file" {
   expect tab.screen().contains("0 to 90 whole degrees of swing")
   open_file(tab, "bad.json", json.encode(survey).replace(`"swing":90`, `"swing":` + bad))
   expect tab.is_visible("bad.json isn't a span that this page saved.")
-  expect finding(tab) == "Trim now, Year 1 2028, 3.00 m Gale" and tab.is_disabled("Undo")
+  expect first_row(tab, outlook) == "Trim now, Year 1 2028, 3.00 m Gale" and tab.is_disabled("Undo")
 }
 
 // This wire was measured at 35 °C, so it's straight in its gale, at -5 °C.
@@ -100,7 +96,7 @@ fn open_summer_span(outline: Outline, aside: Aside, out: Rate) -> BrowserTab {
 test "a cold gale swings the wire as measured, however warm that was" {
   tab = open_summer_span(box(26, 34, 3, 16), 3.4, 0.05)
   enter(tab, "Wire was at °C", each("35", "10"))
-  expect finding(tab) == "Refer to utility, Now 2027, 2.53 m Gale"
+  expect first_row(tab, outlook) == "Refer to utility, Now 2027, 2.53 m Gale"
   expect tab.is_visible("Side cut line at 4.07 m, for the utility")
   swing = geometry.bounds(drawn(tab, ".swing"))
   expect (swing.bottom.to_fixed(2), swing.top.to_fixed(2)) == ("-0.87", "0.87")
@@ -109,13 +105,13 @@ test "a cold gale swings the wire as measured, however warm that was" {
 
 test "the year and the cut follow a cold gale, and not a cold day" {
   tab = open_summer_span(box(26, 34, 3, 16), 4, 0.1)
-  expect finding(tab) == "Trim now, Year 2 2029, 3.13 m Gale"
+  expect first_row(tab, outlook) == "Trim now, Year 2 2029, 3.13 m Gale"
   expect work_list(tab)[0].ends_with(
     "Side cut, 4.27 m from the line Upright, measured level from under the still wire: 0.27 m off"
   )
   tab.click("Utility figures")
   enter(tab, "Swing in Gale", "0")
-  expect finding(tab) == "Can wait, Year 11 2038, 4.00 m As measured"
+  expect first_row(tab, outlook) == "Can wait, Year 11 2038, 4.00 m As measured"
 }
 
 test "the limit is drawn from where a cold gale lifts the measured wire to" {

@@ -1,5 +1,6 @@
 import test_tabs { css, open_tab }
-import ../page_helpers { drawn, enter, open_hedge, open_survey, survey_of, touch, verdict }
+import ../list_helpers { first_row, listed }
+import ../page_helpers { drawn, enter, open_hedge, open_survey, survey_of, touch }
 import ../rules/geometry { Point }
 import ../rules/helpers { box, hedge }
 import ../rules/tree { Tree }
@@ -23,7 +24,7 @@ test "the visit and the survey year change the work" {
   tab = open_hedge()
   enter(tab, "Next visit in years", "2")
   enter(tab, "Survey year", "2040")
-  expect tab.texts(css(".work td .verdict")) == ["Can wait"]
+  expect listed(tab, :action) == ["Can wait"]
   expect tab.is_visible("Keeping 3.00 m from the wire until the visit in 2042")
 }
 
@@ -43,7 +44,7 @@ test "a frosty survey and a fault's heat both reach the verdict" {
   enter(tab, "Wire was at °C", "-20")
   tab.click("Utility figures")
   enter(tab, "Temperature in Cold", "200")
-  expect verdict(tab) == "Year 1, 3.36 m"
+  expect first_row(tab, [:year, :clearance]) == "Year 1, 3.36 m"
 }
 
 test "a number that's out of range or isn't one changes nothing, and its range shows" {
@@ -51,7 +52,7 @@ test "a number that's out of range or isn't one changes nothing, and its range s
   expect not tab.is_visible("10 to 300, to the centimeter")
   for typed in ["5", "", "sixty", "55.125"] { enter(tab, "Span length m", typed) }
   expect tab.is_visible("10 to 300, to the centimeter")
-  expect verdict(tab) == "Year 3, 4.00 m" and tab.is_disabled("Undo")
+  expect first_row(tab, [:year, :clearance]) == "Year 3, 4.00 m" and tab.is_disabled("Undo")
 }
 
 test "measurements that fit no wire say why, until they're mended" {
@@ -72,7 +73,7 @@ test "the utility's figures decide the clearance and the referral" {
   enter(tab, "Wire was at °C", "0")
   tab.click("Utility figures")
   tab.click("Remove Iced")
-  expect verdict(tab) == "Year 5, 5.00 m"
+  expect first_row(tab, [:year, :clearance]) == "Year 5, 5.00 m"
     and tab.has_text(css(".warnings"), "No condition is hotter")
 
   // sag² is 1 + 3/8 × 60² × 25e-6 × 100, so the sag is 2.09 m.
@@ -80,10 +81,11 @@ test "the utility's figures decide the clearance and the referral" {
   enter(tab, "Name of condition 2", "Hot")
   enter(tab, "Temperature in Hot", "100")
   enter(tab, "Expansion × 10⁻⁶ / °C", "25")
-  expect verdict(tab) == "Year 2, 3.90 m" and tab.count(css(".warnings p")) == 0
+  expect first_row(tab, [:year, :clearance]) == "Year 2, 3.90 m"
+    and tab.count(css(".warnings p")) == 0
   enter(tab, "Extra sag in Hot", "0.5")
   enter(tab, "Clearance limit m", "3.5")
-  expect verdict(tab) == "Now, 3.40 m" and tab.is_visible("Refer to utility")
+  expect first_row(tab, [:year, :clearance]) == "Now, 3.40 m" and tab.is_visible("Refer to utility")
 }
 
 test "a condition keeps its name if it's blanked" {
@@ -96,12 +98,13 @@ test "a condition keeps its name if it's blanked" {
 test "a change can be undone and redone, and outlasts a reload" {
   tab = open_hedge()
   enter(tab, "Wire height m", "10.5")
-  expect verdict(tab) == "Year 2, 3.50 m"
+  expect first_row(tab, [:year, :clearance]) == "Year 2, 3.50 m"
   tab.click("Undo")
-  expect verdict(tab) == "Year 3, 4.00 m" and tab.value("Wire height m") == "11.00"
+  expect first_row(tab, [:year, :clearance]) == "Year 3, 4.00 m"
+    and tab.value("Wire height m") == "11.00"
   tab.click("Redo")
   tab.reload()
-  expect verdict(tab) == "Year 2, 3.50 m"
+  expect first_row(tab, [:year, :clearance]) == "Year 2, 3.50 m"
 }
 
 test "two tabs keep each other's changes, and neither can undo the other's" {
@@ -109,7 +112,8 @@ test "two tabs keep each other's changes, and neither can undo the other's" {
   second = open_tab("/")
   enter(first, "Wire height m", "10.5")
   enter(second, "Span name", "Renamed")
-  expect first.value("Span name") == "Renamed" and verdict(second) == "Year 2, 3.50 m"
+  expect first.value("Span name") == "Renamed"
+    and first_row(second, [:year, :clearance]) == "Year 2, 3.50 m"
   expect first.is_disabled("Undo")
 }
 

@@ -1,5 +1,6 @@
 import test_tabs { BrowserTab, css, wait }
-import ../page_helpers { drawn, open_hedge, open_survey, survey_of, work_list }
+import ../list_helpers { work_list }
+import ../page_helpers { drawn, open_hedge, open_survey, survey_of }
 import ../rules/geometry
 import ../rules/helpers { hedge }
 import ../rules/tree { Growth, Tree }

@@ -1,9 +1,8 @@
 import csv
 import json
 import test_tabs { css, open_tab, role }
-import ../page_helpers {
-  choose, enter, open_file, open_hedge, open_survey, survey_of, verdict, work_list,
-}
+import ../list_helpers { first_row, work_list }
+import ../page_helpers { choose, enter, open_file, open_hedge, open_survey, survey_of }
 import ../rules/helpers { hedge, pincer }
 import ../rules/survey { Survey }
 
@@ -50,7 +49,7 @@ test "a file that isn't a span changes nothing" {
   tab = open_hedge()
   open_file(tab, "notes.json", `{"name": "Shopping"}`)
   expect tab.is_visible("notes.json isn't a span that this page saved.")
-  expect verdict(tab) == "Year 3, 4.00 m"
+  expect first_row(tab, [:year, :clearance]) == "Year 3, 4.00 m"
 }
 
 test "loading the example can be undone" {
@@ -58,7 +57,7 @@ test "loading the example can be undone" {
   choose(tab, "New", "The example")
   expect work_list(tab).size == 6
   tab.click("Undo")
-  expect verdict(tab) == "Year 3, 4.00 m"
+  expect first_row(tab, [:year, :clearance]) == "Year 3, 4.00 m"
 }
 
 test "saved text that can't be read is owned up to" {

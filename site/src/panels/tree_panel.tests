@@ -1,5 +1,6 @@
 import test_tabs { css }
-import ../page_helpers { drawn, enter, open_hedge, open_survey, survey_of, touch, verdict }
+import ../list_helpers { first_row, listed }
+import ../page_helpers { drawn, enter, open_hedge, open_survey, survey_of, touch }
 import ../rules/geometry { Bounds }
 import ../rules/helpers { box, hedge }
 import ../rules/tree { Tree }
@@ -16,9 +17,9 @@ test "a tree's fields reshape it and change its forecast" {
   enter(tab, "Name of T1", "Privet")
   expect geometry.bounds(drawn(tab, ".crown"))
     == Bounds { left: 27.0, right: 37.0, bottom: 0.5, top: 3.0 }
-  expect verdict(tab) == "Year 6, 7.00 m" and tab.is_visible("T1 Privet")
+  expect first_row(tab, [:year, :clearance]) == "Year 6, 7.00 m" and tab.is_visible("T1 Privet")
   enter(tab, "Grows out m/yr", "1.5")
-  expect verdict(tab) == "Year 3, 7.00 m"
+  expect first_row(tab, [:year, :clearance]) == "Year 3, 7.00 m"
     and tab.has_text(css(".editor"), "its top also rises by 1.50 m")
 }
 
@@ -55,9 +56,9 @@ test "a tree can be added, removed and brought back" {
   tab.click("Poplar")
   expect tab.value("From pole A m") == "15.00" and tab.value("Grows up m/yr") == "0.90"
   tab.click("Remove this tree")
-  expect tab.texts(css(".row-link")) == ["T1 Hedge 1"]
+  expect listed(tab, :title) == ["T1 Hedge 1"]
   tab.click("Undo")
-  expect tab.texts(css(".row-link")) == ["T2 Poplar", "T1 Hedge 1"]
+  expect listed(tab, :title) == ["T2 Poplar", "T1 Hedge 1"]
 }
 
 test "a crown that's past a pole is flagged" {
@@ -78,5 +79,5 @@ test "a growth rate that's typed is kept when a finger chooses the next tree" {
   tab.type("Grows up m/yr", "1.5")
   touch(tab, 30.0, 4.0)
   expect tab.value("Name of T1") == "Hedge 1"
-  expect tab.texts(css(".work td .verdict")) == ["Trim now", "Trim now"]
+  expect listed(tab, :action) == ["Trim now", "Trim now"]
 }

@@ -37,7 +37,7 @@ pub view WorkList() {
 }
 
 view Entries(entries: List<Entry>) {
-  // Each column is named for a field that it shows, but not for a number, which would be set right.
+  // Each column is named for a field that it shows, but not for a number, which is aligned right.
   live columns = [
     data_table.column("title", "Tree", sortable: false),
     data_table.column("action", "Action", sortable: false),

@@ -1,5 +1,6 @@
 import test_tabs { css }
-import ../page_helpers { enter, exported_rows, hot_survey, open_survey, survey_of, work_list }
+import ../list_helpers { listed, tallies, work_list }
+import ../page_helpers { enter, exported_rows, hot_survey, open_survey, survey_of }
 import ../rules/helpers { box, hedge, pincer, upright }
 import ../rules/span { Condition }
 import ../rules/tree { Growth, Tree }
@@ -16,7 +17,7 @@ test "each tree is listed once, by urgency, with its year, its clearance and its
     "T4 Hedge 4 Can wait Year 7 2037 5.00 m Iced No cut Clear until the visit",
     "T1 Hedge 1 Can wait Not in 50 years 7.00 m Iced No cut Clear until the visit",
   ]
-  expect tab.texts(css(".tallies span")) == ["1 to refer", "1 to trim", "2 can wait"]
+  expect tallies(tab) == ["1 to refer", "1 to trim", "2 can wait"]
   expect tab.is_visible("Keeping 3.00 m from the wire until the visit in 2034")
 }
 
@@ -42,14 +43,14 @@ test "on a slope, the order is for a level cut" {
   var survey = survey_of([flat])
   survey.span.slope = 10
   survey.figures.conditions = [Condition { name: "Hot", celsius: 70 }]
-  expect open_survey(survey).texts(css(".work td:nth-child(5) .cell"))
+  expect listed(open_survey(survey), :order_cell)
     == ["Cut to 4.98 m Level, from the ground under its middle: 1.92 m off, 34% of the crown"]
 }
 
 // By its first year inside, the pincer is nearest to the iced wire, and the hedge touches them all.
 test "the condition beside the survey's clearance is the worst at the survey" {
   tab = open_survey(survey_of([pincer(), hedge(2, 6.9, 5)]))
-  expect tab.texts(css(".work td:nth-child(4) .cell")) == ["3.10 m Iced", "3.67 m Cold"]
+  expect listed(tab, :clearance_cell) == ["3.10 m Iced", "3.67 m Cold"]
 }
 
 test "ice lowers a wire that was measured warm, onto a tree that's then referred" {
@@ -92,17 +93,17 @@ test "the list, the CSV and the printout say which pole a crown is past" {
     "T3|Can wait|Clear until the visit",
   ]
   tab.set_printing(each(false, true))
-  expect tab.texts(css(".row-link")) == ["T3", "T2", "T1"]
-  expect tab.texts(css(".work td:nth-child(5) .cell")) == cuts
+  expect listed(tab, :title) == ["T3", "T2", "T1"]
+  expect listed(tab, :order_cell) == cuts
 }
 
 test "a list of a hundred trees has every one, on the screen and in the printout" {
   set_time_limit(180s)
   tab = open_survey(survey_of(List.filled_by(100, i => hedge(i, 8, 0))))
   titles = List.filled_by(100, i => "T{i + 1} Hedge {i}")
-  expect tab.texts(css(".row-link")) == titles
+  expect listed(tab, :title) == titles
   tab.set_printing(true)
-  expect tab.texts(css(".row-link")) == titles
+  expect listed(tab, :title) == titles
 }
 
 test "a clearance lines up on the left, like the words in the other columns" {

@@ -1,6 +1,7 @@
 import test_tabs { BrowserTab, css, open_tab }
+import ../list_helpers { first_row }
 import ../page_helpers {
-  aim, drag, drawn, enter, open_hedge, open_survey, pull, roughly, survey_of, verdict, zoom_in,
+  aim, drag, drawn, enter, open_hedge, open_survey, pull, roughly, survey_of, zoom_in,
 }
 import ../rules/helpers { hedge }
 import ../rules/span { Span }
@@ -17,7 +18,7 @@ test "dragging the measured point refits the wire as it goes, and is one step to
   expect wire(tab, 28) == (30.0, 9.5) and tab.is_visible("Refer to utility")
   tab.pointer_up()
   tab.click("Undo")
-  expect verdict(tab) == "Year 3, 4.00 m" and tab.is_disabled("Undo")
+  expect first_row(tab, [:year, :clearance]) == "Year 3, 4.00 m" and tab.is_disabled("Undo")
 }
 
 test "the wire can be pulled by its curve or its ends, and a click on it changes nothing" {
@@ -36,16 +37,16 @@ test "Escape calls off a drag" {
   tab.press("escape")
   aim(tab, 30.0, 9.0)
   tab.pointer_up()
-  expect verdict(tab) == "Year 3, 4.00 m" and tab.is_disabled("Undo")
+  expect first_row(tab, [:year, :clearance]) == "Year 3, 4.00 m" and tab.is_disabled("Undo")
 }
 
 test "a touch that the browser takes over changes nothing" {
   tab = open_hedge()
   tab.finger_down(css("#picture"), 30.0, -11.0)
   tab.finger_move(css("#picture"), 30.0, -9.5)
-  expect verdict(tab) != "Year 3, 4.00 m"
+  expect first_row(tab, [:year, :clearance]) != "Year 3, 4.00 m"
   tab.cancel_touch()
-  expect verdict(tab) == "Year 3, 4.00 m" and tab.is_disabled("Undo")
+  expect first_row(tab, [:year, :clearance]) == "Year 3, 4.00 m" and tab.is_disabled("Undo")
 }
 
 test "another tab's change during a drag isn't lost" {
@@ -127,7 +128,7 @@ test "Enter on a corner adds one after it, which the arrow keys then move" {
   expect crown(tab) == [(28.0, 1.0), (32.0, 1.0), (32.0, 6.0), (30.0, 6.0), (28.0, 6.0)]
   tab.press("tab")
   tab.press("up")
-  expect verdict(tab) == "Year 2, 3.90 m"
+  expect first_row(tab, [:year, :clearance]) == "Year 2, 3.90 m"
 }
 
 test "on the longest span, zooming in reaches the corners on any screen" {

@@ -1,7 +1,8 @@
 import test_tabs { BrowserTab, css, open_tab }
+import ../list_helpers { work_list }
 import ../page_helpers {
   choose, drawn, enter, gale_survey, hot_survey, open_hedge, open_survey, roughly, survey_of,
-  work_list, zoom_in,
+  zoom_in,
 }
 import ../rules/geometry { Bounds, Point }
 import ../rules/helpers { box, hedge, pincer, tall, upright }

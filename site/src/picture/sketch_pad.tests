@@ -1,8 +1,9 @@
 import random { Rng }
 import test_tabs { BrowserTab, css }
+import ../list_helpers { first_row, listed }
 import ../page_helpers {
   aim, click_at, drawn, hot_survey, open_four_trees, open_survey, roughly, saved, set_hold,
-  survey_of, touch, verdict,
+  survey_of, touch,
 }
 import ../rules/plain_search
 
@@ -36,7 +37,7 @@ test "clicking the corners and then the first again makes a tree, which is judge
   click_all(tab, triangle)
   click_all(tab, triangle[..1])
   expect roughly(drawn(tab, ".crown")) == triangle
-  expect tab.texts(css(".work td .verdict")) == ["Refer to utility"]
+  expect listed(tab, :action) == ["Refer to utility"]
   expect tab.value("Name of T1") == "New tree" and tab.is_visible("Outline a crown")
 }
 
@@ -75,13 +76,13 @@ test "on a phone, a treetop is kept though it's near the corner before it" {
   tab = start_outline_at(390)
   touch_all(tab, [(27.0, 3.0), (27.0, 6.5), (30.0, 7.0), (30.3, 8.0), (33.0, 6.5), (33.0, 3.0)])
   tab.tap("Finish the outline")
-  expect drawn(tab, ".crown").size == 6 and verdict(tab) == "Now, 2.38 m"
+  expect drawn(tab, ".crown").size == 6 and first_row(tab, [:year, :clearance]) == "Now, 2.38 m"
 }
 
 test "a treetop is kept though it's the tap that closes the outline" {
   tab = start_outline_at(390)
   touch_all(tab, [(28.7, 6.5), (27.0, 3.0), (33.0, 3.0), (31.5, 6.5), (30.0, 8.0)])
-  expect drawn(tab, ".crown").size == 5 and verdict(tab) == "Now, 2.38 m"
+  expect drawn(tab, ".crown").size == 5 and first_row(tab, [:year, :clearance]) == "Now, 2.38 m"
 }
 
 test "a treetop is kept though it's where a trace is let go" {
@@ -90,7 +91,7 @@ test "a treetop is kept though it's where a trace is let go" {
   tab.pointer_down()
   for (x, y) in [(27.0, 3.0), (33.0, 3.0), (30.3, 7.2), (30.0, 8.0)] { aim(tab, x, y) }
   tab.pointer_up()
-  expect verdict(tab) == "Now, 2.38 m"
+  expect first_row(tab, [:year, :clearance]) == "Now, 2.38 m"
 }
 
 test "a treetop is kept though the outline is closed by a double-click on it" {
@@ -98,14 +99,14 @@ test "a treetop is kept though the outline is closed by a double-click on it" {
   click_all(tab, [(30.0, 8.0), (33.0, 6.5), (33.0, 3.0), (27.0, 3.0), (27.0, 6.5)])
   aim(tab, 30.0, 8.0)
   tab.double_click(css("#picture"))
-  expect drawn(tab, ".crown").size == 5 and verdict(tab) == "Now, 2.38 m"
+  expect drawn(tab, ".crown").size == 5 and first_row(tab, [:year, :clearance]) == "Now, 2.38 m"
 }
 
 test "a crown that's all near its first corner isn't closed before its last" {
   tab = start_outline_at(390)
   touch_all(tab, [(30.0, 6.5), (31.0, 6.5), (31.0, 7.5), (30.5, 7.5), (30.0, 8.0)])
   tab.tap("Finish the outline")
-  expect drawn(tab, ".crown").size == 5 and verdict(tab) == "Now, 2.38 m"
+  expect drawn(tab, ".crown").size == 5 and first_row(tab, [:year, :clearance]) == "Now, 2.38 m"
 }
 
 test "a tap that slips a little is one corner, and quick taps don't zoom the picture" {

@@ -1,6 +1,7 @@
 import json
 import test_tabs { BrowserTab }
-import ../page_helpers { choose, drag, enter, open_hedge, survey_of, work_list }
+import ../list_helpers { work_list }
+import ../page_helpers { choose, drag, enter, open_hedge, survey_of }
 import ../rules/helpers { hedge }
 
 with test_tabs
