@@ -62,7 +62,7 @@ pub fn saved(tab: BrowserTab) -> Survey {
 
 pub fn open_four_trees() -> BrowserTab { open_survey(hot_survey(2027, four_trees())) }
 
-fn number(text: Str) -> F64 { text.to_float() else panic("{text} isn't a number") }
+pub fn number(text: Str) -> F64 { text.to_float() else panic("{text} isn't a number") }
 
 // The points of a path in the picture, in meters.
 pub fn drawn(tab: BrowserTab, selector: Str) -> List<Point> {
@@ -107,43 +107,7 @@ pub fn exported_rows(tab: BrowserTab) -> List<List<Text>> {
   csv.rows(files[files.size - 1].text(), ',')
 }
 
-// Moves the pointer to a point of the side view, in meters.
-pub fn aim(tab: BrowserTab, x: F64, y: F64) { tab.point_at(css("#picture"), x, -y) }
-
-// Where a point of the side view is just now, in pixels from the window's corner.
-pub fn on_screen(tab: BrowserTab, x: F64, y: F64) -> Point {
-  view_box = tab.attribute(css("#picture"), "viewBox") else panic("the picture has no frame")
-  [left, top, width, _] = view_box.split(' ').list().map(number) else panic("a frame has four")
-  box = tab.bounding_box(css("#picture"))
-  Point { x: box.x + (x - left) * box.width / width, y: box.y + (-y - top) * box.width / width }
-}
-
-// Presses at one point and moves to another, without letting go.
-pub fn pull(tab: BrowserTab, from: (F64, F64), to: (F64, F64)) {
-  aim(tab, from.0, from.1)
-  tab.pointer_down()
-  aim(tab, (from.0 + to.0) / 2.0, (from.1 + to.1) / 2.0)
-  aim(tab, to.0, to.1)
-}
-
-pub fn drag(tab: BrowserTab, from: (F64, F64), to: (F64, F64)) {
-  pull(tab, from, to)
-  tab.pointer_up()
-}
-
 // A path's points to the nearest half meter, which is all that a test's pointer has to hit.
 pub fn roughly(points: [Point]) -> List<(F64, F64)> {
   points.map(point => ((point.x * 2.0).round() / 2.0, (point.y * 2.0).round() / 2.0))
-}
-
-pub fn click_at(tab: BrowserTab, x: F64, y: F64) {
-  aim(tab, x, y)
-  tab.pointer_down()
-  tab.pointer_up()
-}
-
-// Taps a point of the side view with a finger.
-pub fn touch(tab: BrowserTab, x: F64, y: F64) {
-  tab.finger_down(css("#picture"), x, -y)
-  tab.finger_up()
 }

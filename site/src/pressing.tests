@@ -2,10 +2,10 @@
 import test_tabs { BoundingBox, BrowserTab, css, open_tab }
 import ./list_helpers { first_row, row_link }
 import ./page_helpers {
-  drawn, enter, four_trees, hot_survey, on_screen, open_four_trees, open_survey, roughly, saved,
-  select, set_hold, touch,
+  drawn, enter, four_trees, hot_survey, open_four_trees, open_survey, roughly, saved, select,
+  set_hold,
 }
-import ./rules/geometry { Point }
+import ./pointer_helpers { Place, Pointer, at, finger, middle_of, mouse, on_screen }
 import ./rules/grip { Grip, Move }
 import ./rules/helpers { box }
 import ./rules/span { Condition }
@@ -13,53 +13,13 @@ import ./rules/tree { Corner, Growth, Tree }
 
 with test_tabs
 
-// These go by the window's pixels, since a hand doesn't follow what moves under it.
-type Pointer = mouse | finger
-
-fn in_page(tab: BrowserTab, at: Point) -> Point {
-  page = tab.bounding_box(css("html"))
-  Point { x: at.x - page.x, y: at.y - page.y }
-}
-
-fn Pointer.move(self, tab: BrowserTab, to: Point) {
-  at = in_page(tab, to)
-  match self {
-    :mouse => tab.point_at(css("html"), at.x, at.y)
-    :finger => tab.finger_move(css("html"), at.x, at.y)
-  }
-}
-
-fn Pointer.press(self, tab: BrowserTab, on: Point) {
-  if self == :finger {
-    at = in_page(tab, on)
-    return tab.finger_down(css("html"), at.x, at.y)
-  }
-
-  @move(tab, on)
-  tab.pointer_down()
-}
-
-fn Pointer.lift(self, tab: BrowserTab) {
-  if self == :finger { tab.finger_up() } else { tab.pointer_up() }
-}
-
-fn Pointer.drag_down(self, tab: BrowserTab, from: Point, pixels: F64) {
-  @press(tab, from)
-  for share in [0.5, 1.0] { @move(tab, Point { ..from, y: from.y + share * pixels }) }
-  @lift(tab)
-}
-
-fn middle_of(tab: BrowserTab, target: Str) -> Point {
-  box = tab.bounding_box(target)
-  Point { x: box.x + box.width / 2.0, y: box.y + box.height / 2.0 }
-}
-
 test "the wire goes down as far as it's dragged, though the span's length was just typed" {
   tree = Tree { id: 1, name: "", outline: box(27, 33, 2, 7), growth: Growth { up: 0.5, out: 0.2 } }
   tab = open_survey(hot_survey(2027, [tree]))
   tab.resize(1440, 1400)
   tab.type("Span length m", "80")
-  each(Pointer.mouse, Pointer.finger).drag_down(tab, on_screen(tab, 24.0, 11.04), 12.0)
+  from = on_screen(tab, 24.0, 11.04)
+  each(Pointer.all).drag(tab, from, Place { ..from, y: from.y + 12.0 })
   span = saved(tab).span
   expect (span.length, span.measured_along, span.measured_height) == (80, 24, 10.45)
   expect first_row(tab, [:year, :clearance]) == "Now, 2.56 m"
@@ -71,23 +31,22 @@ test "on a phone, a drag isn't thrown by the wire starting or ceasing to fit" {
   if each(true, false) {
     for field in ["Wire at pole A m", "Wire at pole B m"] { enter(tab, field, "11") }
     from = middle_of(tab, "Measured point")
-    Pointer.finger.drag_down(tab, from, on_screen(tab, 28.0, 10.06).y - from.y)
+    finger.drag(tab, from, Place { ..from, y: on_screen(tab, 28.0, 10.06).y })
     expect saved(tab).span.measured_height == 9.5
   } else {
     from = middle_of(tab, "Wire's end at pole A")
-    Pointer.finger.drag_down(tab, from, on_screen(tab, 0.0, 9.5).y - from.y)
+    finger.drag(tab, from, Place { ..from, y: on_screen(tab, 0.0, 9.5).y })
     expect saved(tab).span.height_a == 9.5
   }
 }
 
 test "a click on a row chooses its tree, though the entry that it ends moves the row" {
   tab = open_four_trees()
-  (pointer, width) = each((Pointer.mouse, 1440), (Pointer.finger, 390))
+  (pointer, width) = each((mouse, 1440), (finger, 390))
   tab.resize(width, 2600)
   select(tab, "T3")
   tab.type("Grows up m/yr", "0.2")
-  pointer.press(tab, middle_of(tab, row_link("T2")))
-  pointer.lift(tab)
+  pointer.click(tab, middle_of(tab, row_link("T2")))
   tab.type("On hold", "Nesting birds")
   trees = saved(tab).trees
   expect (trees[1].hold, trees[2].hold, trees[2].growth.up) == (:nesting_birds, :no, 0.2)
@@ -96,25 +55,25 @@ test "a click on a row chooses its tree, though the entry that it ends moves the
 const long_name = "Poles 14 to 15 on Mill Lane, from the ford past the old forge to the crossroads"
 
 // Each of these rescales the picture, moves it, or moves or takes away something in the page.
-table Entry | panel: Str        | field: Str            | text: Str {
-  longer    | "Span"            | "Span length m"       | "80"
-  misfit    | "Span"            | "Wire at pole B m"    | "9.5"
-  sloping   | "Span"            | "Slope up to B %"     | "-10"
-  older     | "Span"            | "Survey year"         | "2020"
-  renamed   | "Span"            | "Span name"           | long_name
-  wider     | "Utility figures" | "Clearance limit m"   | "12"
-  relabeled | "Utility figures" | "Name of condition 1" | long_name
-  taller    | "Tree"            | "Height m"            | "30"
-  spreading | "Tree"            | "Grows out m/yr"      | "1"
+table Typing | panel: Str        | field: Str            | text: Str {
+  longer     | "Span"            | "Span length m"       | "80"
+  misfit     | "Span"            | "Wire at pole B m"    | "9.5"
+  sloping    | "Span"            | "Slope up to B %"     | "-10"
+  older      | "Span"            | "Survey year"         | "2020"
+  renamed    | "Span"            | "Span name"           | long_name
+  wider      | "Utility figures" | "Clearance limit m"   | "12"
+  relabeled  | "Utility figures" | "Name of condition 1" | long_name
+  taller     | "Tree"            | "Height m"            | "30"
+  spreading  | "Tree"            | "Grows out m/yr"      | "1"
 }
 
 // T2 is chosen, and the entry is typed but not ended. Every screen and pointer gets its turn.
-fn start_typing(entry: Entry, turn: Int) -> (BrowserTab, Pointer) {
+fn start_typing(typing: Typing, turn: Int) -> (BrowserTab, Pointer) {
   tab = open_four_trees()
   tab.resize([1440, 390, 820][turn % 3], 3000)
   select(tab, "T2")
-  tab.click(entry.panel)
-  tab.type(entry.field, entry.text)
+  tab.click(typing.panel)
+  tab.type(typing.field, typing.text)
   (tab, Pointer.all[turn / 3 % 2])
 }
 
@@ -126,8 +85,8 @@ type Part = wire | crosshair | end | crown | tag
 
 test "whatever was just typed is kept, and a drag moves what it took hold of in a still picture" {
   set_time_limit(120s)
-  (entry, part) = (each(Entry.all), each(Part.all))
-  (tab, pointer) = start_typing(entry, Int(entry) + Int(part))
+  (typing, part) = (each(Typing.all), each(Part.all))
+  (tab, pointer) = start_typing(typing, Int(typing) + Int(part))
   (before, still) = (saved(tab), placing(tab, "#picture"))
   from = match part {
     :wire => on_screen(tab, 20.0, 11.11)
@@ -141,7 +100,7 @@ test "whatever was just typed is kept, and a drag moves what it took hold of in 
   pointer.press(tab, from)
   var expected = saved(tab)
   expect expected != before and placing(tab, "#picture") == still
-  pointer.move(tab, Point { x: from.x + 2.0 * meter, y: from.y + 3.0 * meter })
+  pointer.move(tab, Place { ..from, x: from.x + 2.0 * meter, y: from.y + 3.0 * meter })
   expect placing(tab, "#picture") == still
   pointer.lift(tab)
 
@@ -163,8 +122,8 @@ test "whatever was just typed is kept, and a drag moves what it took hold of in 
 
 test "whatever was just typed, a press in the view from above chooses its tree, and it stays still" {
   set_time_limit(120s)
-  entry = each(Entry.all)
-  (tab, pointer) = start_typing(entry, Int(entry))
+  typing = each(Typing.all)
+  (tab, pointer) = start_typing(typing, Int(typing))
   (before, still) = (saved(tab), placing(tab, "#plan"))
   pointer.press(tab, middle_of(tab, css("#plan .tag[data-tree='3']")))
   expect placing(tab, "#plan") == still
@@ -179,13 +138,14 @@ test "a corner is dragged, or an outline's is put, in the picture as it was befo
   select(tab, "T2")
   tab.type("Height m", "30")
   from = middle_of(tab, "Corner 3 of T2")
-  pointer.drag_down(tab, from, on_screen(tab, 16.0, 4.0).y - from.y)
+  pointer.drag(tab, from, Place { ..from, y: on_screen(tab, 16.0, 4.0).y })
   expect saved(tab).trees[1].outline[2] == Corner { along: 16, height: 28 }
 
   tab.click("Outline a crown")
   tab.click("Span")
   tab.type("Span length m", "120")
-  pointer.drag_down(tab, on_screen(tab, 22.0, 9.0), 0.0)
+  corner = on_screen(tab, 22.0, 9.0)
+  pointer.drag(tab, corner, corner)
   expect roughly(drawn(tab, ".sketch")) == [(22.0, 9.0)] and saved(tab).span.length == 120
 }
 
@@ -195,7 +155,8 @@ test "the picture catches up after a press that only pans or zooms it" {
   tab.type("Span length m", "80")
   is_zoom = each(false, true)
   button = middle_of(tab, css(".stage > div [aria-label='Zoom in']"))
-  each(Pointer.all).drag_down(tab, if is_zoom { button } else { on_screen(tab, 20.0, 4.0) }, 0.0)
+  place = if is_zoom { button } else { on_screen(tab, 20.0, 4.0) }
+  each(Pointer.all).drag(tab, place, place)
   (box, frame) = placing(tab, "#picture")
   expect (box.width > 1440.0) == is_zoom
   tab.reload()
@@ -204,13 +165,12 @@ test "the picture catches up after a press that only pans or zooms it" {
 
 test "whatever was just typed, a click does what it would have done after Enter" {
   set_time_limit(120s)
-  entry = each(Entry.all)
+  typing = each(Typing.all)
   targets = [row_link("T3"), "After trimming", "Add a tree", "Utility figures"]
   i = each(0..targets.size)
-  (tab, pointer) = start_typing(entry, Int(entry) + i)
-  pointer.press(tab, middle_of(tab, targets[i]))
-  pointer.lift(tab)
-  if entry == :misfit and i == 0 {
+  (tab, pointer) = start_typing(typing, Int(typing) + i)
+  pointer.click(tab, middle_of(tab, targets[i]))
+  if typing == :misfit and i == 0 {
     // There's no list after Enter.
     expect tab.is_visible("Name of T3") and tab.has_text(css(".warnings"), "No wire fits")
     return
@@ -218,7 +178,7 @@ test "whatever was just typed, a click does what it would have done after Enter"
 
   outcome = (tab.texts(css(".page > header, main")), saved(tab))
   tab.close()
-  (twin, _) = start_typing(entry, Int(entry) + i)
+  (twin, _) = start_typing(typing, Int(typing) + i)
   twin.press("enter")
   twin.click(targets[i])
   expect outcome == (twin.texts(css(".page > header, main")), saved(twin))
@@ -239,8 +199,8 @@ test "the picture stays still though a drag shortens a page that's scrolled to i
   tab.resize(1440, 1900)
   tab.scroll_by(css(".work"), 0.0, 2000.0)
   (still, from) = (placing(tab, "#picture"), on_screen(tab, 0.0, 12.0))
-  Pointer.mouse.press(tab, from)
-  Pointer.mouse.move(tab, on_screen(tab, 0.0, 9.0))
+  mouse.press(tab, from)
+  mouse.move(tab, on_screen(tab, 0.0, 9.0))
   expect tab.has_text(css(".warnings"), "No wire fits") and placing(tab, "#picture") == still
 }
 
@@ -249,7 +209,7 @@ test "the tap that closes an outline doesn't also press what then moves under it
   tab.resize(390, 2000)
   tab.click("Outline a crown")
   y = each(12.0, 16.0, 20.0)
-  for (x, up) in [(40.0, y), (46.0, y), (43.0, y + 4.0), (40.0, y)] { touch(tab, x, up) }
+  for (x, up) in [(40.0, y), (46.0, y), (43.0, y + 4.0), (40.0, y)] { finger.click(tab, at(x, up)) }
   expect tab.is_visible("Name of T7") and tab.count(css("[aria-expanded=true], .pad")) == 0
   expect tab.texts(css(".conditions [aria-pressed=true] b")) == ["Hot afternoon, full load"]
 }
@@ -265,19 +225,17 @@ test "a tap that ends an entry doesn't also set the slider that then moves under
   tab.click("Undo")
   tab.type("Wire height m", "13")
   expect from.y < slider.y - 150.0
-  Pointer.finger.press(tab, from)
-  tab.finger_up()
+  finger.click(tab, from)
   expect tab.value("Year shown") == "0" and saved(tab).span.measured_height == 13
 }
 
 test "a tree is removed after what was typed for it is kept, so one Undo brings both back" {
   tab = open_survey(hot_survey(2027, [four_trees()[1]]))
-  (pointer, width) = each((Pointer.mouse, 1440), (Pointer.finger, 390))
+  (pointer, width) = each((mouse, 1440), (finger, 390))
   tab.resize(width, 2600)
   select(tab, "T1")
   tab.type("Grows out m/yr", "1")
-  pointer.press(tab, middle_of(tab, "Remove this tree"))
-  pointer.lift(tab)
+  pointer.click(tab, middle_of(tab, "Remove this tree"))
   expect saved(tab).trees.is_empty()
   tab.click("Undo")
   expect saved(tab).trees.map(tree => tree.growth.out) == [1]
@@ -290,11 +248,10 @@ test "a condition is removed after what was typed for another is kept" {
     Condition { name: "Gale", celsius: 10, swing: 45 },
   ])
   tab = open_survey(survey)
-  (pointer, width) = each((Pointer.mouse, 1440), (Pointer.finger, 390))
+  (pointer, width) = each((mouse, 1440), (finger, 390))
   tab.resize(width, 2600)
   tab.click("Utility figures")
   tab.type("Temperature in Hot", "5")
-  pointer.press(tab, middle_of(tab, "Remove Ice"))
-  pointer.lift(tab)
+  pointer.click(tab, middle_of(tab, "Remove Ice"))
   expect saved(tab).figures.conditions.map(it => "{it.name} {it.celsius}") == ["Hot 5", "Gale 10"]
 }

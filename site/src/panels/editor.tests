@@ -1,6 +1,7 @@
 import test_tabs { css, open_tab }
 import ../list_helpers { first_row, listed }
-import ../page_helpers { drawn, enter, open_hedge, open_survey, survey_of, touch }
+import ../page_helpers { drawn, enter, open_hedge, open_survey, survey_of }
+import ../pointer_helpers { at, finger }
 import ../rules/geometry { Point }
 import ../rules/helpers { box, hedge }
 import ../rules/tree { Tree }
@@ -126,9 +127,9 @@ test "wherever a finger goes next, what was typed is kept" {
   tab.click(panel)
   tab.type(field, typed)
   match each("crown", "ground", "wire", "tag", "row", "tab") {
-    "crown" => touch(tab, 12.0, 3.0)
-    "ground" => touch(tab, 45.0, 3.0)
-    "wire" => touch(tab, 30.0, 11.0)
+    "crown" => finger.click(tab, at(12.0, 3.0))
+    "ground" => finger.click(tab, at(45.0, 3.0))
+    "wire" => finger.click(tab, at(30.0, 11.0))
     "tag" => tab.tap(css("#picture .tag[data-tree='2'] .number"))
     "row" => tab.tap("T2 Hedge 2")
     else => tab.tap("Utility figures")

@@ -1,6 +1,7 @@
 import test_tabs { css }
 import ../list_helpers { first_row, listed }
-import ../page_helpers { drawn, enter, open_hedge, open_survey, survey_of, touch }
+import ../page_helpers { drawn, enter, open_hedge, open_survey, survey_of }
+import ../pointer_helpers { at, finger }
 import ../rules/geometry { Bounds }
 import ../rules/helpers { box, hedge }
 import ../rules/tree { Tree }
@@ -77,7 +78,7 @@ test "a growth rate that's typed is kept when a finger chooses the next tree" {
   ]))
   tab.click("T2 Hedge 2")
   tab.type("Grows up m/yr", "1.5")
-  touch(tab, 30.0, 4.0)
+  finger.click(tab, at(30.0, 4.0))
   expect tab.value("Name of T1") == "Hedge 1"
   expect listed(tab, :action) == ["Trim now", "Trim now"]
 }

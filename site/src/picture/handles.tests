@@ -1,8 +1,7 @@
 import test_tabs { BrowserTab, css, open_tab }
 import ../list_helpers { first_row }
-import ../page_helpers {
-  aim, drag, drawn, enter, open_hedge, open_survey, pull, roughly, survey_of, zoom_in,
-}
+import ../page_helpers { drawn, enter, open_hedge, open_survey, roughly, survey_of, zoom_in }
+import ../pointer_helpers { at, finger, mouse }
 import ../rules/helpers { hedge }
 import ../rules/span { Span }
 
@@ -14,36 +13,36 @@ fn wire(tab: BrowserTab, step: Size) -> (F64, F64) { roughly(drawn(tab, ".measur
 
 test "dragging the measured point refits the wire as it goes, and is one step to undo" {
   tab = open_hedge()
-  pull(tab, (30.0, 11.0), (30.0, 9.5))
+  mouse.pull(tab, at(30.0, 11.0), at(30.0, 9.5))
   expect wire(tab, 28) == (30.0, 9.5) and tab.is_visible("Refer to utility")
-  tab.pointer_up()
+  mouse.lift(tab)
   tab.click("Undo")
   expect first_row(tab, [:year, :clearance]) == "Year 3, 4.00 m" and tab.is_disabled("Undo")
 }
 
 test "the wire can be pulled by its curve or its ends, and a click on it changes nothing" {
   tab = open_hedge()
-  drag(tab, (15.0, 11.25), (15.0, 11.25))
+  mouse.drag(tab, at(15.0, 11.25), at(15.0, 11.25))
   expect tab.is_disabled("Undo")
-  drag(tab, (15.0, 11.25), (15.0, 10.0))
-  drag(tab, (0.0, 12.0), (1.0, 13.0))
-  drag(tab, (60.0, 12.0), (60.0, 11.0))
+  mouse.drag(tab, at(15.0, 11.25), at(15.0, 10.0))
+  mouse.drag(tab, at(0.0, 12.0), at(1.0, 13.0))
+  mouse.drag(tab, at(60.0, 12.0), at(60.0, 11.0))
   expect [wire(tab, 0), wire(tab, 14), wire(tab, 56)] == [(0.0, 13.0), (15.0, 10.0), (60.0, 11.0)]
 }
 
 test "Escape calls off a drag" {
   tab = open_hedge()
-  pull(tab, (30.0, 11.0), (30.0, 9.5))
+  mouse.pull(tab, at(30.0, 11.0), at(30.0, 9.5))
   tab.press("escape")
-  aim(tab, 30.0, 9.0)
-  tab.pointer_up()
+  mouse.move(tab, at(30.0, 9.0))
+  mouse.lift(tab)
   expect first_row(tab, [:year, :clearance]) == "Year 3, 4.00 m" and tab.is_disabled("Undo")
 }
 
 test "a touch that the browser takes over changes nothing" {
   tab = open_hedge()
-  tab.finger_down(css("#picture"), 30.0, -11.0)
-  tab.finger_move(css("#picture"), 30.0, -9.5)
+  finger.press(tab, at(30.0, 11.0))
+  finger.move(tab, at(30.0, 9.5))
   expect first_row(tab, [:year, :clearance]) != "Year 3, 4.00 m"
   tab.cancel_touch()
   expect first_row(tab, [:year, :clearance]) == "Year 3, 4.00 m" and tab.is_disabled("Undo")
@@ -52,21 +51,21 @@ test "a touch that the browser takes over changes nothing" {
 test "another tab's change during a drag isn't lost" {
   tab = open_hedge()
   other = open_tab("/")
-  pull(tab, (30.0, 11.0), (30.0, 10.0))
+  mouse.pull(tab, at(30.0, 11.0), at(30.0, 10.0))
   enter(other, "Span name", "Renamed")
-  aim(tab, 30.0, 9.5)
-  tab.pointer_up()
+  mouse.move(tab, at(30.0, 9.5))
+  mouse.lift(tab)
   expect other.value("Span name") == "Renamed" and wire(other, 28) == (30.0, 9.5)
 }
 
 test "a tree slides along the ground, and its corners and edges shape it" {
   tab = open_hedge()
-  drag(tab, (29.0, 4.0), (19.0, 7.0))
+  mouse.drag(tab, at(29.0, 4.0), at(19.0, 7.0))
   expect crown(tab) == [(18.0, 1.0), (22.0, 1.0), (22.0, 6.0), (18.0, 6.0)]
-  drag(tab, (22.0, 6.0), (23.0, 5.0))
-  drag(tab, (18.0, 3.5), (16.0, 4.0))
+  mouse.drag(tab, at(22.0, 6.0), at(23.0, 5.0))
+  mouse.drag(tab, at(18.0, 3.5), at(16.0, 4.0))
   expect crown(tab) == [(18.0, 1.0), (22.0, 1.0), (23.0, 5.0), (18.0, 6.0), (16.0, 4.0)]
-  drag(tab, (45.0, 5.0), (45.0, 5.0))
+  mouse.drag(tab, at(45.0, 5.0), at(45.0, 5.0))
   expect tab.count(css(".corner")) == 0
 }
 
@@ -81,7 +80,7 @@ test "corners can be removed, down to three" {
 
 test "a double-click that chooses a tree doesn't remove a corner that then appears under it" {
   tab = open_hedge()
-  aim(tab, 31.9, 5.9)
+  mouse.move(tab, at(31.9, 5.9))
   tab.double_click(css("#picture"))
   expect tab.count(css(".corner")) == 4 and tab.is_disabled("Undo")
 }
@@ -97,17 +96,17 @@ test "the arrow keys move a handle" {
 test "a drag follows the pointer when the picture is zoomed in" {
   tab = open_hedge()
   zoom_in(tab)
-  drag(tab, (30.0, 11.0), (30.0, 9.5))
+  mouse.drag(tab, at(30.0, 11.0), at(30.0, 9.5))
   expect wire(tab, 28) == (30.0, 9.5)
 }
 
 test "a drag ends when it's let go outside the picture, even if the wire it held has gone" {
   tab = open_hedge()
-  pull(tab, (6.0, 11.65), (4.0, 2.0))
+  mouse.pull(tab, at(6.0, 11.65), at(4.0, 2.0))
   expect tab.has_text(css(".warnings"), "No wire fits")
-  aim(tab, 4.0, -8.0)
-  tab.pointer_up()
-  aim(tab, 30.0, 9.0)
+  mouse.move(tab, at(4.0, -8.0))
+  mouse.lift(tab)
+  mouse.move(tab, at(30.0, 9.0))
   expect tab.value("Wire height m") == "1.00" and tab.is_enabled("Undo")
 }
 

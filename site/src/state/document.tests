@@ -1,7 +1,8 @@
 import json
 import test_tabs { BrowserTab }
 import ../list_helpers { work_list }
-import ../page_helpers { choose, drag, enter, open_hedge, survey_of }
+import ../page_helpers { choose, enter, open_hedge, survey_of }
+import ../pointer_helpers { at, mouse }
 import ../rules/helpers { hedge }
 
 with test_tabs
@@ -30,7 +31,7 @@ test "whatever such a tab does first, the other's work is kept" {
   miss_a_change(tab)
   match each("type", "drag", "nudge", "add", "undo", "redo", "replace") {
     "type" => enter(tab, "Height m", "5")
-    "drag" => drag(tab, (30.0, 11.0), (30.0, 10.5))
+    "drag" => mouse.drag(tab, at(30.0, 11.0), at(30.0, 10.5))
     "nudge" => tab.press_in("Measured point", "down")
     "add" => choose(tab, "Add a tree", "Oak")
     "undo" => tab.click("Undo")
