@@ -1,7 +1,7 @@
 import ./helpers { box, corridor_of, figures, hedge, level_span, pincer, upright }
 import ./plain_search
 import ./plain_wire
-import ./sites { Shrub, Site }
+import ./sites { GridCrown, Shrub, Site }
 import ./span { Figures }
 import ./tree { Corner, CrownHeight, Growth }
 
@@ -81,22 +81,11 @@ test "the two rates aren't added at the top" {
   expect corridor_of(level_span).reading_in(tree, 2).clearance == 4
 }
 
-type Step = Int where 0 <= it <= 20
-type Spots = List<(Step, Step)> where 3 <= it.size <= 6
-type Pace = Int where 0 <= it <= 6
+// Some of these corners are right under the end of the wire.
+fn by_pole_a(crown: GridCrown) -> Tree { crown.tree(-5, 1, 0.8) }
 
-fn drawn_tree(corners: [(Step, Step)], up: Pace, out: Pace) -> Tree {
-  outline = corners.map(((x, y)) => Corner {
-    along: Meters.units(x * 100 - 500),
-    height: Meters.units(y * 80),
-  })
-
-  growth = Growth { up: Meters.units(up * 10), out: Meters.units(out * 5) }
-  Tree { id: 1, name: "Any", outline, growth }
-}
-
-test "clearance never improves with age" (corners: [(Step, Step); 4], up: Pace, out: Pace) {
-  (corridor, tree) = (corridor_of(level_span), drawn_tree(corners, up, out))
+test "clearance never improves with age" (crown: GridCrown) {
+  (corridor, tree) = (corridor_of(level_span), by_pole_a(crown))
   for year in 1..=4 {
     expect corridor.reading_in(tree, year).clearance
       <= corridor.reading_in(tree, year - 1).clearance
@@ -121,10 +110,9 @@ fn expect_as_searched(span: Span, given: Figures, tree: Tree, year: Year) {
   expect least - 0.011 <= meters.exact(reading.clearance) <= least + 0.00051
 }
 
-// Corners on a grid often coincide, line up, or stand right under the end of the wire.
-test "clearance matches a plain search" (corners: Spots, up: Pace, out: Pace) {
+test "clearance matches a plain search" (crown: GridCrown) {
   set_time_limit(120s)
-  expect_as_searched(Span { ..level_span, slope: 15 }, figures, drawn_tree(corners, up, out), 2)
+  expect_as_searched(Span { ..level_span, slope: 15 }, figures, by_pole_a(crown), 2)
 }
 
 test "clearance matches it on any span, in any year" (site: Site, shrub: Shrub, year: Year) {

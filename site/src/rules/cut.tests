@@ -2,9 +2,9 @@ import ./helpers { box, corridor_of, hedge, level_span }
 import ./outline { extent }
 import ./plain_search
 import ./plain_wire
-import ./sites { Scene, Shrub, Site }
+import ./sites { GridCrown, Scene, Shrub, Site }
 import ./span { Condition, Figures, Slope, Span }
-import ./tree { Corner, Growth }
+import ./tree { Corner }
 
 test "the cut leaves room for the limit and the growth until the visit" {
   // The iced wire's 10 m, less the 3 m limit, 4 × 0.5 m of growth and a little to spare.
@@ -67,47 +67,46 @@ test "what's kept beside a steep, slack wire is clear of it" {
   ).clearance == 0.1
 }
 
-type Step = Int where 0 <= it <= 15
 type Place = Int where -10 <= it <= 60
-type Pace = Int where 0 <= it <= 8
 
-type Sketch { corners: [(Step, Step); 5], place: Place, up: Pace, out: Pace, slope: Slope }
+// A crown that starts `place` meters along the level span, once that's put on a slope.
+type Hillside { crown: GridCrown, place: Place, slope: Slope }
 
-fn Sketch.tree(self) -> Tree {
-  outline = @corners.map(((x, y)) => Corner {
-    along: Meters.units(@place * 100 + x * 40),
-    height: Meters.units(y * 90),
-  })
+fn Hillside.tree(self) -> Tree { @crown.tree(Meters.units(@place * 100), 0.4, 0.9) }
 
-  growth = Growth { up: Meters.units(@up * 10), out: Meters.units(@out * 5) }
-  Tree { id: 1, name: "Any", outline, growth }
-}
-
-fn Sketch.corridor(self) -> Corridor { corridor_of(Span { ..level_span, slope: @slope }) }
+fn Hillside.corridor(self) -> Corridor { corridor_of(Span { ..level_span, slope: @slope }) }
 
 test "what's kept is still clear at the visit, with little to spare" (
-  sketch: Sketch,
+  hillside: Hillside,
   visit: Visit,
 ) {
-  (tree, corridor) = (sketch.tree(), sketch.corridor())
+  (tree, corridor) = (hillside.tree(), hillside.corridor())
   cut = level_cut(tree, corridor, visit)
   if cut.kept.is_empty() { return }
   clearance = corridor.reading(tree.growth.grow(cut.kept, visit, tree.aside)).clearance
   expect clearance >= corridor.limit
 
   // Near a pole, the line follows the wire's direction on past its end.
-  if cut.depth > 0 and 5 <= sketch.place <= 48 { expect clearance <= corridor.limit + 0.02 }
+  if cut.depth > 0 and tree.outline.all(corner => 5 <= corner.along <= 54) {
+    expect clearance <= corridor.limit + 0.02
+  }
 }
 
-test "a tree that would intrude by the visit has something to cut" (sketch: Sketch, visit: Visit) {
-  (tree, corridor) = (sketch.tree(), sketch.corridor())
+test "a tree that would intrude by the visit has something to cut" (
+  hillside: Hillside,
+  visit: Visit,
+) {
+  (tree, corridor) = (hillside.tree(), hillside.corridor())
   if corridor.is_inside(corridor.reading_in(tree, visit)) {
     expect level_cut(tree, corridor, visit).depth > 0
   }
 }
 
-test "a cut that follows the slope at the given height is enough" (sketch: Sketch, visit: Visit) {
-  (tree, corridor) = (sketch.tree(), sketch.corridor())
+test "a cut that follows the slope at the given height is enough" (
+  hillside: Hillside,
+  visit: Visit,
+) {
+  (tree, corridor) = (hillside.tree(), hillside.corridor())
   cut = level_cut(tree, corridor, visit)
   if cut.depth == 0 or cut.height == 0 { return }
   topped = CutLine(corridor, tree, visit)

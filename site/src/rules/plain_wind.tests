@@ -1,5 +1,5 @@
-// A slow model of the distance from a crown beside the line to a swinging wire, written from the
-// ticket's words. It calls none of the code that it checks, and knows nothing of spindles or rims.
+// A slow model of the distance from a crown beside the line to a swinging wire, written from
+// README.md. It calls none of the code that it checks, and knows nothing of spindles or rims.
 import ./geometry { Point }
 import ./plain_search
 import ./plain_wire { Curve, float }

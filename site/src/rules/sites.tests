@@ -83,6 +83,20 @@ pub fn Shrub.under(self, corridor: Corridor) -> Tree {
   Tree { id: 1, name: "Any", outline, growth }
 }
 
+type Step = Int where 0 <= it <= 20
+type Steps = List<(Step, Step)> where 3 <= it.size <= 6
+type Pace = Int where 0 <= it <= 8
+
+// A crown whose corners are on a grid, so that they often coincide or line up.
+pub data GridCrown { corners: Steps, up: Pace, out: Pace }
+
+// The grid starts on the ground at `left`, and its cells are this wide and this high.
+pub fn GridCrown.tree(self, left: Meters, width: Meters, height: Meters) -> Tree {
+  outline = @corners.map(((x, y)) => Corner { along: left + width * x, height: height * y })
+  growth = Growth { up: Meters.units(@up * 10), out: Meters.units(@out * 5) }
+  Tree { id: 1, name: "Any", outline, growth }
+}
+
 type Share = Int where 0 <= it <= 110
 
 // A crown beside a span that has wind. `across` is in percent of how far out the wire and the limit

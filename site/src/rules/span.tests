@@ -1,22 +1,13 @@
+import ./helpers { level_span }
 import ./plain_wire
 import ./sites { Site }
-
-const level = Span {
-  length: 60,
-  slope: 0,
-  height_a: 12,
-  height_b: 12,
-  measured_along: 30,
-  measured_height: 11,
-  measured_celsius: 10,
-}
 
 fn figures(conditions: List<Condition>) -> Figures {
   Figures { expansion: 20, limit: 3, conditions }
 }
 
 test "each condition is worked out from the measured temperature" {
-  hangings = level.hangings(figures([
+  hangings = level_span.hangings(figures([
     Condition { name: "Hot", celsius: 70 },
     Condition { name: "Iced", celsius: 10, extra_sag: 0.9 },
     Condition { name: "Cold", celsius: -10 },
@@ -28,7 +19,7 @@ test "each condition is worked out from the measured temperature" {
 }
 
 test "extra sag is added to the lower of the measured wire and the one at that temperature" {
-  hangings = Span { ..level, measured_celsius: 40 }.hangings(figures([
+  hangings = Span { ..level_span, measured_celsius: 40 }.hangings(figures([
     Condition { name: "Ice", celsius: 0, extra_sag: 0.6 },
     Condition { name: "Frost", celsius: 0 },
     Condition { name: "Creep", celsius: 100, extra_sag: 0.6 },
@@ -39,10 +30,10 @@ test "extra sag is added to the lower of the measured wire and the one at that t
 test "every degree counts, from the coldest that can be entered to the hottest" {
   // By the same formula, sag² is 1 + 0.027 × 310, and then roughly 9 - 0.027 × 310.
   hottest = figures([Condition { name: "Fault", celsius: 250 }])
-  expect Span { ..level, measured_celsius: -60 }.hangings(hottest)[1].wire.sag().to_fixed(1)
+  expect Span { ..level_span, measured_celsius: -60 }.hangings(hottest)[1].wire.sag().to_fixed(1)
     == "3.1"
   coldest = figures([Condition { name: "Frost", celsius: -60 }])
-  slack = Span { ..level, measured_height: 9, measured_celsius: 250 }
+  slack = Span { ..level_span, measured_height: 9, measured_celsius: 250 }
   expect slack.hangings(coldest)[1].wire.sag().to_fixed(1) == "0.7"
 }
 
@@ -85,42 +76,42 @@ test "no wire is anywhere below the one that's called lowest" (site: Site) {
 }
 
 test "with no conditions entered, there's still the measured wire" {
-  expect level.hangings(figures([])).map(it => it.condition.name) == ["As measured"]
+  expect level_span.hangings(figures([])).map(it => it.condition.name) == ["As measured"]
 }
 
 test "heights are above the ground where they're taken" {
-  wire = Span { ..level, slope: 10, measured_along: 20 }.fit()
+  wire = Span { ..level_span, slope: 10, measured_along: 20 }.fit()
   expect wire.height_at(20.0).is_near(13.0, 1e-6) and wire.height_at(60.0).is_near(18.0, 1e-6)
 }
 
 test "a point that no hanging wire goes through is refused" {
-  expect Span { ..level, measured_height: 12.01 }.fit() fails Misfit.above_the_ends
-  expect Span { ..level, measured_along: 2.99 }.fit() fails Misfit.off_the_span
-  expect Span { ..level, length: 25 }.fit() fails Misfit.off_the_span
-  expect Span { ..level, measured_along: 3, measured_height: 1 }.fit() fails Misfit.too_slack
-  expect Span { ..level, measured_height: 12 }.fit().sag() < 1e-6
+  expect Span { ..level_span, measured_height: 12.01 }.fit() fails Misfit.above_the_ends
+  expect Span { ..level_span, measured_along: 2.99 }.fit() fails Misfit.off_the_span
+  expect Span { ..level_span, length: 25 }.fit() fails Misfit.off_the_span
+  expect Span { ..level_span, measured_along: 3, measured_height: 1 }.fit() fails Misfit.too_slack
+  expect Span { ..level_span, measured_height: 12 }.fit().sag() < 1e-6
 }
 
 test "a point is taken right up to each of those bounds" {
   for along in [Meters.units(300), Meters.units(5700)] {
-    expect Span { ..level, measured_along: along, measured_height: 11.9 }.fit() succeeds
+    expect Span { ..level_span, measured_along: along, measured_height: 11.9 }.fit() succeeds
   }
 
-  expect Span { ..level, measured_along: 57.01 }.fit() fails Misfit.off_the_span
+  expect Span { ..level_span, measured_along: 57.01 }.fit() fails Misfit.off_the_span
 
   // The straight line is 12.005 m high in the middle of this one.
-  tilted = Span { ..level, height_b: 12.01 }
+  tilted = Span { ..level_span, height_b: 12.01 }
   expect Span { ..tilted, measured_height: 12 }.fit() succeeds
   expect Span { ..tilted, measured_height: 12.01 }.fit() fails Misfit.above_the_ends
 
-  tall = Span { ..level, height_a: 20, height_b: 20 }
+  tall = Span { ..level_span, height_a: 20, height_b: 20 }
   expect Span { ..tall, measured_height: 5.01 }.fit() succeeds
   expect Span { ..tall, measured_height: 4.99 }.fit() fails Misfit.too_slack
 }
 
 test "a point outside the middle half is near a pole" {
   alongs: List<Along> = [14.99, 15, 45, 45.01]
-  expect alongs.map(along => Span { ..level, measured_along: along }.is_measured_near_a_pole())
+  expect alongs.map(along => Span { ..level_span, measured_along: along }.is_measured_near_a_pole())
     == [true, false, false, true]
 }
 
