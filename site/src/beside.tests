@@ -1,6 +1,6 @@
 // Trees that stand to one side of the line.
 import json
-import test_tabs { BrowserTab, css }
+import test_tabs { css }
 import ./list_helpers { first_row, listed, work_list }
 import ./page_helpers { choose, enter, exported_rows, hot_survey, open_file, open_survey }
 import ./rules/helpers { tall }

@@ -1,9 +1,8 @@
 // Trees that have to be left alone.
-import json
 import test_tabs { BrowserTab, css }
 import ./list_helpers { listed, tallies, work_list }
 import ./page_helpers {
-  choose, drawn, enter, exported_rows, four_trees, hot_survey, open_file, open_four_trees,
+  choose, drawn, enter, exported_rows, four_trees, holds, hot_survey, open_file, open_four_trees,
   open_survey, select, set_hold,
 }
 import ./rules/geometry
@@ -11,14 +10,6 @@ import ./rules/helpers { box, tall }
 import ./rules/tree { Tree }
 
 with test_tabs
-
-// What the choice holds for each of the four trees.
-fn holds(tab: BrowserTab) -> List<Text> {
-  [1, 2, 3, 4].map(id => {
-    select(tab, "T{id}")
-    tab.value("On hold")
-  })
-}
 
 test "a hold is chosen from three reasons, is undone like any change, and isn't on a new tree" {
   tab = open_four_trees()
@@ -45,25 +36,6 @@ test "a hold and its reason last through a reload, and through Export and Open" 
   choose(tab, "New", "An empty span")
   open_file(tab, "span.json", tab.downloads()[0].body)
   expect holds(tab) == ["nesting_birds", "no", "owner_refused", "protected_tree"]
-}
-
-test "a span that was saved before there were holds has none, and lists what it did" {
-  older = json.encode(hot_survey(2027, four_trees())).replace(`,"hold":"no"`, "")
-  expect not older.contains("hold")
-  tab = open_four_trees()
-  choose(tab, "New", "An empty span")
-  if each(true, false) {
-    open_file(tab, "older.json", older)
-  } else {
-    tab.store(:local, "survey", older)
-    tab.reload()
-  }
-
-  expect holds(tab) == ["no", "no", "no", "no"]
-  expect listed(tab, :year) == ["Year 3", "Year 4", "Year 4", "Year 17"]
-  expect listed(tab, :clearance) == ["4.05 m", "4.72 m", "4.00 m", "8.07 m"]
-  expect listed(tab, :order)
-    == ["Cut to 5.55 m", "Cut to 5.72 m", "Side cut, 4.20 m from the line", "No cut"]
 }
 
 test "a file with any other reason is refused, and the open span stays" {

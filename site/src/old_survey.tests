@@ -1,7 +1,7 @@
 // A survey that's read in a later year than it was made.
 import clock { FakeClock }
 import json
-import test_tabs { BrowserTab, css, open_blank_tab, wait }
+import test_tabs { css, open_blank_tab, wait }
 import ./list_helpers { first_row, listed, work_list }
 import ./page_helpers { enter, exported_rows, hot_survey, open_survey }
 import ./rules/helpers { box, upright }

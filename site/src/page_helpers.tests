@@ -2,7 +2,7 @@
 import csv
 import json
 import test_tabs { BrowserTab, css, open_tab }
-import ./list_helpers { row_link }
+import ./list_helpers { listed, row_link }
 import ./rules/geometry { Point }
 import ./rules/helpers { box, figures, hedge, level_span, tall }
 import ./rules/span { Condition, Swing }
@@ -90,6 +90,25 @@ pub fn select(tab: BrowserTab, title: Str) { tab.click(row_link(title)) }
 pub fn set_hold(tab: BrowserTab, title: Str, reason: Str) {
   select(tab, title)
   tab.type("On hold", reason)
+}
+
+pub fn remove(tab: BrowserTab, title: Str) {
+  tab.click(title)
+  tab.click("Remove this tree")
+}
+
+// Returns the new tree's title.
+pub fn add_spruce(tab: BrowserTab) -> Text {
+  choose(tab, "Add a tree", "Spruce")
+  listed(tab, :chosen_title).join(", ")
+}
+
+// What the choice holds for each of the four trees.
+pub fn holds(tab: BrowserTab) -> List<Text> {
+  [1, 2, 3, 4].map(id => {
+    select(tab, "T{id}")
+    tab.value("On hold")
+  })
 }
 
 // The view from above has such a button too.
