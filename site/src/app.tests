@@ -1,6 +1,6 @@
 import test_tabs { css, open_tab }
 import ./list_helpers { listed, tallies, work_list }
-import ./page_helpers { open_survey, survey_of }
+import ./page_helpers { choose, enter, open_survey, survey_of }
 import ./rules/helpers { box, hedge }
 import ./rules/meters { Meters }
 import ./rules/span { Condition, Span }
@@ -20,6 +20,29 @@ test "a first visit shows the example, with a tree for each kind of action" {
   expect work_list(tab)
     .any(row => row.starts_with("T6 Oak 3.20 m left Trim now") and row.contains("Gale Side cut, "))
   expect tab.count(css(".side-cut")) == 1
+}
+
+test "README.md's example gives the order that it shows" {
+  tab = open_tab("/")
+  choose(tab, "New", "An empty span")
+  enter(tab, "Span length m", "60")
+  enter(tab, "From pole A m", "30")
+  enter(tab, "Wire was at °C", "10")
+  kept = ["Wire at pole A m", "Wire at pole B m", "Wire height m", "Next visit in years"]
+  expect kept.map(field => tab.value(field)) == ["12.00", "12.00", "11.00", "4"]
+
+  tab.click("Utility figures")
+  enter(tab, "Clearance limit m", "3")
+  enter(tab, "Expansion × 10⁻⁶ / °C", "20")
+  enter(tab, "Temperature in Hot afternoon, full load", "70")
+  for name in ["Ice storm", "Winter night", "Gale"] { tab.click("Remove {name}") }
+
+  choose(tab, "Add a tree", "Maple")
+  enter(tab, "Height m", "6.5")
+  expect (tab.value("From pole A m"), tab.value("Grows up m/yr")) == ("30.00", "0.50")
+  expect work_list(tab) == [
+    "T1 Maple Trim now Year 2 2029 3.88 m Hot afternoon, full load Cut to 5.37 m Level, from the ground under its middle: 1.13 m off, 19% of the crown",
+  ]
 }
 
 test "every panel fits a phone" {
