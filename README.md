@@ -121,6 +121,6 @@ The page leaves out trees that fall, lean or sway, limbs that break, trunks, gro
 
 ## The code
 
-In site/src, rules/ has the arithmetic and the claims, state/ has what the page remembers, and picture/ and panels/ draw it. press/press.stet follows one press from start to end. The spec functions and the plain models look like copies of the code on purpose, so keep them apart from it.
+In site/src, rules/ has the arithmetic and the claims, state/ has what the page remembers, and picture/ and panels/ draw it. press/press.stet follows one press from start to end, and package.stet lets only press/clicks pass a click on. The spec functions and the plain models look like copies of the code on purpose, so keep them apart from it.
 
 Of Stet's parts, it uses the look, data_table, zoomable, undo, tabs, menus, toasts, tooltips, shortcuts, icons and uploads. The table is given its own body, since its usual one would leave rows off a long printout. It leaves out panes, since the picture needs the page's whole width, and dialog, since every change can be undone.

@@ -24,6 +24,15 @@ pub data Reading { clearance: Meters, worst: Size? }
 pub data Forecast { at_survey: Reading, first_year: Year?, last: Reading }
 
 pub fn Corridor.new(span: Span, figures: Figures) -> Corridor {
+  claim if succeeds {
+    winds = result.hangings.flat_map(hanging => hanging.sweeps)
+    under = result.hangings[lowest(result.hangings)]
+    identical(
+      result.outer_sweeps,
+      if under.condition.swing > 0 { winds } else { winds + [Sweep(under.wire, 0)] },
+    )
+  }
+
   hangings = span.hangings(figures)
   var outer_sweeps = hangings.flat_map(hanging => hanging.sweeps)
   bottom = hangings[lowest(hangings)]

@@ -99,11 +99,11 @@ pub spec fn hangs_in(hanging: Hanging, condition: Condition, span: Span, figures
   lower = if warmed.sag() < fitted.sag() { fitted } else { warmed }
   wire = if condition.extra_sag == 0 { warmed } else { lower.lowered(exact(condition.extra_sag)) }
   blows_measured = condition.swing > 0 and wire.sag() < fitted.sag()
+  wires_blown = if condition.swing == 0 { 0 } else if blows_measured { 2 } else { 1 }
   hanging.condition == condition
     and identical(hanging.wire, wire)
     and identical(hanging.path, wire.path())
-    and hanging.sweeps.size
-      == (if condition.swing == 0 { 0 } else if blows_measured { 2 } else { 1 })
+    and hanging.sweeps.size == wires_blown
     and (if condition.swing > 0 { identical(hanging.sweeps[0], Sweep(wire, condition.swing)) })
     and if blows_measured { identical(hanging.sweeps[1], Sweep(fitted, condition.swing)) }
 }
