@@ -29,7 +29,7 @@ The arrow keys move a handle by 10 cm, or 1 cm with Shift. On a corner, Enter ad
 
 ## What's proved, and what's only tested
 
-The proofs cover what's concluded from the distances: each tree's year, its action, its place in the list, and that the order for a tree that's referred or on hold is never to cut it. Each proved rule below begins with **Proved**. Everything else is only tested, including three things that those rules rely on:
+The proofs cover what's concluded from the distances: each tree's year, its action, its place in the list, and that the order for a tree that's referred or on hold is never to cut it. Each proved rule below begins with **Proved**. A few others say that they're checked, and the rest are only tested. So are three things that the proved rules rely on:
 
 - **The geometry** is compared with cases worked out by hand, and with plain models that share no code with it. Wires agree to a tenth of a millimeter, and distances to a millimeter. In wind, the model follows only the likeliest places, and the one that the page found. The spans are drawn from the whole range that the page takes, with up to three conditions, and the crowns have up to 12 corners and are up to 8 m across.
 - **The cuts** are tested by reading the order's words, cutting as they say, and having the models measure what's left. That covers all of a level cut, and that a side cut is found whenever one can be made. A side cut leaves at most 2 cm to spare, and so does the cut line of a tree at 0 that's away from the poles. Beside the line, a cut line leaves under 1 cm. The share that comes off is right to 3%.
